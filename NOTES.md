@@ -1,0 +1,37 @@
+# Notes
+
+## Open questions
+- **A missed checkpoint can only help a runner.** Their two sections are scored as one, so running fast in the first does offset running slow in the second. The brief asks for both the merge and "never cancels", and we read the second as being about sections that were timed. The standings show how many checkpoints each runner was missed at. Should there be a limit, or a penalty? Today there's none.
+- **Ties.** The brief gives no tie-break, so equal totals share a place, and the prize. Speed never decides.
+- **What is "the start" if the gun is late?** We take the advertised time, or the moment when the organizer starts the race early. So predictions lock even if the organizer forgets to press anything, and a late gun only moves the race clock.
+
+## Rules that always hold
+### Who may see and do what
+- **A visitor** can join and sign in, and sees no race.
+- **A member** sees every race, its course and who has entered. From its start they see every prediction, time and score. They can enter a race, and change their prediction or withdraw until it starts.
+- **A timekeeper** is a member whom an organizer has appointed to one race. They record, correct and remove its times, and see who typed each one.
+- **An organizer** creates races and manages their own: the details, the course, the timekeepers, the start, disqualifications and making the results final. They can time their races too, and invite or disable members.
+- **An admin** gives out roles, and can manage any race that they aren't running in.
+
+### Predictions
+- Until the start, nobody but you can see your prediction: not the organizer, and not an admin.
+- Nobody but you can make, change or withdraw your prediction, and from the start neither can you.
+- Every entrant has a prediction, with one time for each section.
+- Once someone has entered, no checkpoint can be added, removed or moved.
+- A race that has started stays started. Its start time and its course can't change.
+
+### Times
+- Only a race's timekeepers and those who manage it can change its times, and only between the start and the results being made final.
+- Nobody times or manages a race that they're running in.
+- A runner passes the checkpoints in order, so each of their times is later than the one before.
+- No two runners in a race have the same bib.
+- Every change to a time is logged with who made it, and the log can't be altered.
+
+### Scores
+- A runner's score is the sum of their errors, section by section. Running fast in one section never cancels running slow in another.
+- A missed checkpoint merges the sections on either side of it, for that runner alone.
+- A finisher's section times add up to their finish time.
+- Only finishers are ranked, by the smallest total. Nobody is placed behind someone with a larger total.
+- While the results are final, nothing in them changes.
+
+## Other rules that a user would notice
