@@ -1,0 +1,39 @@
+// A course is a list of checkpoints, and the last one is the finish. Section i is the stretch that
+// ends at checkpoint i.
+
+pub type Km = Decimal(3)
+
+// A form shows the message that follows each `where`.
+pub type Distance = Km where 0 < it <= 250, "Enter a distance of up to 250 km."
+
+pub type CheckpointName = Text
+  where not it.is_blank() and it.char_count() <= 30, "Name it, in up to 30 characters."
+
+// `km` is how far it is from the start.
+pub data Checkpoint { name: CheckpointName, km: Distance }
+
+// This leaves room for a checkpoint at every kilometer of a marathon.
+pub const max_checkpoints = 50
+
+pub type Course = List<Checkpoint> where 1 <= it.size <= max_checkpoints and runs_forward(it)
+
+pub fn runs_forward(checkpoints: [Checkpoint]) -> Bool {
+  for i in 1..checkpoints.size {
+    if checkpoints[i - 1].km >= checkpoints[i].km { return false }
+  }
+
+  true
+}
+
+pub fn total_meters(checkpoints: [Checkpoint]) -> Int { checkpoints.last()?.km.units else 0 }
+
+pub fn km_text(meters: Int) -> Text {
+  var text = "{Km.units(meters)}"
+  while text.ends_with("0") { text.truncate(text.size - 1) }
+  "{text.strip_suffix(".") else text} km"
+}
+
+expect km_text(42_195) == "42.195 km"
+expect km_text(21_100) == "21.1 km"
+expect km_text(10_000) == "10 km"
+expect km_text(50) == "0.05 km"

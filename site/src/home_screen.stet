@@ -1,0 +1,52 @@
+// Every race: those under way, those to come, and then the past ones.
+import icons { Icon }
+import locale
+import ../../share/course { km_text }
+import ../../src/account
+import ../../src/races { ListedRace }
+import ./layout { Shell }
+import ./phase_badge { PhaseBadge }
+
+view HomeScreen() at "/" in Shell {
+  live all = await Server.races.list()
+  live is_staff = await Server.account.is_staff()
+
+  <title>"Races"</title>
+  <header>
+    <hgroup>
+      <h1>"Races"</h1>
+      <p>"Leave your watch at home. Whoever knows their own pace best wins, however slow."</p>
+    </hgroup>
+    if @is_staff {
+      <a class="button primary" href="/new-race"><Icon name={icons.plus}/>"New race"</a>
+    }
+  </header>
+  if @all.is_empty() {
+    <p class="empty">"No races yet. They'll be listed here as soon as an organizer adds one."</p>
+  }
+  <RaceGroup title="Under way" listed={@all.filter(race => race.phase is :running)}/>
+  <RaceGroup title="Coming up" listed={@all.filter(race => race.phase is :entering)}/>
+  <RaceGroup title="Results" listed={@all.filter(race => race.phase is :final).reversed()}/>
+}
+
+view RaceGroup(title: Str, listed: [ListedRace]) {
+  if not listed.is_empty() {
+    <div class="stack" role="group" aria-label={title}>
+      <h2>{title}</h2>
+      <ul class="races">
+        for race in listed { <RaceCard race={race}/> }
+      </ul>
+    </div>
+  }
+}
+
+view RaceCard(race: ListedRace) {
+  <li class="card race">
+    <div class="row">
+      <span class="distance">{km_text(race.meters)}</span>
+      <span class="end"><PhaseBadge phase={race.phase}/></span>
+    </div>
+    <h3><a href="/races/{race.id}">{race.name}</a></h3>
+    <p class="muted">"{locale.date_time(race.starts_at)} · {race.place}"</p>
+  </li>
+}

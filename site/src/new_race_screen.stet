@@ -1,0 +1,43 @@
+// Where an organizer creates a race.
+import editing { Draft }
+import router
+import ../../src/races { Details }
+import ./layout { Shell }
+import ./race_fields { CheckpointFields, DetailFields, UsualCourse }
+
+view NewRaceScreen() at "/new-race" in Shell {
+  var draft =
+    Draft<Details>.blank().preset((edit new) => new.checkpoints.set(UsualCourse.marathon.rows()))
+
+  <title>"New race"</title>
+  <h1>"New race"</h1>
+  <form
+    edits={edit @draft}
+    key={1}
+    on.submit={
+      id = await Server.races.create(form)
+      form.reset()
+      router.push("/races/{id}")
+    }
+  >
+    <div class="columns">
+      <div class="card stack">
+        <h2>"Details"</h2>
+        <DetailFields details={edit @draft}/>
+      </div>
+      <div class="card stack" style.--gap="0.5rem">
+        <h2>"Course"</h2>
+        <div class="row">
+          <span class="muted">"Start from"</span>
+          for usual in UsualCourse.all {
+            <button type="button" class="small" on.click={@draft.checkpoints.set(usual.rows())}>
+              {usual.label}
+            </button>
+          }
+        </div>
+        <CheckpointFields details={edit @draft}/>
+      </div>
+    </div>
+    <footer><button class="primary">"Create the race"</button></footer>
+  </form>
+}

@@ -1,0 +1,12 @@
+import ../../share/phase { Phase }
+
+pub view PhaseBadge(phase: Phase) {
+  <span
+    class="badge"
+    class.primary={phase is :entering}
+    class.success={phase is :running}
+    class.danger={phase is :called_off}
+  >
+    {phase.label}
+  </span>
+}

@@ -1,0 +1,36 @@
+// What the scenes share.
+import calls
+import json { Json }
+import time
+import server/scenarios { TestClient }
+import ./people { invited }
+import ./races { CheckpointRow, Details }
+
+// A scene begins just after 09:00 UTC on this day.
+pub fn at(time_of_day: Str) -> Moment {
+  time.parse("2027-03-01T{time_of_day}:00Z") else panic("that isn't a time of day")
+}
+
+// A race that starts at 10:00, with sections of 10, 10, 10 and 12.195 km.
+pub fn details(name: Str = "River Marathon") -> Details {
+  Details {
+    name,
+    place: "Leeds",
+    starts_at: at("10:00"),
+    about: "",
+    checkpoints: [
+      CheckpointRow { id: 1, name: "Bridge", km: 10 },
+      CheckpointRow { id: 2, name: "Mill", km: 20 },
+      CheckpointRow { id: 3, name: "Park", km: 30 },
+      CheckpointRow { id: 4, name: "Finish", km: 42.195 },
+    ],
+  }
+}
+
+pub fn organizer(name: Str = "Olga") -> TestClient { invited(name, :organizer).0 }
+
+// Returns the message that a call is refused with, or none if it works.
+pub fn refusal<T: Owned + Copy + Json>(client: TestClient, call: calls.ExportCall<T>) -> Text? {
+  _ = client.send(call) catch error { return error.message }
+  none
+}

@@ -1,0 +1,37 @@
+// A race as it's saved.
+import ../share/course { Course }
+import ../share/phase { Phase }
+
+pub type RaceName = Text
+  where not it.is_blank() and it.char_count() <= 80, "Enter a name of up to 80 characters."
+
+pub type Place = Text
+  where not it.is_blank() and it.char_count() <= 80, "Enter a place of up to 80 characters."
+
+pub type About = Text where it.char_count() <= 2_000, "Keep this to 2,000 characters."
+
+// Nothing is saved when a race starts. One that's `on` starts when its time comes.
+pub type Status = on | final | called_off
+
+pub data Race {
+  organizer_id: Text,
+  name: RaceName,
+  place: Place,
+  about: About,
+  starts_at: Moment,
+  course: Course,
+  status: Status = :on,
+}
+
+pub fn Race.phase(self, now: Moment) -> Phase {
+  // The rules and the mutations both call this, so only these claims would notice a mistake in it.
+  claim (result is :entering) == (@status is :on and now < @starts_at)
+  claim (result is :running) == (@status is :on and now >= @starts_at)
+  claim (result is :final) == (@status is :final)
+
+  match @status {
+    :on => if now < @starts_at { :entering } else { :running }
+    :final => :final
+    :called_off => :called_off
+  }
+}
