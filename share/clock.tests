@@ -1,0 +1,29 @@
+test "a time can be typed with colons, dots or commas, or as digits alone" {
+  expect read_seconds(each("27:30", " 27.30 ", "27,30", "2730", "0:27:30")) == 1650
+  expect read_seconds(each("1:05:00", "1.05.00", "10500", "010500", "65:00")) == 3900
+  expect read_seconds(each("0:07", "007")) == 7
+}
+
+test "a time that could be misread is refused" {
+  typed =
+    each("", "27", "27.5", "27:60", "1:5:00", "1:00:00:00", "-1:00", ":30", "27:", "é30", "1234567")
+  expect read_seconds(typed) is none
+}
+
+expect ClockTime.read("0:00") is none
+expect ClockTime.read("100:00:00") is none
+
+expect clock_text(0) == "0:00"
+expect clock_text(3599) == "59:59"
+expect clock_text(3600) == "1:00:00"
+
+// A four-hour marathon is 341.3 seconds a kilometer, and one more minute makes it 342.7.
+expect pace_text(14_400, 42_195) == "5:41 /km"
+expect pace_text(14_460, 42_195) == "5:43 /km"
+
+test "every time reads back as it's written" (seconds: Seconds) {
+  time = ClockTime { seconds }
+  expect ClockTime.read("{time}") == time
+}
+
+test "no text makes reading panic" (text: Text) { _ = ClockTime.read(text) }
