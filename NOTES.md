@@ -35,3 +35,6 @@
 - While the results are final, nothing in them changes.
 
 ## Other rules that a user would notice
+- A course has 1 to 50 checkpoints at different distances, up to 250 km. The farthest is the finish.
+- A start is in the future and within five years. It can't be moved in its last minute.
+- A race can be called off until it starts, for good. Its predictions are never revealed, and it leaves the list a day after it would have started.

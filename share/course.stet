@@ -27,6 +27,14 @@ pub fn runs_forward(checkpoints: [Checkpoint]) -> Bool {
 
 pub fn total_meters(checkpoints: [Checkpoint]) -> Int { checkpoints.last()?.km.units else 0 }
 
+pub fn meters_before(checkpoints: [Checkpoint], section: Int) -> Int {
+  if section == 0 { 0 } else { checkpoints[section - 1].km.units }
+}
+
+pub fn section_meters(checkpoints: [Checkpoint], section: Int) -> Int {
+  checkpoints[section].km.units - meters_before(checkpoints, section)
+}
+
 pub fn km_text(meters: Int) -> Text {
   var text = "{Km.units(meters)}"
   while text.ends_with("0") { text.truncate(text.size - 1) }

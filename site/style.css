@@ -6,7 +6,10 @@
 :root { --radius: 0.625rem }
 
 h1 { font-weight: 800; letter-spacing: -0.02em }
-.short-form { max-width: 32rem }
+form.full { max-width: none }
+.columns { align-items: start }
+.stack.tight { gap: 0.5rem }
+.notes { white-space: pre-line; overflow-wrap: anywhere }
 
 .sign-in { width: 100%; max-width: 24rem; margin-inline: auto }
 .signed-out { visibility: hidden }

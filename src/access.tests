@@ -5,7 +5,7 @@ import ./account { joined, signed_in }
 import ./helpers { details }
 import ./main { play }
 import ./people { invited }
-import ./races
+import ./organizing
 
 // This fails if a user can see or change what's another's, or use what's only for staff. It finds
 // each export by itself, and what's meant to be shared is listed here.
@@ -14,7 +14,7 @@ test "each route keeps users apart" with scenarios {
   access_test.run(play, set_up_users, [
     :shared("/_calls/account/join"),
     :shared("/_calls/reset/*"),
-    :shared_reply("/_calls/races/list"),
+    :shared("/_calls/races/*"),
   ])
 }
 
@@ -46,11 +46,11 @@ fn set_up_users(name: Str) -> Customer {
   expect signed_out.post("/_calls/sign_out", "").status() == 204
   ((clerk, _), (leaver, leaver_id)) =
     (invited("clerk-{name}", :organizer), invited("left-{name}", :organizer))
-  _ = clerk.send(Server.races.create(details("{name}'s race")))
+  _ = clerk.send(Server.organizing.create(details("{name}'s race")))
   Customer {
     people: [user],
     staff: [copy admin, copy clerk],  // They may see every user's data.
-    staff_only: ["/_calls/people/*", "/_calls/races/create"],
+    staff_only: ["/_calls/people/*", "/_calls/organizing/*"],
     refused: [(signed_out, "/_calls/account/my_name"), (clerk, only_for_admins)],
     leavers: [(leaver, admin.new_call(Server.people.set_disabled(leaver_id, true)))],
   }

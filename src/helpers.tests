@@ -4,7 +4,7 @@ import json { Json }
 import time
 import server/scenarios { TestClient }
 import ./people { invited }
-import ./races { CheckpointRow, Details }
+import ./organizing { CheckpointRow, Details }
 
 // A scene begins just after 09:00 UTC on this day.
 pub fn at(time_of_day: Str) -> Moment {
@@ -28,6 +28,10 @@ pub fn details(name: Str = "River Marathon") -> Details {
 }
 
 pub fn organizer(name: Str = "Olga") -> TestClient { invited(name, :organizer).0 }
+
+pub fn new_race(organizer: TestClient) -> Text {
+  organizer.send(Server.organizing.create(details()))
+}
 
 // Returns the message that a call is refused with, or none if it works.
 pub fn refusal<T: Owned + Copy + Json>(client: TestClient, call: calls.ExportCall<T>) -> Text? {

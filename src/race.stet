@@ -1,4 +1,5 @@
 // A race as it's saved.
+import calls
 import ../share/course { Course }
 import ../share/phase { Phase }
 
@@ -34,4 +35,20 @@ pub fn Race.phase(self, now: Moment) -> Phase {
     :final => :final
     :called_off => :called_off
   }
+}
+
+// Refuses a call that comes at the wrong point in the race, and says why.
+pub fn Race.check_phase(self, needed: Phase, now: Moment) {
+  claim succeeds == (@phase(now) == needed)
+
+  current = @phase(now)
+  if current != needed { fail calls.invalid(why_not(current, needed)) }
+}
+
+table why_not(current: Phase, needed: Phase) -> Str {
+  :called_off | _         => "This race has been called off."
+  :entering   | _         => "The race hasn't started yet."
+  _           | :entering => "It's too late for that, since the race has started."
+  :running    | _         => "The results aren't final yet."
+  :final      | _         => "The results are final. The organizer would have to reopen them."
 }

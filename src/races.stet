@@ -1,84 +1,48 @@
-// Listing races, and creating one.
-import calls
-import server/backend { Now, Staff, Tx, User }
-import ../share/course { Checkpoint, CheckpointName, Course, Distance, max_checkpoints }
+// What every member may know about the races.
+import server/backend { Now, User }
+import ../share/course { Checkpoint }
 import ../share/phase { Phase }
 import ./access
-import ./race { About, Place, Race, RaceName }
+import ./account
+import ./race { Race }
 import ./state { State }
 
-// `id` only tells the form's rows apart.
-pub data CheckpointRow { key id: Int, name: CheckpointName, km: Distance }
-
-// What an organizer types. The checkpoints may be in any order.
-pub data Details {
-  name: RaceName,
-  place: Place,
-  starts_at: Moment,
-  about: About,
-  checkpoints: List<CheckpointRow>,
-}
-
-pub data ListedRace {
+// A race, and this user's part in it.
+pub data Overview {
   key id: Text,
   name: Text,
   place: Text,
+  about: Text,
+  organizer: Text,
   starts_at: Moment,
-  meters: Int,
+  course: List<Checkpoint>,
   phase: Phase,
+  may_manage: Bool,
 }
 
-// Gives the races in the order that they start.
-export query list(user: User, db: State, now: Now) -> List<ListedRace> {
-  access.races(db, user)
-    .map(((id, race)) => ListedRace {
-      id,
-      name: race.name,
-      place: race.place,
-      starts_at: race.starts_at,
-      meters: course.total_meters(race.course),
-      phase: race.phase(now),
-    })
-    .sorted_by(listed => listed.starts_at)
-}
-
-// Returns the new race's id.
-export mutation create(_: Staff, edit db: State, edit tx: Tx, details: Details) -> Text {
-  Details { name, place, starts_at, about, checkpoints } = details
-  check_start(starts_at, tx.now)
-  id = tx.new_id()
-  db.races.insert(id, Race {
-    organizer_id: tx.user_id,
-    name,
-    place,
-    about,
-    starts_at,
-    course: read_course(checkpoints),
-  })
-
-  id
-}
-
-fn check_start(starts_at: Moment, now: Moment) {
-  if starts_at <= now {
-    fail calls.invalid("That time has already passed.", field: "starts_at")
-  }
-
-  if starts_at - now > 5 * 366 * 24h {
-    fail calls.invalid("Choose a start within the next five years.", field: "starts_at")
+fn describe(db: State, user: User, now: Moment, id: Str, race: Race) -> Overview {
+  Overview {
+    id,
+    name: race.name,
+    place: race.place,
+    about: race.about,
+    organizer: account.name_of(db, race.organizer_id),
+    starts_at: race.starts_at,
+    course: race.course,
+    phase: race.phase(now),
+    may_manage: access.may_manage(db, user.id, user.role, id),
   }
 }
 
-fn read_course(rows: [CheckpointRow]) -> Course {
-  if rows.is_empty() {
-    fail calls.invalid("Add at least one checkpoint, for the finish.")
-  }
+// Gives the races in the order that they start. One that's called off is listed until a day after
+// it would have started, so that its runners find out.
+export query list(user: User, db: State, now: Now) -> List<Overview> {
+  access.races(db)
+    .map(((id, race)) => describe(db, user, now, id, race))
+    .filter(race => race.phase is not :called_off or now < race.starts_at + 24h)
+    .sorted_by(race => race.starts_at)
+}
 
-  if rows.size > max_checkpoints {
-    fail calls.invalid("A course can have up to {max_checkpoints} checkpoints.")
-  }
-
-  checkpoints = rows.map(row => Checkpoint { name: row.name, km: row.km })
-  Course.of(checkpoints.sorted_by(checkpoint => checkpoint.km.units))
-    else fail calls.invalid("Two checkpoints are at the same distance. Move or remove one.")
+export query overview(user: User, db: State, now: Now, id: Text) -> Overview {
+  describe(db, user, now, id, access.race(db, id))
 }

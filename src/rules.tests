@@ -1,7 +1,7 @@
 // These tests break each rule on purpose. The mutations never do, so nothing else would notice if a
 // rule were weakened or removed.
 import server/saved_state
-import ../share/course { Checkpoint }
+import ../share/course { Checkpoint, Course }
 import ./race { Race }
 
 const start = Moment.from_seconds(1_000_000)
@@ -51,4 +51,29 @@ test "only an organizer creates a race, in their own name and before its start" 
   expect broken("omar", early, db => db.races.put("new", olgas_race())).contains(rule)
   anns = Race { ..olgas_race(), organizer_id: "ann" }
   expect broken("ann", early, db => db.races.put("new", anns)).contains(rule)
+}
+
+fn change_race(edit db: State, make_edit: fn(edit Race)) { _ = db.races.update("race", make_edit) }
+
+test "only its organizer or an admin changes a race" {
+  rule = "changes a race"
+  expect broken(each("olga", "admin"), early, db => change_race(edit db, it => it.place = "York"))
+    == ""
+  expect broken(each("omar", "ann"), early, db => change_race(edit db, it => it.place = "York"))
+    .contains(rule)
+  expect broken("olga", early, db => change_race(edit db, it => it.organizer_id = "ann"))
+    .contains(rule)
+}
+
+test "a race that has started stays started, on the same course" {
+  rule = "stays started"
+  expect broken("olga", early, db => change_race(edit db, it => it.starts_at = start + 1h)) == ""
+  expect broken("olga", start, db => change_race(edit db, it => it.starts_at = start + 1h))
+    .contains(rule)
+  expect broken("olga", start, db => change_race(edit db, it => it.status = :called_off))
+    .contains(rule)
+  expect broken("olga", early, db => change_race(edit db, it => it.status = :final)).contains(rule)
+
+  shorter: Course = [Checkpoint { name: "Mill", km: 20 }, Checkpoint { name: "Finish", km: 40 }]
+  expect broken("olga", start, db => change_race(edit db, it => it.course = shorter)).contains(rule)
 }

@@ -50,5 +50,17 @@ pub State is saved_state.Stored {
       rules.new_races(before, after, tx),
     )
     proved require new_races
+
+    managed_races = tx.keeps_rule(
+      "only its organizer or an admin changes a race",
+      rules.managed_races(before, after, tx),
+    )
+    proved require managed_races
+
+    start_is_for_good = tx.keeps_rule(
+      "a race that has started stays started, on the same course",
+      rules.start_is_for_good(before, after, tx),
+    )
+    proved require start_is_for_good
   }
 }

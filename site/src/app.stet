@@ -4,8 +4,10 @@ import site
 import ./layout { Layout }
 import ./account_screen
 import ./home_screen
+import ./manage_screen
 import ./new_race_screen
 import ./people_screen
+import ./race_screen
 import ./reset_screens
 import ./sign_in { SignInForm }
 

@@ -1,9 +1,9 @@
 // Every race: those under way, those to come, and then the past ones.
 import icons { Icon }
 import locale
-import ../../share/course { km_text }
+import ../../share/course { km_text, total_meters }
 import ../../src/account
-import ../../src/races { ListedRace }
+import ../../src/races { Overview }
 import ./layout { Shell }
 import ./phase_badge { PhaseBadge }
 
@@ -26,10 +26,11 @@ view HomeScreen() at "/" in Shell {
   }
   <RaceGroup title="Under way" listed={@all.filter(race => race.phase is :running)}/>
   <RaceGroup title="Coming up" listed={@all.filter(race => race.phase is :entering)}/>
+  <RaceGroup title="Called off" listed={@all.filter(race => race.phase is :called_off)}/>
   <RaceGroup title="Results" listed={@all.filter(race => race.phase is :final).reversed()}/>
 }
 
-view RaceGroup(title: Str, listed: [ListedRace]) {
+view RaceGroup(title: Str, listed: [Overview]) {
   if not listed.is_empty() {
     <div class="stack" role="group" aria-label={title}>
       <h2>{title}</h2>
@@ -40,10 +41,10 @@ view RaceGroup(title: Str, listed: [ListedRace]) {
   }
 }
 
-view RaceCard(race: ListedRace) {
+view RaceCard(race: Overview) {
   <li class="card race">
     <div class="row">
-      <span class="distance">{km_text(race.meters)}</span>
+      <span class="distance">{km_text(total_meters(race.course))}</span>
       <span class="end"><PhaseBadge phase={race.phase}/></span>
     </div>
     <h3><a href="/races/{race.id}">{race.name}</a></h3>

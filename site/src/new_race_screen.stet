@@ -1,7 +1,7 @@
 // Where an organizer creates a race.
 import editing { Draft }
 import router
-import ../../src/races { Details }
+import ../../src/organizing { Details }
 import ./layout { Shell }
 import ./race_fields { CheckpointFields, DetailFields, UsualCourse }
 
@@ -12,10 +12,11 @@ view NewRaceScreen() at "/new-race" in Shell {
   <title>"New race"</title>
   <h1>"New race"</h1>
   <form
+    class="full"
     edits={edit @draft}
     key={1}
     on.submit={
-      id = await Server.races.create(form)
+      id = await Server.organizing.create(form)
       form.reset()
       router.push("/races/{id}")
     }
@@ -25,7 +26,7 @@ view NewRaceScreen() at "/new-race" in Shell {
         <h2>"Details"</h2>
         <DetailFields details={edit @draft}/>
       </div>
-      <div class="card stack" style.--gap="0.5rem">
+      <div class="card stack tight">
         <h2>"Course"</h2>
         <div class="row">
           <span class="muted">"Start from"</span>

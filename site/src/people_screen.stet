@@ -15,7 +15,7 @@ view PeopleScreen() at "/people" in Shell {
   </ul>
   <h2>"Invite someone"</h2>
   <form
-    class="card short-form"
+    class="card"
     on.submit={
       await Server.people.invite(form)
       form.reset()

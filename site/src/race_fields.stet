@@ -2,7 +2,7 @@
 import editing { Draft }
 import icons { Icon }
 import ../../share/course { max_checkpoints }
-import ../../src/races { CheckpointRow, Details }
+import ../../src/organizing { CheckpointRow, Details }
 import ./layout { Field }
 
 pub view DetailFields(edit details: Draft<Details>) {

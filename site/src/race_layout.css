@@ -1,0 +1,30 @@
+.banner {
+  display: flex;
+  flex-wrap: wrap;
+  align-items: center;
+  justify-content: space-between;
+  gap: 1rem 2rem;
+  padding: clamp(1rem, 3vw, 1.75rem);
+  border-radius: calc(var(--radius) * 1.6);
+  background: linear-gradient(115deg, #0b1638, #16307e);
+  color: #fff;
+  --gap: 0.5rem;
+}
+
+.banner h1 { font-size: clamp(1.5rem, 4vw, 2.25rem); overflow-wrap: anywhere }
+.facts { display: flex; flex-wrap: wrap; gap: 0.25rem 1.25rem; margin: 0; padding: 0; color: #c7d4fa }
+.facts li { display: flex; align-items: center; gap: 0.375rem; margin: 0 }
+
+.race-nav { display: flex; gap: 1.5rem; margin-top: 0.5rem; border-bottom: 1px solid var(--border) }
+
+.race-nav a {
+  margin-bottom: -1px;
+  padding: 0.625rem 0.125rem;
+  border-bottom: 3px solid transparent;
+  color: var(--muted-foreground);
+  font-weight: 600;
+  text-decoration: none;
+}
+
+.race-nav a:hover, .race-nav a[aria-current] { color: var(--foreground) }
+.race-nav a[aria-current] { border-color: var(--primary) }

@@ -1,0 +1,95 @@
+// Creating a race, and changing it until it starts.
+import calls { Edit }
+import server/backend { Now, Staff, Tx, User }
+import ../share/course { Checkpoint, CheckpointName, Course, Distance, max_checkpoints }
+import ./access
+import ./race { About, Place, Race, RaceName }
+import ./state { State }
+
+// `id` only tells the form's rows apart.
+pub data CheckpointRow { key id: Int, name: CheckpointName, km: Distance }
+
+// What an organizer types. The checkpoints may be in any order.
+pub data Details {
+  name: RaceName,
+  place: Place,
+  starts_at: Moment,
+  about: About,
+  checkpoints: List<CheckpointRow>,
+}
+
+fn Details.new(race: Race) -> Details {
+  Race { name, place, starts_at, about, .. } = race
+  checkpoints = race.course.map(it => CheckpointRow { id: it.km.units, name: it.name, km: it.km })
+  Details { name, place, starts_at, about, checkpoints }
+}
+
+// Returns the new race's id.
+export mutation create(_: Staff, edit db: State, edit tx: Tx, details: Details) -> Text {
+  Details { name, place, starts_at, about, checkpoints } = details
+  check_start(starts_at, tx.now)
+  course = read_course(checkpoints)
+  id = tx.new_id()
+  db.races.insert(id, Race { organizer_id: tx.user_id, name, place, about, starts_at, course })
+  id
+}
+
+export query details_of(user: User, db: State, id: Text) -> Details {
+  Details(access.race_to_manage(db, user.id, user.role, id))
+}
+
+export mutation update(edit db: State, edit tx: Tx, id: Text, change: Edit<Details>) -> Details {
+  race = access.race_to_manage(db, tx.user_id, tx.role, id)
+  race.check_phase(:entering, tx.now)
+  Details { name, place, starts_at, about, checkpoints } = change.over(Details(race))
+  if starts_at != race.starts_at {
+    check_start(starts_at, tx.now)
+    check_start_can_move(race, tx.now)
+  }
+
+  changed = Race { ..race, name, place, about, starts_at, course: read_course(checkpoints) }
+  db.races.put(id, changed)
+  Details(changed)
+}
+
+// A race that's called off never starts, so its predictions stay private.
+export mutation call_off(edit db: State, edit tx: Tx, id: Text) {
+  race = access.race_to_manage(db, tx.user_id, tx.role, id)
+  race.check_phase(:entering, tx.now)
+  db.races.put(id, Race { ..race, status: :called_off })
+}
+
+fn check_start(starts_at: Moment, now: Moment) {
+  if starts_at <= now {
+    fail calls.invalid("That time has already passed.", field: "starts_at")
+  }
+
+  if starts_at - now > 5 * 366 * 24h {
+    fail calls.invalid("Choose a start within the next five years.", field: "starts_at")
+  }
+}
+
+// A change takes a moment to be saved. If the old start came in that moment, a query would reveal
+// the predictions, and they could then be changed.
+fn check_start_can_move(race: Race, now: Moment) {
+  if race.starts_at - now < 1m {
+    fail calls.invalid(
+      "The start is too close to move. If the gun is late, set the race clock afterward.",
+      field: "starts_at",
+    )
+  }
+}
+
+fn read_course(rows: [CheckpointRow]) -> Course {
+  if rows.is_empty() {
+    fail calls.invalid("Add at least one checkpoint, for the finish.")
+  }
+
+  if rows.size > max_checkpoints {
+    fail calls.invalid("A course can have up to {max_checkpoints} checkpoints.")
+  }
+
+  checkpoints = rows.map(row => Checkpoint { name: row.name, km: row.km })
+  Course.of(checkpoints.sorted_by(checkpoint => checkpoint.km.units))
+    else fail calls.invalid("Two checkpoints are at the same distance. Move or remove one.")
+}
