@@ -38,3 +38,6 @@
 - A course has 1 to 50 checkpoints at different distances, up to 250 km. The farthest is the finish.
 - A start is in the future and within five years. It can't be moved in its last minute.
 - A race can be called off until it starts, for good. Its predictions are never revealed, and it leaves the list a day after it would have started.
+- Sealing a prediction is how you enter. Its sections add up to less than 100 hours, and no pace is too slow or too fast.
+- A new entrant's bib is one more than the highest in the race, and stays theirs unless they withdraw.
+- Checkpoints can still be renamed after someone has entered.

@@ -25,6 +25,10 @@ pub fn runs_forward(checkpoints: [Checkpoint]) -> Bool {
   true
 }
 
+pub fn same_distances(one: [Checkpoint], other: [Checkpoint]) -> Bool {
+  one.map(checkpoint => checkpoint.km) == other.map(checkpoint => checkpoint.km)
+}
+
 pub fn total_meters(checkpoints: [Checkpoint]) -> Int { checkpoints.last()?.km.units else 0 }
 
 pub fn meters_before(checkpoints: [Checkpoint], section: Int) -> Int {

@@ -2,9 +2,11 @@
 // test the user themselves. A mutation passes its transaction's `user_id` and `role`, since those
 // are what the rules are proved against.
 import calls
+import server/backend { User }
+import server/private_rows
 import ./race { Race }
 import ./roles { Role }
-import ./state { State }
+import ./state { Entry, Prediction, State }
 
 // ## Races
 // Every member may see every race.
@@ -17,14 +19,50 @@ pub fn race(db: State, id: Str) -> Race {
 
 pub fn may_manage(db: State, user_id: Str, role: Int, race_id: Str) -> Bool {
   saved = db.races.get(race_id) else return false
+  if db.entries.has((race_id, user_id)) { return false }
   role >= Role.admin.rank() or (role >= Role.organizer.rank() and saved.organizer_id == user_id)
 }
 
 pub fn race_to_manage(db: State, user_id: Str, role: Int, id: Str) -> Race {
   saved = race(db, id)
+  if db.entries.has((id, user_id)) {
+    fail calls.forbidden("You can't manage a race that you're running in.")
+  }
+
   if not may_manage(db, user_id, role, id) {
     fail calls.forbidden("Only this race's organizer can do that.")
   }
 
   saved
+}
+
+// ## Entries
+// Every member may see who has entered.
+
+pub fn entry(db: State, race_id: Str, runner_id: Str) -> Entry? {
+  db.entries.get((race_id, runner_id))
+}
+
+pub fn entrant_count(db: State, race_id: Str) -> Int { db.entries.count_under(race_id) }
+
+pub fn is_official(db: State, user_id: Str, race_id: Str) -> Bool {
+  db.races.get(race_id)?.organizer_id == user_id
+}
+
+pub fn race_to_enter(db: State, user_id: Str, id: Str) -> Race {
+  if is_official(db, user_id, id) {
+    fail calls.forbidden("You can't run in a race that you organize or time.")
+  }
+
+  race(db, id)
+}
+
+// ## Predictions
+// These are private rows, and main.stet lists the only functions that can look inside one.
+
+pub fn own_prediction(db: State, user: User, race_id: Str) -> Prediction? {
+  claim if result is not none { db.predictions.row((race_id, user.id))?.owner == user.id }
+
+  stored = try db.predictions.get((race_id, user.id))
+  stored.read(private_rows.read_as(user.id))
 }

@@ -2,7 +2,7 @@ import server/access_test { Customer }
 import server/scenarios { anonymous }
 import server/two_worlds
 import ./account { joined, signed_in }
-import ./helpers { details }
+import ./helpers { details, enter, new_race, organizer, sealing }
 import ./main { play }
 import ./people { invited }
 import ./organizing
@@ -15,6 +15,7 @@ test "each route keeps users apart" with scenarios {
     :shared("/_calls/account/join"),
     :shared("/_calls/reset/*"),
     :shared("/_calls/races/*"),
+    :shared_input("/_calls/entering/*", "id"),  // Anyone may enter any race.
   ])
 }
 
@@ -33,6 +34,27 @@ test "only staff can tell what a member's email address is" with scenarios {
   })
 }
 
+test "before the start, not even the organizer or an admin can tell what a runner has predicted"
+    with scenarios {
+  set_time_limit(5m)
+  two_worlds.run(play, worlds => {
+    (olga, ann) = (organizer(), joined("Ann"))
+    id = new_race(olga)
+    rival = enter("Bo", id, ["55:00", "55:00", "55:00", "1:05:00"])
+    _ = worlds.secretly_either(
+      owner: ann,
+      outsiders: [olga, signed_in("admin"), rival, anonymous()],
+      () => ann.post_call(sealing(ann, id, ["50:00", "51:00", "52:00", "1:03:00"])),
+      () => ann.post_call(sealing(ann, id, ["1:10:00", "1:11:00", "1:12:00", "1:33:00"])),
+    )
+
+    // The test can't make up a plan by itself.
+    for outsider in [rival, olga, signed_in("admin")] {
+      _ = outsider.post_call(sealing(outsider, id, ["50:00", "51:00", "52:00", "1:03:00"]))
+    }
+  })
+}
+
 // List what a lower role may use after `except`, so that a route that's added later is refused too.
 const only_for_admins = """
   /_calls/people/* except /_calls/people/list /_calls/people/invite /_calls/people/withdraw
@@ -46,7 +68,8 @@ fn set_up_users(name: Str) -> Customer {
   expect signed_out.post("/_calls/sign_out", "").status() == 204
   ((clerk, _), (leaver, leaver_id)) =
     (invited("clerk-{name}", :organizer), invited("left-{name}", :organizer))
-  _ = clerk.send(Server.organizing.create(details("{name}'s race")))
+  race_id = clerk.send(Server.organizing.create(details("{name}'s race")))
+  _ = user.send(sealing(user, race_id, ["50:00", "51:00", "52:00", "1:03:00"]))
   Customer {
     people: [user],
     staff: [copy admin, copy clerk],  // They may see every user's data.

@@ -1,8 +1,10 @@
 // What the scenes share.
-import calls
-import json { Json }
+import calls { Edit, ExportCall }
 import time
 import server/scenarios { TestClient }
+import ../share/clock { ClockTime }
+import ./account { joined }
+import ./entering { Plan }
 import ./people { invited }
 import ./organizing { CheckpointRow, Details }
 
@@ -33,8 +35,27 @@ pub fn new_race(organizer: TestClient) -> Text {
   organizer.send(Server.organizing.create(details()))
 }
 
+// The call that a runner's form would make, with these times typed into it.
+pub fn sealing(runner: TestClient, race_id: Str, times: [Str]) -> ExportCall<Plan> {
+  saved = runner.send(Server.entering.my_plan(race_id))
+  var plan = copy saved
+  for i, time in times { plan.sections[i].time = ClockTime.read(time) }
+  Server.entering.seal(race_id, Edit.of(saved, plan))
+}
+
+// Has someone join, and enter with this prediction.
+pub fn enter(name: Str, race_id: Str, times: [Str]) -> TestClient {
+  runner = joined(name)
+  _ = runner.send(sealing(runner, race_id, times))
+  runner
+}
+
+pub fn times_of(runner: TestClient, race_id: Str) -> List<Text> {
+  runner.send(Server.entering.my_plan(race_id)).sections.filter_map(it => it.time).map(it => "{it}")
+}
+
 // Returns the message that a call is refused with, or none if it works.
-pub fn refusal<T: Owned + Copy + Json>(client: TestClient, call: calls.ExportCall<T>) -> Text? {
+pub fn refusal<T: Owned>(client: TestClient, call: ExportCall<T>) -> Text? {
   _ = client.send(call) catch error { return error.message }
   none
 }

@@ -1,7 +1,9 @@
 // Creating a race, and changing it until it starts.
 import calls { Edit }
 import server/backend { Now, Staff, Tx, User }
-import ../share/course { Checkpoint, CheckpointName, Course, Distance, max_checkpoints }
+import ../share/course {
+  Checkpoint, CheckpointName, Course, Distance, max_checkpoints, same_distances,
+}
 import ./access
 import ./race { About, Place, Race, RaceName }
 import ./state { State }
@@ -48,6 +50,12 @@ export mutation update(edit db: State, edit tx: Tx, id: Text, change: Edit<Detai
   }
 
   changed = Race { ..race, name, place, about, starts_at, course: read_course(checkpoints) }
+  if access.entrant_count(db, id) > 0 and not same_distances(race.course, changed.course) {
+    fail calls.invalid(
+      "Runners have sealed predictions for these sections, so checkpoints can only be renamed."
+    )
+  }
+
   db.races.put(id, changed)
   Details(changed)
 }

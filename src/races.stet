@@ -17,6 +17,9 @@ pub data Overview {
   starts_at: Moment,
   course: List<Checkpoint>,
   phase: Phase,
+  entrants: Int,
+  my_bib: Int?,
+  is_official: Bool,
   may_manage: Bool,
 }
 
@@ -30,6 +33,9 @@ fn describe(db: State, user: User, now: Moment, id: Str, race: Race) -> Overview
     starts_at: race.starts_at,
     course: race.course,
     phase: race.phase(now),
+    entrants: access.entrant_count(db, id),
+    my_bib: access.entry(db, id, user.id)?.bib,
+    is_official: access.is_official(db, user.id, id),
     may_manage: access.may_manage(db, user.id, user.role, id),
   }
 }

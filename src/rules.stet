@@ -1,9 +1,16 @@
 // The rules that `State.rules` holds every change to. Each is given the State before and after the
 // change, and returns whether the change is allowed.
+import server/private_rows
 import server/saved_state { Tx }
+import ../share/course { same_distances }
+import ../share/phase { Phase }
 import ./access
 import ./roles { Role }
 import ./state { State }
+
+fn is_in_phase(db: State, race_id: Str, phase: Phase, now: Moment) -> Bool {
+  db.races.get(race_id) is some(race) and race.phase(now) == phase
+}
 
 pub fn own_names(before: State, after: State, tx: Tx) -> Bool {
   tx.role >= Role.organizer.rank()
@@ -42,5 +49,46 @@ pub fn start_is_for_good(before: State, after: State, tx: Tx) -> Bool {
         and race.starts_at == was.starts_at
         and race.course == was.course
     }
+  })
+}
+
+pub fn fixed_distances(before: State, after: State, _tx: Tx) -> Bool {
+  after.races.all_changes(before.races, (id, old_race, new_race) => {
+    was = old_race else return true
+    after.entries.count_under(id) == 0
+      or (new_race is some(race) and same_distances(was.course, race.course))
+  })
+}
+
+// ## Entries and predictions
+
+pub fn sealed_predictions(before: State, after: State, tx: Tx) -> Bool {
+  after.predictions.all_changes(before.predictions, ((race_id, runner_id), _, _) => {
+    runner_id == tx.user_id and is_in_phase(before, race_id, :entering, tx.now)
+  })
+}
+
+pub fn whole_predictions(before: State, after: State, _tx: Tx) -> Bool {
+  after.entries.all_changes(before.entries, (key, old_entry, new_entry) => {
+    (old_entry is none) == (new_entry is none)
+      or after.predictions.has(key) == (new_entry is not none)
+  })
+    and after.predictions.all_changes(before.predictions, (key, _, new_prediction) => {
+      stored = new_prediction else return not after.entries.has(key)
+      prediction = stored.read(private_rows.read_as(key.1)) else return false
+      after.entries.has(key) and after.races.get(key.0)?.course.size == prediction.sections.size
+    })
+}
+
+pub fn own_entries(before: State, after: State, tx: Tx) -> Bool {
+  after.entries.all_changes(before.entries, ((race_id, runner_id), old_entry, new_entry) => {
+    if old_entry is some(was) and new_entry is some(entry) { return entry.bib == was.bib }
+    runner_id == tx.user_id and is_in_phase(before, race_id, :entering, tx.now)
+  })
+}
+
+pub fn officials_stay_out(before: State, after: State, _tx: Tx) -> Bool {
+  after.entries.all_changes(before.entries, ((race_id, runner_id), old_entry, _) => {
+    old_entry is not none or after.races.get(race_id)?.organizer_id != runner_id
   })
 }

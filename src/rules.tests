@@ -1,8 +1,11 @@
 // These tests break each rule on purpose. The mutations never do, so nothing else would notice if a
 // rule were weakened or removed.
+import server/private_rows { Private }
 import server/saved_state
+import ../share/clock { Seconds }
 import ../share/course { Checkpoint, Course }
 import ./race { Race }
+import ./state { Entry, Prediction }
 
 const start = Moment.from_seconds(1_000_000)
 const early = start - 1ms
@@ -18,10 +21,26 @@ fn olgas_race() -> Race {
   }
 }
 
+// Ann has entered Olga's race.
 fn sample_state() -> State {
   var sample = State {}
   sample.races.insert("race", olgas_race())
+  enter(edit sample, "ann", 1)
   sample
+}
+
+fn enter(edit db: State, runner_id: Str, bib: Int) {
+  db.entries.put(("race", runner_id), Entry { bib })
+  predict(edit db, runner_id, [7000, 8000])
+}
+
+fn predict(edit db: State, runner_id: Str, sections: List<Seconds>) {
+  db.predictions.put(("race", runner_id), Private(runner_id, Prediction { sections }))
+}
+
+fn withdraw(edit db: State, runner_id: Str) {
+  db.entries.remove(("race", runner_id))
+  db.predictions.remove(("race", runner_id))
 }
 
 table role_of(user_id: Str) -> Role {
@@ -76,4 +95,44 @@ test "a race that has started stays started, on the same course" {
 
   shorter: Course = [Checkpoint { name: "Mill", km: 20 }, Checkpoint { name: "Finish", km: 40 }]
   expect broken("olga", start, db => change_race(edit db, it => it.course = shorter)).contains(rule)
+}
+
+test "no checkpoint moves once someone has entered" {
+  renamed: Course = [Checkpoint { name: "Lock", km: 20 }, Checkpoint { name: "Finish", km: 42.195 }]
+  moved: Course = [Checkpoint { name: "Mill", km: 21 }, Checkpoint { name: "Finish", km: 42.195 }]
+  expect broken("olga", early, db => change_race(edit db, it => it.course = renamed)) == ""
+  expect broken("olga", early, db => change_race(edit db, it => it.course = moved))
+    .contains("no checkpoint moves")
+}
+
+test "only its runner changes a prediction, and only before the start" {
+  rule = "changes a prediction"
+  expect broken("ann", early, db => predict(edit db, "ann", [1, 2])) == ""
+  expect broken("ann", start, db => predict(edit db, "ann", [1, 2])).contains(rule)
+  expect broken("ann", start, db => withdraw(edit db, "ann")).contains(rule)
+  expect broken(each("bo", "olga", "admin"), early, db => predict(edit db, "ann", [1, 2]))
+    .contains(rule)
+}
+
+test "every entrant has a prediction, with a time for each section" {
+  rule = "every entrant has a prediction"
+  expect broken("ann", early, db => predict(edit db, "ann", [1])).contains(rule)
+  expect broken("ann", early, db => db.predictions.remove(("race", "ann"))).contains(rule)
+  expect broken("ann", early, db => db.entries.remove(("race", "ann"))).contains(rule)
+  expect broken("bo", early, db => db.entries.put(("race", "bo"), Entry { bib: 2 })).contains(rule)
+  expect broken("bo", early, db => predict(edit db, "bo", [1, 2])).contains(rule)
+}
+
+test "only a runner enters or withdraws, and only before the start" {
+  expect broken("bo", early, db => enter(edit db, "bo", 2)) == ""
+  expect broken("ann", early, db => withdraw(edit db, "ann")) == ""
+  expect broken("bo", start, db => enter(edit db, "bo", 2)) != ""
+  expect broken("olga", early, db => withdraw(edit db, "ann")) != ""
+  expect broken("ann", early, db => enter(edit db, "ann", 7)).contains("enters or withdraws")
+}
+
+test "nobody runs in a race that they organize or time" {
+  rule = "nobody runs in a race"
+  expect broken("omar", early, db => enter(edit db, "omar", 2)) == ""
+  expect broken("olga", early, db => enter(edit db, "olga", 2)).contains(rule)
 }

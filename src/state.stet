@@ -1,8 +1,10 @@
 // What the server saves, and the rules that it follows. Rows are held in memory, and each change is
 // synced to a log on disk before the reply is sent.
 import server/members
+import server/private_rows { Private }
 import server/saved_state
 import server/store
+import ../share/clock { Seconds }
 import ./race { Race }
 import ./roles { Role }
 import ./rules
@@ -11,10 +13,25 @@ import ./rules
 pub type UserName = Text
   where not it.is_blank() and it.char_count() <= 100, "Enter a name of up to 100 characters."
 
+// A race's id, and then a user's.
+pub type InRace = (Text, Text)
+
+pub data Entry { bib: Int }
+
+pub data EntryIndexes { bib: store.Index<(Text, Int)> }
+
+pub EntryIndexes is store.Indexes<InRace, Entry> {
+  fn add_keys(edit self, key: InRace, entry: Entry) { @bib.add_unique((key.0, entry.bib)) }
+}
+
+pub data Prediction { sections: List<Seconds> }
+
 pub type State {
   // By user id. Show these to others, and not email addresses.
   pub names: store.Table<Text, UserName> = store.Table(),
   pub races: store.Table<Text, Race> = store.Table(),  // by id
+  pub entries: store.Table<InRace, Entry, store.InMemory, EntryIndexes> = store.Table(),
+  pub predictions: store.Table<InRace, Private<Prediction>> = store.Table(),
 }
 
 pub State is store.Tables
@@ -41,7 +58,7 @@ pub State is saved_state.Stored {
   // nothing is saved. rules.stet spells each one out.
   fn rules(before: State, after: State, edit tx: saved_state.Tx) {
     // A new table won't compile until it's listed here, as a reminder to give it rules.
-    State { names: _, races: _ } = after
+    State { names: _, races: _, entries: _, predictions: _ } = after
 
     tx.guard_rule("only staff can set someone else's name", rules.own_names(before, after, tx))
 
@@ -62,5 +79,35 @@ pub State is saved_state.Stored {
       rules.start_is_for_good(before, after, tx),
     )
     proved require start_is_for_good
+
+    fixed_distances = tx.keeps_rule(
+      "no checkpoint moves once someone has entered",
+      rules.fixed_distances(before, after, tx),
+    )
+    proved require fixed_distances
+
+    sealed_predictions = tx.keeps_rule(
+      "only its runner changes a prediction, and only before the start",
+      rules.sealed_predictions(before, after, tx),
+    )
+    proved require sealed_predictions
+
+    whole_predictions = tx.keeps_rule(
+      "every entrant has a prediction, with a time for each section",
+      rules.whole_predictions(before, after, tx),
+    )
+    proved require whole_predictions
+
+    own_entries = tx.keeps_rule(
+      "only a runner enters or withdraws, and only before the start",
+      rules.own_entries(before, after, tx),
+    )
+    proved require own_entries
+
+    officials_stay_out = tx.keeps_rule(
+      "nobody runs in a race that they organize or time",
+      rules.officials_stay_out(before, after, tx),
+    )
+    proved require officials_stay_out
   }
 }
