@@ -61,3 +61,6 @@ pub fn pace(seconds: Int, meters: Int) -> Int {
 }
 
 pub fn pace_text(seconds: Int, meters: Int) -> Text { "{clock_text(pace(seconds, meters))} /km" }
+
+// Nobody keeps up two minutes a kilometer, so such a time is probably a typing mistake.
+pub fn is_superhuman(seconds: Int, meters: Int) -> Bool { seconds * 1000 < meters * 120 }

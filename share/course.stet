@@ -39,6 +39,26 @@ pub fn section_meters(checkpoints: [Checkpoint], section: Int) -> Int {
   checkpoints[section].km.units - meters_before(checkpoints, section)
 }
 
+// Names the sections from `first` through `last` by where they begin and end.
+pub fn stretch_name(checkpoints: [Checkpoint], first: Int, last: Int) -> Text {
+  from: Text = if first == 0 { "Start" } else { checkpoints[first - 1].name }
+  "{from} → {checkpoints[last].name}"
+}
+
+// Shares a finish time among the sections by their lengths. Rounding each checkpoint's time, and
+// not each section's, makes them add up exactly.
+pub fn split_evenly(checkpoints: [Checkpoint], finish: Int) -> List<Int> {
+  whole = total_meters(checkpoints)
+  var sections = List<Int>(), previous = 0
+  for checkpoint in checkpoints {
+    due = (finish * checkpoint.km.units + whole / 2) / whole
+    sections.push(due - previous)
+    previous = due
+  }
+
+  sections
+}
+
 pub fn km_text(meters: Int) -> Text {
   var text = "{Km.units(meters)}"
   while text.ends_with("0") { text.truncate(text.size - 1) }

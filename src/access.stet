@@ -43,6 +43,11 @@ pub fn entry(db: State, race_id: Str, runner_id: Str) -> Entry? {
   db.entries.get((race_id, runner_id))
 }
 
+// Returns each runner's id and entry, in the order of their bibs.
+pub fn entries(db: State, race_id: Str) -> List<(Text, Entry)> {
+  db.entries.all_by(it => it.bib).under(race_id).map(row => (row.key().1, row.value()))
+}
+
 pub fn entrant_count(db: State, race_id: Str) -> Int { db.entries.count_under(race_id) }
 
 pub fn is_official(db: State, user_id: Str, race_id: Str) -> Bool {

@@ -15,6 +15,7 @@ test "each route keeps users apart" with scenarios {
     :shared("/_calls/account/join"),
     :shared("/_calls/reset/*"),
     :shared("/_calls/races/*"),
+    :shared("/_calls/entering/start_list"),
     :shared_input("/_calls/entering/*", "id"),  // Anyone may enter any race.
   ])
 }
@@ -41,17 +42,17 @@ test "before the start, not even the organizer or an admin can tell what a runne
     (olga, ann) = (organizer(), joined("Ann"))
     id = new_race(olga)
     rival = enter("Bo", id, ["55:00", "55:00", "55:00", "1:05:00"])
+    outsiders = [olga, signed_in("admin"), rival, anonymous()]
     _ = worlds.secretly_either(
       owner: ann,
-      outsiders: [olga, signed_in("admin"), rival, anonymous()],
+      outsiders: outsiders,
       () => ann.post_call(sealing(ann, id, ["50:00", "51:00", "52:00", "1:03:00"])),
       () => ann.post_call(sealing(ann, id, ["1:10:00", "1:11:00", "1:12:00", "1:33:00"])),
     )
 
     // The test can't make up a plan by itself.
-    for outsider in [rival, olga, signed_in("admin")] {
-      _ = outsider.post_call(sealing(outsider, id, ["50:00", "51:00", "52:00", "1:03:00"]))
-    }
+    guess = sealing(olga, id, ["50:00", "51:00", "52:00", "1:03:00"])
+    for outsider in outsiders { _ = outsider.post_call(guess) }
   })
 }
 

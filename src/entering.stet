@@ -1,10 +1,12 @@
 // Entering a race. A runner enters by sealing a prediction, so no entrant is without one.
 import calls { Edit }
+import fields
 import server/backend { Tx, User }
 import server/private_rows { Private }
 import ../share/clock { ClockTime, Seconds }
 import ../share/course { Checkpoint, Distance }
 import ./access
+import ./account
 import ./state { Entry, Prediction, State }
 
 // A section goes by the distance at which it ends. So if the course changes while someone is
@@ -22,6 +24,16 @@ fn Plan.new(course: [Checkpoint], prediction: Prediction?) -> Plan {
   }
 
   Plan { sections }
+}
+
+pub data Entrant { bib: Int, name: Text }
+
+pub Entrant is fields.Fields
+
+export query start_list(db: State, id: Text) -> List<Entrant> {
+  access.entries(db, id).map(((runner_id, entry)) => {
+    Entrant { bib: entry.bib, name: account.name_of(db, runner_id) }
+  })
 }
 
 export query my_plan(user: User, db: State, id: Text) -> Plan {

@@ -1,5 +1,6 @@
 import tasks
-import server/scenarios { wait }
+import test_tabs { BrowserTab, css }
+import server/scenarios { becomes_true, wait }
 import ./account { joined, signed_in }
 import ./helpers { enter, new_race, organizer, refusal, sealing, times_of }
 import ./main { play }
@@ -97,5 +98,109 @@ test "runners who enter at the same moment get different bibs" {
       bibs = runners.filter_map(runner => runner.send(Server.races.overview(id)).my_bib)
       expect bibs.sorted() == [1, 2, 3]
     })
+  })
+}
+
+// ## Through the page
+
+fn typed_times(tab: BrowserTab) -> List<Text> {
+  ["Bridge", "Mill", "Park", "Finish"].map(name => tab.value("Time to {name}"))
+}
+
+test "a runner spreads a finish time over the course, adjusts it and enters" with test_tabs {
+  play(() => {
+    id = new_race(organizer())
+    (_, ann) = (enter("Bo", id, steady), joined("Ann"))
+    tab = ann.open_tab("/races/{id}")
+    tab.click("Predict and enter")
+    expect tab.texts(css(".stats dd")) == ["–", "–"]
+
+    // In four hours, they pass 10, 20 and 30 km after 3412.7, 6825.5 and 10238.2 seconds.
+    tab.type("Start from a finish time", "4:00:00")
+    tab.click("Spread it evenly")
+    expect typed_times(tab) == ["56:53", "56:52", "56:53", "1:09:22"]
+
+    tab.type("Time to Finish", "1.19.22")
+    expect tab.texts(css(".pace")) == ["5:41 /km", "5:41 /km", "5:41 /km", "6:30 /km"]
+    expect tab.texts(css("div.elapsed")) == ["56:53", "1:53:45", "2:50:38", "4:10:00"]
+    expect tab.texts(css(".stats dd")) == ["4:10:00", "5:55 /km"]
+
+    tab.click("Seal and enter")
+    expect tab.is_visible("You're in, with bib 2")
+    expect times_of(ann, id) == ["56:53", "56:52", "56:53", "1:19:22"]
+    tab.click("Race")
+    expect tab.texts(css("tbody td")) == ["1", "Bo", "2", "Ann"] and tab.is_visible("2 runners")
+    tab.click("Races")
+    expect tab.texts(css(".race .bib")) == ["2"]
+  })
+}
+
+test "a mistyped time is explained, and a change isn't taken for sealed" with test_tabs {
+  play(() => {
+    id = new_race(organizer())
+    tab = enter("Ann", id, steady).open_tab("/races/{id}/prediction")
+    reminder = "Your changes don't count until you seal them."
+    expect not tab.is_visible(reminder) and not tab.is_visible("A world record?")
+    tab.type("Time to Mill", "1:05")
+    expect tab.is_visible(reminder) and tab.is_visible("A world record?")
+    tab.type("Time to Mill", "65")
+    tab.click("Seal the changes")
+    expect tab.has_text(css(".field-error"), "27:30")
+    tab.type("Time to Mill", "65:00")
+    tab.click("Seal the changes")
+    expect not tab.is_visible(reminder)
+  })
+}
+
+test "a runner enters once, whatever the network does" with test_tabs {
+  play(() => {
+    (id, ann) = (new_race(organizer()), joined("Ann"))
+    tab = ann.open_tab("/races/{id}/prediction")
+    tab.type("Start from a finish time", "4:00:00")
+    tab.click("Spread it evenly")
+    tab.set_network(each(:lost_request(1), :lost_reply(1), :repeat(5s)))
+    tab.click("Seal and enter")
+    wait(45s)
+    expect tab.is_visible("You're in, with bib 1") and tab.is_visible("1 runner")
+  })
+}
+
+test "a form that's still open at the start closes, and the sealed prediction stands"
+    with test_tabs {
+  play(() => {
+    id = new_race(organizer())
+    ann = enter("Ann", id, steady)
+    wait(59m + 30s)
+    tab = ann.open_tab("/races/{id}/prediction")
+    tab.type("Time to Mill", "40:00")
+    closed = "The race has started, so predictions can no longer be made or changed."
+    expect becomes_true(40s, () => tab.is_visible(closed))
+    expect times_of(ann, id)[1] == "1:00:00"
+  })
+}
+
+test "a form follows a course that changes while it's being filled in" with test_tabs {
+  play(() => {
+    olga = organizer()
+    id = new_race(olga)
+    tab = joined("Ann").open_tab("/races/{id}/prediction")
+    tab.type("Time to Bridge", "50:00")
+    saved = olga.send(Server.organizing.details_of(id))
+    var shorter = copy saved
+    _ = shorter.checkpoints.remove(2)
+    _ = olga.send(Server.organizing.update(id, Edit.of(saved, shorter)))
+    expect becomes_true(5s, () => tab.count(css(".section input")) == 3)
+    expect tab.value("Time to Bridge") == "50:00" and tab.is_visible("22.195 km")
+  })
+}
+
+test "a runner withdraws, and leaves the start list" with test_tabs {
+  play(() => {
+    id = new_race(organizer())
+    tab = enter("Ann", id, steady).open_tab("/races/{id}")
+    tab.click("Review it")
+    tab.click("Withdraw from the race")
+    tab.click("Withdraw")
+    expect tab.is_visible("Nobody has entered yet.") and tab.is_visible("Predict and enter")
   })
 }

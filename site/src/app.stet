@@ -7,6 +7,7 @@ import ./home_screen
 import ./manage_screen
 import ./new_race_screen
 import ./people_screen
+import ./prediction_screen
 import ./race_screen
 import ./reset_screens
 import ./sign_in { SignInForm }

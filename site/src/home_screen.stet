@@ -4,6 +4,7 @@ import locale
 import ../../share/course { km_text, total_meters }
 import ../../src/account
 import ../../src/races { Overview }
+import ./bib { Bib }
 import ./layout { Shell }
 import ./phase_badge { PhaseBadge }
 
@@ -49,5 +50,9 @@ view RaceCard(race: Overview) {
     </div>
     <h3><a href="/races/{race.id}">{race.name}</a></h3>
     <p class="muted">"{locale.date_time(race.starts_at)} · {race.place}"</p>
+    <div class="row">
+      <span class="muted">{race.entrants.with_noun("runner", "runners")}</span>
+      if race.my_bib is some(bib) { <span class="row end">"Your bib"<Bib number={bib}/></span> }
+    </div>
   </li>
 }

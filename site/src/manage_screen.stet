@@ -41,7 +41,12 @@ view RaceEditor(race: Overview, details: Details) {
       </div>
       <div class="card stack tight">
         <h2>"Course"</h2>
-        <CheckpointFields details={edit @draft}/>
+        if race.entrants > 0 {
+          <p class="muted">
+            "Runners have sealed predictions, so checkpoints can only be renamed."
+          </p>
+        }
+        <CheckpointFields details={edit @draft} is_fixed={race.entrants > 0}/>
       </div>
     </div>
     <footer><button class="primary">"Save changes"</button></footer>

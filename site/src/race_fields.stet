@@ -18,7 +18,7 @@ pub view DetailFields(edit details: Draft<Details>) {
   <label>"Notes for runners" <textarea rows="3" value={edit @details.about}></textarea></label>
 }
 
-pub view CheckpointFields(edit details: Draft<Details>) {
+pub view CheckpointFields(edit details: Draft<Details>, is_fixed: Bool = false) {
   <div class="checkpoint muted" aria-hidden="true">
     <span>"Checkpoint"</span>
     <span>"Km from the start"</span>
@@ -37,6 +37,7 @@ pub view CheckpointFields(edit details: Draft<Details>) {
           aria-label="Km to checkpoint {i + 1}"
           inputmode="decimal"
           value={edit @details.checkpoints[i].km}
+          readonly={is_fixed}
           required
         />
       </div>
@@ -44,6 +45,7 @@ pub view CheckpointFields(edit details: Draft<Details>) {
         type="button"
         class="ghost icon"
         aria-label="Remove checkpoint {i + 1}"
+        disabled={is_fixed}
         on.click={_ = @details.checkpoints.remove(i)}
       >
         <Icon name={icons.x}/>
@@ -53,7 +55,7 @@ pub view CheckpointFields(edit details: Draft<Details>) {
   <div class="row">
     <button
       type="button"
-      disabled={@details.checkpoints.size >= max_checkpoints}
+      disabled={is_fixed or @details.checkpoints.size >= max_checkpoints}
       on.click={@details.checkpoints.add().id.set(Random.below(1 << 50))}
     >
       <Icon name={icons.plus}/>

@@ -14,6 +14,9 @@ pub view RaceLayout(id: Text, children: view()) at "/races/{id}" in Shell {
   <Banner race={@race}/>
   <nav class="race-nav" aria-label="This race">
     <NavLink id={id} screen="" label="Race"/>
+    if @race.phase is :entering and not @race.is_official {
+      <NavLink id={id} screen="prediction" label="My prediction"/>
+    }
     if @race.may_manage { <NavLink id={id} screen="manage" label="Manage"/> }
   </nav>
   children()
@@ -28,6 +31,7 @@ view Banner(race: Overview) {
         <li><Icon name={icons.calendar}/>{locale.date_time(race.starts_at)}</li>
         <li><Icon name={icons.map_pin}/>{race.place}</li>
         <li><Icon name={icons.route}/>{km_text(total_meters(race.course))}</li>
+        <li><Icon name={icons.users}/>{race.entrants.with_noun("runner", "runners")}</li>
       </ul>
     </div>
   </div>

@@ -1,26 +1,53 @@
 // A race's first screen.
-import ../../src/races
+import icons { Icon }
+import ../../src/races { Overview }
+import ./bib { Bib }
 import ./course_line { CourseLine }
 import ./race_layout { RaceLayout }
+import ./start_list { StartList }
 
 view RaceScreen(id: Text) at "/races/{id}" in RaceLayout {
   live race = await Server.races.overview(id)
 
-  if @race.phase is :called_off {
-    <p class="alert danger">"This race has been called off. Its predictions stay private."</p>
-  }
   <div class="columns">
     <div class="stack wide">
+      if @race.phase is :called_off {
+        <p class="alert danger">"This race has been called off. Its predictions stay private."</p>
+      } else if @race.phase is :entering and not @race.is_official {
+        <Invitation race={@race}/>
+      }
+      <h2>"Start list"</h2>
+      <StartList race_id={id}/>
+    </div>
+    <div class="stack">
       <div class="card stack">
-        <h2>"From the organizer, {@race.organizer}"</h2>
-        <p class="notes">
-          if @race.about.is_blank() { "No notes yet." } else { {@race.about} }
-        </p>
+        <h2>"The course"</h2>
+        <CourseLine course={@race.course}/>
+      </div>
+      <div class="card stack tight">
+        <h2>"Organized by {@race.organizer}"</h2>
+        if not @race.about.is_blank() { <p class="notes">{@race.about}</p> }
       </div>
     </div>
-    <div class="card stack">
-      <h2>"The course"</h2>
-      <CourseLine course={@race.course}/>
-    </div>
+  </div>
+}
+
+view Invitation(race: Overview) {
+  <div class="card row invitation">
+    if race.my_bib is some(bib) {
+      <span class="mark"><Bib number={bib}/></span>
+      <div>
+        <h2>"Your prediction is sealed"</h2>
+        <p class="muted">"Only you can see it until the start. Leave your watch at home!"</p>
+      </div>
+      <a class="button" href="/races/{race.id}/prediction">"Review it"</a>
+    } else {
+      <span class="mark"><Icon name={icons.mail}/></span>
+      <div>
+        <h2>"How well do you know your pace?"</h2>
+        <p class="muted">"Seal a time for each section. The closest runner wins, however slow."</p>
+      </div>
+      <a class="button primary" href="/races/{race.id}/prediction">"Predict and enter"</a>
+    }
   </div>
 }

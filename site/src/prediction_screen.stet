@@ -1,0 +1,167 @@
+// Where a runner enters the race, and changes their prediction until it starts.
+import editing { Draft }
+import icons { Icon }
+import locale
+import router
+import widgets/dialog
+import widgets/toasts
+import ../../share/clock { ClockTime, Seconds, clock_text, is_superhuman, pace_text }
+import ../../share/course { Checkpoint, km_text, section_meters, stretch_name, total_meters }
+import ../../src/entering { Plan }
+import ../../src/races { Overview }
+import ./race_layout { RaceLayout }
+
+view PredictionScreen(id: Text) at "/races/{id}/prediction" in RaceLayout {
+  live race = await Server.races.overview(id)
+  live plan = await Server.entering.my_plan(id)
+
+  <title>"Your prediction for {@race.name}"</title>
+  if @race.is_official {
+    <p class="empty">"You can't run in a race that you organize or time."</p>
+  } else if @race.phase is :entering {
+    <Planner race={@race} plan={@plan}/>
+  } else if @race.phase is :called_off {
+    <p class="empty">"This race has been called off."</p>
+  } else {
+    <p class="empty">"The race has started, so predictions can no longer be made or changed."</p>
+  }
+}
+
+view Planner(race: Overview, plan: Plan) {
+  var draft = Draft.of(plan)
+  live times = @draft.sections.map(section => section.time.value()?.seconds)
+
+  fn spread_evenly(finish: ClockTime) {
+    for i, seconds in course.split_evenly(race.course, finish.seconds) {
+      if i >= @draft.sections.size { return }
+      @draft.sections[i].time.set(Seconds.of(seconds).map(it => ClockTime { seconds: it }))
+    }
+  }
+
+  <div class="columns">
+    <div class="card stack wide">
+      <h2>"How long will each section take you?"</h2>
+      <form class="row even-pace" on.submit={spread_evenly(form)}>
+        <label>
+          "Start from a finish time"
+          <input
+            name="finish"
+            inputmode="decimal"
+            placeholder="4:30:00"
+            autocomplete="off"
+            required
+          />
+        </label>
+        <button>"Spread it evenly"</button>
+      </form>
+      <form
+        class="full"
+        edits={edit @draft}
+        key={race.id}
+        on.submit={
+          await Server.entering.seal(race.id, form)
+          toasts.show("Your prediction is sealed.", kind: :success)
+        }
+      >
+        <SectionFields plan={edit @draft} course={race.course} times={@times}/>
+        <footer>
+          <button class="primary">
+            <Icon name={icons.lock}/>
+            if race.my_bib is none { "Seal and enter" } else { "Seal the changes" }
+          </button>
+        </footer>
+      </form>
+    </div>
+    <div class="stack">
+      <Totals course={race.course} times={@times}/>
+      <SealNote race={race} is_changed={@draft.value() != plan}/>
+    </div>
+  </div>
+}
+
+view SectionFields(edit plan: Draft<Plan>, course: [Checkpoint], times: [Seconds?]) {
+  <div>
+    <div class="section heading muted" aria-hidden="true">
+      <span>"Section"</span>
+      <span>"Your time"</span>
+      <span>"Pace"</span>
+      <span class="elapsed">"Race clock"</span>
+    </div>
+    // The form takes in a change to the course just after it's drawn, so the two can differ.
+    for i, _section in @plan.sections if i < course.size and i < times.size {
+      meters = section_meters(course, i)
+      <div class="section">
+        <div>{stretch_name(course, i, i)}<small class="muted">{km_text(meters)}</small></div>
+        <div>
+          <input
+            aria-label="Time to {course[i].name}"
+            inputmode="decimal"
+            placeholder="mm:ss"
+            autocomplete="off"
+            value={edit @plan.sections[i].time}
+            required
+          />
+        </div>
+        <div class="pace">
+          if times[i] is some(seconds) {
+            {pace_text(seconds, meters)}
+            if is_superhuman(seconds, meters) { <small class="warning">"A world record?"</small> }
+          }
+        </div>
+        <div class="elapsed muted">
+          if sum_if_whole(times[..i + 1]) is some(sum) { {clock_text(sum)} }
+        </div>
+      </div>
+    }
+  </div>
+}
+
+// Returns none while any of the times is blank.
+fn sum_if_whole(times: [Seconds?]) -> Int? {
+  var sum = 0
+  for time in times { sum += try time }
+  sum
+}
+
+view Totals(course: [Checkpoint], times: [Seconds?]) {
+  live finish = sum_if_whole(times)
+
+  <dl class="stats">
+    <div><dt>"Predicted finish"</dt><dd>{@finish.map(it => clock_text(it)) else "–"}</dd></div>
+    <div>
+      <dt>"Average pace"</dt>
+      <dd>{@finish.map(it => pace_text(it, total_meters(course))) else "–"}</dd>
+    </div>
+  </dl>
+}
+
+view SealNote(race: Overview, is_changed: Bool) {
+  fn withdraw() {
+    if await dialog.confirm(
+      "Withdraw from {race.name}?",
+      detail: "Your prediction will be deleted. You can enter again until the start.",
+      accept: "Withdraw",
+      is_destructive: true,
+    ) {
+      await Server.entering.withdraw(race.id)
+      router.push("/races/{race.id}")
+    }
+  }
+
+  <div class="card stack">
+    if race.my_bib is some(bib) {
+      <h2>"You're in, with bib {bib}"</h2>
+      if is_changed {
+        <p class="alert warning">"Your changes don't count until you seal them."</p>
+      }
+    } else {
+      <h2>"You haven't entered yet"</h2>
+    }
+    <p class="muted">
+      "Nobody else can see your prediction until the start, not even the organizer. You can change it until then: {locale.date_time(race.starts_at)}."
+    </p>
+    if race.my_bib is not none {
+      <div><button on.click={await withdraw()}>"Withdraw from the race"</button></div>
+    }
+  </div>
+}
