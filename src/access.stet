@@ -51,7 +51,12 @@ pub fn entries(db: State, race_id: Str) -> List<(Text, Entry)> {
 pub fn entrant_count(db: State, race_id: Str) -> Int { db.entries.count_under(race_id) }
 
 pub fn is_official(db: State, user_id: Str, race_id: Str) -> Bool {
-  db.races.get(race_id)?.organizer_id == user_id
+  db.races.get(race_id)?.organizer_id == user_id or db.timekeepers.has((race_id, user_id))
+}
+
+pub fn timekeeper_ids(db: State, user: User, race_id: Str) -> List<Text> {
+  _ = race_to_manage(db, user.id, user.role, race_id)
+  db.timekeepers.all().under(race_id).map(row => row.key().1)
 }
 
 pub fn race_to_enter(db: State, user_id: Str, id: Str) -> Race {

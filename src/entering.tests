@@ -2,14 +2,13 @@ import tasks
 import test_tabs { BrowserTab, css }
 import server/scenarios { becomes_true, wait }
 import ./account { joined, signed_in }
-import ./helpers { enter, new_race, organizer, refusal, sealing, times_of }
+import ./helpers { enter, new_race, organizer, refusal, sealing, steady, times_of }
 import ./main { play }
 import ./organizing
 import ./races
 
 with scenarios
 
-const steady: [Str] = ["1:00:00", "1:00:00", "1:00:00", "1:15:00"]
 const brisk: [Str] = ["50:00", "50:00", "50:00", "1:00:00"]
 
 test "a runner keeps their bib when they change their prediction, and can withdraw" {

@@ -35,6 +35,8 @@ pub fn new_race(organizer: TestClient) -> Text {
   organizer.send(Server.organizing.create(details()))
 }
 
+pub const steady: [Str] = ["1:00:00", "1:00:00", "1:00:00", "1:15:00"]
+
 // The call that a runner's form would make, with these times typed into it.
 pub fn sealing(runner: TestClient, race_id: Str, times: [Str]) -> ExportCall<Plan> {
   saved = runner.send(Server.entering.my_plan(race_id))

@@ -87,8 +87,19 @@ pub fn own_entries(before: State, after: State, tx: Tx) -> Bool {
   })
 }
 
+// ## Timekeepers and times
+
 pub fn officials_stay_out(before: State, after: State, _tx: Tx) -> Bool {
   after.entries.all_changes(before.entries, ((race_id, runner_id), old_entry, _) => {
-    old_entry is not none or after.races.get(race_id)?.organizer_id != runner_id
+    old_entry is not none or not access.is_official(after, runner_id, race_id)
+  })
+    and after.timekeepers.all_changes(before.timekeepers, (key, _, timekeeper) => {
+      timekeeper is none or not after.entries.has(key)
+    })
+}
+
+pub fn managed_timekeepers(before: State, after: State, tx: Tx) -> Bool {
+  after.timekeepers.all_changes(before.timekeepers, ((race_id, _), _, _) => {
+    access.may_manage(before, tx.user_id, tx.role, race_id)
   })
 }

@@ -5,7 +5,7 @@ import server/saved_state
 import ../share/clock { Seconds }
 import ../share/course { Checkpoint, Course }
 import ./race { Race }
-import ./state { Entry, Prediction }
+import ./state { Entry, Prediction, Timekeeper }
 
 const start = Moment.from_seconds(1_000_000)
 const early = start - 1ms
@@ -21,12 +21,17 @@ fn olgas_race() -> Race {
   }
 }
 
-// Ann has entered Olga's race.
+// Ann has entered Olga's race, and Tim times it.
 fn sample_state() -> State {
   var sample = State {}
   sample.races.insert("race", olgas_race())
   enter(edit sample, "ann", 1)
+  appoint(edit sample, "tim")
   sample
+}
+
+fn appoint(edit db: State, user_id: Str) {
+  db.timekeepers.put(("race", user_id), Timekeeper { appointed_by: "olga" })
 }
 
 fn enter(edit db: State, runner_id: Str, bib: Int) {
@@ -135,4 +140,13 @@ test "nobody runs in a race that they organize or time" {
   rule = "nobody runs in a race"
   expect broken("omar", early, db => enter(edit db, "omar", 2)) == ""
   expect broken("olga", early, db => enter(edit db, "olga", 2)).contains(rule)
+  expect broken("tim", early, db => enter(edit db, "tim", 2)).contains(rule)
+  expect broken("olga", early, db => appoint(edit db, "ann")).contains(rule)
+}
+
+test "only its organizer or an admin chooses a race's timekeepers" {
+  rule = "chooses a race's timekeepers"
+  expect broken(each("olga", "admin"), start, db => appoint(edit db, "bo")) == ""
+  expect broken(each("bo", "tim", "omar"), start, db => appoint(edit db, "bo")).contains(rule)
+  expect broken("ann", start, db => db.timekeepers.remove(("race", "tim"))).contains(rule)
 }

@@ -26,12 +26,15 @@ pub EntryIndexes is store.Indexes<InRace, Entry> {
 
 pub data Prediction { sections: List<Seconds> }
 
+pub data Timekeeper { appointed_by: Text }
+
 pub type State {
   // By user id. Show these to others, and not email addresses.
   pub names: store.Table<Text, UserName> = store.Table(),
   pub races: store.Table<Text, Race> = store.Table(),  // by id
   pub entries: store.Table<InRace, Entry, store.InMemory, EntryIndexes> = store.Table(),
   pub predictions: store.Table<InRace, Private<Prediction>> = store.Table(),
+  pub timekeepers: store.Table<InRace, Timekeeper> = store.Table(),
 }
 
 pub State is store.Tables
@@ -58,7 +61,7 @@ pub State is saved_state.Stored {
   // nothing is saved. rules.stet spells each one out.
   fn rules(before: State, after: State, edit tx: saved_state.Tx) {
     // A new table won't compile until it's listed here, as a reminder to give it rules.
-    State { names: _, races: _, entries: _, predictions: _ } = after
+    State { names: _, races: _, entries: _, predictions: _, timekeepers: _ } = after
 
     tx.guard_rule("only staff can set someone else's name", rules.own_names(before, after, tx))
 
@@ -109,5 +112,11 @@ pub State is saved_state.Stored {
       rules.officials_stay_out(before, after, tx),
     )
     proved require officials_stay_out
+
+    managed_timekeepers = tx.keeps_rule(
+      "only its organizer or an admin chooses a race's timekeepers",
+      rules.managed_timekeepers(before, after, tx),
+    )
+    proved require managed_timekeepers
   }
 }

@@ -4,14 +4,20 @@ import widgets/dialog
 import widgets/toasts
 import ../../src/organizing { Details }
 import ../../src/races { Overview }
+import ../../src/timekeepers
 import ./race_fields { CheckpointFields, DetailFields }
 import ./race_layout { RaceLayout }
+import ./timekeeper_list { TimekeeperList }
 
 view ManageScreen(id: Text) at "/races/{id}/manage" in RaceLayout {
   live race = await Server.races.overview(id)
   live details = await Server.organizing.details_of(id)
+  live appointed = await Server.timekeepers.list(id)
 
   <title>"Manage {@race.name}"</title>
+  if @race.phase is not :called_off {
+    <TimekeeperList race_id={id} appointed={@appointed}/>
+  }
   match @race.phase {
     :entering => {
       <RaceEditor race={@race} details={@details}/>
