@@ -41,3 +41,5 @@
 - Sealing a prediction is how you enter. Its sections add up to less than 100 hours, and no pace is too slow or too fast.
 - A new entrant's bib is one more than the highest in the race, and stays theirs unless they withdraw.
 - Checkpoints can still be renamed after someone has entered.
+- A race starts by itself at its advertised time, or earlier if its organizer says so. The race clock is the server's, whatever a device's own clock says.
+- After a late gun, the organizer can set the race clock back, but not to before the start, and only while no time has been recorded.

@@ -22,7 +22,11 @@ pub data Race {
   starts_at: Moment,
   course: Course,
   status: Status = :on,
+  gun_delay: Duration = 0s,  // How long after `starts_at` the runners really set off.
 }
+
+// The race clock counts from this.
+pub fn Race.gun_at(self) -> Moment { @starts_at + @gun_delay }
 
 pub fn Race.phase(self, now: Moment) -> Phase {
   // The rules and the mutations both call this, so only these claims would notice a mistake in it.

@@ -15,6 +15,7 @@ pub data Overview {
   about: Text,
   organizer: Text,
   starts_at: Moment,
+  gun_at: Moment,
   course: List<Checkpoint>,
   phase: Phase,
   entrants: Int,
@@ -31,6 +32,7 @@ fn describe(db: State, user: User, now: Moment, id: Str, race: Race) -> Overview
     about: race.about,
     organizer: account.name_of(db, race.organizer_id),
     starts_at: race.starts_at,
+    gun_at: race.gun_at(),
     course: race.course,
     phase: race.phase(now),
     entrants: access.entrant_count(db, id),
@@ -52,3 +54,5 @@ export query list(user: User, db: State, now: Now) -> List<Overview> {
 export query overview(user: User, db: State, now: Now, id: Text) -> Overview {
   describe(db, user, now, id, access.race(db, id))
 }
+
+export query current_time(now: Now) -> Moment { now }

@@ -6,6 +6,7 @@ import ./account_mail
 import ./entering
 import ./organizing
 import ./people
+import ./race_day
 import ./races
 import ./reset
 import ./state { database }
@@ -24,6 +25,7 @@ pub fn add(edit router: backend.Router) {
   entering.add_routes(edit router)
   organizing.add_routes(edit router)
   people.add_routes(edit router)
+  race_day.add_routes(edit router)
   races.add_routes(edit router)
   reset.add_routes(edit router)
   timekeepers.add_routes(edit router)

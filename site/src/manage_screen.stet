@@ -1,10 +1,10 @@
 // Where an organizer runs their race.
 import editing { Draft }
-import widgets/dialog
 import widgets/toasts
 import ../../src/organizing { Details }
 import ../../src/races { Overview }
 import ../../src/timekeepers
+import ./race_day_controls { GunControls, StartControls }
 import ./race_fields { CheckpointFields, DetailFields }
 import ./race_layout { RaceLayout }
 import ./timekeeper_list { TimekeeperList }
@@ -15,16 +15,15 @@ view ManageScreen(id: Text) at "/races/{id}/manage" in RaceLayout {
   live appointed = await Server.timekeepers.list(id)
 
   <title>"Manage {@race.name}"</title>
-  if @race.phase is not :called_off {
-    <TimekeeperList race_id={id} appointed={@appointed}/>
-  }
-  match @race.phase {
-    :entering => {
-      <RaceEditor race={@race} details={@details}/>
-      <CallOff race={@race}/>
-    }
-    :called_off => <p class="empty">"This race has been called off."</p>
-    else => <p class="muted">"The race has started, so its details and its course are fixed."</p>
+  if @race.phase is :called_off {
+    <p class="empty">"This race has been called off."</p>
+  } else {
+    <div class="columns">
+      if @race.phase is :entering { <StartControls race={@race}/> }
+      if @race.phase is :running { <GunControls race={@race}/> }
+      <TimekeeperList race_id={id} appointed={@appointed}/>
+    </div>
+    if @race.phase is :entering { <RaceEditor race={@race} details={@details}/> }
   }
 }
 
@@ -57,21 +56,4 @@ view RaceEditor(race: Overview, details: Details) {
     </div>
     <footer><button class="primary">"Save changes"</button></footer>
   </form>
-}
-
-view CallOff(race: Overview) {
-  fn call_off() {
-    detail = "This can't be undone. Nobody's prediction will be revealed."
-    if await dialog.confirm(
-      "Call off {race.name}?",
-      detail: detail,
-      accept: "Call it off",
-      decline: "Keep the race",
-      is_destructive: true,
-    ) {
-      await Server.organizing.call_off(race.id)
-    }
-  }
-
-  <div><button class="danger" on.click={await call_off()}>"Call off the race"</button></div>
 }

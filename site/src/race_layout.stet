@@ -6,9 +6,12 @@ import ../../share/course { km_text, total_meters }
 import ../../src/races { Overview }
 import ./layout { Shell }
 import ./phase_badge { PhaseBadge }
+import ./server_clock { RaceClock }
 
 pub view RaceLayout(id: Text, children: view()) at "/races/{id}" in Shell {
   live race = await Server.races.overview(id)
+
+  task follow_clock { await server_clock.follow() }
 
   <title>{@race.name}</title>
   <Banner race={@race}/>
@@ -34,6 +37,7 @@ view Banner(race: Overview) {
         <li><Icon name={icons.users}/>{race.entrants.with_noun("runner", "runners")}</li>
       </ul>
     </div>
+    if race.phase is :entering | :running { <RaceClock race={race}/> }
   </div>
 }
 
