@@ -43,3 +43,5 @@
 - Checkpoints can still be renamed after someone has entered.
 - A race starts by itself at its advertised time, or earlier if its organizer says so. The race clock is the server's, whatever a device's own clock says.
 - After a late gun, the organizer can set the race clock back, but not to before the start, and only while no time has been recorded.
+- Times are whole seconds since the gun. One that's more than a minute ahead of the race clock is refused.
+- Recording never overwrites a time. If two timekeepers record the same runner, the first stands and the second is told.

@@ -4,6 +4,7 @@
 import calls
 import server/backend { User }
 import server/private_rows
+import ../share/clock { Seconds }
 import ./race { Race }
 import ./roles { Role }
 import ./state { Entry, Prediction, State }
@@ -48,6 +49,12 @@ pub fn entries(db: State, race_id: Str) -> List<(Text, Entry)> {
   db.entries.all_by(it => it.bib).under(race_id).map(row => (row.key().1, row.value()))
 }
 
+pub fn runner_with_bib(db: State, race_id: Str, bib: Int) -> (Text, Entry) {
+  (key, found) = db.entries.find(it => it.bib, (race_id, bib))
+    else fail calls.not_found("Nobody in this race has bib {bib}.")
+  (key.1, found)
+}
+
 pub fn entrant_count(db: State, race_id: Str) -> Int { db.entries.count_under(race_id) }
 
 pub fn is_official(db: State, user_id: Str, race_id: Str) -> Bool {
@@ -65,6 +72,29 @@ pub fn race_to_enter(db: State, user_id: Str, id: Str) -> Race {
   }
 
   race(db, id)
+}
+
+// ## Times
+// Every member may see the times.
+
+pub fn passed(db: State, race_id: Str, saved: Race, runner_id: Str) -> List<Seconds?> {
+  db.times.get((race_id, runner_id))?.passed else saved.course.map(_ => none)
+}
+
+pub fn has_times(db: State, race_id: Str) -> Bool { db.times.count_under(race_id) > 0 }
+
+pub fn may_time(db: State, user_id: Str, role: Int, race_id: Str) -> Bool {
+  may_manage(db, user_id, role, race_id)
+    or (db.timekeepers.has((race_id, user_id)) and not db.entries.has((race_id, user_id)))
+}
+
+pub fn race_to_time(db: State, user_id: Str, role: Int, id: Str) -> Race {
+  saved = race(db, id)
+  if not may_time(db, user_id, role, id) {
+    fail calls.forbidden("Only this race's timekeepers can do that.")
+  }
+
+  saved
 }
 
 // ## Predictions

@@ -1,11 +1,12 @@
 import server/access_test { Customer }
-import server/scenarios { anonymous }
+import server/scenarios { TestClient, anonymous }
 import server/two_worlds
 import ./account { joined, signed_in }
-import ./helpers { details, enter, new_race, organizer, sealing }
+import ./helpers { correcting, details, enter, new_race, organizer, recording, sealing, steady }
 import ./main { play }
 import ./people { invited }
 import ./organizing
+import ./race_day
 
 // This fails if a user can see or change what's another's, or use what's only for staff. It finds
 // each export by itself, and what's meant to be shared is listed here.
@@ -71,13 +72,24 @@ fn set_up_users(name: Str) -> Customer {
     (invited("clerk-{name}", :organizer), invited("left-{name}", :organizer))
   race_id = clerk.send(Server.organizing.create(details("{name}'s race")))
   _ = user.send(sealing(user, race_id, ["50:00", "51:00", "52:00", "1:03:00"]))
+  time_a_race(clerk, user, name)
   Customer {
     people: [user],
     staff: [copy admin, copy clerk],  // They may see every user's data.
     staff_only: [
       "/_calls/people/*", "/_calls/organizing/*", "/_calls/race_day/*", "/_calls/timekeepers/*",
+      "/_calls/timing/*",
     ],
     refused: [(signed_out, "/_calls/account/my_name"), (clerk, only_for_admins)],
     leavers: [(leaver, admin.new_call(Server.people.set_disabled(leaver_id, true)))],
   }
+}
+
+// The test can't work out by itself how to get a race under way, or how to write a time.
+fn time_a_race(clerk: TestClient, runner: TestClient, name: Str) {
+  id = clerk.send(Server.organizing.create(details("{name}'s timed race")))
+  _ = runner.send(sealing(runner, id, steady))
+  clerk.send(Server.race_day.start_now(id))
+  clerk.send(recording(id, 0, 1, "0:10"))
+  _ = clerk.send(correcting(id, 0, 1, "0:10", "0:20"))
 }

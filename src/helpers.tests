@@ -6,6 +6,8 @@ import ../share/clock { ClockTime }
 import ./account { joined }
 import ./entering { Plan }
 import ./people { invited }
+import ./timekeepers
+import ./timing { Passing }
 import ./organizing { CheckpointRow, Details }
 
 // A scene begins just after 09:00 UTC on this day.
@@ -54,6 +56,29 @@ pub fn enter(name: Str, race_id: Str, times: [Str]) -> TestClient {
 
 pub fn times_of(runner: TestClient, race_id: Str) -> List<Text> {
   runner.send(Server.entering.my_plan(race_id)).sections.filter_map(it => it.time).map(it => "{it}")
+}
+
+pub fn timekeeper(name: Str, organizer: TestClient, race_id: Str) -> TestClient {
+  (member, user_id) = invited(name)
+  organizer.send(Server.timekeepers.appoint(race_id, user_id))
+  member
+}
+
+pub fn recording(race_id: Str, checkpoint: Int, bib: Int, time: Str) -> ExportCall<()> {
+  seconds = ClockTime.read(time)?.seconds else panic("that isn't a time")
+  Server.timing.record(Passing { race_id, checkpoint, bib }, seconds)
+}
+
+// Either time may be "", for none.
+pub fn correcting(
+  race_id: Str,
+  checkpoint: Int,
+  bib: Int,
+  was: Str,
+  time: Str,
+) -> ExportCall<ClockTime?> {
+  change = Edit.of(ClockTime.read(was), ClockTime.read(time))
+  Server.timing.correct(Passing { race_id, checkpoint, bib }, change)
 }
 
 // Returns the message that a call is refused with, or none if it works.

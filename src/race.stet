@@ -49,6 +49,10 @@ pub fn Race.check_phase(self, needed: Phase, now: Moment) {
   if current != needed { fail calls.invalid(why_not(current, needed)) }
 }
 
+pub fn Race.check_checkpoint(self, checkpoint: Int) {
+  if not 0 <= checkpoint < @course.size { fail calls.not_found("There's no such checkpoint.") }
+}
+
 table why_not(current: Phase, needed: Phase) -> Str {
   :called_off | _         => "This race has been called off."
   :entering   | _         => "The race hasn't started yet."

@@ -17,6 +17,10 @@ export mutation start_now(edit db: State, edit tx: Tx, id: Text) {
 export mutation set_gun(edit db: State, edit tx: Tx, id: Text, fired_at: Moment) {
   race = access.race_to_manage(db, tx.user_id, tx.role, id)
   race.check_phase(:running, tx.now)
+  if access.has_times(db, id) {
+    fail calls.invalid("Times have been recorded by this clock, so it can no longer be set.")
+  }
+
   if fired_at < race.starts_at {
     fail calls.invalid("That would put the gun before the start, when predictions were still open.")
   }

@@ -103,3 +103,27 @@ pub fn managed_timekeepers(before: State, after: State, tx: Tx) -> Bool {
     access.may_manage(before, tx.user_id, tx.role, race_id)
   })
 }
+
+pub fn official_times(before: State, after: State, tx: Tx) -> Bool {
+  after.times.all_changes(before.times, ((race_id, _), _, _) => {
+    access.may_time(before, tx.user_id, tx.role, race_id)
+      and not before.entries.has((race_id, tx.user_id))
+      and is_in_phase(before, race_id, :running, tx.now)
+  })
+}
+
+pub fn whole_times(before: State, after: State, _tx: Tx) -> Bool {
+  after.times.all_changes(before.times, (key, old_times, new_times) => {
+    size = new_times?.passed.size else return true
+    if old_times is some(was) { return size == was.passed.size }
+    after.entries.has(key) and after.races.get(key.0)?.course.size == size
+  })
+}
+
+pub fn logged_times(before: State, after: State, tx: Tx) -> Bool {
+  after.times.all_changes(before.times, (key, _, _) => {
+    after.time_log.count_under(key) > before.time_log.count_under(key)
+  })
+    and after.time_log.all_new_values(before.time_log, it => it.made_by, id => id == tx.user_id)
+    and after.time_log.all_old_rows(before.time_log, _ => false)
+}

@@ -5,7 +5,8 @@ import server/saved_state
 import ../share/clock { Seconds }
 import ../share/course { Checkpoint, Course }
 import ./race { Race }
-import ./state { Entry, Prediction, Timekeeper }
+import ./state { Entry, Prediction, TimeChange, Timekeeper }
+import ./times { Times }
 
 const start = Moment.from_seconds(1_000_000)
 const early = start - 1ms
@@ -21,13 +22,29 @@ fn olgas_race() -> Race {
   }
 }
 
-// Ann has entered Olga's race, and Tim times it.
+// Ann has entered Olga's race, and Tim times it. So that the log has a row, she has a time too.
 fn sample_state() -> State {
   var sample = State {}
   sample.races.insert("race", olgas_race())
   enter(edit sample, "ann", 1)
   appoint(edit sample, "tim")
+  set_times(edit sample, "ann", [7100, none])
+  log(edit sample, "ann", "1", "tim")
   sample
+}
+
+fn set_times(edit db: State, runner_id: Str, passed: List<Seconds?>) {
+  db.times.put(("race", runner_id), Times { passed })
+}
+
+fn log(edit db: State, runner_id: Str, id: Str, made_by: Str) {
+  change = TimeChange { bib: 1, checkpoint: 0, was: none, time: 1, made_by, made_at: start }
+  db.time_log.put(("race", runner_id, id), change)
+}
+
+fn record(edit db: State, runner_id: Str, passed: List<Seconds?>, made_by: Str) {
+  set_times(edit db, runner_id, passed)
+  log(edit db, runner_id, "2", made_by)
 }
 
 fn appoint(edit db: State, user_id: Str) {
@@ -149,4 +166,30 @@ test "only its organizer or an admin chooses a race's timekeepers" {
   expect broken(each("olga", "admin"), start, db => appoint(edit db, "bo")) == ""
   expect broken(each("bo", "tim", "omar"), start, db => appoint(edit db, "bo")).contains(rule)
   expect broken("ann", start, db => db.timekeepers.remove(("race", "tim"))).contains(rule)
+}
+
+test "only a race's timekeepers change its times, and only while it's under way" {
+  rule = "change its times"
+  for user in ["tim", "olga", "admin"] {
+    expect broken(user, start, db => record(edit db, "ann", [7100, 15_000], user)) == ""
+    expect broken(user, early, db => record(edit db, "ann", [7100, 15_000], user)).contains(rule)
+  }
+
+  for user in ["ann", "bo", "omar"] {
+    expect broken(user, start, db => record(edit db, "ann", [7100, 15_000], user)).contains(rule)
+  }
+}
+
+test "times are an entrant's, with a place for each checkpoint" {
+  rule = "times are an entrant's"
+  expect broken("tim", start, db => record(edit db, "bo", [7100, none], "tim")).contains(rule)
+  expect broken("tim", start, db => record(edit db, "ann", [7100], "tim")).contains(rule)
+}
+
+test "every change to a time is logged in its maker's name, for good" {
+  rule = "is logged"
+  expect broken("tim", start, db => set_times(edit db, "ann", [7200, none])).contains(rule)
+  expect broken("tim", start, db => record(edit db, "ann", [7200, none], "olga")).contains(rule)
+  expect broken("olga", start, db => log(edit db, "ann", "1", "olga")).contains(rule)
+  expect broken("tim", start, db => db.time_log.remove(("race", "ann", "1"))).contains(rule)
 }

@@ -8,6 +8,7 @@ import ../share/clock { Seconds }
 import ./race { Race }
 import ./roles { Role }
 import ./rules
+import ./times { Times }
 
 // A form shows the message that follows each `where`.
 pub type UserName = Text
@@ -28,6 +29,27 @@ pub data Prediction { sections: List<Seconds> }
 
 pub data Timekeeper { appointed_by: Text }
 
+// A time that was recorded, corrected or removed.
+pub data TimeChange {
+  bib: Int,
+  checkpoint: Int,
+  was: Seconds?,
+  time: Seconds?,
+  made_by: Text,
+  made_at: Moment,
+}
+
+// The ids of the race, the runner and the change. A later change has a higher id.
+pub type LogKey = (Text, Text, Text)
+
+pub data LogIndexes { checkpoint: store.Index<(Text, Int, Text)> }
+
+pub LogIndexes is store.Indexes<LogKey, TimeChange> {
+  fn add_keys(edit self, key: LogKey, change: TimeChange) {
+    @checkpoint.add((key.0, change.checkpoint, key.2))
+  }
+}
+
 pub type State {
   // By user id. Show these to others, and not email addresses.
   pub names: store.Table<Text, UserName> = store.Table(),
@@ -35,6 +57,8 @@ pub type State {
   pub entries: store.Table<InRace, Entry, store.InMemory, EntryIndexes> = store.Table(),
   pub predictions: store.Table<InRace, Private<Prediction>> = store.Table(),
   pub timekeepers: store.Table<InRace, Timekeeper> = store.Table(),
+  pub times: store.Table<InRace, Times> = store.Table(),  // only for runners who have any
+  pub time_log: store.Table<LogKey, TimeChange, store.InMemory, LogIndexes> = store.Table(),
 }
 
 pub State is store.Tables
@@ -61,7 +85,15 @@ pub State is saved_state.Stored {
   // nothing is saved. rules.stet spells each one out.
   fn rules(before: State, after: State, edit tx: saved_state.Tx) {
     // A new table won't compile until it's listed here, as a reminder to give it rules.
-    State { names: _, races: _, entries: _, predictions: _, timekeepers: _ } = after
+    State {
+      names: _,
+      races: _,
+      entries: _,
+      predictions: _,
+      timekeepers: _,
+      times: _,
+      time_log: _,
+    } = after
 
     tx.guard_rule("only staff can set someone else's name", rules.own_names(before, after, tx))
 
@@ -118,5 +150,23 @@ pub State is saved_state.Stored {
       rules.managed_timekeepers(before, after, tx),
     )
     proved require managed_timekeepers
+
+    official_times = tx.keeps_rule(
+      "only a race's timekeepers change its times, and only while it's under way",
+      rules.official_times(before, after, tx),
+    )
+    proved require official_times
+
+    whole_times = tx.keeps_rule(
+      "times are an entrant's, with a place for each checkpoint",
+      rules.whole_times(before, after, tx),
+    )
+    proved require whole_times
+
+    logged_times = tx.keeps_rule(
+      "every change to a time is logged in its maker's name, for good",
+      rules.logged_times(before, after, tx),
+    )
+    proved require logged_times
   }
 }

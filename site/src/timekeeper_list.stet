@@ -43,6 +43,7 @@ view AppointForm(race_id: Str, appointed: [Appointed]) {
       .filter(option => text_search.contains(option.label, @search))
   })
 
+  // allow(unchecked-edit): The form starts blank, and appointing someone replaces nothing.
   <form
     class="row"
     on.submit={

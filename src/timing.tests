@@ -1,0 +1,108 @@
+import tasks
+import server/scenarios { kill, start, wait }
+import ./account { joined }
+import ./helpers {
+  at, correcting, enter, new_race, organizer, recording, refusal, steady, timekeeper,
+}
+import ./main { play }
+import ./race_day
+import ./timekeepers
+
+with scenarios
+
+const bridge = 0
+const mill = 1
+const park = 2
+
+test "only a race's own timekeepers record its times, and not before the start" {
+  play(() => {
+    (olga, omar) = (organizer(), organizer("Omar"))
+    (id, other_id) = (new_race(olga), new_race(omar))
+    (ann, tim) = (enter("Ann", id, steady), timekeeper("Tim", olga, id))
+    outsiders = [ann, omar, joined("Bo"), timekeeper("Tess", omar, other_id)]
+    expect refusal(tim, recording(id, bridge, 1, "0:30")) == "The race hasn't started yet."
+
+    wait(3h)
+    only_timekeepers = "Only this race's timekeepers can do that."
+    for outsider in outsiders {
+      expect refusal(outsider, recording(id, bridge, 1, "1:00:00")) == only_timekeepers
+      expect refusal(outsider, correcting(id, bridge, 1, "", "1:00:00")) == only_timekeepers
+    }
+
+    expect refusal(tim, recording(id, bridge, 1, "1:00:00")) is none
+    olga.send(Server.timekeepers.dismiss(id, olga.send(Server.timekeepers.list(id))[0].user_id))
+    expect refusal(tim, recording(id, mill, 1, "1:59:00")) == only_timekeepers
+    expect refusal(olga, recording(id, mill, 1, "1:59:00")) is none
+  })
+}
+
+test "a time that can't be right is refused, with the reason" {
+  play(() => {
+    olga = organizer()
+    id = new_race(olga)
+    _ = enter("Ann", id, steady)
+    wait(4h)
+    olga.send(recording(id, mill, 1, "2:00:00"))
+
+    expect refusal(olga, recording(id, mill, 9, "2:00:00")) == "Nobody in this race has bib 9."
+    for checkpoint in [-1, 4] {
+      expect refusal(olga, recording(id, checkpoint, 1, "2:00:00")) == "There's no such checkpoint."
+    }
+
+    expect refusal(olga, recording(id, mill, 1, "2:00:01")) == "Bib 1 already has 2:00:00 at Mill."
+    expect refusal(olga, recording(id, bridge, 1, "2:00:00"))
+      == "Bib 1 passed Mill at 2:00:00, so their time at Bridge has to be earlier than that."
+    expect refusal(olga, correcting(id, park, 1, "", "2:00:00"))
+      == "Bib 1 passed Mill at 2:00:00, so their time at Park has to be later than that."
+    expect olga.send(recording(id, park, 1, "3:02:00")) fails e
+      and e.message.starts_with("3:02:00 hasn't come yet. The race clock reads 3:00:")
+    expect refusal(olga, recording(id, park, 1, "3:00:50")) is none
+  })
+}
+
+test "a correction doesn't overwrite one that the timekeeper hasn't seen" {
+  play(() => {
+    olga = organizer()
+    id = new_race(olga)
+    (_, tim) = (enter("Ann", id, steady), timekeeper("Tim", olga, id))
+    wait(3h)
+    tim.send(recording(id, bridge, 1, "1:00:00"))
+    _ = olga.send(correcting(id, bridge, 1, "1:00:00", "1:01:00"))
+    expect tim.send(correcting(id, bridge, 1, "1:00:00", "")) fails e
+      and e.code == "changed_elsewhere"
+  })
+}
+
+test "of two times that are sent at once and can't both be right, just one is saved" {
+  play(() => {
+    olga = organizer()
+    id = new_race(olga)
+    _ = enter("Ann", id, steady)
+    crew = [timekeeper("Tim", olga, id), copy olga]
+    wait(3h)
+    sent = [recording(id, bridge, 1, "1:10:00"), recording(id, each(bridge, mill), 1, "1:05:00")]
+    simulate(only: [], () => {
+      replies = tasks.map_index(2, i => crew[i].post_call(sent[i]))
+      expect replies.count(reply => reply.status() < 300) == 1
+    })
+  })
+}
+
+test "the race clock can't be set while there are times, which outlast a restart" {
+  play(() => {
+    olga = organizer()
+    id = new_race(olga)
+    _ = enter("Ann", id, steady)
+    wait(3h)
+    olga.send(recording(id, bridge, 1, "1:00:00"))
+    kill()
+    start([])
+    expect refusal(olga, Server.race_day.set_gun(id, at("10:05")))
+      == "Times have been recorded by this clock, so it can no longer be set."
+
+    _ = olga.send(correcting(id, bridge, 1, "1:00:00", ""))
+    olga.send(Server.race_day.set_gun(id, at("10:05")))
+    expect olga.send(recording(id, bridge, 1, "1:59:00")) fails e
+      and e.message.contains("The race clock reads 1:55:")
+  })
+}
