@@ -45,3 +45,5 @@
 - After a late gun, the organizer can set the race clock back, but not to before the start, and only while no time has been recorded.
 - Times are whole seconds since the gun. One that's more than a minute ahead of the race clock is refused.
 - Recording never overwrites a time. If two timekeepers record the same runner, the first stands and the second is told.
+- A time that isn't typed is the race clock's when the timekeeper pressed. It stays on their device until the server has it or they discard it.
+- A pace under two minutes a kilometer is flagged as a likely mistake, in a prediction or at a checkpoint, but isn't refused.

@@ -7,7 +7,7 @@ import server/private_rows
 import ../share/clock { Seconds }
 import ./race { Race }
 import ./roles { Role }
-import ./state { Entry, Prediction, State }
+import ./state { Entry, Prediction, State, TimeChange }
 
 // ## Races
 // Every member may see every race.
@@ -95,6 +95,18 @@ pub fn race_to_time(db: State, user_id: Str, role: Int, id: Str) -> Race {
   }
 
   saved
+}
+
+// Returns the newest changes at a checkpoint, with their ids. Only timekeepers see who made them.
+pub fn latest_changes(
+  db: State,
+  user: User,
+  race_id: Str,
+  checkpoint: Int,
+) -> List<(Text, TimeChange)> {
+  _ = race_to_time(db, user.id, user.role, race_id)
+  newest_first = db.time_log.all_by(it => it.checkpoint).under((race_id, checkpoint)).reversed()
+  newest_first.limit(12).map(row => (row.key().2, row.value()))
 }
 
 // ## Predictions

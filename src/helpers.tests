@@ -1,18 +1,24 @@
 // What the scenes share.
 import calls { Edit, ExportCall }
 import time
-import server/scenarios { TestClient }
+import server/scenarios { TestClient, wait }
 import ../share/clock { ClockTime }
-import ./account { joined }
+import ./account { joined, signed_in }
 import ./entering { Plan }
 import ./people { invited }
 import ./timekeepers
 import ./timing { Passing }
 import ./organizing { CheckpointRow, Details }
+import ./races
 
 // A scene begins just after 09:00 UTC on this day.
 pub fn at(time_of_day: Str) -> Moment {
   time.parse("2027-03-01T{time_of_day}:00Z") else panic("that isn't a time of day")
+}
+
+// This goes a little past the minute, so that the page's clock isn't on the edge of a second.
+pub fn wait_until(time_of_day: Str) {
+  wait(at(time_of_day) + 200ms - signed_in("admin").send(Server.races.current_time()))
 }
 
 // A race that starts at 10:00, with sections of 10, 10, 10 and 12.195 km.

@@ -21,6 +21,7 @@ pub data Overview {
   entrants: Int,
   my_bib: Int?,
   is_official: Bool,
+  may_time: Bool,
   may_manage: Bool,
 }
 
@@ -38,6 +39,7 @@ fn describe(db: State, user: User, now: Moment, id: Str, race: Race) -> Overview
     entrants: access.entrant_count(db, id),
     my_bib: access.entry(db, id, user.id)?.bib,
     is_official: access.is_official(db, user.id, id),
+    may_time: access.may_time(db, user.id, user.role, id),
     may_manage: access.may_manage(db, user.id, user.role, id),
   }
 }

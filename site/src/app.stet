@@ -11,6 +11,7 @@ import ./prediction_screen
 import ./race_screen
 import ./reset_screens
 import ./sign_in { SignInForm }
+import ./timing_screens
 
 // The page's settings, which an ordinary app leaves as they are.
 const config = site.Config {}

@@ -20,6 +20,7 @@ pub view RaceLayout(id: Text, children: view()) at "/races/{id}" in Shell {
     if @race.phase is :entering and not @race.is_official {
       <NavLink id={id} screen="prediction" label="My prediction"/>
     }
+    if @race.may_time { <NavLink id={id} screen="timing" label="Timing"/> }
     if @race.may_manage { <NavLink id={id} screen="manage" label="Manage"/> }
   </nav>
   children()

@@ -1,0 +1,133 @@
+// Where a timekeeper chooses their checkpoint, and records the runners who pass it.
+import calls
+import ../../share/clock { ClockTime, Seconds }
+import ../../src/desk { Expected }
+import ../../src/races { Overview }
+import ./race_layout { RaceLayout }
+import ./runner_tiles { RunnerTiles }
+import ./server_clock
+import ./stamps { UnsavedStamps }
+import ./time_editor { TimeEditor }
+import ./time_log { TimeLog }
+
+// No checkpoint is chosen for them, since times that are taken at the wrong one are hard to undo.
+view CheckpointChooser(id: Text) at "/races/{id}/timing" in RaceLayout {
+  live race = await Server.races.overview(id)
+
+  <title>"Timing {@race.name}"</title>
+  if @race.may_time {
+    <h2>"Which checkpoint are you at?"</h2>
+    <CheckpointLinks race={@race} current={none}/>
+    <UnsavedStamps race={@race}/>
+  } else {
+    <p class="empty">"Only this race's timekeepers can record its times."</p>
+  }
+}
+
+view CheckpointLinks(race: Overview, current: Int?) {
+  <nav class="stops" class.chosen={current is not none} aria-label="Checkpoints">
+    for i, checkpoint in race.course key i {
+      <a
+        class="button"
+        href="/races/{race.id}/timing/{i + 1}"
+        aria-current={if current == i { "page" }}
+      >
+        {checkpoint.name}
+      </a>
+    }
+  </nav>
+}
+
+view DeskScreen(id: Text, number: u8) at "/races/{id}/timing/{number}" in RaceLayout {
+  live race = await Server.races.overview(id)
+  live desk = await Server.desk.at(id, Int(number) - 1)
+  live checkpoint = Int(number) - 1
+  live name = @race.course.get(@checkpoint)?.name else ""
+  live passed_count = @desk.runners.count(runner => runner.time is not none)
+  var correcting: Int? = none  // a bib
+
+  fn record(bib: Int, time: ClockTime?) {
+    seconds = time?.seconds else race_clock(@race)
+    stamps.take_time(id, @checkpoint, bib, seconds)
+  }
+
+  fn pick(runner: Expected) {
+    if runner.time is none and not runner.is_past {
+      record(runner.bib, none)
+    } else {
+      @correcting = runner.bib
+    }
+  }
+
+  <title>"Timing {@name}"</title>
+  <CheckpointLinks race={@race} current={@checkpoint}/>
+  <div class="columns">
+    <div class="stack wide">
+      <div class="card stack">
+        <div class="row">
+          <h2>{@name}</h2>
+          <span class="muted end tally">"{@passed_count} of {@desk.runners.size} timed"</span>
+        </div>
+        match @race.phase {
+          :running => <TimeForm on.record={record(value.bib, value.time)}/>
+          :entering => <p class="alert">"You can record times once the race has started."</p>
+          :final => <p class="alert">"The results are final, so the times can't be changed."</p>
+          :called_off => <p class="alert">"This race has been called off."</p>
+        }
+      </div>
+      <UnsavedStamps race={@race}/>
+      <RunnerTiles
+        race={@race}
+        checkpoint={@checkpoint}
+        runners={@desk.runners}
+        on.pick={pick(value)}
+      />
+    </div>
+    <TimeLog changes={@desk.log}/>
+  </div>
+  if @desk.runners.first_where(it => it.bib == @correcting) is some(runner) {
+    <TimeEditor
+      race={@race}
+      checkpoint={@checkpoint}
+      runner={runner}
+      on.close={@correcting = none}
+    />
+  }
+}
+
+fn race_clock(race: Overview) -> Seconds {
+  now = server_clock.now() else fail calls.invalid("The race clock isn't known yet. Type the time.")
+  Seconds.of((now - race.gun_at).seconds())
+    else fail calls.invalid("The race clock isn't running. Type the time.")
+}
+
+data Typed { bib: Int, time: ClockTime? }
+
+// This doesn't wait for the server, so it's ready for the next runner at once.
+view TimeForm(on.record: Typed) {
+  <form
+    class="full"
+    on.submit={
+      await on.record(form)
+      form.reset()
+      Window.focus("bib")
+    }
+  >
+    <div class="entry">
+      <div>
+        <label>
+          "Bib" <input id="bib" name="bib" inputmode="numeric" autocomplete="off" required/>
+        </label>
+      </div>
+      <div>
+        <label>
+          "Time" <input name="time" inputmode="decimal" placeholder="Now" autocomplete="off"/>
+        </label>
+      </div>
+      <button class="primary">"Record"</button>
+    </div>
+    <small class="muted">
+      "Type a bib and press Enter as the runner passes, or tap them below. To copy from paper, type the race clock's time too, as in 1:05:30."
+    </small>
+  </form>
+}

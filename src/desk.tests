@@ -1,0 +1,148 @@
+import test_tabs { BrowserTab, css }
+import server/scenarios { TestClient, becomes_true, kill, start, wait }
+import ./account { joined }
+import ./helpers { enter, new_race, organizer, recording, refusal, steady, timekeeper, wait_until }
+import ./main { play }
+
+with scenarios, test_tabs
+
+data Crew { race_id: Text, olga: TestClient, tim: TestClient }
+
+// Ann, Bo and Cy have been running for two hours.
+fn under_way() -> Crew {
+  olga = organizer()
+  race_id = new_race(olga)
+  for name in ["Ann", "Bo", "Cy"] { _ = enter(name, race_id, steady) }
+  tim = timekeeper("Tim", olga, race_id)
+  wait_until("12:00")
+  Crew { race_id, olga, tim }
+}
+
+fn Crew.open_mill(self) -> BrowserTab { @tim.open_tab("/races/{@race_id}/timing/2") }
+
+fn states(tab: BrowserTab) -> List<Text> { tab.texts(css(".tile .state")) }
+
+fn logged(tab: BrowserTab) -> List<Text> { tab.texts(css("[aria-label='Latest here'] b")) }
+
+fn type_time(tab: BrowserTab, bib: Str, time: Str) {
+  tab.type("Bib", bib)
+  tab.type("Time", time)
+  tab.press("enter")
+}
+
+test "a timekeeper records runners by tapping, by their bib alone, and from paper" {
+  play(() => {
+    crew = under_way()
+    tab = crew.tim.open_tab("/races/{crew.race_id}")
+    tab.click("Timing")
+    tab.click("Mill")
+    expect states(tab) == ["Not yet", "Not yet", "Not yet"] and tab.is_visible("0 of 3 timed")
+
+    wait(10s)
+    tab.click("Record bib 2, Bo")
+    wait(20s)
+    type_time(tab, "3", "")
+    expect tab.value("Bib") == "" and tab.is_focused("Bib") and tab.is_visible("2 of 3 timed")
+    type_time(tab, "1", "15807")
+    expect states(tab) == ["1:58:07", "2:00:10", "2:00:30"]
+    expect logged(tab) == ["1:58:07", "2:00:30", "2:00:10"]
+    expect tab.texts(css("[aria-label='Latest here'] .bib")) == ["1", "3", "2"]
+
+    tab.click("Bridge")
+    expect states(tab) == ["Missed", "Missed", "Missed"] and logged(tab).is_empty()
+  })
+}
+
+test "a time that looks too fast is flagged, and can be corrected or removed" {
+  play(() => {
+    crew = under_way()
+    crew.olga.send(recording(crew.race_id, 0, 1, "1:00:00"))
+    crew.olga.send(recording(crew.race_id, 1, 1, "1:05:00"))
+    tab = crew.open_mill()
+    expect states(tab)[0] == "1:05:00, too fast?"
+
+    tab.click("Correct bib 1, Ann")
+    tab.type("Time at Mill", "59:00")
+    tab.click("Save")
+    expect tab.has_text(css("dialog"), "Bib 1 passed Bridge at 1:00:00")
+    tab.type("Time at Mill", "1:55:00")
+    tab.click("Save")
+    expect states(tab)[0] == "1:55:00"
+
+    wait(1s)
+    tab.click("Correct bib 1, Ann")
+    tab.type("Time at Mill", "")
+    tab.click("Save")
+    expect states(tab)[0] == "Not yet"
+    expect logged(tab) == ["1:55:00 removed", "1:05:00 corrected to 1:55:00", "1:05:00"]
+    expect tab.texts(css("[aria-label='Latest here'] small")).map(it => Text(it.cut(',').0))
+      == ["Tim", "Tim", "Olga"]
+  })
+}
+
+test "a refused time stays on the screen with its reason, until it's discarded" {
+  play(() => {
+    tab = under_way().open_mill()
+    type_time(tab, "33", "1:59:00")
+    expect tab.texts(css(".unsaved b")) == ["1:59:00 at Mill"]
+    expect tab.texts(css(".unsaved small")) == ["Nobody in this race has bib 33."]
+    tab.click("Discard 1:59:00 for bib 33")
+    expect tab.count(css(".unsaved")) == 0
+  })
+}
+
+test "a time is when the timekeeper tapped, and is saved once, whatever the network does" {
+  play(() => {
+    tab = under_way().open_mill()
+    wait(10s)
+    tab.set_network(each(:lost_request(3), :lost_reply(1), :late_request(9s), :repeat(5s)))
+    tab.click("Record bib 1, Ann")
+    wait(45s)
+    expect logged(tab) == ["2:00:10"] and tab.count(css(".unsaved")) == 0
+  })
+}
+
+test "times that are taken with no signal outlast a reload, and can be sent later" {
+  play(() => {
+    tab = under_way().open_mill()
+    wait(10s)
+    tab.set_network(:offline)
+    tab.click("Record bib 1, Ann")
+    wait(5s)
+    tab.click("Record bib 3, Cy")
+    expect states(tab) == ["2:00:10 unsaved", "Not yet", "2:00:15 unsaved"]
+    wait(1m)
+    expect tab.is_visible("2 times aren't saved")
+
+    tab.set_network(:ok)
+    tab.reload()
+    tab.click("Send again")
+    expect becomes_true(5s, () => states(tab) == ["2:00:10", "Not yet", "2:00:15"])
+  })
+}
+
+test "a time that's taken while the server restarts is saved" {
+  play(() => {
+    tab = under_way().open_mill()
+    wait(10s)
+    kill()
+    tab.click("Record bib 1, Ann")
+    wait(5s)
+    start([])
+    expect becomes_true(30s, () => logged(tab) == ["2:00:10"])
+  })
+}
+
+test "a timekeeper sees what another records, and a member sees no desk" {
+  play(() => {
+    crew = under_way()
+    tab = crew.open_mill()
+    crew.olga.send(recording(crew.race_id, 1, 2, "1:59:00"))
+    expect becomes_true(3s, () => states(tab) == ["Not yet", "1:59:00", "Not yet"])
+
+    member = joined("Di")
+    expect not member.open_tab("/races/{crew.race_id}").is_visible("Timing")
+    expect refusal(member, Server.desk.at(crew.race_id, 1))
+      == "Only this race's timekeepers can do that."
+  })
+}
