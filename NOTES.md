@@ -47,3 +47,4 @@
 - Recording never overwrites a time. If two timekeepers record the same runner, the first stands and the second is told.
 - A time that isn't typed is the race clock's when the timekeeper pressed. It stays on their device until the server has it or they discard it.
 - A pace under two minutes a kilometer is flagged as a likely mistake, in a prediction or at a checkpoint, but isn't refused.
+- A finisher is anyone with a time at the last checkpoint. The others are listed after them by how far they got, with their error so far in brackets.

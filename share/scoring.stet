@@ -66,7 +66,6 @@ spec fn is_as_run(stretch: Stretch, predicted: [Seconds], passed: [Seconds?]) ->
     }
 }
 
-// This is the runner's score.
 pub fn total_error(run: [Stretch]) -> Int {
   claim result == run.sum(stretch => (stretch.actual - stretch.predicted).abs())
 
@@ -81,16 +80,51 @@ pub fn total_error(run: [Stretch]) -> Int {
   total
 }
 
-// Returns the place of each of these totals. Equal totals share a place, and the next is skipped.
-pub fn places(totals: [Int]) -> List<Int> {
-  claim result.size == totals.size
-  claim every i in 0..totals.size { result[i] == 1 + totals.count(other => other < totals[i]) }
+// One runner's race.
+pub data Run { predicted: List<Seconds>, passed: List<Seconds?> }
+  where predicted.size == passed.size
 
-  // Nobody is placed level with or behind someone who predicted worse.
-  claim every i in 0..totals.size {
-    every j in 0..totals.size { (totals[i] < totals[j]) == (result[i] < result[j]) }
+pub fn Run.finish(self) -> Seconds? { try @passed.last() }
+
+// Only a finisher has a score, or else stopping early would be a way to win.
+pub fn Run.score(self) -> Int? {
+  claim (result is not none) == (@passed.size > 0 and @passed[@passed.size - 1] is not none)
+  claim if result is some(total) { total == total_error(stretches(@predicted, @passed)) }
+
+  _ = try @finish()
+  total_error(stretches(@predicted, @passed))
+}
+
+// Returns the place of each score. Equal scores share a place, and the next is skipped.
+pub fn places(scores: [Int?]) -> List<Int?> {
+  claim result.size == scores.size
+  claim every i in 0..scores.size {
+    if scores[i] is some(own) {
+      result[i] == 1 + scores.filter_map(it => it).count(other => other < own)
+    } else {
+      result[i] is none
+    }
   }
 
-  in_order = totals.sorted()
-  totals.map(total => 1 + in_order.partition_point(other => other < total))
+  // Nobody is placed level with or behind someone who predicted worse.
+  claim every i in 0..scores.size {
+    every j in 0..scores.size {
+      if scores[i] is some(better) and scores[j] is some(worse) and better < worse {
+        result[i] is some(ahead) and result[j] is some(behind) and ahead < behind
+      }
+    }
+  }
+
+  in_order = scores.filter_map(it => it).sorted()
+  scores.map(score => score.map(own => 1 + count_below(in_order, own)))
+}
+
+fn count_below(in_order: [Int], own: Int) -> Int {
+  proved require every i in 0..in_order.size {
+    every j in i..in_order.size { in_order[i] <= in_order[j] }
+  }
+
+  claim result == in_order.count(other => other < own)
+
+  in_order.partition_point(other => other < own)
 }

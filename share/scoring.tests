@@ -28,7 +28,7 @@ test "a run that isn't over is scored as far as it has got" {
 }
 
 expect places([]).is_empty()
-expect places([50, 10, 70, 10, 50]) == [3, 1, 5, 1, 3]
+expect places([50, 10, none, 70, 10, 50]) == [3, 1, none, 5, 1, 3]
 
 // The model follows how far behind their own schedule the runner is, and adds up how much that
 // moves between one recorded time and the next.

@@ -18,3 +18,11 @@ form.full { max-width: none }
 .sign-in-again > .row { order: -1 }
 .sign-in-again::backdrop { background: var(--background) }
 fieldset[name=code] { display: contents }
+
+/* Running faster and slower than predicted have these colors wherever they're drawn. */
+.fast { --tone: light-dark(#0891b2, #22d3ee) }
+.slow { --tone: light-dark(#ea580c, #fb923c) }
+
+.legend { display: flex; flex-wrap: wrap; gap: 0.25rem 1.25rem; font-size: 0.8125rem }
+.key { display: inline-flex; align-items: center; gap: 0.375rem }
+.key::before { content: ""; width: 0.75rem; height: 0.75rem; border-radius: 2px; background: var(--tone) }

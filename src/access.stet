@@ -118,3 +118,18 @@ pub fn own_prediction(db: State, user: User, race_id: Str) -> Prediction? {
   stored = try db.predictions.get((race_id, user.id))
   stored.read(private_rows.read_as(user.id))
 }
+
+// Gives an entrant's prediction to anyone, once the race has started.
+pub fn revealed_prediction(db: State, now: Moment, race_id: Str, runner_id: Str) -> Prediction {
+  claim if succeeds {
+    db.races.row(race_id) is some(saved)
+      and (saved.status is :final or (saved.status is :on and now >= saved.starts_at))
+  }
+
+  if not race(db, race_id).phase(now).has_started() {
+    fail calls.forbidden("Predictions stay sealed until the start.")
+  }
+
+  stored = db.predictions.get((race_id, runner_id)) else panic("every entrant has a prediction")
+  stored.read(private_rows.read_as(runner_id)) else panic("a prediction belongs to its runner")
+}

@@ -16,6 +16,7 @@ test "each route keeps users apart" with scenarios {
     :shared("/_calls/account/join"),
     :shared("/_calls/reset/*"),
     :shared("/_calls/races/*"),
+    :shared("/_calls/results/*"),
     :shared("/_calls/entering/start_list"),
     :shared_input("/_calls/entering/*", "id"),  // Anyone may enter any race.
   ])
@@ -39,22 +40,26 @@ test "only staff can tell what a member's email address is" with scenarios {
 test "before the start, not even the organizer or an admin can tell what a runner has predicted"
     with scenarios {
   set_time_limit(5m)
-  two_worlds.run(play, worlds => {
-    (olga, ann) = (organizer(), joined("Ann"))
-    id = new_race(olga)
-    rival = enter("Bo", id, ["55:00", "55:00", "55:00", "1:05:00"])
-    outsiders = [olga, signed_in("admin"), rival, anonymous()]
-    _ = worlds.secretly_either(
-      owner: ann,
-      outsiders: outsiders,
-      () => ann.post_call(sealing(ann, id, ["50:00", "51:00", "52:00", "1:03:00"])),
-      () => ann.post_call(sealing(ann, id, ["1:10:00", "1:11:00", "1:12:00", "1:33:00"])),
-    )
+  two_worlds.run(
+    play,
+    worlds => {
+      (olga, ann) = (organizer(), joined("Ann"))
+      id = new_race(olga)
+      rival = enter("Bo", id, ["55:00", "55:00", "55:00", "1:05:00"])
+      outsiders = [olga, signed_in("admin"), rival, anonymous()]
+      _ = worlds.secretly_either(
+        owner: ann,
+        outsiders: outsiders,
+        () => ann.post_call(sealing(ann, id, ["50:00", "51:00", "52:00", "1:03:00"])),
+        () => ann.post_call(sealing(ann, id, ["1:10:00", "1:11:00", "1:12:00", "1:33:00"])),
+      )
 
-    // The test can't make up a plan by itself.
-    guess = sealing(olga, id, ["50:00", "51:00", "52:00", "1:03:00"])
-    for outsider in outsiders { _ = outsider.post_call(guess) }
-  })
+      // The test can't make up a plan by itself.
+      guess = sealing(olga, id, ["50:00", "51:00", "52:00", "1:03:00"])
+      for outsider in outsiders { _ = outsider.post_call(guess) }
+    },
+    except: ["POST /_calls/race_day/start_now"],
+  )  // The start is meant to reveal it.
 }
 
 // List what a lower role may use after `except`, so that a route that's added later is refused too.

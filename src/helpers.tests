@@ -87,6 +87,36 @@ pub fn correcting(
   Server.timing.correct(Passing { race_id, checkpoint, bib }, change)
 }
 
+pub data RunRace { id: Text, olga: TestClient, ann: TestClient }
+
+// A race that's nearly over. The bibs are 1 to 6, in this order, and "" is a missing time.
+pub fn run_race() -> RunRace {
+  olga = organizer()
+  id = new_race(olga)
+  ann = enter("Ann", id, ["42:00", "42:00", "42:00", "54:00"])
+  for name in ["Bo", "Cy"] { _ = enter(name, id, steady) }
+  _ = enter("Di", id, ["1:25:00", "1:30:00", "1:30:00", "1:55:00"])
+  for name in ["Ed", "Flo"] { _ = enter(name, id, steady) }
+  wait_until("16:30")
+
+  passed: List<List<Text>> = [
+    ["40:00", "1:20:00", "2:03:00", "3:00:00"],  // The finish is exact, but it's −2, −2, +1, +3.
+    ["1:01:30", "2:01:30", "3:01:30", "4:16:30"],  // Only the first section is off.
+    ["", "1:59:00", "2:59:30", "4:14:30"],  // The first two together are −1:00, and then +0:30.
+    ["1:25:10", "2:54:55", "4:25:15", "6:20:15"],  // +0:10, −0:15, +0:20 and exact.
+    [],
+    ["1:00:00", "2:00:05"],
+  ]
+
+  for runner, times in passed {
+    for checkpoint, time in times {
+      if time != "" { olga.send(recording(id, checkpoint, runner + 1, time)) }
+    }
+  }
+
+  RunRace { id, olga, ann }
+}
+
 // Returns the message that a call is refused with, or none if it works.
 pub fn refusal<T: Owned>(client: TestClient, call: ExportCall<T>) -> Text? {
   _ = client.send(call) catch error { return error.message }

@@ -18,7 +18,11 @@ import ./routes
 import ./state { database }
 
 // No other code can look inside a saved prediction.
-claim never uses private_rows.read_as except [access.own_prediction, state.State.rules]
+claim never uses private_rows.read_as except [
+  access.own_prediction,
+  access.revealed_prediction,
+  state.State.rules,
+]
 
 fn main() {
   system.private_file_modes()  // so that this machine's other users can't read what it saves

@@ -10,6 +10,7 @@ import ./people
 import ./race_day
 import ./races
 import ./reset
+import ./results
 import ./state { database }
 import ./timekeepers
 import ./timing
@@ -31,6 +32,7 @@ pub fn add(edit router: backend.Router) {
   race_day.add_routes(edit router)
   races.add_routes(edit router)
   reset.add_routes(edit router)
+  results.add_routes(edit router)
   timekeepers.add_routes(edit router)
   timing.add_routes(edit router)
   backend.add_sign_out(edit router, database)

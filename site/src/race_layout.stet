@@ -16,7 +16,11 @@ pub view RaceLayout(id: Text, children: view()) at "/races/{id}" in Shell {
   <title>{@race.name}</title>
   <Banner race={@race}/>
   <nav class="race-nav" aria-label="This race">
-    <NavLink id={id} screen="" label="Race"/>
+    <NavLink
+      id={id}
+      screen=""
+      label={if @race.phase.has_started() { "Standings" } else { "Race" }}
+    />
     if @race.phase is :entering and not @race.is_official {
       <NavLink id={id} screen="prediction" label="My prediction"/>
     }

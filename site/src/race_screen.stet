@@ -1,34 +1,44 @@
 // A race's first screen.
 import icons { Icon }
 import ../../src/races { Overview }
+import ../../src/results
 import ./bib { Bib }
 import ./course_line { CourseLine }
 import ./race_layout { RaceLayout }
+import ./standings { Standings }
 import ./start_list { StartList }
 
 view RaceScreen(id: Text) at "/races/{id}" in RaceLayout {
   live race = await Server.races.overview(id)
+  live standings = await Server.results.standings(id)
 
-  <div class="columns">
-    <div class="stack wide">
-      if @race.phase is :called_off {
-        <p class="alert danger">"This race has been called off. Its predictions stay private."</p>
-      } else if @race.phase is :entering and not @race.is_official {
-        <Invitation race={@race}/>
-      }
-      <h2>"Start list"</h2>
-      <StartList race_id={id}/>
-    </div>
-    <div class="stack">
-      <div class="card stack">
-        <h2>"The course"</h2>
-        <CourseLine course={@race.course}/>
+  if @race.phase.has_started() {
+    <Standings race={@race} all={@standings}/>
+    <div class="columns"><About race={@race}/></div>
+  } else {
+    <div class="columns">
+      <div class="stack wide">
+        if @race.phase is :called_off {
+          <p class="alert danger">"This race has been called off. Its predictions stay private."</p>
+        } else if not @race.is_official {
+          <Invitation race={@race}/>
+        }
+        <h2>"Start list"</h2>
+        <StartList race_id={id}/>
       </div>
-      <div class="card stack tight">
-        <h2>"Organized by {@race.organizer}"</h2>
-        if not @race.about.is_blank() { <p class="notes">{@race.about}</p> }
-      </div>
+      <div class="stack"><About race={@race}/></div>
     </div>
+  }
+}
+
+view About(race: Overview) {
+  <div class="card stack">
+    <h2>"The course"</h2>
+    <CourseLine course={race.course}/>
+  </div>
+  <div class="card stack tight">
+    <h2>"Organized by {race.organizer}"</h2>
+    if not race.about.is_blank() { <p class="notes">{race.about}</p> }
   </div>
 }
 

@@ -1,0 +1,32 @@
+// How results are put into words.
+import ../../share/clock { clock_text }
+import ../../share/scoring
+import ../../src/races { Overview }
+import ../../src/results { Standing }
+
+pub fn ordinal(place: Int) -> Text {
+  suffix = match (place % 100 / 10, place % 10) {
+    (1, _) => "th"
+    (_, 1) => "st"
+    (_, 2) => "nd"
+    (_, 3) => "rd"
+    else => "th"
+  }
+
+  "{place}{suffix}"
+}
+
+expect [1, 2, 3, 4, 11, 12, 21, 113].map(ordinal)
+  == ["1st", "2nd", "3rd", "4th", "11th", "12th", "21st", "113th"]
+
+// Says what has become of a runner who has no finish time.
+pub fn whereabouts(race: Overview, standing: Standing) -> Text {
+  if race.phase is :final { return "Did not finish" }
+  latest = standing.stretches.last() else return "Not seen yet"
+  "Passed {race.course[latest.last].name}"
+}
+
+pub fn error_so_far(standing: Standing) -> Text {
+  if standing.stretches.is_empty() { return "–" }
+  "({clock_text(scoring.total_error(standing.stretches))})"
+}

@@ -1,0 +1,60 @@
+// The standings, which every member may see from the start.
+import fields
+import server/backend { Now }
+import ../share/clock { Seconds }
+import ../share/scoring { Run, Stretch }
+import ./access
+import ./account
+import ./state { State }
+
+pub data Standing {
+  key bib: Int,
+  name: Text,
+  place: Int?,
+  score: Int?,  // Only those who are ranked have one.
+  predicted_finish: Int,
+  finish: Seconds?,
+  missed: Int,  // how many checkpoints they passed without being timed
+  stretches: List<Stretch>,
+}
+
+pub Standing is fields.Fields { writes_null = true }
+
+// Gives the finishers by place, and then the others by how far they've got. Before the start there
+// are none.
+export query standings(db: State, now: Now, id: Text) -> List<Standing> { rank(db, now, id) }
+
+pub fn rank(db: State, now: Moment, race_id: Str) -> List<Standing> {
+  race = access.race(db, race_id)
+  if not race.phase(now).has_started() { return [] }
+
+  entries = access.entries(db, race_id)
+  runs = entries.map(((runner_id, _)) => Run {
+    predicted: access.revealed_prediction(db, now, race_id, runner_id).sections,
+    passed: access.passed(db, race_id, race, runner_id),
+  })
+
+  places = scoring.places(runs.map(run => run.score()))
+  var all = List<Standing>()
+  for i, (runner_id, entry) in entries {
+    all.push(describe(entry.bib, account.name_of(db, runner_id), runs[i], places[i]))
+  }
+
+  all.sorted_by(it => (it.place is none, it.place else 0, -checkpoints_reached(it)))
+}
+
+fn describe(bib: Int, name: Str, run: Run, place: Int?) -> Standing {
+  stretches = scoring.stretches(run.predicted, run.passed)
+  Standing {
+    bib,
+    name,
+    place,
+    score: run.score(),
+    predicted_finish: run.predicted.sum(),
+    finish: run.finish(),
+    missed: stretches.sum(stretch => stretch.missed()),
+    stretches,
+  }
+}
+
+fn checkpoints_reached(standing: Standing) -> Int { standing.stretches.size + standing.missed }

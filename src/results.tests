@@ -1,0 +1,95 @@
+import test_tabs { BrowserTab, css }
+import server/scenarios { anonymous, becomes_true }
+import ./account { joined, signed_in }
+import ./helpers { correcting, enter, new_race, organizer, recording, run_race, steady, wait_until }
+import ./main { play }
+import ./organizing
+
+with scenarios
+
+fn column(tab: BrowserTab, number: Int) -> List<Text> {
+  tab.texts(css("[aria-label=Standings] tbody td:nth-child({number})"))
+}
+
+test "predictions are hidden until the very start, and then shown to every member" {
+  play(() => {
+    olga = organizer()
+    id = new_race(olga)
+    (_, bo) = (enter("Ann", id, steady), joined("Bo"))
+    wait_until("09:59")
+    for member in [olga, signed_in("admin"), copy bo] {
+      expect member.send(Server.results.standings(id)).is_empty()
+    }
+
+    wait_until("10:00")
+    expect bo.send(Server.results.standings(id)).map(it => it.predicted_finish) == [15_300]
+    expect anonymous().send(Server.results.standings(id)) fails e and e.kind is :signed_out
+  })
+}
+
+test "a race that's called off reveals nothing when its time comes" {
+  play(() => {
+    olga = organizer()
+    id = new_race(olga)
+    _ = enter("Ann", id, steady)
+    olga.send(Server.organizing.call_off(id))
+    wait_until("11:00")
+    expect olga.send(Server.results.standings(id)).is_empty()
+  })
+}
+
+test "the slowest finisher wins, a tie shares its place, and only finishers are ranked"
+    with test_tabs {
+  play(() => {
+    race = run_race()
+    tab = race.ann.open_tab("/races/{race.id}")
+    expect tab.texts(css(".runner")) == ["Di", "Bo", "Cy", "Ann", "Flo", "Ed"]
+    expect column(tab, 1) == ["1st", "2nd", "2nd", "4th", "–", "–"]
+    expect column(tab, 3) == ["0:45", "1:30", "1:30", "8:00", "(0:05)", "–"]
+    expect column(tab, 5) == ["6:20:00", "4:15:00", "4:15:00", "3:00:00", "4:15:00", "4:15:00"]
+    expect column(tab, 6)
+      == ["6:20:15", "4:16:30", "4:14:30", "3:00:00", "Passed Mill", "Not seen yet"]
+    expect column(tab, 7) == ["", "", "1", "", "", ""]
+    expect tab.has_text(css(".progress"), "4 of 6 finished.")
+    expect tab.texts(css("tr:has(.you) .runner")) == ["Ann"]
+
+    expect tab.texts(css(".podium a")) == ["Di", "Bo", "Cy"]
+    expect tab.texts(css(".podium .medal")) == ["1st", "2nd", "2nd"]
+    expect tab.texts(css(".podium b")) == ["0:45", "1:30", "1:30"]
+  })
+}
+
+test "a runner's strip has a bar for each stretch, up for fast and down for slow" with test_tabs {
+  play(() => {
+    race = run_race()
+    tab = race.ann.open_tab("/races/{race.id}")
+    box = ["x", "y", "width", "height"]
+
+    // Cy ran the first 20 km a minute fast, and the third section half a minute slow.
+    expect box.filter_map(name => tab.attribute(css("tr:nth-child(3) rect.fast"), name))
+      == ["0.0", "12.0", "93.3", "3.0"]
+    expect box.filter_map(name => tab.attribute(css("tr:nth-child(3) rect:nth-of-type(2)"), name))
+      == ["94.8", "15.0", "45.9", "1.5"]
+  })
+}
+
+test "the standings follow a late finisher and a corrected time" with test_tabs {
+  play(() => {
+    race = run_race()
+    tab = race.ann.open_tab("/races/{race.id}")
+    race.olga.send(recording(race.id, 3, 6, "4:15:05"))
+    expect becomes_true(5s, () => tab.texts(css(".podium a")) == ["Flo", "Di", "Bo", "Cy"])
+
+    _ = race.olga.send(correcting(race.id, 3, 6, "4:15:05", "4:25:05"))
+    expect becomes_true(5s, () => column(tab, 3) == ["0:45", "1:30", "1:30", "8:00", "10:05", "–"])
+  })
+}
+
+test "a race that nobody entered has empty standings" with test_tabs {
+  play(() => {
+    olga = organizer()
+    id = new_race(olga)
+    wait_until("10:00")
+    expect olga.open_tab("/races/{id}").is_visible("Nobody entered this race.")
+  })
+}
