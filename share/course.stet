@@ -36,7 +36,12 @@ pub fn meters_before(checkpoints: [Checkpoint], section: Int) -> Int {
 }
 
 pub fn section_meters(checkpoints: [Checkpoint], section: Int) -> Int {
-  checkpoints[section].km.units - meters_before(checkpoints, section)
+  stretch_meters(checkpoints, section, section)
+}
+
+// The length of the sections from `first` through `last`.
+pub fn stretch_meters(checkpoints: [Checkpoint], first: Int, last: Int) -> Int {
+  checkpoints[last].km.units - meters_before(checkpoints, first)
 }
 
 // Names the sections from `first` through `last` by where they begin and end.

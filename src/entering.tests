@@ -123,6 +123,7 @@ test "a runner spreads a finish time over the course, adjusts it and enters" wit
     expect tab.texts(css(".pace")) == ["5:41 /km", "5:41 /km", "5:41 /km", "6:30 /km"]
     expect tab.texts(css("div.elapsed")) == ["56:53", "1:53:45", "2:50:38", "4:10:00"]
     expect tab.texts(css(".stats dd")) == ["4:10:00", "5:55 /km"]
+    expect tab.count(css(".chart .predicted.level")) == 4 and tab.count(css(".chart .actual")) == 0
 
     tab.click("Seal and enter")
     expect tab.is_visible("You're in, with bib 2")

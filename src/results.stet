@@ -24,6 +24,17 @@ pub Standing is fields.Fields { writes_null = true }
 // are none.
 export query standings(db: State, now: Now, id: Text) -> List<Standing> { rank(db, now, id) }
 
+// `ranked` is how many runners have a place.
+pub data RunnerResult { standing: Standing, predicted: List<Seconds>, ranked: Int }
+
+export query runner(db: State, now: Now, id: Text, bib: Int) -> RunnerResult {
+  (runner_id, _) = access.runner_with_bib(db, id, bib)
+  predicted = access.revealed_prediction(db, now, id, runner_id).sections
+  all = rank(db, now, id)
+  standing = all.first_where(it => it.bib == bib) else panic("every entrant is in the standings")
+  RunnerResult { standing, predicted, ranked: all.count(it => it.place is not none) }
+}
+
 pub fn rank(db: State, now: Moment, race_id: Str) -> List<Standing> {
   race = access.race(db, race_id)
   if not race.phase(now).has_started() { return [] }

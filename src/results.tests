@@ -1,7 +1,9 @@
 import test_tabs { BrowserTab, css }
 import server/scenarios { anonymous, becomes_true }
 import ./account { joined, signed_in }
-import ./helpers { correcting, enter, new_race, organizer, recording, run_race, steady, wait_until }
+import ./helpers {
+  correcting, enter, new_race, organizer, recording, refusal, run_race, steady, wait_until,
+}
 import ./main { play }
 import ./organizing
 
@@ -19,6 +21,8 @@ test "predictions are hidden until the very start, and then shown to every membe
     wait_until("09:59")
     for member in [olga, signed_in("admin"), copy bo] {
       expect member.send(Server.results.standings(id)).is_empty()
+      expect refusal(member, Server.results.runner(id, 1))
+        == "Predictions stay sealed until the start."
     }
 
     wait_until("10:00")
@@ -91,5 +95,77 @@ test "a race that nobody entered has empty standings" with test_tabs {
     id = new_race(olga)
     wait_until("10:00")
     expect olga.open_tab("/races/{id}").is_visible("Nobody entered this race.")
+  })
+}
+
+// ## One runner
+
+fn splits(tab: BrowserTab, row: Int) -> List<Text> {
+  tab.texts(css("[aria-label=Sections] tbody tr:nth-child({row}) td span"))
+}
+
+fn attributes(tab: BrowserTab, selector: Str, names: [Str]) -> List<Text> {
+  names.filter_map(name => tab.attribute(css(selector), name))
+}
+
+test "a runner with a perfect finish time sees that fast and slow sections don't cancel"
+    with test_tabs {
+  play(() => {
+    race = run_race()
+    tab = race.ann.open_tab("/races/{race.id}")
+    tab.click("My race")
+    expect tab.texts(css(".race-nav [aria-current]")) == ["My race"]
+    expect tab.texts(css(".stats dd")) == [
+      "4th",
+      "of 4 finishers",
+      "8:00",
+      "4:00 fast + 4:00 slow",
+      "3:00:00",
+      "3:00:00",
+      "±0:00 on the prediction",
+    ]
+    expect splits(tab, 1) == ["Start → Bridge", "42:00", "40:00", "−2:00", "4:00 /km", "40:00"]
+    expect splits(tab, 3) == ["Mill → Park", "42:00", "43:00", "+1:00", "4:18 /km", "2:03:00"]
+    expect splits(tab, 4) == ["Park → Finish", "54:00", "57:00", "+3:00", "4:40 /km", "3:00:00"]
+    expect splits(tab, 5)[..5] == ["Total", "3:00:00", "3:00:00", "8:00", "4:16 /km"]
+  })
+}
+
+test "a missed checkpoint merges two sections, in the table and on the chart" with test_tabs {
+  play(() => {
+    race = run_race()
+    tab = race.ann.open_tab("/races/{race.id}/runners/3")
+    expect tab.texts(css(".stats dd"))[2..]
+      == ["1:30", "1:00 fast + 0:30 slow", "4:15:00", "4:14:30", "−0:30 on the prediction"]
+    expect splits(tab, 1) == ["Start → Mill", "2:00:00", "1:59:00", "−1:00", "5:57 /km", "1:59:00"]
+    expect tab.texts(css(".note")) == ["Merged: not timed at Bridge"]
+
+    // The chart runs from 5:55 to 6:15. Cy predicted 6:00 for the first 30 km, and ran 20 km of
+    // them at 5:57 and the next 10 at 6:03.
+    expect tab.texts(css(".pace-label")) == ["5:55", "6:00", "6:05", "6:10", "6:15"]
+    expect tab.texts(css(".km-label")) == ["10", "20", "30", "42.2"]
+    expect tab.texts(css(".error-label")) == ["−1:00", "+0:30", "±0:00"]
+    box = ["x", "y", "width", "height"]
+    expect attributes(tab, ".chart .fast rect", box) == ["0.0%", "10.0%", "47.4%", "15.0%"]
+    expect attributes(tab, ".chart .slow rect", box) == ["47.4%", "25.0%", "23.7%", "15.0%"]
+    expect attributes(tab, ".predicted.level[x1='0.0%']", ["x2", "y1"]) == ["47.4%", "25.0%"]
+    expect attributes(tab, ".actual.level[x1='0.0%']", ["x2", "y1"]) == ["47.4%", "10.0%"]
+    expect attributes(tab, ".grid.missed", ["x1"]) == ["23.7%"]
+  })
+}
+
+test "a runner who is still out has their prediction for the rest, and no place" with test_tabs {
+  play(() => {
+    race = run_race()
+    tab = race.ann.open_tab("/races/{race.id}")
+    tab.click("Flo")
+    expect tab.texts(css(".stats dd"))
+      == ["–", "Not ranked", "0:05", "0:00 fast + 0:05 slow", "4:15:00", "–", "Passed Mill"]
+    expect splits(tab, 4) == ["Park → Finish", "1:15:00", "–", "–", "–", "–"]
+      and splits(tab, 5).is_empty()
+    expect tab.count(css(".predicted.level")) == 4 and tab.count(css(".actual.level")) == 2
+
+    tab.visit("/races/{race.id}/runners/7")
+    expect tab.is_visible("Nobody in this race has bib 7.")
   })
 }

@@ -10,6 +10,7 @@ import ./people_screen
 import ./prediction_screen
 import ./race_screen
 import ./reset_screens
+import ./runner_screen
 import ./sign_in { SignInForm }
 import ./timing_screens
 

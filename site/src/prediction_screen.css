@@ -1,3 +1,4 @@
+.preview { --chart-height: 10rem }
 .even-pace { align-items: end }
 .even-pace label { width: 11rem }
 

@@ -9,6 +9,7 @@ import ../../share/clock { ClockTime, Seconds, clock_text, is_superhuman, pace_t
 import ../../share/course { Checkpoint, km_text, section_meters, stretch_name, total_meters }
 import ../../src/entering { Plan }
 import ../../src/races { Overview }
+import ./pace_chart { PaceChart }
 import ./race_layout { RaceLayout }
 
 view PredictionScreen(id: Text) at "/races/{id}/prediction" in RaceLayout {
@@ -74,6 +75,9 @@ view Planner(race: Overview, plan: Plan) {
     </div>
     <div class="stack">
       <Totals course={race.course} times={@times}/>
+      if @times.any(time => time is not none) {
+        <div class="card preview"><PaceChart course={race.course} predicted={@times} run={[]}/></div>
+      }
       <SealNote race={race} is_changed={@draft.value() != plan}/>
     </div>
   </div>

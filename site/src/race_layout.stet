@@ -17,15 +17,17 @@ pub view RaceLayout(id: Text, children: view()) at "/races/{id}" in Shell {
   <Banner race={@race}/>
   <nav class="race-nav" aria-label="This race">
     <NavLink
-      id={id}
-      screen=""
+      to="/races/{id}"
       label={if @race.phase.has_started() { "Standings" } else { "Race" }}
     />
     if @race.phase is :entering and not @race.is_official {
-      <NavLink id={id} screen="prediction" label="My prediction"/>
+      <NavLink to="/races/{id}/prediction" label="My prediction"/>
     }
-    if @race.may_time { <NavLink id={id} screen="timing" label="Timing"/> }
-    if @race.may_manage { <NavLink id={id} screen="manage" label="Manage"/> }
+    if @race.phase.has_started() and @race.my_bib is some(bib) {
+      <NavLink to="/races/{id}/runners/{bib}" label="My race"/>
+    }
+    if @race.may_time { <NavLink to="/races/{id}/timing" label="Timing" has_screens_below={true}/> }
+    if @race.may_manage { <NavLink to="/races/{id}/manage" label="Manage"/> }
   </nav>
   children()
 }
@@ -46,11 +48,9 @@ view Banner(race: Overview) {
   </div>
 }
 
-view NavLink(id: Str, screen: Literal, label: Str) {
-  live is_current = (router.segments().get(2) else "") == screen
-  live address: Href = if screen == "" { "/races/{id}" } else { "/races/{id}/{screen}" }
+view NavLink(to: Href, label: Str, has_screens_below: Bool = false) {
+  live path = "/{router.segments().join("/")}"
+  live is_current = @path == "{to}" or (has_screens_below and @path.starts_with("{to}/"))
 
-  <a href={@address} aria-current={if @is_current { "page" }}>
-    {label}
-  </a>
+  <a href={to} aria-current={if @is_current { "page" }}>{label}</a>
 }

@@ -30,3 +30,9 @@ pub fn error_so_far(standing: Standing) -> Text {
   if standing.stretches.is_empty() { return "–" }
   "({clock_text(scoring.total_error(standing.stretches))})"
 }
+
+// Writes how much longer something took than was predicted, or with a minus, how much less.
+pub fn signed_text(difference: Int) -> Text {
+  sign = if difference < 0 { "−" } else if difference > 0 { "+" } else { "±" }
+  "{sign}{clock_text(difference.abs())}"
+}

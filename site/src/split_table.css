@@ -1,0 +1,2 @@
+.total { font-weight: 700 }
+.note { display: block }
