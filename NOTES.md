@@ -48,3 +48,5 @@
 - A time that isn't typed is the race clock's when the timekeeper pressed. It stays on their device until the server has it or they discard it.
 - A pace under two minutes a kilometer is flagged as a likely mistake, in a prediction or at a checkpoint, but isn't refused.
 - A finisher is anyone with a time at the last checkpoint. The others are listed after them by how far they got, with their error so far in brackets.
+- An organizer can disqualify a runner, as for wearing a watch, with a reason that every member sees. The runner keeps their times and gets no place. That can be undone.
+- Results are provisional until the organizer makes them final. The organizer can reopen them, which unlocks the times and never the predictions.

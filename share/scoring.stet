@@ -81,17 +81,18 @@ pub fn total_error(run: [Stretch]) -> Int {
 }
 
 // One runner's race.
-pub data Run { predicted: List<Seconds>, passed: List<Seconds?> }
+pub data Run { predicted: List<Seconds>, passed: List<Seconds?>, is_disqualified: Bool }
   where predicted.size == passed.size
 
 pub fn Run.finish(self) -> Seconds? { try @passed.last() }
 
 // Only a finisher has a score, or else stopping early would be a way to win.
 pub fn Run.score(self) -> Int? {
-  claim (result is not none) == (@passed.size > 0 and @passed[@passed.size - 1] is not none)
+  claim (result is not none)
+    == (not @is_disqualified and @passed.size > 0 and @passed[@passed.size - 1] is not none)
   claim if result is some(total) { total == total_error(stretches(@predicted, @passed)) }
 
-  _ = try @finish()
+  if @is_disqualified or @finish() is none { return none }
   total_error(stretches(@predicted, @passed))
 }
 

@@ -1,9 +1,10 @@
 // What an organizer decides on the day of the race.
-import calls
-import server/backend { Tx }
+import calls { Seen }
+import server/backend { Now, Tx, User }
 import ./access
 import ./race { Race }
-import ./state { State }
+import ./results
+import ./state { Entry, Reason, State }
 
 // Starts the race ahead of its advertised time.
 export mutation start_now(edit db: State, edit tx: Tx, id: Text) {
@@ -26,4 +27,55 @@ export mutation set_gun(edit db: State, edit tx: Tx, id: Text, fired_at: Moment)
   }
 
   db.races.put(id, Race { ..race, gun_delay: min(fired_at, tx.now) - race.starts_at })
+}
+
+export mutation disqualify(edit db: State, edit tx: Tx, id: Text, bib: Int, reason: Reason) {
+  set_disqualification(edit db, tx, id, bib, reason)
+}
+
+export mutation reinstate(edit db: State, edit tx: Tx, id: Text, bib: Int) {
+  set_disqualification(edit db, tx, id, bib, none)
+}
+
+fn set_disqualification(edit db: State, tx: Tx, id: Str, bib: Int, reason: Reason?) {
+  access.race_to_manage(db, tx.user_id, tx.role, id).check_phase(:running, tx.now)
+  (runner_id, entry) = access.runner_with_bib(db, id, bib)
+  db.entries.put((id, runner_id), Entry { ..entry, disqualified_for: reason })
+}
+
+// What an organizer goes by in making the results final.
+pub data Outcome { winners: List<Text>, unfinished: Int }
+
+fn Outcome.new(db: State, now: Moment, race_id: Str) -> Outcome {
+  standings = results.rank(db, now, race_id)
+  Outcome {
+    winners: standings.filter(it => it.place == 1).map(it => "{it.name} (bib {it.bib})"),
+    unfinished: standings.count(it => it.finish is none and it.disqualified_for is none),
+  }
+}
+
+export query outcome(user: User, db: State, now: Now, id: Text) -> Outcome {
+  _ = access.race_to_manage(db, user.id, user.role, id)
+  Outcome(db, now, id)
+}
+
+// If a late time has changed the winner since the organizer looked, they're asked to look again.
+export mutation make_final(edit db: State, edit tx: Tx, id: Text, seen: Seen<Outcome>) {
+  race = access.race_to_manage(db, tx.user_id, tx.role, id)
+  race.check_phase(:running, tx.now)
+  seen.check_unchanged(Outcome(db, tx.now, id))
+  db.races.put(id, Race { ..race, status: :final })
+}
+
+// Lets times be corrected again, as after a protest. The predictions stay locked.
+export mutation reopen(edit db: State, edit tx: Tx, id: Text) {
+  race = access.race_to_manage(db, tx.user_id, tx.role, id)
+  race.check_phase(:final, tx.now)
+
+  // Only a clock that has been set back could do this, and it would unlock the predictions.
+  if tx.now < race.starts_at {
+    fail calls.invalid("The server's clock is wrong. Try again later.")
+  }
+
+  db.races.put(id, Race { ..race, status: :on })
 }

@@ -1,6 +1,9 @@
 import test_tabs { css }
 import server/scenarios { wait }
-import ./helpers { at, enter, new_race, organizer, refusal, sealing, steady }
+import ./helpers {
+  RunRace, at, correcting, enter, new_race, organizer, recording, refusal, run_race, sealing,
+  steady,
+}
 import ./main { play }
 
 with scenarios
@@ -55,5 +58,62 @@ test "a late gun sets the clock back, and doesn't unlock the predictions" with t
     expect tab.texts(css(".clock b")) == ["2:05"]
     expect refusal(ann, sealing(ann, id, steady)) is not none
     expect ann.send(Server.race_day.set_gun(id, at("10:01"))) fails e and e.kind is :forbidden
+  })
+}
+
+test "final results can't be changed until they're reopened" with test_tabs {
+  play(() => {
+    RunRace { id, olga, ann } = run_race()
+    tab = olga.open_tab("/races/{id}/manage")
+    expect tab.texts(css(".outcome")) == ["Di (bib 4) is first. 2 runners have no finish time."]
+    expect not tab.is_visible("Set the race clock")
+    tab.click("Make the results final")
+    tab.click("Make them final")
+
+    frozen = "The results are final. The organizer would have to reopen them."
+    expect refusal(olga, recording(id, 3, 6, "4:15:05")) == frozen
+    expect refusal(olga, correcting(id, 3, 4, "6:20:15", "")) == frozen
+    expect refusal(olga, Server.race_day.disqualify(id, 4, "Wore a watch")) == frozen
+    expect ann.send(Server.race_day.reopen(id)) fails e and e.kind is :forbidden
+    runner = ann.open_tab("/races/{id}")
+    expect runner.texts(css("tbody td:nth-child(6)"))[4..] == ["Did not finish", "Did not finish"]
+    runner.click("Races")
+    expect runner.texts(css("[aria-label=Results] h3")) == ["River Marathon"]
+
+    tab.click("Reopen the results")
+    expect refusal(olga, recording(id, 3, 6, "4:15:45")) is none
+    expect olga.send(Server.race_day.outcome(id)).winners == ["Di (bib 4)", "Flo (bib 6)"]
+    expect refusal(ann, sealing(ann, id, steady)) is not none
+  })
+}
+
+test "results aren't made final if a late time has changed the winner" {
+  play(() => {
+    RunRace { id, olga, ann } = run_race()
+    seen = Seen.of(olga.send(Server.race_day.outcome(id)))
+    expect ann.send(Server.race_day.make_final(id, seen)) fails e and e.kind is :forbidden
+    _ = olga.send(correcting(id, 3, 4, "6:20:15", "6:30:15"))
+    expect olga.send(Server.race_day.make_final(id, seen)) fails e and e.code == "changed_elsewhere"
+  })
+}
+
+test "a runner who wore a watch loses their place, until they're reinstated" with test_tabs {
+  play(() => {
+    RunRace { id, olga, ann } = run_race()
+    expect not ann.open_tab("/races/{id}/runners/4").is_visible("Disqualify…")
+    expect ann.send(Server.race_day.disqualify(id, 4, "Beat me")) fails e and e.kind is :forbidden
+
+    tab = olga.open_tab("/races/{id}/runners/4")
+    tab.click("Disqualify…")
+    tab.type("Reason", "Wore a watch")
+    tab.click("Disqualify")
+    expect tab.is_visible("Disqualified: Wore a watch") and tab.is_visible("Not ranked")
+    expect ann.send(Server.race_day.reinstate(id, 4)) fails e and e.kind is :forbidden
+    board = ann.open_tab("/races/{id}")
+    expect board.texts(css(".runner")) == ["Bo", "Cy", "Ann", "Flo", "Ed", "Di"]
+    expect board.texts(css("tbody td:nth-child(1)")) == ["1st", "1st", "3rd", "–", "–", "–"]
+
+    tab.click("Reinstate")
+    expect tab.texts(css(".stats dd"))[0] == "1st"
   })
 }

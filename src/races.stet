@@ -19,6 +19,7 @@ pub data Overview {
   course: List<Checkpoint>,
   phase: Phase,
   entrants: Int,
+  has_times: Bool,
   my_bib: Int?,
   is_official: Bool,
   may_time: Bool,
@@ -37,6 +38,7 @@ fn describe(db: State, user: User, now: Moment, id: Str, race: Race) -> Overview
     course: race.course,
     phase: race.phase(now),
     entrants: access.entrant_count(db, id),
+    has_times: access.has_times(db, id),
     my_bib: access.entry(db, id, user.id)?.bib,
     is_official: access.is_official(db, user.id, id),
     may_time: access.may_time(db, user.id, user.role, id),

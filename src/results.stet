@@ -5,7 +5,7 @@ import ../share/clock { Seconds }
 import ../share/scoring { Run, Stretch }
 import ./access
 import ./account
-import ./state { State }
+import ./state { Entry, State }
 
 pub data Standing {
   key bib: Int,
@@ -15,13 +15,14 @@ pub data Standing {
   predicted_finish: Int,
   finish: Seconds?,
   missed: Int,  // how many checkpoints they passed without being timed
+  disqualified_for: Text?,
   stretches: List<Stretch>,
 }
 
 pub Standing is fields.Fields { writes_null = true }
 
-// Gives the finishers by place, and then the others by how far they've got. Before the start there
-// are none.
+// Gives the finishers by place, then the others by how far they've got, and last the disqualified.
+// Before the start there are none.
 export query standings(db: State, now: Now, id: Text) -> List<Standing> { rank(db, now, id) }
 
 // `ranked` is how many runners have a place.
@@ -40,30 +41,39 @@ pub fn rank(db: State, now: Moment, race_id: Str) -> List<Standing> {
   if not race.phase(now).has_started() { return [] }
 
   entries = access.entries(db, race_id)
-  runs = entries.map(((runner_id, _)) => Run {
+  runs = entries.map(((runner_id, entry)) => Run {
     predicted: access.revealed_prediction(db, now, race_id, runner_id).sections,
     passed: access.passed(db, race_id, race, runner_id),
+    is_disqualified: entry.disqualified_for is not none,
   })
 
   places = scoring.places(runs.map(run => run.score()))
   var all = List<Standing>()
   for i, (runner_id, entry) in entries {
-    all.push(describe(entry.bib, account.name_of(db, runner_id), runs[i], places[i]))
+    all.push(describe(entry, account.name_of(db, runner_id), runs[i], places[i]))
   }
 
-  all.sorted_by(it => (it.place is none, it.place else 0, -checkpoints_reached(it)))
+  all.sorted_by(
+    it => (
+      it.disqualified_for is not none,
+      it.place is none,
+      it.place else 0,
+      -checkpoints_reached(it),
+    )
+  )
 }
 
-fn describe(bib: Int, name: Str, run: Run, place: Int?) -> Standing {
+fn describe(entry: Entry, name: Str, run: Run, place: Int?) -> Standing {
   stretches = scoring.stretches(run.predicted, run.passed)
   Standing {
-    bib,
+    bib: entry.bib,
     name,
     place,
     score: run.score(),
     predicted_finish: run.predicted.sum(),
     finish: run.finish(),
     missed: stretches.sum(stretch => stretch.missed()),
+    disqualified_for: entry.disqualified_for,
     stretches,
   }
 }

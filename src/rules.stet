@@ -45,7 +45,7 @@ pub fn start_is_for_good(before: State, after: State, tx: Tx) -> Bool {
     match was.phase(tx.now) {
       :entering => race.status is not :final
       :called_off => race.status is :called_off
-      :running | :final => race.status is not :called_off
+      :running | :final => race.phase(tx.now).has_started()
         and race.starts_at == was.starts_at
         and race.course == was.course
     }
@@ -84,6 +84,16 @@ pub fn own_entries(before: State, after: State, tx: Tx) -> Bool {
   after.entries.all_changes(before.entries, ((race_id, runner_id), old_entry, new_entry) => {
     if old_entry is some(was) and new_entry is some(entry) { return entry.bib == was.bib }
     runner_id == tx.user_id and is_in_phase(before, race_id, :entering, tx.now)
+  })
+}
+
+pub fn fair_disqualifications(before: State, after: State, tx: Tx) -> Bool {
+  after.entries.all_changes(before.entries, ((race_id, _), old_entry, new_entry) => {
+    entry = new_entry else return true
+    was = old_entry else return entry.disqualified_for is none
+    was == entry
+      or (access.may_manage(before, tx.user_id, tx.role, race_id)
+        and is_in_phase(before, race_id, :running, tx.now))
   })
 }
 

@@ -193,3 +193,12 @@ test "every change to a time is logged in its maker's name, for good" {
   expect broken("olga", start, db => log(edit db, "ann", "1", "olga")).contains(rule)
   expect broken("tim", start, db => db.time_log.remove(("race", "ann", "1"))).contains(rule)
 }
+
+test "only its organizer or an admin disqualifies a race's runner, while it's under way" {
+  rule = "disqualifies"
+  disqualified = Entry { bib: 1, disqualified_for: "Wore a watch" }
+  expect broken("olga", start, db => db.entries.put(("race", "ann"), disqualified)) == ""
+  expect broken("olga", early, db => db.entries.put(("race", "ann"), disqualified)).contains(rule)
+  expect broken(each("tim", "ann"), start, db => db.entries.put(("race", "ann"), disqualified))
+    .contains(rule)
+}

@@ -17,7 +17,10 @@ pub type UserName = Text
 // A race's id, and then a user's.
 pub type InRace = (Text, Text)
 
-pub data Entry { bib: Int }
+pub type Reason = Text
+  where not it.is_blank() and it.char_count() <= 200, "Give a reason of up to 200 characters."
+
+pub data Entry { bib: Int, disqualified_for: Reason? = none }
 
 pub data EntryIndexes { bib: store.Index<(Text, Int)> }
 
@@ -168,5 +171,11 @@ pub State is saved_state.Stored {
       rules.logged_times(before, after, tx),
     )
     proved require logged_times
+
+    fair_disqualifications = tx.keeps_rule(
+      "only its organizer or an admin disqualifies a race's runner, while it's under way",
+      rules.fair_disqualifications(before, after, tx),
+    )
+    proved require fair_disqualifications
   }
 }

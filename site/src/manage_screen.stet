@@ -2,17 +2,20 @@
 import editing { Draft }
 import widgets/toasts
 import ../../src/organizing { Details }
+import ../../src/race_day
 import ../../src/races { Overview }
 import ../../src/timekeepers
 import ./race_day_controls { GunControls, StartControls }
 import ./race_fields { CheckpointFields, DetailFields }
 import ./race_layout { RaceLayout }
+import ./result_controls { ResultControls }
 import ./timekeeper_list { TimekeeperList }
 
 view ManageScreen(id: Text) at "/races/{id}/manage" in RaceLayout {
   live race = await Server.races.overview(id)
   live details = await Server.organizing.details_of(id)
   live appointed = await Server.timekeepers.list(id)
+  live outcome = await Server.race_day.outcome(id)
 
   <title>"Manage {@race.name}"</title>
   if @race.phase is :called_off {
@@ -20,7 +23,8 @@ view ManageScreen(id: Text) at "/races/{id}/manage" in RaceLayout {
   } else {
     <div class="columns">
       if @race.phase is :entering { <StartControls race={@race}/> }
-      if @race.phase is :running { <GunControls race={@race}/> }
+      if @race.phase.has_started() { <ResultControls race={@race} outcome={@outcome}/> }
+      if @race.phase is :running and not @race.has_times { <GunControls race={@race}/> }
       <TimekeeperList race_id={id} appointed={@appointed}/>
     </div>
     if @race.phase is :entering { <RaceEditor race={@race} details={@details}/> }

@@ -43,7 +43,9 @@ view MarkerLine(marker: Marker) {
   live km = (F64(marker.meters) / 1000.0).to_fixed(1)
 
   <line class="grid" class.missed={marker.is_missed} x1={@x} x2={@x} y1="0" y2="100%"/>
-  if marker.is_missed and marker.has_label { <text class="missed-label" x={@x} y="-5">"missed"</text> }
+  if marker.is_missed and marker.has_label {
+    <text class="missed-label" x={@x} y="-5">"missed"</text>
+  }
   if marker.has_label {
     <text class="km-label" x={@x} y="100%" dy="1.4em">{@km.strip_suffix(".0") else @km}</text>
   }
@@ -53,6 +55,7 @@ view MarkerLine(marker: Marker) {
 view Gap(step: Step) {
   actual_y = step.actual_y else return
   is_fast = step.difference < 0
+
   <g class.fast={is_fast} class.slow={step.difference > 0}>
     <rect
       x={percent(step.left)}
@@ -81,7 +84,13 @@ view StepLines(step: Step, next: Step?) {
 
   <line class="predicted level" x1={@left} x2={@right} y1={@predicted_y} y2={@predicted_y}/>
   if next is some(after) and after.left == step.right {
-    <line class="predicted" x1={@right} x2={@right} y1={@predicted_y} y2={percent(after.predicted_y)}/>
+    <line
+      class="predicted"
+      x1={@right}
+      x2={@right}
+      y1={@predicted_y}
+      y2={percent(after.predicted_y)}
+    />
   }
   if step.actual_y is some(y) {
     <line class="actual level" x1={@left} x2={@right} y1={percent(y)} y2={percent(y)}/>

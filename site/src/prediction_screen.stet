@@ -76,7 +76,9 @@ view Planner(race: Overview, plan: Plan) {
     <div class="stack">
       <Totals course={race.course} times={@times}/>
       if @times.any(time => time is not none) {
-        <div class="card preview"><PaceChart course={race.course} predicted={@times} run={[]}/></div>
+        <div class="card preview">
+          <PaceChart course={race.course} predicted={@times} run={[]}/>
+        </div>
       }
       <SealNote race={race} is_changed={@draft.value() != plan}/>
     </div>

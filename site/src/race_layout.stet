@@ -16,17 +16,16 @@ pub view RaceLayout(id: Text, children: view()) at "/races/{id}" in Shell {
   <title>{@race.name}</title>
   <Banner race={@race}/>
   <nav class="race-nav" aria-label="This race">
-    <NavLink
-      to="/races/{id}"
-      label={if @race.phase.has_started() { "Standings" } else { "Race" }}
-    />
+    <NavLink to="/races/{id}" label={if @race.phase.has_started() { "Standings" } else { "Race" }}/>
     if @race.phase is :entering and not @race.is_official {
       <NavLink to="/races/{id}/prediction" label="My prediction"/>
     }
     if @race.phase.has_started() and @race.my_bib is some(bib) {
       <NavLink to="/races/{id}/runners/{bib}" label="My race"/>
     }
-    if @race.may_time { <NavLink to="/races/{id}/timing" label="Timing" has_screens_below={true}/> }
+    if @race.may_time {
+      <NavLink to="/races/{id}/timing" label="Timing" has_screens_below={true}/>
+    }
     if @race.may_manage { <NavLink to="/races/{id}/manage" label="Manage"/> }
   </nav>
   children()
@@ -52,5 +51,7 @@ view NavLink(to: Href, label: Str, has_screens_below: Bool = false) {
   live path = "/{router.segments().join("/")}"
   live is_current = @path == "{to}" or (has_screens_below and @path.starts_with("{to}/"))
 
-  <a href={to} aria-current={if @is_current { "page" }}>{label}</a>
+  <a href={to} aria-current={if @is_current { "page" }}>
+    {label}
+  </a>
 }

@@ -6,6 +6,7 @@ import ../../src/results { Standing }
 import ./bib { Bib }
 import ./pace_chart { PaceChart }
 import ./race_layout { RaceLayout }
+import ./result_controls { Disqualification }
 import ./split_table { SplitTable }
 import ./wording { ordinal, signed_text, whereabouts }
 
@@ -15,7 +16,15 @@ view RunnerScreen(id: Text, bib: Int) at "/races/{id}/runners/{bib}" in RaceLayo
   live standing = @runner.standing
 
   <title>"{@standing.name} in {@race.name}"</title>
-  <h2 class="runner-name"><Bib number={bib}/>{@standing.name}</h2>
+  <div class="row">
+    <h2 class="runner-name"><Bib number={bib}/>{@standing.name}</h2>
+    if @race.may_manage and @race.phase is :running {
+      <Disqualification race={@race} standing={@standing}/>
+    }
+  </div>
+  if @standing.disqualified_for is some(reason) {
+    <p class="alert danger">"Disqualified: {reason}"</p>
+  }
   <Figures race={@race} standing={@standing} ranked={@runner.ranked}/>
   <div class="card stack">
     <h3>"Prediction against real pace"</h3>
@@ -34,12 +43,22 @@ view Figures(race: Overview, standing: Standing, ranked: Int) {
 
   <dl class="stats">
     <div>
-      <dt>if race.phase is :final { "Place" } else { "Place so far" }</dt>
+      <dt>
+        if race.phase is :final { "Place" } else { "Place so far" }
+      </dt>
       <dd>{standing.place.map(place => ordinal(place)) else "–"}</dd>
-      <dd>if standing.place is none { "Not ranked" } else { "of {ranked.with_noun("finisher", "finishers")}" }</dd>
+      <dd>
+        if standing.place is none {
+          "Not ranked"
+        } else {
+          "of {ranked.with_noun("finisher", "finishers")}"
+        }
+      </dd>
     </div>
     <div>
-      <dt>if standing.finish is none { "Error so far" } else { "Total error" }</dt>
+      <dt>
+        if standing.finish is none { "Error so far" } else { "Total error" }
+      </dt>
       <dd>{clock_text(scoring.total_error(standing.stretches))}</dd>
       <dd>"{clock_text(@too_fast)} fast + {clock_text(@too_slow)} slow"</dd>
     </div>

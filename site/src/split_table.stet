@@ -1,6 +1,6 @@
 // A runner's times, section by section, so that anyone can check the score by hand.
-import extra/data_table
 import fields
+import extra/data_table
 import ../../share/clock { Seconds, clock_text, pace_text }
 import ../../share/course { Checkpoint, stretch_meters, stretch_name, total_meters }
 import ../../share/scoring { Stretch }
@@ -61,7 +61,11 @@ fn splits(course: [Checkpoint], predicted: [Seconds], standing: Standing) -> Lis
   }
 
   for i in next..course.size {
-    rows.push(Split { id: i, name: stretch_name(course, i, i), predicted: clock_text(predicted[i]) })
+    rows.push(Split {
+      id: i,
+      name: stretch_name(course, i, i),
+      predicted: clock_text(predicted[i]),
+    })
   }
 
   if standing.finish is some(finish) {

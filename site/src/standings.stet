@@ -87,6 +87,8 @@ view Cell(race: Overview, standing: Standing, field: Str) {
     }
     "score" => if standing.score is some(score) {
       <b>{clock_text(score)}</b>
+    } else if standing.disqualified_for is not none {
+      <span class="badge danger">"Disqualified"</span>
     } else {
       <span class="muted">{wording.error_so_far(standing)}</span>
     }
