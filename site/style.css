@@ -3,7 +3,7 @@
 /* The blue of the line that's painted along a marathon's course. */
 @palette { color: #1d4ed8; gray: cool }
 
-:root { --radius: 0.625rem }
+:root { --radius: 0.625rem; --night: linear-gradient(115deg, #0b1638, #16307e) }
 
 h1 { font-weight: 800; letter-spacing: -0.02em }
 form.full { max-width: none }

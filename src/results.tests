@@ -1,4 +1,4 @@
-import test_tabs { BrowserTab, css }
+import test_tabs { BrowserTab, css, open_tab }
 import server/scenarios { anonymous, becomes_true }
 import ./account { joined, signed_in }
 import ./helpers {
@@ -167,5 +167,16 @@ test "a runner who is still out has their prediction for the rest, and no place"
 
     tab.visit("/races/{race.id}/runners/7")
     expect tab.is_visible("Nobody in this race has bib 7.")
+  })
+}
+
+test "a visitor who follows a link to a race is shown an example, and nothing of the race"
+    with test_tabs {
+  play(() => {
+    tab = open_tab("/races/{new_race(organizer())}")
+    expect tab.is_visible("Sign in") and not tab.screen().contains("River Marathon")
+    expect tab.texts(css(".error-label")) == ["−2:00", "−1:00", "+1:00", "+2:00"]
+    expect tab.has_text(css(".example"), "exactly the 4:45:00")
+      and tab.texts(css(".example b")) == ["6:00"]
   })
 }

@@ -7,6 +7,7 @@ import ../../src/races { Overview }
 import ./bib { Bib }
 import ./layout { Shell }
 import ./phase_badge { PhaseBadge }
+import ./welcome { HowItWorks }
 
 view HomeScreen() at "/" in Shell {
   live all = await Server.races.list()
@@ -29,6 +30,7 @@ view HomeScreen() at "/" in Shell {
   <RaceGroup title="Coming up" listed={@all.filter(race => race.phase is :entering)}/>
   <RaceGroup title="Called off" listed={@all.filter(race => race.phase is :called_off)}/>
   <RaceGroup title="Results" listed={@all.filter(race => race.phase is :final).reversed()}/>
+  <HowItWorks/>
 }
 
 view RaceGroup(title: Str, listed: [Overview]) {

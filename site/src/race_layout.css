@@ -6,7 +6,7 @@
   gap: 1rem 2rem;
   padding: clamp(1rem, 3vw, 1.75rem);
   border-radius: calc(var(--radius) * 1.6);
-  background: linear-gradient(115deg, #0b1638, #16307e);
+  background: var(--night);
   color: #fff;
   --gap: 0.5rem;
 }
