@@ -48,6 +48,7 @@ test "a timekeeper records runners by tapping, by their bib alone, and from pape
     expect logged(tab) == ["1:58:07", "2:00:30", "2:00:10"]
     expect tab.texts(css("[aria-label='Latest here'] .bib")) == ["1", "3", "2"]
 
+    tab.click("Change checkpoint")
     tab.click("Bridge")
     expect states(tab) == ["Missed", "Missed", "Missed"] and logged(tab).is_empty()
   })
@@ -84,6 +85,7 @@ test "a refused time stays on the screen with its reason, until it's discarded" 
   play(() => {
     tab = under_way().open_mill()
     type_time(tab, "33", "1:59:00")
+    expect tab.value("Bib") == "" and tab.value("Time") == ""
     expect tab.texts(css(".unsaved b")) == ["1:59:00 at Mill"]
     expect tab.texts(css(".unsaved small")) == ["Nobody in this race has bib 33."]
     tab.click("Discard 1:59:00 for bib 33")
@@ -144,5 +146,21 @@ test "a timekeeper sees what another records, and a member sees no desk" {
     expect not member.open_tab("/races/{crew.race_id}").is_visible("Timing")
     expect refusal(member, Server.desk.at(crew.race_id, 1))
       == "Only this race's timekeepers can do that."
+  })
+}
+
+test "with no signal, the form is ready for each next runner at once" {
+  play(() => {
+    tab = under_way().open_mill()
+    wait(10s)
+    tab.set_network(:offline)
+    for bib in ["3", "1"] {
+      type_time(tab, bib, "")
+      expect tab.value("Bib") == ""
+      wait(1s)
+    }
+
+    tab.set_network(:ok)
+    expect becomes_true(20s, () => states(tab) == ["2:00:11", "Not yet", "2:00:10"])
   })
 }

@@ -1,8 +1,5 @@
 .stops { display: grid; grid-template-columns: repeat(auto-fill, minmax(9rem, 1fr)); gap: 0.5rem }
-.stops:not(.chosen) a { min-height: 4rem; font-size: 1.125rem }
-.stops.chosen { display: flex; overflow-x: auto; padding: 2px }
-.stops.chosen a { flex: none }
-.stops a[aria-current] { background: var(--primary); color: var(--primary-foreground) }
+.stops a { min-height: 4rem; font-size: 1.125rem; white-space: normal }
 
 .entry { display: grid; grid-template-columns: 2fr 3fr auto; align-items: start; gap: 0.75rem }
 .entry input { width: 100%; height: 3rem; font-size: 1.375rem; font-weight: 700 }

@@ -17,25 +17,15 @@ view CheckpointChooser(id: Text) at "/races/{id}/timing" in RaceLayout {
   <title>"Timing {@race.name}"</title>
   if @race.may_time {
     <h2>"Which checkpoint are you at?"</h2>
-    <CheckpointLinks race={@race} current={none}/>
+    <nav class="stops" aria-label="Checkpoints">
+      for i, checkpoint in @race.course key i {
+        <a class="button" href="/races/{id}/timing/{i + 1}">{checkpoint.name}</a>
+      }
+    </nav>
     <UnsavedStamps race={@race}/>
   } else {
     <p class="empty">"Only this race's timekeepers can record its times."</p>
   }
-}
-
-view CheckpointLinks(race: Overview, current: Int?) {
-  <nav class="stops" class.chosen={current is not none} aria-label="Checkpoints">
-    for i, checkpoint in race.course key i {
-      <a
-        class="button"
-        href="/races/{race.id}/timing/{i + 1}"
-        aria-current={if current == i { "page" }}
-      >
-        {checkpoint.name}
-      </a>
-    }
-  </nav>
 }
 
 view DeskScreen(id: Text, number: u8) at "/races/{id}/timing/{number}" in RaceLayout {
@@ -60,13 +50,13 @@ view DeskScreen(id: Text, number: u8) at "/races/{id}/timing/{number}" in RaceLa
   }
 
   <title>"Timing {@name}"</title>
-  <CheckpointLinks race={@race} current={@checkpoint}/>
-  <div class="columns">
+  <div class="columns desk">
     <div class="stack wide">
       <div class="card stack">
         <div class="row">
           <h2>{@name}</h2>
-          <span class="muted end tally">"{@passed_count} of {@desk.runners.size} timed"</span>
+          <a href="/races/{id}/timing" aria-label="Change checkpoint">"Change"</a>
+          <span class="muted end">"{@passed_count} of {@desk.runners.size} timed"</span>
         </div>
         match @race.phase {
           :running => <TimeForm on.record={record(value.bib, value.time)}/>
@@ -75,7 +65,6 @@ view DeskScreen(id: Text, number: u8) at "/races/{id}/timing/{number}" in RaceLa
           :called_off => <p class="alert">"This race has been called off."</p>
         }
       </div>
-      <UnsavedStamps race={@race}/>
       <RunnerTiles
         race={@race}
         checkpoint={@checkpoint}
@@ -83,7 +72,10 @@ view DeskScreen(id: Text, number: u8) at "/races/{id}/timing/{number}" in RaceLa
         on.pick={pick(value)}
       />
     </div>
-    <TimeLog changes={@desk.log}/>
+    <div class="stack">
+      <UnsavedStamps race={@race}/>
+      <TimeLog changes={@desk.log}/>
+    </div>
   </div>
   if @desk.runners.first_where(it => it.bib == @correcting) is some(runner) {
     <TimeEditor
