@@ -7,7 +7,8 @@
 
 h1 { font-weight: 800; letter-spacing: -0.02em }
 form.full { max-width: none }
-.columns { align-items: start }
+main.flow > section { border-top: 1px solid var(--border) }
+.columns { align-items: start; --column-width: 21rem }
 .stack.tight { gap: 0.5rem }
 .notes { white-space: pre-line; overflow-wrap: anywhere }
 
@@ -26,3 +27,6 @@ fieldset[name=code] { display: contents }
 .legend { display: flex; flex-wrap: wrap; gap: 0.25rem 1.25rem; font-size: 0.8125rem }
 .key { display: inline-flex; align-items: center; gap: 0.375rem }
 .key::before { content: ""; width: 0.75rem; height: 0.75rem; border-radius: 2px; background: var(--tone) }
+
+/* On a phone, toasts go above the navigation bar. */
+@media (max-width: 40rem) { .toasts { --toasts-inset: auto 1rem 4.5rem 1rem } }

@@ -71,9 +71,9 @@ test "a runner's strip has a bar for each stretch, up for fast and down for slow
 
     // Cy ran the first 20 km a minute fast, and the third section half a minute slow.
     expect box.filter_map(name => tab.attribute(css("tr:nth-child(3) rect.fast"), name))
-      == ["0.0", "12.0", "93.3", "3.0"]
+      == ["0.0", "7.5", "93.3", "7.5"]
     expect box.filter_map(name => tab.attribute(css("tr:nth-child(3) rect:nth-of-type(2)"), name))
-      == ["94.8", "15.0", "45.9", "1.5"]
+      == ["94.8", "15.0", "45.9", "3.8"]
   })
 }
 

@@ -1,11 +1,10 @@
 .bib {
   display: inline-block;
-  min-width: 2.2em;
-  padding: 0 0.35em;
-  border: 1px solid #c3cad8;
-  border-top: 0.25em solid #f97316;
+  min-width: 2.3em;
+  padding: 0.05em 0.35em;
   border-radius: 0.2em;
-  background: #fff;
+  background: #fef08a;
+  box-shadow: inset 0 0 0 1px #0002;
   color: #111827;
   font-weight: 800;
   font-variant-numeric: tabular-nums;

@@ -4,7 +4,7 @@ import ../../share/course { Checkpoint, meters_before, total_meters }
 import ../../share/scoring { Stretch }
 
 // Every runner's strip has this scale, so that they can be compared.
-const full_bar_seconds = 300
+const full_bar_seconds = 120
 
 pub view ErrorStrip(course: [Checkpoint], run: [Stretch]) {
   live whole = F64(total_meters(course))

@@ -35,7 +35,7 @@ view HomeScreen() at "/" in Shell {
 
 view RaceGroup(title: Str, listed: [Overview]) {
   if not listed.is_empty() {
-    <div class="stack" role="group" aria-label={title}>
+    <div class="stack tight" role="group" aria-label={title}>
       <h2>{title}</h2>
       <ul class="races">
         for race in listed { <RaceCard race={race}/> }
@@ -46,15 +46,17 @@ view RaceGroup(title: Str, listed: [Overview]) {
 
 view RaceCard(race: Overview) {
   <li class="card race">
-    <div class="row">
-      <span class="distance">{km_text(total_meters(race.course))}</span>
-      <span class="end"><PhaseBadge phase={race.phase}/></span>
+    <span class="distance">{km_text(total_meters(race.course))}</span>
+    <div class="about">
+      <h3><a href="/races/{race.id}">{race.name}</a></h3>
+      <p class="muted">
+        "{locale.date_time(race.starts_at)} · {race.place} · {race.entrants.with_noun("runner", "runners")}"
+      </p>
     </div>
-    <h3><a href="/races/{race.id}">{race.name}</a></h3>
-    <p class="muted">"{locale.date_time(race.starts_at)} · {race.place}"</p>
     <div class="row">
-      <span class="muted">{race.entrants.with_noun("runner", "runners")}</span>
-      if race.my_bib is some(bib) { <span class="row end">"Your bib"<Bib number={bib}/></span> }
+      if race.my_bib is some(bib) { <span class="row">"Your bib"<Bib number={bib}/></span> }
+      if race.is_official { <span class="badge">"You're on the crew"</span> }
+      <PhaseBadge phase={race.phase}/>
     </div>
   </li>
 }

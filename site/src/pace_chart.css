@@ -11,7 +11,7 @@ svg {
 text { fill: var(--muted-foreground); font-size: 0.75rem; font-variant-numeric: tabular-nums; text-anchor: middle }
 .pace-label { text-anchor: end }
 .missed-label { font-style: italic }
-.error-label { fill: var(--foreground); font-size: clamp(0.625rem, 1.6vw, 0.8125rem); font-weight: 700 }
+.error-label { fill: var(--foreground); paint-order: stroke; stroke: var(--card); stroke-width: 3px; font-size: clamp(0.625rem, 1.6vw, 0.8125rem); font-weight: 700 }
 .axis-name { font-size: 0.75rem }
 .axis-name.across { text-align: center }
 

@@ -1,6 +1,18 @@
 .preview { --chart-height: 10rem }
-.even-pace { align-items: end }
-.even-pace label { width: 11rem }
+.stats dd { font-size: 1.625rem; white-space: nowrap }
+
+.even-pace {
+  display: flex;
+  flex-flow: row wrap;
+  align-items: baseline;
+  gap: 0.5rem 0.75rem;
+  padding: 0.75rem;
+  border-radius: var(--radius);
+  background: color-mix(in srgb, var(--primary) 7%, var(--card));
+}
+
+.even-pace input { width: 7rem }
+.even-pace button { align-self: start; background: var(--card); box-shadow: inset 0 0 0 1px var(--border) }
 
 .section {
   display: grid;

@@ -42,17 +42,18 @@ view Planner(race: Overview, plan: Plan) {
   <div class="columns">
     <div class="card stack wide">
       <h2>"How long will each section take you?"</h2>
-      <form class="row even-pace" on.submit={spread_evenly(form)}>
-        <label>
-          "Start from a finish time"
+      <form class="full even-pace" on.submit={spread_evenly(form)}>
+        <label for="finish">"Start from a finish time"</label>
+        <div>
           <input
+            id="finish"
             name="finish"
             inputmode="decimal"
-            placeholder="4:30:00"
+            placeholder="h:mm:ss"
             autocomplete="off"
             required
           />
-        </label>
+        </div>
         <button>"Spread it evenly"</button>
       </form>
       <form

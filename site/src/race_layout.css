@@ -28,3 +28,12 @@
 
 .race-nav a:hover, .race-nav a[aria-current] { color: var(--foreground) }
 .race-nav a[aria-current] { border-color: var(--primary) }
+
+.screen { gap: 1.25rem; margin-top: 1.25rem }
+.screen > :global(*) { margin-block: 0 }
+.banner :global(.badge) { background: #ffffff1f; font-weight: 600 }
+
+/* A timekeeper's phone needs the room for runners. */
+@media (max-width: 40rem) {
+  .banner:has(~ * :global(.desk)) :is(.facts, .phase) { display: none }
+}

@@ -28,13 +28,13 @@ pub view RaceLayout(id: Text, children: view()) at "/races/{id}" in Shell {
     }
     if @race.may_manage { <NavLink to="/races/{id}/manage" label="Manage"/> }
   </nav>
-  children()
+  <div class="stack screen">children()</div>
 }
 
 view Banner(race: Overview) {
   <div class="banner dark">
     <div class="stack">
-      <div><PhaseBadge phase={race.phase}/></div>
+      <div class="phase"><PhaseBadge phase={race.phase}/></div>
       <h1>{race.name}</h1>
       <ul class="facts">
         <li><Icon name={icons.calendar}/>{locale.date_time(race.starts_at)}</li>

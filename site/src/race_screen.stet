@@ -23,7 +23,6 @@ view RaceScreen(id: Text) at "/races/{id}" in RaceLayout {
         } else if not @race.is_official {
           <Invitation race={@race}/>
         }
-        <h2>"Start list"</h2>
         <StartList race_id={id}/>
       </div>
       <div class="stack"><About race={@race}/></div>

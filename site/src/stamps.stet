@@ -65,9 +65,7 @@ pub view UnsavedStamps(race: Overview) {
     <div class="card stack tight unsaved" role="alert">
       <div class="row">
         <h2 class="danger">"{@stuck.size.with_noun("time isn't", "times aren't")} saved"</h2>
-        <button class="small end" on.click={@queued.append(copy @stuck)}>
-          "Send again"
-        </button>
+        <button class="small end" on.click={@queued.append(copy @stuck)}>"Send again"</button>
       </div>
       <ul class="list" tabindex="-1">
         for stamp in @stuck {

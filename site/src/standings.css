@@ -30,3 +30,6 @@
 .place-3 { --medal: #ebb58a }
 .trophy { width: 1.75rem; height: 1.75rem; color: #ca8a04 }
 .runner, .you { margin-inline-start: 0.5rem }
+
+/* The legend explains the strips, which a phone leaves out. */
+@media (max-width: 40rem) { .legend { display: none } }

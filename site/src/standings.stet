@@ -70,10 +70,10 @@ view StandingsTable(race: Overview, all: List<Standing>) {
   <DataTable table={@table} label="Standings" empty="Nobody entered this race.">
     view cell(standing, field) { <Cell race={race} standing={standing} field={field}/> }
   </DataTable>
-  <p class="legend muted wide-only">
+  <p class="legend muted">
     <span class="key fast">"Faster than predicted"</span>
     <span class="key slow">"Slower than predicted"</span>
-    <span>"A full bar is five minutes or more."</span>
+    <span>"A full bar is two minutes or more."</span>
   </p>
 }
 

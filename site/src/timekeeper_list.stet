@@ -55,6 +55,7 @@ view AppointForm(race_id: Str, appointed: [Appointed]) {
     <div>
       <combobox.SearchableSelect
         name="user_id"
+        style.width="100%"
         aria-label="Member to appoint"
         placeholder="Find a member by name"
         options={@matches.map(found => found[..min(found.size, 50)].list())}

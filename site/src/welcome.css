@@ -9,10 +9,11 @@
 }
 
 .pitch { display: grid; gap: 1rem; color: #c7d4fa; font-size: 1.125rem }
+.pitch > * { margin: 0 }
 .pitch h1 { color: #fff; font-size: clamp(1.875rem, 4.5vw, 3.25rem); line-height: 1.05 }
 .name { display: flex; align-items: center; gap: 0.5rem; color: #fde047; font-weight: 700 }
 
-.steps { display: grid; gap: 1.5rem; margin: 0; padding: 0; counter-reset: step; list-style: none }
+.steps { display: grid; gap: 1.5rem; margin: 1rem 0 0; padding: 0; counter-reset: step; list-style: none }
 .steps li { position: relative; margin: 0; padding-inline-start: 3rem; color: var(--muted-foreground); counter-increment: step }
 .steps b { display: block; color: var(--foreground); font-size: 1.0625rem }
 
