@@ -98,6 +98,20 @@ test "a race that nobody entered has empty standings" with test_tabs {
   })
 }
 
+test "the standings can be downloaded, with a blank for each missing time" with test_tabs {
+  play(() => {
+    race = run_race()
+    tab = race.ann.open_tab("/races/{race.id}")
+    tab.click("Download")
+    lines = tab.downloads()[0].text().lines().map(line => Text(line.trim()))
+    expect lines[0].ends_with(
+      "Place,Bib,Runner,Note,Total error,Predicted finish,Bridge,Mill,Park,Finish"
+    )
+    expect lines[3] == "2,3,Cy,,0:01:30,4:15:00,,1:59:00,2:59:30,4:14:30"
+    expect lines[5] == ",6,Flo,Passed Mill,,4:15:00,1:00:00,2:00:05,,"
+  })
+}
+
 // ## One runner
 
 fn splits(tab: BrowserTab, row: Int) -> List<Text> {

@@ -6,6 +6,7 @@ import ../../src/races { Overview }
 import ../../src/results { Standing }
 import ./bib { Bib }
 import ./error_strip { ErrorStrip }
+import ./results_sheet
 import ./wording { ordinal, whereabouts }
 
 pub view Standings(race: Overview, all: List<Standing>) {
@@ -25,6 +26,10 @@ pub view Standings(race: Overview, all: List<Standing>) {
         }
       </p>
     </hgroup>
+    <button class="ghost" on.click={results_sheet.download(race, all)}>
+      <Icon name={icons.download}/>
+      "Download"
+    </button>
   </header>
   <Podium race={race} leaders={all.filter(it => it.place is some(place) and place <= 3)}/>
   <StandingsTable race={race} all={all}/>
