@@ -32,7 +32,7 @@
 - A missed checkpoint merges the sections on either side of it, for that runner alone.
 - A finisher's section times add up to their finish time.
 - Only finishers are ranked, by the smallest total. Nobody is placed behind someone with a larger total.
-- While the results are final, nothing in them changes.
+- While the results are final, no time, score or place changes.
 
 ## Other rules that a user would notice
 - A course has 1 to 50 checkpoints at different distances, up to 250 km. The farthest is the finish.
@@ -50,3 +50,4 @@
 - A finisher is anyone with a time at the last checkpoint. The others are listed after them by how far they got, with their error so far in brackets.
 - An organizer can disqualify a runner, as for wearing a watch, with a reason that every member sees. The runner keeps their times and gets no place. That can be undone.
 - Results are provisional until the organizer makes them final. The organizer can reopen them, which unlocks the times and never the predictions.
+- A member can change their name at any time, and past results then show the new one.

@@ -204,3 +204,14 @@ test "a runner withdraws, and leaves the start list" with test_tabs {
     expect tab.is_visible("Nobody has entered yet.") and tab.is_visible("Predict and enter")
   })
 }
+
+test "a runner corrects their name, and the start list shows it" with test_tabs {
+  play(() => {
+    id = new_race(organizer())
+    tab = enter("Ann", id, steady).open_tab("/account")
+    tab.type("Your name in start lists and results", "Ann Okafor")
+    tab.click("Change name")
+    tab.visit("/races/{id}")
+    expect tab.texts(css("tbody td")) == ["1", "Ann Okafor"]
+  })
+}

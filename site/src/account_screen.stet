@@ -1,14 +1,42 @@
 // A user's own account.
-import ../../src/account
+import editing { Draft }
+import widgets/toasts
+import ../../src/account { UserName }
 import ./layout { Field, Shell }
 
 view AccountScreen() at "/account" in Shell {
-  var is_changed = false
+  live name = await Server.account.my_name()
 
   <title>"Your account"</title>
   <h1>"Your account"</h1>
+  <div class="columns">
+    <NameForm name={@name}/>
+    <PasswordForm/>
+  </div>
+}
+
+view NameForm(name: UserName) {
+  var draft = Draft.of(name)
+
   <form
-    class="card"
+    class="card full"
+    edits={edit @draft}
+    key={1}
+    on.submit={
+      await Server.account.rename(form)
+      toasts.show("Your name has been changed.", kind: :success)
+    }
+  >
+    <Field label="Your name in start lists and results" value={edit @draft} required/>
+    <button class="primary">"Change name"</button>
+  </form>
+}
+
+view PasswordForm() {
+  var is_changed = false
+
+  <form
+    class="card full"
     on.submit={
       @is_changed = false
       await Server.account.change_password(form)
