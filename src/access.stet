@@ -19,6 +19,11 @@ pub fn race(db: State, id: Str) -> Race {
 }
 
 pub fn may_manage(db: State, user_id: Str, role: Int, race_id: Str) -> Bool {
+  // The rules and the mutations both call this, so only these claims would notice a mistake in it.
+  claim if result { db.entries.row((race_id, user_id)) is none }
+  claim if result { role >= Role.organizer.rank() }
+  claim if result and role < Role.admin.rank() { db.races.row(race_id)?.organizer_id == user_id }
+
   saved = db.races.get(race_id) else return false
   if db.entries.has((race_id, user_id)) { return false }
   role >= Role.admin.rank() or (role >= Role.organizer.rank() and saved.organizer_id == user_id)
@@ -58,6 +63,9 @@ pub fn runner_with_bib(db: State, race_id: Str, bib: Int) -> (Text, Entry) {
 pub fn entrant_count(db: State, race_id: Str) -> Int { db.entries.count_under(race_id) }
 
 pub fn is_official(db: State, user_id: Str, race_id: Str) -> Bool {
+  claim if db.races.row(race_id)?.organizer_id == user_id { result }
+  claim if db.timekeepers.row((race_id, user_id)) is not none { result }
+
   db.races.get(race_id)?.organizer_id == user_id or db.timekeepers.has((race_id, user_id))
 }
 
@@ -84,6 +92,11 @@ pub fn passed(db: State, race_id: Str, saved: Race, runner_id: Str) -> List<Seco
 pub fn has_times(db: State, race_id: Str) -> Bool { db.times.count_under(race_id) > 0 }
 
 pub fn may_time(db: State, user_id: Str, role: Int, race_id: Str) -> Bool {
+  claim if result { db.entries.row((race_id, user_id)) is none }
+  claim if result and db.timekeepers.row((race_id, user_id)) is none {
+    may_manage(db, user_id, role, race_id)
+  }
+
   may_manage(db, user_id, role, race_id)
     or (db.timekeepers.has((race_id, user_id)) and not db.entries.has((race_id, user_id)))
 }

@@ -100,6 +100,17 @@ test "runners who enter at the same moment get different bibs" {
   })
 }
 
+test "a prediction is saved whole and once, even if the server crashes or its disk fails" {
+  play(() => {
+    (id, ann) = (new_race(organizer()), joined("Ann"))
+    (same_call, call) = (ann.with_header("idempotency-key", "first"), sealing(ann, id, brisk))
+    _ = simulate(() => same_call.post_call(call))
+    _ = same_call.send(call)
+    expect times_of(ann, id) == ["50:00", "50:00", "50:00", "1:00:00"]
+    expect ann.send(Server.entering.start_list(id)) == [Entrant { bib: 1, name: "Ann" }]
+  })
+}
+
 // ## Through the page
 
 fn typed_times(tab: BrowserTab) -> List<Text> {

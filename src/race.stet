@@ -32,6 +32,7 @@ pub fn Race.phase(self, now: Moment) -> Phase {
   // The rules and the mutations both call this, so only these claims would notice a mistake in it.
   claim (result is :entering) == (@status is :on and now < @starts_at)
   claim (result is :running) == (@status is :on and now >= @starts_at)
+  claim result.has_started() == (@status is :final or (@status is :on and now >= @starts_at))
   claim (result is :final) == (@status is :final)
 
   match @status {

@@ -117,7 +117,6 @@ pub fn managed_timekeepers(before: State, after: State, tx: Tx) -> Bool {
 pub fn official_times(before: State, after: State, tx: Tx) -> Bool {
   after.times.all_changes(before.times, ((race_id, _), _, _) => {
     access.may_time(before, tx.user_id, tx.role, race_id)
-      and not before.entries.has((race_id, tx.user_id))
       and is_in_phase(before, race_id, :running, tx.now)
   })
 }

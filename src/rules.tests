@@ -4,7 +4,7 @@ import server/private_rows { Private }
 import server/saved_state
 import ../share/clock { Seconds }
 import ../share/course { Checkpoint, Course }
-import ./race { Race }
+import ./race { Race, Status }
 import ./state { Entry, Prediction, TimeChange, Timekeeper }
 import ./times { Times }
 
@@ -73,7 +73,10 @@ table role_of(user_id: Str) -> Role {
 
 // Returns the name of the first rule that the edit breaks, or "" if it's allowed.
 fn broken(user_id: Str, now: Moment, make_edit: fn(edit State)) -> Text {
-  before = sample_state()
+  broken_from(sample_state(), user_id, now, make_edit)
+}
+
+fn broken_from(before: State, user_id: Str, now: Moment, make_edit: fn(edit State)) -> Text {
   var after = copy before, tx = saved_state.fake_tx(user_id, now, role_of(user_id).rank())
   make_edit(edit after)
   saved_state.run_rules(before, after, edit tx)
@@ -201,4 +204,25 @@ test "only its organizer or an admin disqualifies a race's runner, while it's un
   expect broken("olga", early, db => db.entries.put(("race", "ann"), disqualified)).contains(rule)
   expect broken(each("tim", "ann"), start, db => db.entries.put(("race", "ann"), disqualified))
     .contains(rule)
+}
+
+test "while the results are final, nothing that they're worked out from changes" {
+  var before = sample_state()
+  change_race(edit before, it => it.status = :final)
+  expect broken_from(before, "tim", start, db => record(edit db, "ann", [7200, none], "tim"))
+    .contains("change its times")
+  expect broken_from(before, "ann", start, db => predict(edit db, "ann", [1, 2]))
+    .contains("changes a prediction")
+
+  disqualified = Entry { bib: 1, disqualified_for: "Wore a watch" }
+  expect broken_from(before, "olga", start, db => db.entries.put(("race", "ann"), disqualified))
+    .contains("disqualifies")
+}
+
+test "a race can't be reopened for entries, even if the clock is set back" {
+  var before = sample_state()
+  status = each(Status.final, Status.called_off)
+  change_race(edit before, it => it.status = status)
+  expect broken_from(before, "olga", early, db => change_race(edit db, it => it.status = :on))
+    .contains("stays started")
 }
