@@ -23,12 +23,22 @@ pub Standing is fields.Fields { writes_null = true }
 
 // Gives the finishers by place, then the others by how far they've got, and last the disqualified.
 // Before the start there are none.
-export query standings(db: State, now: Now, id: Text) -> List<Standing> { rank(db, now, id) }
+export query standings(db: State, now: Now, id: Text) -> List<Standing> {
+  claim if succeeds and not has_started(db, now, id) { result.is_empty() }
+
+  rank(db, now, id)
+}
+
+spec fn has_started(db: State, now: Moment, race_id: Str) -> Bool {
+  db.races.row(race_id) is some(race) and race.phase(now).has_started()
+}
 
 // `ranked` is how many runners have a place.
 pub data RunnerResult { standing: Standing, predicted: List<Seconds>, ranked: Int }
 
 export query runner(db: State, now: Now, id: Text, bib: Int) -> RunnerResult {
+  claim if succeeds { has_started(db, now, id) }
+
   (runner_id, _) = access.runner_with_bib(db, id, bib)
   predicted = access.revealed_prediction(db, now, id, runner_id).sections
   all = rank(db, now, id)
@@ -37,6 +47,20 @@ export query runner(db: State, now: Now, id: Text, bib: Int) -> RunnerResult {
 }
 
 pub fn rank(db: State, now: Moment, race_id: Str) -> List<Standing> {
+  claim if succeeds {
+    every standing in result { (standing.place is none) == (standing.score is none) }
+  }
+
+  claim if succeeds {
+    every one in result {
+      every other in result {
+        if one.score is some(better) and other.score is some(worse) and better < worse {
+          one.place is some(ahead) and other.place is some(behind) and ahead < behind
+        }
+      }
+    }
+  }
+
   race = access.race(db, race_id)
   if not race.phase(now).has_started() { return [] }
 
@@ -47,9 +71,13 @@ pub fn rank(db: State, now: Moment, race_id: Str) -> List<Standing> {
     is_disqualified: entry.disqualified_for is not none,
   })
 
-  places = scoring.places(runs.map(run => run.score()))
+  scores = runs.map(run => run.score())
+  places = scoring.places(scores)
   var all = List<Standing>()
   for i, (runner_id, entry) in entries {
+    invariant all.size == i
+    invariant every j in 0..i { all[j].place == places[j] and all[j].score == scores[j] }
+
     all.push(describe(entry, account.name_of(db, runner_id), runs[i], places[i]))
   }
 
