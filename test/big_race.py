@@ -1,0 +1,135 @@
+#!/usr/bin/env python3
+"""Runs a race with the longest course through the built server, and checks every score and place.
+
+RUNNERS sets the size of the field. Several timekeepers' connections record the times at once.
+"""
+import http.client
+import json
+import os
+import random
+import re
+import subprocess
+import time
+from concurrent.futures import ThreadPoolExecutor
+from datetime import datetime, timedelta, timezone
+
+RUNNERS = int(os.environ.get("RUNNERS", 60))
+CHECKPOINTS = 50
+PASSWORD = "a-long-password"
+
+
+class Client:
+    def __init__(self):
+        self.cookie = ""
+
+    def call(self, export, **arguments):
+        connection = http.client.HTTPConnection("127.0.0.1", int(os.environ["PORT"]), timeout=60)
+        headers = {"content-type": "application/json", "cookie": self.cookie}
+        connection.request("POST", f"/_calls/{export}", json.dumps(arguments), headers)
+        reply = connection.getresponse()
+        body = reply.read()
+        connection.close()
+        assert reply.status < 300, f"{export} got {reply.status}: {body}"
+        self.cookie = reply.getheader("set-cookie", self.cookie).split(";")[0]
+        return json.loads(body) if body else None
+
+
+def wait_for(what, find):
+    for _ in range(1200):
+        if found := find():
+            return found
+        time.sleep(0.05)
+    raise AssertionError(f"gave up waiting for {what}")
+
+
+def signed_in_admin():
+    admin = Client()
+    try:
+        admin.call("account/sign_in", email="admin@example.com", password=PASSWORD)
+    except ConnectionError:
+        return None
+    return admin
+
+
+def mailed_code(email):
+    with open("server.log") as log:
+        found = re.search(re.escape(email) + r".*?/reset#([\w-]+)", log.read(), re.DOTALL)
+    return found and found.group(1)
+
+
+def invited_runner(admin, number):
+    runner, email = Client(), f"runner{number}@example.com"
+    admin.call("people/invite", name=f"Runner {number}", email=email, role="member")
+    code = wait_for("an invitation", lambda: mailed_code(email))
+    runner.call("reset/set_password", code=code, password=PASSWORD)
+    runner.call("account/sign_in", email=email, password=PASSWORD)
+    return runner
+
+
+def create_race(admin):
+    start = datetime.now(timezone.utc) + timedelta(days=1)
+    checkpoints = [{"id": km, "name": f"{km} km", "km": km} for km in range(1, CHECKPOINTS + 1)]
+    details = {"name": "Big", "place": "Here", "about": "", "checkpoints": checkpoints}
+    return admin.call("organizing/create", details={**details, "starts_at": start.isoformat()})
+
+
+def enter(runner, race, predicted):
+    blank = runner.call("entering/my_plan", id=race)
+    sections = [{**section, "time": f"0:{seconds:02}"}
+                for section, seconds in zip(blank["sections"], predicted)]
+    runner.call("entering/seal", id=race, change={"was": blank, "now": {"sections": sections}})
+
+
+def random_run(rng):
+    """Returns a prediction, and the times by checkpoint. All are in the race's first minute."""
+    predicted = [rng.randint(1, 3) for _ in range(CHECKPOINTS)]
+    passed = sorted(rng.sample(range(1, 61), CHECKPOINTS))
+    return predicted, {at: seconds for at, seconds in enumerate(passed) if rng.random() < 0.9}
+
+
+def score(predicted, times):
+    if CHECKPOINTS - 1 not in times:
+        return None
+    behind = [0] + [seconds - sum(predicted[:at + 1]) for at, seconds in sorted(times.items())]
+    return sum(abs(later - earlier) for earlier, later in zip(behind, behind[1:]))
+
+
+def run_race():
+    admin, rng = wait_for("the server", signed_in_admin), random.Random(1)
+    race = create_race(admin)
+    runs = {bib: random_run(rng) for bib in range(1, RUNNERS + 1)}
+    for bib, (predicted, _) in runs.items():
+        enter(invited_runner(admin, bib), race, predicted)
+
+    def record(checkpoint):
+        for bib, (_, times) in runs.items():
+            if checkpoint in times:
+                passing = {"race_id": race, "checkpoint": checkpoint, "bib": bib}
+                admin.call("timing/record", passing=passing, seconds=times[checkpoint])
+
+    admin.call("race_day/start_now", id=race)
+    with ThreadPoolExecutor(8) as timekeepers:
+        list(timekeepers.map(record, range(CHECKPOINTS)))
+
+    began = time.monotonic()
+    standings = admin.call("results/standings", id=race)
+    print(f"The standings of {RUNNERS} runners took {time.monotonic() - began:.3f} s.")
+
+    scores = {bib: score(*run) for bib, run in runs.items()}
+    ranked = [total for total in scores.values() if total is not None]
+    assert sorted(standing["bib"] for standing in standings) == list(runs)
+    for standing in standings:
+        total = scores[standing["bib"]]
+        place = None if total is None else 1 + sum(other < total for other in ranked)
+        assert (standing.get("score"), standing.get("place")) == (total, place), standing
+
+
+settings = {"ADMIN_EMAIL": "admin@example.com", "ADMIN_PASSWORD": PASSWORD, "SMTP": "log"}
+with open("server.log", "w") as output:
+    server = subprocess.Popen(
+        [os.environ["PROGRAM"]], env={**os.environ, **settings}, stdout=output, stderr=output)
+    try:
+        run_race()
+    finally:
+        server.terminate()
+        server.wait()
