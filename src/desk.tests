@@ -1,5 +1,5 @@
 import test_tabs { BrowserTab, css }
-import server/scenarios { TestClient, becomes_true, kill, start, wait }
+import server/scenarios { TestClient, becomes_true, kill, move_clock, start, wait }
 import ./account { joined }
 import ./helpers { enter, new_race, organizer, recording, refusal, steady, timekeeper, wait_until }
 import ./main { play }
@@ -162,5 +162,29 @@ test "with no signal, the form is ready for each next runner at once" {
 
     tab.set_network(:ok)
     expect becomes_true(20s, () => states(tab) == ["2:00:11", "Not yet", "2:00:10"])
+  })
+}
+
+test "a time that was missed is filled in afterward" {
+  play(() => {
+    crew = under_way()
+    crew.olga.send(recording(crew.race_id, 2, 2, "1:59:00"))
+    tab = crew.open_mill()
+    expect states(tab) == ["Not yet", "Missed", "Not yet"]
+    tab.click("Correct bib 2, Bo")
+    tab.type("Time at Mill", "1:20:00")
+    tab.click("Save")
+    expect states(tab) == ["Not yet", "1:20:00", "Not yet"] and logged(tab) == ["1:20:00"]
+  })
+}
+
+test "a time is by the server's clock, when the timekeeper's device disagrees" {
+  play(() => {
+    crew = under_way()
+    move_clock(7m)  // This moves the server's clock, and not the browser's.
+    tab = crew.open_mill()
+    wait(10s)
+    tab.click("Record bib 1, Ann")
+    expect logged(tab) == ["2:07:10"]
   })
 }

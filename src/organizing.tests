@@ -12,6 +12,9 @@ test "an organizer creates a race, and members find it on the first screen" with
     member = joined("Ann").open_tab("/")
     expect member.has_text(css(".empty"), "No races yet") and not member.is_visible("New race")
 
+    member.visit("/new-race")
+    expect member.has_text(css(".empty"), "Only an organizer can create a race.")
+
     tab = organizer().open_tab("/")
     tab.click("New race")
     tab.type("Name of the race", "Canal Half")
@@ -23,7 +26,7 @@ test "an organizer creates a race, and members find it on the first screen" with
     expect tab.texts(css(".course b")) == ["Start", "10 km", "15 km", "Finish"]
     expect tab.texts(css(".course small")) == ["10 km section", "5 km section", "6.098 km section"]
 
-    member.reload()
+    member.visit("/")
     expect member.texts(css(".race h3")) == ["Canal Half"]
     expect member.texts(css(".race .distance")) == ["21.098 km"]
     expect member.has_text(css(".race"), "Apr 4, 2027, 9:30")

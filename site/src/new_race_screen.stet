@@ -1,16 +1,27 @@
 // Where an organizer creates a race.
 import editing { Draft }
 import router
+import ../../src/account
 import ../../src/organizing { Details }
 import ./layout { Shell }
 import ./race_fields { CheckpointFields, DetailFields, UsualCourse }
 
 view NewRaceScreen() at "/new-race" in Shell {
-  var draft =
-    Draft<Details>.blank().preset((edit new) => new.checkpoints.set(UsualCourse.marathon.rows()))
+  live is_staff = await Server.account.is_staff()
 
   <title>"New race"</title>
   <h1>"New race"</h1>
+  if @is_staff {
+    <NewRaceForm/>
+  } else {
+    <p class="empty">"Only an organizer can create a race. An admin can make you one."</p>
+  }
+}
+
+view NewRaceForm() {
+  var draft =
+    Draft<Details>.blank().preset((edit new) => new.checkpoints.set(UsualCourse.marathon.rows()))
+
   <form
     class="full"
     edits={edit @draft}
