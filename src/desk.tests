@@ -1,8 +1,11 @@
 import test_tabs { BrowserTab, css }
-import server/scenarios { TestClient, becomes_true, kill, move_clock, start, wait }
+import server/scenarios { TestClient, becomes_true, kill, start, wait }
 import ./account { joined }
-import ./helpers { enter, new_race, organizer, recording, refusal, steady, timekeeper, wait_until }
+import ./helpers {
+  at, enter, new_race, organizer, recording, refusal, steady, timekeeper, wait_until,
+}
 import ./main { play }
+import ./race_day
 
 with scenarios, test_tabs
 
@@ -106,7 +109,8 @@ test "a time is when the timekeeper tapped, and is saved once, whatever the netw
 
 test "times that are taken with no signal outlast a reload, and can be sent later" {
   play(() => {
-    tab = under_way().open_mill()
+    crew = under_way()
+    tab = crew.open_mill()
     wait(10s)
     tab.set_network(:offline)
     tab.click("Record bib 1, Ann")
@@ -117,6 +121,9 @@ test "times that are taken with no signal outlast a reload, and can be sent late
     expect tab.is_visible("2 times aren't saved")
 
     tab.set_network(:ok)
+    tab.visit("/races/{crew.race_id}/timing/1")
+    expect states(tab) == ["Not yet", "Not yet", "Not yet"]
+    tab.visit("/races/{crew.race_id}/timing/2")
     tab.reload()
     tab.click("Send again")
     expect becomes_true(5s, () => states(tab) == ["2:00:10", "Not yet", "2:00:15"])
@@ -178,13 +185,13 @@ test "a time that was missed is filled in afterward" {
   })
 }
 
-test "a time is by the server's clock, when the timekeeper's device disagrees" {
+test "after a late gun, times count from the gun" {
   play(() => {
     crew = under_way()
-    move_clock(7m)  // This moves the server's clock, and not the browser's.
+    crew.olga.send(Server.race_day.set_gun(crew.race_id, at("10:04")))
     tab = crew.open_mill()
     wait(10s)
     tab.click("Record bib 1, Ann")
-    expect logged(tab) == ["2:07:10"]
+    expect logged(tab) == ["1:56:10"]
   })
 }

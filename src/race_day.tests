@@ -1,10 +1,11 @@
 import test_tabs { css }
 import server/scenarios { wait }
 import ./helpers {
-  RunRace, at, correcting, enter, new_race, organizer, recording, refusal, run_race, sealing,
-  steady,
+  RunRace, at, correcting, details, enter, new_race, organizer, recording, refusal, run_race,
+  sealing, steady,
 }
 import ./main { play }
+import ./organizing { Details }
 
 with scenarios
 
@@ -115,5 +116,17 @@ test "a runner who wore a watch loses their place, until they're reinstated" wit
 
     tab.click("Reinstate")
     expect tab.texts(css(".stats dd"))[0] == "1st"
+  })
+}
+
+test "a start that's far off is counted down in days" with test_tabs {
+  play(() => {
+    olga = organizer()
+    id = olga.send(Server.organizing.create(Details {
+      ..details(),
+      starts_at: at("10:00") + 9 * 24h,
+    }))
+
+    expect olga.open_tab("/races/{id}").texts(css(".clock b")) == ["9 days"]
   })
 }

@@ -59,6 +59,7 @@ test "the slowest finisher wins, a tie shares its place, and only finishers are 
 
     expect tab.texts(css(".podium a")) == ["Di", "Bo", "Cy"]
     expect tab.texts(css(".podium .medal")) == ["1st", "2nd", "2nd"]
+    expect tab.texts(css(".podium a + small")) == ["Ran 6:20:15", "Ran 4:16:30", "Ran 4:14:30"]
     expect tab.texts(css(".podium b")) == ["0:45", "1:30", "1:30"]
   })
 }
@@ -165,6 +166,11 @@ test "a missed checkpoint merges two sections, in the table and on the chart" wi
     expect attributes(tab, ".predicted.level[x1='0.0%']", ["x2", "y1"]) == ["47.4%", "25.0%"]
     expect attributes(tab, ".actual.level[x1='0.0%']", ["x2", "y1"]) == ["47.4%", "10.0%"]
     expect attributes(tab, ".grid.missed", ["x1"]) == ["23.7%"]
+
+    // Without his time at Park, Bo's last stretch begins at Mill.
+    _ = race.olga.send(correcting(race.id, 2, 2, "3:01:30", ""))
+    tab.visit("/races/{race.id}/runners/2")
+    expect attributes(tab, ".actual.level[x2='100.0%']", ["x1"]) == ["47.4%"]
   })
 }
 

@@ -20,8 +20,19 @@ pub fn follow() {
 fn measure_offset() {
   asked_at = Clock.now()
   server_time = await Server.races.current_time() catch _ { return }
-  round_trip = Clock.now() - asked_at
-  if 0s <= round_trip <= max_round_trip { @offset = server_time - (asked_at + round_trip / 2) }
+  if offset_from(asked_at, server_time, Clock.now()) is some(measured) { @offset = measured }
+}
+
+// This takes the server to have answered halfway between the two readings of the device's clock.
+fn offset_from(asked_at: Moment, server_time: Moment, heard_at: Moment) -> Duration? {
+  round_trip = heard_at - asked_at
+  if 0s <= round_trip <= max_round_trip { server_time - (asked_at + round_trip / 2) } else { none }
+}
+
+test "a device that's seven minutes slow is put right, but not by an answer that took long" {
+  device = Moment.from_seconds(1_000)
+  expect offset_from(device, device + 7m + 200ms, device + 400ms) == 7m
+  expect offset_from(device, device + 7m, device + 9s) is none
 }
 
 pub fn now() -> Moment? { Clock.now() + try @offset }
