@@ -23,12 +23,12 @@ To try a whole race in a few minutes, enter from a second account, since nobody 
 - Only they and its timekeepers change its times, and only while it's under way. Its organizer and its timekeepers can't enter it.
 - Each change to a runner's times adds a row to the log in its maker's name, and no row is ever altered. That the row has the right figures is only tested.
 
-**Secrecy.** Besides the rules, only two functions can look inside a saved prediction. One gives just the prediction of the user that it's passed, and the other refuses before the start. Until then, the standings are empty and a runner's page is refused. That no other reply depends on a prediction is only tested, by comparing what rivals, the organizer and an admin are sent for two different ones.
+**Secrecy.** Besides the rules, only two functions can look inside a saved prediction. One gives just the prediction of the user that it's passed, and the other refuses before the start. Until then, the standings are empty and a runner's page is refused. That no other reply depends on a prediction is only tested, by comparing what rivals, the organizer and an admin are sent for two different ones. That test doesn't reach the writes that only work after the start.
 
 **Scoring** (share/scoring.stet):
 - A run is cut at just the checkpoints where it was timed, and each piece is compared with the predictions for all of the sections in it. A finisher's pieces add up to their finish time.
 - The score is all the time that they were fast plus all the time that they were slow, so neither cancels the other. Only finishers who aren't disqualified have one.
-- A place is one more than the number of smaller scores, and in the standings a smaller score always has a better place. That each runner is paired with their own prediction and times is only tested.
+- A place is one more than the number of smaller scores, and in the standings a smaller score always has a better place. That each runner is paired with their own prediction, times and any disqualification is only tested.
 
 ## What's only tested
 - That what the rules allow is accepted, and saved as it was typed. Reading a typed time, and the wording of each refusal.
