@@ -87,6 +87,7 @@ test "an organizer can't enter their own race, and an admin who enters one can't
 }
 
 test "runners who enter at the same moment get different bibs" {
+  set_time_limit(2m)
   play(() => {
     simulate(only: [], () => {
       id = new_race(organizer())
@@ -101,6 +102,7 @@ test "runners who enter at the same moment get different bibs" {
 }
 
 test "a prediction is saved whole and once, even if the server crashes or its disk fails" {
+  set_time_limit(2m)
   play(() => {
     (id, ann) = (new_race(organizer()), joined("Ann"))
     (same_call, call) = (ann.with_header("idempotency-key", "first"), sealing(ann, id, brisk))

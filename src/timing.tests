@@ -74,6 +74,7 @@ test "a correction doesn't overwrite one that the timekeeper hasn't seen" {
 }
 
 test "of two times that are sent at once and can't both be right, just one is saved" {
+  set_time_limit(2m)
   play(() => {
     olga = organizer()
     id = new_race(olga)

@@ -12,25 +12,19 @@ import ./wording { ordinal, whereabouts }
 pub view Standings(race: Overview, all: List<Standing>) {
   live finished = all.count(standing => standing.finish is not none)
 
-  <header>
-    <hgroup>
-      <h2>
-        if race.phase is :final { "Final results" } else { "Standings so far" }
-      </h2>
-      <p class="progress">
-        "{@finished} of {all.size} finished. "
-        if race.phase is :final {
-          "The smallest total error wins."
-        } else {
-          "The smallest total error wins, so the last one home still can."
-        }
-      </p>
-    </hgroup>
-    <button class="ghost" on.click={results_sheet.download(race, all)}>
-      <Icon name={icons.download}/>
-      "Download"
-    </button>
-  </header>
+  <hgroup>
+    <h2>
+      if race.phase is :final { "Final results" } else { "Standings so far" }
+    </h2>
+    <p class="progress">
+      "{@finished} of {all.size} finished. "
+      if race.phase is :final {
+        "The smallest total error wins."
+      } else {
+        "The smallest total error wins, so the last one home still can."
+      }
+    </p>
+  </hgroup>
   <Podium race={race} leaders={all.filter(it => it.place is some(place) and place <= 3)}/>
   <StandingsTable race={race} all={all}/>
 }
@@ -74,6 +68,12 @@ view StandingsTable(race: Overview, all: List<Standing>) {
 
   <DataTable table={@table} label="Standings" empty="Nobody entered this race.">
     view cell(standing, field) { <Cell race={race} standing={standing} field={field}/> }
+    view buttons() {
+      <button on.click={results_sheet.download(race, all)}>
+        <Icon name={icons.download}/>
+        "Download"
+      </button>
+    }
   </DataTable>
   <p class="legend muted">
     <span class="key fast">"Faster than predicted"</span>
