@@ -1,9 +1,7 @@
 # Notes
 
 ## Open questions
-- **A missed checkpoint can only help a runner.** Their two sections are scored as one, so running fast in the first does offset running slow in the second. The brief asks for both the merge and "never cancels", and we read the second as being about sections that were timed. The standings show how many checkpoints each runner was missed at. Should there be a limit, or a penalty? Today there's none.
-- **Ties.** The brief gives no tie-break, so equal totals share a place, and the prize. Speed never decides.
-- **What is "the start" if the gun is late?** We take the advertised time, or the moment when the organizer starts the race early. So predictions lock even if the organizer forgets to press anything, and a late gun only moves the race clock.
+There are none.
 
 ## Rules that always hold
 ### Who may see and do what
@@ -18,6 +16,7 @@
 - Nobody but you can make, change or withdraw your prediction, and from the start neither can you.
 - Every entrant has a prediction, with one time for each section.
 - Once someone has entered, no checkpoint can be added, removed or moved.
+- Predictions lock at the advertised time, or at an early start, however late the gun is.
 - A race that has started stays started. Its start time and its course can't change.
 
 ### Times
@@ -29,9 +28,9 @@
 
 ### Scores
 - A runner's score is the sum of their errors, section by section. Running fast in one section never cancels running slow in another.
-- A missed checkpoint merges the sections on either side of it, for that runner alone.
+- A missed checkpoint merges the sections on either side of it, for that runner alone, with no penalty. They're then scored as one section.
 - A finisher's section times add up to their finish time.
-- Only finishers are ranked, by the smallest total. Nobody is placed behind someone with a larger total.
+- Only finishers are ranked, by the smallest total. Nobody is placed behind someone with a larger total, and equal totals share a place.
 - While the results are final, no time, score or place changes.
 
 ## Other rules that a user would notice
@@ -47,7 +46,7 @@
 - Recording never overwrites a time. If two timekeepers record the same runner, the first stands and the second is told.
 - A time that isn't typed is the race clock's when the timekeeper pressed. It stays on their device until the server has it or they discard it.
 - A pace under two minutes a kilometer is flagged as a likely mistake, in a prediction or at a checkpoint, but isn't refused.
-- A finisher is anyone with a time at the last checkpoint. The others are listed after them by how far they got, with their error so far in brackets.
+- A finisher is anyone with a time at the last checkpoint. The others are listed after them by how far they got, with their error so far in brackets. The standings show how many checkpoints each runner was missed at.
 - An organizer can disqualify a runner, as for wearing a watch, with a reason that every member sees. The runner keeps their times and gets no place. That can be undone.
 - Results are provisional until the organizer makes them final. The organizer can reopen them, which unlocks the times and never the predictions.
 - A member can change their name at any time, and past results then show the new one.

@@ -11,7 +11,7 @@ Open http://127.0.0.1:8081, sign in as that admin, and press **New race**. Runne
 
 To try a whole race in a few minutes, enter from a second account, since nobody runs in a race that they organize. Give the course a few checkpoints 0.1 km apart, predict about 0:30 for each, press **Start now**, and tap the runner under **Timing**. A time that the race clock hasn't reached is refused.
 
-[NOTES.md](NOTES.md) has the rules, and the questions that the brief leaves open.
+[NOTES.md](NOTES.md) has the rules.
 
 ## What's proved
 `stet prove` shows these for every input. It takes Stet's store at its word, and "the start" is by the server's clock, so keep that right.
