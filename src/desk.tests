@@ -23,11 +23,11 @@ fn under_way() -> Crew {
 
 fn Crew.open_mill(self) -> BrowserTab { @tim.open_tab("/races/{@race_id}/timing/2") }
 
-fn states(tab: BrowserTab) -> List<Text> { tab.texts(css(".tile .state")) }
+pub fn states(tab: BrowserTab) -> List<Text> { tab.texts(css(".tile .state")) }
 
-fn logged(tab: BrowserTab) -> List<Text> { tab.texts(css("[aria-label='Latest here'] b")) }
+pub fn logged(tab: BrowserTab) -> List<Text> { tab.texts(css("[aria-label='Latest here'] b")) }
 
-fn type_time(tab: BrowserTab, bib: Str, time: Str) {
+pub fn type_time(tab: BrowserTab, bib: Str, time: Str) {
   tab.type("Bib", bib)
   tab.type("Time", time)
   tab.press("enter")

@@ -1,0 +1,100 @@
+// A desk that has lost its signal, and what it can't hear of meanwhile.
+import test_tabs { BrowserTab, css }
+import server/scenarios { TestClient, becomes_true, wait }
+import ./desk { states, type_time }
+import ./helpers { at, enter, new_race, organizer, refusal, steady, timekeeper, wait_until }
+import ./main { play }
+import ./organizing
+import ./races
+import ./results
+
+with scenarios, test_tabs
+
+data Bridge { race_id: Text, olga: TestClient, tab: BrowserTab }
+
+// Ann and Bo have entered a race that starts at 10:00, and Tim opens his desk at Bridge. Time
+// passes slowly in a test while a tab is open, so he opens it as late as the test allows.
+fn Bridge.new(opened_at: Str) -> Bridge {
+  olga = organizer()
+  race_id = new_race(olga)
+  for name in ["Ann", "Bo"] { _ = enter(name, race_id, steady) }
+  tim = timekeeper("Tim", olga, race_id)
+  wait_until(opened_at)
+  Bridge { race_id, olga, tab: tim.open_tab("/races/{race_id}/timing/1") }
+}
+
+// This goes on to the middle of that second, so that no clock is on the edge of one.
+fn Bridge.wait_for(self, moment: Moment) {
+  wait(moment + 600ms - @olga.send(Server.races.current_time()))
+}
+
+fn Bridge.lose_signal(self, moment: Moment) {
+  @wait_for(moment)
+  @tab.set_network(:offline)
+}
+
+fn Bridge.send_again(self) {
+  @tab.set_network(:ok)
+  wait(5s)
+  @tab.click("Send again")
+  wait(5s)
+}
+
+// What the server has for Ann and Bo, with "" for no time.
+fn Bridge.saved(self) -> List<Text> {
+  @olga.send(Server.desk.at(@race_id, 0)).runners.map(it => it.time.map(time => "{time}") else "")
+}
+
+fn Bridge.is_shut(self) -> Bool {
+  @tab.is_visible("Entries open")
+    and @tab.is_visible("You can record times once the race has started.")
+    and @tab.is_disabled("Record bib 1, Ann")
+    and not @tab.is_visible("Record")
+}
+
+fn Bridge.is_open(self) -> Bool {
+  @tab.is_visible("Under way")
+    and @tab.is_enabled("Record bib 1, Ann")
+    and @tab.is_visible("Record")
+}
+
+test "a desk that lost its signal before the start opens by itself" {
+  set_time_limit(2m)
+  play(() => {
+    bridge = Bridge("09:49")
+    tab = bridge.tab
+    bridge.lose_signal(at("09:50"))
+    bridge.wait_for(at("09:59"))
+    expect bridge.is_shut()
+
+    bridge.wait_for(at("11:00"))
+    expect bridge.is_open() and tab.texts(css(".clock > *")) == ["Race clock", "1:00:00"]
+    tab.click("Record bib 1, Ann")
+    type_time(tab, "2", "58:30")
+    expect states(tab) == ["1:00:00 unsaved", "58:30 unsaved"]
+    wait(2m)
+    bridge.send_again()
+    expect bridge.saved() == ["1:00:00", "58:30"] and tab.count(css(".unsaved")) == 0
+  })
+}
+
+test "a desk that didn't hear that the race was called off saves nothing and reveals nothing" {
+  set_time_limit(2m)
+  play(() => {
+    bridge = Bridge("09:49")
+    Bridge { race_id, olga, tab } = bridge
+    bridge.lose_signal(at("09:50"))
+    bridge.wait_for(at("09:55"))
+    olga.send(Server.organizing.call_off(race_id))
+    bridge.wait_for(at("11:00"))
+    tab.click("Record bib 1, Ann")
+    wait(2m)
+    bridge.send_again()
+
+    expect tab.texts(css(".unsaved small")) == ["This race has been called off."]
+    expect tab.is_visible("Called off") and tab.is_disabled("Record bib 2, Bo")
+    expect bridge.saved() == ["", ""] and olga.send(Server.results.standings(race_id)).is_empty()
+    expect refusal(olga, Server.results.runner(race_id, 1))
+      == "Predictions stay sealed until the start."
+  })
+}
