@@ -1,10 +1,12 @@
 // A desk that has lost its signal, and what it can't hear of meanwhile.
+import test_server
 import test_tabs { BrowserTab, css }
-import server/scenarios { TestClient, becomes_true, wait }
+import server/scenarios { TestClient, kill, wait }
+import ../share/clock { clock_text }
 import ./desk { states, type_time }
 import ./helpers { at, enter, new_race, organizer, refusal, steady, timekeeper, wait_until }
 import ./main { play }
-import ./organizing
+import ./organizing { move_start }
 import ./races
 import ./results
 
@@ -96,5 +98,49 @@ test "a desk that didn't hear that the race was called off saves nothing and rev
     expect bridge.saved() == ["", ""] and olga.send(Server.results.standings(race_id)).is_empty()
     expect refusal(olga, Server.results.runner(race_id, 1))
       == "Predictions stay sealed until the start."
+  })
+}
+
+type Outage = offline | silent | server_down
+type Minute = Int where 0 <= it <= 2
+type Pause = Int where 1 <= it <= 150  // in seconds
+
+fn Bridge.suffer(self, outage: Outage) {
+  match outage {
+    :offline => @tab.set_network(:offline)
+    :silent => {
+      @tab.set_network(:hold_streams)
+      @tab.set_network(:lost_request(test_server.every_time), only: "/_calls/", optional: true)
+    }
+    :server_down => kill()
+  }
+}
+
+test "in any outage, a desk is shut until the start that it last heard of, and open from then" (
+  outage: Outage,
+  postponed_by: Minute,
+  lost_after: Pause,
+  looks: [Pause; 3],
+) {
+  set_time_limit(5m)
+  play(() => {
+    bridge = Bridge("09:58")
+    expect move_start(bridge.olga, bridge.race_id, "10:0{postponed_by}") is none
+    bridge.wait_for(at("09:59") + 1s * lost_after)
+    bridge.suffer(outage)
+
+    // These are seconds since the start.
+    var elapsed = lost_after - 60 - 60 * postponed_by
+    for next in (looks.map(pause => elapsed + pause) + [-1, 0]).sorted() {
+      if next < elapsed { continue }
+      wait(1s * (next - elapsed))
+      elapsed = next
+      if elapsed < 0 {
+        expect bridge.is_shut()
+      } else {
+        expect bridge.is_open()
+        expect bridge.tab.texts(css(".clock > *")) == ["Race clock", clock_text(elapsed)]
+      }
+    }
   })
 }

@@ -93,7 +93,7 @@ test "a checkpoint that's added goes in its place along the course" with test_ta
   })
 }
 
-fn move_start(organizer: TestClient, id: Str, time: Str) -> Text? {
+pub fn move_start(organizer: TestClient, id: Str, time: Str) -> Text? {
   saved = organizer.send(Server.organizing.details_of(id))
   moved = Details { ..saved, starts_at: at(time) }
   refusal(organizer, Server.organizing.update(id, Edit.of(saved, moved)))
