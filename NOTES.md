@@ -21,6 +21,7 @@ There are none.
 
 ### Times
 - Only a race's timekeepers and those who manage it can change its times, and only between the start and the results being made final.
+- Whatever a desk believes about the start, no time is saved before it, and no prediction is shown before it or changed after it.
 - Nobody times or manages a race that they're running in.
 - A runner passes the checkpoints in order, so each of their times is later than the one before.
 - No two runners in a race have the same bib.
@@ -41,6 +42,7 @@ There are none.
 - A new entrant's bib is one more than the highest in the race, and stays theirs unless they withdraw.
 - Checkpoints can still be renamed after someone has entered.
 - A race starts by itself at its advertised time, or earlier if its organizer says so. The race clock is the server's, whatever a device's own clock says.
+- An open desk starts at the start time that it last heard of, with or without a signal, and takes no times before then. The banner above each of a race's screens does the same.
 - After a late gun, the organizer can set the race clock back, but not to before the start, and only while no time has been recorded.
 - Times are whole seconds since the gun. One that's more than a minute ahead of the race clock is refused.
 - Recording never overwrites a time. If two timekeepers record the same runner, the first stands and the second is told.

@@ -13,6 +13,14 @@ To try a whole race in a few minutes, enter from a second account, since nobody 
 
 [NOTES.md](NOTES.md) has the rules.
 
+## A desk without signal
+Timekeepers should open their checkpoint while they have a signal, and leave it open. It then starts by itself at the start time that it last heard of, and keeps taps and typed times on the device. Once the signal is back, **Send again** sends any that are still waiting, and the server decides on each. Until then, the desk can't:
+- Be opened afresh, reloaded or moved to another checkpoint. Times that it has already taken are kept.
+- Hear of an early start, or of one that was moved. It takes no times until the start that it knows, so use paper for runners who pass before that.
+- Hear of a late gun, a race that's called off or made final, a new entrant, or another timekeeper's times.
+- Correct or remove a saved time.
+- Take taps, if the server never answered it within two seconds. It doesn't know the race clock then, and asks for typed times.
+
 ## What's proved
 `stet prove` shows these for every input. It takes Stet's store at its word, and "the start" is by the server's clock, so keep that right.
 
@@ -29,6 +37,8 @@ To try a whole race in a few minutes, enter from a second account, since nobody 
 - A run is cut at just the checkpoints where it was timed, and each piece is compared with the predictions for all of the sections in it. A finisher's pieces add up to their finish time.
 - The score is all the time that they were fast plus all the time that they were slow, so neither cancels the other. Only finishers who aren't disqualified have one.
 - A place is one more than the number of smaller scores, and in the standings a smaller score always has a better place. That each runner is paired with their own prediction, times and any disqualification is only tested.
+
+**The desk.** If a race hasn't changed since a page last heard of it, the two agree on whether it has started at any later time. That the desk opens by that answer is only tested.
 
 ## What's only tested
 - That what the rules allow is accepted, and saved as it was typed. Reading a typed time, and the wording of each refusal.

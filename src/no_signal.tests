@@ -108,10 +108,7 @@ type Pause = Int where 1 <= it <= 150  // in seconds
 fn Bridge.suffer(self, outage: Outage) {
   match outage {
     :offline => @tab.set_network(:offline)
-    :silent => {
-      @tab.set_network(:hold_streams)
-      @tab.set_network(:lost_request(test_server.every_time), only: "/_calls/", optional: true)
-    }
+    :silent => @tab.set_network(:lost_request(test_server.every_time), only: "/_calls/")
     :server_down => kill()
   }
 }
@@ -142,5 +139,22 @@ test "in any outage, a desk is shut until the start that it last heard of, and o
         expect bridge.tab.texts(css(".clock > *")) == ["Race clock", clock_text(elapsed)]
       }
     }
+  })
+}
+
+test "a desk that was never told the server's time opens too, and asks for typed times" {
+  play(() => {
+    bridge = Bridge("09:59")
+    tab = bridge.tab
+    tab.set_network(:lost_request(test_server.every_time), only: "/_calls/races/current_time")
+    tab.reload()
+    bridge.lose_signal(at("09:59") + 30s)
+    expect bridge.is_shut()
+
+    bridge.wait_for(at("10:01"))
+    type_time(tab, "1", "")
+    expect tab.has_text(css(".form-error"), "The race clock isn't known yet. Type the time.")
+    type_time(tab, "1", "0:55")
+    expect states(tab) == ["0:55 unsaved", "Not yet"]
   })
 }

@@ -42,6 +42,14 @@ pub fn Race.phase(self, now: Moment) -> Phase {
   }
 }
 
+// A page that hears no more of a race works out the same phase as the server, until the race
+// changes.
+pub proof fn page_keeps_up(race: Race, heard_at: Moment, now: Moment) {
+  claim if heard_at <= now {
+    race.phase(heard_at).as_of(now, race.starts_at) == race.phase(now)
+  }
+}
+
 // Refuses a call that comes at the wrong point in the race, and says why.
 pub fn Race.check_phase(self, needed: Phase, now: Moment) {
   claim succeeds == (@phase(now) == needed)

@@ -12,6 +12,7 @@ pub view RaceLayout(id: Text, children: view()) at "/races/{id}" in Shell {
   live race = await Server.races.overview(id)
 
   task follow_clock { await server_clock.follow() }
+  task tick_clock { await server_clock.tick() }
 
   <title>{@race.name}</title>
   <Banner race={@race}/>
@@ -34,7 +35,7 @@ pub view RaceLayout(id: Text, children: view()) at "/races/{id}" in Shell {
 view Banner(race: Overview) {
   <div class="banner dark">
     <div class="stack">
-      <div class="phase"><PhaseBadge phase={race.phase}/></div>
+      <div class="phase"><PhaseBadge phase={server_clock.phase_of(race)}/></div>
       <h1>{race.name}</h1>
       <ul class="facts">
         <li><Icon name={icons.calendar}/>{locale.date_time(race.starts_at)}</li>

@@ -5,7 +5,13 @@ import ../../src/desk { Expected }
 import ../../src/races { Overview }
 import ./stamps
 
-pub view RunnerTiles(race: Overview, checkpoint: Int, runners: [Expected], on.pick: Expected) {
+pub view RunnerTiles(
+  race: Overview,
+  checkpoint: Int,
+  runners: [Expected],
+  is_open: Bool,
+  on.pick: Expected,
+) {
   live here = stamps.unsaved.filter(it => it.race_id == race.id and it.checkpoint == checkpoint)
 
   if runners.is_empty() { <p class="empty">"Nobody has entered."</p> }
@@ -22,7 +28,7 @@ pub view RunnerTiles(race: Overview, checkpoint: Int, runners: [Expected], on.pi
         class.timed={runner.time is not none}
         class.flagged={runner.is_doubtful or (runner.is_past and runner.time is none)}
         aria-label="{verb} bib {runner.bib}, {runner.name}"
-        disabled={race.phase is not :running or unsaved is not none}
+        disabled={not is_open or unsaved is not none}
         on.click={on.pick(runner)}
       >
         <b>"{runner.bib}"</b>

@@ -1,10 +1,18 @@
 // The server's time. Timekeepers stamp runners with it, so a phone whose own clock is wrong mustn't
 // matter.
 import ../../share/clock { clock_text }
+import ../../share/phase { Phase }
 import ../../src/races { Overview }
 
 // How far the server's clock is ahead of this device's. It's none until the server has answered.
 var offset: Duration? = none
+
+// This stands in for `offset` in telling whether a race has started, so that a desk opens even if
+// no answer was quick. It's from the last slow one, or else it goes by the device's clock.
+var rough_offset: Duration? = none
+
+// The device's clock at the last tick, since markup can't read a clock.
+var ticked_at: Moment? = none
 
 // A slower answer says too little about when the server gave it.
 const max_round_trip = 2s
@@ -19,8 +27,14 @@ pub fn follow() {
 
 fn measure_offset() {
   asked_at = Clock.now()
-  server_time = await Server.races.current_time() catch _ { return }
-  if offset_from(asked_at, server_time, Clock.now()) is some(measured) { @offset = measured }
+  server_time = await Server.races.current_time() catch _ {
+    @rough_offset = @rough_offset else 0s
+    return
+  }
+
+  heard_at = Clock.now()
+  @rough_offset = server_time - heard_at
+  if offset_from(asked_at, server_time, heard_at) is some(measured) { @offset = measured }
 }
 
 // This takes the server to have answered halfway between the two readings of the device's clock.
@@ -37,32 +51,40 @@ test "a device that's seven minutes slow is put right, but not by an answer that
 
 pub fn now() -> Moment? { Clock.now() + try @offset }
 
+// Keeps `phase_of` and the race clock moving for as long as it's awaited.
+pub fn tick() {
+  loop {
+    @ticked_at = Clock.now()
+    await sleep(500ms)
+  }
+}
+
+// A race starts at the time that was last heard of, with or without a signal.
+pub fn phase_of(race: Overview) -> Phase {
+  device_time = @ticked_at else return race.phase
+  ahead_by = @offset else (@rough_offset else return race.phase)
+  race.phase.as_of(device_time + ahead_by, race.starts_at)
+}
+
 // Counts down to the start, and then shows the time since the gun.
 pub view RaceClock(race: Overview) {
-  var shown_at: Moment? = none
-
-  task tick {
-    restart on @offset
-
-    loop {
-      @shown_at = now()
-      await sleep(500ms)
-    }
-  }
+  live is_counting_down = phase_of(race) is :entering
 
   <div class="clock" role="timer">
     <small>
-      if race.phase is :entering { "Starts in" } else { "Race clock" }
+      if @is_counting_down { "Starts in" } else { "Race clock" }
     </small>
     <b>
-      match @shown_at {
+      match shown_time() {
         none => "–"
-        some(time) if race.phase is :entering => "{countdown(race.starts_at - time)}"
+        some(time) if @is_counting_down => "{countdown(race.starts_at - time)}"
         some(time) => "{clock_text(max(0, (time - race.gun_at).seconds()))}"
       }
     </b>
   </div>
 }
+
+fn shown_time() -> Moment? { (try @ticked_at) + try @offset }
 
 fn countdown(left: Duration) -> Text {
   if left >= 48h { "{left / 24h} days" } else { clock_text(max(0, left.seconds())) }

@@ -31,6 +31,7 @@ view CheckpointChooser(id: Text) at "/races/{id}/timing" in RaceLayout {
 view DeskScreen(id: Text, number: u8) at "/races/{id}/timing/{number}" in RaceLayout {
   live race = await Server.races.overview(id)
   live desk = await Server.desk.at(id, Int(number) - 1)
+  live phase = server_clock.phase_of(@race)
   live checkpoint = Int(number) - 1
   live name = @race.course.get(@checkpoint)?.name else ""
   live passed_count = @desk.runners.count(runner => runner.time is not none)
@@ -58,7 +59,7 @@ view DeskScreen(id: Text, number: u8) at "/races/{id}/timing/{number}" in RaceLa
           <a href="/races/{id}/timing" aria-label="Change checkpoint">"Change"</a>
           <span class="muted end">"{@passed_count} of {@desk.runners.size} timed"</span>
         </div>
-        match @race.phase {
+        match @phase {
           :running => <TimeForm on.record={record(value.bib, value.time)}/>
           :entering => <p class="alert">"You can record times once the race has started."</p>
           :final => <p class="alert">"The results are final, so the times can't be changed."</p>
@@ -69,6 +70,7 @@ view DeskScreen(id: Text, number: u8) at "/races/{id}/timing/{number}" in RaceLa
         race={@race}
         checkpoint={@checkpoint}
         runners={@desk.runners}
+        is_open={@phase is :running}
         on.pick={pick(value)}
       />
     </div>
