@@ -7,6 +7,7 @@ import ./desk { states, type_time }
 import ./helpers { at, enter, new_race, organizer, refusal, steady, timekeeper, wait_until }
 import ./main { play }
 import ./organizing { move_start }
+import ./race_day
 import ./races
 import ./results
 
@@ -156,5 +157,71 @@ test "a desk that was never told the server's time opens too, and asks for typed
     expect tab.has_text(css(".form-error"), "The race clock isn't known yet. Type the time.")
     type_time(tab, "1", "0:55")
     expect states(tab) == ["0:55 unsaved", "Not yet"]
+  })
+}
+
+test "a tap that's made without signal counts from a late gun, and a typed time is as typed" {
+  set_time_limit(2m)
+  play(() => {
+    lost_at = each("09:50", "10:01")
+    bridge = Bridge(lost_at)
+    tab = bridge.tab
+    bridge.lose_signal(at(lost_at) + 5s)
+    bridge.wait_for(at("10:05"))
+    bridge.olga.send(Server.race_day.set_gun(bridge.race_id, at("10:04")))
+    bridge.wait_for(at("11:04"))
+    tab.click("Record bib 1, Ann")
+    type_time(tab, "2", "59:10")
+
+    bridge.wait_for(at("11:10"))
+    tab.set_network(:ok)
+    tab.reload()
+    unsaved = states(tab)
+    bridge.send_again()
+    expect bridge.saved() == ["1:00:00", "59:10"]
+    expect unsaved == ["1:00:00 unsaved", "59:10 unsaved"]
+  })
+}
+
+test "a bib that's entered without signal counts from an early start" {
+  set_time_limit(2m)
+  play(() => {
+    bridge = Bridge("09:49")
+    bridge.lose_signal(at("09:50"))
+    bridge.wait_for(at("09:55") - 500ms)
+    bridge.olga.send(Server.race_day.start_now(bridge.race_id))
+    bridge.wait_for(at("11:00"))
+    type_time(bridge.tab, "1", "")
+    wait(1m)
+    bridge.send_again()
+    expect bridge.saved() == ["1:05:00", ""]
+  })
+}
+
+test "after the start is moved, a tap from before the gun stays on the screen with the reason" {
+  set_time_limit(2m)
+  play(() => {
+    bridge = Bridge("09:49")
+    tab = bridge.tab
+    bridge.lose_signal(at("09:50"))
+    bridge.wait_for(at("09:55"))
+    expect move_start(bridge.olga, bridge.race_id, "10:30") is none
+    bridge.wait_for(at("10:10"))
+    tab.click("Record bib 2, Bo")
+    bridge.wait_for(at("11:30"))
+    tab.click("Record bib 1, Ann")
+    bridge.wait_for(at("11:40"))
+    bridge.send_again()
+    expect bridge.saved() == ["1:00:00", ""]
+
+    refused: List<Text> = [
+      "−20:00 at Bridge",
+      "A runner can't pass until at least a second after the gun.",
+    ]
+    expect tab.texts(css(".unsaved li :is(b, small)")) == refused
+    tab.reload()
+    expect tab.texts(css(".unsaved li :is(b, small)")) == refused
+    tab.click("Discard −20:00 for bib 2")
+    expect tab.count(css(".unsaved")) == 0 and states(tab) == ["1:00:00", "Not yet"]
   })
 }
