@@ -3,7 +3,7 @@ import test_server
 import test_tabs { BrowserTab, css }
 import server/scenarios { TestClient, kill, wait }
 import ../share/clock { clock_text }
-import ./desk { states, type_time }
+import ./desk { logged, states, type_time }
 import ./helpers { at, enter, new_race, organizer, refusal, steady, timekeeper, wait_until }
 import ./main { play }
 import ./organizing { move_start }
@@ -223,5 +223,68 @@ test "after the start is moved, a tap from before the gun stays on the screen wi
     expect tab.texts(css(".unsaved li :is(b, small)")) == refused
     tab.click("Discard −20:00 for bib 2")
     expect tab.count(css(".unsaved")) == 0 and states(tab) == ["1:00:00", "Not yet"]
+  })
+}
+
+type Gun = on_time | early(Pause) | late(Pause) | moved(Minute)
+type Press = tap | bib_alone | typed(Pause)
+
+// Has Olga fire the gun like this, or announce it, and returns the second in which it goes.
+fn Bridge.arrange(self, gun: Gun) -> Moment {
+  match gun {
+    :on_time => at("10:00")
+    :early(by) => {
+      @wait_for(at("10:00") - 1s * by - 500ms)
+      @olga.send(Server.race_day.start_now(@race_id))
+      at("10:00") - 1s * by
+    }
+    :late(by) => at("10:00") + 1s * by
+    :moved(choice) => {
+      start = ["09:59", "10:01", "10:02"][choice]
+      expect move_start(@olga, @race_id, start) is none
+      at(start)
+    }
+  }
+}
+
+test "whatever a desk has missed, a press counts from the real gun, and a typed time is as typed" (
+  gun: Gun,
+  press: Press,
+  pressed_after: Pause,
+  is_reloaded: Bool,
+  is_repeated: Bool,
+) {
+  set_time_limit(10m)
+  play(() => {
+    bridge = Bridge("09:57")
+    tab = bridge.tab
+    bridge.lose_signal(at("09:57") + 5s)
+    gun_at = bridge.arrange(gun)
+    pressed_at = at("10:00") + 1s * pressed_after
+    bridge.wait_for(pressed_at)
+    match press {
+      :tap => tab.click("Record bib 1, Ann")
+      :bib_alone => type_time(tab, "1", "")
+      :typed(seconds) => type_time(tab, "1", clock_text(seconds))
+    }
+
+    bridge.wait_for(at("10:04"))
+    if gun is :late(_) {
+      bridge.olga.send(Server.race_day.set_gun(bridge.race_id, gun_at))
+    }
+
+    tab.set_network(if is_repeated { :repeat(1s) } else { :ok })
+    if is_reloaded { tab.reload() }
+    wait(5s)
+    tab.click("Send again")
+    wait(5s)
+
+    seconds = if press is :typed(typed) { typed } else { (pressed_at - gun_at).seconds() }
+    if seconds >= 1 {
+      expect bridge.saved() == [clock_text(seconds), ""] and logged(tab) == [clock_text(seconds)]
+      expect tab.count(css(".unsaved")) == 0
+    } else {
+      expect bridge.saved() == ["", ""] and tab.has_text(css(".unsaved"), "after the gun")
+    }
   })
 }
