@@ -22,6 +22,7 @@ There are none.
 ### Times
 - Only a race's timekeepers and those who manage it can change its times, and only between the start and the results being made final.
 - Whatever a desk believes about the start, no time is saved before it, and no prediction is shown before it or changed after it.
+- A tapped time is the time from the real gun to the tap, however long the signal was gone.
 - Nobody times or manages a race that they're running in.
 - A runner passes the checkpoints in order, so each of their times is later than the one before.
 - No two runners in a race have the same bib.
@@ -46,7 +47,8 @@ There are none.
 - After a late gun, the organizer can set the race clock back, but not to before the start, and only while no time has been recorded.
 - Times are whole seconds since the gun. One that's more than a minute ahead of the race clock is refused.
 - Recording never overwrites a time. If two timekeepers record the same runner, the first stands and the second is told.
-- A time that isn't typed is the race clock's when the timekeeper pressed. It stays on their device until the server has it or they discard it.
+- A tap, or a bib without a time, is saved as the whole seconds to the press from the gun that the server has when it saves it. A press that isn't at least a second after that gun is refused. A typed time is saved as typed.
+- A time stays on the device until the server has it or the timekeeper discards it, and a refused one keeps its reason. Meanwhile a press is shown by the gun that the desk last heard of, with a minus if it was before that.
 - A pace under two minutes a kilometer is flagged as a likely mistake, in a prediction or at a checkpoint, but isn't refused.
 - A finisher is anyone with a time at the last checkpoint. The others are listed after them by how far they got, with their error so far in brackets. The standings show how many checkpoints each runner was missed at.
 - An organizer can disqualify a runner, as for wearing a watch, with a reason that every member sees. The runner keeps their times and gets no place. That can be undone.

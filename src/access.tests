@@ -2,11 +2,14 @@ import server/access_test { Customer }
 import server/scenarios { TestClient, anonymous }
 import server/two_worlds
 import ./account { joined, signed_in }
-import ./helpers { correcting, details, enter, new_race, organizer, recording, sealing, steady }
+import ./helpers {
+  correcting, details, enter, new_race, organizer, pressing, recording, sealing, steady,
+}
 import ./main { play }
 import ./people { invited }
 import ./organizing
 import ./race_day
+import ./races
 
 // This fails if a user can see or change what's another's, or use what's only for staff. It finds
 // each export by itself, and what's meant to be shared is listed here.
@@ -97,4 +100,5 @@ fn time_a_race(clerk: TestClient, runner: TestClient, name: Str) {
   clerk.send(Server.race_day.start_now(id))
   clerk.send(recording(id, 0, 1, "0:10"))
   _ = clerk.send(correcting(id, 0, 1, "0:10", "0:20"))
+  clerk.send(pressing(id, 1, 1, clerk.send(Server.races.current_time()) + 30s))
 }

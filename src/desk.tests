@@ -130,6 +130,19 @@ test "times that are taken with no signal outlast a reload, and can be sent late
   })
 }
 
+test "a time that the last release left on the device can still be sent" {
+  play(() => {
+    crew = under_way()
+    tab = crew.open_mill()
+    kept = `{"stamps":[{"id":7,"race_id":"RACE","checkpoint":1,"bib":2,"seconds":7100}]}`
+    tab.store(:unsent, "stamps", kept.replace("RACE", crew.race_id))
+    tab.reload()
+    expect states(tab) == ["Not yet", "1:58:20 unsaved", "Not yet"]
+    tab.click("Send again")
+    expect becomes_true(5s, () => logged(tab) == ["1:58:20"])
+  })
+}
+
 test "a time that's taken while the server restarts is saved" {
   play(() => {
     tab = under_way().open_mill()

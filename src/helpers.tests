@@ -75,6 +75,10 @@ pub fn recording(race_id: Str, checkpoint: Int, bib: Int, time: Str) -> ExportCa
   Server.timing.record(Passing { race_id, checkpoint, bib }, seconds)
 }
 
+pub fn pressing(race_id: Str, checkpoint: Int, bib: Int, pressed_at: Moment) -> ExportCall<()> {
+  Server.timing.record_press(Passing { race_id, checkpoint, bib }, pressed_at)
+}
+
 // Either time may be "", for none.
 pub fn correcting(
   race_id: Str,

@@ -1,5 +1,6 @@
 // A race as it's saved.
 import calls
+import ../share/clock { Seconds }
 import ../share/course { Course }
 import ../share/phase { Phase }
 
@@ -27,6 +28,20 @@ pub data Race {
 
 // The race clock counts from this.
 pub fn Race.gun_at(self) -> Moment { @starts_at + @gun_delay }
+
+// What the race clock read when a runner passed, in whole seconds.
+pub fn Race.clock_at(self, passed_at: Moment) -> Seconds {
+  spec elapsed = passed_at - (@starts_at + @gun_delay)
+  claim succeeds == (1s <= elapsed < 100h)
+  claim if succeeds { 1s * result <= elapsed < 1s * (result + 1) }
+
+  since_gun = passed_at - @gun_at()
+  if since_gun < 1s {
+    fail calls.invalid("A runner can't pass until at least a second after the gun.")
+  }
+
+  Seconds.of(since_gun.seconds()) else fail calls.invalid("The race clock stops at 99:59:59.")
+}
 
 pub fn Race.phase(self, now: Moment) -> Phase {
   // The rules and the mutations both call this, so only these claims would notice a mistake in it.

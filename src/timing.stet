@@ -13,16 +13,17 @@ const max_seconds_ahead = 60
 // One runner at one checkpoint. Checkpoints count from 0.
 pub data Passing { race_id: Text, checkpoint: Int, bib: Int }
 
-// Records a time where there isn't one yet, so that a mistyped bib can't overwrite anything.
+// Records a time that was typed.
 export mutation record(edit db: State, edit tx: Tx, passing: Passing, seconds: Seconds) {
   (race, runner_id) = find_runner(db, tx, passing)
-  saved = access.passed(db, passing.race_id, race, runner_id)[passing.checkpoint]
-  if saved is some(time) and time != seconds {
-    name = race.course[passing.checkpoint].name
-    fail calls.invalid("Bib {passing.bib} already has {clock_text(time)} at {name}.")
-  }
+  save_first(edit db, edit tx, race, runner_id, passing, seconds)
+}
 
-  save(edit db, edit tx, race, runner_id, passing, seconds)
+// Records a tap, or a bib that was entered without a time. The page only says when that was, since
+// a desk without signal may not have heard when the gun went.
+export mutation record_press(edit db: State, edit tx: Tx, passing: Passing, pressed_at: Moment) {
+  (race, runner_id) = find_runner(db, tx, passing)
+  save_first(edit db, edit tx, race, runner_id, passing, race.clock_at(pressed_at))
 }
 
 // Replaces the time that the timekeeper saw. With none, the runner counts as missed there.
@@ -46,6 +47,24 @@ fn find_runner(db: State, tx: Tx, passing: Passing) -> (Race, Text) {
   race.check_phase(:running, tx.now)
   race.check_checkpoint(checkpoint)
   (race, access.runner_with_bib(db, race_id, bib).0)
+}
+
+// Saves a time where there isn't one yet, so that a mistyped bib can't overwrite anything.
+fn save_first(
+  edit db: State,
+  edit tx: Tx,
+  race: Race,
+  runner_id: Str,
+  passing: Passing,
+  seconds: Seconds,
+) {
+  saved = access.passed(db, passing.race_id, race, runner_id)[passing.checkpoint]
+  if saved is some(time) and time != seconds {
+    name = race.course[passing.checkpoint].name
+    fail calls.invalid("Bib {passing.bib} already has {clock_text(time)} at {name}.")
+  }
+
+  save(edit db, edit tx, race, runner_id, passing, seconds)
 }
 
 fn save(edit db: State, edit tx: Tx, race: Race, runner_id: Str, passing: Passing, time: Seconds?) {

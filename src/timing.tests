@@ -1,8 +1,9 @@
 import tasks
 import server/scenarios { kill, start, wait }
 import ./account { joined }
+import ./desk
 import ./helpers {
-  at, correcting, enter, new_race, organizer, recording, refusal, steady, timekeeper,
+  at, correcting, enter, new_race, organizer, pressing, recording, refusal, steady, timekeeper,
 }
 import ./main { play }
 import ./race_day
@@ -21,11 +22,14 @@ test "only a race's own timekeepers record its times, and not before the start" 
     (ann, tim) = (enter("Ann", id, steady), timekeeper("Tim", olga, id))
     outsiders = [ann, omar, joined("Bo"), timekeeper("Tess", omar, other_id)]
     expect refusal(tim, recording(id, bridge, 1, "0:30")) == "The race hasn't started yet."
+    expect refusal(tim, pressing(id, bridge, 1, at("10:00") + 30s))
+      == "The race hasn't started yet."
 
     wait(3h)
     only_timekeepers = "Only this race's timekeepers can do that."
     for outsider in outsiders {
       expect refusal(outsider, recording(id, bridge, 1, "1:00:00")) == only_timekeepers
+      expect refusal(outsider, pressing(id, bridge, 1, at("11:00"))) == only_timekeepers
       expect refusal(outsider, correcting(id, bridge, 1, "", "1:00:00")) == only_timekeepers
     }
 
@@ -57,6 +61,32 @@ test "a time that can't be right is refused, with the reason" {
     expect olga.send(recording(id, park, 1, "3:02:00")) fails e
       and e.message.starts_with("3:02:00 hasn't come yet. The race clock reads 3:00:")
     expect refusal(olga, recording(id, park, 1, "3:00:50")) is none
+  })
+}
+
+test "a press is held to the same checks as a typed time, and can be sent twice" {
+  play(() => {
+    olga = organizer()
+    id = new_race(olga)
+    _ = enter("Ann", id, steady)
+    wait(3h)
+    gun = at("10:04") + 700ms
+    olga.send(Server.race_day.set_gun(id, gun))
+
+    for too_early in [Moment.epoch(), at("10:02"), gun, gun + 999ms] {
+      expect refusal(olga, pressing(id, bridge, 1, too_early))
+        == "A runner can't pass until at least a second after the gun."
+    }
+
+    expect refusal(olga, pressing(id, bridge, 1, gun + 100h)) == "The race clock stops at 99:59:59."
+    expect olga.send(pressing(id, bridge, 1, gun + 2h)) fails e
+      and e.message.starts_with("2:00:00 hasn't come yet.")
+
+    olga.send(pressing(id, bridge, 1, gun + 1s))
+    for _ in 0..2 { olga.send(pressing(id, mill, 1, gun + 1h + 999ms)) }
+    expect olga.send(Server.desk.at(id, mill)).log.map(it => it.time else 0) == [3600]
+    expect refusal(olga, pressing(id, bridge, 1, gun + 2s)) == "Bib 1 already has 0:01 at Bridge."
+    expect olga.send(pressing(id, park, 1, gun + 59m)) fails e and e.message.contains("later than")
   })
 }
 

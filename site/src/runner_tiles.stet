@@ -1,6 +1,5 @@
 // A button for each runner at a checkpoint. They stay in order of bib, so that none moves under a
 // timekeeper's finger.
-import ../../share/clock { clock_text }
 import ../../src/desk { Expected }
 import ../../src/races { Overview }
 import ./stamps
@@ -18,7 +17,7 @@ pub view RunnerTiles(
   <div class="tiles" role="group" aria-label="Runners">
     for runner in runners {
       unsaved = if runner.time is none {
-        @here.first_where(it => it.bib == runner.bib)?.seconds
+        @here.first_where(it => it.bib == runner.bib)?.time_text(race)
       } else {
         none
       }
@@ -39,8 +38,8 @@ pub view RunnerTiles(
   </div>
 }
 
-fn state_of(runner: Expected, unsaved: Int?) -> Text {
-  if unsaved is some(seconds) { return "{clock_text(seconds)} unsaved" }
+fn state_of(runner: Expected, unsaved: Text?) -> Text {
+  if unsaved is some(time) { return "{time} unsaved" }
   match runner.time {
     some(time) if runner.is_doubtful => "{time}, too fast?"
     some(time) => "{time}"

@@ -7,26 +7,68 @@ import ../../share/clock { Seconds, clock_text }
 import ../../src/races { Overview }
 import ../../src/timing { Passing }
 import ./bib { Bib }
+import ./wording { signed_text }
 
-pub data Stamp { key id: Int, race_id: Text, checkpoint: Int, bib: Int, seconds: Seconds }
+// A press is kept as its moment by the server's clock, since the gun that the desk knows may not be
+// the real one.
+pub type Reading = typed(Seconds) | pressed(Moment)
+
+// `refusal` is the server's reason for not saving it.
+pub data Stamp {
+  key id: Int,
+  race_id: Text,
+  checkpoint: Int,
+  bib: Int,
+  reading: Reading,
+  refusal: Text? = none,
+}
+
+// A device may still hold these. They don't say which were pressed, so each counts as typed.
+data StampV1 { id: Int, race_id: Text, checkpoint: Int, bib: Int, seconds: Seconds }
 
 data Kept { stamps: List<Stamp> = [] }
 
-Stamp is Json
-Kept is Json
+Reading is Json
+StampV1 is Json
+
+Stamp is Json {
+  version = 2
+
+  fn upgrade(take old: StampV1) -> Stamp {
+    Stamp {
+      id: old.id,
+      race_id: old.race_id,
+      checkpoint: old.checkpoint,
+      bib: old.bib,
+      reading: :typed(old.seconds),
+    }
+  }
+}
+
+Kept is Json { is_saved = true }
 
 live kept = storage.slot("stamps", Kept {}, area: :unsent)
 
 // The stamps that this tab is sending, in order.
 var queued: List<Stamp> = []
 
-// Why each stamp wasn't saved, by its id.
+// Why each stamp didn't get through to the server, by its id.
 var problems = Map<Int, Text>()
 
 pub live unsaved = @kept.value.stamps
 
-pub fn take_time(race_id: Text, checkpoint: Int, bib: Int, seconds: Seconds) {
-  stamp = Stamp { id: Random.below(1 << 50), race_id, checkpoint, bib, seconds }
+// Writes the stamp's time by the gun that was last heard of, with a minus if it's before that.
+pub fn Stamp.time_text(self, race: Overview) -> Text {
+  seconds = match @reading {
+    :typed(typed) => typed
+    :pressed(moment) => (moment - race.gun_at).round_down(1s).seconds()
+  }
+
+  if seconds < 0 { signed_text(seconds) } else { clock_text(seconds) }
+}
+
+pub fn take_time(race_id: Text, checkpoint: Int, bib: Int, reading: Reading) {
+  stamp = Stamp { id: Random.below(1 << 50), race_id, checkpoint, bib, reading }
   @kept.change(it => it.stamps.push(stamp))
   @queued.push(stamp)
 }
@@ -43,14 +85,34 @@ task send_queued {
 
 // Sending a time twice does no harm, since the server accepts one that it already has.
 fn send(stamp: Stamp) {
-  Stamp { id, race_id, checkpoint, bib, seconds } = stamp
-  await Server.timing.record(Passing { race_id, checkpoint, bib }, seconds) catch error {
-    @problems[id] = error.message
+  Stamp { id, race_id, checkpoint, bib, reading, .. } = stamp
+  await record(Passing { race_id, checkpoint, bib }, reading) catch error {
+    if error.kind is :invalid | :forbidden | :not_found {
+      note_refusal(id, error.message)
+    } else {
+      @problems[id] = error.message
+    }
+
     toasts.show("The time for bib {bib} wasn't saved. {error.message}", kind: :error)
     return
   }
 
   discard(id)
+}
+
+fn record(passing: Passing, reading: Reading) {
+  match reading {
+    :typed(seconds) => await Server.timing.record(passing, seconds)
+    :pressed(moment) => await Server.timing.record_press(passing, moment)
+  }
+}
+
+fn note_refusal(id: Int, reason: Str) {
+  @kept.change(it => {
+    for edit stamp in it.stamps {
+      if stamp.id == id { stamp.refusal = reason }
+    }
+  })
 }
 
 fn discard(id: Int) {
@@ -59,7 +121,8 @@ fn discard(id: Int) {
 }
 
 pub view UnsavedStamps(race: Overview) {
-  live stuck = @unsaved.filter(stamp => stamp.race_id == race.id and not @queued.has(stamp))
+  live stuck =
+    @unsaved.filter(stamp => stamp.race_id == race.id and not @queued.any(it => it.id == stamp.id))
 
   if not @stuck.is_empty() {
     <div class="card stack tight unsaved" role="alert">
@@ -69,12 +132,13 @@ pub view UnsavedStamps(race: Overview) {
       </div>
       <ul class="list" tabindex="-1">
         for stamp in @stuck {
-          time = clock_text(stamp.seconds)
+          time = stamp.time_text(race)
+          problem = stamp.refusal else @problems.get(stamp.id)
           <li>
             <Bib number={stamp.bib}/>
             <div>
               <b>"{time} at {race.course.get(stamp.checkpoint)?.name else "a checkpoint"}"</b>
-              <small>{@problems.get(stamp.id) else "The server hasn't confirmed this one."}</small>
+              <small>{problem else "The server hasn't confirmed this one."}</small>
             </div>
             <button
               class="ghost small"

@@ -1,12 +1,12 @@
 // Where a timekeeper chooses their checkpoint, and records the runners who pass it.
 import calls
-import ../../share/clock { ClockTime, Seconds }
+import ../../share/clock { ClockTime }
 import ../../src/desk { Expected }
-import ../../src/races { Overview }
+import ../../src/races
 import ./race_layout { RaceLayout }
 import ./runner_tiles { RunnerTiles }
 import ./server_clock
-import ./stamps { UnsavedStamps }
+import ./stamps { Reading, UnsavedStamps }
 import ./time_editor { TimeEditor }
 import ./time_log { TimeLog }
 
@@ -37,10 +37,7 @@ view DeskScreen(id: Text, number: u8) at "/races/{id}/timing/{number}" in RaceLa
   live passed_count = @desk.runners.count(runner => runner.time is not none)
   var correcting: Int? = none  // a bib
 
-  fn record(bib: Int, time: ClockTime?) {
-    seconds = time?.seconds else race_clock(@race)
-    stamps.take_time(id, @checkpoint, bib, seconds)
-  }
+  fn record(bib: Int, time: ClockTime?) { stamps.take_time(id, @checkpoint, bib, reading_of(time)) }
 
   fn pick(runner: Expected) {
     if runner.time is none and not runner.is_past {
@@ -89,10 +86,10 @@ view DeskScreen(id: Text, number: u8) at "/races/{id}/timing/{number}" in RaceLa
   }
 }
 
-fn race_clock(race: Overview) -> Seconds {
+fn reading_of(typed: ClockTime?) -> Reading {
+  if typed is some(time) { return :typed(time.seconds) }
   now = server_clock.now() else fail calls.invalid("The race clock isn't known yet. Type the time.")
-  Seconds.of((now - race.gun_at).seconds())
-    else fail calls.invalid("The race clock isn't running. Type the time.")
+  :pressed(now)
 }
 
 data Typed { bib: Int, time: ClockTime? }
