@@ -3,7 +3,7 @@ import server/scenarios { TestClient, anonymous }
 import server/two_worlds
 import ./account { joined, signed_in }
 import ./helpers {
-  correcting, details, enter, new_race, organizer, pressing, recording, sealing, steady,
+  correcting, details, enter, new_race, organizer, pressing, recording, sealing, steady, timekeeper,
 }
 import ./main { play }
 import ./people { invited }
@@ -63,6 +63,23 @@ test "before the start, not even the organizer or an admin can tell what a runne
     },
     except: ["POST /_calls/race_day/start_now"],
   )  // The start is meant to reveal it.
+}
+
+test "only a race's own timekeepers can tell who recorded a time" with scenarios {
+  set_time_limit(5m)
+  two_worlds.run(play, worlds => {
+    (olga, omar) = (organizer(), organizer("Omar"))
+    id = new_race(olga)
+    (ann, tim) = (enter("Ann", id, steady), timekeeper("Tim", olga, id))
+    outsiders = [ann, timekeeper("Tess", omar, new_race(omar)), copy omar, anonymous()]
+    olga.send(Server.race_day.start_now(id))
+    _ = worlds.secretly_either(
+      owner: olga,
+      outsiders: outsiders,
+      () => tim.post_call(recording(id, 0, 1, "0:10")),
+      () => olga.post_call(recording(id, 0, 1, "0:10")),
+    )
+  })
 }
 
 // List what a lower role may use after `except`, so that a route that's added later is refused too.

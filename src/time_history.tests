@@ -2,6 +2,7 @@
 import calls { Seen }
 import test_tabs { BrowserTab, css }
 import server/scenarios { TestClient, wait }
+import ../share/clock { clock_text }
 import ./desk { logged, states }
 import ./helpers {
   correcting, enter, new_race, organizer, recording, steady, timekeeper, wait_until,
@@ -24,7 +25,12 @@ fn Field.new(others: Int) -> Field {
   Field { race_id, olga, tim, runners }
 }
 
-// Each change that's shown, as "what by whom, when".
+fn Field.make_final(self) {
+  outcome = @olga.send(Server.race_day.outcome(@race_id))
+  @olga.send(Server.race_day.make_final(@race_id, Seen.of(outcome)))
+}
+
+// Each change that's shown, followed by who made it and when.
 fn history(tab: BrowserTab) -> List<Text> {
   tab.texts(css("[aria-label='Changes to this time'] li")).map(it => it.replace("\u{202f}", " "))
 }
@@ -51,17 +57,14 @@ test "opening a runner's time says who recorded it, however many have been timed
 
 test "a time that was removed can be traced, even once the results are final" {
   play(() => {
-    Field { race_id, olga, tim, .. } = Field(0)
+    field = Field(0)
+    Field { race_id, olga, tim, .. } = field
     tim.send(recording(race_id, 0, 1, "59:00"))
     wait_until("11:35")
     _ = olga.send(correcting(race_id, 0, 1, "59:00", "59:30"))
     wait_until("11:40")
     _ = tim.send(correcting(race_id, 0, 1, "59:30", ""))
-    if each(false, true) {
-      olga.send(
-        Server.race_day.make_final(race_id, Seen.of(olga.send(Server.race_day.outcome(race_id))))
-      )
-    }
+    if each(false, true) { field.make_final() }
 
     tab = tim.open_tab("/races/{race_id}/timing/1")
     expect look_up(tab, "Bib 1, Ann") == [
@@ -73,5 +76,57 @@ test "a time that was removed can be traced, even once the results are final" {
     expect tab.is_visible("No time has been recorded for them here.")
     wait(5s)
     expect states(tab) == ["Not yet", "Not yet"] and logged(tab).size == 3
+  })
+}
+
+type Either = Int where 0 <= it <= 1
+type Repeats = Int where 1 <= it <= 15
+
+// Someone gives a runner this many times in a row at a checkpoint, and may then remove the last.
+data Burst { is_by_tim: Bool, runner: Either, checkpoint: Either, times: Repeats, removes: Bool }
+type Bursts = List<Burst> where it.size <= 5
+
+test "every change to any time can be read, newest first, with its maker and its moment" (
+  bursts: Bursts,
+  is_final: Bool,
+) {
+  set_time_limit(2m)
+  play(() => {
+    field = Field(0)
+    Field { race_id, olga, tim, .. } = field
+    var saved = Map<(Int, Int), Text>(), expected = Map<(Int, Int), List<Text>>(), count = 0
+    for step, burst in bursts {
+      Burst { is_by_tim, runner, checkpoint, times, removes } = burst
+      (maker, name) = if is_by_tim { (tim, "Tim") } else { (olga, "Olga") }
+      for i in 0..times + Int(removes) {
+        count += 1
+        was = copy (saved.get((runner, checkpoint)) else "")
+        time = if i < times { clock_text(1800 * (checkpoint + 1) + count) } else { "" }
+        what = if was == "" {
+          maker.send(recording(race_id, checkpoint, runner + 1, time))
+          "{time} recorded"
+        } else {
+          _ = maker.send(correcting(race_id, checkpoint, runner + 1, was, time))
+          if time == "" { "{was} removed" } else { "{was} corrected to {time}" }
+        }
+
+        saved[(runner, checkpoint)] = time
+        line = "{what} {name}, Mar 1, 2027, 11:3{step} AM"
+        expected.get_or_insert((runner, checkpoint), []).insert(0, line)
+      }
+
+      wait(1m)
+    }
+
+    if is_final { field.make_final() }
+    for checkpoint, reader in [tim, olga] {
+      tab = reader.open_tab("/races/{race_id}/timing/{checkpoint + 1}")
+      before = (states(tab), logged(tab))
+      for runner, label in ["Bib 1, Ann", "Bib 2, Bo"] {
+        expect look_up(tab, label) == (expected.get((runner, checkpoint)) else [])
+      }
+
+      expect (states(tab), logged(tab)) == before
+    }
   })
 }
