@@ -7,7 +7,7 @@ There are none.
 ### Who may see and do what
 - **A visitor** can join and sign in, and sees no race.
 - **A member** sees every race, its course and who has entered. From its start they see every prediction, time and score. They can enter a race, and change their prediction or withdraw until it starts.
-- **A timekeeper** is a member whom an organizer has appointed to one race. They record, correct and remove its times, and see who typed each one.
+- **A timekeeper** is a member whom an organizer has appointed to one race. They record, correct and remove its times, and can read every change to each one.
 - **An organizer** creates races and manages their own: the details, the course, the timekeepers, the start, disqualifications and making the results final. They can time their races too, and invite or disable members.
 - **An admin** gives out roles, and can manage any race that they aren't running in.
 
@@ -27,6 +27,7 @@ There are none.
 - A runner passes the checkpoints in order, so each of their times is later than the one before.
 - No two runners in a race have the same bib.
 - Every change to a time is logged with who made it, and the log can't be altered.
+- Every change to a time can be traced by those who may time the race, and by no other member.
 
 ### Scores
 - A runner's score is the sum of their errors, section by section. Running fast in one section never cancels running slow in another.
@@ -49,8 +50,9 @@ There are none.
 - Recording never overwrites a time. If two timekeepers record the same runner, the first stands and the second is told.
 - A tap, or a bib without a time, is saved as the whole seconds to the press from the gun that the server has when it saves it. A press that isn't at least a second after that gun is refused. A typed time is saved as typed.
 - A time stays on the device until the server has it or the timekeeper discards it, and a refused one keeps its reason. Meanwhile a press is shown by the gun that the desk last heard of, with a minus if it was before that.
+- A desk lists its checkpoint's last twelve changes. Every change to one runner's time there is shown on opening that time, or on finding the runner under **Who changed a time?**, which also works for a removed time and once the results are final. Reading them records nothing.
 - A pace under two minutes a kilometer is flagged as a likely mistake, in a prediction or at a checkpoint, but isn't refused.
 - A finisher is anyone with a time at the last checkpoint. The others are listed after them by how far they got, with their error so far in brackets. The standings show how many checkpoints each runner was missed at.
 - An organizer can disqualify a runner, as for wearing a watch, with a reason that every member sees. The runner keeps their times and gets no place. That can be undone.
 - Results are provisional until the organizer makes them final. The organizer can reopen them, which unlocks the times and never the predictions.
-- A member can change their name at any time, and past results then show the new one.
+- A member can change their name at any time, and past results and changes to times then show the new one.

@@ -18,7 +18,7 @@ Timekeepers should open their checkpoint while they have a signal, and leave it 
 - Be opened afresh, reloaded or moved to another checkpoint. Times that it has already taken are kept.
 - Hear of an early start, or of one that was moved. It takes no times until the start that it knows, so use paper for runners who pass before that.
 - Hear of a late gun, a race that's called off or made final, a new entrant, or another timekeeper's times. Its race clock and its unsaved taps may then read wrong. A tap is still saved from the real gun, but a typed time is saved as typed, so don't copy one from that clock.
-- Correct or remove a saved time.
+- Correct or remove a saved time, or look up who changed one.
 - Take taps, if the server never answered it within two seconds. It doesn't know the race clock then, and asks for typed times.
 
 ## What's proved
@@ -38,7 +38,10 @@ Timekeepers should open their checkpoint while they have a signal, and leave it 
 - The score is all the time that they were fast plus all the time that they were slow, so neither cancels the other. Only finishers who aren't disqualified have one.
 - A place is one more than the number of smaller scores, and in the standings a smaller score always has a better place. That each runner is paired with their own prediction, times and any disqualification is only tested.
 
-**The desk.** If a race hasn't changed since a page last heard of it, the two agree on whether it has started at any later time. That the desk opens by that answer is only tested. The sum that turns a press into a time gives the whole seconds since the gun, and refuses just a press that's under a second or at least 100 hours after it. That it's given the right moment and race, and that its answer is what's saved, is only tested.
+**The desk:**
+- If a race hasn't changed since a page last heard of it, the two agree on whether it has started at any later time. That the desk opens by that answer is only tested.
+- The sum that turns a press into a time gives the whole seconds since the gun, and refuses just a press that's under a second or at least 100 hours after it. That it's given the right moment and race, and that its answer is what's saved, is only tested.
+- The two functions that show the log refuse anyone who may not time the race. That they show timekeepers the right changes, and that no other reply says who made one, is only tested.
 
 ## What's only tested
 - That what the rules allow is accepted, and saved as it was typed. Reading a typed time, and the wording of each refusal.

@@ -117,9 +117,29 @@ pub fn latest_changes(
   race_id: Str,
   checkpoint: Int,
 ) -> List<(Text, TimeChange)> {
+  claim if succeeds { may_time(db, user.id, user.role, race_id) }
+
   _ = race_to_time(db, user.id, user.role, race_id)
   newest_first = db.time_log.all_by(it => it.checkpoint).under((race_id, checkpoint)).reversed()
   newest_first.limit(12).map(row => (row.key().2, row.value()))
+}
+
+// Returns every change to one runner's time at a checkpoint, newest first, with their ids.
+pub fn changes_to_time(
+  db: State,
+  user: User,
+  race_id: Str,
+  checkpoint: Int,
+  bib: Int,
+) -> List<(Text, TimeChange)> {
+  claim if succeeds { may_time(db, user.id, user.role, race_id) }
+
+  race_to_time(db, user.id, user.role, race_id).check_checkpoint(checkpoint)
+  (runner_id, _) = runner_with_bib(db, race_id, bib)
+  newest_first = db.time_log.all().under((race_id, runner_id)).reversed()
+  newest_first
+    .map(row => (row.key().2, row.value()))
+    .filter(((_, it)) => it.checkpoint == checkpoint)
 }
 
 // ## Predictions

@@ -2,14 +2,17 @@ import server/access_test { Customer }
 import server/scenarios { TestClient, anonymous }
 import server/two_worlds
 import ./account { joined, signed_in }
+import ./desk
 import ./helpers {
-  correcting, details, enter, new_race, organizer, pressing, recording, sealing, steady, timekeeper,
+  at, correcting, details, enter, new_race, organizer, pressing, recording, sealing, steady,
+  timekeeper,
 }
 import ./main { play }
 import ./people { invited }
 import ./organizing
 import ./race_day
 import ./races
+import ./timing { Passing }
 
 // This fails if a user can see or change what's another's, or use what's only for staff. It finds
 // each export by itself, and what's meant to be shared is listed here.
@@ -79,6 +82,12 @@ test "only a race's own timekeepers can tell who recorded a time" with scenarios
       () => tim.post_call(recording(id, 0, 1, "0:10")),
       () => olga.post_call(recording(id, 0, 1, "0:10")),
     )
+
+    // The test can't work out by itself which time to ask about.
+    for outsider in outsiders {
+      _ = outsider.post_call(Server.desk.history(Passing { race_id: id, checkpoint: 0, bib: 1 }))
+      _ = outsider.post_call(pressing(id, 0, 1, at("09:01")))
+    }
   })
 }
 

@@ -4,7 +4,8 @@ import ../share/clock { ClockTime, Seconds, is_superhuman }
 import ../share/course { Checkpoint }
 import ./access
 import ./account
-import ./state { State }
+import ./state { State, TimeChange }
+import ./timing { Passing }
 
 // `is_past` says that a later checkpoint has timed them, so there's no use waiting for them here.
 pub data Expected { key bib: Int, name: Text, time: ClockTime?, is_past: Bool, is_doubtful: Bool }
@@ -36,16 +37,24 @@ export query at(user: User, db: State, id: Text, checkpoint: Int) -> Desk {
     }
   })
 
-  log = access.latest_changes(db, user, id, checkpoint).map(((change_id, change)) => LoggedChange {
-    id: change_id,
+  Desk { runners, log: with_names(db, access.latest_changes(db, user, id, checkpoint)) }
+}
+
+// Gives every change to one time, newest first.
+export query history(user: User, db: State, passing: Passing) -> List<LoggedChange> {
+  Passing { race_id, checkpoint, bib } = passing
+  with_names(db, access.changes_to_time(db, user, race_id, checkpoint, bib))
+}
+
+fn with_names(db: State, changes: [(Text, TimeChange)]) -> List<LoggedChange> {
+  changes.map(((id, change)) => LoggedChange {
+    id,
     bib: change.bib,
     was: change.was,
     time: change.time,
     made_by: account.name_of(db, change.made_by),
     made_at: change.made_at,
   })
-
-  Desk { runners, log }
 }
 
 // Whether the runner would have had to come impossibly fast from where they were last timed.

@@ -1,14 +1,16 @@
 // Tracing who changed a runner's time at a checkpoint.
 import calls { Seen }
 import test_tabs { BrowserTab, css }
-import server/scenarios { TestClient, wait }
+import server/scenarios { TestClient, becomes_true, wait }
 import ../share/clock { clock_text }
+import ./account { signed_in }
 import ./desk { logged, states }
 import ./helpers {
-  correcting, enter, new_race, organizer, recording, steady, timekeeper, wait_until,
+  correcting, enter, new_race, organizer, recording, refusal, steady, timekeeper, wait_until,
 }
 import ./main { play }
 import ./race_day
+import ./timing { Passing }
 
 with scenarios, test_tabs
 
@@ -76,6 +78,49 @@ test "a time that was removed can be traced, even once the results are final" {
     expect tab.is_visible("No time has been recorded for them here.")
     wait(5s)
     expect states(tab) == ["Not yet", "Not yet"] and logged(tab).size == 3
+  })
+}
+
+test "only those who may time a race can trace its times" {
+  play(() => {
+    omar = organizer("Omar")
+    tess = timekeeper("Tess", omar, new_race(omar))
+    field = Field(0)
+    Field { race_id, olga, tim, runners } = field
+    tim.send(recording(race_id, 0, 1, "59:00"))
+    if each(false, true) { field.make_final() }
+
+    passing = Passing { race_id, checkpoint: 0, bib: 1 }
+    for outsider in runners + [tess, omar] {
+      expect refusal(outsider, Server.desk.history(passing))
+        == "Only this race's timekeepers can do that."
+    }
+
+    for reader in [tim, olga, signed_in("admin")] {
+      expect reader.send(Server.desk.history(passing)).map(it => it.made_by) == ["Tim"]
+    }
+
+    expect refusal(tim, Server.desk.history(Passing { ..passing, bib: 3 }))
+      == "Nobody in this race has bib 3."
+    expect refusal(tim, Server.desk.history(Passing { ..passing, checkpoint: 4 }))
+      == "There's no such checkpoint."
+  })
+}
+
+test "tracing a time without signal says that it failed, and leaves the desk working" {
+  play(() => {
+    Field { race_id, tim, .. } = Field(0)
+    tim.send(recording(race_id, 0, 1, "59:00"))
+    tab = tim.open_tab("/races/{race_id}/timing/1")
+    tab.set_network(:offline)
+    expect look_up(tab, "Bib 1, Ann").is_empty()
+    wait(10s)
+    expect tab.has_text(css(".tracer"), "reach")
+    tab.click("Record bib 2, Bo")
+    expect states(tab) == ["59:00", "1:30:10 unsaved"]
+
+    tab.set_network(:ok)
+    expect becomes_true(20s, () => history(tab) == ["59:00 recorded Tim, Mar 1, 2027, 11:30 AM"])
   })
 }
 

@@ -4,9 +4,11 @@ import widgets/dialog
 import ../../src/desk { Expected }
 import ../../src/races { Overview }
 import ../../src/timing { Passing }
+import ./time_history { TimeHistory }
 
 pub view TimeEditor(race: Overview, checkpoint: Int, runner: Expected, on.close) {
   var draft = Draft.of(runner.time)
+  live passing = Passing { race_id: race.id, checkpoint, bib: runner.bib }
   live label = "Time at {race.course[checkpoint].name}"
 
   <dialog.Dialog aria-label="Correct a time" on.close={on.close()}>
@@ -14,7 +16,7 @@ pub view TimeEditor(race: Overview, checkpoint: Int, runner: Expected, on.close)
       edits={edit @draft}
       key={runner.bib}
       on.submit={
-        await Server.timing.correct(Passing { race_id: race.id, checkpoint, bib: runner.bib }, form)
+        await Server.timing.correct(@passing, form)
         on.close()
       }
     >
@@ -37,5 +39,7 @@ pub view TimeEditor(race: Overview, checkpoint: Int, runner: Expected, on.close)
         <button class="primary">"Save"</button>
       </footer>
     </form>
+    <h3>"Changes to this time"</h3>
+    <TimeHistory passing={@passing}/>
   </dialog.Dialog>
 }

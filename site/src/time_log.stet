@@ -22,7 +22,7 @@ pub view TimeLog(changes: [LoggedChange]) {
   </div>
 }
 
-fn describe(change: LoggedChange) -> Text {
+pub fn describe(change: LoggedChange) -> Text {
   match (change.was, change.time) {
     (some(was), some(time)) => "{clock_text(was)} corrected to {clock_text(time)}"
     (some(was), none) => "{clock_text(was)} removed"

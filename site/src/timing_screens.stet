@@ -8,6 +8,7 @@ import ./runner_tiles { RunnerTiles }
 import ./server_clock
 import ./stamps { Reading, UnsavedStamps }
 import ./time_editor { TimeEditor }
+import ./time_history { TimeTracer }
 import ./time_log { TimeLog }
 
 // No checkpoint is chosen for them, since times that are taken at the wrong one are hard to undo.
@@ -73,6 +74,7 @@ view DeskScreen(id: Text, number: u8) at "/races/{id}/timing/{number}" in RaceLa
     </div>
     <div class="stack">
       <UnsavedStamps race={@race}/>
+      <TimeTracer race_id={id} checkpoint={@checkpoint} runners={@desk.runners}/>
       <TimeLog changes={@desk.log}/>
     </div>
   </div>
