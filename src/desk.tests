@@ -1,4 +1,4 @@
-import test_tabs { BrowserTab, css }
+import test_tabs { BrowserTab, browser_only, css }
 import server/scenarios { TestClient, becomes_true, kill, start, wait }
 import ./account { joined }
 import ./helpers {
@@ -93,6 +93,19 @@ test "a refused time stays on the screen with its reason, until it's discarded" 
     expect tab.texts(css(".unsaved small")) == ["Nobody in this race has bib 33."]
     tab.click("Discard 1:59:00 for bib 33")
     expect tab.count(css(".unsaved")) == 0
+  })
+}
+
+test "a long reason for a refusal isn't cut short, on a desktop or on a phone" {
+  browser_only()
+  play(() => {
+    crew = under_way()
+    crew.olga.send(recording(crew.race_id, 0, 1, "1:00:00"))
+    tab = crew.open_mill()
+    tab.resize(each(1280, 390), 800)
+    type_time(tab, "1", "59:00")
+    expect tab.has_text(css(".unsaved small"), "has to be later than that.")
+    expect not tab.overflows_horizontally(css(".unsaved small"))
   })
 }
 
