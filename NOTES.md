@@ -44,7 +44,7 @@ There are none.
 - A new entrant's bib is one more than the highest in the race, and stays theirs unless they withdraw.
 - Checkpoints can still be renamed after someone has entered.
 - A race starts by itself at its advertised time, or earlier if its organizer says so. The race clock is the server's, whatever a device's own clock says.
-- An open desk starts at the start time that it last heard of, with or without a signal, and takes no times before then. The banner above each of a race's screens does the same.
+- An open desk starts at the start time that it last heard of, with or without a signal, and takes no times before then. The banner above each of a race's screens does the same. Both go by the server's clock, or by the device's if the server has never told it the time.
 - After a late gun, the organizer can set the race clock back, but not to before the start, and only while no time has been recorded.
 - Times are whole seconds since the gun. One that's more than a minute ahead of the race clock is refused.
 - Recording never overwrites a time. If two timekeepers record the same runner, the first stands and the second is told.

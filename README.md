@@ -46,10 +46,10 @@ Timekeepers should open their checkpoint while they have a signal, and leave it 
 ## What's only tested
 - That what the rules allow is accepted, and saved as it was typed. Reading a typed time, and the wording of each refusal.
 - That bibs are unique and a runner's times are in order. Both are checked on every save.
-- Everything on the page: the figures, the charts, the spreadsheet, and the timekeeper's desk with a bad network or a restart. The sum that corrects a phone's wrong clock is tested, but not on such a phone.
+- Everything on the page: the figures, the charts, the spreadsheet, and the timekeeper's desk with a bad network or a restart. The sum that corrects a phone's wrong clock is tested, but not on such a phone. A phone whose clock is changed while it has no signal puts its taps out by that much.
 - Crashes, disk faults, screens that are out of date, and people acting at once.
 
-`stet test --scripts` runs them all. That includes test/big_race.py, which checks every score of a race with 50 checkpoints through the built server. With `RUNNERS=1000`, its standings took a tenth of a second.
+`stet test --scripts` runs them all, but for one test of layout that needs `--browser`. That includes test/big_race.py, which checks every score of a race with 50 checkpoints through the built server. With `RUNNERS=1000`, its standings took a tenth of a second.
 
 ## Finding your way
 - share/ has what both sides use: the scoring, the course and clock times.

@@ -120,7 +120,7 @@ test "in any outage, a desk is shut until the start that it last heard of, and o
   lost_after: Pause,
   looks: [Pause; 3],
 ) {
-  set_time_limit(5m)
+  set_time_limit(2m)
   play(() => {
     bridge = Bridge("09:58")
     expect move_start(bridge.olga, bridge.race_id, "10:0{postponed_by}") is none
@@ -254,7 +254,7 @@ test "whatever a desk has missed, a press counts from the real gun, and a typed 
   is_reloaded: Bool,
   is_repeated: Bool,
 ) {
-  set_time_limit(10m)
+  set_time_limit(2m)
   play(() => {
     bridge = Bridge("09:57")
     tab = bridge.tab

@@ -1,7 +1,8 @@
 #!/usr/bin/env python3
 """Runs a race with the longest course through the built server, and checks every score and place.
 
-RUNNERS sets the size of the field. Several timekeepers' connections record the times at once.
+RUNNERS sets the size of the field. Several timekeepers' connections record the times at once,
+half as typed times and half as presses.
 """
 import http.client
 import json
@@ -105,9 +106,15 @@ def run_race():
         for bib, (_, times) in runs.items():
             if checkpoint in times:
                 passing = {"race_id": race, "checkpoint": checkpoint, "bib": bib}
-                admin.call("timing/record", passing=passing, seconds=times[checkpoint])
+                if bib % 2:
+                    admin.call("timing/record", passing=passing, seconds=times[checkpoint])
+                else:
+                    pressed_at = gun_at + timedelta(seconds=times[checkpoint] + 0.5)
+                    admin.call("timing/record_press", passing=passing,
+                               pressed_at=pressed_at.isoformat())
 
     admin.call("race_day/start_now", id=race)
+    gun_at = datetime.fromisoformat(admin.call("races/overview", id=race)["gun_at"])
     with ThreadPoolExecutor(8) as timekeepers:
         list(timekeepers.map(record, range(CHECKPOINTS)))
 
@@ -122,6 +129,14 @@ def run_race():
         total = scores[standing["bib"]]
         place = None if total is None else 1 + sum(other < total for other in ranked)
         assert (standing.get("score"), standing.get("place")) == (total, place), standing
+
+    began = time.monotonic()
+    for bib, (_, times) in runs.items():
+        checkpoint = bib % CHECKPOINTS
+        passing = {"race_id": race, "checkpoint": checkpoint, "bib": bib}
+        traced = [change["time"] for change in admin.call("desk/history", passing=passing)]
+        assert traced == ([times[checkpoint]] if checkpoint in times else []), passing
+    print(f"Tracing a time took {(time.monotonic() - began) / RUNNERS:.4f} s.")
 
 
 settings = {"ADMIN_EMAIL": "admin@example.com", "ADMIN_PASSWORD": PASSWORD, "SMTP": "log"}
