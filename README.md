@@ -39,7 +39,7 @@ Timekeepers should open their checkpoint while they have a signal, and leave it 
 - A place is one more than the number of smaller scores, and in the standings a smaller score always has a better place. That each runner is paired with their own prediction, times and any disqualification is only tested.
 
 **The desk:**
-- If a race hasn't changed since a page last heard of it, the two agree on whether it has started at any later time. That the desk opens by that answer is only tested.
+- Given the server's time, a page works out whether a race has started just as the server does, unless the race has changed since it last heard. That it has the right time, and that the desk opens by that answer, is only tested.
 - The sum that turns a press into a time gives the whole seconds since the gun, and refuses just a press that's under a second or at least 100 hours after it. That it's given the right moment and race, and that its answer is what's saved, is only tested.
 - The two functions that show the log refuse anyone who may not time the race. That they show timekeepers the right changes, and that no other reply says who made one, is only tested.
 
