@@ -1,13 +1,22 @@
 // What an organizer decides on the day of the race.
 import calls { Seen }
 import server/backend { Now, Tx, User }
+import ../share/phase { Phase }
 import ./access
 import ./race { Race }
 import ./results
 import ./state { Entry, Reason, State }
 
+spec fn may_decide(db: State, tx: Tx, race_id: Str, phase: Phase) -> Bool {
+  access.may_manage(db, tx.user_id, tx.role, race_id)
+    and db.races.row(race_id)?.phase(tx.now) == phase
+}
+
 // Starts the race ahead of its advertised time.
 export mutation start_now(edit db: State, edit tx: Tx, id: Text) {
+  claim succeeds == may_decide(old db, old tx, id, :entering)
+  claim if succeeds { db.races.row(id)?.starts_at == tx.now }
+
   race = access.race_to_manage(db, tx.user_id, tx.role, id)
   race.check_phase(:entering, tx.now)
   db.races.put(id, Race { ..race, starts_at: tx.now })
@@ -16,6 +25,13 @@ export mutation start_now(edit db: State, edit tx: Tx, id: Text) {
 // Sets the race clock after a late gun. The predictions stay locked. The page says when the gun
 // went, so that a slow connection doesn't make it later.
 export mutation set_gun(edit db: State, edit tx: Tx, id: Text, fired_at: Moment) {
+  claim succeeds == (may_decide(old db, old tx, id, :running)
+    and (old db).times.count_in(:under(id)) == 0
+    and (old db).races.row(id) is some(was) and fired_at >= was.starts_at)
+  claim if succeeds {
+    db.races.row(id) is some(saved) and saved.starts_at + saved.gun_delay == min(fired_at, tx.now)
+  }
+
   race = access.race_to_manage(db, tx.user_id, tx.role, id)
   race.check_phase(:running, tx.now)
   if access.has_times(db, id) {

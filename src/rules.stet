@@ -52,6 +52,29 @@ pub fn start_is_for_good(before: State, after: State, tx: Tx) -> Bool {
   })
 }
 
+// A start in the past would come before predictions that were changed since. And if one were put
+// off just as it came, a query could reveal the predictions while that change was being saved.
+pub fn fair_start(before: State, after: State, tx: Tx) -> Bool {
+  after.races.all_changes(before.races, (_, old_race, new_race) => {
+    was = old_race else return true
+    race = new_race else return true
+    race.starts_at == was.starts_at
+      or race.starts_at == tx.now
+      or (race.starts_at > tx.now and was.starts_at - tx.now >= 1m)
+  })
+}
+
+// Saved times count from the gun, so moving it under them would make every one of them wrong.
+pub fn fair_gun(before: State, after: State, tx: Tx) -> Bool {
+  after.races.all_changes(before.races, (id, old_race, new_race) => {
+    race = new_race else return true
+    race.gun_delay == (old_race?.gun_delay else 0s)
+      or (is_in_phase(before, id, :running, tx.now)
+        and before.times.count_under(id) == 0
+        and race.starts_at <= race.starts_at + race.gun_delay <= tx.now)
+  })
+}
+
 pub fn fixed_distances(before: State, after: State, _tx: Tx) -> Bool {
   after.races.all_changes(before.races, (id, old_race, new_race) => {
     was = old_race else return true

@@ -99,6 +99,12 @@ test "only an organizer creates a race, in their own name and before its start" 
 
 fn change_race(edit db: State, make_edit: fn(edit Race)) { _ = db.races.update("race", make_edit) }
 
+fn move_start(edit db: State, starts_at: Moment) {
+  change_race(edit db, it => it.starts_at = starts_at)
+}
+
+fn delay_gun(edit db: State, delay: Duration) { change_race(edit db, it => it.gun_delay = delay) }
+
 test "only its organizer or an admin changes a race" {
   rule = "changes a race"
   expect broken(each("olga", "admin"), early, db => change_race(edit db, it => it.place = "York"))
@@ -111,7 +117,7 @@ test "only its organizer or an admin changes a race" {
 
 test "a race that has started stays started, on the same course" {
   rule = "stays started"
-  expect broken("olga", early, db => change_race(edit db, it => it.starts_at = start + 1h)) == ""
+  expect broken("olga", start - 1m, db => move_start(edit db, start + 1h)) == ""
   expect broken("olga", start, db => change_race(edit db, it => it.starts_at = start + 1h))
     .contains(rule)
   expect broken("olga", start, db => change_race(edit db, it => it.status = :called_off))
@@ -120,6 +126,35 @@ test "a race that has started stays started, on the same course" {
 
   shorter: Course = [Checkpoint { name: "Mill", km: 20 }, Checkpoint { name: "Finish", km: 40 }]
   expect broken("olga", start, db => change_race(edit db, it => it.course = shorter)).contains(rule)
+}
+
+test "a start is never backdated, or put off in its last minute" {
+  (rule, now) = ("never backdated", start - 2h)
+  expect broken("olga", now, db => move_start(edit db, now + each(0ms, 1ms, 3h))) == ""
+  expect broken("olga", now, db => move_start(edit db, now - each(1ms, 1h))).contains(rule)
+  expect broken("olga", early, db => move_start(edit db, early)) == ""
+  expect broken("olga", start - 59_999ms, db => move_start(edit db, start + 1h)).contains(rule)
+}
+
+test "the gun is between the start and now, and is only set while there are no times" {
+  (rule, now) = ("the gun is between", start + 5m)
+  var untimed = sample_state()
+  untimed.times.remove(("race", "ann"))
+  for delay in [1ms, 5m] {
+    expect broken_from(untimed, "olga", now, db => delay_gun(edit db, delay)) == ""
+    expect broken("olga", now, db => delay_gun(edit db, delay)).contains(rule)
+  }
+
+  for delay in [0ms - 1ms, 5m + 1ms] {
+    expect broken_from(untimed, "olga", now, db => delay_gun(edit db, delay)).contains(rule)
+  }
+
+  expect broken_from(untimed, "olga", early, db => delay_gun(edit db, 1m)).contains(rule)
+  late = Race { ..olgas_race(), gun_delay: 1m }
+  expect broken("olga", early, db => db.races.put("new", late)).contains(rule)
+
+  change_race(edit untimed, it => it.status = :final)
+  expect broken_from(untimed, "olga", now, db => delay_gun(edit db, 1m)).contains(rule)
 }
 
 test "no checkpoint moves once someone has entered" {

@@ -118,6 +118,18 @@ pub State is saved_state.Stored {
     )
     proved require start_is_for_good
 
+    fair_start = tx.keeps_rule(
+      "a start is never backdated, or put off in its last minute",
+      rules.fair_start(before, after, tx),
+    )
+    proved require fair_start
+
+    fair_gun = tx.keeps_rule(
+      "the gun is between the start and now, and is only set while there are no times",
+      rules.fair_gun(before, after, tx),
+    )
+    proved require fair_gun
+
     fixed_distances = tx.keeps_rule(
       "no checkpoint moves once someone has entered",
       rules.fixed_distances(before, after, tx),
