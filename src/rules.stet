@@ -2,11 +2,13 @@
 // change, and returns whether the change is allowed.
 import server/private_rows
 import server/saved_state { Tx }
-import ../share/course { same_distances }
+import ../share/clock { Seconds }
+import ../share/course { max_checkpoints, same_distances }
 import ../share/phase { Phase }
 import ./access
 import ./roles { Role }
-import ./state { State }
+import ./state { InRace, State }
+import ./times { Times }
 
 fn is_in_phase(db: State, race_id: Str, phase: Phase, now: Moment) -> Bool {
   db.races.get(race_id) is some(race) and race.phase(now) == phase
@@ -158,4 +160,37 @@ pub fn logged_times(before: State, after: State, tx: Tx) -> Bool {
   })
     and after.time_log.all_new_values(before.time_log, it => it.made_by, id => id == tx.user_id)
     and after.time_log.all_old_rows(before.time_log, _ => false)
+}
+
+fn time_at(times: Times?, checkpoint: Int) -> Seconds? { try (try times).passed.get(checkpoint) }
+
+// Each new row of the log tells of a time that this change really made different.
+pub fn truthful_log(before: State, after: State, tx: Tx) -> Bool {
+  after.time_log.all_changes(before.time_log, ((race_id, runner_id, _), _, new_row) => {
+    row = new_row else return true
+    key = (race_id, runner_id)
+    row.was == time_at(before.times.get(key), row.checkpoint)
+      and row.time == time_at(after.times.get(key), row.checkpoint)
+      and row.was != row.time
+      and after.entries.get(key)?.bib == row.bib
+      and row.made_at == tx.now
+  })
+}
+
+// One row can't stand for changes at several checkpoints.
+pub fn complete_log(before: State, after: State, _tx: Tx) -> Bool {
+  after.times.all_changes(before.times, (key, old_times, new_times) => {
+    for checkpoint in 0..max_checkpoints {
+      is_changed = time_at(old_times, checkpoint) != time_at(new_times, checkpoint)
+      if is_changed and not adds_log_row(before, after, key, checkpoint) { return false }
+    }
+
+    true
+  })
+}
+
+fn adds_log_row(before: State, after: State, key: InRace, checkpoint: Int) -> Bool {
+  not after.time_log.all_changes(before.time_log, ((race_id, runner_id, _), _, new_row) => {
+    (race_id, runner_id) != key or new_row?.checkpoint != checkpoint
+  })
 }

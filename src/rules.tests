@@ -37,9 +37,13 @@ fn set_times(edit db: State, runner_id: Str, passed: List<Seconds?>) {
   db.times.put(("race", runner_id), Times { passed })
 }
 
+// The row of the log for Ann's finishing in 15,000 seconds.
+fn finish_row(made_by: Str) -> TimeChange {
+  TimeChange { bib: 1, checkpoint: 1, was: none, time: 15_000, made_by, made_at: start }
+}
+
 fn log(edit db: State, runner_id: Str, id: Str, made_by: Str) {
-  change = TimeChange { bib: 1, checkpoint: 0, was: none, time: 1, made_by, made_at: start }
-  db.time_log.put(("race", runner_id, id), change)
+  db.time_log.put(("race", runner_id, id), finish_row(made_by))
 }
 
 fn record(edit db: State, runner_id: Str, passed: List<Seconds?>, made_by: Str) {
@@ -230,6 +234,42 @@ test "every change to a time is logged in its maker's name, for good" {
   expect broken("tim", start, db => record(edit db, "ann", [7200, none], "olga")).contains(rule)
   expect broken("olga", start, db => log(edit db, "ann", "1", "olga")).contains(rule)
   expect broken("tim", start, db => db.time_log.remove(("race", "ann", "1"))).contains(rule)
+}
+
+// Has Tim give Ann these times, and add these rows to her log.
+fn broken_by_logging(passed: List<Seconds?>, rows: [TimeChange]) -> Text {
+  broken("tim", start, db => {
+    set_times(edit db, "ann", passed)
+    for i, row in rows { db.time_log.put(("race", "ann", "2{i}"), row) }
+  })
+}
+
+test "a row of the log has the bib, the old time, the new time and the moment of a real change" {
+  rule = "a row of the log has"
+  corrected = TimeChange { ..finish_row("tim"), checkpoint: 0, was: 7100, time: 7200 }
+  expect broken_by_logging([7200, none], [corrected]) == ""
+  expect broken_by_logging([none, none], [TimeChange { ..corrected, time: none }]) == ""
+
+  for wrong in [
+    TimeChange { ..corrected, was: 7200, time: 7100 },
+    TimeChange { ..corrected, was: none },
+    TimeChange { ..corrected, time: 7201 },
+    TimeChange { ..corrected, bib: 2 },
+    TimeChange { ..corrected, checkpoint: 1 },
+    TimeChange { ..corrected, made_at: early },
+  ] {
+    expect broken_by_logging([7200, none], [wrong]).contains(rule)
+  }
+
+  expect broken_by_logging([7100, none], [TimeChange { ..corrected, time: 7100 }]).contains(rule)
+}
+
+test "each time that changes gets a row of its own in the log" {
+  finished = finish_row("tim")
+  corrected = TimeChange { ..finished, checkpoint: 0, was: 7100, time: 7200 }
+  expect broken_by_logging([7200, 15_000], [corrected, finished]) == ""
+  expect broken_by_logging([7200, 15_000], [finished]).contains("a row of its own")
+  expect broken_by_logging([7200, 15_000], [corrected, corrected]).contains("a row of its own")
 }
 
 test "only its organizer or an admin disqualifies a race's runner, while it's under way" {

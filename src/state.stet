@@ -184,6 +184,18 @@ pub State is saved_state.Stored {
     )
     proved require logged_times
 
+    truthful_log = tx.keeps_rule(
+      "a row of the log has the bib, the old time, the new time and the moment of a real change",
+      rules.truthful_log(before, after, tx),
+    )
+    proved require truthful_log
+
+    complete_log = tx.keeps_rule(
+      "each time that changes gets a row of its own in the log",
+      rules.complete_log(before, after, tx),
+    )
+    proved require complete_log
+
     fair_disqualifications = tx.keeps_rule(
       "only its organizer or an admin disqualifies a race's runner, while it's under way",
       rules.fair_disqualifications(before, after, tx),
