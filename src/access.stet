@@ -55,6 +55,14 @@ pub fn entries(db: State, race_id: Str) -> List<(Text, Entry)> {
 }
 
 pub fn runner_with_bib(db: State, race_id: Str, bib: Int) -> (Text, Entry) {
+  claim if succeeds {
+    db.entries.row((race_id, result.0)) == result.1 and result.1.bib == bib
+  }
+
+  claim every runner_id: Text {
+    if db.entries.row((race_id, runner_id))?.bib == bib { succeeds and result.0 == runner_id }
+  }
+
   (key, found) = db.entries.find(it => it.bib, (race_id, bib))
     else fail calls.not_found("Nobody in this race has bib {bib}.")
   (key.1, found)

@@ -25,9 +25,11 @@ export mutation start_now(edit db: State, edit tx: Tx, id: Text) {
 // Sets the race clock after a late gun. The predictions stay locked. The page says when the gun
 // went, so that a slow connection doesn't make it later.
 export mutation set_gun(edit db: State, edit tx: Tx, id: Text, fired_at: Moment) {
-  claim succeeds == (may_decide(old db, old tx, id, :running)
-    and (old db).times.count_in(:under(id)) == 0
-    and (old db).races.row(id) is some(was) and fired_at >= was.starts_at)
+  claim succeeds
+    == (may_decide(old db, old tx, id, :running)
+      and (old db).times.count_in(:under(id)) == 0
+      and (old db).races.row(id) is some(was)
+      and fired_at >= was.starts_at)
   claim if succeeds {
     db.races.row(id) is some(saved) and saved.starts_at + saved.gun_delay == min(fired_at, tx.now)
   }

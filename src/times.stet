@@ -27,6 +27,12 @@ pub fn are_in_order(passed: [Seconds?]) -> Bool {
 // Returns another checkpoint whose time can't be right if `seconds` is, and that time. It prefers
 // the nearest one, which is the likeliest to show a timekeeper what went wrong.
 pub fn clash(passed: [Seconds?], checkpoint: Int, seconds: Seconds) -> (Int, Seconds)? {
+  claim (result is none) == every other in 0..passed.size {
+    if passed[other] is some(time) {
+      (if other < checkpoint { time < seconds }) and (if other > checkpoint { time > seconds })
+    }
+  }
+
   for earlier in reverse 0..checkpoint {
     if passed[earlier] is some(time) and time >= seconds { return (earlier, time) }
   }

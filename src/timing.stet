@@ -15,6 +15,12 @@ pub data Passing { race_id: Text, checkpoint: Int, bib: Int }
 
 // Records a time that was typed.
 export mutation record(edit db: State, edit tx: Tx, passing: Passing, seconds: Seconds) {
+  claim if succeeds {
+    sets_just(old db, db, passing, seconds) and keeps_times(old db, db)
+  }
+
+  claim succeeds == may_record(old db, old tx, passing, seconds)
+
   (race, runner_id) = find_runner(db, tx, passing)
   save_first(edit db, edit tx, race, runner_id, passing, seconds)
 }
@@ -22,6 +28,13 @@ export mutation record(edit db: State, edit tx: Tx, passing: Passing, seconds: S
 // Records a tap, or a bib that was entered without a time. The page only says when that was, since
 // a desk without signal may not have heard when the gun went.
 export mutation record_press(edit db: State, edit tx: Tx, passing: Passing, pressed_at: Moment) {
+  spec seconds = seconds_since_gun(old db, passing.race_id, pressed_at)
+  claim if succeeds {
+    sets_just(old db, db, passing, seconds) and keeps_times(old db, db)
+  }
+
+  claim succeeds == (1 <= seconds < 100 * 3600 and may_record(old db, old tx, passing, seconds))
+
   (race, runner_id) = find_runner(db, tx, passing)
   save_first(edit db, edit tx, race, runner_id, passing, race.clock_at(pressed_at))
 }
@@ -33,6 +46,12 @@ export mutation correct(
   passing: Passing,
   change: Edit<ClockTime?>,
 ) -> ClockTime? {
+  claim if succeeds { sets_just(old db, db, passing, result?.seconds) }
+  claim if succeeds { may_correct(old db, old tx, passing, change, result) }
+  claim every time: ClockTime? {
+    if may_correct(old db, old tx, passing, change, time) { succeeds }
+  }
+
   (race, runner_id) = find_runner(db, tx, passing)
   saved = access.passed(db, passing.race_id, race, runner_id)[passing.checkpoint]
   time = change.over(saved.map(seconds => ClockTime { seconds }))
@@ -104,4 +123,97 @@ fn check_order(race: Race, passed: [Seconds?], passing: Passing, seconds: Second
   fail calls.invalid(
     "Bib {passing.bib} passed {there} at {clock_text(time)}, so their time at {here} has to be {side} than that."
   )
+}
+
+// ## What the claims above mean
+
+spec fn saved_time(db: State, race_id: Str, runner_id: Str, checkpoint: Int) -> Seconds? {
+  times = db.times.row((race_id, runner_id)) else return none
+  if 0 <= checkpoint < times.passed.size and times.passed[checkpoint] is some(time) {
+    time
+  } else {
+    none
+  }
+}
+
+spec fn wears_bib(db: State, passing: Passing, runner_id: Str) -> Bool {
+  db.entries.row((passing.race_id, runner_id))?.bib == passing.bib
+}
+
+spec fn seconds_since_gun(db: State, race_id: Str, moment: Moment) -> Int {
+  race = db.races.row(race_id) else return 0
+  (moment - (race.starts_at + race.gun_delay)).seconds()
+}
+
+// The runner with that bib has this time at that checkpoint, and every other time is as it was.
+spec fn sets_just(before: State, after: State, passing: Passing, time: Int?) -> Bool {
+  every race_id: Text, runner_id: Text, checkpoint: Int {
+    is_meant = race_id == passing.race_id
+      and checkpoint == passing.checkpoint
+      and wears_bib(before, passing, runner_id)
+    saved_time(after, race_id, runner_id, checkpoint)
+      == if is_meant { time } else { saved_time(before, race_id, runner_id, checkpoint) }
+  }
+}
+
+// No time is overwritten or lost.
+spec fn keeps_times(before: State, after: State) -> Bool {
+  every race_id: Text, runner_id: Text, checkpoint: Int {
+    if saved_time(before, race_id, runner_id, checkpoint) is some(time) {
+      saved_time(after, race_id, runner_id, checkpoint) == time
+    }
+  }
+}
+
+spec fn may_record(db: State, tx: Tx, passing: Passing, seconds: Int) -> Bool {
+  any runner_id: Text {
+    may_change(db, tx, passing, runner_id)
+      and match saved_time(db, passing.race_id, runner_id, passing.checkpoint) {
+        some(time) => time == seconds
+        none => could_be_right(db, tx.now, passing, runner_id, seconds)
+      }
+  }
+}
+
+// The timekeeper saw the time that's saved, and changed it to `time`.
+spec fn may_correct(
+  db: State,
+  tx: Tx,
+  passing: Passing,
+  change: Edit<ClockTime?>,
+  time: ClockTime?,
+) -> Bool {
+  any runner_id: Text {
+    saved = saved_time(db, passing.race_id, runner_id, passing.checkpoint)
+    may_change(db, tx, passing, runner_id)
+      and change.over(saved.map(seconds => ClockTime { seconds })) returns typed
+      and typed == time
+      and if time is some(new) and new.seconds != saved {
+        could_be_right(db, tx.now, passing, runner_id, new.seconds)
+      }
+  }
+}
+
+spec fn may_change(db: State, tx: Tx, passing: Passing, runner_id: Str) -> Bool {
+  db.races.row(passing.race_id) is some(race)
+    and access.may_time(db, tx.user_id, tx.role, passing.race_id)
+    and race.phase(tx.now) is :running
+    and 0 <= passing.checkpoint < race.course.size
+    and wears_bib(db, passing, runner_id)
+}
+
+// It's at most a minute ahead of the race clock, and in order with the runner's other times.
+spec fn could_be_right(
+  db: State,
+  now: Moment,
+  passing: Passing,
+  runner_id: Str,
+  seconds: Int,
+) -> Bool {
+  seconds <= seconds_since_gun(db, passing.race_id, now) + 60 and every other: Int {
+    if saved_time(db, passing.race_id, runner_id, other) is some(time) {
+      (if other < passing.checkpoint { time < seconds })
+        and (if other > passing.checkpoint { time > seconds })
+    }
+  }
 }
