@@ -51,7 +51,22 @@ pub fn entry(db: State, race_id: Str, runner_id: Str) -> Entry? {
 
 // Returns each runner's id and entry, in the order of their bibs.
 pub fn entries(db: State, race_id: Str) -> List<(Text, Entry)> {
-  db.entries.all_by(it => it.bib).under(race_id).map(row => (row.key().1, row.value()))
+  claim every (runner_id, found) in result { db.entries.row((race_id, runner_id)) == found }
+  claim every runner_id: Text {
+    if db.entries.row((race_id, runner_id)) is some(found) { result.has((runner_id, found)) }
+  }
+
+  claim result.size == db.entries.count_in(:under(race_id))
+
+  // A proof can't count the rows of an index, so this walks the table and sorts them.
+  rows = db.entries.all().under(race_id).to_list()
+  prove every runner_id: Text {
+    if db.entries.row((race_id, runner_id)) is some(found) {
+      rows.has(((race_id, runner_id), found))
+    }
+  }
+
+  rows.map(((key, found)) => (key.1, found)).sorted_by(((_, found)) => found.bib)
 }
 
 pub fn runner_with_bib(db: State, race_id: Str, bib: Int) -> (Text, Entry) {
@@ -153,8 +168,15 @@ pub fn changes_to_time(
 // ## Predictions
 // These are private rows, and main.stet lists the only functions that can look inside one.
 
+// The prediction that a runner has sealed, for claims to speak of.
+pub spec fn sealed_by(db: State, race_id: Str, runner_id: Str) -> Prediction? {
+  stored = try db.predictions.row((race_id, runner_id))
+  stored.read(private_rows.read_as(runner_id))
+}
+
 pub fn own_prediction(db: State, user: User, race_id: Str) -> Prediction? {
   claim if result is not none { db.predictions.row((race_id, user.id))?.owner == user.id }
+  claim result == sealed_by(db, race_id, user.id)
 
   stored = try db.predictions.get((race_id, user.id))
   stored.read(private_rows.read_as(user.id))
@@ -162,10 +184,10 @@ pub fn own_prediction(db: State, user: User, race_id: Str) -> Prediction? {
 
 // Gives an entrant's prediction to anyone, once the race has started.
 pub fn revealed_prediction(db: State, now: Moment, race_id: Str, runner_id: Str) -> Prediction {
-  claim if succeeds {
-    db.races.row(race_id) is some(saved)
-      and (saved.status is :final or (saved.status is :on and now >= saved.starts_at))
-  }
+  claim succeeds
+    == (db.races.row(race_id) is some(saved)
+      and (saved.status is :final or (saved.status is :on and now >= saved.starts_at)))
+  claim if succeeds { sealed_by(db, race_id, runner_id) == result }
 
   if not race(db, race_id).phase(now).has_started() {
     fail calls.forbidden("Predictions stay sealed until the start.")

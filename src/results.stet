@@ -5,6 +5,7 @@ import ../share/clock { Seconds }
 import ../share/scoring { Run, Stretch }
 import ./access
 import ./account
+import ./race { Race }
 import ./state { Entry, State }
 
 pub data Standing {
@@ -25,6 +26,9 @@ pub Standing is fields.Fields { writes_null = true }
 // Before the start there are none.
 export query standings(db: State, now: Now, id: Text) -> List<Standing> {
   claim if succeeds and not has_started(db, now, id) { result.is_empty() }
+  claim succeeds == (db.races.row(id) is not none)
+  claim if succeeds and has_started(db, now, id) { has_each_entrant_once(db, id, result) }
+  claim if succeeds { has_right_places(result) and goes_by_place(result) }
 
   rank(db, now, id)
 }
@@ -38,6 +42,15 @@ pub data RunnerResult { standing: Standing, predicted: List<Seconds>, ranked: In
 
 export query runner(db: State, now: Now, id: Text, bib: Int) -> RunnerResult {
   claim if succeeds { has_started(db, now, id) }
+  claim if succeeds {
+    result.standing.bib == bib and rank(db, now, id).has(result.standing)
+  }
+
+  claim every runner_id: Text {
+    if has_started(db, now, id) and db.entries.row((id, runner_id))?.bib == bib {
+      succeeds and access.sealed_by(db, id, runner_id)?.sections == result.predicted
+    }
+  }
 
   (runner_id, _) = access.runner_with_bib(db, id, bib)
   predicted = access.revealed_prediction(db, now, id, runner_id).sections
@@ -47,6 +60,10 @@ export query runner(db: State, now: Now, id: Text, bib: Int) -> RunnerResult {
 }
 
 pub fn rank(db: State, now: Moment, race_id: Str) -> List<Standing> {
+  claim if succeeds and has_started(db, now, race_id) { has_each_entrant_once(db, race_id, result) }
+  claim if succeeds and not has_started(db, now, race_id) { result.is_empty() }
+  claim succeeds == (db.races.row(race_id) is not none)
+  claim if succeeds { has_right_places(result) and goes_by_place(result) }
   claim if succeeds {
     every standing in result { (standing.place is none) == (standing.score is none) }
   }
@@ -64,23 +81,81 @@ pub fn rank(db: State, now: Moment, race_id: Str) -> List<Standing> {
   race = access.race(db, race_id)
   if not race.phase(now).has_started() { return [] }
 
-  entries = access.entries(db, race_id)
-  runs = entries.map(((runner_id, entry)) => Run {
-    predicted: access.revealed_prediction(db, now, race_id, runner_id).sections,
-    passed: access.passed(db, race_id, race, runner_id),
-    is_disqualified: entry.disqualified_for is not none,
-  })
+  in_order(with_places(describe_all(db, now, race_id, race)))
+}
 
-  scores = runs.map(run => run.score())
-  places = scoring.places(scores)
+// Describes each entrant, with no place yet.
+fn describe_all(db: State, now: Moment, race_id: Str, race: Race) -> List<Standing> {
+  proved require db.races.row(race_id) == race and has_started(db, now, race_id)
+
+  claim succeeds and has_each_entrant_once(db, race_id, result)
+
+  entries = access.entries(db, race_id)
   var all = List<Standing>()
   for i, (runner_id, entry) in entries {
     invariant all.size == i
-    invariant every j in 0..i { all[j].place == places[j] and all[j].score == scores[j] }
+    invariant every j in 0..i { is_own(db, race_id, entries[j].0, all[j]) }
 
-    all.push(describe(entry, account.name_of(db, runner_id), runs[i], places[i]))
+    run = Run {
+      predicted: access.revealed_prediction(db, now, race_id, runner_id).sections,
+      passed: access.passed(db, race_id, race, runner_id),
+      is_disqualified: entry.disqualified_for is not none,
+    }
+
+    all.push(describe(entry, account.name_of(db, runner_id), run))
   }
 
+  all
+}
+
+fn describe(entry: Entry, name: Str, run: Run) -> Standing {
+  stretches = scoring.stretches(run.predicted, run.passed)
+  Standing {
+    bib: entry.bib,
+    name,
+    place: none,
+    score: run.score(),
+    predicted_finish: run.predicted.sum(),
+    finish: run.finish(),
+    missed: stretches.sum(stretch => stretch.missed()),
+    disqualified_for: entry.disqualified_for,
+    stretches,
+  }
+}
+
+fn with_places(take all: List<Standing>) -> List<Standing> {
+  claim has_right_places(result)
+  claim result.size == (old all).size
+  claim every i in 0..result.size {
+    identical(result[i], Standing { ..(old all)[i], place: result[i].place })
+  }
+
+  spec unplaced = all
+  scores = all.map(it => it.score)
+  places = scoring.places(scores)
+  for i in 0..all.size {
+    invariant all.size == unplaced.size
+    invariant every j in 0..all.size {
+      identical(all[j], Standing {
+        ..unplaced[j],
+        place: if j < i { places[j] } else { unplaced[j].place },
+      })
+    }
+
+    all[i].place = places[i]
+  }
+
+  prove all.map(it => it.score) == scores
+  prove every own: Int {
+    count_better(all, own) == scores.filter_map(it => it).count(other => other < own)
+  } by {
+    counts_agree(all, own)
+  }
+
+  all
+}
+
+fn in_order(all: [Standing]) -> List<Standing> {
   all.sorted_by(
     it => (
       it.disqualified_for is not none,
@@ -91,19 +166,70 @@ pub fn rank(db: State, now: Moment, race_id: Str) -> List<Standing> {
   )
 }
 
-fn describe(entry: Entry, name: Str, run: Run, place: Int?) -> Standing {
-  stretches = scoring.stretches(run.predicted, run.passed)
-  Standing {
-    bib: entry.bib,
-    name,
-    place,
-    score: run.score(),
-    predicted_finish: run.predicted.sum(),
-    finish: run.finish(),
-    missed: stretches.sum(stretch => stretch.missed()),
-    disqualified_for: entry.disqualified_for,
-    stretches,
+fn checkpoints_reached(standing: Standing) -> Int { standing.stretches.size + standing.missed }
+
+// ## What the claims above mean
+
+spec fn has_each_entrant_once(db: State, race_id: Str, all: [Standing]) -> Bool {
+  (every standing in all {
+    any runner_id: Text { is_own(db, race_id, runner_id, standing) }
+  })
+    and (every runner_id: Text {
+      if db.entries.row((race_id, runner_id)) is not none {
+        any standing in all { is_own(db, race_id, runner_id, standing) }
+      }
+    })
+    and all.size == db.entries.count_in(:under(race_id))
+}
+
+// The standing is worked out from this runner's own entry, prediction and times.
+spec fn is_own(db: State, race_id: Str, runner_id: Str, standing: Standing) -> Bool {
+  entry = db.entries.row((race_id, runner_id)) else return false
+  race = db.races.row(race_id) else return false
+  prediction = access.sealed_by(db, race_id, runner_id) else return false
+  passed: List<Seconds?> =
+    db.times.row((race_id, runner_id))?.passed else race.course.map(_ => none)
+  standing.bib == entry.bib
+    and standing.name == (db.names.row(runner_id) else "")
+    and standing.disqualified_for == entry.disqualified_for
+    and standing.predicted_finish == prediction.sections.sum()
+    and passed.size == prediction.sections.size
+    and standing.finish == (passed.last() else none)
+    and standing.stretches == scoring.stretches(prediction.sections, passed)
+    and standing.missed == standing.stretches.sum(it => it.last - it.first)
+    and if standing.finish is none or entry.disqualified_for is not none {
+      standing.score is none
+    } else {
+      standing.score == standing.stretches.sum(it => (it.actual - it.predicted).abs())
+    }
+}
+
+// A place is one more than the number of smaller scores.
+spec fn has_right_places(all: [Standing]) -> Bool {
+  every standing in all {
+    if standing.score is some(own) {
+      standing.place == 1 + count_better(all, own)
+    } else {
+      standing.place is none
+    }
   }
 }
 
-fn checkpoints_reached(standing: Standing) -> Int { standing.stretches.size + standing.missed }
+spec fn count_better(all: [Standing], own: Int) -> Int {
+  all.count(other => other.score is some(score) and score < own)
+}
+
+proof fn counts_agree(all: [Standing], own: Int) {
+  claim count_better(all, own)
+    == all.map(it => it.score).filter_map(it => it).count(other => other < own)
+
+  if all.size > 0 { counts_agree(all[..all.size - 1], own) }
+}
+
+spec fn goes_by_place(all: [Standing]) -> Bool {
+  every i in 0..all.size {
+    every j in i..all.size {
+      if all[j].place is some(later) { all[i].place is some(earlier) and earlier <= later }
+    }
+  }
+}
