@@ -1,5 +1,6 @@
 // A course is a list of checkpoints, and the last one is the finish. Section i is the stretch that
 // ends at checkpoint i.
+import ./clock { Seconds }
 
 pub type Km = Decimal(3)
 
@@ -56,10 +57,32 @@ pub fn stretch_name(checkpoints: [Checkpoint], first: Int, last: Int) -> Text {
 
 // Shares a finish time among the sections by their lengths. Rounding each checkpoint's time, and
 // not each section's, makes them add up exactly.
-pub fn split_evenly(checkpoints: [Checkpoint], finish: Int) -> List<Int> {
+pub fn split_evenly(checkpoints: [Checkpoint], finish: Seconds) -> List<Int> {
+  claim result.size == checkpoints.size
+  claim if checkpoints.size > 0 { result.sum() == finish }
+
+  // Each section is less than a second from its exact share, so none takes the others' time.
+  claim every i in 0..checkpoints.size {
+    length = checkpoints[i].km.units - if i == 0 { 0 } else { checkpoints[i - 1].km.units }
+    distance = checkpoints[checkpoints.size - 1].km.units
+    (result[i] * distance - finish * length).abs() < distance
+  }
+
   whole = total_meters(checkpoints)
   var sections = List<Int>(), previous = 0
-  for checkpoint in checkpoints {
+  for done, checkpoint in checkpoints {
+    invariant sections.sum() == previous and sections.size == done
+    invariant previous
+      == if done == 0 {
+        0
+      } else {
+        (finish * checkpoints[done - 1].km.units + whole / 2) / whole
+      }
+
+    invariant every i in 0..done {
+      (sections[i] * whole - finish * section_meters(checkpoints, i)).abs() < whole
+    }
+
     due = (finish * checkpoint.km.units + whole / 2) / whole
     sections.push(due - previous)
     previous = due
