@@ -23,6 +23,12 @@ pub fn may_manage(db: State, user_id: Str, role: Int, race_id: Str) -> Bool {
   claim if result { db.entries.row((race_id, user_id)) is none }
   claim if result { role >= Role.organizer.rank() }
   claim if result and role < Role.admin.rank() { db.races.row(race_id)?.organizer_id == user_id }
+  claim if db.races.row(race_id) is some(saved) and db.entries.row((race_id, user_id)) is none {
+    if role >= Role.admin.rank()
+        or (role >= Role.organizer.rank() and saved.organizer_id == user_id) {
+      result
+    }
+  }
 
   saved = db.races.get(race_id) else return false
   if db.entries.has((race_id, user_id)) { return false }
@@ -88,6 +94,10 @@ pub fn entrant_count(db: State, race_id: Str) -> Int { db.entries.count_under(ra
 pub fn is_official(db: State, user_id: Str, race_id: Str) -> Bool {
   claim if db.races.row(race_id)?.organizer_id == user_id { result }
   claim if db.timekeepers.row((race_id, user_id)) is not none { result }
+  claim if result {
+    db.races.row(race_id)?.organizer_id == user_id
+      or db.timekeepers.row((race_id, user_id)) is not none
+  }
 
   db.races.get(race_id)?.organizer_id == user_id or db.timekeepers.has((race_id, user_id))
 }
@@ -118,6 +128,12 @@ pub fn may_time(db: State, user_id: Str, role: Int, race_id: Str) -> Bool {
   claim if result { db.entries.row((race_id, user_id)) is none }
   claim if result and db.timekeepers.row((race_id, user_id)) is none {
     may_manage(db, user_id, role, race_id)
+  }
+
+  claim if may_manage(db, user_id, role, race_id) { result }
+  claim if db.timekeepers.row((race_id, user_id)) is not none
+      and db.entries.row((race_id, user_id)) is none {
+    result
   }
 
   may_manage(db, user_id, role, race_id)

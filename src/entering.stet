@@ -5,6 +5,7 @@ import server/backend { Tx, User }
 import server/private_rows { Private }
 import ../share/clock { ClockTime, Seconds }
 import ../share/course { Checkpoint, Distance }
+import ../share/phase { Phase }
 import ./access
 import ./account
 import ./state { Entry, Prediction, State }
@@ -48,6 +49,31 @@ export mutation seal(
   id: Text,
   change: Edit<Plan>,
 ) -> Plan {
+  // It's saved as it was typed, and in this race alone.
+  claim if succeeds {
+    result == change.over(my_plan(user, old db, id))
+      and access.sealed_by(db, id, tx.user_id) is some(sealed)
+      and spells(result, sealed.sections)
+  }
+
+  claim db.predictions.differs_only_at((old db).predictions, (id, tx.user_id))
+  claim db.entries.differs_only_at((old db).entries, (id, tx.user_id))
+
+  // A new entrant gets a bib that nobody else has.
+  claim if (old db).entries.row((id, tx.user_id)) is none
+      and db.entries.row((id, tx.user_id)) is some(entry) {
+    db.entries.count_by(it => it.bib, (id, entry.bib)) == 1
+  }
+
+  // Nobody who may enter is turned away.
+  claim if (old db).races.row(id) is some(saved)
+      and saved.phase(tx.now) is :entering
+      and not access.is_official(old db, tx.user_id, id)
+      and change.over(my_plan(user, old db, id)) returns typed
+      and is_whole(typed, saved.course) {
+    succeeds
+  }
+
   race = access.race_to_enter(db, tx.user_id, id)
   race.check_phase(:entering, tx.now)
   plan = change.over(Plan(race.course, access.own_prediction(db, user, id)))
@@ -59,8 +85,24 @@ export mutation seal(
   plan
 }
 
+// The plan has just these times, in this order.
+spec fn spells(plan: Plan, times: [Seconds]) -> Bool {
+  plan.sections.size == times.size
+    and every i in 0..times.size { plan.sections[i].time?.seconds == times[i] }
+}
+
+// It has a time for each of this course's sections, and they add up to less than 100 hours.
+spec fn is_whole(plan: Plan, course: [Checkpoint]) -> Bool {
+  plan.sections.size == course.size
+    and (every i in 0..course.size {
+      plan.sections[i].ends_at == course[i].km and plan.sections[i].time is not none
+    })
+    and 0 < plan.sections.sum(it => it.time?.seconds else 0) < 100 * 3600
+}
+
 fn read_times(plan: Plan, course: [Checkpoint]) -> List<Seconds> {
-  claim if succeeds { result.size == course.size }
+  claim if succeeds { result.size == course.size and spells(plan, result) }
+  claim succeeds == is_whole(plan, course)
 
   if plan.sections.map(it => it.ends_at) != course.map(it => it.km) {
     fail calls.invalid("That prediction isn't for this course. Reload the page and try again.")
@@ -76,11 +118,21 @@ fn read_times(plan: Plan, course: [Checkpoint]) -> List<Seconds> {
 }
 
 fn next_bib(db: State, race_id: Str) -> Int {
+  claim every runner_id: Text {
+    if db.entries.row((race_id, runner_id)) is some(entry) { entry.bib < result }
+  }
+
+  claim db.entries.rows_with(it => it.bib, (race_id, result)).size() == 0
+
   highest = db.entries.all_by(it => it.bib).under(race_id).reversed().limit(1).values()
   (highest.first()?.bib else 0) + 1
 }
 
 export mutation withdraw(edit db: State, edit tx: Tx, id: Text) {
+  claim succeeds == ((old db).races.row(id)?.phase(tx.now) == Phase.entering)
+  claim if succeeds { db.entries.row((id, tx.user_id)) is none }
+  claim db.entries.differs_only_at((old db).entries, (id, tx.user_id))
+
   access.race(db, id).check_phase(:entering, tx.now)
   db.entries.remove((id, tx.user_id))
   db.predictions.remove((id, tx.user_id))

@@ -3,14 +3,9 @@ import calls { Seen }
 import server/backend { Now, Tx, User }
 import ../share/phase { Phase }
 import ./access
-import ./race { Race }
+import ./race { Race, Status }
 import ./results
 import ./state { Entry, Reason, State }
-
-spec fn may_decide(db: State, tx: Tx, race_id: Str, phase: Phase) -> Bool {
-  access.may_manage(db, tx.user_id, tx.role, race_id)
-    and db.races.row(race_id)?.phase(tx.now) == phase
-}
 
 // Starts the race ahead of its advertised time.
 export mutation start_now(edit db: State, edit tx: Tx, id: Text) {
@@ -48,10 +43,16 @@ export mutation set_gun(edit db: State, edit tx: Tx, id: Text, fired_at: Moment)
 }
 
 export mutation disqualify(edit db: State, edit tx: Tx, id: Text, bib: Int, reason: Reason) {
+  claim if succeeds { disqualifies_just(old db, db, id, bib, reason) }
+  claim succeeds == (may_decide(old db, old tx, id, :running) and has_bib(old db, id, bib))
+
   set_disqualification(edit db, tx, id, bib, reason)
 }
 
 export mutation reinstate(edit db: State, edit tx: Tx, id: Text, bib: Int) {
+  claim if succeeds { disqualifies_just(old db, db, id, bib, none) }
+  claim succeeds == (may_decide(old db, old tx, id, :running) and has_bib(old db, id, bib))
+
   set_disqualification(edit db, tx, id, bib, none)
 }
 
@@ -79,6 +80,10 @@ export query outcome(user: User, db: State, now: Now, id: Text) -> Outcome {
 
 // If a late time has changed the winner since the organizer looked, they're asked to look again.
 export mutation make_final(edit db: State, edit tx: Tx, id: Text, seen: Seen<Outcome>) {
+  claim if succeeds { db.races.row(id)?.status == Status.final }
+  claim succeeds
+    == (may_decide(old db, old tx, id, :running) and seen.value == Outcome(old db, tx.now, id))
+
   race = access.race_to_manage(db, tx.user_id, tx.role, id)
   race.check_phase(:running, tx.now)
   seen.check_unchanged(Outcome(db, tx.now, id))
@@ -96,4 +101,28 @@ export mutation reopen(edit db: State, edit tx: Tx, id: Text) {
   }
 
   db.races.put(id, Race { ..race, status: :on })
+}
+
+// ## What the claims above mean
+
+spec fn may_decide(db: State, tx: Tx, race_id: Str, phase: Phase) -> Bool {
+  access.may_manage(db, tx.user_id, tx.role, race_id)
+    and db.races.row(race_id)?.phase(tx.now) == phase
+}
+
+spec fn has_bib(db: State, race_id: Str, bib: Int) -> Bool {
+  any runner_id: Text { db.entries.row((race_id, runner_id))?.bib == bib }
+}
+
+// The runner with that bib is given this reason, or none, and every other entry is as it was.
+spec fn disqualifies_just(before: State, after: State, id: Str, bib: Int, reason: Reason?) -> Bool {
+  every race_id: Text, runner_id: Text {
+    was = before.entries.row((race_id, runner_id))
+    after.entries.row((race_id, runner_id))
+      == if race_id == id and was?.bib == bib {
+        Entry { bib, disqualified_for: reason }
+      } else {
+        was
+      }
+  }
 }

@@ -112,6 +112,13 @@ pub fn own_entries(before: State, after: State, tx: Tx) -> Bool {
   })
 }
 
+pub fn unique_bibs(before: State, after: State, _tx: Tx) -> Bool {
+  after.entries.all_changes(before.entries, ((race_id, _), old_entry, new_entry) => {
+    entry = new_entry else return true
+    old_entry?.bib == entry.bib or after.entries.count_by(it => it.bib, (race_id, entry.bib)) == 1
+  })
+}
+
 pub fn fair_disqualifications(before: State, after: State, tx: Tx) -> Bool {
   after.entries.all_changes(before.entries, ((race_id, _), old_entry, new_entry) => {
     entry = new_entry else return true

@@ -195,6 +195,10 @@ test "only a runner enters or withdraws, and only before the start" {
   expect broken("ann", early, db => enter(edit db, "ann", 7)).contains("enters or withdraws")
 }
 
+test "no two runners in a race have the same bib" {
+  expect broken("bo", early, db => enter(edit db, "bo", 1)).contains("the same bib")
+}
+
 test "nobody runs in a race that they organize or time" {
   rule = "nobody runs in a race"
   expect broken("omar", early, db => enter(edit db, "omar", 2)) == ""

@@ -154,6 +154,12 @@ pub State is saved_state.Stored {
     )
     proved require own_entries
 
+    unique_bibs = tx.keeps_rule(
+      "no two runners in a race have the same bib",
+      rules.unique_bibs(before, after, tx),
+    )
+    proved require unique_bibs
+
     officials_stay_out = tx.keeps_rule(
       "nobody runs in a race that they organize or time",
       rules.officials_stay_out(before, after, tx),
