@@ -173,7 +173,7 @@ pub fn changes_to_time(
 ) -> List<(Text, TimeChange)> {
   claim if succeeds { may_time(db, user.id, user.role, race_id) }
 
-  race_to_time(db, user.id, user.role, race_id).check_checkpoint(checkpoint)
+  _ = race_to_time(db, user.id, user.role, race_id)
   (runner_id, _) = runner_with_bib(db, race_id, bib)
   newest_first = db.time_log.all().under((race_id, runner_id)).reversed()
   newest_first

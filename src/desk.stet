@@ -43,6 +43,7 @@ export query at(user: User, db: State, id: Text, checkpoint: Int) -> Desk {
 // Gives every change to one time, newest first.
 export query history(user: User, db: State, passing: Passing) -> List<LoggedChange> {
   Passing { race_id, checkpoint, bib } = passing
+  access.race_to_time(db, user.id, user.role, race_id).check_checkpoint(checkpoint)
   with_names(db, access.changes_to_time(db, user, race_id, checkpoint, bib))
 }
 

@@ -1,0 +1,107 @@
+// Proves that no query about a race depends on a secret of that race which its caller may not know.
+// Nothing calls this code. Each proof changes the secret, and shows that a query gives the same
+// reply or the same refusal as before.
+import server/backend { Now, User }
+import server/private_rows { Private }
+import ./access
+import ./desk
+import ./entering
+import ./organizing
+import ./race_day
+import ./races
+import ./results
+import ./state { Prediction, State, TimeChange }
+import ./timekeepers
+import ./timing { Passing }
+
+// Every query that reads a race. Add a case for each new one.
+pub type Query =
+  | races
+  | overview
+  | details
+  | start_list
+  | my_plan
+  | timekeepers
+  | desk(checkpoint: Int)
+  | history(checkpoint: Int, bib: Int)
+  | standings
+  | runner(bib: Int)
+  | outcome
+
+// Until the start, and for good if the race is called off, nobody else can tell what a runner has
+// predicted.
+pub fn prediction_is_sealed(
+  edit db: State,
+  user: User,
+  now: Now,
+  race_id: Text,
+  query: Query,
+  runner_id: Text,
+  other: Prediction,
+) -> ProofOnly<Bool> fails nothing {
+  claim result
+
+  // This doesn't call `phase`, or a mistake there would change the rule along with the code.
+  race = db.races.get(race_id) else return proof_only(true)
+  is_sealed = race.status is :called_off or (race.status is :on and now < race.starts_at)
+  if user.id == runner_id or not is_sealed { return proof_only(true) }
+
+  before = copy db
+  db.predictions.put((race_id, runner_id), Private(runner_id, other))
+  replies_agree(before, db, user, now, race_id, query)
+}
+
+// Someone who may not time a race can't tell what's in its log, such as who made a change.
+pub fn log_is_hidden(
+  edit db: State,
+  user: User,
+  now: Now,
+  race_id: Text,
+  query: Query,
+  runner_id: Text,
+  change_id: Text,
+  other: TimeChange,
+) -> ProofOnly<Bool> fails nothing {
+  claim result
+
+  if access.may_time(db, user.id, user.role, race_id) { return proof_only(true) }
+
+  before = copy db
+  db.time_log.put((race_id, runner_id, change_id), other)
+  replies_agree(before, db, user, now, race_id, query)
+}
+
+fn replies_agree(
+  one: State,
+  other: State,
+  user: User,
+  now: Now,
+  id: Text,
+  query: Query,
+) -> ProofOnly<Bool> {
+  match query {
+    :races => agree(one, other, db => races.list(user, db, now))
+    :overview => agree(one, other, db => races.overview(user, db, now, id))
+    :details => agree(one, other, db => organizing.details_of(user, db, id))
+    :start_list => agree(one, other, db => entering.start_list(db, id))
+    :my_plan => agree(one, other, db => entering.my_plan(user, db, id))
+    :timekeepers => agree(one, other, db => timekeepers.list(user, db, id))
+    :desk(checkpoint) => agree(one, other, db => desk.at(user, db, id, checkpoint))
+    :history(checkpoint, bib) =>
+      agree(one, other, db => desk.history(user, db, Passing { race_id: id, checkpoint, bib }))
+    :standings => agree(one, other, db => results.standings(db, now, id))
+    :runner(bib) => agree(one, other, db => results.runner(db, now, id, bib))
+    :outcome => agree(one, other, db => race_day.outcome(user, db, now, id))
+  }
+}
+
+type Outcome<T, E> = replied(T) | refused(E)
+
+fn agree<T, E>(one: State, other: State, ask: fn(State) -> T fails E) -> ProofOnly<Bool> {
+  (first, second) = (outcome_of(() => ask(one)), outcome_of(() => ask(other)))
+  proof_only(identical(first, second))
+}
+
+fn outcome_of<T, E>(call: fn() -> T fails E) -> Outcome<T, E> {
+  :replied(call() catch refusal { return :refused(refusal) })
+}
