@@ -1,3 +1,4 @@
+import calls { ExportCall, Seen }
 import server/access_test { Customer }
 import server/scenarios { TestClient, anonymous }
 import server/two_worlds
@@ -12,6 +13,7 @@ import ./people { invited }
 import ./organizing
 import ./race_day
 import ./races
+import ./timekeepers
 import ./timing { Passing }
 
 // This fails if a user can see or change what's another's, or use what's only for staff. It finds
@@ -33,13 +35,25 @@ test "each route keeps users apart" with scenarios {
 test "only staff can tell what a member's email address is" with scenarios {
   set_time_limit(5m)
   two_worlds.run(play, worlds => {
-    (admin, (bo, _)) = (signed_in("admin"), invited("bo"))
+    (admin, (bo, bo_id)) = (signed_in("admin"), invited("bo"))
+    (open_id, started_id) = (new_race(admin), new_race(admin))
+    _ = enter("Cy", started_id, steady)
+    admin.send(Server.timekeepers.appoint(started_id, bo_id))
+    admin.send(Server.race_day.start_now(started_id))
+    outsiders = [copy bo, anonymous()]
     _ = worlds.secretly_either(
       owner: admin,
-      outsiders: [bo, anonymous()],
+      outsiders: outsiders,
       () => admin.post_call(Server.people.invite("Ann", "ann@example.com", :member)),
       () => admin.post_call(Server.people.invite("Ann", "amy@example.com", :member)),
     )
+
+    // The test can't make up a plan or a time by itself.
+    entry = sealing(bo, open_id, steady)
+    expect outsiders.map(it => works(it, entry)) == [true, false]
+    expect outsiders.map(it => try_timing(it, admin, started_id)) == [3, 0]
+    passing = Passing { race_id: started_id, checkpoint: 0, bib: 1 }
+    expect outsiders.map(it => works(it, Server.desk.history(passing))) == [true, false]
   })
 }
 
@@ -52,7 +66,13 @@ test "before the start, not even the organizer or an admin can tell what a runne
       (olga, ann) = (organizer(), joined("Ann"))
       id = new_race(olga)
       rival = enter("Bo", id, ["55:00", "55:00", "55:00", "1:05:00"])
-      outsiders = [olga, signed_in("admin"), rival, anonymous()]
+      (tim, tim_id) = invited("Tim")
+
+      // Ann also runs in a race that's under way, where the writes of race day do work.
+      started_id = new_race(olga)
+      _ = ann.send(sealing(ann, started_id, steady))
+      olga.send(Server.race_day.start_now(started_id))
+      outsiders = [copy olga, signed_in("admin"), tim, rival, anonymous()]
       _ = worlds.secretly_either(
         owner: ann,
         outsiders: outsiders,
@@ -60,7 +80,19 @@ test "before the start, not even the organizer or an admin can tell what a runne
         () => ann.post_call(sealing(ann, id, ["1:10:00", "1:11:00", "1:12:00", "1:33:00"])),
       )
 
-      // The test can't make up a plan by itself.
+      // On the sealed race, only appointing a timekeeper works.
+      expect outsiders.map(it => try_managing(it, olga, id, tim_id)) == [1, 1, 0, 0, 0]
+      expect outsiders.map(it => try_timing(it, olga, id)) == [0, 0, 0, 0, 0]
+      expect outsiders.map(it => try_managing(it, olga, started_id, tim_id)) == [6, 6, 0, 0, 0]
+      expect outsiders.map(it => try_timing(it, olga, started_id)) == [3, 3, 3, 0, 0]
+
+      // The test can't make up an invitation to withdraw, or a plan, by itself.
+      for outsider in outsiders {
+        olga.send(Server.people.invite("Uma", "uma@example.com", :member))
+        uma = olga.send(Server.people.list()).first_where(it => it.is_invited)
+        _ = outsider.post_call(Server.people.withdraw(uma?.id else panic("Uma was invited")))
+      }
+
       guess = sealing(olga, id, ["50:00", "51:00", "52:00", "1:03:00"])
       for outsider in outsiders { _ = outsider.post_call(guess) }
     },
@@ -88,7 +120,42 @@ test "only a race's own timekeepers can tell who recorded a time" with scenarios
       _ = outsider.post_call(Server.desk.history(Passing { race_id: id, checkpoint: 0, bib: 1 }))
       _ = outsider.post_call(pressing(id, 0, 1, at("09:01")))
     }
+
+    expect outsiders.all(it => try_timing(it, olga, id) == 0)
   })
+}
+
+fn works<T: Owned>(client: TestClient, call: ExportCall<T>) -> Bool {
+  client.post_call(call).status() < 300
+}
+
+// Sends each write that changes bib 1's times, and returns how many of the three worked. It then
+// removes the times, so that the next caller can do the same.
+fn try_timing(client: TestClient, manager: TestClient, id: Str) -> Int {
+  gun_at = manager.send(Server.races.overview(id)).gun_at
+  worked = [
+    works(client, recording(id, 0, 1, "0:10")),
+    works(client, pressing(id, 1, 1, gun_at + 20s)),
+    works(client, correcting(id, 0, 1, "0:10", "")),
+  ]
+
+  _ = client.post_call(correcting(id, 1, 1, "0:20", ""))
+  worked.count(it => it)
+}
+
+// Sends each write that an organizer makes on the day, and returns how many of the six worked.
+fn try_managing(client: TestClient, manager: TestClient, id: Str, timekeeper_id: Str) -> Int {
+  seen = Seen.of(manager.send(Server.race_day.outcome(id)))
+  worked = [
+    works(client, Server.timekeepers.appoint(id, timekeeper_id)),
+    works(client, Server.race_day.set_gun(id, manager.send(Server.races.current_time()))),
+    works(client, Server.race_day.disqualify(id, 1, "Wore a watch")),
+    works(client, Server.race_day.reinstate(id, 1)),
+    works(client, Server.race_day.make_final(id, seen)),
+    works(client, Server.race_day.reopen(id)),
+  ]
+
+  worked.count(it => it)
 }
 
 // List what a lower role may use after `except`, so that a route that's added later is refused too.
