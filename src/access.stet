@@ -172,12 +172,36 @@ pub fn changes_to_time(
   bib: Int,
 ) -> List<(Text, TimeChange)> {
   claim if succeeds { may_time(db, user.id, user.role, race_id) }
+  claim every runner_id: Text {
+    if db.races.row(race_id) is not none
+        and may_time(db, user.id, user.role, race_id)
+        and db.entries.row((race_id, runner_id))?.bib == bib {
+      succeeds
+        and (every (id, change) in result {
+          db.time_log.row((race_id, runner_id, id)) == change and change.checkpoint == checkpoint
+        })
+        and every id: Text {
+          if db.time_log.row((race_id, runner_id, id)) is some(change)
+              and change.checkpoint == checkpoint {
+            result.has((id, change))
+          }
+        }
+    }
+  }
 
   _ = race_to_time(db, user.id, user.role, race_id)
   (runner_id, _) = runner_with_bib(db, race_id, bib)
-  newest_first = db.time_log.all().under((race_id, runner_id)).reversed()
+  spec runner = runner_id
+  newest_first = db.time_log.all().under((race_id, runner_id)).reversed().to_list()
+  prove every (key, change) in newest_first { db.time_log.row((race_id, runner, key.2)) == change }
+  prove every id: Text {
+    if db.time_log.row((race_id, runner, id)) is some(change) {
+      newest_first.has(((race_id, runner, id), change))
+    }
+  }
+
   newest_first
-    .map(row => (row.key().2, row.value()))
+    .map(((key, change)) => (key.2, change))
     .filter(((_, it)) => it.checkpoint == checkpoint)
 }
 

@@ -42,9 +42,39 @@ export query at(user: User, db: State, id: Text, checkpoint: Int) -> Desk {
 
 // Gives every change to one time, newest first.
 export query history(user: User, db: State, passing: Passing) -> List<LoggedChange> {
+  claim every runner_id: Text {
+    if may_trace(db, user, passing, runner_id) {
+      succeeds
+        and (every shown in result { is_logged(db, passing, runner_id, shown) })
+        and every id: Text {
+          if db.time_log.row((passing.race_id, runner_id, id))?.checkpoint == passing.checkpoint {
+            any shown in result { shown.id == id }
+          }
+        }
+    }
+  }
+
   Passing { race_id, checkpoint, bib } = passing
   access.race_to_time(db, user.id, user.role, race_id).check_checkpoint(checkpoint)
   with_names(db, access.changes_to_time(db, user, race_id, checkpoint, bib))
+}
+
+spec fn may_trace(db: State, user: User, passing: Passing, runner_id: Str) -> Bool {
+  db.races.row(passing.race_id) is some(race)
+    and 0 <= passing.checkpoint < race.course.size
+    and access.may_time(db, user.id, user.role, passing.race_id)
+    and db.entries.row((passing.race_id, runner_id))?.bib == passing.bib
+}
+
+// What's shown is a row of this runner's log at this checkpoint, figure for figure.
+spec fn is_logged(db: State, passing: Passing, runner_id: Str, shown: LoggedChange) -> Bool {
+  row = db.time_log.row((passing.race_id, runner_id, shown.id)) else return false
+  row.checkpoint == passing.checkpoint
+    and shown.bib == row.bib
+    and shown.was == row.was
+    and shown.time == row.time
+    and shown.made_by == (db.names.row(row.made_by) else "")
+    and shown.made_at == row.made_at
 }
 
 fn with_names(db: State, changes: [(Text, TimeChange)]) -> List<LoggedChange> {

@@ -13,6 +13,11 @@ import ./reset_screens
 import ./runner_screen
 import ./timing_screens
 import ./welcome { Welcome }
+import ./stamps
+
+// A time is only discarded once the server has accepted it, or from the list of unsaved times.
+claim before stamps.discard_saved(stamp) { stamps.record(stamp) returned _ }
+claim never uses stamps.discard except [stamps.discard_saved, stamps.UnsavedStamps]
 
 // The page's settings, which an ordinary app leaves as they are.
 const config = site.Config {}

@@ -85,8 +85,8 @@ task send_queued {
 
 // Sending a time twice does no harm, since the server accepts one that it already has.
 fn send(stamp: Stamp) {
-  Stamp { id, race_id, checkpoint, bib, reading, .. } = stamp
-  await record(Passing { race_id, checkpoint, bib }, reading) catch error {
+  Stamp { id, bib, .. } = stamp
+  await record(stamp) catch error {
     if error.kind is :invalid | :forbidden | :not_found {
       note_refusal(id, error.message)
     } else {
@@ -97,10 +97,23 @@ fn send(stamp: Stamp) {
     return
   }
 
-  discard(id)
+  discard_saved(stamp)
 }
 
-fn record(passing: Passing, reading: Reading) {
+// app.stet claims that this is only called once the server has the time.
+fn discard_saved(stamp: Stamp) { discard(stamp.id) }
+
+fn record(stamp: Stamp) {
+  spec meant = Passing { race_id: stamp.race_id, checkpoint: stamp.checkpoint, bib: stamp.bib }
+  claim if succeeds {
+    match stamp.reading {
+      :typed(seconds) => Server.timing.record(meant, seconds) returned _
+      :pressed(moment) => Server.timing.record_press(meant, moment) returned _
+    }
+  }
+
+  Stamp { race_id, checkpoint, bib, reading, .. } = stamp
+  passing = Passing { race_id, checkpoint, bib }
   match reading {
     :typed(seconds) => await Server.timing.record(passing, seconds)
     :pressed(moment) => await Server.timing.record_press(passing, moment)
