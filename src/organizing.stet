@@ -64,6 +64,13 @@ export mutation update(edit db: State, edit tx: Tx, id: Text, change: Edit<Detai
 export mutation call_off(edit db: State, edit tx: Tx, id: Text) {
   race = access.race_to_manage(db, tx.user_id, tx.role, id)
   race.check_phase(:entering, tx.now)
+
+  // If the start came while this was being saved, a query would reveal the predictions. The margin
+  // is shorter than for moving the start, since a race can't be called off afterward.
+  if race.starts_at - tx.now < 10s {
+    fail calls.invalid("The race starts within ten seconds, so it's too late to call it off.")
+  }
+
   db.races.put(id, Race { ..race, status: :called_off })
 }
 

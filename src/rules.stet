@@ -66,6 +66,15 @@ pub fn fair_start(before: State, after: State, tx: Tx) -> Bool {
   })
 }
 
+// In the same way, a query could reveal the predictions of a race that was being called off.
+pub fn timely_call_offs(before: State, after: State, tx: Tx) -> Bool {
+  after.races.all_changes(before.races, (_, old_race, new_race) => {
+    was = old_race else return true
+    race = new_race else return true
+    was.status is :called_off or race.status is not :called_off or was.starts_at - tx.now >= 10s
+  })
+}
+
 // Saved times count from the gun, so moving it under them would make every one of them wrong.
 pub fn fair_gun(before: State, after: State, tx: Tx) -> Bool {
   after.races.all_changes(before.races, (id, old_race, new_race) => {
