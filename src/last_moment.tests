@@ -1,10 +1,14 @@
-// Calls that are still being saved as the race starts.
-import calls { ExportCall }
+// Calls that are still being saved as the race starts, or that cross an organizer's decision.
+import calls { ExportCall, Seen }
 import tasks
-import server/scenarios { TestClient, set_disk_fault, wait }
-import ./helpers { enter, new_race, organizer, refusal, sealing, steady, wait_until }
+import server/scenarios { Call, TestClient, set_disk_fault, wait }
+import ./helpers {
+  at, enter, new_race, organizer, pressing, recording, refusal, sealing, steady, timekeeper,
+  wait_until,
+}
 import ./main { play }
 import ./organizing
+import ./race_day
 import ./results
 
 with scenarios
@@ -62,5 +66,70 @@ test "a prediction that arrives before the start counts, even if it's saved afte
     change = sealing(ann, id, ["50:00", "50:00", "50:00", "1:00:00"])
     expect cross_start(ann, change, 1s, bo, id) == (true, true)
     expect bo.send(Server.results.standings(id)).map(it => it.predicted_finish) == [12_600, 15_300]
+  })
+}
+
+// Sends two calls at once, and returns whether each was saved.
+fn at_once(calls: [Call]) -> (Bool, Bool) {
+  replies = tasks.map_index(2, i => calls[i].send())
+  expect replies.all(reply => reply.status() < 500)
+  (replies[0].status() == 200, replies[1].status() == 200)
+}
+
+test "a prediction that crosses an early start is in the standings just if it was accepted" {
+  set_time_limit(2m)
+  play(() => {
+    olga = organizer()
+    id = new_race(olga)
+    ann = enter("Ann", id, steady)
+    change = sealing(ann, id, ["50:00", "50:00", "50:00", "1:00:00"])
+    calls = [olga.new_call(Server.race_day.start_now(id)), ann.new_call(change)]
+    simulate(only: [], () => {
+      (has_started, is_changed) = at_once(calls)
+      expect has_started
+      expect ann.send(Server.results.standings(id))[0].predicted_finish
+        == if is_changed { 12_600 } else { 15_300 }
+    })
+  })
+}
+
+test "a press that crosses the setting of the gun counts from whichever gun stands" {
+  set_time_limit(2m)
+  play(() => {
+    olga = organizer()
+    id = new_race(olga)
+    (_, tim) = (enter("Ann", id, steady), timekeeper("Tim", olga, id))
+    wait_until("14:30")
+    calls = [
+      olga.new_call(Server.race_day.set_gun(id, at("10:05"))),
+      tim.new_call(pressing(id, 3, 1, at("14:00"))),
+    ]
+
+    simulate(only: [], () => {
+      (is_gun_set, is_timed) = at_once(calls)
+      expect is_timed
+      expect tim.send(Server.results.standings(id))[0].finish
+        == if is_gun_set { 14_100 } else { 14_400 }
+    })
+  })
+}
+
+test "of a winning time and final results that cross, just one is saved" {
+  set_time_limit(2m)
+  play(() => {
+    olga = organizer()
+    id = new_race(olga)
+    (_, tim) = (enter("Ann", id, steady), timekeeper("Tim", olga, id))
+    wait_until("14:30")
+    seen = Seen.of(olga.send(Server.race_day.outcome(id)))
+    calls = [
+      olga.new_call(Server.race_day.make_final(id, seen)),
+      tim.new_call(recording(id, 3, 1, "4:15:00")),
+    ]
+    simulate(only: [], () => {
+      (is_final, is_timed) = at_once(calls)
+      expect is_final != is_timed
+      expect (tim.send(Server.results.standings(id))[0].place == 1) == is_timed
+    })
   })
 }
