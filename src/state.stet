@@ -98,7 +98,9 @@ pub State is saved_state.Stored {
       time_log: _,
     } = after
 
-    tx.guard_rule("only staff can set someone else's name", rules.own_names(before, after, tx))
+    own_names =
+      tx.keeps_rule("only staff can set someone else's name", rules.own_names(before, after, tx))
+    proved require own_names
 
     new_races = tx.keeps_rule(
       "only an organizer creates a race, in their own name and before its start",
