@@ -79,10 +79,6 @@ pub fn split_evenly(checkpoints: [Checkpoint], finish: Seconds) -> List<Int> {
         (finish * checkpoints[done - 1].km.units + whole / 2) / whole
       }
 
-    invariant every i in 0..done {
-      (sections[i] * whole - finish * section_meters(checkpoints, i)).abs() < whole
-    }
-
     due = (finish * checkpoint.km.units + whole / 2) / whole
     sections.push(due - previous)
     previous = due

@@ -33,6 +33,8 @@ pub fn stretches(predicted: [Seconds], passed: [Seconds?]) -> List<Stretch> {
   for last, time in passed {
     invariant first <= last and every i in first..last { passed[i] is none }
     invariant if first == 0 { began == 0 } else { passed[first - 1] == began }
+
+    // The stretches so far are right, and cover the run up to `first`.
     invariant every stretch in found { is_as_run(stretch, predicted, passed) }
     invariant found.sum(stretch => stretch.actual) == began
     invariant found.sum(stretch => stretch.predicted) == predicted[..first].sum()

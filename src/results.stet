@@ -130,22 +130,10 @@ fn with_places(take all: List<Standing>) -> List<Standing> {
     identical(result[i], Standing { ..(old all)[i], place: result[i].place })
   }
 
-  spec unplaced = all
   scores = all.map(it => it.score)
   places = scoring.places(scores)
-  for i in 0..all.size {
-    invariant all.size == unplaced.size
-    invariant every j in 0..all.size {
-      identical(all[j], Standing {
-        ..unplaced[j],
-        place: if j < i { places[j] } else { unplaced[j].place },
-      })
-    }
+  for i in 0..all.size { all[i].place = places[i] }
 
-    all[i].place = places[i]
-  }
-
-  prove all.map(it => it.score) == scores
   prove every own: Int {
     count_better(all, own) == scores.filter_map(it => it).count(other => other < own)
   } by {

@@ -14,7 +14,6 @@ pub fn are_in_order(passed: [Seconds?]) -> Bool {
   var latest = 0
   for done, time in passed {
     invariant every i in 0..done { (passed[i] else 0) <= latest }
-    invariant latest == 0 or any i in 0..done { passed[i] == latest }
 
     seconds = time else continue
     if seconds <= latest { return false }
