@@ -53,8 +53,9 @@ def signed_in_admin():
 
 
 def mailed_code(email):
+    # The server may be partway through writing the line, so this waits for the closing quote.
     with open("server.log") as log:
-        found = re.search(re.escape(email) + r".*?/reset#([\w-]+)", log.read(), re.DOTALL)
+        found = re.search(re.escape(email) + r'.*?/reset#([\w-]+)"', log.read(), re.DOTALL)
     return found and found.group(1)
 
 
