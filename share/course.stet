@@ -27,9 +27,7 @@ pub fn runs_forward(checkpoints: [Checkpoint]) -> Bool {
 }
 
 pub fn same_distances(one: [Checkpoint], other: [Checkpoint]) -> Bool {
-  claim if result {
-    one.size == other.size and every i in 0..one.size { one[i].km == other[i].km }
-  }
+  claim result == (one.size == other.size and every i in 0..one.size { one[i].km == other[i].km })
 
   one.map(checkpoint => checkpoint.km) == other.map(checkpoint => checkpoint.km)
 }

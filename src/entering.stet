@@ -38,6 +38,17 @@ export query start_list(db: State, id: Text) -> List<Entrant> {
 }
 
 export query my_plan(user: User, db: State, id: Text) -> Plan {
+  claim succeeds == (db.races.row(id) is not none)
+  claim if succeeds and db.races.row(id) is some(race) {
+    result.sections.map(it => it.ends_at) == race.course.map(it => it.km)
+  }
+
+  claim if succeeds {
+    every i in 0..result.sections.size {
+      result.sections[i].time?.seconds == access.sealed_by(db, id, user.id)?.sections.get(i)
+    }
+  }
+
   Plan(access.race(db, id).course, access.own_prediction(db, user, id))
 }
 

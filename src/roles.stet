@@ -11,6 +11,11 @@ pub table Role.rank(self) -> Int {
   :admin     => 5
 }
 
+// The rules compare ranks, so they'd all still hold if a member had an organizer's.
+pub proof fn ranks_rise() {
+  claim 0 == Role.member.rank() < Role.organizer.rank() < Role.admin.rank()
+}
+
 pub fn with_rank(rank: Int) -> Role {
   Role.all.filter(role => role.rank() <= rank).max_by(role => role.rank()) else :member
 }
