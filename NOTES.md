@@ -17,6 +17,7 @@
 - Every entrant has a prediction, with one time for each section.
 - Once someone has entered, no checkpoint can be added, removed or moved.
 - Predictions lock at the advertised time, or at an early start, however late the gun is.
+- A start is never put in the past.
 - A race that has started stays started. Its start time and its course can't change.
 
 ### Times
@@ -40,6 +41,7 @@
 - A course has 1 to 50 checkpoints at different distances, up to 250 km. The farthest is the finish.
 - A start is in the future and within five years. It can't be moved in its last minute.
 - A race can be called off until ten seconds before it starts, for good. Its predictions are never revealed, and it leaves the list a day after it would have started.
+- Spreading a finish time evenly leaves a section blank if its share rounds to no seconds.
 - Sealing a prediction is how you enter. Its sections add up to less than 100 hours, and no pace is too slow or too fast.
 - A new entrant's bib is one more than the highest in the race, and stays theirs unless they withdraw.
 - Checkpoints can still be renamed after someone has entered.

@@ -22,38 +22,60 @@ Timekeepers should open their checkpoint while they have a signal, and leave it 
 - Take taps, if the server never answered it within two seconds. It doesn't know the race clock then, and asks for typed times.
 
 ## What's proved
-`stet prove` shows these for every input. It takes Stet's store at its word, and "the start" is by the server's clock, so keep that right.
+`stet prove` shows these for every input, and for calls that don't panic. It takes Stet's store and sign-in at their word. "The start" is by the server's clock, so keep that right: setting it back across a start would unlock that race's predictions.
 
-**No mutation can break these,** including one that's added later (src/rules.stet):
-- Only a runner can make, change or withdraw their prediction, and only before the start. Every entrant has one, with a time for each section.
+**No mutation can break these,** including one that's added later (src/rules.stet). They're about changes, so they say nothing of rows that another release saved.
+- Only a runner can make, change or withdraw their prediction, and only before the start. Every entrant has one, with a time for each section. A new entrant gets a bib that nobody else in the race has, and keeps it.
+- A start is never put in the past. It isn't put off in its last minute, and a race isn't called off in its last ten seconds.
 - Once someone has entered, no checkpoint moves. Once a race has started, its start and its course don't change, and it can't be called off.
+- The gun is only set while a race is under way and has no times, and to a moment between its start and now.
 - Only an organizer or an admin creates a race. Only its own organizer or an admin changes it, chooses its timekeepers or disqualifies a runner, and never while they're entered in it.
 - Only they and its timekeepers change its times, and only while it's under way. Its organizer and its timekeepers can't enter it.
-- Each change to a runner's times adds a row to the log in its maker's name, and no row is ever altered. That the row has the right figures is only tested.
+- Each time that changes adds a row to the log. Each new row has the runner's bib, the checkpoint, the old time, the new time, its maker and its moment, and no row is ever altered.
+- Only an organizer or an admin sets someone else's name.
 
-**Secrecy.** Besides the rules, only two functions can look inside a saved prediction. One gives just the prediction of the user that it's passed, and the other refuses before the start. Until then, the standings are empty and a runner's page is refused. That no other reply depends on a prediction is only tested, by comparing what rivals, the organizer and an admin are sent for two different ones. That test doesn't reach the writes that only work after the start.
+**These calls are accepted when they should be, and save what was asked:**
+- A whole prediction from someone who may enter is saved as it was sent, in that race alone, and their form then has those times. A runner can withdraw until the start.
+- A typed time, a press or a correction needs a sender who may time the race, a race that's under way, and a bib and a checkpoint that exist. A new time also has to be in order with the runner's others, and at most a minute ahead of the race clock. Unless the next line refuses it, it's then saved for that runner at that checkpoint, and no other time changes.
+- A press is saved as the whole seconds since the gun that the server has, and is refused if that's under a second or at least 100 hours. Recording never overwrites a time, and a correction only replaces the one that its sender saw.
+- Starting early sets the start to now, and setting the gun sets it to the moment that was sent, or to now if that's sooner. Disqualifying or reinstating changes just that runner's entry. Results are made final just if the organizer saw the current winners and number of unfinished runners. Working those two out from the standings is only tested.
 
 **Scoring** (share/scoring.stet):
 - A run is cut at just the checkpoints where it was timed, and each piece is compared with the predictions for all of the sections in it. A finisher's pieces add up to their finish time.
 - The score is all the time that they were fast plus all the time that they were slow, so neither cancels the other. Only finishers who aren't disqualified have one.
-- A place is one more than the number of smaller scores, and in the standings a smaller score always has a better place. That each runner is paired with their own prediction, times and any disqualification is only tested.
+- Spreading a finish time evenly gives sections that add up to it, each less than a second from its exact share. Putting them in the form is only tested, and one that comes to no seconds is left blank there.
+
+**The standings, as the server sends them** (src/results.stet):
+- From the start they have each entrant once, with the score of their own prediction, times and any disqualification.
+- A place is one more than the number of smaller scores, so equal scores share one. Those with a place come first, in its order. The order of the rest is only tested.
+- A runner's page has their row of the standings, and their own prediction.
+
+**Secrecy** (src/secrecy.stet):
+- Besides the rules, only two functions can look inside a saved prediction. One gives just the prediction of the user that it's passed, and the other refuses before the start.
+- Until the start, or if the race is called off, someone else's prediction makes no difference to the reply or the refusal of any query about that race, or to the list of races. Nor does a row of its log, for anyone who may not time it.
+- That covers the queries that are listed in the file, which are all of today's that read a race. It leaves out writes, queries about other races, and how long a reply takes. The first two are only tested, by comparing what outsiders are sent for two different secrets, including by the writes that only work after the start.
+- It also takes the tables as they're saved. If the disk took over ten seconds to save a call-off, or over a minute to save a later start, the predictions would show from the old start until it had.
 
 **The desk:**
 - Given the server's time, a page works out whether a race has started just as the server does, unless the race has changed since it last heard. That it has the right time, and that the desk opens by that answer, is only tested.
-- The sum that turns a press into a time gives the whole seconds since the gun, and refuses just a press that's under a second or at least 100 hours after it. That it's given the right moment and race, and that its answer is what's saved, is only tested.
-- The two functions that show the log refuse anyone who may not time the race. That they show timekeepers the right changes, and that no other reply says who made one, is only tested.
+- Apart from the list of unsaved times, which has **Discard**, the page only calls for a time to be discarded once the server has accepted it, with its own bib, checkpoint and reading. That a press is given the right moment, that just that time goes, and that nothing else takes one off the device, is only tested.
+- Tracing a time gives a timekeeper every row of the log for that runner and checkpoint, with its own figures, and no others. Their order, and a desk's last twelve changes, are only tested.
+
+## What's checked at run time
+Each save checks that a runner's times are in order, and the store checks that no two runners in a race share a bib. The rules above are also checked on every change.
 
 ## What's only tested
-- That what the rules allow is accepted, and saved as it was typed. Reading a typed time, and the wording of each refusal.
-- That bibs are unique and a runner's times are in order. Both are checked on every save.
-- Everything on the page: the figures, the charts, the spreadsheet, and the timekeeper's desk with a bad network or a restart. The sum that corrects a phone's wrong clock is tested, but not on such a phone. A phone whose clock is changed while it has no signal puts its taps out by that much.
+- That creating, editing, calling off and reopening a race, and choosing its timekeepers, are accepted and saved as they were typed.
+- Accounts, invitations and roles, and that only staff can tell a member's email address.
+- Reading a typed time, and the wording of each refusal.
+- The rest of the page: the figures, the charts, the spreadsheet, and the timekeeper's desk with a bad network or a restart. The sum that corrects a phone's wrong clock is tested, but not on such a phone. A phone whose clock is changed while it has no signal puts its taps out by that much.
 - Crashes, disk faults, screens that are out of date, and people acting at once.
 
 `stet test --scripts` runs them all, but for one test of layout that needs `--browser`. That includes test/big_race.py, which checks every score of a race with 50 checkpoints through the built server. With `RUNNERS=1000`, its standings took a tenth of a second.
 
 ## Finding your way
 - share/ has what both sides use: the scoring, the course and clock times.
-- src/ is the server. state.stet has the tables, rules.stet what every change has to obey, and access.stet who may see and do what.
+- src/ is the server. state.stet has the tables, rules.stet what every change has to obey, and access.stet who may see and do what. secrecy.stet is only a proof.
 - site/src/ is the page, which starts in app.stet.
 
 The page uses Stet's look, data tables, dialogs, toasts, icons and combobox. It leaves three parts that might have fit. A race's tabs are links and not widgets/tabs, since each is a screen with its own address. Checkpoints aren't in extra/sortable, since their distances decide their order. The prediction form isn't extra/data_table's grid, since it's sealed as a whole and has to be easy on a phone.
