@@ -1,7 +1,7 @@
 // Calls that are still being saved as the race starts, or that cross an organizer's decision.
 import calls { ExportCall, Seen }
 import tasks
-import server/scenarios { Call, TestClient, set_disk_fault, wait }
+import server/scenarios { Call, TestClient, move_clock, set_disk_fault, wait }
 import ./helpers {
   at, enter, new_race, organizer, pressing, recording, refusal, sealing, steady, timekeeper,
   wait_until,
@@ -10,6 +10,7 @@ import ./main { play }
 import ./organizing
 import ./race_day
 import ./results
+import ./entering
 
 with scenarios
 
@@ -66,6 +67,30 @@ test "a prediction that arrives before the start counts, even if it's saved afte
     change = sealing(ann, id, ["50:00", "50:00", "50:00", "1:00:00"])
     expect cross_start(ann, change, 1s, bo, id) == (true, true)
     expect bo.send(Server.results.standings(id)).map(it => it.predicted_finish) == [12_600, 15_300]
+  })
+}
+
+test "a prediction that has been shown can't be changed by setting the server's clock back" {
+  play(() => {
+    id = new_race(organizer())
+    ann = enter("Ann", id, steady)
+    wait_until("10:01")
+    shown = ann.send(Server.results.standings(id))
+    expect shown.size == 1
+
+    move_clock(-5m)
+    too_late = "It's too late for that, since the race has started."
+    expect refusal(ann, sealing(ann, id, ["55:00"])) == too_late
+    expect refusal(ann, Server.entering.withdraw(id)) == too_late
+    expect ann.send(Server.results.standings(id)) == shown
+  })
+}
+
+test "a prediction isn't shown while a change to it is still being saved" {
+  play(() => {
+    id = new_race(organizer())
+    (ann, bo) = (enter("Ann", id, steady), enter("Bo", id, steady))
+    expect cross_start(ann, Server.entering.withdraw(id), 1s, bo, id) == (true, false)
   })
 }
 
