@@ -1,15 +1,17 @@
 // Proves that no query about a race depends on a secret of that race which its caller may not know.
 // Nothing calls this code. Each proof changes the secret, and shows that a query gives the same
 // reply or the same refusal as before.
-import server/backend { Now, User }
+import server/backend { Now, Tx, User }
 import server/private_rows { Private }
 import ./access
 import ./desk
 import ./entering
 import ./organizing
+import ./race { Race }
 import ./race_day
 import ./races
 import ./results
+import ./rules
 import ./state { Prediction, State, TimeChange }
 import ./timekeepers
 import ./timing { Passing }
@@ -49,6 +51,40 @@ pub fn prediction_is_sealed(
   before = copy db
   db.predictions.put((race_id, runner_id), Private(runner_id, other))
   replies_agree(before, db, user, now, race_id, query)
+}
+
+// Once anyone can be shown a prediction, the rules allow no change to it, and its race can't be
+// moved or called off. The two times are in any order, since a clock can be set back, and a change
+// can be saved long after it was decided.
+pub fn shown_is_for_good(
+  edit db: State,
+  tx: Tx,
+  shown_at: Moment,
+  race_id: Text,
+  runner_id: Text,
+  new_race: Race,
+  new_prediction: Prediction?,
+) -> ProofOnly<Bool> fails nothing {
+  claim result
+
+  was = db.races.get(race_id) else return proof_only(true)
+  shown = access.revealed_prediction(db, shown_at, race_id, runner_id) catch _ {
+    return proof_only(true)
+  }
+
+  before = copy db
+  db.races.put(race_id, new_race)
+  if new_prediction is some(prediction) {
+    db.predictions.put((race_id, runner_id), Private(runner_id, prediction))
+  } else {
+    db.predictions.remove((race_id, runner_id))
+  }
+
+  is_allowed = rules.sealed_predictions(before, db, tx) and rules.start_is_for_good(before, db, tx)
+  is_kept = new_prediction == shown
+    and new_race.starts_at == was.starts_at
+    and new_race.phase(tx.now).has_started()
+  proof_only(is_kept or not is_allowed)
 }
 
 // Someone who may not time a race can't tell what's in its log, such as who made a change.
