@@ -18,7 +18,7 @@
 - Once someone has entered, no checkpoint can be added, removed or moved.
 - Predictions lock at the advertised time, or at an early start, however late the gun is.
 - A start is never put in the past.
-- A race that has started stays started. Its start time and its course can't change.
+- A race that has started stays started, even if the server's clock is set back. Its start time and its course can't change.
 
 ### Times
 - Only a race's timekeepers and those who manage it can change its times, and only between the start and the results being made final.
@@ -46,6 +46,7 @@
 - A new entrant's bib is one more than the highest in the race, and stays theirs unless they withdraw.
 - Checkpoints can still be renamed after someone has entered.
 - A race starts by itself at its advertised time, or earlier if its organizer says so. The race clock is the server's, whatever a device's own clock says.
+- Predictions are shown, and times are accepted, once the server has saved the start, which normally takes a moment.
 - An open desk starts at the start time that it last heard of, with or without a signal, and takes no times before then. The banner above each of a race's screens does the same. Both go by the server's clock, or by the device's if the server has never told it the time.
 - After a late gun, the organizer can set the race clock back, but not to before the start, and only while no time has been recorded.
 - Times are whole seconds since the gun. One that's more than a minute ahead of the race clock is refused.

@@ -22,7 +22,7 @@ Timekeepers should open their checkpoint while they have a signal, and leave it 
 - Take taps, if the server never answered it within two seconds. It doesn't know the race clock then, and asks for typed times.
 
 ## What's proved
-`stet prove` shows these for every input, and for calls that don't panic. It takes Stet's store and sign-in at their word. "The start" is by the server's clock, so keep that right: setting it back across a start would unlock that race's predictions.
+`stet prove` shows these for every input, and for calls that don't panic. It takes Stet's store and sign-in at their word. Predictions lock when the server's clock reaches the start. The server then saves that the race has started, and only from that save are they shown and times accepted. That it makes the save promptly, and after a restart, is only tested.
 
 **No mutation can break these,** including one that's added later (src/rules.stet). They're about changes, so they say nothing of rows that another release saved.
 - Only a runner can make, change or withdraw their prediction, and only before the start. Every entrant has one, with a time for each section. A new entrant gets a bib that nobody else in the race has, and keeps it.
@@ -38,7 +38,7 @@ Timekeepers should open their checkpoint while they have a signal, and leave it 
 - A whole prediction from someone who may enter is saved as it was sent, in that race alone, and their form then has those times. A runner can withdraw until the start.
 - A typed time, a press or a correction needs a sender who may time the race, a race that's under way, and a bib and a checkpoint that exist. A new time also has to be in order with the runner's others, and at most a minute ahead of the race clock. Unless the next line refuses it, it's then saved for that runner at that checkpoint, and no other time changes.
 - A press is saved as the whole seconds since the gun that the server has, and is refused if that's under a second or at least 100 hours. Recording never overwrites a time, and a correction only replaces the one that its sender saw.
-- Starting early sets the start to now, and setting the gun sets it to the moment that was sent, or to now if that's sooner. Disqualifying or reinstating changes just that runner's entry. Results are made final just if the organizer saw the current winners and number of unfinished runners. Working those two out from the standings is only tested.
+- Starting early sets the start to now, and setting the gun sets it to the moment that was sent, or to now if that's sooner. Disqualifying or reinstating changes just that runner's entry. Results are made final just if the organizer saw the current winners and number of unfinished runners. Working those two out from the standings is only tested. Reopening them puts the race back under way.
 
 **Scoring** (share/scoring.stet):
 - A run is cut at just the checkpoints where it was timed, and each piece is compared with the predictions for all of the sections in it. A finisher's pieces add up to their finish time.
@@ -54,7 +54,7 @@ Timekeepers should open their checkpoint while they have a signal, and leave it 
 - Besides the rules, only two functions can look inside a saved prediction. One gives just the prediction of the user that it's passed, and the other refuses before the start.
 - Until the start, or if the race is called off, someone else's prediction makes no difference to the reply or the refusal of any query about that race, or to the list of races. Nor does a row of its log, for anyone who may not time it.
 - That covers the queries that are listed in the file, which are all of today's that read a race. It leaves out writes, queries about other races, and how long a reply takes. The first two are only tested, by comparing what outsiders are sent for two different secrets, including by the writes that only work after the start.
-- It also takes the tables as they're saved. If the disk took over ten seconds to save a call-off, or over a minute to save a later start, the predictions would show from the old start until it had.
+- Once a prediction can be shown, it can't be changed or withdrawn, and its race can't be moved or called off, whatever the clock does and however slow the disk is.
 
 **The desk:**
 - Given the server's time, a page works out whether a race has started just as the server does, unless the race has changed since it last heard. That it has the right time, and that the desk opens by that answer, is only tested.
@@ -65,7 +65,7 @@ Timekeepers should open their checkpoint while they have a signal, and leave it 
 Each save checks that a runner's times are in order, and the store checks that no two runners in a race share a bib. The rules above are also checked on every change.
 
 ## What's only tested
-- That creating, editing, calling off and reopening a race, and choosing its timekeepers, are accepted and saved as they were typed.
+- That creating, editing and calling off a race, and choosing its timekeepers, are accepted and saved as they were typed.
 - Accounts, invitations and roles, and that only staff can tell a member's email address.
 - Reading a typed time, and the wording of each refusal.
 - The rest of the page: the figures, the charts, the spreadsheet, and the timekeeper's desk with a bad network or a restart. The sum that corrects a phone's wrong clock is tested, but not on such a phone. A phone whose clock is changed while it has no signal puts its taps out by that much.
@@ -84,6 +84,7 @@ The page uses Stet's look, data tables, dialogs, toasts, icons and combobox. It 
 Stet's pages are experimental, and `stet doc KNOWN.pages` lists their known bugs.
 
 For a hosting service, run `stet release --verify --target x86_64-linux-gnu` and then `stet deploy docker`, which adds a Dockerfile and out/backup. Ship everything in out/, and give it these settings. `stet doc DEPLOY BACKUPS` has the rest.
+- The machine's clock has to be right, since it's the race clock. If it jumps past a race's start, that race starts for good.
 - HOST=0.0.0.0 serves other machines, and PORT is 8080 by default. HOSTS lists the names that people call it by, separated by commas, such as notes.example.com or a router's nas.lan or nas.fritz.box. The server refuses any other, apart from an address or a local name such as localhost.
 - STET_BEHIND_PROXY=https says that a proxy in front of it handles TLS. With no proxy, as on a local network, set it to `none`. Passwords and cookies then travel unencrypted.
 - DATA is the folder that it saves in, which has to be on a disk that lasts. After the first start, set DATA_THERE=1, so that it won't start empty if that disk is missing. Back it up with `out/backup --from FOLDER --to NEW_FOLDER`, and never with cp.

@@ -1,7 +1,7 @@
 // Calls that are still being saved as the race starts, or that cross an organizer's decision.
 import calls { ExportCall, Seen }
 import tasks
-import server/scenarios { Call, TestClient, move_clock, set_disk_fault, wait }
+import server/scenarios { Call, TestClient, kill, move_clock, set_disk_fault, start, wait }
 import ./helpers {
   at, enter, new_race, organizer, pressing, recording, refusal, sealing, steady, timekeeper,
   wait_until,
@@ -44,8 +44,9 @@ test "a race is either called off or revealed, and never both" {
     olga = organizer()
     id = new_race(olga)
     ann = enter("Ann", id, steady)
-    expect cross_start(olga, Server.organizing.call_off(id), lead, ann, id)
-      == (is_in_time, not is_in_time)
+    expect cross_start(olga, Server.organizing.call_off(id), lead, ann, id) == (is_in_time, false)
+    wait(5s)
+    expect ann.send(Server.results.standings(id)).is_empty() == is_in_time
   })
 }
 
@@ -65,7 +66,8 @@ test "a prediction that arrives before the start counts, even if it's saved afte
     id = new_race(organizer())
     (ann, bo) = (enter("Ann", id, steady), enter("Bo", id, steady))
     change = sealing(ann, id, ["50:00", "50:00", "50:00", "1:00:00"])
-    expect cross_start(ann, change, 1s, bo, id) == (true, true)
+    expect cross_start(ann, change, 1s, bo, id) == (true, false)
+    wait(5s)
     expect bo.send(Server.results.standings(id)).map(it => it.predicted_finish) == [12_600, 15_300]
   })
 }
@@ -91,6 +93,21 @@ test "a prediction isn't shown while a change to it is still being saved" {
     id = new_race(organizer())
     (ann, bo) = (enter("Ann", id, steady), enter("Bo", id, steady))
     expect cross_start(ann, Server.entering.withdraw(id), 1s, bo, id) == (true, false)
+  })
+}
+
+test "a race whose start comes while the server is down starts from its own time" {
+  play(() => {
+    olga = organizer()
+    id = new_race(olga)
+    ann = enter("Ann", id, steady)
+    kill()
+    wait(2h)
+    start([])
+    expect refusal(ann, sealing(ann, id, ["55:00"]))
+      == "It's too late for that, since the race has started."
+    olga.send(pressing(id, 3, 1, at("10:50")))
+    expect ann.send(Server.results.standings(id))[0].finish == 3000
   })
 }
 

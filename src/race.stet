@@ -12,8 +12,9 @@ pub type Place = Text
 
 pub type About = Text where it.char_count() <= 2_000, "Keep this to 2,000 characters."
 
-// Nothing is saved when a race starts. One that's `on` starts when its time comes.
-pub type Status = on | final | called_off
+// The clock is enough to lock the predictions of a race that's `on`, but only a saved start reveals
+// them. A clock can be set back, and a query can't see the changes that are still being saved.
+pub type Status = on | started | final | called_off
 
 pub data Race {
   organizer_id: Text,
@@ -46,12 +47,14 @@ pub fn Race.clock_at(self, passed_at: Moment) -> Seconds {
 pub fn Race.phase(self, now: Moment) -> Phase {
   // The rules and the mutations both call this, so only these claims would notice a mistake in it.
   claim (result is :entering) == (@status is :on and now < @starts_at)
-  claim (result is :running) == (@status is :on and now >= @starts_at)
-  claim result.has_started() == (@status is :final or (@status is :on and now >= @starts_at))
+  claim (result is :starting) == (@status is :on and now >= @starts_at)
+  claim (result is :running) == (@status is :started)
+  claim result.has_started() == (@status is :started | :final)
   claim (result is :final) == (@status is :final)
 
   match @status {
-    :on => if now < @starts_at { :entering } else { :running }
+    :on => if now < @starts_at { :entering } else { :starting }
+    :started => :running
     :final => :final
     :called_off => :called_off
   }
@@ -81,6 +84,7 @@ table why_not(current: Phase, needed: Phase) -> Str {
   :called_off | _         => "This race has been called off."
   :entering   | _         => "The race hasn't started yet."
   _           | :entering => "It's too late for that, since the race has started."
+  :starting   | _         => "The race is just starting. Try again in a moment."
   :running    | _         => "The results aren't final yet."
   :final      | _         => "The results are final. The organizer would have to reopen them."
 }

@@ -1,20 +1,38 @@
-// What an organizer decides on the day of the race.
+// The start of a race, and what its organizer decides on the day.
 import calls { Seen }
 import server/backend { Now, Tx, User }
+import server/jobs
 import ../share/phase { Phase }
 import ./access
 import ./race { Race, Status }
 import ./results
-import ./state { Entry, Reason, State }
+import ./state { Entry, Reason, State, database }
+
+// Saves each race's start when its time comes, until the server stops.
+pub fn start_races() {
+  jobs.when_due(database, db => db.races.times(it => it.start), start)
+}
+
+fn start(edit db: State, edit tx: Tx, id: Str) {
+  claim if (old db).races.row(id) is some(was) and was.status is :on and tx.now >= was.starts_at {
+    db.races.row(id) == Race { ..was, status: :started }
+  }
+
+  race = db.races.get(id) else panic("a race that's due is there")
+
+  // If the clock has just been set back, the race stays due, and this is run again.
+  if race.phase(tx.now) is :starting { db.races.put(id, Race { ..race, status: :started }) }
+}
 
 // Starts the race ahead of its advertised time.
 export mutation start_now(edit db: State, edit tx: Tx, id: Text) {
   claim succeeds == may_decide(old db, old tx, id, :entering)
   claim if succeeds { db.races.row(id)?.starts_at == tx.now }
+  claim if succeeds { db.races.row(id)?.status == Status.started }
 
   race = access.race_to_manage(db, tx.user_id, tx.role, id)
   race.check_phase(:entering, tx.now)
-  db.races.put(id, Race { ..race, starts_at: tx.now })
+  db.races.put(id, Race { ..race, starts_at: tx.now, status: :started })
 }
 
 // Sets the race clock after a late gun. The predictions stay locked. The page says when the gun
@@ -24,7 +42,7 @@ export mutation set_gun(edit db: State, edit tx: Tx, id: Text, fired_at: Moment)
     == (may_decide(old db, old tx, id, :running)
       and (old db).times.count_in(:under(id)) == 0
       and (old db).races.row(id) is some(was)
-      and fired_at >= was.starts_at)
+      and min(fired_at, tx.now) >= was.starts_at)
   claim if succeeds {
     db.races.row(id) is some(saved) and saved.starts_at + saved.gun_delay == min(fired_at, tx.now)
   }
@@ -35,11 +53,12 @@ export mutation set_gun(edit db: State, edit tx: Tx, id: Text, fired_at: Moment)
     fail calls.invalid("Times have been recorded by this clock, so it can no longer be set.")
   }
 
-  if fired_at < race.starts_at {
+  gun_at = min(fired_at, tx.now)
+  if gun_at < race.starts_at {
     fail calls.invalid("That would put the gun before the start, when predictions were still open.")
   }
 
-  db.races.put(id, Race { ..race, gun_delay: min(fired_at, tx.now) - race.starts_at })
+  db.races.put(id, Race { ..race, gun_delay: gun_at - race.starts_at })
 }
 
 export mutation disqualify(edit db: State, edit tx: Tx, id: Text, bib: Int, reason: Reason) {
@@ -92,15 +111,12 @@ export mutation make_final(edit db: State, edit tx: Tx, id: Text, seen: Seen<Out
 
 // Lets times be corrected again, as after a protest. The predictions stay locked.
 export mutation reopen(edit db: State, edit tx: Tx, id: Text) {
+  claim succeeds == may_decide(old db, old tx, id, :final)
+  claim if succeeds { db.races.row(id)?.status == Status.started }
+
   race = access.race_to_manage(db, tx.user_id, tx.role, id)
   race.check_phase(:final, tx.now)
-
-  // Only a clock that has been set back could do this, and it would unlock the predictions.
-  if tx.now < race.starts_at {
-    fail calls.invalid("The server's clock is wrong. Try again later.")
-  }
-
-  db.races.put(id, Race { ..race, status: :on })
+  db.races.put(id, Race { ..race, status: :started })
 }
 
 // ## What the claims above mean

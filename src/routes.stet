@@ -36,6 +36,7 @@ pub fn add(edit router: backend.Router) {
   timekeepers.add_routes(edit router)
   timing.add_routes(edit router)
   backend.add_sign_out(edit router, database)
+  router.background(() => race_day.start_races())
   router.background(() => account_mail.send_codes(database))
   router.background(() => account_mail.send_links(database))
 }

@@ -6,6 +6,7 @@ import ../share/clock { Seconds }
 import ../share/course { max_checkpoints, same_distances }
 import ../share/phase { Phase }
 import ./access
+import ./race { Race }
 import ./roles { Role }
 import ./state { InRace, State }
 import ./times { Times }
@@ -34,6 +35,12 @@ pub fn new_races(before: State, after: State, tx: Tx) -> Bool {
 pub fn managed_races(before: State, after: State, tx: Tx) -> Bool {
   after.races.all_changes(before.races, (id, old_race, new_race) => {
     was = old_race else return true
+
+    // A race starts by itself when its time has come.
+    if was.phase(tx.now) is :starting and new_race == (Race { ..was, status: :started }) {
+      return true
+    }
+
     access.may_manage(before, tx.user_id, tx.role, id)
       and new_race?.organizer_id == was.organizer_id
   })
@@ -45,9 +52,10 @@ pub fn start_is_for_good(before: State, after: State, tx: Tx) -> Bool {
     was = old_race else return true
     race = new_race else return false
     match was.phase(tx.now) {
-      :entering => race.status is not :final
+      :entering =>
+        race.status is not :final and (race.status is not :started or race.starts_at == tx.now)
       :called_off => race.status is :called_off
-      :running | :final => race.phase(tx.now).has_started()
+      :starting | :running | :final => race.phase(tx.now).has_started()
         and race.starts_at == was.starts_at
         and race.course == was.course
     }

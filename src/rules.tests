@@ -75,9 +75,12 @@ table role_of(user_id: Str) -> Role {
   else             => :member
 }
 
-// Returns the name of the first rule that the edit breaks, or "" if it's allowed.
+// Returns the name of the first rule that the edit breaks, or "" if it's allowed. From its start
+// time, the race's start has been saved.
 fn broken(user_id: Str, now: Moment, make_edit: fn(edit State)) -> Text {
-  broken_from(sample_state(), user_id, now, make_edit)
+  var before = sample_state()
+  if now >= start { save_start(edit before) }
+  broken_from(before, user_id, now, make_edit)
 }
 
 fn broken_from(before: State, user_id: Str, now: Moment, make_edit: fn(edit State)) -> Text {
@@ -102,6 +105,8 @@ test "only an organizer creates a race, in their own name and before its start" 
 }
 
 fn change_race(edit db: State, make_edit: fn(edit Race)) { _ = db.races.update("race", make_edit) }
+
+fn save_start(edit db: State) { change_race(edit db, it => it.status = :started) }
 
 fn move_start(edit db: State, starts_at: Moment) {
   change_race(edit db, it => it.starts_at = starts_at)
@@ -132,6 +137,24 @@ test "a race that has started stays started, on the same course" {
   expect broken("olga", start, db => change_race(edit db, it => it.course = shorter)).contains(rule)
 }
 
+test "a race's start is saved once its time has come, and nothing else changes meanwhile" {
+  due = sample_state()
+  expect broken_from(due, "", start, db => save_start(edit db)) == ""
+  expect broken("", early, db => save_start(edit db)).contains("changes a race")
+  expect broken("olga", early, db => save_start(edit db)).contains("stays started")
+  moved = Race { ..olgas_race(), status: :started, place: "York" }
+  expect broken_from(due, "", start, db => db.races.put("race", moved)).contains("changes a race")
+
+  expect broken_from(due, "olga", start, db => move_start(edit db, start + 1h))
+    .contains("stays started")
+  expect broken_from(due, "olga", start, db => change_race(edit db, it => it.status = :called_off))
+    .contains("stays started")
+  expect broken_from(due, "ann", start, db => predict(edit db, "ann", [1, 2]))
+    .contains("changes a prediction")
+  expect broken_from(due, "tim", start, db => record(edit db, "ann", [7100, 15_000], "tim"))
+    .contains("change its times")
+}
+
 test "a start is never backdated, or put off in its last minute" {
   (rule, now) = ("never backdated", start - 2h)
   expect broken("olga", now, db => move_start(edit db, now + each(0ms, 1ms, 3h))) == ""
@@ -151,6 +174,9 @@ test "the gun is between the start and now, and is only set while there are no t
   (rule, now) = ("the gun is between", start + 5m)
   var untimed = sample_state()
   untimed.times.remove(("race", "ann"))
+  expect broken_from(untimed, "olga", early, db => delay_gun(edit db, 1m)).contains(rule)
+
+  save_start(edit untimed)
   for delay in [1ms, 5m] {
     expect broken_from(untimed, "olga", now, db => delay_gun(edit db, delay)) == ""
     expect broken("olga", now, db => delay_gun(edit db, delay)).contains(rule)
@@ -160,7 +186,6 @@ test "the gun is between the start and now, and is only set while there are no t
     expect broken_from(untimed, "olga", now, db => delay_gun(edit db, delay)).contains(rule)
   }
 
-  expect broken_from(untimed, "olga", early, db => delay_gun(edit db, 1m)).contains(rule)
   late = Race { ..olgas_race(), gun_delay: 1m }
   expect broken("olga", early, db => db.races.put("new", late)).contains(rule)
 
@@ -307,7 +332,7 @@ test "while the results are final, nothing that they're worked out from changes"
 
 test "a race can't be reopened for entries, even if the clock is set back" {
   var before = sample_state()
-  status = each(Status.final, Status.called_off)
+  status = each(Status.started, Status.final, Status.called_off)
   change_race(edit before, it => it.status = status)
   expect broken_from(before, "olga", early, db => change_race(edit db, it => it.status = :on))
     .contains("stays started")

@@ -1,6 +1,6 @@
 // Proves that no query about a race depends on a secret of that race which its caller may not know.
-// Nothing calls this code. Each proof changes the secret, and shows that a query gives the same
-// reply or the same refusal as before.
+// Nothing calls this code. A proof of secrecy changes the secret, and shows that a query gives the
+// same reply or the same refusal as before.
 import server/backend { Now, Tx, User }
 import server/private_rows { Private }
 import ./access
@@ -30,8 +30,8 @@ pub type Query =
   | runner(bib: Int)
   | outcome
 
-// Until the start, and for good if the race is called off, nobody else can tell what a runner has
-// predicted.
+// Until the start is saved, and for good if the race is called off, nobody else can tell what a
+// runner has predicted.
 pub fn prediction_is_sealed(
   edit db: State,
   user: User,
@@ -45,7 +45,7 @@ pub fn prediction_is_sealed(
 
   // This doesn't call `phase`, or a mistake there would change the rule along with the code.
   race = db.races.get(race_id) else return proof_only(true)
-  is_sealed = race.status is :called_off or (race.status is :on and now < race.starts_at)
+  is_sealed = race.status is :on | :called_off
   if user.id == runner_id or not is_sealed { return proof_only(true) }
 
   before = copy db

@@ -17,6 +17,14 @@ pub type UserName = Text
 // A race's id, and then a user's.
 pub type InRace = (Text, Text)
 
+pub data RaceIndexes { start: store.Due }
+
+pub RaceIndexes is store.Indexes<Text, Race> {
+  fn add_keys(edit self, _id: Text, race: Race) {
+    if race.status is :on { @start.add(race.starts_at) }
+  }
+}
+
 pub type Reason = Text
   where not it.is_blank() and it.char_count() <= 200, "Give a reason of up to 200 characters."
 
@@ -56,7 +64,7 @@ pub LogIndexes is store.Indexes<LogKey, TimeChange> {
 pub type State {
   // By user id. Show these to others, and not email addresses.
   pub names: store.Table<Text, UserName> = store.Table(),
-  pub races: store.Table<Text, Race> = store.Table(),  // by id
+  pub races: store.Table<Text, Race, store.InMemory, RaceIndexes> = store.Table(),  // by id
   pub entries: store.Table<InRace, Entry, store.InMemory, EntryIndexes> = store.Table(),
   pub predictions: store.Table<InRace, Private<Prediction>> = store.Table(),
   pub timekeepers: store.Table<InRace, Timekeeper> = store.Table(),

@@ -111,7 +111,7 @@ fn check_not_ahead(race: Race, now: Moment, seconds: Seconds) {
   elapsed = (now - race.gun_at()).seconds()
   if seconds > elapsed + max_seconds_ahead {
     fail calls.invalid(
-      "{clock_text(seconds)} hasn't come yet. The race clock reads {clock_text(elapsed)}."
+      "{clock_text(seconds)} hasn't come yet. The race clock reads {clock_text(max(0, elapsed))}."
     )
   }
 }

@@ -26,7 +26,7 @@ view HomeScreen() at "/" in Shell {
   if @all.is_empty() {
     <p class="empty">"No races yet. They'll be listed here as soon as an organizer adds one."</p>
   }
-  <RaceGroup title="Under way" listed={@all.filter(race => race.phase is :running)}/>
+  <RaceGroup title="Under way" listed={@all.filter(race => race.phase.is_under_way())}/>
   <RaceGroup title="Coming up" listed={@all.filter(race => race.phase is :entering)}/>
   <RaceGroup title="Called off" listed={@all.filter(race => race.phase is :called_off)}/>
   <RaceGroup title="Results" listed={@all.filter(race => race.phase is :final).reversed()}/>

@@ -4,7 +4,7 @@ pub view PhaseBadge(phase: Phase) {
   <span
     class="badge"
     class.primary={phase is :entering}
-    class.success={phase is :running}
+    class.success={phase.is_under_way()}
     class.danger={phase is :called_off}
   >
     {phase.label}

@@ -44,7 +44,7 @@ view Banner(race: Overview) {
         <li><Icon name={icons.users}/>{race.entrants.with_noun("runner", "runners")}</li>
       </ul>
     </div>
-    if race.phase is :entering | :running { <RaceClock race={race}/> }
+    if race.phase is :entering or race.phase.is_under_way() { <RaceClock race={race}/> }
   </div>
 }
 

@@ -58,7 +58,7 @@ view DeskScreen(id: Text, number: u8) at "/races/{id}/timing/{number}" in RaceLa
           <span class="muted end">"{@passed_count} of {@desk.runners.size} timed"</span>
         </div>
         match @phase {
-          :running => <TimeForm on.record={record(value.bib, value.time)}/>
+          :starting | :running => <TimeForm on.record={record(value.bib, value.time)}/>
           :entering => <p class="alert">"You can record times once the race has started."</p>
           :final => <p class="alert">"The results are final, so the times can't be changed."</p>
           :called_off => <p class="alert">"This race has been called off."</p>
@@ -68,7 +68,7 @@ view DeskScreen(id: Text, number: u8) at "/races/{id}/timing/{number}" in RaceLa
         race={@race}
         checkpoint={@checkpoint}
         runners={@desk.runners}
-        is_open={@phase is :running}
+        is_open={@phase.is_under_way()}
         on.pick={pick(value)}
       />
     </div>
