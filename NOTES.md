@@ -1,7 +1,7 @@
 # Notes
 
 ## Open questions
-- **Is it all right that a race can't be called off in its last ten seconds?** It used to be allowed until the very start, but if the start came while the call-off was being saved, members were shown the predictions. Both promises couldn't be kept, so secrecy was. A longer margin would allow for a slower disk, and a shorter one for a later decision.
+- **Should a start be movable in its last minute?** Today it isn't. Secrecy doesn't depend on that, so it only gives the desks time to hear of the change.
 
 ## Rules that always hold
 ### Who may see and do what
@@ -40,7 +40,7 @@
 ## Other rules that a user would notice
 - A course has 1 to 50 checkpoints at different distances, up to 250 km. The farthest is the finish.
 - A start is in the future and within five years. It can't be moved in its last minute.
-- A race can be called off until ten seconds before it starts, for good. Its predictions are never revealed, and it leaves the list a day after it would have started.
+- A race can be called off until it starts, for good. Its predictions are never revealed, and it leaves the list a day after it would have started.
 - Spreading a finish time evenly leaves a section blank if its share rounds to no seconds.
 - Sealing a prediction is how you enter. Its sections add up to less than 100 hours, and no pace is too slow or too fast.
 - A new entrant's bib is one more than the highest in the race, and stays theirs unless they withdraw.

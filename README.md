@@ -26,7 +26,7 @@ Timekeepers should open their checkpoint while they have a signal, and leave it 
 
 **No mutation can break these,** including one that's added later (src/rules.stet). They're about changes, so they say nothing of rows that another release saved.
 - Only a runner can make, change or withdraw their prediction, and only before the start. Every entrant has one, with a time for each section. A new entrant gets a bib that nobody else in the race has, and keeps it.
-- A start is never put in the past. It isn't put off in its last minute, and a race isn't called off in its last ten seconds.
+- A start is never put in the past, or put off in its last minute.
 - Once someone has entered, no checkpoint moves. Once a race has started, its start and its course don't change, and it can't be called off.
 - The gun is only set while a race is under way and has no times, and to a moment between its start and now.
 - Only an organizer or an admin creates a race. Only its own organizer or an admin changes it, chooses its timekeepers or disqualifies a runner, and never while they're entered in it.
@@ -38,7 +38,7 @@ Timekeepers should open their checkpoint while they have a signal, and leave it 
 - A whole prediction from someone who may enter is saved as it was sent, in that race alone, and their form then has those times. A runner can withdraw until the start.
 - A typed time, a press or a correction needs a sender who may time the race, a race that's under way, and a bib and a checkpoint that exist. A new time also has to be in order with the runner's others, and at most a minute ahead of the race clock. Unless the next line refuses it, it's then saved for that runner at that checkpoint, and no other time changes.
 - A press is saved as the whole seconds since the gun that the server has, and is refused if that's under a second or at least 100 hours. Recording never overwrites a time, and a correction only replaces the one that its sender saw.
-- Starting early sets the start to now, and setting the gun sets it to the moment that was sent, or to now if that's sooner. Disqualifying or reinstating changes just that runner's entry. Results are made final just if the organizer saw the current winners and number of unfinished runners. Working those two out from the standings is only tested. Reopening them puts the race back under way.
+- A race can be called off until its start. Starting early sets the start to now, and setting the gun sets it to the moment that was sent, or to now if that's sooner. Disqualifying or reinstating changes just that runner's entry. Results are made final just if the organizer saw the current winners and number of unfinished runners. Working those two out from the standings is only tested. Reopening them puts the race back under way.
 
 **Scoring** (share/scoring.stet):
 - A run is cut at just the checkpoints where it was timed, and each piece is compared with the predictions for all of the sections in it. A finisher's pieces add up to their finish time.
@@ -65,7 +65,7 @@ Timekeepers should open their checkpoint while they have a signal, and leave it 
 Each save checks that a runner's times are in order, and the store checks that no two runners in a race share a bib. The rules above are also checked on every change.
 
 ## What's only tested
-- That creating, editing and calling off a race, and choosing its timekeepers, are accepted and saved as they were typed.
+- That creating and editing a race, and choosing its timekeepers, are accepted and saved as they were typed.
 - Accounts, invitations and roles, and that only staff can tell a member's email address.
 - Reading a typed time, and the wording of each refusal.
 - The rest of the page: the figures, the charts, the spreadsheet, and the timekeeper's desk with a bad network or a restart. The sum that corrects a phone's wrong clock is tested, but not on such a phone. A phone whose clock is changed while it has no signal puts its taps out by that much.

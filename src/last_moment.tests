@@ -39,25 +39,15 @@ fn cross_start<T: Owned>(
 }
 
 test "a race is either called off or revealed, and never both" {
-  (lead, is_in_time) = each((11s, true), (10s, false), (1s, false))
+  (lead, is_in_time) = each((11s, true), (10s, true), (1s, true), (0s, false))
   play(() => {
     olga = organizer()
     id = new_race(olga)
     ann = enter("Ann", id, steady)
-    expect cross_start(olga, Server.organizing.call_off(id), lead, ann, id) == (is_in_time, false)
+    expect cross_start(olga, Server.organizing.call_off(id), lead, ann, id)
+      == (is_in_time, not is_in_time)
     wait(5s)
     expect ann.send(Server.results.standings(id)).is_empty() == is_in_time
-  })
-}
-
-test "an organizer is told why a race can't be called off at the last moment" {
-  play(() => {
-    olga = organizer()
-    id = new_race(olga)
-    wait_until("09:59")
-    wait(55s)
-    expect refusal(olga, Server.organizing.call_off(id))
-      == "The race starts within ten seconds, so it's too late to call it off."
   })
 }
 

@@ -62,15 +62,17 @@ export mutation update(edit db: State, edit tx: Tx, id: Text, change: Edit<Detai
 
 // A race that's called off never starts, so its predictions stay private.
 export mutation call_off(edit db: State, edit tx: Tx, id: Text) {
-  race = access.race_to_manage(db, tx.user_id, tx.role, id)
-  race.check_phase(:entering, tx.now)
-
-  // If the start came while this was being saved, a query would reveal the predictions. The margin
-  // is shorter than for moving the start, since a race can't be called off afterward.
-  if race.starts_at - tx.now < 10s {
-    fail calls.invalid("The race starts within ten seconds, so it's too late to call it off.")
+  claim succeeds
+    == (access.may_manage(old db, tx.user_id, tx.role, id)
+      and (old db).races.row(id) is some(was)
+      and was.status is :on
+      and tx.now < was.starts_at)
+  claim if succeeds {
+    db.races.row(id) is some(saved) and saved.status is :called_off
   }
 
+  race = access.race_to_manage(db, tx.user_id, tx.role, id)
+  race.check_phase(:entering, tx.now)
   db.races.put(id, Race { ..race, status: :called_off })
 }
 
@@ -84,8 +86,7 @@ fn check_start(starts_at: Moment, now: Moment) {
   }
 }
 
-// A change takes a moment to be saved. If the old start came in that moment, a query would reveal
-// the predictions, and they could then be changed.
+// This leaves the desks a minute to hear of a new start, before they open at the old one.
 fn check_start_can_move(race: Race, now: Moment) {
   if race.starts_at - now < 1m {
     fail calls.invalid(

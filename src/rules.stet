@@ -62,8 +62,7 @@ pub fn start_is_for_good(before: State, after: State, tx: Tx) -> Bool {
   })
 }
 
-// A start in the past would come before predictions that were changed since. And if one were put
-// off just as it came, a query could reveal the predictions while that change was being saved.
+// A start in the past would come before predictions that were changed since.
 pub fn fair_start(before: State, after: State, tx: Tx) -> Bool {
   after.races.all_changes(before.races, (_, old_race, new_race) => {
     was = old_race else return true
@@ -71,15 +70,6 @@ pub fn fair_start(before: State, after: State, tx: Tx) -> Bool {
     race.starts_at == was.starts_at
       or race.starts_at == tx.now
       or (race.starts_at > tx.now and was.starts_at - tx.now >= 1m)
-  })
-}
-
-// In the same way, a query could reveal the predictions of a race that was being called off.
-pub fn timely_call_offs(before: State, after: State, tx: Tx) -> Bool {
-  after.races.all_changes(before.races, (_, old_race, new_race) => {
-    was = old_race else return true
-    race = new_race else return true
-    was.status is :called_off or race.status is not :called_off or was.starts_at - tx.now >= 10s
   })
 }
 

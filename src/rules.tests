@@ -163,11 +163,10 @@ test "a start is never backdated, or put off in its last minute" {
   expect broken("olga", start - 59_999ms, db => move_start(edit db, start + 1h)).contains(rule)
 }
 
-test "a race isn't called off in its last ten seconds" {
-  expect broken("olga", start - 10s, db => change_race(edit db, it => it.status = :called_off))
-    == ""
-  expect broken("olga", start - 9999ms, db => change_race(edit db, it => it.status = :called_off))
-    .contains("last ten seconds")
+test "a race can be called off until its start" {
+  expect broken("olga", early, db => change_race(edit db, it => it.status = :called_off)) == ""
+  expect broken("olga", start, db => change_race(edit db, it => it.status = :called_off))
+    .contains("stays started")
 }
 
 test "the gun is between the start and now, and is only set while there are no times" {

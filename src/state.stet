@@ -134,12 +134,6 @@ pub State is saved_state.Stored {
     )
     proved require fair_start
 
-    timely_call_offs = tx.keeps_rule(
-      "a race isn't called off in its last ten seconds",
-      rules.timely_call_offs(before, after, tx),
-    )
-    proved require timely_call_offs
-
     fair_gun = tx.keeps_rule(
       "the gun is between the start and now, and is only set while there are no times",
       rules.fair_gun(before, after, tx),
