@@ -1,10 +1,12 @@
 // A time that the server has saved, though the desk never heard so, and sends it again.
+import calls { Seen }
 import test_server
 import test_tabs { css }
 import server/scenarios { wait }
-import ./desk { logged, states }
+import ./desk { logged, states, type_time }
 import ./helpers { correcting, enter, new_race, organizer, steady, timekeeper, wait_until }
 import ./main { play }
+import ./race_day
 
 with scenarios, test_tabs
 
@@ -26,5 +28,44 @@ test "a mistaken tap that has been removed doesn't come back when it's sent agai
     wait(3s)
     expect logged(tab) == ["2:00:00 removed", "2:00:00"]
     expect states(tab) == ["Not yet"] and tab.count(css(".unsaved")) == 0
+  })
+}
+
+type Meanwhile = nothing | corrected | removed | made_final
+
+test "whatever has become of a saved time, sending it again changes nothing and isn't refused" {
+  set_time_limit(2m)
+  (typed, meanwhile) =
+    (each("", "2:00:00"), each(Meanwhile.nothing, :corrected, :removed, :made_final))
+  play(() => {
+    olga = organizer()
+    id = new_race(olga)
+    (_, tim) = (enter("Ann", id, steady), timekeeper("Tim", olga, id))
+    wait_until("12:00")
+    tab = tim.open_tab("/races/{id}/timing/2")
+    tab.set_network(:lost_reply(test_server.every_time), only: "/_calls/")
+    type_time(tab, "1", typed)
+    wait(5s)
+    match meanwhile {
+      :nothing => {}
+      :corrected => _ = olga.send(correcting(id, 1, 1, "2:00:00", "1:59:00"))
+      :removed => _ = olga.send(correcting(id, 1, 1, "2:00:00", ""))
+      :made_final =>
+        olga.send(Server.race_day.make_final(id, Seen.of(olga.send(Server.race_day.outcome(id)))))
+    }
+
+    before = olga.send(Server.desk.at(id, 1))
+    tab.set_network(:ok)
+    tab.reload()
+    tab.click("Send again")
+    wait(3s)
+    expect olga.send(Server.desk.at(id, 1)) == before and not before.log.is_empty()
+    expect tab.count(css(".unsaved")) == 0
+
+    // Taking the same time afresh isn't a repeat.
+    if meanwhile is :removed {
+      type_time(tab, "1", "2:00:00")
+      expect states(tab) == ["2:00:00"]
+    }
   })
 }
