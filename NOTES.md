@@ -24,6 +24,7 @@
 - Only a race's timekeepers and those who manage it can change its times, and only between the start and the results being made final.
 - Whatever a desk believes about the start, no time is saved before it, and no prediction is shown before it or changed after it.
 - A tapped time is the time from the real gun to the tap, however long the signal was gone.
+- Sending a time twice does no harm, even if it was corrected or removed in between.
 - Nobody times or manages a race that they're running in.
 - A runner passes the checkpoints in order, so each of their times is later than the one before.
 - No two runners in a race have the same bib.

@@ -38,6 +38,7 @@ Timekeepers should open their checkpoint while they have a signal, and leave it 
 - A whole prediction from someone who may enter is saved as it was sent, in that race alone, and their form then has those times. A runner can withdraw until the start.
 - A typed time, a press or a correction needs a sender who may time the race, a race that's under way, and a bib and a checkpoint that exist. A new time also has to be in order with the runner's others, and at most a minute ahead of the race clock. Unless the next line refuses it, it's then saved for that runner at that checkpoint, and no other time changes.
 - A press is saved as the whole seconds since the gun that the server has, and is refused if that's under a second or at least 100 hours. Recording never overwrites a time, and a correction only replaces the one that its sender saw.
+- Once a desk's time has been accepted, sending it again succeeds and changes nothing, whatever has happened since. The two lines above are about its first acceptance.
 - A race can be called off until its start. Starting early sets the start to now, and setting the gun sets it to the moment that was sent, or to now if that's sooner. Disqualifying or reinstating changes just that runner's entry. Results are made final just if the organizer saw the current winners and number of unfinished runners. Working those two out from the standings is only tested. Reopening them puts the race back under way.
 
 **Scoring** (share/scoring.stet):
@@ -58,7 +59,7 @@ Timekeepers should open their checkpoint while they have a signal, and leave it 
 
 **The desk:**
 - Given the server's time, a page works out whether a race has started just as the server does, unless the race has changed since it last heard. That it has the right time, and that the desk opens by that answer, is only tested.
-- Apart from the list of unsaved times, which has **Discard**, the page only calls for a time to be discarded once the server has accepted it, with its own bib, checkpoint and reading. That a press is given the right moment, that just that time goes, and that nothing else takes one off the device, is only tested.
+- Apart from the list of unsaved times, which has **Discard**, the page only calls for a time to be discarded once the server has accepted it, with its own id, bib, checkpoint and reading. That a press is given the right moment, that just that time goes, and that nothing else takes one off the device, is only tested.
 - Tracing a time gives a timekeeper every row of the log for that runner and checkpoint, with its own figures, and no others. Their order, and a desk's last twelve changes, are only tested.
 
 ## What's checked at run time

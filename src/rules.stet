@@ -208,3 +208,9 @@ fn adds_log_row(before: State, after: State, key: InRace, checkpoint: Int) -> Bo
     (race_id, runner_id) != key or new_row?.checkpoint != checkpoint
   })
 }
+
+pub fn lasting_stamps(before: State, after: State, tx: Tx) -> Bool {
+  after.saved_stamps.all_changes(before.saved_stamps, ((_, sender_id, _), _, accepted_at) => {
+    sender_id == tx.user_id and accepted_at is not none
+  })
+}

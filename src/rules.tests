@@ -307,6 +307,17 @@ test "each time that changes gets a row of its own in the log" {
   expect broken_by_logging([7200, 15_000], [corrected, corrected]).contains("a row of its own")
 }
 
+test "a stamp is saved in its sender's name, and is never forgotten" {
+  rule = "a stamp is saved"
+  expect broken("tim", start, db => db.saved_stamps.put(("race", "tim", 7), start)) == ""
+  expect broken("olga", start, db => db.saved_stamps.put(("race", "tim", 7), start)).contains(rule)
+
+  var before = sample_state()
+  before.saved_stamps.put(("race", "tim", 7), start)
+  expect broken_from(before, "tim", start, db => db.saved_stamps.remove(("race", "tim", 7)))
+    .contains(rule)
+}
+
 test "only its organizer or an admin disqualifies a race's runner, while it's under way" {
   rule = "disqualifies"
   disqualified = Entry { bib: 1, disqualified_for: "Wore a watch" }

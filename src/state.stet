@@ -70,6 +70,9 @@ pub type State {
   pub timekeepers: store.Table<InRace, Timekeeper> = store.Table(),
   pub times: store.Table<InRace, Times> = store.Table(),  // only for runners who have any
   pub time_log: store.Table<LogKey, TimeChange, store.InMemory, LogIndexes> = store.Table(),
+
+  // When each time that a desk sent was accepted, by the ids of its race, its sender and its stamp.
+  pub saved_stamps: store.Table<(Text, Text, Int), Moment> = store.Table(),
 }
 
 pub State is store.Tables
@@ -104,6 +107,7 @@ pub State is saved_state.Stored {
       timekeepers: _,
       times: _,
       time_log: _,
+      saved_stamps: _,
     } = after
 
     own_names =
@@ -211,6 +215,12 @@ pub State is saved_state.Stored {
       rules.complete_log(before, after, tx),
     )
     proved require complete_log
+
+    lasting_stamps = tx.keeps_rule(
+      "a stamp is saved in its sender's name, and is never forgotten",
+      rules.lasting_stamps(before, after, tx),
+    )
+    proved require lasting_stamps
 
     fair_disqualifications = tx.keeps_rule(
       "only its organizer or an admin disqualifies a race's runner, while it's under way",

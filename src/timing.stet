@@ -13,30 +13,60 @@ const max_seconds_ahead = 60
 // One runner at one checkpoint. Checkpoints count from 0.
 pub data Passing { race_id: Text, checkpoint: Int, bib: Int }
 
-// Records a time that was typed.
-export mutation record(edit db: State, edit tx: Tx, passing: Passing, seconds: Seconds) {
-  claim if succeeds {
+// Records a time that was typed. A desk gives each time that it takes a `stamp_id`, so that one
+// that's sent again can't undo a correction. A page from an earlier release sends none.
+export mutation record(
+  edit db: State,
+  edit tx: Tx,
+  passing: Passing,
+  seconds: Seconds,
+  stamp_id: Int? = none,
+) {
+  spec is_repeat = has_stamp(old db, old tx, passing, stamp_id)
+  claim if succeeds and not is_repeat {
     sets_just(old db, db, passing, seconds) and keeps_times(old db, db)
   }
 
-  claim succeeds == may_record(old db, old tx, passing, seconds)
+  claim succeeds == (is_repeat or may_record(old db, old tx, passing, seconds))
+  claim if is_repeat { identical(db, old db) }
+  claim if succeeds and stamp_id is not none { has_stamp(db, tx, passing, stamp_id) }
 
+  if has_stamp(db, tx, passing, stamp_id) { return }
   (race, runner_id) = find_runner(db, tx, passing)
-  save_first(edit db, edit tx, race, runner_id, passing, seconds)
+  save_first(edit db, edit tx, race, runner_id, passing, seconds, stamp_id)
 }
 
 // Records a tap, or a bib that was entered without a time. The page only says when that was, since
 // a desk without signal may not have heard when the gun went.
-export mutation record_press(edit db: State, edit tx: Tx, passing: Passing, pressed_at: Moment) {
+export mutation record_press(
+  edit db: State,
+  edit tx: Tx,
+  passing: Passing,
+  pressed_at: Moment,
+  stamp_id: Int? = none,
+) {
   spec seconds = seconds_since_gun(old db, passing.race_id, pressed_at)
-  claim if succeeds {
+  spec is_repeat = has_stamp(old db, old tx, passing, stamp_id)
+  claim if succeeds and not is_repeat {
     sets_just(old db, db, passing, seconds) and keeps_times(old db, db)
   }
 
-  claim succeeds == (1 <= seconds < 100 * 3600 and may_record(old db, old tx, passing, seconds))
+  claim succeeds
+    == (is_repeat or (1 <= seconds < 100 * 3600 and may_record(old db, old tx, passing, seconds)))
+  claim if is_repeat { identical(db, old db) }
+  claim if succeeds and stamp_id is not none { has_stamp(db, tx, passing, stamp_id) }
 
+  if has_stamp(db, tx, passing, stamp_id) { return }
   (race, runner_id) = find_runner(db, tx, passing)
-  save_first(edit db, edit tx, race, runner_id, passing, race.clock_at(pressed_at))
+  save_first(edit db, edit tx, race, runner_id, passing, race.clock_at(pressed_at), stamp_id)
+}
+
+fn has_stamp(db: State, tx: Tx, passing: Passing, stamp_id: Int?) -> Bool {
+  // The claims above call this too, so only this one would notice a mistake in it.
+  claim result
+    == (stamp_id is some(id) and db.saved_stamps.row((passing.race_id, tx.user_id, id)) is not none)
+
+  stamp_id is some(id) and db.saved_stamps.has((passing.race_id, tx.user_id, id))
 }
 
 // Replaces the time that the timekeeper saw. With none, the runner counts as missed there.
@@ -76,6 +106,7 @@ fn save_first(
   runner_id: Str,
   passing: Passing,
   seconds: Seconds,
+  stamp_id: Int?,
 ) {
   saved = access.passed(db, passing.race_id, race, runner_id)[passing.checkpoint]
   if saved is some(time) and time != seconds {
@@ -84,6 +115,9 @@ fn save_first(
   }
 
   save(edit db, edit tx, race, runner_id, passing, seconds)
+  if stamp_id is some(id) {
+    db.saved_stamps.put((passing.race_id, tx.user_id, id), tx.now)
+  }
 }
 
 fn save(edit db: State, edit tx: Tx, race: Race, runner_id: Str, passing: Passing, time: Seconds?) {

@@ -83,7 +83,7 @@ task send_queued {
   }
 }
 
-// Sending a time twice does no harm, since the server accepts one that it already has.
+// Sending a time twice does no harm, since the server knows the ids of those that it has accepted.
 fn send(stamp: Stamp) {
   Stamp { id, bib, .. } = stamp
   await record(stamp) catch error {
@@ -107,16 +107,16 @@ fn record(stamp: Stamp) {
   spec meant = Passing { race_id: stamp.race_id, checkpoint: stamp.checkpoint, bib: stamp.bib }
   claim if succeeds {
     match stamp.reading {
-      :typed(seconds) => Server.timing.record(meant, seconds) returned _
-      :pressed(moment) => Server.timing.record_press(meant, moment) returned _
+      :typed(seconds) => Server.timing.record(meant, seconds, stamp.id) returned _
+      :pressed(moment) => Server.timing.record_press(meant, moment, stamp.id) returned _
     }
   }
 
   Stamp { race_id, checkpoint, bib, reading, .. } = stamp
   passing = Passing { race_id, checkpoint, bib }
   match reading {
-    :typed(seconds) => await Server.timing.record(passing, seconds)
-    :pressed(moment) => await Server.timing.record_press(passing, moment)
+    :typed(seconds) => await Server.timing.record(passing, seconds, stamp.id)
+    :pressed(moment) => await Server.timing.record_press(passing, moment, stamp.id)
   }
 }
 
