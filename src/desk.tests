@@ -96,6 +96,15 @@ test "a refused time stays on the screen with its reason, until it's discarded" 
   })
 }
 
+test "a runner can be tapped while a refused time of theirs is still listed" {
+  play(() => {
+    tab = under_way().open_mill()
+    type_time(tab, "1", "3:00:00")
+    tab.click("Record bib 1, Ann")
+    expect states(tab)[0] == "2:00:00" and tab.texts(css(".unsaved b")) == ["3:00:00 at Mill"]
+  })
+}
+
 test "a long reason for a refusal isn't cut short, on a desktop or on a phone" {
   browser_only()
   play(() => {
