@@ -2,7 +2,7 @@ import test_tabs { BrowserTab, browser_only, css }
 import server/scenarios { TestClient, becomes_true, kill, start, wait }
 import ./account { joined }
 import ./helpers {
-  at, enter, new_race, organizer, recording, refusal, steady, timekeeper, wait_until,
+  at, correcting, enter, new_race, organizer, recording, refusal, steady, timekeeper, wait_until,
 }
 import ./main { play }
 import ./race_day
@@ -102,6 +102,35 @@ test "a runner can be tapped while a refused time of theirs is still listed" {
     type_time(tab, "1", "3:00:00")
     tab.click("Record bib 1, Ann")
     expect states(tab)[0] == "2:00:00" and tab.texts(css(".unsaved b")) == ["3:00:00 at Mill"]
+  })
+}
+
+test "a tile is off just while its time is waiting for an answer, whatever that turns out to be" {
+  (typed, is_reloaded) = (each("3:00:00", "59:00", "1:58:00", ""), each(false, true))
+  play(() => {
+    crew = under_way()
+    crew.olga.send(recording(crew.race_id, 0, 1, "1:00:00"))
+    tab = crew.open_mill()
+    tab.set_network(:offline)
+    type_time(tab, "1", typed)
+    expect tab.is_disabled("Record bib 1, Ann")
+
+    // The first two are ahead of the clock and out of order. Olga's time keeps out the others.
+    is_taken = typed is "1:58:00" | ""
+    if is_taken { crew.olga.send(recording(crew.race_id, 1, 1, "1:50:00")) }
+    tab.set_network(:ok)
+    expect becomes_true(10s, () => tab.is_visible("1 time isn't saved"))
+    if is_taken {
+      _ = crew.olga.send(correcting(crew.race_id, 1, 1, "1:50:00", ""))
+    }
+
+    if is_reloaded { tab.reload() }
+    wait(2s)
+    expect tab.is_enabled("Record bib 1, Ann")
+
+    tab.set_network(:offline)
+    type_time(tab, "1", "1:59:00")
+    expect tab.is_disabled("Record bib 1, Ann") and states(tab)[0] == "1:59:00 unsaved"
   })
 }
 
