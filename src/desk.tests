@@ -6,6 +6,7 @@ import ./helpers {
 }
 import ./main { play }
 import ./race_day
+import ./timekeepers
 
 with scenarios, test_tabs
 
@@ -257,5 +258,25 @@ test "after a late gun, times count from the gun" {
     wait(10s)
     tab.click("Record bib 1, Ann")
     expect logged(tab) == ["1:56:10"]
+  })
+}
+
+test "a timekeeper who was replaced while they had no signal can still read the times they took" {
+  play(() => {
+    crew = under_way()
+    tab = crew.open_mill()
+    tab.set_network(:offline)
+    tab.click("Record bib 1, Ann")
+    tim_id = crew.olga.send(Server.timekeepers.list(crew.race_id))[0].user_id
+    crew.olga.send(Server.timekeepers.dismiss(crew.race_id, tim_id))
+    tab.set_network(:ok)
+    wait(10s)
+    expect tab.texts(css(".unsaved li :is(b, small)"))
+      == ["2:00:00 at Mill", "Only this race's timekeepers can do that."]
+
+    crew.olga.send(Server.timekeepers.appoint(crew.race_id, tim_id))
+    tab.reload()
+    tab.click("Send again")
+    expect becomes_true(5s, () => logged(tab) == ["2:00:00"])
   })
 }
