@@ -1,11 +1,13 @@
 import test_tabs { BrowserTab, browser_only, css }
 import server/scenarios { TestClient, becomes_true, kill, start, wait }
-import ./account { joined }
+import ./account { joined, signed_in }
 import ./helpers {
   at, correcting, enter, new_race, organizer, recording, refusal, steady, timekeeper, wait_until,
 }
 import ./main { play }
+import ./people { invited }
 import ./race_day
+import ./roles { Role }
 import ./timekeepers
 
 with scenarios, test_tabs
@@ -278,5 +280,24 @@ test "a timekeeper who was replaced while they had no signal can still read the 
     tab.reload()
     tab.click("Send again")
     expect becomes_true(5s, () => logged(tab) == ["2:00:00"])
+  })
+}
+
+test "whoever has lost the right to time a race sees their unsaved times on any of its screens" {
+  role = each(Role.member, Role.organizer, Role.admin)
+  play(() => {
+    (admin, (tim, tim_id)) = (signed_in("admin"), invited("Tim", role))
+    id = if role is :organizer { new_race(tim) } else { new_race(admin) }
+    if role is :member { admin.send(Server.timekeepers.appoint(id, tim_id)) }
+    wait_until("12:00")
+    tab = tim.open_tab("/races/{id}/timing/2")
+    type_time(tab, "9", "1:59:00")
+
+    admin.send(Server.timekeepers.dismiss(id, tim_id))
+    admin.send(Server.people.set_role(tim_id, :member))
+    for screen in ["", "/timing", "/timing/2", "/manage"] {
+      tab.visit("/races/{id}{screen}")
+      expect tab.texts(css(".unsaved b")) == ["1:59:00 at Mill"]
+    }
   })
 }
