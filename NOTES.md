@@ -53,7 +53,7 @@
 - Times are whole seconds since the gun. One that's more than a minute ahead of the race clock is refused.
 - Recording never overwrites a time. If two timekeepers record the same runner, the first stands and the second is told.
 - A tap, or a bib without a time, is saved as the whole seconds to the press from the gun that the server has when it saves it. A press that isn't at least a second after that gun is refused. A typed time is saved as typed.
-- A time stays on the device until the server has it or the timekeeper discards it, and a refused one keeps its reason. Meanwhile a press is shown by the gun that the desk last heard of, with a minus if it was before that.
+- A time stays on the device until the server has it or the timekeeper discards it, and a refused one keeps its reason. Someone who may no longer time the race sees theirs on each of its screens. Meanwhile a press is shown by the gun that the desk last heard of, with a minus if it was before that.
 - A runner can't be tapped while a time of theirs is waiting to be saved, and can be once it's refused.
 - A desk lists its checkpoint's last twelve changes. Every change to one runner's time there is shown on opening that time, or on finding the runner under **Who changed a time?**, which also works for a removed time and once the results are final. Reading them records nothing.
 - A pace under two minutes a kilometer is flagged as a likely mistake, in a prediction or at a checkpoint, but isn't refused.

@@ -7,6 +7,7 @@ import ../../src/races { Overview }
 import ./layout { Shell }
 import ./phase_badge { PhaseBadge }
 import ./server_clock { RaceClock }
+import ./stamps { UnsavedStamps }
 
 pub view RaceLayout(id: Text, children: view()) at "/races/{id}" in Shell {
   live race = await Server.races.overview(id)
@@ -29,6 +30,9 @@ pub view RaceLayout(id: Text, children: view()) at "/races/{id}" in Shell {
     }
     if @race.may_manage { <NavLink to="/races/{id}/manage" label="Manage"/> }
   </nav>
+
+  // The timing screens list these, but someone who may no longer time the race can't open those.
+  if not @race.may_time { <UnsavedStamps race={@race}/> }
   <div class="stack screen">children()</div>
 }
 
