@@ -40,3 +40,19 @@ test "a runner can't be appointed, and a timekeeper can't appoint or remove anyo
     expect refusal(tim, Server.timekeepers.list(id)) == only_organizer
   })
 }
+
+test "deleting an invitation ends that person's appointments, in anyone's race" {
+  play(() => {
+    (olga, omar, (_, tim_id)) = (organizer(), organizer("Omar"), invited("Tim"))
+    (olgas, omars) = (new_race(olga), new_race(omar))
+    olga.send(Server.people.invite("Uma", "uma@example.com", :member))
+    uma_id = olga.send(Server.people.list()).first_where(it => it.is_invited)?.id
+      else panic("Uma was invited")
+    olga.send(Server.timekeepers.appoint(olgas, uma_id))
+    for id in [uma_id, tim_id] { omar.send(Server.timekeepers.appoint(omars, id)) }
+
+    olga.send(Server.people.withdraw(uma_id))
+    expect olga.send(Server.timekeepers.list(olgas)).is_empty()
+    expect omar.send(Server.timekeepers.list(omars)).map(it => it.name) == ["Tim"]
+  })
+}
