@@ -153,6 +153,16 @@ pub fn managed_timekeepers(before: State, after: State, tx: Tx) -> Bool {
   })
 }
 
+// Every member has a name, and nobody else does.
+pub fn named_timekeepers(before: State, after: State, _tx: Tx) -> Bool {
+  after.timekeepers.all_changes(before.timekeepers, ((_, member_id), _, timekeeper) => {
+    timekeeper is none or after.names.has(member_id)
+  })
+    and after.names.all_changes(before.names, (member_id, _, name) => {
+      name is not none or after.timekeepers.count_by(it => it.member, member_id) == 0
+    })
+}
+
 pub fn official_times(before: State, after: State, tx: Tx) -> Bool {
   after.times.all_changes(before.times, ((race_id, _), _, _) => {
     access.may_time(before, tx.user_id, tx.role, race_id)

@@ -25,6 +25,7 @@ fn olgas_race() -> Race {
 // Ann has entered Olga's race, and Tim times it. So that the log has a row, she has a time too.
 fn sample_state() -> State {
   var sample = State {}
+  for id in ["ann", "bo", "tim"] { sample.names.insert(id, "A member") }
   sample.races.insert("race", olgas_race())
   enter(edit sample, "ann", 1)
   appoint(edit sample, "tim")
@@ -243,6 +244,13 @@ test "only its organizer or an admin chooses a race's timekeepers" {
   expect broken(each("olga", "admin"), start, db => appoint(edit db, "bo")) == ""
   expect broken(each("bo", "tim", "omar"), start, db => appoint(edit db, "bo")).contains(rule)
   expect broken("ann", start, db => db.timekeepers.remove(("race", "tim"))).contains(rule)
+}
+
+test "every timekeeper is a member" {
+  rule = "is a member"
+  expect broken("olga", start, db => appoint(edit db, "nobody")).contains(rule)
+  expect broken("olga", start, db => db.names.remove("tim")).contains(rule)
+  expect broken("olga", start, db => db.names.remove("bo")) == ""
 }
 
 test "only a race's timekeepers change its times, and only while it's under way" {

@@ -40,6 +40,12 @@ pub data Prediction { sections: List<Seconds> }
 
 pub data Timekeeper { appointed_by: Text }
 
+pub data TimekeeperIndexes { member: store.Index<Text> }
+
+pub TimekeeperIndexes is store.Indexes<InRace, Timekeeper> {
+  fn add_keys(edit self, key: InRace, _timekeeper: Timekeeper) { @member.add(key.1) }
+}
+
 // A time that was recorded, corrected or removed.
 pub data TimeChange {
   bib: Int,
@@ -67,7 +73,7 @@ pub type State {
   pub races: store.Table<Text, Race, store.InMemory, RaceIndexes> = store.Table(),  // by id
   pub entries: store.Table<InRace, Entry, store.InMemory, EntryIndexes> = store.Table(),
   pub predictions: store.Table<InRace, Private<Prediction>> = store.Table(),
-  pub timekeepers: store.Table<InRace, Timekeeper> = store.Table(),
+  pub timekeepers: store.Table<InRace, Timekeeper, store.InMemory, TimekeeperIndexes> = store.Table(),
   pub times: store.Table<InRace, Times> = store.Table(),  // only for runners who have any
   pub time_log: store.Table<LogKey, TimeChange, store.InMemory, LogIndexes> = store.Table(),
 
@@ -185,6 +191,10 @@ pub State is saved_state.Stored {
       rules.managed_timekeepers(before, after, tx),
     )
     proved require managed_timekeepers
+
+    named_timekeepers =
+      tx.keeps_rule("every timekeeper is a member", rules.named_timekeepers(before, after, tx))
+    proved require named_timekeepers
 
     official_times = tx.keeps_rule(
       "only a race's timekeepers change its times, and only while it's under way",
