@@ -30,7 +30,8 @@ Timekeepers should open their checkpoint while they have a signal, and leave it 
 - Once someone has entered, no checkpoint moves. Once a race has started, its start and its course don't change, and it can't be called off.
 - The gun is only set while a race is under way and has no times, and to a moment between its start and now.
 - Only an organizer or an admin creates a race. Only its own organizer or an admin changes it, chooses its timekeepers or disqualifies a runner, and never while they're entered in it.
-- Only they and its timekeepers change its times, and only while it's under way. Its organizer and its timekeepers can't enter it.
+- Every timekeeper is a member. So if any organizer deletes an invitation, that person's appointments go too, which is the one exception to the line above.
+- Only its organizer, an admin and its timekeepers change its times, and only while it's under way. Its organizer and its timekeepers can't enter it.
 - Each time that changes adds a row to the log. Each new row has the runner's bib, the checkpoint, the old time, the new time, its maker and its moment, and no row is ever altered.
 - Only an organizer or an admin sets someone else's name.
 

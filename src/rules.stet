@@ -148,8 +148,9 @@ pub fn officials_stay_out(before: State, after: State, _tx: Tx) -> Bool {
 }
 
 pub fn managed_timekeepers(before: State, after: State, tx: Tx) -> Bool {
-  after.timekeepers.all_changes(before.timekeepers, ((race_id, _), _, _) => {
+  after.timekeepers.all_changes(before.timekeepers, ((race_id, member_id), _, timekeeper) => {
     access.may_manage(before, tx.user_id, tx.role, race_id)
+      or (timekeeper is none and not after.names.has(member_id))
   })
 }
 

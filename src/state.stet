@@ -46,6 +46,8 @@ pub TimekeeperIndexes is store.Indexes<InRace, Timekeeper> {
   fn add_keys(edit self, key: InRace, _timekeeper: Timekeeper) { @member.add(key.1) }
 }
 
+pub type Timekeepers = store.Table<InRace, Timekeeper, store.InMemory, TimekeeperIndexes>
+
 // A time that was recorded, corrected or removed.
 pub data TimeChange {
   bib: Int,
@@ -73,7 +75,7 @@ pub type State {
   pub races: store.Table<Text, Race, store.InMemory, RaceIndexes> = store.Table(),  // by id
   pub entries: store.Table<InRace, Entry, store.InMemory, EntryIndexes> = store.Table(),
   pub predictions: store.Table<InRace, Private<Prediction>> = store.Table(),
-  pub timekeepers: store.Table<InRace, Timekeeper, store.InMemory, TimekeeperIndexes> = store.Table(),
+  pub timekeepers: Timekeepers = store.Table(),
   pub times: store.Table<InRace, Times> = store.Table(),  // only for runners who have any
   pub time_log: store.Table<LogKey, TimeChange, store.InMemory, LogIndexes> = store.Table(),
 

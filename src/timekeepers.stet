@@ -3,7 +3,7 @@ import calls
 import server/backend { Tx, User }
 import ./access
 import ./account
-import ./state { State, Timekeeper }
+import ./state { State, Timekeeper, Timekeepers }
 
 pub data Appointed { key user_id: Text, name: Text }
 
@@ -27,4 +27,21 @@ export mutation appoint(edit db: State, edit tx: Tx, id: Text, user_id: Text) {
 export mutation dismiss(edit db: State, edit tx: Tx, id: Text, user_id: Text) {
   _ = access.race_to_manage(db, tx.user_id, tx.role, id)
   db.timekeepers.remove((id, user_id))
+}
+
+pub fn dismiss_everywhere(edit appointed: Timekeepers, member_id: Text) {
+  claim every key: (Text, Text) {
+    appointed.row(key) == if key.1 == member_id { none } else { (old appointed).row(key) }
+  }
+
+  claim appointed.rows_with(it => it.member, member_id).size() == 0
+
+  keys = appointed.all_with_key(it => it.member, member_id).keys()
+  for done, next in keys {
+    invariant every key: (Text, Text) {
+      appointed.row(key) == if keys[..done].has(key) { none } else { (old appointed).row(key) }
+    }
+
+    appointed.remove(next)
+  }
 }
