@@ -301,3 +301,14 @@ test "whoever has lost the right to time a race sees their unsaved times on any 
     }
   })
 }
+
+test "the editor says what removing a time does, which is more at the finish" {
+  (checkpoint, warning) = each((2, "two sections then count as one"), (3, "get no place"))
+  play(() => {
+    crew = under_way()
+    crew.olga.send(recording(crew.race_id, checkpoint, 1, "1:59:00"))
+    tab = crew.tim.open_tab("/races/{crew.race_id}/timing/{checkpoint + 1}")
+    tab.click("Correct bib 1, Ann")
+    expect tab.has_text(css("dialog"), warning)
+  })
+}
