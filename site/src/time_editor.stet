@@ -31,7 +31,11 @@ pub view TimeEditor(race: Overview, checkpoint: Int, runner: Expected, on.close)
           autofocus
         />
         <small>
-          "Leave it blank if they weren't timed here. Their two sections then count as one."
+          if checkpoint == race.course.size - 1 {
+            "Leave it blank if they didn't finish. They then get no place."
+          } else {
+            "Leave it blank if they weren't timed here. Their two sections then count as one."
+          }
         </small>
       </label>
       <footer>
