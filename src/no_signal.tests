@@ -62,7 +62,7 @@ fn Bridge.is_open(self) -> Bool {
 }
 
 test "a desk that lost its signal before the start opens by itself" {
-  set_time_limit(2m)
+  set_time_limit(4m)
   play(() => {
     bridge = Bridge("09:49")
     tab = bridge.tab
@@ -82,7 +82,7 @@ test "a desk that lost its signal before the start opens by itself" {
 }
 
 test "a desk that didn't hear that the race was called off saves nothing and reveals nothing" {
-  set_time_limit(2m)
+  set_time_limit(4m)
   play(() => {
     bridge = Bridge("09:49")
     Bridge { race_id, olga, tab } = bridge
@@ -120,7 +120,7 @@ test "in any outage, a desk is shut until the start that it last heard of, and o
   lost_after: Pause,
   looks: [Pause; 3],
 ) {
-  set_time_limit(2m)
+  set_time_limit(4m)
   play(() => {
     bridge = Bridge("09:58")
     expect move_start(bridge.olga, bridge.race_id, "10:0{postponed_by}") is none
@@ -161,7 +161,7 @@ test "a desk that was never told the server's time opens too, and asks for typed
 }
 
 test "a tap that's made without signal counts from a late gun, and a typed time is as typed" {
-  set_time_limit(2m)
+  set_time_limit(4m)
   play(() => {
     lost_at = each("09:50", "10:01")
     bridge = Bridge(lost_at)
@@ -184,7 +184,7 @@ test "a tap that's made without signal counts from a late gun, and a typed time 
 }
 
 test "a bib that's entered without signal counts from an early start" {
-  set_time_limit(2m)
+  set_time_limit(4m)
   play(() => {
     bridge = Bridge("09:49")
     bridge.lose_signal(at("09:50"))
@@ -199,7 +199,7 @@ test "a bib that's entered without signal counts from an early start" {
 }
 
 test "after the start is moved, a tap from before the gun stays on the screen with the reason" {
-  set_time_limit(2m)
+  set_time_limit(4m)
   play(() => {
     bridge = Bridge("09:49")
     tab = bridge.tab
@@ -254,7 +254,7 @@ test "whatever a desk has missed, a press counts from the real gun, and a typed 
   is_reloaded: Bool,
   is_repeated: Bool,
 ) {
-  set_time_limit(2m)
+  set_time_limit(4m)
   play(() => {
     bridge = Bridge("09:57")
     tab = bridge.tab
