@@ -1,6 +1,9 @@
 # Notes
 
 ## Open questions
+- **Should an organizer or an admin be able to disable the crew of a race that they're running in?** Today any organizer can disable any member, so one who's running can sign that race's timekeepers out, and a missed checkpoint can only lower a score. Refusing it would leave another organizer to deal with an account that's being misused.
+- **What should a desk do if its phone's clock is changed?** Today its taps are out by that much, with no warning, until it next hears the server's time, which is once a minute with a signal. It could ask for typed times after a jump. But a page can't reliably tell a jump forward from a phone that has slept, so a desk without signal might then stop taking taps whenever its screen was locked.
+- **Should an organizer be able to remove an entry before the start?** Today anyone can join and enter, and one stranger's entry fixes the course until they withdraw. Nor does anything stop a runner from sealing several predictions under different accounts. The organizer can only disqualify them after the start.
 - **Should a start be movable in its last minute?** Today it isn't. Secrecy doesn't depend on that, so it only gives the desks time to hear of the change.
 
 ## Rules that always hold

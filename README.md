@@ -9,7 +9,7 @@ It's written in Stet, and needs Node 22.15 or later to test or develop.
 
 Open http://127.0.0.1:8081, sign in as that admin, and press **New race**. Runners create their own accounts, with a code that `stet run` prints in place of mailing it. Appoint timekeepers under the race's **Manage**, and other organizers under **People**. Admins can demote or disable each other.
 
-To try a whole race in a few minutes, enter from a second account, since nobody runs in a race that they organize. Give the course a few checkpoints 0.1 km apart, predict about 0:30 for each, press **Start now**, and tap the runner under **Timing**. A time that the race clock hasn't reached is refused.
+To try a whole race in a few minutes, enter from a second account, since nobody runs in a race that they organize. Give the course a few checkpoints 0.1 km apart, predict about 0:30 for each, press **Start now**, and tap the runner under **Timing**. A time that's over a minute ahead of the race clock is refused.
 
 [NOTES.md](NOTES.md) has the rules.
 
@@ -19,6 +19,7 @@ Timekeepers should open their checkpoint while they have a signal, and leave it 
 - Hear of an early start, or of one that was moved. It takes no times until the start that it knows, so use paper for runners who pass before that.
 - Hear of a late gun, a race that's called off or made final, a new entrant, or another timekeeper's times. Its race clock and its unsaved taps may then read wrong. A tap is still saved from the real gun, but a typed time is saved as typed, so don't copy one from that clock.
 - Correct or remove a saved time, or look up who changed one.
+- Take back a mistaken tap that it's still trying to send. When that runner really passes, type their bib. The server later refuses that time, and it stays on the screen to correct the first from.
 - Take taps, if the server never answered it within two seconds. It doesn't know the race clock then, and asks for typed times.
 
 ## What's proved
@@ -31,7 +32,7 @@ Timekeepers should open their checkpoint while they have a signal, and leave it 
 - The gun is only set while a race is under way and has no times, and to a moment between its start and now.
 - Only an organizer or an admin creates a race. Only its own organizer or an admin changes it, chooses its timekeepers or disqualifies a runner, and never while they're entered in it.
 - Every timekeeper is a member. So if any organizer deletes an invitation, that person's appointments go too, which is the one exception to the line above.
-- Only its organizer, an admin and its timekeepers change its times, and only while it's under way. Its organizer and its timekeepers can't enter it.
+- Only a race's organizer, its timekeepers or an admin changes its times, only while it's under way, and never while they're entered in it. Its organizer and its timekeepers can't enter it.
 - Each time that changes adds a row to the log. Each new row has the runner's bib, the checkpoint, the old time, the new time, its maker and its moment, and no row is ever altered.
 - Only an organizer or an admin sets someone else's name.
 
@@ -48,13 +49,13 @@ Timekeepers should open their checkpoint while they have a signal, and leave it 
 - Spreading a finish time evenly gives sections that add up to it, each less than a second from its exact share. Putting them in the form is only tested, and one that comes to no seconds is left blank there.
 
 **The standings, as the server sends them** (src/results.stet):
-- From the start they have each entrant once, with the score of their own prediction, times and any disqualification.
+- Once the start is saved, they have each entrant once, with the score of their own prediction, times and any disqualification.
 - A place is one more than the number of smaller scores, so equal scores share one. Those with a place come first, in its order. The order of the rest is only tested.
 - A runner's page has their row of the standings, and their own prediction.
 
 **Secrecy** (src/secrecy.stet):
 - Besides the rules, only two functions can look inside a saved prediction. One gives just the prediction of the user that it's passed, and the other refuses before the start.
-- Until the start, or if the race is called off, someone else's prediction makes no difference to the reply or the refusal of any query about that race, or to the list of races. Nor does a row of its log, for anyone who may not time it.
+- Until the start is saved, or if the race is called off, someone else's prediction makes no difference to the reply or the refusal of any query about that race, or to the list of races. Nor does a row of its log, for anyone who may not time it.
 - That covers the queries that are listed in the file, which are all of today's that read a race. It leaves out writes, queries about other races, and how long a reply takes. The first two are only tested, by comparing what outsiders are sent for two different secrets, including by the writes that only work after the start.
 - Once a prediction can be shown, it can't be changed or withdrawn, and its race can't be moved or called off, whatever the clock does and however slow the disk is.
 
@@ -70,7 +71,7 @@ Each save checks that a runner's times are in order, and the store checks that n
 - That creating and editing a race, and choosing its timekeepers, are accepted and saved as they were typed.
 - Accounts, invitations and roles, and that only staff can tell a member's email address.
 - Reading a typed time, and the wording of each refusal.
-- The rest of the page: the figures, the charts, the spreadsheet, and the timekeeper's desk with a bad network or a restart. The sum that corrects a phone's wrong clock is tested, but not on such a phone. A phone whose clock is changed while it has no signal puts its taps out by that much.
+- The rest of the page: the figures, the charts, the spreadsheet, and the timekeeper's desk with a bad network or a restart. The sum that corrects a phone's wrong clock is tested, but not on such a phone. A phone whose clock is changed puts its taps out by that much until it next hears the server's time, which takes up to a minute even with a signal.
 - Crashes, disk faults, screens that are out of date, and people acting at once.
 
 `stet test --scripts` runs them all, but for one test of layout that needs `--browser`. That includes test/big_race.py, which checks every score of a race with 50 checkpoints through the built server. With `RUNNERS=1000`, its standings took a tenth of a second.
