@@ -19,7 +19,7 @@ Timekeepers should open their checkpoint while they have a signal, and leave it 
 - Hear of an early start, or of one that was moved. It takes no times until the start that it knows, so use paper for runners who pass before that.
 - Hear of a late gun, a race that's called off or made final, a new entrant, or another timekeeper's times. Its race clock and its unsaved taps may then read wrong. A tap is still saved from the real gun, but a typed time is saved as typed, so don't copy one from that clock.
 - Correct or remove a saved time, or look up who changed one.
-- Take back a mistaken tap that it's still trying to send. When that runner really passes, type their bib. The server later refuses that time, and it stays on the screen to correct the first from.
+- Take back a mistaken tap that it's still trying to send. When that runner really passes, type their bib. If the mistake is saved first, the right time is refused, and stays on the screen to correct it from.
 - Take taps, if the server never answered it within two seconds. It doesn't know the race clock then, and asks for typed times.
 
 ## What's proved
@@ -30,7 +30,7 @@ Timekeepers should open their checkpoint while they have a signal, and leave it 
 - A start is never put in the past, or put off in its last minute.
 - Once someone has entered, no checkpoint moves. Once a race has started, its start and its course don't change, and it can't be called off.
 - The gun is only set while a race is under way and has no times, and to a moment between its start and now.
-- Only an organizer or an admin creates a race. Only its own organizer or an admin changes it, chooses its timekeepers or disqualifies a runner, and never while they're entered in it.
+- Only an organizer or an admin creates a race. Apart from its starting by itself, only its own organizer or an admin changes it, chooses its timekeepers or disqualifies a runner, and never while they're entered in it.
 - Every timekeeper is a member. So if any organizer deletes an invitation, that person's appointments go too, which is the one exception to the line above.
 - Only a race's organizer, its timekeepers or an admin changes its times, only while it's under way, and never while they're entered in it. Its organizer and its timekeepers can't enter it.
 - Each time that changes adds a row to the log. Each new row has the runner's bib, the checkpoint, the old time, the new time, its maker and its moment, and no row is ever altered.
