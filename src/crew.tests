@@ -1,0 +1,105 @@
+// What a runner who is staff may do to the accounts of their own race's organizer and timekeepers.
+import calls { Seen }
+import server/scenarios { TestClient }
+import ./account { address_of, signed_in }
+import ./helpers { enter, new_race, recording, refusal, sealing, steady, timekeeper, wait_until }
+import ./main { play }
+import ./people { Person, invited }
+import ./race_day
+import ./roles { Role }
+import ./timekeepers
+
+with scenarios
+
+const protected = "You're running in River Marathon, so you can't disable its organizer or timekeepers, change their roles or delete their invitations."
+
+data River { id: Text, olga: TestClient, tim: TestClient }
+
+// Olga organizes it and Tim times it. Ann and Bo have bibs 1 and 2.
+fn river() -> River {
+  (olga, _) = invited("Olga", :organizer)
+  id = new_race(olga)
+  for name in ["Ann", "Bo"] { _ = enter(name, id, steady) }
+  River { id, tim: timekeeper("Tim", olga, id), olga }
+}
+
+fn entered(name: Str, role: Role, race_id: Str) -> TestClient {
+  (runner, _) = invited(name, role)
+  _ = runner.send(sealing(runner, race_id, steady))
+  runner
+}
+
+fn account_of(name: Str) -> Person {
+  everyone = signed_in("admin").send(Server.people.list())
+  everyone.first_where(it => it.email == address_of(name)) else panic("{name} has no account")
+}
+
+// Appoints Ivy, who hasn't accepted her invitation, and returns her id.
+fn appoint_ivy(race: River, role: Role) -> Text {
+  signed_in("admin").send(Server.people.invite("Ivy", address_of("Ivy"), role))
+  ivy_id = account_of("Ivy").id
+  race.olga.send(Server.timekeepers.appoint(race.id, ivy_id))
+  ivy_id
+}
+
+fn make_final(race: River) {
+  seen = Seen.of(race.olga.send(Server.race_day.outcome(race.id)))
+  race.olga.send(Server.race_day.make_final(race.id, seen))
+}
+
+test "a runner can't disable their race's timekeeper, but can disable another race's" {
+  play(() => {
+    race = river()
+    rex = entered("Rex", :organizer, race.id)
+    _ = timekeeper("Max", race.olga, new_race(race.olga))
+    for time in ["09:30", "11:00"] {
+      wait_until(time)
+      expect refusal(rex, Server.people.set_disabled(account_of("Tim").id, true)) == protected
+    }
+
+    expect refusal(race.tim, recording(race.id, 0, 1, "59:00")) is none
+    rex.send(Server.people.set_disabled(account_of("Max").id, true))
+    expect account_of("Max").is_disabled
+  })
+}
+
+test "a runner can't delete the invitation of their race's timekeeper" {
+  play(() => {
+    race = river()
+    (rex, ivy_id) = (entered("Rex", :organizer, race.id), appoint_ivy(race, :member))
+    expect refusal(rex, Server.people.withdraw(ivy_id)) == protected
+    expect race.olga.send(Server.timekeepers.list(race.id)).any(it => it.user_id == ivy_id)
+  })
+}
+
+test "a runner can invite their race's timekeeper again, but not in another role" {
+  play(() => {
+    race = river()
+    (ada, _) = (entered("Ada", :admin, race.id), appoint_ivy(race, :organizer))
+    expect refusal(ada, Server.people.invite("Ivy", address_of("Ivy"), :member)) == protected
+    expect refusal(ada, Server.people.invite("Ivy", address_of("Ivy"), :organizer)) is none
+    expect account_of("Ivy").role is :organizer
+  })
+}
+
+test "an admin who's running can't disable or demote the crew, unless the results are final" {
+  play(() => {
+    race = river()
+    ada = entered("Ada", :admin, race.id)
+    (olga_id, tim_id) = (account_of("Olga").id, account_of("Tim").id)
+    wait_until("11:00")
+    expect refusal(ada, Server.people.set_disabled(olga_id, true)) == protected
+    expect refusal(ada, Server.people.set_role(olga_id, :member)) == protected
+    race.olga.send(Server.race_day.disqualify(race.id, 3, "Wore a watch"))
+    expect refusal(ada, Server.people.set_disabled(tim_id, true)) == protected
+
+    make_final(race)
+    ada.send(Server.people.set_disabled(tim_id, true))
+    expect account_of("Tim").is_disabled
+
+    race.olga.send(Server.race_day.reopen(race.id))
+    ada.send(Server.people.set_disabled(tim_id, false))
+    expect refusal(ada, Server.people.set_disabled(tim_id, true)) == protected
+    expect not account_of("Tim").is_disabled
+  })
+}
