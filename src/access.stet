@@ -115,6 +115,19 @@ pub fn race_to_enter(db: State, user_id: Str, id: Str) -> Race {
   race(db, id)
 }
 
+// ## Accounts
+
+// The member organizes or times a race that the runner is entered in, and it's neither final nor
+// called off.
+pub spec fn is_own_crew(db: State, runner_id: Str, member_id: Str) -> Bool {
+  any race_id: Text {
+    db.entries.row((race_id, runner_id)) is not none
+      and db.races.row(race_id) is some(saved)
+      and saved.status is not :final | :called_off
+      and (saved.organizer_id == member_id or db.timekeepers.row((race_id, member_id)) is not none)
+  }
+}
+
 // ## Times
 // Every member may see the times.
 
