@@ -1,7 +1,6 @@
 # Notes
 
 ## Open questions
-- **Should an organizer or an admin be able to disable the crew of a race that they're running in?** Today any organizer can disable any member, so one who's running can sign that race's timekeepers out, and a missed checkpoint can only lower a score. Refusing it would leave another organizer to deal with an account that's being misused.
 - **What should a desk do if its phone's clock is changed?** Today its taps are out by that much, with no warning, until it next hears the server's time, which is once a minute with a signal. It could ask for typed times after a jump. But a page can't reliably tell a jump forward from a phone that has slept, so a desk without signal might then stop taking taps whenever its screen was locked.
 - **Should an organizer be able to remove an entry before the start?** Today anyone can join and enter, and one stranger's entry fixes the course until they withdraw. Nor does anything stop a runner from sealing several predictions under different accounts. The organizer can only disqualify them after the start.
 - **Should a start be movable in its last minute?** Today it isn't. Secrecy doesn't depend on that, so it only gives the desks time to hear of the change.
@@ -13,6 +12,7 @@
 - **A timekeeper** is a member whom an organizer has appointed to one race. They record, correct and remove its times, and can read every change to each one.
 - **An organizer** creates races and manages their own: the details, the course, the timekeepers, the start, disqualifications and making the results final. They can time their races too, and invite or disable members.
 - **An admin** gives out roles, and can manage any race that they aren't running in.
+- **A runner,** whatever their role, can't take away the access of their own race's organizer or timekeepers until it's final or called off. They can't disable them, change their roles or delete their invitations, and the refusal names the race. They can still enable them.
 
 ### Predictions
 - Until the start, nobody but you can see your prediction: not the organizer, and not an admin.
@@ -63,4 +63,5 @@
 - A finisher is anyone with a time at the last checkpoint. The others are listed after them by how far they got, with their error so far in brackets. The standings show how many checkpoints each runner was missed at.
 - An organizer can disqualify a runner, as for wearing a watch, with a reason that every member sees. The runner keeps their times and gets no place. That can be undone.
 - Results are provisional until the organizer makes them final. The organizer can reopen them, which unlocks the times and never the predictions.
+- A runner who's staff can send their race's timekeeper a new invitation, which replaces the old link, but not with another role.
 - A member can change their name at any time, and past results and changes to times then show the new one.

@@ -128,6 +128,28 @@ pub spec fn is_own_crew(db: State, runner_id: Str, member_id: Str) -> Bool {
   }
 }
 
+// Returns the races that someone is entered in, unless they're final or called off.
+pub fn unfinished_races(db: State, runner_id: Str) -> List<(Text, Race)> {
+  races(db).filter(((id, saved)) => {
+    saved.status is :on | :started and db.entries.has((id, runner_id))
+  })
+}
+
+// Returns the name of one of these races that the member organizes or times.
+pub fn crewed_race(db: State, among: [(Text, Race)], member_id: Str) -> Text? {
+  (_, saved) = try among.first_where(((id, _)) => is_official(db, member_id, id))
+  saved.name
+}
+
+pub fn check_not_own_crew(db: State, user_id: Str, member_id: Str) {
+  claim fails == is_own_crew(db, user_id, member_id)
+
+  name = crewed_race(db, unfinished_races(db, user_id), member_id) else return
+  fail calls.forbidden(
+    "You're running in {name}, so you can't disable its organizer or timekeepers, change their roles or delete their invitations."
+  )
+}
+
 // ## Times
 // Every member may see the times.
 

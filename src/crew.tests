@@ -2,12 +2,16 @@
 import calls { Seen }
 import server/scenarios { TestClient }
 import ./account { address_of, signed_in }
-import ./helpers { enter, new_race, recording, refusal, sealing, steady, timekeeper, wait_until }
+import ./helpers {
+  at_once, enter, new_race, recording, refusal, sealing, steady, timekeeper, wait_until,
+}
 import ./main { play }
 import ./people { Person, invited }
 import ./race_day
 import ./roles { Role }
 import ./timekeepers
+import ./entering
+import ./organizing
 
 with scenarios
 
@@ -101,5 +105,51 @@ test "an admin who's running can't disable or demote the crew, unless the result
     ada.send(Server.people.set_disabled(tim_id, false))
     expect refusal(ada, Server.people.set_disabled(tim_id, true)) == protected
     expect not account_of("Tim").is_disabled
+  })
+}
+
+test "only a runner is held back, and only until they withdraw or the race is called off" {
+  play(() => {
+    (race, (rex, _)) = (river(), invited("Rex", :organizer))
+    _ = rex.send(sealing(rex, new_race(race.olga), steady))
+    tim_id = account_of("Tim").id
+    (disabling, enabling) =
+      (Server.people.set_disabled(tim_id, true), Server.people.set_disabled(tim_id, false))
+    rex.send(disabling)
+
+    _ = rex.send(sealing(rex, race.id, steady))
+    rex.send(enabling)
+    expect refusal(rex, disabling) == protected
+    for call in [disabling, enabling] { race.olga.send(call) }
+
+    if each(true, false) {
+      rex.send(Server.entering.withdraw(race.id))
+    } else {
+      race.olga.send(Server.organizing.call_off(race.id))
+    }
+
+    rex.send(disabling)
+    expect account_of("Tim").is_disabled
+  })
+}
+
+test "of appointing someone and a runner's deleting their invitation at once, just one is saved" {
+  set_time_limit(2m)
+  play(() => {
+    race = river()
+    rex = entered("Rex", :organizer, race.id)
+    rex.send(Server.people.invite("Ivy", address_of("Ivy"), :member))
+    ivy_id = account_of("Ivy").id
+    calls = [
+      race.olga.new_call(Server.timekeepers.appoint(race.id, ivy_id)),
+      rex.new_call(Server.people.withdraw(ivy_id)),
+    ]
+
+    simulate(only: [], () => {
+      (is_appointed, is_deleted) = at_once(calls)
+      expect is_appointed != is_deleted
+      expect race.olga.send(Server.timekeepers.list(race.id)).any(it => it.user_id == ivy_id)
+        == is_appointed
+    })
   })
 }

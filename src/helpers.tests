@@ -1,7 +1,8 @@
 // What the scenes share.
 import calls { Edit, ExportCall }
+import tasks
 import time
-import server/scenarios { TestClient, wait }
+import server/scenarios { Call, TestClient, wait }
 import ../share/clock { ClockTime }
 import ./account { joined, signed_in }
 import ./entering { Plan }
@@ -125,4 +126,11 @@ pub fn run_race() -> RunRace {
 pub fn refusal<T: Owned>(client: TestClient, call: ExportCall<T>) -> Text? {
   _ = client.send(call) catch error { return error.message }
   none
+}
+
+// Sends two calls at once, and returns whether each was saved.
+pub fn at_once(calls: [Call]) -> (Bool, Bool) {
+  replies = tasks.map_index(2, i => calls[i].send())
+  expect replies.all(reply => reply.status() < 500)
+  (replies[0].status() == 200, replies[1].status() == 200)
 }

@@ -1,10 +1,10 @@
 // Calls that are still being saved as the race starts, or that cross an organizer's decision.
 import calls { ExportCall, Seen }
 import tasks
-import server/scenarios { Call, TestClient, kill, move_clock, set_disk_fault, start, wait }
+import server/scenarios { TestClient, kill, move_clock, set_disk_fault, start, wait }
 import ./helpers {
-  at, enter, new_race, organizer, pressing, recording, refusal, sealing, steady, timekeeper,
-  wait_until,
+  at, at_once, enter, new_race, organizer, pressing, recording, refusal, sealing, steady,
+  timekeeper, wait_until,
 }
 import ./main { play }
 import ./organizing
@@ -99,13 +99,6 @@ test "a race whose start comes while the server is down starts from its own time
     olga.send(pressing(id, 3, 1, at("10:50")))
     expect ann.send(Server.results.standings(id))[0].finish == 3000
   })
-}
-
-// Sends two calls at once, and returns whether each was saved.
-fn at_once(calls: [Call]) -> (Bool, Bool) {
-  replies = tasks.map_index(2, i => calls[i].send())
-  expect replies.all(reply => reply.status() < 500)
-  (replies[0].status() == 200, replies[1].status() == 200)
 }
 
 test "a prediction that crosses an early start is in the standings just if it was accepted" {

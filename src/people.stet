@@ -1,6 +1,6 @@
 // What staff and admins do to other people's accounts. Each can change those of a lower rank, and
 // admins can also demote or disable each other. Nobody can change their own, so an admin is always
-// left.
+// left. A runner can't take away the access of their own race's crew.
 //
 // Nothing here sets a password or an address, since whoever can do that can sign in as anyone, and
 // read what's private to them. People choose their own passwords, by a link that's mailed to them.
@@ -69,7 +69,13 @@ Invitation is backend.Change {
 
     if @role is not :member { roles.check_at_least(staff.role, :admin) }
     member = password_reset.invite(edit tx, @email, members.as_staff(staff), database)
-    members.set_role(edit tx, member.id, @role.rank(), members.as_staff(staff), database)
+
+    // Someone who is invited again may already have been appointed.
+    if member.role != @role.rank() {
+      access.check_not_own_crew(db, tx.user_id, member.id)
+      members.set_role(edit tx, member.id, @role.rank(), members.as_staff(staff), database)
+    }
+
     db.names.put(member.id, @name)
   }
 }
@@ -81,6 +87,7 @@ export mutation withdraw(staff: Staff, edit db: State, edit tx: Tx, id: Text) {
     not access.is_own_crew(old db, old tx.user_id, member_id)
   }
 
+  access.check_not_own_crew(db, tx.user_id, id)
   members.withdraw_invitation(edit tx, id, members.as_staff(staff), database)
   db.names.remove(id)
   timekeepers.dismiss_everywhere(edit db.timekeepers, id)
@@ -92,6 +99,7 @@ export mutation set_role(staff: Staff, edit db: State, edit tx: Tx, id: Text, ro
   }
 
   roles.check_at_least(staff.role, :admin)
+  access.check_not_own_crew(db, tx.user_id, id)
   members.set_role(edit tx, id, role.rank(), members.as_staff(staff), database)
 }
 
@@ -108,6 +116,7 @@ export mutation set_disabled(
   }
 
   if is_disabled {
+    access.check_not_own_crew(db, tx.user_id, id)
     members.disable(edit tx, id, members.as_staff(staff), database)
   } else {
     members.enable(edit tx, id, members.as_staff(staff), database)
