@@ -1,6 +1,7 @@
 // What a runner who is staff may do to the accounts of their own race's organizer and timekeepers.
 import calls { Seen }
-import server/scenarios { TestClient }
+import test_tabs { BrowserTab, css }
+import server/scenarios { TestClient, becomes_true }
 import ./account { address_of, signed_in }
 import ./helpers {
   at_once, enter, new_race, recording, refusal, sealing, steady, timekeeper, wait_until,
@@ -151,5 +152,49 @@ test "of appointing someone and a runner's deleting their invitation at once, ju
       expect race.olga.send(Server.timekeepers.list(race.id)).any(it => it.user_id == ivy_id)
         == is_appointed
     })
+  })
+}
+
+// ## Through the page
+
+// The buttons that People has for someone.
+fn buttons_for(tab: BrowserTab, name: Str) -> List<Text> {
+  tab.texts(css("li button[aria-label*=' {address_of(name)}']"))
+}
+
+const why_no_buttons = "They're on the crew of River Marathon, which you're running in, so you can't take away their access."
+
+test "People has no Disable or Delete for a runner's own crew, and says why" with test_tabs {
+  play(() => {
+    race = river()
+    (rex, _) = (entered("Rex", :organizer, race.id), appoint_ivy(race, :member))
+    _ = timekeeper("Max", race.olga, new_race(race.olga))
+    tab = rex.open_tab("/people")
+    expect buttons_for(tab, "Tim").is_empty() and buttons_for(tab, "Ivy").is_empty()
+    expect buttons_for(tab, "Max") == ["Disable"]
+    expect tab.texts(css(".crew")) == [why_no_buttons, why_no_buttons]
+
+    olgas = race.olga.open_tab("/people")
+    expect buttons_for(olgas, "Ivy") == ["Disable", "Delete"] and olgas.count(css(".crew")) == 0
+  })
+}
+
+test "People gives an admin who's running just Enable for the crew, until the results are final"
+    with test_tabs {
+  play(() => {
+    race = river()
+    tab = entered("Ada", :admin, race.id).open_tab("/people")
+    expect buttons_for(tab, "Olga").is_empty() and buttons_for(tab, "Tim").is_empty()
+    expect buttons_for(tab, "Ann") == ["Make organizer", "Make admin", "Disable"]
+
+    race.olga.send(Server.race_day.start_now(race.id))
+    make_final(race)
+    expect becomes_true(5s, () => tab.count(css(".crew")) == 0)
+    tab.click("Disable tim@example.com")
+
+    race.olga.send(Server.race_day.reopen(race.id))
+    expect becomes_true(5s, () => buttons_for(tab, "Tim") == ["Enable"])
+    tab.click("Enable tim@example.com")
+    expect buttons_for(tab, "Tim").is_empty() and not account_of("Tim").is_disabled
   })
 }

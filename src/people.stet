@@ -36,9 +36,14 @@ pub data Person {
   is_invited: Bool,
   is_disabled: Bool,
   may_change: Bool,
+
+  // A race that they organize or time, and that the caller is running in. The caller can then only
+  // enable them.
+  crew_of: Text?,
 }
 
 export query list(staff: Staff) -> List<Person> {
+  running_in = access.unfinished_races(database.state(), staff.id)
   database.members().list().items.map(member => Person {
     id: member.id,
     name: account.name_of(database.state(), member.id),
@@ -48,6 +53,7 @@ export query list(staff: Staff) -> List<Person> {
     is_disabled: member.disabled,
     may_change: member.role < staff.role
       or (member.role == staff.role and staff.role >= Role.admin.rank() and member.id != staff.id),
+    crew_of: access.crewed_race(database.state(), running_in, member.id),
   })
 }
 

@@ -29,6 +29,7 @@ pub type Query =
   | standings
   | runner(bib: Int)
   | outcome
+  | people(member_id: Text)
 
 // Until the start is saved, and for good if the race is called off, nobody else can tell what a
 // runner has predicted.
@@ -128,6 +129,13 @@ fn replies_agree(
     :standings => agree(one, other, db => results.standings(db, now, id))
     :runner(bib) => agree(one, other, db => results.runner(db, now, id, bib))
     :outcome => agree(one, other, db => race_day.outcome(user, db, now, id))
+
+    // The list of people reads the accounts through a port, so this is just its part about races.
+    :people(member_id) => agree(
+      one,
+      other,
+      db => access.crewed_race(db, access.unfinished_races(db, user.id), member_id),
+    )
   }
 }
 

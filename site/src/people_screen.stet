@@ -58,9 +58,15 @@ view PersonRow(person: Person, is_admin: Bool) {
         {person.role.name}
         if person.is_invited { ", invited" }
       </small>
+      if person.may_change and person.crew_of is some(race) {
+        <small class="crew">
+          "They're on the crew of {race}, which you're running in, so you can't take away their access."
+        </small>
+      }
     </div>
     if person.may_change {
-      for role in Role.all.filter(it => is_admin and it != person.role) key role {
+      is_crew = person.crew_of is not none
+      for role in Role.all.filter(it => is_admin and not is_crew and it != person.role) key role {
         <button
           aria-label="Make {person.email} {role.name}"
           on.click={await Server.people.set_role(person.id, role)}
@@ -68,14 +74,16 @@ view PersonRow(person: Person, is_admin: Bool) {
           "Make {role.name}"
         </button>
       }
-      verb = if person.is_disabled { "Enable" } else { "Disable" }
-      <button
-        aria-label="{verb} {person.email}"
-        on.click={await Server.people.set_disabled(person.id, not person.is_disabled)}
-      >
-        {verb}
-      </button>
-      if person.is_invited {
+      if person.is_disabled or not is_crew {
+        verb = if person.is_disabled { "Enable" } else { "Disable" }
+        <button
+          aria-label="{verb} {person.email}"
+          on.click={await Server.people.set_disabled(person.id, not person.is_disabled)}
+        >
+          {verb}
+        </button>
+      }
+      if person.is_invited and not is_crew {
         <button
           aria-label="Delete {person.email}"
           on.click={await Server.people.withdraw(person.id)}
