@@ -63,5 +63,6 @@
 - A finisher is anyone with a time at the last checkpoint. The others are listed after them by how far they got, with their error so far in brackets. The standings show how many checkpoints each runner was missed at.
 - An organizer can disqualify a runner, as for wearing a watch, with a reason that every member sees. The runner keeps their times and gets no place. That can be undone.
 - Results are provisional until the organizer makes them final. The organizer can reopen them, which unlocks the times and never the predictions.
+- Manage marks each timekeeper whose account is disabled.
 - A runner who's staff can send their race's timekeeper a new invitation, which replaces the old link, but not with another role.
 - A member can change their name at any time, and past results and changes to times then show the new one.

@@ -198,3 +198,25 @@ test "People gives an admin who's running just Enable for the crew, until the re
     expect buttons_for(tab, "Tim").is_empty() and not account_of("Tim").is_disabled
   })
 }
+
+test "Manage marks a timekeeper whom a runner disabled before entering" with test_tabs {
+  play(() => {
+    (race, (rex, _)) = (river(), invited("Rex", :organizer))
+    _ = timekeeper("Tess", race.olga, race.id)
+    people = rex.open_tab("/people")
+    people.click("Disable tim@example.com")
+    _ = rex.send(sealing(rex, race.id, steady))
+
+    manage = race.olga.open_tab("/races/{race.id}/manage")
+    marks = css("[aria-label=Timekeepers] .badge")
+    expect manage.texts(marks) == ["Account disabled"]
+    expect manage.has_text(css("[aria-label=Timekeepers] li:has(.badge)"), "Tim")
+    people.click("Enable tim@example.com")
+    expect becomes_true(5s, () => manage.count(marks) == 0)
+
+    rex.send(Server.entering.withdraw(race.id))
+    expect becomes_true(5s, () => buttons_for(people, "Tim") == ["Disable"])
+    people.click("Disable tim@example.com")
+    expect becomes_true(5s, () => manage.count(marks) == 1)
+  })
+}

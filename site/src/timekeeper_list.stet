@@ -2,10 +2,12 @@
 import avatar { Avatar }
 import text_search
 import widgets/combobox
-import ../../src/people
+import ../../src/people { Person }
 import ../../src/timekeepers { Appointed }
 
 pub view TimekeeperList(race_id: Str, appointed: [Appointed]) {
+  live everyone = Server.people.list()
+
   <div class="card stack">
     <h2>"Timekeepers"</h2>
     if appointed.is_empty() {
@@ -16,6 +18,10 @@ pub view TimekeeperList(race_id: Str, appointed: [Appointed]) {
           <li>
             <Avatar name={timekeeper.name}/>
             <div class="name">{timekeeper.name}</div>
+            if @everyone is some(all)
+                and all.any(it => it.id == timekeeper.user_id and it.is_disabled) {
+              <span class="badge danger">"Account disabled"</span>
+            }
             <button
               class="ghost small"
               aria-label="Remove {timekeeper.name}"
@@ -27,16 +33,15 @@ pub view TimekeeperList(race_id: Str, appointed: [Appointed]) {
         }
       </ul>
     }
-    <AppointForm race_id={race_id} appointed={appointed}/>
+    <AppointForm race_id={race_id} appointed={appointed} everyone={@everyone}/>
   </div>
 }
 
-view AppointForm(race_id: Str, appointed: [Appointed]) {
+view AppointForm(race_id: Str, appointed: [Appointed], everyone: List<Person>?) {
   var search = ""
-  live everyone = Server.people.list()
 
   // Two members can have the same name, so each is shown with their address.
-  live matches = @everyone.map(all => {
+  live matches = everyone.map(all => {
     all
       .filter(person => not person.is_disabled and not appointed.any(it => it.user_id == person.id))
       .map(person => combobox.Option { value: person.id, label: "{person.name} ({person.email})" })
