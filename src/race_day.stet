@@ -5,7 +5,7 @@ import server/jobs
 import ../share/phase { Phase }
 import ./access
 import ./race { Race, Status }
-import ./results
+import ./results { Standing }
 import ./state { Entry, Reason, State, database }
 
 // Saves each race's start when its time comes, until the server stops.
@@ -85,6 +85,17 @@ fn set_disqualification(edit db: State, tx: Tx, id: Str, bib: Int, reason: Reaso
 pub data Outcome { winners: List<Text>, unfinished: Int }
 
 fn Outcome.new(db: State, now: Moment, race_id: Str) -> Outcome {
+  claim succeeds == (db.races.row(race_id) is not none)
+  claim if succeeds and results.rank(db, now, race_id) returns all {
+    result.winners == all.filter(it => is_unbeaten(it, all)).map(it => "{it.name} (bib {it.bib})")
+  }
+
+  // Everyone has finished, been disqualified or is counted.
+  claim if succeeds and results.rank(db, now, race_id) returns all {
+    result.unfinished
+      == all.size - all.count(it => it.finish is not none or it.disqualified_for is not none)
+  }
+
   standings = results.rank(db, now, race_id)
   Outcome {
     winners: standings.filter(it => it.place == 1).map(it => "{it.name} (bib {it.bib})"),
@@ -124,6 +135,11 @@ export mutation reopen(edit db: State, edit tx: Tx, id: Text) {
 spec fn may_decide(db: State, tx: Tx, race_id: Str, phase: Phase) -> Bool {
   access.may_manage(db, tx.user_id, tx.role, race_id)
     and db.races.row(race_id)?.phase(tx.now) == phase
+}
+
+// They have a score, and nobody has a smaller one.
+spec fn is_unbeaten(standing: Standing, all: [Standing]) -> Bool {
+  standing.score is some(own) and not all.any(other => other.score is some(score) and score < own)
 }
 
 spec fn has_bib(db: State, race_id: Str, bib: Int) -> Bool {

@@ -2,7 +2,7 @@ import test_tabs { css }
 import server/scenarios { wait }
 import ./helpers {
   RunRace, at, correcting, details, enter, new_race, organizer, recording, refusal, run_race,
-  sealing, steady,
+  sealing, steady, wait_until,
 }
 import ./main { play }
 import ./organizing { Details }
@@ -85,6 +85,19 @@ test "final results can't be changed until they're reopened" with test_tabs {
     expect refusal(olga, recording(id, 3, 6, "4:15:45")) is none
     expect olga.send(Server.race_day.outcome(id)).winners == ["Di (bib 4)", "Flo (bib 6)"]
     expect refusal(ann, sealing(ann, id, steady)) is not none
+  })
+}
+
+test "nobody is named first without a place, and the disqualified aren't waited for"
+    with test_tabs {
+  play(() => {
+    olga = organizer()
+    id = new_race(olga)
+    for name in ["Ann", "Bo"] { _ = enter(name, id, steady) }
+    wait_until("11:30")
+    olga.send(Server.race_day.disqualify(id, 2, "Wore a watch"))
+    expect olga.open_tab("/races/{id}/manage").texts(css(".outcome"))
+      == ["Nobody has a place. 1 runner has no finish time."]
   })
 }
 
