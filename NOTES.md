@@ -1,24 +1,25 @@
 # Notes
 
 ## Open questions
-- **What should a desk do if its phone's clock is changed?** Today its taps are out by that much, with no warning, until it next hears the server's time, which is once a minute with a signal. It could ask for typed times after a jump. But a page can't reliably tell a jump forward from a phone that has slept, so a desk without signal might then stop taking taps whenever its screen was locked.
-- **Should an organizer be able to remove an entry before the start?** Today anyone can join and enter, and one stranger's entry fixes the course until they withdraw. Nor does anything stop a runner from sealing several predictions under different accounts. The organizer can only disqualify them after the start.
-- **Should a start be movable in its last minute?** Today it isn't. Secrecy doesn't depend on that, so it only gives the desks time to hear of the change.
+None.
 
 ## Rules that always hold
 ### Who may see and do what
 - **A visitor** can join and sign in, and sees no race.
 - **A member** sees every race, its course and who has entered. From its start they see every prediction, time and score. They can enter a race, and change their prediction or withdraw until it starts.
 - **A timekeeper** is a member whom an organizer has appointed to one race. They record, correct and remove its times, and can read every change to each one.
-- **An organizer** creates races and manages their own: the details, the course, the timekeepers, the start, disqualifications and making the results final. They can time their races too, and invite or disable members.
+- **An organizer** creates races and manages their own: the details, the course, the timekeepers, the start list, the start, disqualifications and making the results final. They can time their races too, and invite or disable members.
 - **An admin** gives out roles, and can manage any race that they aren't running in.
 - **A runner,** whatever their role, can't take away the access of their own race's organizer or timekeepers until it's final or called off. They can't disable them, change their roles or delete their invitations, and the refusal names the race. They can still enable them.
 
 ### Predictions
 - Until the start, nobody but you can see your prediction: not the organizer, and not an admin.
-- Nobody but you can make, change or withdraw your prediction, and from the start neither can you.
+- Nobody but you can make, change or withdraw your prediction, and from the start neither can you. The one exception is that whoever manages the race can remove your entry, and your prediction goes with it.
+- Removing an entry tells nobody anything about its prediction, and changes no other entry or prediction.
+- It removes only the runner who was shown, even if their bib has since gone to someone else. Other runners never see the reason.
+- From the start, no entry or prediction is removed, by anyone. Nor is one in a race that's called off.
 - Every entrant has a prediction, with one time for each section.
-- Once someone has entered, no checkpoint can be added, removed or moved.
+- While anyone is entered, no checkpoint can be added, removed or moved.
 - Predictions lock at the advertised time, or at an early start, however late the gun is.
 - A start is never put in the past.
 - A race that has started stays started, even if the server's clock is set back. Its start time and its course can't change.
@@ -43,11 +44,13 @@
 
 ## Other rules that a user would notice
 - A course has 1 to 50 checkpoints at different distances, up to 250 km. The farthest is the finish.
-- A start is in the future and within five years. It can't be moved in its last minute.
+- A start is in the future and within five years. It can't be moved in its last minute, so that the desks have time to hear of a change.
 - A race can be called off until it starts, for good. Its predictions are never revealed, and it leaves the list a day after it would have started.
 - Spreading a finish time evenly leaves a section blank if its share rounds to no seconds.
 - Sealing a prediction is how you enter. Its sections add up to less than 100 hours, and no pace is too slow or too fast.
-- A new entrant's bib is one more than the highest in the race, and stays theirs unless they withdraw.
+- A new entrant's bib is one more than the highest in the race, and stays theirs unless they withdraw or are removed.
+- Removing an entry needs a confirmation, and a reason of up to 200 characters. It's refused if that runner's bib or name has changed since it was shown.
+- Each of a race's screens tells a member who was removed from it, and why, until they enter again. They can do that from a blank form, as any new entrant.
 - Checkpoints can still be renamed after someone has entered.
 - A race starts by itself at its advertised time, or earlier if its organizer says so. The race clock is the server's, whatever a device's own clock says.
 - Predictions are shown, and times are accepted, once the server has saved the start, which normally takes a moment.
