@@ -1,12 +1,12 @@
-import calls { ExportCall, Seen }
+import calls { Edit, ExportCall, Seen }
 import server/access_test { Customer }
-import server/scenarios { TestClient, anonymous }
+import server/scenarios { Reply, TestClient, anonymous }
 import server/two_worlds
 import ./account { joined, signed_in }
 import ./desk
 import ./helpers {
-  at, correcting, details, enter, new_race, organizer, pressing, recording, sealing, steady,
-  timekeeper,
+  at, correcting, details, enter, new_race, organizer, pressing, recording, removing, sealing,
+  steady, timekeeper,
 }
 import ./main { play }
 import ./people { invited }
@@ -73,12 +73,18 @@ test "before the start, not even the organizer or an admin can tell what a runne
       _ = ann.send(sealing(ann, started_id, steady))
       olga.send(Server.race_day.start_now(started_id))
       outsiders = [copy olga, signed_in("admin"), tim, rival, anonymous()]
+      removed_id = new_race(olga)
       _ = worlds.secretly_either(
         owner: ann,
         outsiders: outsiders,
-        () => ann.post_call(sealing(ann, id, ["50:00", "51:00", "52:00", "1:03:00"])),
-        () => ann.post_call(sealing(ann, id, ["1:10:00", "1:11:00", "1:12:00", "1:33:00"])),
+        () => seal_both(ann, id, removed_id, ["50:00", "51:00", "52:00", "1:03:00"]),
+        () => seal_both(ann, id, removed_id, ["1:10:00", "1:11:00", "1:12:00", "1:33:00"]),
       )
+
+      // She's removed from one of those two races, which then starts.
+      removal = removing(olga, removed_id, 1, "Entered twice")
+      expect outsiders.map(it => works(it, removal)) == [true, false, false, false, false]
+      olga.send(Server.race_day.start_now(removed_id))
 
       // On the sealed race, only appointing a timekeeper works.
       expect outsiders.map(it => try_managing(it, olga, id, tim_id)) == [1, 1, 0, 0, 0]
@@ -86,11 +92,12 @@ test "before the start, not even the organizer or an admin can tell what a runne
       expect outsiders.map(it => try_managing(it, olga, started_id, tim_id)) == [6, 6, 0, 0, 0]
       expect outsiders.map(it => try_timing(it, olga, started_id)) == [3, 3, 3, 0, 0]
 
-      // The test can't make up an invitation to withdraw, or a plan, by itself.
+      // The test can't make up an invitation to withdraw, a new name or a plan by itself.
       for outsider in outsiders {
         olga.send(Server.people.invite("Uma", "uma@example.com", :member))
         uma = olga.send(Server.people.list()).first_where(it => it.is_invited)
         _ = outsider.post_call(Server.people.withdraw(uma?.id else panic("Uma was invited")))
+        _ = outsider.post_call(Server.account.rename(Edit.of("Bo", "Bob")))
       }
 
       guess = sealing(olga, id, ["50:00", "51:00", "52:00", "1:03:00"])
@@ -123,6 +130,11 @@ test "only a race's own timekeepers can tell who recorded a time" with scenarios
 
     expect outsiders.all(it => try_timing(it, olga, id) == 0)
   })
+}
+
+fn seal_both(runner: TestClient, first_id: Str, second_id: Str, times: [Str]) -> Reply {
+  _ = runner.send(sealing(runner, first_id, times))
+  runner.post_call(sealing(runner, second_id, times))
 }
 
 fn works<T: Owned>(client: TestClient, call: ExportCall<T>) -> Bool {
@@ -172,6 +184,8 @@ fn set_up_users(name: Str) -> Customer {
   ((clerk, _), (leaver, leaver_id)) =
     (invited("clerk-{name}", :organizer), invited("left-{name}", :organizer))
   race_id = clerk.send(Server.organizing.create(details("{name}'s race")))
+  _ = user.send(sealing(user, race_id, steady))
+  clerk.send(removing(clerk, race_id, 1, "Entered twice"))
   _ = user.send(sealing(user, race_id, ["50:00", "51:00", "52:00", "1:03:00"]))
   time_a_race(clerk, user, name)
   Customer {
@@ -179,7 +193,7 @@ fn set_up_users(name: Str) -> Customer {
     staff: [copy admin, copy clerk],  // They may see every user's data.
     staff_only: [
       "/_calls/people/*", "/_calls/organizing/*", "/_calls/race_day/*", "/_calls/timekeepers/*",
-      "/_calls/timing/*", "/_calls/desk/*",
+      "/_calls/timing/*", "/_calls/desk/*", "/_calls/entering/remove",
     ],
     refused: [(signed_out, "/_calls/account/my_name"), (clerk, only_for_admins)],
     leavers: [(leaver, admin.new_call(Server.people.set_disabled(leaver_id, true)))],

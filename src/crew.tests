@@ -4,7 +4,8 @@ import test_tabs { BrowserTab, css }
 import server/scenarios { TestClient, becomes_true }
 import ./account { address_of, signed_in }
 import ./helpers {
-  at_once, enter, new_race, recording, refusal, sealing, steady, timekeeper, wait_until,
+  River, at_once, entered, river, new_race, recording, refusal, sealing, steady, timekeeper,
+  wait_until,
 }
 import ./main { play }
 import ./people { Person, invited }
@@ -17,22 +18,6 @@ import ./organizing
 with scenarios
 
 const protected = "You're running in River Marathon, so you can't disable its organizer or timekeepers, change their roles or delete their invitations."
-
-data River { id: Text, olga: TestClient, tim: TestClient }
-
-// Olga organizes it and Tim times it. Ann and Bo have bibs 1 and 2.
-fn river() -> River {
-  (olga, _) = invited("Olga", :organizer)
-  id = new_race(olga)
-  for name in ["Ann", "Bo"] { _ = enter(name, id, steady) }
-  River { id, tim: timekeeper("Tim", olga, id), olga }
-}
-
-fn entered(name: Str, role: Role, race_id: Str) -> TestClient {
-  (runner, _) = invited(name, role)
-  _ = runner.send(sealing(runner, race_id, steady))
-  runner
-}
 
 fn account_of(name: Str) -> Person {
   everyone = signed_in("admin").send(Server.people.list())

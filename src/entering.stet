@@ -1,5 +1,5 @@
 // Entering a race. A runner enters by sealing a prediction, so no entrant is without one.
-import calls { Edit }
+import calls { Edit, Seen }
 import fields
 import server/backend { Tx, User }
 import server/private_rows { Private }
@@ -8,7 +8,7 @@ import ../share/course { Checkpoint, Distance }
 import ../share/phase { Phase }
 import ./access
 import ./account
-import ./state { Entry, Prediction, State }
+import ./state { Entry, InRace, Prediction, Reason, Removal, State }
 
 // A section goes by the distance at which it ends. So if the course changes while someone is
 // filling in their plan, their times can't be taken for those of other sections.
@@ -27,13 +27,18 @@ fn Plan.new(course: [Checkpoint], prediction: Prediction?) -> Plan {
   Plan { sections }
 }
 
-pub data Entrant { bib: Int, name: Text }
+// Whoever may remove an entry also gets its runner's id, since a bib can pass to someone else, and
+// two runners can have the same name.
+pub data Entrant { bib: Int, name: Text, runner_id: Text? = none }
 
 pub Entrant is fields.Fields
 
-export query start_list(db: State, id: Text) -> List<Entrant> {
-  access.entries(db, id).map(((runner_id, entry)) => {
-    Entrant { bib: entry.bib, name: account.name_of(db, runner_id) }
+export query start_list(user: User, db: State, id: Text) -> List<Entrant> {
+  may_remove = access.may_manage(db, user.id, user.role, id)
+  access.entries(db, id).map(((runner_id, entry)) => Entrant {
+    bib: entry.bib,
+    name: account.name_of(db, runner_id),
+    runner_id: if may_remove { runner_id } else { none },
   })
 }
 
@@ -92,6 +97,7 @@ export mutation seal(
 
   key = (id, tx.user_id)
   if not db.entries.has(key) { db.entries.insert(key, Entry { bib: next_bib(db, id) }) }
+  db.removals.remove(key)
   db.predictions.put(key, Private(tx.user_id, prediction))
   plan
 }
@@ -147,4 +153,44 @@ export mutation withdraw(edit db: State, edit tx: Tx, id: Text) {
   access.race(db, id).check_phase(:entering, tx.now)
   db.entries.remove((id, tx.user_id))
   db.predictions.remove((id, tx.user_id))
+}
+
+// Takes someone else off the start list, as if they'd withdrawn, and leaves them the reason.
+export mutation remove(edit db: State, edit tx: Tx, id: Text, seen: Seen<Entrant>, reason: Reason) {
+  // Neither whether it works nor what it saves depends on a prediction.
+  claim succeeds
+    == (access.may_manage(old db, tx.user_id, tx.role, id)
+      and (old db).races.row(id) is some(race)
+      and race.status is :on
+      and tx.now < race.starts_at
+      and seen.value.runner_id is some(shown)
+      and (old db).entries.row((id, shown))?.bib == seen.value.bib
+      and account.name_of(old db, shown) == seen.value.name)
+  claim if succeeds {
+    seen.value.runner_id is some(shown) and removes_just(old db, db, (id, shown), reason)
+  }
+
+  access.race_to_manage(db, tx.user_id, tx.role, id).check_phase(:entering, tx.now)
+  changed = "That entry has changed or gone, so nobody was removed. Check the start list."
+  (runner_id, entry) = access.runner_with_bib(db, id, seen.value.bib) catch _ {
+    fail calls.not_found(changed)
+  }
+
+  current = Entrant { bib: entry.bib, name: account.name_of(db, runner_id), runner_id }
+  seen.check_unchanged(current, message: changed)
+
+  key = (id, runner_id)
+  db.entries.remove(key)
+  db.predictions.remove(key)
+  db.removals.put(key, Removal { reason })
+}
+
+// This runner's entry and prediction give way to the reason, and everyone else's are as they were.
+spec fn removes_just(before: State, after: State, key: InRace, reason: Reason) -> Bool {
+  after.entries.row(key) is none
+    and after.predictions.row(key) is none
+    and after.removals.row(key)?.reason == reason
+    and after.entries.differs_only_at(before.entries, key)
+    and after.predictions.differs_only_at(before.predictions, key)
+    and after.removals.differs_only_at(before.removals, key)
 }

@@ -1,5 +1,5 @@
 // What the scenes share.
-import calls { Edit, ExportCall }
+import calls { Edit, ExportCall, Seen }
 import tasks
 import time
 import server/scenarios { Call, TestClient, wait }
@@ -11,6 +11,8 @@ import ./timekeepers
 import ./timing { Passing }
 import ./organizing { CheckpointRow, Details }
 import ./races
+import ./roles { Role }
+import ./state { Reason }
 
 // A scene begins just after 09:00 UTC on this day.
 pub fn at(time_of_day: Str) -> Moment {
@@ -90,6 +92,29 @@ pub fn correcting(
 ) -> ExportCall<ClockTime?> {
   change = Edit.of(ClockTime.read(was), ClockTime.read(time))
   Server.timing.correct(Passing { race_id, checkpoint, bib }, change)
+}
+
+pub data River { id: Text, olga: TestClient, tim: TestClient, ann: TestClient, bo: TestClient }
+
+// A race that's still to start. Olga organizes it and Tim times it. Ann and Bo have bibs 1 and 2.
+pub fn river() -> River {
+  olga = organizer()
+  id = new_race(olga)
+  (ann, bo) = (enter("Ann", id, steady), enter("Bo", id, steady))
+  River { id, tim: timekeeper("Tim", olga, id), olga, ann, bo }
+}
+
+// Has someone with this role enter.
+pub fn entered(name: Str, role: Role, race_id: Str) -> TestClient {
+  (runner, _) = invited(name, role)
+  _ = runner.send(sealing(runner, race_id, steady))
+  runner
+}
+
+// The call that a manager would make to remove the runner whom they now see with this bib.
+pub fn removing(manager: TestClient, race_id: Str, bib: Int, reason: Reason) -> ExportCall<()> {
+  shown = manager.send(Server.entering.start_list(race_id)).first_where(it => it.bib == bib)
+  Server.entering.remove(race_id, Seen.of(shown else panic("nobody has that bib")), reason)
 }
 
 pub data RunRace { id: Text, olga: TestClient, ann: TestClient }

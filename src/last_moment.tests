@@ -3,7 +3,7 @@ import calls { ExportCall, Seen }
 import tasks
 import server/scenarios { TestClient, kill, move_clock, set_disk_fault, start, wait }
 import ./helpers {
-  at, at_once, enter, new_race, organizer, pressing, recording, refusal, sealing, steady,
+  at, at_once, enter, new_race, organizer, pressing, recording, refusal, removing, sealing, steady,
   timekeeper, wait_until,
 }
 import ./main { play }
@@ -83,6 +83,19 @@ test "a prediction isn't shown while a change to it is still being saved" {
     id = new_race(organizer())
     (ann, bo) = (enter("Ann", id, steady), enter("Bo", id, steady))
     expect cross_start(ann, Server.entering.withdraw(id), 1s, bo, id) == (true, false)
+  })
+}
+
+test "an entry is either removed or revealed, and never both" {
+  (lead, is_in_time) = each((1s, true), (0s, false))
+  play(() => {
+    olga = organizer()
+    id = new_race(olga)
+    ann = enter("Ann", id, steady)
+    expect cross_start(olga, removing(olga, id, 1, "Entered twice"), lead, ann, id)
+      == (is_in_time, not is_in_time)
+    wait(5s)
+    expect ann.send(Server.results.standings(id)).is_empty() == is_in_time
   })
 }
 

@@ -95,8 +95,9 @@ pub fn fixed_distances(before: State, after: State, _tx: Tx) -> Bool {
 // ## Entries and predictions
 
 pub fn sealed_predictions(before: State, after: State, tx: Tx) -> Bool {
-  after.predictions.all_changes(before.predictions, ((race_id, runner_id), _, _) => {
-    runner_id == tx.user_id and is_in_phase(before, race_id, :entering, tx.now)
+  after.predictions.all_changes(before.predictions, ((race_id, runner_id), _, prediction) => {
+    is_removal = prediction is none and access.may_manage(before, tx.user_id, tx.role, race_id)
+    (runner_id == tx.user_id or is_removal) and is_in_phase(before, race_id, :entering, tx.now)
   })
 }
 
@@ -115,8 +116,20 @@ pub fn whole_predictions(before: State, after: State, _tx: Tx) -> Bool {
 pub fn own_entries(before: State, after: State, tx: Tx) -> Bool {
   after.entries.all_changes(before.entries, ((race_id, runner_id), old_entry, new_entry) => {
     if old_entry is some(was) and new_entry is some(entry) { return entry.bib == was.bib }
-    runner_id == tx.user_id and is_in_phase(before, race_id, :entering, tx.now)
+    is_removal = new_entry is none and access.may_manage(before, tx.user_id, tx.role, race_id)
+    (runner_id == tx.user_id or is_removal) and is_in_phase(before, race_id, :entering, tx.now)
   })
+}
+
+pub fn explained_removals(before: State, after: State, tx: Tx) -> Bool {
+  after.entries.all_changes(before.entries, (key, old_entry, new_entry) => {
+    if old_entry is none { return not after.removals.has(key) }
+    new_entry is not none or key.1 == tx.user_id or after.removals.has(key)
+  })
+    and after.removals.all_changes(before.removals, (key, _, removal) => {
+      if removal is none { return after.entries.has(key) }
+      key.1 != tx.user_id and before.entries.has(key) and not after.entries.has(key)
+    })
 }
 
 pub fn unique_bibs(before: State, after: State, _tx: Tx) -> Bool {

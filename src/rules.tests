@@ -5,7 +5,7 @@ import server/saved_state
 import ../share/clock { Seconds }
 import ../share/course { Checkpoint, Course }
 import ./race { Race, Status }
-import ./state { Entry, Prediction, TimeChange, Timekeeper }
+import ./state { Entry, Prediction, Removal, TimeChange, Timekeeper }
 import ./times { Times }
 
 const start = Moment.from_seconds(1_000_000)
@@ -68,6 +68,15 @@ fn predict(edit db: State, runner_id: Str, sections: List<Seconds>) {
 fn withdraw(edit db: State, runner_id: Str) {
   db.entries.remove(("race", runner_id))
   db.predictions.remove(("race", runner_id))
+}
+
+fn explain(edit db: State, runner_id: Str) {
+  db.removals.put(("race", runner_id), Removal { reason: "Entered twice" })
+}
+
+fn remove(edit db: State, runner_id: Str) {
+  withdraw(edit db, runner_id)
+  explain(edit db, runner_id)
 }
 
 table role_of(user_id: Str) -> Role {
@@ -225,6 +234,43 @@ test "only a runner enters or withdraws, and only before the start" {
   expect broken("bo", start, db => enter(edit db, "bo", 2)) != ""
   expect broken("olga", early, db => withdraw(edit db, "ann")) != ""
   expect broken("ann", early, db => enter(edit db, "ann", 7)).contains("enters or withdraws")
+}
+
+test "only its organizer or an admin removes a race's entry, and only before the start" {
+  rule = "a manager removes"
+  for user in ["olga", "admin"] {
+    expect broken(user, early, db => remove(edit db, "ann")) == ""
+    expect broken(user, start, db => remove(edit db, "ann")).contains(rule)
+    expect broken_from(sample_state(), user, start, db => remove(edit db, "ann")).contains(rule)
+    expect broken(user, early, db => enter(edit db, "bo", 2)).contains(rule)
+  }
+
+  for user in ["bo", "tim", "omar"] {
+    expect broken(user, early, db => remove(edit db, "ann")).contains(rule)
+  }
+
+  var called_off = sample_state(), admin_runs = sample_state()
+  change_race(edit called_off, it => it.status = :called_off)
+  expect broken_from(called_off, "olga", early, db => remove(edit db, "ann")).contains(rule)
+  enter(edit admin_runs, "admin", 2)
+  expect broken_from(admin_runs, "admin", early, db => remove(edit db, "ann")).contains(rule)
+}
+
+test "a runner who is removed has a reason, until they enter again" {
+  rule = "has a reason"
+  expect broken("olga", early, db => withdraw(edit db, "ann")).contains(rule)
+  expect broken("olga", early, db => explain(edit db, each("ann", "bo"))).contains(rule)
+  expect broken("ann", early, db => remove(edit db, "ann")).contains(rule)
+
+  var removed = sample_state()
+  explain(edit removed, "bo")
+  expect broken_from(removed, "olga", early, db => db.removals.remove(("race", "bo")))
+    .contains(rule)
+  expect broken_from(removed, "bo", early, db => enter(edit db, "bo", 2)).contains(rule)
+  expect broken_from(removed, "bo", early, db => {
+    enter(edit db, "bo", 2)
+    db.removals.remove(("race", "bo"))
+  }) == ""
 }
 
 test "no two runners in a race have the same bib" {

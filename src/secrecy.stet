@@ -120,7 +120,7 @@ fn replies_agree(
     :races => agree(one, other, db => races.list(user, db, now))
     :overview => agree(one, other, db => races.overview(user, db, now, id))
     :details => agree(one, other, db => organizing.details_of(user, db, id))
-    :start_list => agree(one, other, db => entering.start_list(db, id))
+    :start_list => agree(one, other, db => entering.start_list(user, db, id))
     :my_plan => agree(one, other, db => entering.my_plan(user, db, id))
     :timekeepers => agree(one, other, db => timekeepers.list(user, db, id))
     :desk(checkpoint) => agree(one, other, db => desk.at(user, db, id, checkpoint))

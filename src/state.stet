@@ -36,6 +36,9 @@ pub EntryIndexes is store.Indexes<InRace, Entry> {
   fn add_keys(edit self, key: InRace, entry: Entry) { @bib.add_unique((key.0, entry.bib)) }
 }
 
+// Why someone's entry was removed. It's kept until they enter again.
+pub data Removal { reason: Reason }
+
 pub data Prediction { sections: List<Seconds> }
 
 pub data Timekeeper { appointed_by: Text }
@@ -75,6 +78,7 @@ pub type State {
   pub races: store.Table<Text, Race, store.InMemory, RaceIndexes> = store.Table(),  // by id
   pub entries: store.Table<InRace, Entry, store.InMemory, EntryIndexes> = store.Table(),
   pub predictions: store.Table<InRace, Private<Prediction>> = store.Table(),
+  pub removals: store.Table<InRace, Removal> = store.Table(),
   pub timekeepers: Timekeepers = store.Table(),
   pub times: store.Table<InRace, Times> = store.Table(),  // only for runners who have any
   pub time_log: store.Table<LogKey, TimeChange, store.InMemory, LogIndexes> = store.Table(),
@@ -112,6 +116,7 @@ pub State is saved_state.Stored {
       races: _,
       entries: _,
       predictions: _,
+      removals: _,
       timekeepers: _,
       times: _,
       time_log: _,
@@ -159,7 +164,7 @@ pub State is saved_state.Stored {
     proved require fixed_distances
 
     sealed_predictions = tx.keeps_rule(
-      "only its runner changes a prediction, and only before the start",
+      "only its runner changes a prediction, or a manager removes it, and only before the start",
       rules.sealed_predictions(before, after, tx),
     )
     proved require sealed_predictions
@@ -171,10 +176,16 @@ pub State is saved_state.Stored {
     proved require whole_predictions
 
     own_entries = tx.keeps_rule(
-      "only a runner enters or withdraws, and only before the start",
+      "only a runner enters or withdraws, or a manager removes them, and only before the start",
       rules.own_entries(before, after, tx),
     )
     proved require own_entries
+
+    explained_removals = tx.keeps_rule(
+      "a runner who is removed has a reason, until they enter again",
+      rules.explained_removals(before, after, tx),
+    )
+    proved require explained_removals
 
     unique_bibs = tx.keeps_rule(
       "no two runners in a race have the same bib",

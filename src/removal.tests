@@ -1,0 +1,117 @@
+// Removing someone else's entry.
+import calls { Edit }
+import server/scenarios { TestClient, wait }
+import ./account { signed_in }
+import ./entering
+import ./helpers {
+  River, at_once, enter, entered, organizer, refusal, removing, river, sealing, steady, times_of,
+  wait_until,
+}
+import ./main { play }
+import ./organizing
+import ./race_day
+import ./results
+
+with scenarios
+
+const steady_times: List<Text> = ["1:00:00", "1:00:00", "1:00:00", "1:15:00"]
+const too_late = "It's too late for that, since the race has started."
+const changed = "That entry has changed or gone, so nobody was removed. Check the start list."
+
+fn start_list(client: TestClient, race_id: Str) -> List<Text> {
+  client.send(Server.entering.start_list(race_id)).map(it => "{it.bib} {it.name}")
+}
+
+test "a removed runner's prediction goes, the other bibs stay, and they can enter again" {
+  play(() => {
+    River { id, olga, ann, bo, .. } = river()
+    stale_form = sealing(ann, id, ["55:00"])
+    olga.send(removing(olga, id, 1, "Entered twice"))
+    expect start_list(bo, id) == ["2 Bo"]
+    expect times_of(ann, id).is_empty() and times_of(bo, id) == steady_times
+
+    expect ann.send(stale_form) fails e and e.code == "changed_elsewhere"
+    _ = ann.send(sealing(ann, id, steady))
+    expect start_list(bo, id) == ["2 Bo", "3 Ann"]
+  })
+}
+
+test "once everyone is removed the course can change, and no prediction is ever shown" {
+  play(() => {
+    River { id, olga, ann, bo, .. } = river()
+    saved = olga.send(Server.organizing.details_of(id))
+    var moved = copy saved
+    moved.checkpoints[0].km = 5
+    moving = Server.organizing.update(id, Edit.of(saved, moved))
+    olga.send(removing(olga, id, 1, "Entered twice"))
+    expect refusal(olga, moving) is not none
+    olga.send(removing(olga, id, 2, "A stranger"))
+    expect olga.send(moving).checkpoints[0].km == 5
+
+    wait_until("10:01")
+    for reader in [olga, ann, bo, signed_in("admin")] {
+      expect reader.send(Server.results.standings(id)).is_empty()
+        and times_of(reader, id).is_empty()
+      for bib in [1, 2] {
+        expect reader.send(Server.results.runner(id, bib)) fails e and e.kind is :not_found
+      }
+    }
+  })
+}
+
+test "a removal spares whoever has since been given the bib, even if they have the same name" {
+  play(() => {
+    River { id, olga, bo, .. } = river()
+    call = removing(olga, id, 2, "Entered twice")
+    bo.send(Server.entering.withdraw(id))
+    expect refusal(olga, call) == changed
+
+    cy = enter("Cy", id, steady)
+    _ = cy.send(Server.account.rename(Edit.of("Cy", "Bo")))
+    expect refusal(olga, call) == changed
+    expect start_list(cy, id) == ["1 Ann", "2 Bo"] and times_of(cy, id) == steady_times
+  })
+}
+
+test "only someone who may manage the race removes an entry, and not from its start" {
+  play(() => {
+    River { id, olga, tim, bo, .. } = river()
+    (rex, ada, admin) = (organizer("Rex"), entered("Ada", :admin, id), signed_in("admin"))
+    call = removing(olga, id, 1, "Entered twice")
+    for other in [tim, bo, rex, ada] {
+      expect other.send(call) fails e and e.kind is :forbidden
+      expect other.send(Server.entering.start_list(id)).all(it => it.runner_id is none)
+    }
+
+    admin.send(removing(admin, id, 2, "A stranger"))
+    wait_until("10:00")
+    expect refusal(olga, call) == too_late
+    expect olga.send(Server.results.standings(id)).map(it => it.name) == ["Ann", "Ada"]
+    expect olga.send(Server.results.runner(id, 1)).predicted == [3600, 3600, 3600, 4500]
+  })
+}
+
+test "nobody is removed from a race that's called off" {
+  play(() => {
+    River { id, olga, .. } = river()
+    olga.send(Server.organizing.call_off(id))
+    expect refusal(olga, removing(olga, id, 1, "Entered twice")) == "This race has been called off."
+  })
+}
+
+test "a runner whose removal crosses an early start is in the standings just if it was refused" {
+  set_time_limit(2m)
+  play(() => {
+    River { id, olga, .. } = river()
+    calls = [
+      olga.new_call(Server.race_day.start_now(id)),
+      signed_in("admin").new_call(removing(olga, id, 1, "Entered twice")),
+    ]
+
+    simulate(only: [], () => {
+      (has_started, is_removed) = at_once(calls)
+      expect has_started
+      expect olga.send(Server.results.standings(id)).any(it => it.name == "Ann") != is_removed
+    })
+  })
+}
