@@ -7,7 +7,7 @@ import server/private_rows
 import ../share/clock { Seconds }
 import ./race { Race }
 import ./roles { Role }
-import ./state { Entry, Prediction, State, TimeChange }
+import ./state { Entry, Prediction, Removal, State, TimeChange }
 
 // ## Races
 // Every member may see every race.
@@ -87,6 +87,11 @@ pub fn runner_with_bib(db: State, race_id: Str, bib: Int) -> (Text, Entry) {
   (key, found) = db.entries.find(it => it.bib, (race_id, bib))
     else fail calls.not_found("Nobody in this race has bib {bib}.")
   (key.1, found)
+}
+
+// Only the runner who was removed may see why.
+pub fn own_removal(db: State, user: User, race_id: Str) -> Removal? {
+  db.removals.get((race_id, user.id))
 }
 
 pub fn entrant_count(db: State, race_id: Str) -> Int { db.entries.count_under(race_id) }

@@ -21,6 +21,7 @@ pub data Overview {
   entrants: Int,
   has_times: Bool,
   my_bib: Int?,
+  removed_for: Text?,  // Why their entry was removed, until they enter again.
   is_official: Bool,
   may_time: Bool,
   may_manage: Bool,
@@ -40,6 +41,7 @@ fn describe(db: State, user: User, now: Moment, id: Str, race: Race) -> Overview
     entrants: access.entrant_count(db, id),
     has_times: access.has_times(db, id),
     my_bib: access.entry(db, id, user.id)?.bib,
+    removed_for: access.own_removal(db, user, id)?.reason,
     is_official: access.is_official(db, user.id, id),
     may_time: access.may_time(db, user.id, user.role, id),
     may_manage: access.may_manage(db, user.id, user.role, id),
@@ -56,6 +58,8 @@ export query list(user: User, db: State, now: Now) -> List<Overview> {
 }
 
 export query overview(user: User, db: State, now: Now, id: Text) -> Overview {
+  claim if succeeds { result.removed_for == db.removals.row((id, user.id))?.reason }
+
   describe(db, user, now, id, access.race(db, id))
 }
 

@@ -1,14 +1,15 @@
 // Removing someone else's entry.
 import calls { Edit }
-import server/scenarios { TestClient, wait }
+import test_tabs { BrowserTab, css }
+import server/scenarios { TestClient, becomes_true, kill, start }
 import ./account { signed_in }
 import ./entering
 import ./helpers {
-  River, at_once, enter, entered, organizer, refusal, removing, river, sealing, steady, times_of,
-  wait_until,
+  River, at_once, enter, entered, at, details, organizer, refusal, removing, river, sealing, steady,
+  times_of, wait_until,
 }
 import ./main { play }
-import ./organizing
+import ./organizing { Details }
 import ./race_day
 import ./results
 
@@ -113,5 +114,56 @@ test "a runner whose removal crosses an early start is in the standings just if 
       expect has_started
       expect olga.send(Server.results.standings(id)).any(it => it.name == "Ann") != is_removed
     })
+  })
+}
+
+// ## Through the page
+
+fn notices(tab: BrowserTab) -> List<Text> { tab.texts(css(".removal")) }
+
+const entered_twice = "You were removed from this race: Entered twice"
+
+test "a removed runner is told why and gets a blank form, until they enter again" with test_tabs {
+  is_typing = each(false, true)
+  play(() => {
+    River { id, olga, ann, .. } = river()
+    tab = ann.open_tab("/races/{id}/prediction")
+    if is_typing { tab.type("Time to Mill", "55:00") }
+    olga.send(removing(olga, id, 1, "Entered twice"))
+    expect becomes_true(5s, () => notices(tab) == [entered_twice])
+    expect ["Bridge", "Mill", "Park", "Finish"].all(name => tab.value("Time to {name}") == "")
+
+    // A page drops keys until the next click, if a field goes while it's being typed in.
+    tab.click("Start from a finish time")
+    tab.type("Start from a finish time", "4:00:00")
+    tab.click("Spread it evenly")
+    tab.click("Seal and enter")
+    expect tab.is_visible("You're in, with bib 3") and notices(tab).is_empty()
+    expect tab.is_visible("Your prediction is sealed.")
+
+    tab.click("Withdraw from the race")
+    tab.click("Withdraw")
+    expect tab.is_visible("Predict and enter") and notices(tab).is_empty()
+  })
+}
+
+test "the reason is shown to that runner alone, in that race, even after the start" with test_tabs {
+  play(() => {
+    River { id, olga, ann, bo, .. } = river()
+    olga.send(removing(olga, id, 1, "Entered twice"))
+    kill()
+    start([])
+
+    for time in ["09:30", "10:01"] {
+      wait_until(time)
+      for path in ["/races/{id}", "/races/{id}/prediction"] {
+        (anns, bos) = (ann.open_tab(path), bo.open_tab(path))
+        expect notices(anns) == [entered_twice] and not bos.screen().contains("Entered twice")
+        for tab in [anns, bos] { tab.close() }
+      }
+    }
+
+    other_id = olga.send(Server.organizing.create(Details { ..details(), starts_at: at("12:00") }))
+    expect notices(ann.open_tab("/races/{other_id}")).is_empty()
   })
 }

@@ -12,7 +12,7 @@ import ./race_day
 import ./races
 import ./results
 import ./rules
-import ./state { Prediction, State, TimeChange }
+import ./state { Prediction, Removal, State, TimeChange }
 import ./timekeepers
 import ./timing { Passing }
 
@@ -105,6 +105,25 @@ pub fn log_is_hidden(
 
   before = copy db
   db.time_log.put((race_id, runner_id, change_id), other)
+  replies_agree(before, db, user, now, race_id, query)
+}
+
+// Nobody else can tell why a runner was removed.
+pub fn removal_is_hidden(
+  edit db: State,
+  user: User,
+  now: Now,
+  race_id: Text,
+  query: Query,
+  runner_id: Text,
+  other: Removal,
+) -> ProofOnly<Bool> fails nothing {
+  claim result
+
+  if user.id == runner_id { return proof_only(true) }
+
+  before = copy db
+  db.removals.put((race_id, runner_id), other)
   replies_agree(before, db, user, now, race_id, query)
 }
 

@@ -20,7 +20,8 @@ view PredictionScreen(id: Text) at "/races/{id}/prediction" in RaceLayout {
   if @race.is_official {
     <p class="empty">"You can't run in a race that you organize or time."</p>
   } else if @race.phase is :entering {
-    <Planner race={@race} plan={@plan}/>
+    // A runner who is removed starts again from a blank form, even if they were typing in it.
+    <Planner key={@race.removed_for is none} race={@race} plan={@plan}/>
   } else if @race.phase is :called_off {
     <p class="empty">"This race has been called off."</p>
   } else {

@@ -33,7 +33,14 @@ pub view RaceLayout(id: Text, children: view()) at "/races/{id}" in Shell {
 
   // The timing screens list these, but someone who may no longer time the race can't open those.
   if not @race.may_time { <UnsavedStamps race={@race}/> }
-  <div class="stack screen">children()</div>
+  <div class="stack screen">
+    if @race.removed_for is some(reason) {
+      <p class="alert warning notes removal" role="status">
+        "You were removed from this race: {reason}"
+      </p>
+    }
+    children()
+  </div>
 }
 
 view Banner(race: Overview) {
