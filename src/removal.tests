@@ -167,3 +167,57 @@ test "the reason is shown to that runner alone, in that race, even after the sta
     expect notices(ann.open_tab("/races/{other_id}")).is_empty()
   })
 }
+
+test "an organizer removes an entry from the start list, once they give a reason" with test_tabs {
+  play(() => {
+    River { id, olga, ann, .. } = river()
+    tab = olga.open_tab("/races/{id}")
+    tab.click("Remove Bo (bib 2)")
+    tab.click("Cancel")
+    tab.click("Remove Ann (bib 1)")
+    tab.type("Reason", " ")
+    tab.click("Remove")
+    expect tab.is_visible("Give a reason of up to 200 characters.") and tab.is_visible("2 runners")
+
+    tab.type("Reason", "Entered twice")
+    tab.set_network(each(:ok, :lost_reply(1)))
+    tab.click("Remove")
+    expect becomes_true(10s, () => not tab.is_visible("Reason"))
+    expect tab.texts(css("tbody td")) == ["2", "Bo", "Remove…"] and tab.is_visible("1 runner")
+    expect notices(ann.open_tab("/races/{id}")) == [entered_twice]
+  })
+}
+
+test "an organizer is told if the entry changes while they're giving their reason" with test_tabs {
+  play(() => {
+    River { id, olga, bo, .. } = river()
+    tab = olga.open_tab("/races/{id}")
+    tab.click("Remove Bo (bib 2)")
+    tab.type("Reason", "Entered twice")
+    bo.send(Server.entering.withdraw(id))
+    cy = enter("Cy", id, steady)
+    expect becomes_true(5s, () => tab.texts(css("tbody td:nth-child(2)")) == ["Ann", "Cy"])
+
+    // A second press doesn't move on to Cy either.
+    for _ in 0..2 {
+      tab.click("Remove")
+      expect tab.has_text(css(".form-error"), changed)
+    }
+
+    expect start_list(cy, id) == ["1 Ann", "2 Cy"] and times_of(cy, id) == steady_times
+  })
+}
+
+test "the start list only offers Remove to a manager, while entries are open" with test_tabs {
+  play(() => {
+    River { id, olga, tim, bo, .. } = river()
+    buttons = css("tbody button")
+    for other in [tim, bo, organizer("Rex"), entered("Ada", :admin, id)] {
+      expect other.open_tab("/races/{id}").count(buttons) == 0
+    }
+
+    expect signed_in("admin").open_tab("/races/{id}").count(buttons) == 3
+    olga.send(Server.organizing.call_off(id))
+    expect olga.open_tab("/races/{id}").count(buttons) == 0
+  })
+}

@@ -1,11 +1,15 @@
 // Who has entered. This is all that's shown of them until the start.
+import calls { Seen }
 import extra/data_table
+import widgets/dialog
 import ../../src/entering { Entrant }
 import ./bib { Bib }
 
-pub view StartList(race_id: Str) {
+pub view StartList(race_id: Str, may_remove: Bool) {
+  // This is a copy of the row that was pressed, so it stays the same if their bib changes hands.
+  var removing: Entrant? = none
   live entrants = Server.entering.start_list(race_id)
-  live columns = [data_table.column("bib", "Bib", width: 88), data_table.column("name", "Runner")]
+  live columns = columns_for(may_remove)
   live table = data_table.table(@entrants, (entrant: Entrant) => "{entrant.bib}", @columns)
 
   <div class="row">
@@ -14,8 +18,58 @@ pub view StartList(race_id: Str) {
   </div>
   <data_table.Table table={@table} label="Start list" cards={false} empty="Nobody has entered yet.">
     view cell(entrant, field) {
-      if field == "bib" { <Bib number={entrant.bib}/> } else { {entrant.name} }
+      match field {
+        "bib" => <Bib number={entrant.bib}/>
+        "name" => "{entrant.name}"
+        else => <button
+          class="ghost small"
+          aria-label="Remove {entrant.name} (bib {entrant.bib})"
+          on.click={@removing = entrant}
+        >
+          "Remove…"
+        </button>
+      }
     }
   </data_table.Table>
   <data_table.Footer table={@table}/>
+  if @removing is some(entrant) {
+    <RemovalDialog race_id={race_id} entrant={entrant} on.close={@removing = none}/>
+  }
+}
+
+fn columns_for(may_remove: Bool) -> List<data_table.Column> {
+  var columns: List<data_table.Column> = [
+    data_table.column("bib", "Bib", width: 88),
+    data_table.column("name", "Runner"),
+  ]
+  if may_remove {
+    columns.push(data_table.actions_column("Remove", width: 112))
+  }
+
+  columns
+}
+
+view RemovalDialog(race_id: Str, entrant: Entrant, on.close) {
+  <dialog.Dialog aria-label="Remove an entry" on.close={on.close()}>
+    <form
+      on.submit={
+        // allow(unchecked-edit): The dialog names a copy, which no refresh changes.
+        await Server.entering.remove(race_id, Seen.of(entrant), form)
+        await on.close()
+      }
+    >
+      <h2>"Remove {entrant.name} (bib {entrant.bib})?"</h2>
+      <label>
+        "Reason"
+        <input name="reason" aria-label="Reason" placeholder="Entered twice" required autofocus/>
+        <small>
+          "Only they will see this. Their prediction is deleted unseen, and they can enter again."
+        </small>
+      </label>
+      <footer>
+        <button type="button" on.click={on.close()}>"Cancel"</button>
+        <button class="danger">"Remove"</button>
+      </footer>
+    </form>
+  </dialog.Dialog>
 }
