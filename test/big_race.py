@@ -96,12 +96,29 @@ def score(predicted, times):
     return sum(abs(later - earlier) for earlier, later in zip(behind, behind[1:]))
 
 
+def enter_and_remove(admin, race):
+    """Has one more runner enter, who's an organizer, and then removes them."""
+    extra = invited_runner(admin, RUNNERS + 1)
+    enter(extra, race, [1] * CHECKPOINTS)
+    entrant = admin.call("entering/start_list", id=race)[-1]
+    admin.call("people/set_role", id=entrant["runner_id"], role="organizer")
+
+    began = time.monotonic()
+    crew = [person["name"] for person in extra.call("people/list") if person.get("crew_of")]
+    assert crew == ["Admin"], crew
+    reason = "é" * 200
+    admin.call("entering/remove", id=race, seen=entrant, reason=reason)
+    assert extra.call("races/overview", id=race)["removed_for"] == reason
+    print(f"Listing the people and removing an entry took {time.monotonic() - began:.3f} s.")
+
+
 def run_race():
     admin, rng = wait_for("the server", signed_in_admin), random.Random(1)
     race = create_race(admin)
     runs = {bib: random_run(rng) for bib in range(1, RUNNERS + 1)}
     for bib, (predicted, _) in runs.items():
         enter(invited_runner(admin, bib), race, predicted)
+    enter_and_remove(admin, race)
 
     def record(checkpoint):
         for bib, (_, times) in runs.items():
