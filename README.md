@@ -7,7 +7,9 @@ It's written in Stet, and needs Node 22.15 or later to test or develop.
 
     ADMIN_EMAIL=you@example.com ADMIN_PASSWORD=a-long-password stet run --watch
 
-Open http://127.0.0.1:8081, sign in as that admin, and press **New race**. Runners create their own accounts, with a code that `stet run` prints in place of mailing it. Appoint timekeepers under the race's **Manage**, and other organizers under **People**. Admins can demote or disable each other.
+Open http://127.0.0.1:8081, sign in as that admin, and press **New race**. Runners create their own accounts, with a code that `stet run` prints in place of mailing it. Appoint timekeepers under the race's **Manage**, and other organizers under **People**. Admins can demote or disable each other. Until the start, whoever manages a race can remove an entry from its start list.
+
+Someone who's entered in a race can't disable its organizer or its timekeepers, change their roles or delete their invitations, until it's final or called off. That goes by the account, so a second account or a friend isn't stopped. Nor is a runner who does it before entering, so look under **Manage**, which marks each timekeeper whose account is disabled.
 
 To try a whole race in a few minutes, enter from a second account, since nobody runs in a race that they organize. Give the course a few checkpoints 0.1 km apart, predict about 0:30 for each, press **Start now**, and tap the runner under **Timing**. A time that's over a minute ahead of the race clock is refused.
 
@@ -26,9 +28,10 @@ Timekeepers should open their checkpoint while they have a signal, and leave it 
 `stet prove` shows these for every input, and for calls that don't panic. It takes Stet's store and sign-in at their word. Predictions lock when the server's clock reaches the start. The server then saves that the race has started, and only from that save are they shown and times accepted. That it makes the save promptly, and after a restart, is only tested.
 
 **No mutation can break these,** including one that's added later (src/rules.stet). They're about changes, so they say nothing of rows that another release saved.
-- Only a runner can make, change or withdraw their prediction, and only before the start. Every entrant has one, with a time for each section. A new entrant gets a bib that nobody else in the race has, and keeps it.
+- Only a runner can make, change or withdraw their prediction, except that whoever may manage the race can remove it along with their entry. None of that happens from the start, or in a race that's called off. Every entrant has a prediction, with a time for each section. A new entrant gets a bib that nobody else in the race has, and keeps it.
+- A runner who is removed is left a reason, which stays until they enter again, and goes then.
 - A start is never put in the past, or put off in its last minute.
-- Once someone has entered, no checkpoint moves. Once a race has started, its start and its course don't change, and it can't be called off.
+- While anyone is entered, no checkpoint moves. Once a race has started, its start and its course don't change, and it can't be called off.
 - The gun is only set while a race is under way and has no times, and to a moment between its start and now.
 - Only an organizer or an admin creates a race. Apart from its starting by itself, only its own organizer or an admin changes it, chooses its timekeepers or disqualifies a runner, and never while they're entered in it.
 - Every timekeeper is a member. So if any organizer deletes an invitation, that person's appointments go too, which is the one exception to the line above.
@@ -38,10 +41,15 @@ Timekeepers should open their checkpoint while they have a signal, and leave it 
 
 **These calls are accepted when they should be, and save what was asked:**
 - A whole prediction from someone who may enter is saved as it was sent, in that race alone, and their form then has those times. A runner can withdraw until the start.
+- Removing an entry works just if its sender may manage the race, entries are open, and the runner who was sent is still entered with that bib and name. That runner's entry and prediction go, their overview of the race then has the reason, and no other entry or prediction changes. That the page sends the runner whom it showed is only tested.
 - A typed time, a press or a correction needs a sender who may time the race, a race that's under way, and a bib and a checkpoint that exist. A new time also has to be in order with the runner's others, and at most a minute ahead of the race clock. Unless the next line refuses it, it's then saved for that runner at that checkpoint, and no other time changes.
 - A press is saved as the whole seconds since the gun that the server has, and is refused if that's under a second or at least 100 hours. Recording never overwrites a time, and a correction only replaces the one that its sender saw.
 - Once a desk's time has been accepted, sending it again succeeds and changes nothing, whatever has happened since. The two lines above are about its first acceptance.
-- A race can be called off until its start. Starting early sets the start to now, and setting the gun sets it to the moment that was sent, or to now if that's sooner. Disqualifying or reinstating changes just that runner's entry. Results are made final just if the organizer saw the current winners and number of unfinished runners. Working those two out from the standings is only tested. Reopening them puts the race back under way.
+- A race can be called off until its start. Starting early sets the start to now, and setting the gun sets it to the moment that was sent, or to now if that's sooner. Disqualifying or reinstating changes just that runner's entry. Results are made final just if the organizer saw the current winners and number of unfinished runners. The winners are just those in the standings who have a score that nobody beats, and the unfinished are those with no finish time who aren't disqualified. Reopening them puts the race back under way.
+
+**A race's crew** (src/people.stet):
+- No call disables someone, sets their role or deletes their invitation if they organize or time a race that its sender is entered in, unless that race is final or called off. That includes inviting them again with another role. src/main.stet keeps any other code from doing those things, or from removing an account, ending its sessions or setting its password or address as staff.
+- That check refuses nobody else. That the calls then work, that the refusal names the race, and what People and Manage show, are only tested.
 
 **Scoring** (share/scoring.stet):
 - A run is cut at just the checkpoints where it was timed, and each piece is compared with the predictions for all of the sections in it. A finisher's pieces add up to their finish time.
@@ -55,8 +63,8 @@ Timekeepers should open their checkpoint while they have a signal, and leave it 
 
 **Secrecy** (src/secrecy.stet):
 - Besides the rules, only two functions can look inside a saved prediction. One gives just the prediction of the user that it's passed, and the other refuses before the start.
-- Until the start is saved, or if the race is called off, someone else's prediction makes no difference to the reply or the refusal of any query about that race, or to the list of races. Nor does a row of its log, for anyone who may not time it.
-- That covers the queries that are listed in the file, which are all of today's that read a race. It leaves out writes, queries about other races, and how long a reply takes. The first two are only tested, by comparing what outsiders are sent for two different secrets, including by the writes that only work after the start.
+- Until the start is saved, or if the race is called off, someone else's prediction makes no difference to the reply or the refusal of any query about that race, or to the list of races. Nor does a row of its log, for anyone who may not time it, or the reason that someone else was removed.
+- That covers the queries that are listed in the file, which are all of today's that read a race. For the list of people, it covers just the part that does. It leaves out writes, queries about other races, and how long a reply takes. The first two are only tested, by comparing what outsiders are sent for two different secrets, including by a removal and by the writes that only work after the start.
 - Once a prediction can be shown, it can't be changed or withdrawn, and its race can't be moved or called off, whatever the clock does and however slow the disk is.
 
 **The desk:**
@@ -69,7 +77,7 @@ Each save checks that a runner's times are in order, and the store checks that n
 
 ## What's only tested
 - That creating and editing a race, and choosing its timekeepers, are accepted and saved as they were typed.
-- Accounts, invitations and roles, and that only staff can tell a member's email address.
+- The rest of accounts, invitations and roles, and that only staff can tell a member's email address.
 - Reading a typed time, and the wording of each refusal.
 - The rest of the page: the figures, the charts, the spreadsheet, and the timekeeper's desk with a bad network or a restart. The sum that corrects a phone's wrong clock is tested, but not on such a phone. A phone whose clock is changed puts its taps out by that much until it next hears the server's time, which takes up to a minute even with a signal.
 - Crashes, disk faults, screens that are out of date, and people acting at once.
