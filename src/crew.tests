@@ -4,7 +4,7 @@ import test_tabs { BrowserTab, css }
 import server/scenarios { TestClient, becomes_true }
 import ./account { address_of, signed_in }
 import ./helpers {
-  River, at_once, entered, river, new_race, recording, refusal, sealing, steady, timekeeper,
+  River, at_once, entered, new_race, recording, refusal, river, sealing, steady, timekeeper,
   wait_until,
 }
 import ./main { play }

@@ -5,7 +5,7 @@ import server/scenarios { TestClient, becomes_true, kill, start }
 import ./account { signed_in }
 import ./entering
 import ./helpers {
-  River, at_once, enter, entered, at, details, organizer, refusal, removing, river, sealing, steady,
+  River, at, at_once, details, enter, entered, organizer, refusal, removing, river, sealing, steady,
   times_of, wait_until,
 }
 import ./main { play }
