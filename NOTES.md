@@ -6,9 +6,9 @@ None.
 ## Rules that always hold
 ### Who may see and do what
 - **A visitor** can join and sign in, and sees no race.
-- **A member** sees every race, its course and who has entered. From its start they see every prediction, time and score. They can enter a race, and change their prediction or withdraw until it starts.
-- **A timekeeper** is a member whom an organizer has appointed to one race. They record, correct and remove its times, and can read every change to each one.
-- **An organizer** creates races and manages their own: the details, the course, the timekeepers, the start list, the start, disqualifications and making the results final. They can time their races too, and invite or disable members.
+- **A member** sees every race, its course and who has entered. From its start they see every prediction, time and score. They can enter a race, and change their prediction or their wave, or withdraw, until it starts.
+- **A timekeeper** is a member whom an organizer has appointed to one race. They record, correct and remove its times, set its real starts, and can read every change to either.
+- **An organizer** creates races and manages their own: the details, the course, the waves, the timekeepers, the start list, the start, disqualifications and making the results final. They can time their races too, and invite or disable members.
 - **An admin** gives out roles, and can manage any race that they aren't running in.
 - **A runner,** whatever their role, can't take away the access of their own race's organizer or timekeepers until it's final or called off. They can't disable them, change their roles or delete their invitations, and the refusal names the race. They can still enable them.
 
@@ -22,7 +22,18 @@ None.
 - While anyone is entered, no checkpoint can be added, removed or moved.
 - Predictions lock at the advertised time, or at an early start, however late the gun is.
 - A start is never put in the past.
-- A race that has started stays started, even if the server's clock is set back. Its start time and its course can't change.
+- A race that has started stays started, even if the server's clock is set back. Its start time, its course and its planned waves can't change.
+
+### Waves and starts
+- A race has 1 to 10 waves, with different names. One leaves at the gun, and each other a different whole number of minutes after it, up to 360.
+- Every entrant is in one of their race's waves. Only they choose or change it, and only before the start. A wave that anyone is in can't be removed.
+- "The start" is the race's, for every wave: entries close then, and all predictions lock and are shown.
+- A runner's start is their separate start if they have one, or else their wave's real start if that's set, or else their wave's planned one.
+- Each of a runner's times is after their start. A time or a change of start that would break this is refused whole.
+- Only those who may time a race set or take back a real start, and only while it's under way. So while the results are final, no start changes.
+- A real start is from 0:00 to a minute ahead of the race clock, and only replaces the start that its sender saw. It changes no time on the race clock.
+- While any real start is set, the gun can't be.
+- Every change to a start is logged for good, with its maker, its moment, the old start and the new. Only those who may time the race can read that.
 
 ### Times
 - Only a race's timekeepers and those who manage it can change its times, and only between the start and the results being made final.
@@ -38,7 +49,8 @@ None.
 ### Scores
 - A runner's score is the sum of their errors, section by section. Running fast in one section never cancels running slow in another.
 - A missed checkpoint merges the sections on either side of it, for that runner alone, with no penalty. They're then scored as one section.
-- A finisher's section times add up to their finish time.
+- A runner's first section and finish time count from their own start, so a finisher's section times add up to the time from their start to the finish.
+- Two runners with the same prediction, who take the same times over the same sections, get the same score, whenever each started. All waves are ranked together.
 - Only finishers are ranked, by the smallest total. Nobody is placed behind someone with a larger total, and equal totals share a place.
 - While the results are final, no time, score or place changes.
 
@@ -52,18 +64,24 @@ None.
 - Removing an entry needs a confirmation, and a reason of up to 200 characters. It's refused if that runner's bib or name has changed since it was shown.
 - Each of a race's screens tells a member who was removed from it, and why, until they enter again. They can do that from a blank form, as any new entrant.
 - Checkpoints can still be renamed after someone has entered.
+- A race begins with one wave, called Wave 1. Waves are listed in the order that they leave, and are saved together, so the one at the gun can be removed or put later if another takes its place. Two names that differ only in case or in the spaces around them count as the same.
+- With several waves, a runner has to choose one, and none is chosen for them. If theirs is removed before they seal, they're refused and asked to choose again, even if only one is left.
+- The start list only names waves if there are several. So does a runner's banner, unless their start isn't at the gun. It gives their own start, in the time of day.
 - A race starts by itself at its advertised time, or earlier if its organizer says so. The race clock is the server's, whatever a device's own clock says.
 - Predictions are shown, and times are accepted, once the server has saved the start, which normally takes a moment.
 - An open desk starts at the start time that it last heard of, with or without a signal, and takes no times before then. The banner above each of a race's screens does the same. Both go by the server's clock, or by the device's if the server has never told it the time.
-- After a late gun, the organizer can set the race clock back, but not to before the start, and only while no time has been recorded.
-- Times are whole seconds since the gun. One that's more than a minute ahead of the race clock is refused.
+- After a late gun, the organizer can set the race clock back, but not to before the start, and only while no time has been recorded and no real start is set. After that, they set when each wave really left.
+- Real starts are set under **Starts**. **Now** is the whole seconds from the gun to the press, however long it takes to arrive.
+- A real start that equals the planned one still counts as set, until it's put back. A separate start stays where it is when its wave's moves.
+- Times are whole seconds since the gun, whatever a runner's wave. One that's more than a minute ahead of the race clock is refused. So is one that isn't after the runner's start, and the refusal gives that start on the race clock.
 - Recording never overwrites a time. If two timekeepers record the same runner, the first stands and the second is told.
 - A tap, or a bib without a time, is saved as the whole seconds to the press from the gun that the server has when it saves it. A press that isn't at least a second after that gun is refused. A typed time is saved as typed.
 - A time stays on the device until the server has it or the timekeeper discards it, and a refused one keeps its reason. Someone who may no longer time the race sees theirs on each of its screens. Meanwhile a press is shown by the gun that the desk last heard of, with a minus if it was before that.
 - A runner can't be tapped while a time of theirs is waiting to be saved, and can be once it's refused.
 - A desk lists its checkpoint's last twelve changes. Every change to one runner's time there is shown on opening that time, or on finding the runner under **Who changed a time?**, which also works for a removed time and once the results are final. Reading them records nothing.
-- A pace under two minutes a kilometer is flagged as a likely mistake, in a prediction or at a checkpoint, but isn't refused.
-- A finisher is anyone with a time at the last checkpoint. The others are listed after them by how far they got, with their error so far in brackets. The standings show how many checkpoints each runner was missed at.
+- A pace under two minutes a kilometer is flagged as a likely mistake, in a prediction or at a checkpoint, but isn't refused. At a runner's first recorded checkpoint, it counts from their own start.
+- A finisher is anyone with a time at the last checkpoint. The others are listed after them by how far they got, with their error so far in brackets. The standings and the podium show how many checkpoints each runner was missed at, on a phone too.
+- Until a runner's start comes, the standings give its time of day. A runner's page and the spreadsheet give their wave, and their start on the race clock, even in a race with one wave. The spreadsheet's times count from that start, and the page's **Race clock** column from the gun.
 - An organizer can disqualify a runner, as for wearing a watch, with a reason that every member sees. The runner keeps their times and gets no place. That can be undone.
 - Results are provisional until the organizer makes them final. The organizer can reopen them, which unlocks the times and never the predictions.
 - Manage marks each timekeeper whose account is disabled.
