@@ -33,6 +33,19 @@ test "an organizer creates a race, and members find it on the first screen" with
   })
 }
 
+test "the organizer only gets a card of their own if the race has notes" with test_tabs {
+  play(() => {
+    olga = organizer()
+    tab = olga.open_tab("/races/{new_race(olga)}")
+    expect tab.texts(css(".card h2")) == ["The course"] and tab.is_visible("Organized by Olga")
+
+    id = olga.send(Server.organizing.create(Details { ..details(), about: "Bring water." }))
+    tab.visit("/races/{id}")
+    expect tab.texts(css(".card h2")) == ["The course", "Organized by Olga"]
+    expect tab.texts(css(".card .notes")) == ["Bring water."]
+  })
+}
+
 test "races are listed by their start, and move up once they're under way" with test_tabs {
   play(() => {
     olga = organizer()

@@ -64,6 +64,21 @@ test "the slowest finisher wins, a tie shares its place, and only finishers are 
   })
 }
 
+test "the podium and a phone's standings say who was missed at a checkpoint" with test_tabs {
+  play(() => {
+    race = run_race()
+    _ = race.olga.send(correcting(race.id, 0, 1, "40:00", ""))
+    _ = race.olga.send(correcting(race.id, 2, 1, "2:03:00", ""))
+    tab = race.ann.open_tab("/races/{race.id}")
+    expect tab.texts(css(".podium .missed")) == ["Missed at 1 checkpoint"]
+      and tab.has_text(css(".podium li:has(.missed)"), "Cy")
+
+    tab.resize(390, 800)
+    expect tab.texts(css("tr:has(.missed) .runner")) == ["Cy", "Ann"]
+    expect tab.texts(css("td .missed")) == ["Missed at 1 checkpoint", "Missed at 2 checkpoints"]
+  })
+}
+
 test "a runner's strip has a bar for each stretch, up for fast and down for slow" with test_tabs {
   play(() => {
     race = run_race()

@@ -34,11 +34,14 @@ view About(race: Overview) {
   <div class="card stack">
     <h2>"The course"</h2>
     <CourseLine course={race.course}/>
+    if race.about.is_blank() { <p class="muted">"Organized by {race.organizer}"</p> }
   </div>
-  <div class="card stack tight">
-    <h2>"Organized by {race.organizer}"</h2>
-    if not race.about.is_blank() { <p class="notes">{race.about}</p> }
-  </div>
+  if not race.about.is_blank() {
+    <div class="card stack tight">
+      <h2>"Organized by {race.organizer}"</h2>
+      <p class="notes">{race.about}</p>
+    </div>
+  }
 }
 
 view Invitation(race: Overview) {

@@ -32,4 +32,8 @@
 .runner, .you { margin-inline-start: 0.5rem }
 
 /* The legend explains the strips, which a phone leaves out. */
-@media (max-width: 40rem) { .legend { display: none } }
+@media (max-width: 40rem) {
+  .legend { display: none }
+  .missed { display: block; font-weight: 400 }
+  :global(td):has(.missed) { text-align: end }
+}

@@ -7,7 +7,7 @@ import ../../src/results { Standing }
 import ./bib { Bib }
 import ./error_strip { ErrorStrip }
 import ./results_sheet
-import ./wording { ordinal, whereabouts }
+import ./wording { missed_text, ordinal, whereabouts }
 
 pub view Standings(race: Overview, all: List<Standing>) {
   live finished = all.count(standing => standing.finish is not none)
@@ -39,6 +39,9 @@ view Podium(race: Overview, leaders: [Standing]) {
           <div>
             <a href="/races/{race.id}/runners/{leader.bib}">{leader.name}</a>
             <small class="muted">"Ran {clock_text(leader.finish else 0)}"</small>
+            if leader.missed > 0 {
+              <small class="warning missed">{missed_text(leader)}</small>
+            }
           </div>
           <div class="score">
             <b>{clock_text(leader.score else 0)}</b>
@@ -89,6 +92,11 @@ view Cell(race: Overview, standing: Standing, field: Str) {
       <Bib number={standing.bib}/>
       <a class="row-link runner" href="/races/{race.id}/runners/{standing.bib}">{standing.name}</a>
       if standing.bib == race.my_bib { <span class="badge primary you">"You"</span> }
+
+      // A phone has no room for the column of missed checkpoints.
+      if standing.missed > 0 {
+        <small class="warning missed narrow-only">{missed_text(standing)}</small>
+      }
     }
     "score" => if standing.score is some(score) {
       <b>{clock_text(score)}</b>

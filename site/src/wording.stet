@@ -26,6 +26,10 @@ pub fn whereabouts(race: Overview, standing: Standing) -> Text {
   "Passed {race.course[latest.last].name}"
 }
 
+pub fn missed_text(standing: Standing) -> Text {
+  "Missed at {standing.missed.with_noun("checkpoint", "checkpoints")}"
+}
+
 pub fn error_so_far(standing: Standing) -> Text {
   if standing.stretches.is_empty() { return "–" }
   "({clock_text(scoring.total_error(standing.stretches))})"
