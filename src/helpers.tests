@@ -4,6 +4,7 @@ import tasks
 import time
 import server/scenarios { Call, TestClient, wait }
 import ../share/clock { ClockTime }
+import ../share/waves { Wave }
 import ./account { joined, signed_in }
 import ./entering { Plan }
 import ./people { invited }
@@ -44,6 +45,15 @@ pub fn organizer(name: Str = "Olga") -> TestClient { invited(name, :organizer).0
 
 pub fn new_race(organizer: TestClient) -> Text {
   organizer.send(Server.organizing.create(details()))
+}
+
+pub const early_wave = Wave { id: 0, name: "Early", minutes: 0 }
+pub const main_wave = Wave { id: 1, name: "Main", minutes: 60 }
+
+// The call that a manager would make to replace the waves that they now see.
+pub fn planning(manager: TestClient, race_id: Str, waves: List<Wave>) -> ExportCall<List<Wave>> {
+  saved = manager.send(Server.races.overview(race_id)).waves
+  Server.organizing.set_waves(race_id, Edit.of(saved, waves))
 }
 
 pub const steady: [Str] = ["1:00:00", "1:00:00", "1:00:00", "1:15:00"]

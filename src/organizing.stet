@@ -1,9 +1,11 @@
 // Creating a race, and changing it until it starts.
 import calls { Edit }
+import unicode
 import server/backend { Now, Staff, Tx, User }
 import ../share/course {
   Checkpoint, CheckpointName, Course, Distance, max_checkpoints, same_distances,
 }
+import ../share/waves { Wave, Waves, max_waves }
 import ./access
 import ./race { About, Place, Race, RaceName }
 import ./state { State }
@@ -60,6 +62,20 @@ export mutation update(edit db: State, edit tx: Tx, id: Text, change: Edit<Detai
   Details(changed)
 }
 
+// Adds, renames, retimes and removes waves, all at once. They may be in any order.
+export mutation set_waves(
+  edit db: State,
+  edit tx: Tx,
+  id: Text,
+  change: Edit<List<Wave>>,
+) -> List<Wave> {
+  race = access.race_to_manage(db, tx.user_id, tx.role, id)
+  race.check_phase(:entering, tx.now)
+  waves = read_waves(change.over(race.waves))
+  db.races.put(id, Race { ..race, waves })
+  waves
+}
+
 // A race that's called off never starts, so its predictions stay private.
 export mutation call_off(edit db: State, edit tx: Tx, id: Text) {
   claim succeeds
@@ -108,4 +124,25 @@ fn read_course(rows: [CheckpointRow]) -> Course {
   checkpoints = rows.map(row => Checkpoint { name: row.name, km: row.km })
   Course.of(checkpoints.sorted_by(checkpoint => checkpoint.km.units))
     else fail calls.invalid("Two checkpoints are at the same distance. Move or remove one.")
+}
+
+fn read_waves(typed: [Wave]) -> Waves {
+  if typed.size > max_waves {
+    fail calls.invalid("A race can have up to {max_waves} waves.")
+  }
+
+  if not typed.any(wave => wave.minutes == 0) {
+    fail calls.invalid("One wave has to leave at the gun, which is 0 minutes after it.")
+  }
+
+  if Set.of(typed.map(wave => wave.minutes)).size < typed.size {
+    fail calls.invalid("Two waves leave at the same time. Retime or remove one.")
+  }
+
+  if Set.of(typed.map(wave => unicode.name_key(wave.name))).size < typed.size {
+    fail calls.invalid("Two waves have the same name. Rename or remove one.")
+  }
+
+  Waves.of(typed.sorted_by(wave => wave.minutes))
+    else fail calls.invalid("Two waves have the same id. Reload the page and try again.")
 }

@@ -3,6 +3,7 @@ import calls
 import ../share/clock { Seconds }
 import ../share/course { Course }
 import ../share/phase { Phase }
+import ../share/waves { Wave, Waves }
 
 pub type RaceName = Text
   where not it.is_blank() and it.char_count() <= 80, "Enter a name of up to 80 characters."
@@ -24,7 +25,8 @@ pub data Race {
   starts_at: Moment,
   course: Course,
   status: Status = :on,
-  gun_delay: Duration = 0s,  // How long after `starts_at` the runners really set off.
+  gun_delay: Duration = 0s,  // How long after `starts_at` the gun really went.
+  waves: Waves = [Wave { id: 0, name: "Wave 1", minutes: 0 }],
 }
 
 // The race clock counts from this.

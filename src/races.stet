@@ -2,6 +2,7 @@
 import server/backend { Now, User }
 import ../share/course { Checkpoint }
 import ../share/phase { Phase }
+import ../share/waves { Wave }
 import ./access
 import ./account
 import ./race { Race }
@@ -17,6 +18,7 @@ pub data Overview {
   starts_at: Moment,
   gun_at: Moment,
   course: List<Checkpoint>,
+  waves: List<Wave>,
   phase: Phase,
   entrants: Int,
   has_times: Bool,
@@ -37,6 +39,7 @@ fn describe(db: State, user: User, now: Moment, id: Str, race: Race) -> Overview
     starts_at: race.starts_at,
     gun_at: race.gun_at(),
     course: race.course,
+    waves: race.waves,
     phase: race.phase(now),
     entrants: access.entrant_count(db, id),
     has_times: access.has_times(db, id),

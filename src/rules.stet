@@ -92,6 +92,13 @@ pub fn fixed_distances(before: State, after: State, _tx: Tx) -> Bool {
   })
 }
 
+pub fn fixed_waves(before: State, after: State, tx: Tx) -> Bool {
+  after.races.all_changes(before.races, (_, old_race, new_race) => {
+    was = old_race else return true
+    new_race?.waves == was.waves or was.phase(tx.now) is :entering
+  })
+}
+
 // ## Entries and predictions
 
 pub fn sealed_predictions(before: State, after: State, tx: Tx) -> Bool {

@@ -4,6 +4,7 @@ import server/private_rows { Private }
 import server/saved_state
 import ../share/clock { Seconds }
 import ../share/course { Checkpoint, Course }
+import ../share/waves { Wave }
 import ./race { Race, Status }
 import ./state { Entry, Prediction, Removal, TimeChange, Timekeeper }
 import ./times { Times }
@@ -19,6 +20,7 @@ fn olgas_race() -> Race {
     about: "",
     starts_at: start,
     course: [Checkpoint { name: "Mill", km: 20 }, Checkpoint { name: "Finish", km: 42.195 }],
+    waves: [Wave { id: 0, name: "Early", minutes: 0 }, Wave { id: 1, name: "Main", minutes: 60 }],
   }
 }
 
@@ -208,6 +210,17 @@ test "no checkpoint moves once someone has entered" {
   expect broken("olga", early, db => change_race(edit db, it => it.course = renamed)) == ""
   expect broken("olga", early, db => change_race(edit db, it => it.course = moved))
     .contains("no checkpoint moves")
+}
+
+fn keep_wave(edit db: State, id: Int) {
+  change_race(edit db, it => it.waves = [Wave { id, name: "Only", minutes: 0 }])
+}
+
+test "a race's waves only change before its start" {
+  rule = "waves only change"
+  expect broken("olga", early, db => keep_wave(edit db, 0)) == ""
+  expect broken("tim", early, db => keep_wave(edit db, 0)).contains("changes a race")
+  expect broken("olga", start, db => keep_wave(edit db, 0)).contains(rule)
 }
 
 test "only its runner changes a prediction, and only before the start" {

@@ -163,6 +163,12 @@ pub State is saved_state.Stored {
     )
     proved require fixed_distances
 
+    fixed_waves = tx.keeps_rule(
+      "a race's waves only change before its start",
+      rules.fixed_waves(before, after, tx),
+    )
+    proved require fixed_waves
+
     sealed_predictions = tx.keeps_rule(
       "only its runner changes a prediction, or a manager removes it, and only before the start",
       rules.sealed_predictions(before, after, tx),

@@ -10,6 +10,7 @@ import ./race_fields { CheckpointFields, DetailFields }
 import ./race_layout { RaceLayout }
 import ./result_controls { ResultControls }
 import ./timekeeper_list { TimekeeperList }
+import ./wave_editor { WaveEditor }
 
 view ManageScreen(id: Text) at "/races/{id}/manage" in RaceLayout {
   live race = await Server.races.overview(id)
@@ -22,7 +23,10 @@ view ManageScreen(id: Text) at "/races/{id}/manage" in RaceLayout {
     <p class="empty">"This race has been called off."</p>
   } else {
     <div class="columns">
-      if @race.phase is :entering { <StartControls race={@race}/> }
+      if @race.phase is :entering {
+        <StartControls race={@race}/>
+        <WaveEditor race={@race}/>
+      }
       if @race.phase.has_started() { <ResultControls race={@race} outcome={@outcome}/> }
       if @race.phase is :running and not @race.has_times { <GunControls race={@race}/> }
       <TimekeeperList race_id={id} appointed={@appointed}/>
