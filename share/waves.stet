@@ -33,3 +33,10 @@ fn are_distinct(waves: [Wave]) -> Bool {
 
   true
 }
+
+pub fn with_id(waves: [Wave], id: Int) -> Wave? {
+  claim (result is none) == every wave in waves { wave.id != id }
+  claim if result is some(wave) { wave.id == id and waves.has(wave) }
+
+  waves.first_where(wave => wave.id == id)
+}

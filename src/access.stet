@@ -96,6 +96,10 @@ pub fn own_removal(db: State, user: User, race_id: Str) -> Removal? {
 
 pub fn entrant_count(db: State, race_id: Str) -> Int { db.entries.count_under(race_id) }
 
+pub fn wave_size(db: State, race_id: Str, wave_id: Int) -> Int {
+  db.entries.count_by(it => it.wave, (race_id, wave_id))
+}
+
 pub fn is_official(db: State, user_id: Str, race_id: Str) -> Bool {
   claim if db.races.row(race_id)?.organizer_id == user_id { result }
   claim if db.timekeepers.row((race_id, user_id)) is not none { result }

@@ -6,30 +6,33 @@ import server/private_rows { Private }
 import ../share/clock { ClockTime, Seconds }
 import ../share/course { Checkpoint, Distance }
 import ../share/phase { Phase }
+import ../share/waves { Wave }
 import ./access
 import ./account
+import ./race { Race }
 import ./state { Entry, InRace, Prediction, Reason, Removal, State }
 
 // A section goes by the distance at which it ends. So if the course changes while someone is
 // filling in their plan, their times can't be taken for those of other sections.
 pub data PlannedSection { key ends_at: Distance, time: ClockTime? }
 
-// A prediction as the form has it. It's blank until the runner has entered.
-pub data Plan { sections: List<PlannedSection> }
+// A prediction as the form has it. It's blank until the runner has entered, and has no wave if
+// the race has only one.
+pub data Plan { sections: List<PlannedSection>, wave_id: Int? = none }
 
-fn Plan.new(course: [Checkpoint], prediction: Prediction?) -> Plan {
+fn Plan.new(race: Race, entry: Entry?, prediction: Prediction?) -> Plan {
   var sections = List<PlannedSection>()
-  for i, checkpoint in course {
+  for i, checkpoint in race.course {
     time = prediction.map(sealed => ClockTime { seconds: sealed.sections[i] })
     sections.push(PlannedSection { ends_at: checkpoint.km, time })
   }
 
-  Plan { sections }
+  Plan { sections, wave_id: if race.waves.size > 1 { entry?.wave_id } else { none } }
 }
 
 // Whoever may remove an entry also gets its runner's id, since a bib can pass to someone else, and
 // two runners can have the same name.
-pub data Entrant { bib: Int, name: Text, runner_id: Text? = none }
+pub data Entrant { bib: Int, name: Text, wave_id: Int = 0, runner_id: Text? = none }
 
 pub Entrant is fields.Fields
 
@@ -38,6 +41,7 @@ export query start_list(user: User, db: State, id: Text) -> List<Entrant> {
   access.entries(db, id).map(((runner_id, entry)) => Entrant {
     bib: entry.bib,
     name: account.name_of(db, runner_id),
+    wave_id: entry.wave_id,
     runner_id: if may_remove { runner_id } else { none },
   })
 }
@@ -54,10 +58,10 @@ export query my_plan(user: User, db: State, id: Text) -> Plan {
     }
   }
 
-  Plan(access.race(db, id).course, access.own_prediction(db, user, id))
+  Plan(access.race(db, id), access.entry(db, id, user.id), access.own_prediction(db, user, id))
 }
 
-// Enters the race, or replaces the prediction of someone who has already entered.
+// Enters the race, or replaces the prediction and the wave of someone who has already entered.
 export mutation seal(
   user: User,
   edit db: State,
@@ -67,9 +71,16 @@ export mutation seal(
 ) -> Plan {
   // It's saved as it was typed, and in this race alone.
   claim if succeeds {
-    result == change.over(my_plan(user, old db, id))
+    result.sections == change.over(my_plan(user, old db, id)).sections
       and access.sealed_by(db, id, tx.user_id) is some(sealed)
       and spells(result, sealed.sections)
+  }
+
+  // They're put in the wave that they chose, and never in another.
+  claim if succeeds {
+    db.races.row(id) is some(saved)
+      and db.entries.row((id, tx.user_id)) is some(entry)
+      and chooses(change.over(my_plan(user, old db, id)), saved.waves, entry.wave_id)
   }
 
   claim db.predictions.differs_only_at((old db).predictions, (id, tx.user_id))
@@ -86,20 +97,29 @@ export mutation seal(
       and saved.phase(tx.now) is :entering
       and not access.is_official(old db, tx.user_id, id)
       and change.over(my_plan(user, old db, id)) returns typed
-      and is_whole(typed, saved.course) {
+      and is_whole(typed, saved.course)
+      and (any wave in saved.waves { chooses(typed, saved.waves, wave.id) }) {
     succeeds
   }
 
   race = access.race_to_enter(db, tx.user_id, id)
   race.check_phase(:entering, tx.now)
-  plan = change.over(Plan(race.course, access.own_prediction(db, user, id)))
+  plan = change.over(my_plan(user, db, id))
   prediction = Prediction { sections: read_times(plan, race.course) }
+  wave_id = read_wave(plan, race.waves)
 
   key = (id, tx.user_id)
-  if not db.entries.has(key) { db.entries.insert(key, Entry { bib: next_bib(db, id) }) }
+  was = db.entries.get(key) else Entry { bib: next_bib(db, id) }
+  db.entries.put(key, Entry { ..was, wave_id })
   db.removals.remove(key)
   db.predictions.put(key, Private(tx.user_id, prediction))
-  plan
+  Plan { ..plan, wave_id: if race.waves.size > 1 { wave_id } else { none } }
+}
+
+// The race has this wave, and either the plan names it or there's nothing to choose between.
+spec fn chooses(plan: Plan, all: [Wave], wave_id: Int) -> Bool {
+  all.any(wave => wave.id == wave_id)
+    and (plan.wave_id == wave_id or (plan.wave_id is none and all.size == 1))
 }
 
 // The plan has just these times, in this order.
@@ -132,6 +152,16 @@ fn read_times(plan: Plan, course: [Checkpoint]) -> List<Seconds> {
   }
 
   times
+}
+
+fn read_wave(plan: Plan, all: [Wave]) -> Int {
+  if plan.wave_id is some(id) {
+    if waves.with_id(all, id) is some(wave) { return wave.id }
+    fail calls.invalid("That wave has been removed. Choose another.", field: "wave_id")
+  }
+
+  [only] = all else fail calls.invalid("Choose a wave.", field: "wave_id")
+  only.id
 }
 
 fn next_bib(db: State, race_id: Str) -> Int {
@@ -176,7 +206,9 @@ export mutation remove(edit db: State, edit tx: Tx, id: Text, seen: Seen<Entrant
     fail calls.not_found(changed)
   }
 
-  current = Entrant { bib: entry.bib, name: account.name_of(db, runner_id), runner_id }
+  // It's the same entry, whichever wave it has moved to.
+  name = account.name_of(db, runner_id)
+  current = Entrant { bib: entry.bib, name, wave_id: seen.value.wave_id, runner_id }
   seen.check_unchanged(current, message: changed)
 
   key = (id, runner_id)

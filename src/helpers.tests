@@ -59,17 +59,18 @@ pub fn planning(manager: TestClient, race_id: Str, waves: List<Wave>) -> ExportC
 pub const steady: [Str] = ["1:00:00", "1:00:00", "1:00:00", "1:15:00"]
 
 // The call that a runner's form would make, with these times typed into it.
-pub fn sealing(runner: TestClient, race_id: Str, times: [Str]) -> ExportCall<Plan> {
+pub fn sealing(runner: TestClient, race_id: Str, times: [Str], wave: Wave? = none) -> ExportCall<Plan> {
   saved = runner.send(Server.entering.my_plan(race_id))
   var plan = copy saved
   for i, time in times { plan.sections[i].time = ClockTime.read(time) }
+  if wave is some(chosen) { plan.wave_id = chosen.id }
   Server.entering.seal(race_id, Edit.of(saved, plan))
 }
 
 // Has someone join, and enter with this prediction.
-pub fn enter(name: Str, race_id: Str, times: [Str]) -> TestClient {
+pub fn enter(name: Str, race_id: Str, times: [Str], wave: Wave? = none) -> TestClient {
   runner = joined(name)
-  _ = runner.send(sealing(runner, race_id, times))
+  _ = runner.send(sealing(runner, race_id, times, wave))
   runner
 }
 
@@ -112,6 +113,25 @@ pub fn river() -> River {
   id = new_race(olga)
   (ann, bo) = (enter("Ann", id, steady), enter("Bo", id, steady))
   River { id, tim: timekeeper("Tim", olga, id), olga, ann, bo }
+}
+
+pub data InWaves {
+  id: Text,
+  olga: TestClient,
+  tim: TestClient,
+  ann: TestClient,
+  bo: TestClient,
+  cy: TestClient,
+}
+
+// A race that's still to start. Ann has bib 1 and is in Early, and Bo and Cy are in Main.
+pub fn in_waves() -> InWaves {
+  olga = organizer()
+  id = new_race(olga)
+  _ = olga.send(planning(olga, id, [early_wave, main_wave]))
+  ann = enter("Ann", id, steady, early_wave)
+  (bo, cy) = (enter("Bo", id, steady, main_wave), enter("Cy", id, steady, main_wave))
+  InWaves { id, tim: timekeeper("Tim", olga, id), olga, ann, bo, cy }
 }
 
 // Has someone with this role enter.

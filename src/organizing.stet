@@ -72,6 +72,11 @@ export mutation set_waves(
   race = access.race_to_manage(db, tx.user_id, tx.role, id)
   race.check_phase(:entering, tx.now)
   waves = read_waves(change.over(race.waves))
+  removed = race.waves.filter(was => not waves.any(wave => wave.id == was.id))
+  if removed.first_where(wave => access.wave_size(db, id, wave.id) > 0) is some(wave) {
+    fail calls.invalid("{wave.name} has runners in it, so it can't be removed.")
+  }
+
   db.races.put(id, Race { ..race, waves })
   waves
 }

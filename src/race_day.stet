@@ -151,8 +151,8 @@ spec fn disqualifies_just(before: State, after: State, id: Str, bib: Int, reason
   every race_id: Text, runner_id: Text {
     was = before.entries.row((race_id, runner_id))
     after.entries.row((race_id, runner_id))
-      == if race_id == id and was?.bib == bib {
-        Entry { bib, disqualified_for: reason }
+      == if race_id == id and was is some(entry) and entry.bib == bib {
+        Entry { ..entry, disqualified_for: reason }
       } else {
         was
       }

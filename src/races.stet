@@ -23,6 +23,7 @@ pub data Overview {
   entrants: Int,
   has_times: Bool,
   my_bib: Int?,
+  my_wave_id: Int?,
   removed_for: Text?,  // Why their entry was removed, until they enter again.
   is_official: Bool,
   may_time: Bool,
@@ -30,6 +31,7 @@ pub data Overview {
 }
 
 fn describe(db: State, user: User, now: Moment, id: Str, race: Race) -> Overview {
+  entry = access.entry(db, id, user.id)
   Overview {
     id,
     name: race.name,
@@ -43,7 +45,8 @@ fn describe(db: State, user: User, now: Moment, id: Str, race: Race) -> Overview
     phase: race.phase(now),
     entrants: access.entrant_count(db, id),
     has_times: access.has_times(db, id),
-    my_bib: access.entry(db, id, user.id)?.bib,
+    my_bib: entry?.bib,
+    my_wave_id: entry?.wave_id,
     removed_for: access.own_removal(db, user, id)?.reason,
     is_official: access.is_official(db, user.id, id),
     may_time: access.may_time(db, user.id, user.role, id),

@@ -128,6 +128,32 @@ pub fn own_entries(before: State, after: State, tx: Tx) -> Bool {
   })
 }
 
+pub fn own_waves(before: State, after: State, tx: Tx) -> Bool {
+  after.entries.all_changes(before.entries, ((race_id, runner_id), old_entry, new_entry) => {
+    was = old_entry else return true
+    entry = new_entry else return true
+    entry.wave_id == was.wave_id
+      or (runner_id == tx.user_id and is_in_phase(before, race_id, :entering, tx.now))
+  })
+}
+
+pub fn known_waves(before: State, after: State, _tx: Tx) -> Bool {
+  after.entries.all_changes(before.entries, ((race_id, _), old_entry, new_entry) => {
+    entry = new_entry else return true
+    old_entry?.wave_id == entry.wave_id or has_wave(after.races.get(race_id), entry.wave_id)
+  })
+    and after.races.all_changes(before.races, (id, old_race, new_race) => {
+      was = old_race else return true
+      was.waves.all(wave => {
+        has_wave(new_race, wave.id) or after.entries.count_by(it => it.wave, (id, wave.id)) == 0
+      })
+    })
+}
+
+fn has_wave(race: Race?, wave_id: Int) -> Bool {
+  race is some(it) and it.waves.any(wave => wave.id == wave_id)
+}
+
 pub fn explained_removals(before: State, after: State, tx: Tx) -> Bool {
   after.entries.all_changes(before.entries, (key, old_entry, new_entry) => {
     if old_entry is none { return not after.removals.has(key) }
@@ -150,7 +176,7 @@ pub fn fair_disqualifications(before: State, after: State, tx: Tx) -> Bool {
   after.entries.all_changes(before.entries, ((race_id, _), old_entry, new_entry) => {
     entry = new_entry else return true
     was = old_entry else return entry.disqualified_for is none
-    was == entry
+    was.disqualified_for == entry.disqualified_for
       or (access.may_manage(before, tx.user_id, tx.role, race_id)
         and is_in_phase(before, race_id, :running, tx.now))
   })

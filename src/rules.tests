@@ -269,6 +269,24 @@ test "only its organizer or an admin removes a race's entry, and only before the
   expect broken_from(admin_runs, "admin", early, db => remove(edit db, "ann")).contains(rule)
 }
 
+fn move_ann(edit db: State, wave_id: Int) {
+  db.entries.put(("race", "ann"), Entry { bib: 1, wave_id })
+}
+
+test "only a runner changes their wave, and only before the start" {
+  rule = "changes their wave"
+  expect broken("ann", early, db => move_ann(edit db, 1)) == ""
+  expect broken("ann", start, db => move_ann(edit db, 1)).contains(rule)
+  expect broken(each("bo", "tim", "olga"), each(early, start), db => move_ann(edit db, 1))
+    .contains(rule)
+}
+
+test "every entrant is in one of their race's waves" {
+  rule = "in one of their race's waves"
+  expect broken("ann", early, db => move_ann(edit db, 2)).contains(rule)
+  expect broken("olga", early, db => keep_wave(edit db, 1)).contains(rule)
+}
+
 test "a runner who is removed has a reason, until they enter again" {
   rule = "has a reason"
   expect broken("olga", early, db => withdraw(edit db, "ann")).contains(rule)

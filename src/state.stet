@@ -28,12 +28,16 @@ pub RaceIndexes is store.Indexes<Text, Race> {
 pub type Reason = Text
   where not it.is_blank() and it.char_count() <= 200, "Give a reason of up to 200 characters."
 
-pub data Entry { bib: Int, disqualified_for: Reason? = none }
+// The default `wave_id` is that of the one wave that a race begins with.
+pub data Entry { bib: Int, disqualified_for: Reason? = none, wave_id: Int = 0 }
 
-pub data EntryIndexes { bib: store.Index<(Text, Int)> }
+pub data EntryIndexes { bib: store.Index<(Text, Int)>, wave: store.Index<(Text, Int)> }
 
 pub EntryIndexes is store.Indexes<InRace, Entry> {
-  fn add_keys(edit self, key: InRace, entry: Entry) { @bib.add_unique((key.0, entry.bib)) }
+  fn add_keys(edit self, key: InRace, entry: Entry) {
+    @bib.add_unique((key.0, entry.bib))
+    @wave.add((key.0, entry.wave_id))
+  }
 }
 
 // Why someone's entry was removed. It's kept until they enter again.
@@ -186,6 +190,18 @@ pub State is saved_state.Stored {
       rules.own_entries(before, after, tx),
     )
     proved require own_entries
+
+    own_waves = tx.keeps_rule(
+      "only a runner changes their wave, and only before the start",
+      rules.own_waves(before, after, tx),
+    )
+    proved require own_waves
+
+    known_waves = tx.keeps_rule(
+      "every entrant is in one of their race's waves",
+      rules.known_waves(before, after, tx),
+    )
+    proved require known_waves
 
     explained_removals = tx.keeps_rule(
       "a runner who is removed has a reason, until they enter again",

@@ -7,10 +7,12 @@ import widgets/dialog
 import widgets/toasts
 import ../../share/clock { ClockTime, Seconds, clock_text, is_superhuman, pace_text }
 import ../../share/course { Checkpoint, km_text, section_meters, stretch_name, total_meters }
+import ../../share/waves
 import ../../src/entering { Plan }
 import ../../src/races { Overview }
 import ./pace_chart { PaceChart }
 import ./race_layout { RaceLayout }
+import ./wording { time_of_day }
 
 view PredictionScreen(id: Text) at "/races/{id}/prediction" in RaceLayout {
   live race = await Server.races.overview(id)
@@ -66,6 +68,7 @@ view Planner(race: Overview, plan: Plan) {
           toasts.show("Your prediction is sealed.", kind: :success)
         }
       >
+        <WaveField plan={edit @draft} race={race}/>
         <SectionFields plan={edit @draft} course={race.course} times={@times}/>
         <footer>
           <button class="primary">
@@ -87,13 +90,36 @@ view Planner(race: Overview, plan: Plan) {
   </div>
 }
 
+// If the chosen wave is removed, this stays until they choose again, even if only one is left.
+view WaveField(edit plan: Draft<Plan>, race: Overview) {
+  live chosen = @plan.wave_id.value()
+
+  if race.waves.size > 1 or @chosen is not none {
+    <div>
+      <label>
+        "Your wave"
+        <select aria-label="Your wave" value={edit @plan.wave_id}>
+          <option value="">"Choose a wave"</option>
+          if @chosen is some(id) and waves.with_id(race.waves, id) is none {
+            <option value="{id}">"A wave that has been removed"</option>
+          }
+          for wave in race.waves {
+            <option value="{wave.id}">"{wave.name}, at {time_of_day(race, wave.minutes * 60)}"</option>
+          }
+        </select>
+        <small>"You're timed from your wave's start, and all waves are ranked together."</small>
+      </label>
+    </div>
+  }
+}
+
 view SectionFields(edit plan: Draft<Plan>, course: [Checkpoint], times: [Seconds?]) {
   <div>
     <div class="section heading muted" aria-hidden="true">
       <span>"Section"</span>
       <span>"Your time"</span>
       <span>"Pace"</span>
-      <span class="elapsed">"Race clock"</span>
+      <span class="elapsed">"Elapsed"</span>
     </div>
     // The form takes in a change to the course just after it's drawn, so the two can differ.
     for i, _section in @plan.sections if i < course.size and i < times.size {

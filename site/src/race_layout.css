@@ -14,6 +14,7 @@
 .banner h1 { font-size: clamp(1.5rem, 4vw, 2.25rem); overflow-wrap: anywhere }
 .facts { display: flex; flex-wrap: wrap; gap: 0.25rem 1.25rem; margin: 0; padding: 0; color: #c7d4fa }
 .facts li { display: flex; align-items: center; gap: 0.375rem; margin: 0 }
+.own-start { color: #fff; font-weight: 600; overflow-wrap: anywhere }
 
 .race-nav { display: flex; gap: 1.5rem; margin-top: 0.5rem; border-bottom: 1px solid var(--border) }
 

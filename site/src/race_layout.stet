@@ -8,6 +8,7 @@ import ./layout { Shell }
 import ./phase_badge { PhaseBadge }
 import ./server_clock { RaceClock }
 import ./stamps { UnsavedStamps }
+import ./wording { time_of_day }
 
 pub view RaceLayout(id: Text, children: view()) at "/races/{id}" in Shell {
   live race = await Server.races.overview(id)
@@ -53,6 +54,14 @@ view Banner(race: Overview) {
         <li><Icon name={icons.map_pin}/>{race.place}</li>
         <li><Icon name={icons.route}/>{km_text(total_meters(race.course))}</li>
         <li><Icon name={icons.users}/>{race.entrants.with_noun("runner", "runners")}</li>
+        if race.waves.size > 1
+            and race.phase is not :called_off
+            and race.waves.first_where(it => it.id == race.my_wave_id) is some(wave) {
+          <li class="own-start">
+            <Icon name={icons.flag}/>
+            "You're in {wave.name}, starting at {time_of_day(race, wave.minutes * 60)}"
+          </li>
+        }
       </ul>
     </div>
     if race.phase is :entering or race.phase.is_under_way() { <RaceClock race={race}/> }

@@ -23,7 +23,7 @@ view RaceScreen(id: Text) at "/races/{id}" in RaceLayout {
         } else if not @race.is_official {
           <Invitation race={@race}/>
         }
-        <StartList race_id={id} may_remove={@race.may_manage and @race.phase is :entering}/>
+        <StartList race={@race}/>
       </div>
       <div class="stack"><About race={@race}/></div>
     </div>

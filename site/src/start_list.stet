@@ -1,16 +1,25 @@
 // Who has entered. This is all that's shown of them until the start.
 import calls { Seen }
+import fields
 import extra/data_table
 import widgets/dialog
 import ../../src/entering { Entrant }
+import ../../src/races { Overview }
 import ./bib { Bib }
+import ./wording { wave_name }
 
-pub view StartList(race_id: Str, may_remove: Bool) {
+// An entrant with their wave's name, so that the table can search and sort by it.
+data Row { bib: Int, name: Text, wave: Text, runner_id: Text? }
+
+Row is fields.Fields
+
+pub view StartList(race: Overview) {
   // This is a copy of the row that was pressed, so it stays the same if their bib changes hands.
   var removing: Entrant? = none
-  live entrants = Server.entering.start_list(race_id)
-  live columns = columns_for(may_remove)
-  live table = data_table.table(@entrants, (entrant: Entrant) => "{entrant.bib}", @columns)
+  live entrants = Server.entering.start_list(race.id)
+  live rows = @entrants.map(all => all.map(entrant => row_for(race, entrant)))
+  live columns = columns_for(race)
+  live table = data_table.table(@rows, (row: Row) => "{row.bib}", @columns)
 
   <div class="row">
     <h2>"Start list"</h2>
@@ -21,10 +30,11 @@ pub view StartList(race_id: Str, may_remove: Bool) {
       match field {
         "bib" => <Bib number={entrant.bib}/>
         "name" => "{entrant.name}"
+        "wave" => "{entrant.wave}"
         else => <button
           class="ghost small"
           aria-label="Remove {entrant.name} (bib {entrant.bib})"
-          on.click={@removing = entrant}
+          on.click={@removing = Entrant { bib: entrant.bib, name: entrant.name, runner_id: entrant.runner_id }}
         >
           "Remove…"
         </button>
@@ -33,16 +43,22 @@ pub view StartList(race_id: Str, may_remove: Bool) {
   </data_table.Table>
   <data_table.Footer table={@table}/>
   if @removing is some(entrant) {
-    <RemovalDialog race_id={race_id} entrant={entrant} on.close={@removing = none}/>
+    <RemovalDialog race_id={race.id} entrant={entrant} on.close={@removing = none}/>
   }
 }
 
-fn columns_for(may_remove: Bool) -> List<data_table.Column> {
+fn row_for(race: Overview, entrant: Entrant) -> Row {
+  Entrant { bib, name, wave_id, runner_id } = entrant
+  Row { bib, name, wave: wave_name(race, wave_id), runner_id }
+}
+
+fn columns_for(race: Overview) -> List<data_table.Column> {
   var columns: List<data_table.Column> = [
     data_table.column("bib", "Bib", width: 88),
     data_table.column("name", "Runner"),
   ]
-  if may_remove {
+  if race.waves.size > 1 { columns.push(data_table.column("wave", "Wave", cell_class: "wrap")) }
+  if race.may_manage and race.phase is :entering {
     columns.push(data_table.actions_column("Remove", width: 112))
   }
 

@@ -59,6 +59,9 @@ pub view WaveEditor(race: Overview) {
         <Icon name={icons.plus}/>
         "Add a wave"
       </button>
+      if @draft.value() != race.waves {
+        <button type="button" class="ghost" on.click={@draft.set(race.waves)}>"Undo"</button>
+      }
       <button class="end">"Save the waves"</button>
     </div>
   </form>

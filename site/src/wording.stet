@@ -1,6 +1,8 @@
 // How results are put into words.
+import locale
 import ../../share/clock { clock_text }
 import ../../share/scoring
+import ../../share/waves
 import ../../src/races { Overview }
 import ../../src/results { Standing }
 
@@ -18,6 +20,16 @@ pub fn ordinal(place: Int) -> Text {
 
 expect [1, 2, 3, 4, 11, 12, 21, 113].map(ordinal)
   == ["1st", "2nd", "3rd", "4th", "11th", "12th", "21st", "113th"]
+
+// This is blank for the moment in which another query has heard of a wave and `race` hasn't.
+pub fn wave_name(race: Overview, wave_id: Int) -> Text {
+  waves.with_id(race.waves, wave_id)?.name else ""
+}
+
+// Writes when the race clock reads `seconds`, as a time of day.
+pub fn time_of_day(race: Overview, seconds: Int) -> Text {
+  locale.moment_time(race.gun_at + 1s * seconds)
+}
 
 // Says what has become of a runner who has no finish time.
 pub fn whereabouts(race: Overview, standing: Standing) -> Text {
