@@ -5,6 +5,9 @@ const max_seconds = 100 * 3600 - 1  // 99:59:59
 // The length of a section, or how long after the gun a runner passed a checkpoint.
 pub type Seconds = Int where 1 <= it <= max_seconds
 
+// When someone started, on the race clock. Unlike a time, it can be at the gun itself.
+pub type StartSeconds = Int where 0 <= it <= max_seconds
+
 // A time that a form's field can hold.
 pub data ClockTime { seconds: Seconds }
 

@@ -1,8 +1,20 @@
 // How a run is scored against its prediction, and how the scores are ranked.
 //
 // `predicted` has the time that a runner predicted for each section of the course. `passed` has
-// when they passed each checkpoint, or none where they weren't timed.
-import ./clock { Seconds }
+// how long after their own start they passed each checkpoint, or none where they weren't timed.
+import ./clock { Seconds, StartSeconds }
+
+// Takes a runner's times on the race clock, and counts them from their start instead.
+pub fn since_start(on_clock: [Seconds?], start: StartSeconds) -> List<Seconds?> {
+  claim result.size == on_clock.size
+  claim every i in 0..on_clock.size {
+    if on_clock[i] is some(time) { result[i] == time - start } else { result[i] is none }
+  }
+
+  on_clock.map(time => {
+    time.map(it => Seconds.of(it - start) else panic("a time is after its runner's start"))
+  })
+}
 
 // A stretch between two of a runner's recorded times. It covers the course's sections from `first`
 // through `last`, which is more than one if a checkpoint was missed.

@@ -46,3 +46,13 @@ test "the score matches a model that works from running totals" (
 
   expect total_error(stretches(sections.map(it => it.0), sections.map(it => it.1))) == expected
 }
+
+test "the same run gets the same stretches, whenever it started" (
+  sections: List<(Seconds, u16?)>,
+  start: u16,
+) {
+  (predicted, taken) = (sections.map(it => it.0), sections.map(it => it.1))
+  from_gun = taken.map(time => Seconds.of(Int(try time) + 1))
+  on_clock = taken.map(time => Seconds.of(Int(try time) + 1 + start))
+  expect stretches(predicted, since_start(on_clock, start)) == stretches(predicted, from_gun)
+}

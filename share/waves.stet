@@ -1,4 +1,5 @@
 // A race's runners leave in waves. Each is planned from the gun, so they all move with it.
+import ./clock { StartSeconds }
 
 pub const max_waves = 10
 
@@ -40,3 +41,6 @@ pub fn with_id(waves: [Wave], id: Int) -> Wave? {
 
   waves.first_where(wave => wave.id == id)
 }
+
+// When a wave or a runner starts, on the race clock.
+pub data Start { seconds: StartSeconds }

@@ -5,6 +5,7 @@ import calls
 import server/backend { User }
 import server/private_rows
 import ../share/clock { Seconds }
+import ../share/waves { Start }
 import ./race { Race }
 import ./roles { Role }
 import ./state { Entry, Prediction, Removal, State, TimeChange }
@@ -157,6 +158,31 @@ pub fn check_not_own_crew(db: State, user_id: Str, member_id: Str) {
   fail calls.forbidden(
     "You're running in {name}, so you can't disable its organizer or timekeepers, change their roles or delete their invitations."
   )
+}
+
+// ## Starts
+// Every member may see when each wave and each runner starts.
+
+// When a runner starts on the race clock, for claims to speak of.
+pub spec fn start_seconds(db: State, race_id: Str, runner_id: Str) -> Int? {
+  wave_id = try db.entries.row((race_id, runner_id))?.wave_id
+  wave = try (try db.races.row(race_id)).waves.first_where(it => it.id == wave_id)
+  wave.minutes * 60
+}
+
+// Returns none if the race has no such wave.
+pub fn wave_start(saved: Race, wave_id: Int) -> Start? {
+  wave = try waves.with_id(saved.waves, wave_id)
+  Start { seconds: wave.minutes * 60 }
+}
+
+// Returns none if they haven't entered.
+pub fn runner_start(db: State, race_id: Str, saved: Race, runner_id: Str) -> Start? {
+  wave_start(saved, try entry(db, race_id, runner_id)?.wave_id)
+}
+
+pub fn entrant_start(db: State, race_id: Str, saved: Race, runner_id: Str) -> Start {
+  runner_start(db, race_id, saved, runner_id) else panic("every entrant is in a wave")
 }
 
 // ## Times

@@ -2,6 +2,7 @@
 import server/backend { User }
 import ../share/clock { ClockTime, Seconds, is_superhuman }
 import ../share/course { Checkpoint }
+import ../share/scoring { since_start }
 import ./access
 import ./account
 import ./state { State, TimeChange }
@@ -28,12 +29,13 @@ export query at(user: User, db: State, id: Text, checkpoint: Int) -> Desk {
 
   runners = access.entries(db, id).map(((runner_id, entry)) => {
     passed = access.passed(db, id, race, runner_id)
+    start = access.entrant_start(db, id, race, runner_id)
     Expected {
       bib: entry.bib,
       name: account.name_of(db, runner_id),
       time: passed[checkpoint].map(seconds => ClockTime { seconds }),
       is_past: passed[checkpoint + 1..].any(time => time is not none),
-      is_doubtful: is_doubtful(race.course, passed, checkpoint),
+      is_doubtful: is_doubtful(race.course, since_start(passed, start.seconds), checkpoint),
     }
   })
 
@@ -88,7 +90,8 @@ fn with_names(db: State, changes: [(Text, TimeChange)]) -> List<LoggedChange> {
   })
 }
 
-// Whether the runner would have had to come impossibly fast from where they were last timed.
+// Whether the runner would have had to come impossibly fast from where they were last timed, or
+// from the start. `passed` counts from their own start.
 fn is_doubtful(course: [Checkpoint], passed: [Seconds?], checkpoint: Int) -> Bool {
   seconds = passed[checkpoint] else return false
   meters = course[checkpoint].km.units

@@ -3,7 +3,7 @@ import calls { Edit, ExportCall, Seen }
 import tasks
 import time
 import server/scenarios { Call, TestClient, wait }
-import ../share/clock { ClockTime }
+import ../share/clock { ClockTime, clock_text }
 import ../share/waves { Wave }
 import ./account { joined, signed_in }
 import ./entering { Plan }
@@ -12,6 +12,7 @@ import ./timekeepers
 import ./timing { Passing }
 import ./organizing { CheckpointRow, Details }
 import ./races
+import ./results
 import ./roles { Role }
 import ./state { Reason }
 
@@ -59,7 +60,12 @@ pub fn planning(manager: TestClient, race_id: Str, waves: List<Wave>) -> ExportC
 pub const steady: [Str] = ["1:00:00", "1:00:00", "1:00:00", "1:15:00"]
 
 // The call that a runner's form would make, with these times typed into it.
-pub fn sealing(runner: TestClient, race_id: Str, times: [Str], wave: Wave? = none) -> ExportCall<Plan> {
+pub fn sealing(
+  runner: TestClient,
+  race_id: Str,
+  times: [Str],
+  wave: Wave? = none,
+) -> ExportCall<Plan> {
   saved = runner.send(Server.entering.my_plan(race_id))
   var plan = copy saved
   for i, time in times { plan.sections[i].time = ClockTime.read(time) }
@@ -134,6 +140,25 @@ pub fn in_waves() -> InWaves {
   InWaves { id, tim: timekeeper("Tim", olga, id), olga, ann, bo, cy }
 }
 
+// The same race at 15:30. Ann and Bo have run alike, and Cy was missed at Bridge.
+pub fn run_in_waves() -> InWaves {
+  race = in_waves()
+  wait_until("15:30")
+  record_all(race.tim, race.id, [
+    ["1:00:30", "2:00:00", "3:00:00", "4:15:00"],
+    ["2:00:30", "3:00:00", "4:00:00", "5:15:00"],
+    ["", "3:01:10", "4:01:10", "5:16:10"],
+  ])
+
+  race
+}
+
+// Each runner's place, name and score, in the order of the standings.
+pub fn scores(member: TestClient, race_id: Str) -> List<Text> {
+  member.send(Server.results.standings(race_id))
+    .filter_map(it => { "{try it.place} {it.name} {clock_text(try it.score)}" })
+}
+
 // Has someone with this role enter.
 pub fn entered(name: Str, role: Role, race_id: Str) -> TestClient {
   (runner, _) = invited(name, role)
@@ -168,13 +193,17 @@ pub fn run_race() -> RunRace {
     ["1:00:00", "2:00:05"],
   ]
 
+  record_all(olga, id, passed)
+  RunRace { id, olga, ann }
+}
+
+// `passed` has a row for each bib, from 1.
+fn record_all(timer: TestClient, race_id: Str, passed: List<List<Text>>) {
   for runner, times in passed {
     for checkpoint, time in times {
-      if time != "" { olga.send(recording(id, checkpoint, runner + 1, time)) }
+      if time != "" { timer.send(recording(race_id, checkpoint, runner + 1, time)) }
     }
   }
-
-  RunRace { id, olga, ann }
 }
 
 // Returns the message that a call is refused with, or none if it works.

@@ -1,16 +1,20 @@
 // The standings, which every member may see from the start.
 import fields
 import server/backend { Now }
-import ../share/clock { Seconds }
+import ../share/clock { Seconds, StartSeconds }
 import ../share/scoring { Run, Stretch }
+import ../share/waves { Start }
 import ./access
 import ./account
 import ./race { Race }
 import ./state { Entry, State }
 
+// `start` is on the race clock, and `finish` and the stretches count from it.
 pub data Standing {
   key bib: Int,
   name: Text,
+  wave_id: Int,
+  start: Int,
   place: Int?,
   score: Int?,  // Only those who are ranked have one.
   predicted_finish: Int,
@@ -96,23 +100,26 @@ fn describe_all(db: State, now: Moment, race_id: Str, race: Race) -> List<Standi
     invariant all.size == i
     invariant every j in 0..i { is_own(db, race_id, entries[j].0, all[j]) }
 
+    start = access.entrant_start(db, race_id, race, runner_id)
     run = Run {
       predicted: access.revealed_prediction(db, now, race_id, runner_id).sections,
-      passed: access.passed(db, race_id, race, runner_id),
+      passed: scoring.since_start(access.passed(db, race_id, race, runner_id), start.seconds),
       is_disqualified: entry.disqualified_for is not none,
     }
 
-    all.push(describe(entry, account.name_of(db, runner_id), run))
+    all.push(describe(entry, account.name_of(db, runner_id), start, run))
   }
 
   all
 }
 
-fn describe(entry: Entry, name: Str, run: Run) -> Standing {
+fn describe(entry: Entry, name: Str, start: Start, run: Run) -> Standing {
   stretches = scoring.stretches(run.predicted, run.passed)
   Standing {
     bib: entry.bib,
     name,
+    wave_id: entry.wave_id,
+    start: start.seconds,
     place: none,
     score: run.score(),
     predicted_finish: run.predicted.sum(),
@@ -170,14 +177,18 @@ spec fn has_each_entrant_once(db: State, race_id: Str, all: [Standing]) -> Bool 
     and all.size == db.entries.count_in(:under(race_id))
 }
 
-// The standing is worked out from this runner's own entry, prediction and times.
+// The standing is worked out from this runner's own entry, prediction, start and times.
 spec fn is_own(db: State, race_id: Str, runner_id: Str, standing: Standing) -> Bool {
   entry = db.entries.row((race_id, runner_id)) else return false
   race = db.races.row(race_id) else return false
   prediction = access.sealed_by(db, race_id, runner_id) else return false
-  passed: List<Seconds?> =
+  start = StartSeconds.of(standing.start) else return false
+  on_clock: List<Seconds?> =
     db.times.row((race_id, runner_id))?.passed else race.course.map(_ => none)
+  passed = scoring.since_start(on_clock, start)
   standing.bib == entry.bib
+    and standing.wave_id == entry.wave_id
+    and access.start_seconds(db, race_id, runner_id) == standing.start
     and standing.name == (db.names.row(runner_id) else "")
     and standing.disqualified_for == entry.disqualified_for
     and standing.predicted_finish == prediction.sections.sum()

@@ -225,6 +225,19 @@ pub fn whole_times(before: State, after: State, _tx: Tx) -> Bool {
   })
 }
 
+pub fn times_after_start(before: State, after: State, _tx: Tx) -> Bool {
+  after.times.all_changes(before.times, (key, _, _) => {
+    is_timed_after_start(after, key) or not is_timed_after_start(before, key)
+  })
+}
+
+fn is_timed_after_start(db: State, key: InRace) -> Bool {
+  times = db.times.get(key) else return true
+  race = db.races.get(key.0) else return false
+  start = access.runner_start(db, key.0, race, key.1) else return false
+  times.passed.all(time => not (time is some(seconds) and seconds <= start.seconds))
+}
+
 pub fn logged_times(before: State, after: State, tx: Tx) -> Bool {
   after.times.all_changes(before.times, (key, _, _) => {
     after.time_log.count_under(key) > before.time_log.count_under(key)

@@ -348,6 +348,21 @@ test "times are an entrant's, with a place for each checkpoint" {
   expect broken("tim", start, db => record(edit db, "ann", [7100], "tim")).contains(rule)
 }
 
+test "each of a runner's times is after their start" {
+  var before = sample_state()
+  save_start(edit before)
+  move_ann(edit before, 1)
+  for (time, is_allowed) in [(3599, false), (3600, false), (3601, true)] {
+    rule = broken_from(before, "tim", start, db => {
+      set_times(edit db, "ann", [time, none])
+      row = TimeChange { ..finish_row("tim"), checkpoint: 0, was: 7100, time }
+      db.time_log.put(("race", "ann", "2"), row)
+    })
+
+    expect if is_allowed { rule == "" } else { rule.contains("after their start") }
+  }
+}
+
 test "every change to a time is logged in its maker's name, for good" {
   rule = "is logged"
   expect broken("tim", start, db => set_times(edit db, "ann", [7200, none])).contains(rule)

@@ -243,6 +243,12 @@ pub State is saved_state.Stored {
     )
     proved require whole_times
 
+    times_after_start = tx.keeps_rule(
+      "each of a runner's times is after their start",
+      rules.times_after_start(before, after, tx),
+    )
+    proved require times_after_start
+
     logged_times = tx.keeps_rule(
       "every change to a time is logged in its maker's name, for good",
       rules.logged_times(before, after, tx),

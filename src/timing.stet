@@ -58,6 +58,13 @@ export mutation record_press(
 
   if has_stamp(db, tx, passing, stamp_id) { return }
   (race, runner_id) = find_runner(db, tx, passing)
+
+  // A runner who leaves after the gun is told of their own start, even for a press before the gun.
+  if pressed_at - race.gun_at() < 1s
+      and access.entrant_start(db, passing.race_id, race, runner_id).seconds > 0 {
+    check_after_start(db, race, runner_id, passing, 0)
+  }
+
   save_first(edit db, edit tx, race, runner_id, passing, race.clock_at(pressed_at), stamp_id)
 }
 
@@ -127,6 +134,7 @@ fn save(edit db: State, edit tx: Tx, race: Race, runner_id: Str, passing: Passin
   if time == was { return }
   if time is some(seconds) {
     check_not_ahead(race, tx.now, seconds)
+    check_after_start(db, race, runner_id, passing, seconds)
     check_order(race, passed, passing, seconds)
   }
 
@@ -148,6 +156,15 @@ fn check_not_ahead(race: Race, now: Moment, seconds: Seconds) {
       "{clock_text(seconds)} hasn't come yet. The race clock reads {clock_text(max(0, elapsed))}."
     )
   }
+}
+
+fn check_after_start(db: State, race: Race, runner_id: Str, passing: Passing, seconds: Int) {
+  start = access.entrant_start(db, passing.race_id, race, runner_id).seconds
+  if seconds > start { return }
+  here = race.course[passing.checkpoint].name
+  fail calls.invalid(
+    "Bib {passing.bib} starts at {clock_text(start)} on the race clock, so their time at {here} has to be later than that."
+  )
 }
 
 fn check_order(race: Race, passed: [Seconds?], passing: Passing, seconds: Seconds) {
@@ -236,7 +253,8 @@ spec fn may_change(db: State, tx: Tx, passing: Passing, runner_id: Str) -> Bool 
     and wears_bib(db, passing, runner_id)
 }
 
-// It's at most a minute ahead of the race clock, and in order with the runner's other times.
+// It's after the runner's start, at most a minute ahead of the race clock, and in order with their
+// other times.
 spec fn could_be_right(
   db: State,
   now: Moment,
@@ -244,10 +262,13 @@ spec fn could_be_right(
   runner_id: Str,
   seconds: Int,
 ) -> Bool {
-  seconds <= seconds_since_gun(db, passing.race_id, now) + 60 and every other: Int {
-    if saved_time(db, passing.race_id, runner_id, other) is some(time) {
-      (if other < passing.checkpoint { time < seconds })
-        and (if other > passing.checkpoint { time > seconds })
+  access.start_seconds(db, passing.race_id, runner_id) is some(start)
+    and start < seconds
+    and seconds <= seconds_since_gun(db, passing.race_id, now) + 60
+    and every other: Int {
+      if saved_time(db, passing.race_id, runner_id, other) is some(time) {
+        (if other < passing.checkpoint { time < seconds })
+          and (if other > passing.checkpoint { time > seconds })
+      }
     }
-  }
 }

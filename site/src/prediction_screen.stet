@@ -104,7 +104,9 @@ view WaveField(edit plan: Draft<Plan>, race: Overview) {
             <option value="{id}">"A wave that has been removed"</option>
           }
           for wave in race.waves {
-            <option value="{wave.id}">"{wave.name}, at {time_of_day(race, wave.minutes * 60)}"</option>
+            <option value="{wave.id}">
+              "{wave.name}, at {time_of_day(race, wave.minutes * 60)}"
+            </option>
           }
         </select>
         <small>"You're timed from your wave's start, and all waves are ranked together."</small>

@@ -34,7 +34,11 @@ pub view StartList(race: Overview) {
         else => <button
           class="ghost small"
           aria-label="Remove {entrant.name} (bib {entrant.bib})"
-          on.click={@removing = Entrant { bib: entrant.bib, name: entrant.name, runner_id: entrant.runner_id }}
+          on.click={@removing = Entrant {
+            bib: entrant.bib,
+            name: entrant.name,
+            runner_id: entrant.runner_id,
+          }}
         >
           "Remove…"
         </button>
@@ -57,7 +61,10 @@ fn columns_for(race: Overview) -> List<data_table.Column> {
     data_table.column("bib", "Bib", width: 88),
     data_table.column("name", "Runner"),
   ]
-  if race.waves.size > 1 { columns.push(data_table.column("wave", "Wave", cell_class: "wrap")) }
+  if race.waves.size > 1 {
+    columns.push(data_table.column("wave", "Wave", cell_class: "wrap"))
+  }
+
   if race.may_manage and race.phase is :entering {
     columns.push(data_table.actions_column("Remove", width: 112))
   }
