@@ -1,13 +1,13 @@
 // Timing each runner from their own start.
-import test_tabs { css }
-import server/scenarios
+import test_tabs { BrowserTab, css }
+import server/scenarios { wait }
 import ./desk { states, type_time }
 import ./helpers {
   InWaves, at, correcting, in_waves, pressing, recording, refusal, run_in_waves, scores, wait_until,
 }
 import ./main { play }
 import ./race_day
-import ./results
+import ./results { column, splits }
 
 with scenarios, test_tabs
 
@@ -58,5 +58,66 @@ test "after a late gun, a later wave's first section counts from its moved start
     tab.click("Record bib 2, Bo")
     expect states(tab)[1] == "2:00:00"
     expect bo.send(Server.results.runner(id, 2)).standing.stretches[0].actual == 3600
+  })
+}
+
+test "a later wave's predictions are shown from the start, and the standings say when it's due" {
+  play(() => {
+    InWaves { id, ann, .. } = in_waves()
+    wait_until("10:30")
+    tab = ann.open_tab("/races/{id}")
+    expect column(tab, 6) == ["Not seen yet", "Starts at 11:00 AM", "Starts at 11:00 AM"]
+    tab.click("Bo")
+    expect splits(tab, 4)[..2] == ["Park → Finish", "1:15:00"]
+    tab.close()
+
+    wait_until("10:59")
+    board = ann.open_tab("/races/{id}")
+    wait(58s)
+    expect column(board, 6)[1] == "Starts at 11:00 AM"
+    wait(3s)
+    expect column(board, 6)[1] == "Not seen yet"
+  })
+}
+
+fn chart(tab: BrowserTab) -> List<Text> {
+  tab.texts(css(".chart text"))
+    + ["y", "height"].filter_map(it => tab.attribute(css(".chart .slow rect"), it))
+}
+
+test "a runner's page gives their wave and start, and counts from it but for the race clock" {
+  play(() => {
+    InWaves { id, ann, .. } = run_in_waves()
+    tab = ann.open_tab("/races/{id}/runners/1")
+    (anns_chart, anns_figures) = (chart(tab), tab.texts(css(".stats dd")))
+    expect tab.texts(css(".start-facts span"))
+      == ["Early", "Timed from 0:00 on the race clock (10:00 AM)"]
+
+    tab.visit("/races/{id}/runners/2")
+    expect tab.texts(css(".start-facts span"))
+      == ["Main", "Timed from 1:00:00 on the race clock (11:00 AM)"]
+    expect chart(tab) == anns_chart and tab.texts(css(".error-label"))[..2] == ["+0:30", "−0:30"]
+    expect tab.texts(css(".stats dd")) == anns_figures
+    expect splits(tab, 1)
+      == ["Start → Bridge", "1:00:00", "1:00:30", "+0:30", "6:03 /km", "2:00:30"]
+    expect splits(tab, 5)[..5] == ["Total", "4:15:00", "4:15:00", "1:00", "6:03 /km"]
+
+    tab.visit("/races/{id}/runners/3")
+    expect splits(tab, 1) == ["Start → Mill", "2:00:00", "2:01:10", "+1:10", "6:04 /km", "3:01:10"]
+  })
+}
+
+test "the podium and the spreadsheet count from each runner's start" {
+  play(() => {
+    InWaves { id, ann, .. } = run_in_waves()
+    tab = ann.open_tab("/races/{id}")
+    expect tab.texts(css(".podium a ~ small"))
+      == ["Ran 4:15:00", "Ran 4:15:00", "Ran 4:16:10", "Missed at 1 checkpoint"]
+    tab.click("Download")
+    expect tab.downloads()[0].text().lines().map(line => Text(line.trim()))[1..] == [
+      "1,1,Ann,,Early,0:00:00,0:01:00,4:15:00,1:00:30,2:00:00,3:00:00,4:15:00",
+      "1,2,Bo,,Main,1:00:00,0:01:00,4:15:00,1:00:30,2:00:00,3:00:00,4:15:00",
+      "3,3,Cy,,Main,1:00:00,0:01:10,4:15:00,,2:01:10,3:01:10,4:16:10",
+    ]
   })
 }

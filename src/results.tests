@@ -9,7 +9,7 @@ import ./organizing
 
 with scenarios
 
-fn column(tab: BrowserTab, number: Int) -> List<Text> {
+pub fn column(tab: BrowserTab, number: Int) -> List<Text> {
   tab.texts(css("[aria-label=Standings] tbody td:nth-child({number})"))
 }
 
@@ -121,16 +121,16 @@ test "the standings can be downloaded, with a blank for each missing time" with 
     tab.click("Download")
     lines = tab.downloads()[0].text().lines().map(line => Text(line.trim()))
     expect lines[0].ends_with(
-      "Place,Bib,Runner,Note,Total error,Predicted finish,Bridge,Mill,Park,Finish"
+      "Place,Bib,Runner,Note,Wave,Start,Total error,Predicted finish,Bridge,Mill,Park,Finish"
     )
-    expect lines[3] == "2,3,Cy,,0:01:30,4:15:00,,1:59:00,2:59:30,4:14:30"
-    expect lines[5] == ",6,Flo,Passed Mill,,4:15:00,1:00:00,2:00:05,,"
+    expect lines[3] == "2,3,Cy,,Wave 1,0:00:00,0:01:30,4:15:00,,1:59:00,2:59:30,4:14:30"
+    expect lines[5] == ",6,Flo,Passed Mill,Wave 1,0:00:00,,4:15:00,1:00:00,2:00:05,,"
   })
 }
 
 // ## One runner
 
-fn splits(tab: BrowserTab, row: Int) -> List<Text> {
+pub fn splits(tab: BrowserTab, row: Int) -> List<Text> {
   tab.texts(css("[aria-label=Sections] tbody tr:nth-child({row}) td span"))
 }
 

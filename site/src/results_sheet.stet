@@ -1,13 +1,16 @@
-// The standings as a spreadsheet, with each runner's time at every checkpoint.
+// The standings as a spreadsheet, with each runner's time at every checkpoint. Those count from
+// their start, which is on the race clock.
 import browser
 import csv
 import ../../src/races { Overview }
 import ../../src/results { Standing }
-import ./wording { whereabouts }
+import ./wording { wave_name, whereabouts }
 
 pub fn download(race: Overview, standings: [Standing]) {
-  var sheet = csv.Writer.for_people(',', [:general, :general, :words, :words])
-  titles: List<Text> = ["Place", "Bib", "Runner", "Note", "Total error", "Predicted finish"]
+  var sheet = csv.Writer.for_people(',', [:general, :general, :words, :words, :words])
+  titles: List<Text> = [
+    "Place", "Bib", "Runner", "Note", "Wave", "Start", "Total error", "Predicted finish",
+  ]
   sheet.write_row(titles + race.course.map(checkpoint => Text(checkpoint.name)))
   for standing in standings { sheet.write_row(cells(race, standing)) }
 
@@ -27,6 +30,8 @@ fn cells(race: Overview, standing: Standing) -> List<Text> {
     "{standing.bib}",
     standing.name,
     note(race, standing),
+    wave_name(race, standing.wave_id),
+    with_hours(standing.start),
     standing.score.map(score => with_hours(score)) else "",
     with_hours(standing.predicted_finish),
   ]

@@ -8,7 +8,7 @@ import ./pace_chart { PaceChart }
 import ./race_layout { RaceLayout }
 import ./result_controls { Disqualification }
 import ./split_table { SplitTable }
-import ./wording { ordinal, signed_text, whereabouts }
+import ./wording { ordinal, signed_text, time_of_day, wave_name, whereabouts }
 
 view RunnerScreen(id: Text, bib: Int) at "/races/{id}/runners/{bib}" in RaceLayout {
   live race = await Server.races.overview(id)
@@ -22,6 +22,7 @@ view RunnerScreen(id: Text, bib: Int) at "/races/{id}/runners/{bib}" in RaceLayo
       <Disqualification race={@race} standing={@standing}/>
     }
   </div>
+  <StartFacts race={@race} standing={@standing}/>
   if @standing.disqualified_for is some(reason) {
     <p class="alert danger">"Disqualified: {reason}"</p>
   }
@@ -35,6 +36,15 @@ view RunnerScreen(id: Text, bib: Int) at "/races/{id}/runners/{bib}" in RaceLayo
     />
   </div>
   <SplitTable course={@race.course} predicted={@runner.predicted} standing={@standing}/>
+}
+
+view StartFacts(race: Overview, standing: Standing) {
+  <p class="row start-facts">
+    <span class="badge">{wave_name(race, standing.wave_id)}</span>
+    <span class="muted">
+      "Timed from {clock_text(standing.start)} on the race clock ({time_of_day(race, standing.start)})"
+    </span>
+  </p>
 }
 
 view Figures(race: Overview, standing: Standing, ranked: Int) {

@@ -61,10 +61,12 @@ pub fn tick() {
 
 // A race starts at the time that was last heard of, with or without a signal.
 pub fn phase_of(race: Overview) -> Phase {
-  device_time = @ticked_at else return race.phase
-  ahead_by = @offset else (@rough_offset else return race.phase)
-  race.phase.as_of(device_time + ahead_by, race.starts_at)
+  race.phase.as_of(rough_time() else return race.phase, race.starts_at)
 }
+
+pub fn is_still_to_come(moment: Moment) -> Bool { rough_time() is some(time) and time < moment }
+
+fn rough_time() -> Moment? { (try @ticked_at) + (@offset else try @rough_offset) }
 
 // Counts down to the start, and then shows the time since the gun.
 pub view RaceClock(race: Overview) {

@@ -53,11 +53,11 @@ fn number_column(field: Str, label: Str) -> data_table.Column {
 
 // Lists what has been run, and then either what's still ahead or the totals.
 fn splits(course: [Checkpoint], predicted: [Seconds], standing: Standing) -> List<Split> {
-  var rows = List<Split>(), elapsed = 0, next = 0
+  var rows = List<Split>(), passed_at = standing.start, next = 0
   for stretch in standing.stretches {
-    elapsed += stretch.actual
+    passed_at += stretch.actual
     next = stretch.last + 1
-    rows.push(run_split(course, stretch, elapsed))
+    rows.push(run_split(course, stretch, passed_at))
   }
 
   for i in next..course.size {
@@ -84,7 +84,7 @@ fn splits(course: [Checkpoint], predicted: [Seconds], standing: Standing) -> Lis
   rows
 }
 
-fn run_split(course: [Checkpoint], stretch: Stretch, elapsed: Int) -> Split {
+fn run_split(course: [Checkpoint], stretch: Stretch, passed_at: Int) -> Split {
   Stretch { first, last, predicted, actual } = stretch
   missed = course[first..last].map(checkpoint => Text(checkpoint.name))
   Split {
@@ -95,6 +95,6 @@ fn run_split(course: [Checkpoint], stretch: Stretch, elapsed: Int) -> Split {
     actual: clock_text(actual),
     error: signed_text(stretch.difference()),
     pace: pace_text(actual, stretch_meters(course, first, last)),
-    passed_at: clock_text(elapsed),
+    passed_at: clock_text(passed_at),
   }
 }

@@ -5,6 +5,7 @@ import ../../share/scoring
 import ../../share/waves
 import ../../src/races { Overview }
 import ../../src/results { Standing }
+import ./server_clock
 
 pub fn ordinal(place: Int) -> Text {
   suffix = match (place % 100 / 10, place % 10) {
@@ -34,8 +35,12 @@ pub fn time_of_day(race: Overview, seconds: Int) -> Text {
 // Says what has become of a runner who has no finish time.
 pub fn whereabouts(race: Overview, standing: Standing) -> Text {
   if race.phase is :final { return "Did not finish" }
-  latest = standing.stretches.last() else return "Not seen yet"
-  "Passed {race.course[latest.last].name}"
+  if standing.stretches.last() is some(latest) { return "Passed {race.course[latest.last].name}" }
+  if standing.start > 0 and server_clock.is_still_to_come(race.gun_at + 1s * standing.start) {
+    return "Starts at {time_of_day(race, standing.start)}"
+  }
+
+  "Not seen yet"
 }
 
 pub fn missed_text(standing: Standing) -> Text {
