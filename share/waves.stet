@@ -42,5 +42,6 @@ pub fn with_id(waves: [Wave], id: Int) -> Wave? {
   waves.first_where(wave => wave.id == id)
 }
 
-// When a wave or a runner starts, on the race clock.
-pub data Start { seconds: StartSeconds }
+// When a wave or a runner starts, on the race clock. `is_set` says that this is the wave's real
+// start, and not its planned one, or the runner's separate start, and not their wave's.
+pub data Start { seconds: StartSeconds, is_set: Bool }

@@ -6,7 +6,7 @@ import ./account { joined, signed_in }
 import ./desk
 import ./helpers {
   at, correcting, details, enter, new_race, organizer, pressing, recording, removing, sealing,
-  steady, timekeeper,
+  starting, steady, timekeeper,
 }
 import ./main { play }
 import ./people { invited }
@@ -193,7 +193,7 @@ fn set_up_users(name: Str) -> Customer {
     staff: [copy admin, copy clerk],  // They may see every user's data.
     staff_only: [
       "/_calls/people/*", "/_calls/organizing/*", "/_calls/race_day/*", "/_calls/timekeepers/*",
-      "/_calls/timing/*", "/_calls/desk/*", "/_calls/entering/remove",
+      "/_calls/timing/*", "/_calls/desk/*", "/_calls/starts/*", "/_calls/entering/remove",
     ],
     refused: [(signed_out, "/_calls/account/my_name"), (clerk, only_for_admins)],
     leavers: [(leaver, admin.new_call(Server.people.set_disabled(leaver_id, true)))],
@@ -205,6 +205,7 @@ fn time_a_race(clerk: TestClient, runner: TestClient, name: Str) {
   id = clerk.send(Server.organizing.create(details("{name}'s timed race")))
   _ = runner.send(sealing(runner, id, steady))
   clerk.send(Server.race_day.start_now(id))
+  clerk.send(starting(id, :wave(0), "0:00", "0:05"))
   clerk.send(recording(id, 0, 1, "0:10"))
   _ = clerk.send(correcting(id, 0, 1, "0:10", "0:20"))
   clerk.send(pressing(id, 1, 1, clerk.send(Server.races.current_time()) + 30s))

@@ -3,8 +3,8 @@ import calls { Edit, ExportCall, Seen }
 import tasks
 import time
 import server/scenarios { Call, TestClient, wait }
-import ../share/clock { ClockTime, clock_text }
-import ../share/waves { Wave }
+import ../share/clock { ClockTime, StartSeconds, clock_text, read_seconds }
+import ../share/waves { Start, Wave }
 import ./account { joined, signed_in }
 import ./entering { Plan }
 import ./people { invited }
@@ -14,6 +14,7 @@ import ./organizing { CheckpointRow, Details }
 import ./races
 import ./results
 import ./roles { Role }
+import ./starts { NewStart, Whose }
 import ./state { Reason }
 
 // A scene begins just after 09:00 UTC on this day.
@@ -109,6 +110,17 @@ pub fn correcting(
 ) -> ExportCall<ClockTime?> {
   change = Edit.of(ClockTime.read(was), ClockTime.read(time))
   Server.timing.correct(Passing { race_id, checkpoint, bib }, change)
+}
+
+// The call that replaces a start, which is "" for none. `was` begins with * if it had been set.
+pub fn starting(race_id: Str, whose: Whose, was: Str, start: Str) -> ExportCall<()> {
+  seen = Start { seconds: start_at(was.strip_prefix("*") else was), is_set: was.starts_with("*") }
+  to: NewStart = if start == "" { :unset } else { :typed(start_at(start)) }
+  Server.starts.set(race_id, whose, Seen.of(seen), to)
+}
+
+fn start_at(time: Str) -> StartSeconds {
+  StartSeconds.of(read_seconds(time) else -1) else panic("that isn't a start")
 }
 
 pub data River { id: Text, olga: TestClient, tim: TestClient, ann: TestClient, bo: TestClient }

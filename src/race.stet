@@ -1,9 +1,12 @@
 // A race as it's saved.
 import calls
-import ../share/clock { Seconds }
+import ../share/clock { Seconds, clock_text }
 import ../share/course { Course }
 import ../share/phase { Phase }
 import ../share/waves { Wave, Waves }
+
+// A timekeeper's own stopwatch may be a little ahead of the race clock.
+const max_seconds_ahead = 60
 
 pub type RaceName = Text
   where not it.is_blank() and it.char_count() <= 80, "Enter a name of up to 80 characters."
@@ -44,6 +47,15 @@ pub fn Race.clock_at(self, passed_at: Moment) -> Seconds {
   }
 
   Seconds.of(since_gun.seconds()) else fail calls.invalid("The race clock stops at 99:59:59.")
+}
+
+pub fn Race.check_not_ahead(self, seconds: Int, now: Moment) {
+  elapsed = (now - @gun_at()).seconds()
+  if seconds > elapsed + max_seconds_ahead {
+    fail calls.invalid(
+      "{clock_text(seconds)} hasn't come yet. The race clock reads {clock_text(max(0, elapsed))}."
+    )
+  }
 }
 
 pub fn Race.phase(self, now: Moment) -> Phase {

@@ -41,6 +41,8 @@ export mutation set_gun(edit db: State, edit tx: Tx, id: Text, fired_at: Moment)
   claim succeeds
     == (may_decide(old db, old tx, id, :running)
       and (old db).times.count_in(:under(id)) == 0
+      and (old db).wave_starts.count_in(:under(id)) == 0
+      and (old db).runner_starts.count_in(:under(id)) == 0
       and (old db).races.row(id) is some(was)
       and min(fired_at, tx.now) >= was.starts_at)
   claim if succeeds {
@@ -51,6 +53,12 @@ export mutation set_gun(edit db: State, edit tx: Tx, id: Text, fired_at: Moment)
   race.check_phase(:running, tx.now)
   if access.has_times(db, id) {
     fail calls.invalid("Times have been recorded by this clock, so it can no longer be set.")
+  }
+
+  if access.has_real_starts(db, id) {
+    fail calls.invalid(
+      "A real start has been set by this clock, so it can't be set until that's taken back."
+    )
   }
 
   gun_at = min(fired_at, tx.now)

@@ -11,6 +11,7 @@ import ./race_day
 import ./races
 import ./reset
 import ./results
+import ./starts
 import ./state { database }
 import ./timekeepers
 import ./timing
@@ -33,6 +34,7 @@ pub fn add(edit router: backend.Router) {
   races.add_routes(edit router)
   reset.add_routes(edit router)
   results.add_routes(edit router)
+  starts.add_routes(edit router)
   timekeepers.add_routes(edit router)
   timing.add_routes(edit router)
   backend.add_sign_out(edit router, database)

@@ -2,13 +2,13 @@
 // change, and returns whether the change is allowed.
 import server/private_rows
 import server/saved_state { Tx }
-import ../share/clock { Seconds }
+import ../share/clock { Seconds, StartSeconds }
 import ../share/course { max_checkpoints, same_distances }
 import ../share/phase { Phase }
 import ./access
 import ./race { Race }
 import ./roles { Role }
-import ./state { InRace, State }
+import ./state { InRace, Starter, State }
 import ./times { Times }
 
 fn is_in_phase(db: State, race_id: Str, phase: Phase, now: Moment) -> Bool {
@@ -73,13 +73,15 @@ pub fn fair_start(before: State, after: State, tx: Tx) -> Bool {
   })
 }
 
-// Saved times count from the gun, so moving it under them would make every one of them wrong.
+// Saved times and real starts count from the gun, so moving it under them would make them wrong.
 pub fn fair_gun(before: State, after: State, tx: Tx) -> Bool {
   after.races.all_changes(before.races, (id, old_race, new_race) => {
     race = new_race else return true
     race.gun_delay == (old_race?.gun_delay else 0s)
       or (is_in_phase(before, id, :running, tx.now)
         and before.times.count_under(id) == 0
+        and before.wave_starts.count_under(id) == 0
+        and before.runner_starts.count_under(id) == 0
         and race.starts_at <= race.starts_at + race.gun_delay <= tx.now)
   })
 }
@@ -225,19 +227,6 @@ pub fn whole_times(before: State, after: State, _tx: Tx) -> Bool {
   })
 }
 
-pub fn times_after_start(before: State, after: State, _tx: Tx) -> Bool {
-  after.times.all_changes(before.times, (key, _, _) => {
-    is_timed_after_start(after, key) or not is_timed_after_start(before, key)
-  })
-}
-
-fn is_timed_after_start(db: State, key: InRace) -> Bool {
-  times = db.times.get(key) else return true
-  race = db.races.get(key.0) else return false
-  start = access.runner_start(db, key.0, race, key.1) else return false
-  times.passed.all(time => not (time is some(seconds) and seconds <= start.seconds))
-}
-
 pub fn logged_times(before: State, after: State, tx: Tx) -> Bool {
   after.times.all_changes(before.times, (key, _, _) => {
     after.time_log.count_under(key) > before.time_log.count_under(key)
@@ -283,4 +272,49 @@ pub fn lasting_stamps(before: State, after: State, tx: Tx) -> Bool {
   after.saved_stamps.all_changes(before.saved_stamps, ((_, sender_id, _), _, accepted_at) => {
     sender_id == tx.user_id and accepted_at is not none
   })
+}
+
+// ## Starts
+
+// Whether `holds` is true of each real start that changed. It's given the race's id, whose start it
+// is, and what it's now set to.
+fn all_start_changes(
+  before: State,
+  after: State,
+  holds: fn(Text, Starter, StartSeconds?) -> Bool,
+) -> Bool {
+  after.wave_starts.all_changes(before.wave_starts, ((race_id, wave_id), _, seconds) => {
+    holds(race_id, :wave(wave_id), seconds)
+  })
+    and after.runner_starts.all_changes(
+      before.runner_starts,
+      ((race_id, runner_id), _, seconds) => { holds(race_id, :runner(runner_id), seconds) },
+    )
+}
+
+pub fn official_starts(before: State, after: State, tx: Tx) -> Bool {
+  all_start_changes(before, after, (race_id, _, _) => {
+    access.may_time(before, tx.user_id, tx.role, race_id)
+      and is_in_phase(before, race_id, :running, tx.now)
+  })
+}
+
+pub fn possible_starts(before: State, after: State, tx: Tx) -> Bool {
+  all_start_changes(before, after, (race_id, starter, new_seconds) => {
+    seconds = new_seconds else return true
+    race = after.races.get(race_id) else return false
+    access.start_of(after, race_id, race, starter) is not none
+      and seconds <= (tx.now - (race.starts_at + race.gun_delay)).seconds() + 60
+  })
+}
+
+// A planned start can't move under a time, since it only changes before there can be any.
+pub fn times_after_start(before: State, after: State, _tx: Tx) -> Bool {
+  after.times.all_changes(before.times, ((race_id, runner_id), _, _) => {
+    access.is_timed_after_start(after, race_id, runner_id)
+      or not access.is_timed_after_start(before, race_id, runner_id)
+  })
+    and all_start_changes(before, after, (race_id, _, _) => {
+      access.timed_too_early(after, race_id) is none
+    })
 }

@@ -447,3 +447,54 @@ test "a race can't be reopened for entries, even if the clock is set back" {
   expect broken_from(before, "olga", early, db => change_race(edit db, it => it.status = :on))
     .contains("stays started")
 }
+
+// ## Real starts
+
+fn set_start(edit db: State, starter: Starter, seconds: StartSeconds) {
+  match starter {
+    :wave(id) => db.wave_starts.put(("race", id), seconds)
+    :runner(id) => db.runner_starts.put(("race", id), seconds)
+  }
+}
+
+// Either of these moves Ann's start.
+const anns_starts: List<Starter> = [:wave(0), :runner("ann")]
+
+test "only a race's timekeepers change its real starts, and only while it's under way" {
+  (rule, starter) = ("change its real starts", anns_starts[each(0, 1)])
+  var final = sample_state()
+  change_race(edit final, it => it.status = :final)
+  for user in ["tim", "olga", "admin"] {
+    expect broken(user, start, db => set_start(edit db, starter, 20)) == ""
+    expect broken(user, early, db => set_start(edit db, starter, 20)).contains(rule)
+    expect broken_from(final, user, start, db => set_start(edit db, starter, 20)).contains(rule)
+  }
+
+  for user in ["ann", "bo", "omar"] {
+    expect broken(user, start, db => set_start(edit db, starter, 20)).contains(rule)
+  }
+}
+
+test "a real start is a wave's or an entrant's, and is at most a minute ahead of the race clock" {
+  (rule, starter) = ("a real start is a wave's", anns_starts[each(0, 1)])
+  expect broken("tim", start, db => set_start(edit db, starter, 60)) == ""
+  expect broken("tim", start, db => set_start(edit db, starter, 61)).contains(rule)
+  expect broken("tim", start, db => set_start(edit db, :wave(2), 20)).contains(rule)
+  expect broken("tim", start, db => set_start(edit db, :runner("bo"), 20)).contains(rule)
+}
+
+test "a real start isn't put at or after one of its runners' times" {
+  (now, starter) = (start + 3h, anns_starts[each(0, 1)])
+  expect broken("tim", now, db => set_start(edit db, starter, 7099)) == ""
+  expect broken("tim", now, db => set_start(edit db, starter, 7100)).contains("after their start")
+  expect broken("tim", now, db => set_start(edit db, :wave(1), 7100)) == ""
+}
+
+test "the gun isn't set while there's a real start" {
+  var before = sample_state()
+  before.times.remove(("race", "ann"))
+  save_start(edit before)
+  set_start(edit before, anns_starts[each(0, 1)], 20)
+  expect broken_from(before, "olga", start + 5m, db => delay_gun(edit db, 1m))
+    .contains("the gun is between")
+}

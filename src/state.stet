@@ -4,7 +4,7 @@ import server/members
 import server/private_rows { Private }
 import server/saved_state
 import server/store
-import ../share/clock { Seconds }
+import ../share/clock { Seconds, StartSeconds }
 import ./race { Race }
 import ./roles { Role }
 import ./rules
@@ -76,6 +76,9 @@ pub LogIndexes is store.Indexes<LogKey, TimeChange> {
   }
 }
 
+// Whose start it is, by the id of a wave or of a user.
+pub type Starter = wave(Int) | runner(Text)
+
 pub type State {
   // By user id. Show these to others, and not email addresses.
   pub names: store.Table<Text, UserName> = store.Table(),
@@ -89,6 +92,10 @@ pub type State {
 
   // When each time that a desk sent was accepted, by the ids of its race, its sender and its stamp.
   pub saved_stamps: store.Table<(Text, Text, Int), Moment> = store.Table(),
+
+  // The real starts that have been set, of waves by their race's id and their own, and of runners.
+  pub wave_starts: store.Table<(Text, Int), StartSeconds> = store.Table(),
+  pub runner_starts: store.Table<InRace, StartSeconds> = store.Table(),
 }
 
 pub State is store.Tables
@@ -125,6 +132,8 @@ pub State is saved_state.Stored {
       times: _,
       time_log: _,
       saved_stamps: _,
+      wave_starts: _,
+      runner_starts: _,
     } = after
 
     own_names =
@@ -156,7 +165,7 @@ pub State is saved_state.Stored {
     proved require fair_start
 
     fair_gun = tx.keeps_rule(
-      "the gun is between the start and now, and is only set while there are no times",
+      "the gun is between the start and now, and is only set while there are no times or real starts",
       rules.fair_gun(before, after, tx),
     )
     proved require fair_gun
@@ -242,6 +251,18 @@ pub State is saved_state.Stored {
       rules.whole_times(before, after, tx),
     )
     proved require whole_times
+
+    official_starts = tx.keeps_rule(
+      "only a race's timekeepers change its real starts, and only while it's under way",
+      rules.official_starts(before, after, tx),
+    )
+    proved require official_starts
+
+    possible_starts = tx.keeps_rule(
+      "a real start is a wave's or an entrant's, and is at most a minute ahead of the race clock",
+      rules.possible_starts(before, after, tx),
+    )
+    proved require possible_starts
 
     times_after_start = tx.keeps_rule(
       "each of a runner's times is after their start",

@@ -4,6 +4,12 @@ import ../share/clock { Seconds }
 // `passed` has an item for each checkpoint, which is none where the runner hasn't been timed.
 pub data Times { passed: List<Seconds?> } where are_in_order(passed)
 
+pub spec fn Times.are_after(self, start: Int) -> Bool {
+  every time in @passed {
+    if time is some(seconds) { seconds > start }
+  }
+}
+
 pub fn are_in_order(passed: [Seconds?]) -> Bool {
   claim result == every i in 0..passed.size {
     every j in i + 1..passed.size {

@@ -7,9 +7,6 @@ import ./race { Race }
 import ./state { State, TimeChange }
 import ./times { Times }
 
-// A timekeeper's own stopwatch may be a little ahead of the race clock.
-const max_seconds_ahead = 60
-
 // One runner at one checkpoint. Checkpoints count from 0.
 pub data Passing { race_id: Text, checkpoint: Int, bib: Int }
 
@@ -133,7 +130,7 @@ fn save(edit db: State, edit tx: Tx, race: Race, runner_id: Str, passing: Passin
   was = passed[checkpoint]
   if time == was { return }
   if time is some(seconds) {
-    check_not_ahead(race, tx.now, seconds)
+    race.check_not_ahead(seconds, tx.now)
     check_after_start(db, race, runner_id, passing, seconds)
     check_order(race, passed, passing, seconds)
   }
@@ -147,15 +144,6 @@ fn save(edit db: State, edit tx: Tx, race: Race, runner_id: Str, passing: Passin
 
   change = TimeChange { bib, checkpoint, was, time, made_by: tx.user_id, made_at: tx.now }
   db.time_log.insert((race_id, runner_id, tx.new_id()), change)
-}
-
-fn check_not_ahead(race: Race, now: Moment, seconds: Seconds) {
-  elapsed = (now - race.gun_at()).seconds()
-  if seconds > elapsed + max_seconds_ahead {
-    fail calls.invalid(
-      "{clock_text(seconds)} hasn't come yet. The race clock reads {clock_text(max(0, elapsed))}."
-    )
-  }
 }
 
 fn check_after_start(db: State, race: Race, runner_id: Str, passing: Passing, seconds: Int) {

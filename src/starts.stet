@@ -1,0 +1,78 @@
+// Setting when a wave or a runner really left.
+import calls { Seen }
+import server/backend { Tx }
+import ../share/clock { StartSeconds, clock_text }
+import ../share/waves { Start }
+import ./access
+import ./account
+import ./race { Race }
+import ./state { Starter, State }
+
+// Whose start it is, as a page knows them.
+pub type Whose = wave(id: Int) | runner(bib: Int)
+
+// A press says when it was made, so that a slow connection doesn't make the start later. `unset`
+// puts a wave back to its plan, or a runner back with their wave.
+pub type NewStart = typed(StartSeconds) | pressed(Moment) | unset
+
+// Replaces the start that the timekeeper saw.
+export mutation set(
+  edit db: State,
+  edit tx: Tx,
+  id: Text,
+  whose: Whose,
+  seen: Seen<Start>,
+  to: NewStart,
+) {
+  race = access.race_to_time(db, tx.user_id, tx.role, id)
+  race.check_phase(:running, tx.now)
+  starter = find_starter(db, id, whose)
+  was = access.start_of(db, id, race, starter) else fail calls.not_found("There's no such wave.")
+  changed = "That start has changed since you saw it, and is now {clock_text(was.seconds)}."
+  seen.check_unchanged(was, message: changed)
+
+  match (starter, read_start(race, tx.now, to)) {
+    (:wave(wave_id), some(seconds)) => db.wave_starts.put((id, wave_id), seconds)
+    (:wave(wave_id), none) => { db.wave_starts.remove((id, wave_id)) }
+    (:runner(runner_id), some(seconds)) => db.runner_starts.put((id, runner_id), seconds)
+    (:runner(runner_id), none) => { db.runner_starts.remove((id, runner_id)) }
+  }
+
+  // Failing undoes the change.
+  if access.timed_too_early(db, id) is some(runner_id) {
+    fail calls.invalid(why_too_late(db, id, race, runner_id))
+  }
+}
+
+fn find_starter(db: State, race_id: Str, whose: Whose) -> Starter {
+  match whose {
+    :wave(wave_id) => :wave(wave_id)
+    :runner(bib) => :runner(access.runner_with_bib(db, race_id, bib).0)
+  }
+}
+
+fn read_start(race: Race, now: Moment, to: NewStart) -> StartSeconds? {
+  seconds: Int = match to {
+    :unset => return none
+    :typed(typed) => typed
+    :pressed(moment) => {
+      if moment < race.gun_at() { fail calls.invalid("Nobody can start before the gun.") }
+      (moment - race.gun_at()).seconds()
+    }
+  }
+
+  race.check_not_ahead(seconds, now)
+  StartSeconds.of(seconds) else fail calls.invalid("The race clock stops at 99:59:59.")
+}
+
+fn why_too_late(db: State, race_id: Str, race: Race, runner_id: Str) -> Text {
+  bib = access.entry(db, race_id, runner_id)?.bib else panic("only an entrant has times")
+  start = access.entrant_start(db, race_id, race, runner_id).seconds
+  for checkpoint, passed in access.passed(db, race_id, race, runner_id) {
+    time = passed else continue
+    runner = "{account.name_of(db, runner_id)} (bib {bib})"
+    return "{runner} passed {race.course[checkpoint].name} at {clock_text(time)}, so they can't have started at {clock_text(start)}."
+  }
+
+  panic("a runner who was timed too early has a time")
+}
