@@ -8,7 +8,7 @@ import ../share/clock { Seconds }
 import ../share/waves { Start }
 import ./race { Race }
 import ./roles { Role }
-import ./state { Entry, Prediction, Removal, Starter, State, TimeChange }
+import ./state { Entry, Prediction, Removal, StartChange, Starter, State, TimeChange }
 
 // ## Races
 // Every member may see every race.
@@ -223,6 +223,12 @@ pub fn timed_too_early(db: State, race_id: Str) -> Text? {
 
   timed = db.times.all().under(race_id).keys()
   timed.first_where(key => not is_timed_after_start(db, race_id, key.1)).map(key => key.1)
+}
+
+// Returns every change to a race's starts, newest first, with their ids. Only timekeepers see them.
+pub fn start_changes(db: State, user: User, race_id: Str) -> List<(Text, StartChange)> {
+  _ = race_to_time(db, user.id, user.role, race_id)
+  db.start_log.all().under(race_id).reversed().to_list().map(((key, change)) => (key.1, change))
 }
 
 // ## Times

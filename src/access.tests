@@ -15,6 +15,7 @@ import ./race_day
 import ./races
 import ./timekeepers
 import ./timing { Passing }
+import ./starts
 
 // This fails if a user can see or change what's another's, or use what's only for staff. It finds
 // each export by itself, and what's meant to be shared is listed here.
@@ -128,6 +129,29 @@ test "only a race's own timekeepers can tell who recorded a time" with scenarios
       _ = outsider.post_call(pressing(id, 0, 1, at("09:01")))
     }
 
+    expect outsiders.all(it => try_timing(it, olga, id) == 0)
+  })
+}
+
+test "only a race's own timekeepers can tell who set a start" with scenarios {
+  set_time_limit(5m)
+  two_worlds.run(play, worlds => {
+    (olga, omar) = (organizer(), organizer("Omar"))
+    id = new_race(olga)
+    (ann, tim) = (enter("Ann", id, steady), timekeeper("Tim", olga, id))
+    outsiders = [ann, timekeeper("Tess", omar, new_race(omar)), copy omar, anonymous()]
+    olga.send(Server.race_day.start_now(id))
+    _ = worlds.secretly_either(
+      owner: olga,
+      outsiders: outsiders,
+      () => tim.post_call(starting(id, :runner(1), "0:00", "0:05")),
+      () => olga.post_call(starting(id, :runner(1), "0:00", "0:05")),
+    )
+
+    expect outsiders.all(it => not works(it, starting(id, :runner(1), "*0:05", "")))
+    expect outsiders.all(it => not works(it, Server.starts.history(id)))
+    passing = Passing { race_id: id, checkpoint: 0, bib: 1 }
+    expect outsiders.all(it => not works(it, Server.desk.history(passing)))
     expect outsiders.all(it => try_timing(it, olga, id) == 0)
   })
 }

@@ -318,3 +318,24 @@ pub fn times_after_start(before: State, after: State, _tx: Tx) -> Bool {
       access.timed_too_early(after, race_id) is none
     })
 }
+
+pub fn logged_starts(before: State, after: State, _tx: Tx) -> Bool {
+  all_start_changes(before, after, (race_id, starter, _) => {
+    not after.start_log.all_changes(before.start_log, ((id, _), _, new_row) => {
+      id != race_id or new_row?.starter != starter
+    })
+  })
+}
+
+pub fn truthful_start_log(before: State, after: State, tx: Tx) -> Bool {
+  after.start_log.all_changes(before.start_log, ((race_id, _), old_row, new_row) => {
+    row = new_row else return false
+    race = after.races.get(race_id) else return false
+    old_row is none
+      and access.start_of(before, race_id, race, row.starter) == row.was
+      and access.start_of(after, race_id, race, row.starter) == row.start
+      and row.was != row.start
+      and row.made_by == tx.user_id
+      and row.made_at == tx.now
+  })
+}

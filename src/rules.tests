@@ -4,9 +4,9 @@ import server/private_rows { Private }
 import server/saved_state
 import ../share/clock { Seconds }
 import ../share/course { Checkpoint, Course }
-import ../share/waves { Wave }
+import ../share/waves { Start, Wave }
 import ./race { Race, Status }
-import ./state { Entry, Prediction, Removal, TimeChange, Timekeeper }
+import ./state { Entry, Prediction, Removal, StartChange, TimeChange, Timekeeper }
 import ./times { Times }
 
 const start = Moment.from_seconds(1_000_000)
@@ -450,11 +450,27 @@ test "a race can't be reopened for entries, even if the clock is set back" {
 
 // ## Real starts
 
-fn set_start(edit db: State, starter: Starter, seconds: StartSeconds) {
+fn put_start(edit db: State, starter: Starter, seconds: StartSeconds) {
   match starter {
     :wave(id) => db.wave_starts.put(("race", id), seconds)
     :runner(id) => db.runner_starts.put(("race", id), seconds)
   }
+}
+
+// The row of the log for setting a start that was at the gun.
+fn start_row(
+  starter: Starter,
+  seconds: StartSeconds,
+  made_by: Str,
+  made_at: Moment,
+) -> StartChange {
+  (was, set) = (Start { seconds: 0, is_set: false }, Start { seconds, is_set: true })
+  StartChange { starter, was, start: set, made_by, made_at }
+}
+
+fn set_start(edit db: State, starter: Starter, seconds: StartSeconds, user: Str, now: Moment) {
+  put_start(edit db, starter, seconds)
+  db.start_log.put(("race", "1"), start_row(starter, seconds, user, now))
 }
 
 // Either of these moves Ann's start.
@@ -465,36 +481,68 @@ test "only a race's timekeepers change its real starts, and only while it's unde
   var final = sample_state()
   change_race(edit final, it => it.status = :final)
   for user in ["tim", "olga", "admin"] {
-    expect broken(user, start, db => set_start(edit db, starter, 20)) == ""
-    expect broken(user, early, db => set_start(edit db, starter, 20)).contains(rule)
-    expect broken_from(final, user, start, db => set_start(edit db, starter, 20)).contains(rule)
+    expect broken(user, start, db => set_start(edit db, starter, 20, user, start)) == ""
+    expect broken(user, early, db => put_start(edit db, starter, 20)).contains(rule)
+    expect broken_from(final, user, start, db => put_start(edit db, starter, 20)).contains(rule)
   }
 
   for user in ["ann", "bo", "omar"] {
-    expect broken(user, start, db => set_start(edit db, starter, 20)).contains(rule)
+    expect broken(user, start, db => put_start(edit db, starter, 20)).contains(rule)
   }
 }
 
 test "a real start is a wave's or an entrant's, and is at most a minute ahead of the race clock" {
   (rule, starter) = ("a real start is a wave's", anns_starts[each(0, 1)])
-  expect broken("tim", start, db => set_start(edit db, starter, 60)) == ""
-  expect broken("tim", start, db => set_start(edit db, starter, 61)).contains(rule)
-  expect broken("tim", start, db => set_start(edit db, :wave(2), 20)).contains(rule)
-  expect broken("tim", start, db => set_start(edit db, :runner("bo"), 20)).contains(rule)
+  expect broken("tim", start, db => set_start(edit db, starter, 60, "tim", start)) == ""
+  expect broken("tim", start, db => put_start(edit db, starter, 61)).contains(rule)
+  expect broken("tim", start, db => put_start(edit db, :wave(2), 20)).contains(rule)
+  expect broken("tim", start, db => put_start(edit db, :runner("bo"), 20)).contains(rule)
 }
 
 test "a real start isn't put at or after one of its runners' times" {
   (now, starter) = (start + 3h, anns_starts[each(0, 1)])
-  expect broken("tim", now, db => set_start(edit db, starter, 7099)) == ""
-  expect broken("tim", now, db => set_start(edit db, starter, 7100)).contains("after their start")
-  expect broken("tim", now, db => set_start(edit db, :wave(1), 7100)) == ""
+  expect broken("tim", now, db => set_start(edit db, starter, 7099, "tim", now)) == ""
+  expect broken("tim", now, db => put_start(edit db, starter, 7100)).contains("after their start")
+
+  // She isn't in this wave, so all that's wrong is that the change isn't logged.
+  expect broken("tim", now, db => put_start(edit db, :wave(1), 7100)).contains("start is logged")
 }
 
 test "the gun isn't set while there's a real start" {
   var before = sample_state()
   before.times.remove(("race", "ann"))
   save_start(edit before)
-  set_start(edit before, anns_starts[each(0, 1)], 20)
+  put_start(edit before, anns_starts[each(0, 1)], 20)
   expect broken_from(before, "olga", start + 5m, db => delay_gun(edit db, 1m))
     .contains("the gun is between")
+}
+
+test "every change to a real start is logged, truthfully and for good" {
+  (starter, rule) = (anns_starts[each(0, 1)], "a logged start has")
+  expect broken("tim", start, db => put_start(edit db, starter, 20)).contains("start is logged")
+  expect broken("tim", start, db => {
+    put_start(edit db, starter, 20)
+    set_start(edit db, :wave(1), 20, "tim", start)
+  }).contains("start is logged")
+
+  row = start_row(starter, 20, "tim", start)
+  expect broken("tim", start, db => db.start_log.put(("race", "1"), row)).contains(rule)
+  for wrong in [
+    StartChange { ..row, was: Start { seconds: 5, is_set: false } },
+    StartChange { ..row, start: Start { seconds: 21, is_set: true } },
+    StartChange { ..row, made_by: "olga" },
+    StartChange { ..row, made_at: early },
+  ] {
+    expect broken("tim", start, db => {
+      put_start(edit db, starter, 20)
+      db.start_log.put(("race", "1"), wrong)
+    }).contains(rule)
+  }
+
+  var logged = sample_state()
+  save_start(edit logged)
+  logged.start_log.put(("race", "1"), StartChange { ..row, made_by: "olga" })
+  expect broken_from(logged, "tim", start, db => db.start_log.remove(("race", "1"))).contains(rule)
+  expect broken_from(logged, "tim", start, db => set_start(edit db, starter, 20, "tim", start))
+    .contains(rule)
 }

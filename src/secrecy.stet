@@ -12,7 +12,8 @@ import ./race_day
 import ./races
 import ./results
 import ./rules
-import ./state { Prediction, Removal, State, TimeChange }
+import ./starts
+import ./state { Prediction, Removal, StartChange, State, TimeChange }
 import ./timekeepers
 import ./timing { Passing }
 
@@ -26,6 +27,7 @@ pub type Query =
   | timekeepers
   | desk(checkpoint: Int)
   | history(checkpoint: Int, bib: Int)
+  | start_history
   | standings
   | runner(bib: Int)
   | outcome
@@ -108,6 +110,25 @@ pub fn log_is_hidden(
   replies_agree(before, db, user, now, race_id, query)
 }
 
+// Nor can they tell what's in its log of starts.
+pub fn start_log_is_hidden(
+  edit db: State,
+  user: User,
+  now: Now,
+  race_id: Text,
+  query: Query,
+  change_id: Text,
+  other: StartChange,
+) -> ProofOnly<Bool> fails nothing {
+  claim result
+
+  if access.may_time(db, user.id, user.role, race_id) { return proof_only(true) }
+
+  before = copy db
+  db.start_log.put((race_id, change_id), other)
+  replies_agree(before, db, user, now, race_id, query)
+}
+
 // Nobody else can tell why a runner was removed.
 pub fn removal_is_hidden(
   edit db: State,
@@ -145,6 +166,7 @@ fn replies_agree(
     :desk(checkpoint) => agree(one, other, db => desk.at(user, db, id, checkpoint))
     :history(checkpoint, bib) =>
       agree(one, other, db => desk.history(user, db, Passing { race_id: id, checkpoint, bib }))
+    :start_history => agree(one, other, db => starts.history(user, db, id))
     :standings => agree(one, other, db => results.standings(db, now, id))
     :runner(bib) => agree(one, other, db => results.runner(db, now, id, bib))
     :outcome => agree(one, other, db => race_day.outcome(user, db, now, id))

@@ -1,12 +1,12 @@
 // Setting when a wave or a runner really left.
 import calls { Seen }
-import server/backend { Tx }
+import server/backend { Tx, User }
 import ../share/clock { StartSeconds, clock_text }
 import ../share/waves { Start }
 import ./access
 import ./account
 import ./race { Race }
-import ./state { Starter, State }
+import ./state { StartChange, Starter, State }
 
 // Whose start it is, as a page knows them.
 pub type Whose = wave(id: Int) | runner(bib: Int)
@@ -42,6 +42,11 @@ export mutation set(
   if access.timed_too_early(db, id) is some(runner_id) {
     fail calls.invalid(why_too_late(db, id, race, runner_id))
   }
+
+  start = access.start_of(db, id, race, starter) else panic("they had a start a moment ago")
+  if start == was { return }
+  change = StartChange { starter, was, start, made_by: tx.user_id, made_at: tx.now }
+  db.start_log.insert((id, tx.new_id()), change)
 }
 
 fn find_starter(db: State, race_id: Str, whose: Whose) -> Starter {
@@ -66,13 +71,47 @@ fn read_start(race: Race, now: Moment, to: NewStart) -> StartSeconds? {
 }
 
 fn why_too_late(db: State, race_id: Str, race: Race, runner_id: Str) -> Text {
-  bib = access.entry(db, race_id, runner_id)?.bib else panic("only an entrant has times")
+  runner = name_of(db, race_id, race, :runner(runner_id))
   start = access.entrant_start(db, race_id, race, runner_id).seconds
   for checkpoint, passed in access.passed(db, race_id, race, runner_id) {
     time = passed else continue
-    runner = "{account.name_of(db, runner_id)} (bib {bib})"
     return "{runner} passed {race.course[checkpoint].name} at {clock_text(time)}, so they can't have started at {clock_text(start)}."
   }
 
   panic("a runner who was timed too early has a time")
+}
+
+fn name_of(db: State, race_id: Str, race: Race, starter: Starter) -> Text {
+  match starter {
+    :wave(wave_id) => waves.with_id(race.waves, wave_id)?.name else panic("the waves are fixed")
+    :runner(runner_id) => {
+      entry = access.entry(db, race_id, runner_id) else panic("the entries are fixed")
+      "{account.name_of(db, runner_id)} (bib {entry.bib})"
+    }
+  }
+}
+
+// `name` is the wave's or the runner's.
+pub data LoggedStart {
+  key id: Text,
+  name: Text,
+  is_wave: Bool,
+  was: Start,
+  start: Start,
+  made_by: Text,
+  made_at: Moment,
+}
+
+// Gives every change to the race's starts, newest first.
+export query history(user: User, db: State, id: Text) -> List<LoggedStart> {
+  race = access.race(db, id)
+  access.start_changes(db, user, id).map(((change_id, change)) => LoggedStart {
+    id: change_id,
+    name: name_of(db, id, race, change.starter),
+    is_wave: change.starter is :wave(_),
+    was: change.was,
+    start: change.start,
+    made_by: account.name_of(db, change.made_by),
+    made_at: change.made_at,
+  })
 }

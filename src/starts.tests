@@ -62,6 +62,27 @@ test "a start can't come after a time, and a runner's separate start overrides t
   })
 }
 
+test "only a race's crew can read who changed each start, when, and from what" {
+  play(() => {
+    InWaves { id, olga, tim, ann, .. } = run_in_waves()
+    tim.send(starting(id, main_start, "1:00:00", "1:00:20"))
+    wait_until("15:40")
+    olga.send(starting(id, :runner(3), "1:00:20", "1:01:10"))
+
+    // These change nothing, so they aren't logged.
+    olga.send(starting(id, :runner(3), "*1:01:10", "1:01:10"))
+    olga.send(starting(id, :wave(0), "0:00", ""))
+    expect refusal(olga, starting(id, main_start, "*1:00:20", "2:00:30")) is not none
+
+    changes = olga.send(Server.starts.history(id))
+    expect changes.map(it => "{it.made_by}: {it.name} {it.was.seconds} to {it.start.seconds}")
+      == ["Olga: Cy (bib 3) 3620 to 3670", "Tim: Main 3600 to 3620"]
+    expect changes.map(it => (it.made_at - at("15:00")) / 1m) == [40, 30]
+    expect tim.send(Server.starts.history(id)) == changes
+    expect ann.send(Server.starts.history(id)) fails e and e.kind is :forbidden
+  })
+}
+
 test "a wave that left early can't be put back to a plan that's after one of its times" {
   play(() => {
     InWaves { id, tim, .. } = in_waves()

@@ -5,6 +5,7 @@ import server/private_rows { Private }
 import server/saved_state
 import server/store
 import ../share/clock { Seconds, StartSeconds }
+import ../share/waves { Start }
 import ./race { Race }
 import ./roles { Role }
 import ./rules
@@ -79,6 +80,9 @@ pub LogIndexes is store.Indexes<LogKey, TimeChange> {
 // Whose start it is, by the id of a wave or of a user.
 pub type Starter = wave(Int) | runner(Text)
 
+// A real start that was set, replaced or taken back.
+pub data StartChange { starter: Starter, was: Start, start: Start, made_by: Text, made_at: Moment }
+
 pub type State {
   // By user id. Show these to others, and not email addresses.
   pub names: store.Table<Text, UserName> = store.Table(),
@@ -96,6 +100,9 @@ pub type State {
   // The real starts that have been set, of waves by their race's id and their own, and of runners.
   pub wave_starts: store.Table<(Text, Int), StartSeconds> = store.Table(),
   pub runner_starts: store.Table<InRace, StartSeconds> = store.Table(),
+
+  // By the ids of the race and the change. A later change has a higher id.
+  pub start_log: store.Table<(Text, Text), StartChange> = store.Table(),
 }
 
 pub State is store.Tables
@@ -134,6 +141,7 @@ pub State is saved_state.Stored {
       saved_stamps: _,
       wave_starts: _,
       runner_starts: _,
+      start_log: _,
     } = after
 
     own_names =
@@ -269,6 +277,18 @@ pub State is saved_state.Stored {
       rules.times_after_start(before, after, tx),
     )
     proved require times_after_start
+
+    logged_starts = tx.keeps_rule(
+      "every change to a real start is logged",
+      rules.logged_starts(before, after, tx),
+    )
+    proved require logged_starts
+
+    truthful_start_log = tx.keeps_rule(
+      "a logged start has the maker, moment, old start and new of a real change, for good",
+      rules.truthful_start_log(before, after, tx),
+    )
+    proved require truthful_start_log
 
     logged_times = tx.keeps_rule(
       "every change to a time is logged in its maker's name, for good",
