@@ -23,6 +23,21 @@ pub ClockTime is FromText {
   }
 }
 
+// A start that a form's field can hold.
+pub data StartTime { seconds: StartSeconds }
+
+pub StartTime is Shown {
+  fn text(self) -> Text { clock_text(@seconds) }
+}
+
+pub StartTime is FromText {
+  misfit = "must be a time such as 0:00, 27:30 or 1:05:00"
+
+  fn read(text: Str) -> StartTime? {
+    StartTime { seconds: try StartSeconds.of(try read_seconds(text)) }
+  }
+}
+
 // Reads 27:30 or 1:05:00. A phone's number pad has no colon, so a dot or a comma will do, and so
 // will the digits alone, as in 10500. A bare 27 could be minutes or seconds, so it isn't read.
 pub fn read_seconds(text: Str) -> Int? {

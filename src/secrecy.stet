@@ -27,6 +27,7 @@ pub type Query =
   | timekeepers
   | desk(checkpoint: Int)
   | history(checkpoint: Int, bib: Int)
+  | starts
   | start_history
   | standings
   | runner(bib: Int)
@@ -166,6 +167,7 @@ fn replies_agree(
     :desk(checkpoint) => agree(one, other, db => desk.at(user, db, id, checkpoint))
     :history(checkpoint, bib) =>
       agree(one, other, db => desk.history(user, db, Passing { race_id: id, checkpoint, bib }))
+    :starts => agree(one, other, db => starts.list(user, db, id))
     :start_history => agree(one, other, db => starts.history(user, db, id))
     :standings => agree(one, other, db => results.standings(db, now, id))
     :runner(bib) => agree(one, other, db => results.runner(db, now, id, bib))

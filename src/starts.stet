@@ -15,6 +15,30 @@ pub type Whose = wave(id: Int) | runner(bib: Int)
 // puts a wave back to its plan, or a runner back with their wave.
 pub type NewStart = typed(StartSeconds) | pressed(Moment) | unset
 
+pub data WaveStart { key id: Int, name: Text, planned: Int, start: Start }
+
+pub data RunnerStart { key bib: Int, name: Text, wave_id: Int, start: Start }
+
+pub data Starts { waves: List<WaveStart>, runners: List<RunnerStart> }
+
+export query list(user: User, db: State, id: Text) -> Starts {
+  race = access.race_to_time(db, user.id, user.role, id)
+  Starts {
+    waves: race.waves.map(wave => WaveStart {
+      id: wave.id,
+      name: wave.name,
+      planned: wave.minutes * 60,
+      start: access.start_of(db, id, race, :wave(wave.id)) else panic("the race has this wave"),
+    }),
+    runners: access.entries(db, id).map(((runner_id, entry)) => RunnerStart {
+      bib: entry.bib,
+      name: account.name_of(db, runner_id),
+      wave_id: entry.wave_id,
+      start: access.entrant_start(db, id, race, runner_id),
+    }),
+  }
+}
+
 // Replaces the start that the timekeeper saw.
 export mutation set(
   edit db: State,

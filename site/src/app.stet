@@ -11,6 +11,7 @@ import ./prediction_screen
 import ./race_screen
 import ./reset_screens
 import ./runner_screen
+import ./starts_screen
 import ./timing_screens
 import ./welcome { Welcome }
 import ./stamps

@@ -28,6 +28,7 @@ pub view RaceLayout(id: Text, children: view()) at "/races/{id}" in Shell {
     }
     if @race.may_time {
       <NavLink to="/races/{id}/timing" label="Timing" has_screens_below={true}/>
+      <NavLink to="/races/{id}/starts" label="Starts"/>
     }
     if @race.may_manage { <NavLink to="/races/{id}/manage" label="Manage"/> }
   </nav>
