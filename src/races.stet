@@ -2,7 +2,7 @@
 import server/backend { Now, User }
 import ../share/course { Checkpoint }
 import ../share/phase { Phase }
-import ../share/waves { Wave }
+import ../share/waves { Start, Wave }
 import ./access
 import ./account
 import ./race { Race }
@@ -22,8 +22,10 @@ pub data Overview {
   phase: Phase,
   entrants: Int,
   has_times: Bool,
+  has_real_starts: Bool,
   my_bib: Int?,
   my_wave_id: Int?,
+  my_start: Start?,
   removed_for: Text?,  // Why their entry was removed, until they enter again.
   is_official: Bool,
   may_time: Bool,
@@ -45,8 +47,10 @@ fn describe(db: State, user: User, now: Moment, id: Str, race: Race) -> Overview
     phase: race.phase(now),
     entrants: access.entrant_count(db, id),
     has_times: access.has_times(db, id),
+    has_real_starts: access.has_real_starts(db, id),
     my_bib: entry?.bib,
     my_wave_id: entry?.wave_id,
+    my_start: access.runner_start(db, id, race, user.id),
     removed_for: access.own_removal(db, user, id)?.reason,
     is_official: access.is_official(db, user.id, id),
     may_time: access.may_time(db, user.id, user.role, id),

@@ -15,6 +15,7 @@ pub data Standing {
   name: Text,
   wave_id: Int,
   start: Int,
+  has_separate_start: Bool,
   place: Int?,
   score: Int?,  // Only those who are ranked have one.
   predicted_finish: Int,
@@ -120,6 +121,7 @@ fn describe(entry: Entry, name: Str, start: Start, run: Run) -> Standing {
     name,
     wave_id: entry.wave_id,
     start: start.seconds,
+    has_separate_start: start.is_set,
     place: none,
     score: run.score(),
     predicted_finish: run.predicted.sum(),
@@ -189,6 +191,7 @@ spec fn is_own(db: State, race_id: Str, runner_id: Str, standing: Standing) -> B
   standing.bib == entry.bib
     and standing.wave_id == entry.wave_id
     and access.start_seconds(db, race_id, runner_id) == standing.start
+    and standing.has_separate_start == (db.runner_starts.row((race_id, runner_id)) is not none)
     and standing.name == (db.names.row(runner_id) else "")
     and standing.disqualified_for == entry.disqualified_for
     and standing.predicted_finish == prediction.sections.sum()

@@ -3,7 +3,9 @@ import calls { Seen }
 import test_tabs { BrowserTab, css }
 import server/scenarios { becomes_true, wait }
 import ./desk { states }
-import ./helpers { InWaves, in_waves, main_wave, run_in_waves, scores, starting, wait_until }
+import ./helpers {
+  InWaves, River, in_waves, main_wave, river, run_in_waves, scores, starting, wait_until,
+}
 import ./main { play }
 import ./race_day
 import ./results
@@ -129,5 +131,36 @@ test "a timekeeper is told of a start that has changed since they were shown it"
     tab.click("Set the start of Main")
     expect tab.has_text(css(".form-error"), "changed")
     expect shown(tab, "Waves")[5] == "31:00"
+  })
+}
+
+test "every member sees a separate start marked, and a runner's banner follows their start" {
+  play(() => {
+    InWaves { id, olga, ann, cy, .. } = run_in_waves()
+    (page, own) = (ann.open_tab("/races/{id}/runners/3"), cy.open_tab("/races/{id}"))
+    olga.send(starting(id, :runner(3), "1:00:00", "1:01:10"))
+    olga.send(starting(id, :wave(main_wave.id), "1:00:00", "1:02:00"))
+    wait(5s)
+    expect page.texts(css(".start-facts span"))
+      == ["Main", "Separate start", "Timed from 1:01:10 on the race clock (11:01 AM)"]
+    expect own.texts(css(".own-start")) == ["You have a separate start, at 11:01 AM"]
+
+    olga.send(starting(id, :runner(3), "*1:01:10", ""))
+    wait(5s)
+    expect page.texts(css(".start-facts span"))
+      == ["Main", "Timed from 1:02:00 on the race clock (11:02 AM)"]
+    expect own.texts(css(".own-start")) == ["You're in Main, starting at 11:02 AM"]
+  })
+}
+
+test "once the only wave's start is set, its runners are told, and Manage doesn't offer the gun" {
+  play(() => {
+    River { id, olga, ann, .. } = river()
+    wait_until("10:05")
+    olga.send(starting(id, :wave(0), "0:00", "3:00"))
+    expect ann.open_tab("/races/{id}").texts(css(".own-start")) == ["Your start is at 10:03 AM"]
+    tab = olga.open_tab("/races/{id}/manage")
+    expect not tab.is_visible("Set the race clock")
+      and tab.screen().contains("The race clock can't be set while a real start is.")
   })
 }

@@ -54,24 +54,32 @@ pub view GunControls(race: Overview) {
 
   <div class="card stack">
     <h2>"Was the gun late?"</h2>
-    <form
-      on.submit={
-        await set_gun(form)
-        form.reset()
-      }
-    >
-      <label>
-        "The starter's watch now reads"
-        <input
-          name="reading"
-          aria-label="The starter's watch now reads"
-          inputmode="decimal"
-          placeholder="mm:ss"
-          autocomplete="off"
-        />
-        <small>"Or leave it blank, and press the button as the gun goes."</small>
-      </label>
-      <div><button>"Set the race clock"</button></div>
-    </form>
+    if race.has_real_starts {
+      <p class="muted">
+        "The race clock can't be set while a real start is. Set each wave's under "
+        <a href="/races/{race.id}/starts">"Starts"</a>
+        ", or take them all back first."
+      </p>
+    } else {
+      <form
+        on.submit={
+          await set_gun(form)
+          form.reset()
+        }
+      >
+        <label>
+          "The starter's watch now reads"
+          <input
+            name="reading"
+            aria-label="The starter's watch now reads"
+            inputmode="decimal"
+            placeholder="mm:ss"
+            autocomplete="off"
+          />
+          <small>"Or leave it blank, and press the button as the gun goes."</small>
+        </label>
+        <div><button>"Set the race clock"</button></div>
+      </form>
+    }
   </div>
 }

@@ -8,7 +8,7 @@ import ./layout { Shell }
 import ./phase_badge { PhaseBadge }
 import ./server_clock { RaceClock }
 import ./stamps { UnsavedStamps }
-import ./wording { time_of_day }
+import ./wording { time_of_day, wave_name }
 
 pub view RaceLayout(id: Text, children: view()) at "/races/{id}" in Shell {
   live race = await Server.races.overview(id)
@@ -55,18 +55,23 @@ view Banner(race: Overview) {
         <li><Icon name={icons.map_pin}/>{race.place}</li>
         <li><Icon name={icons.route}/>{km_text(total_meters(race.course))}</li>
         <li><Icon name={icons.users}/>{race.entrants.with_noun("runner", "runners")}</li>
-        if race.waves.size > 1
-            and race.phase is not :called_off
-            and race.waves.first_where(it => it.id == race.my_wave_id) is some(wave) {
-          <li class="own-start">
-            <Icon name={icons.flag}/>
-            "You're in {wave.name}, starting at {time_of_day(race, wave.minutes * 60)}"
-          </li>
+        if own_start(race) is some(words) {
+          <li class="own-start"><Icon name={icons.flag}/>{words}</li>
         }
       </ul>
     </div>
     if race.phase is :entering or race.phase.is_under_way() { <RaceClock race={race}/> }
   </div>
+}
+
+// Says when this user starts, unless everyone does at the gun.
+fn own_start(race: Overview) -> Text? {
+  if race.phase is :called_off { return none }
+  (wave, start) = (wave_name(race, try race.my_wave_id), try race.my_start)
+  time = time_of_day(race, start.seconds)
+  if start.is_set { return "You have a separate start, at {time}" }
+  if race.waves.size > 1 { return "You're in {wave}, starting at {time}" }
+  if start.seconds > 0 { "Your start is at {time}" } else { none }
 }
 
 view NavLink(to: Href, label: Str, has_screens_below: Bool = false) {

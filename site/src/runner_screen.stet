@@ -41,6 +41,7 @@ view RunnerScreen(id: Text, bib: Int) at "/races/{id}/runners/{bib}" in RaceLayo
 view StartFacts(race: Overview, standing: Standing) {
   <p class="row start-facts">
     <span class="badge">{wave_name(race, standing.wave_id)}</span>
+    if standing.has_separate_start { <span class="badge warning">"Separate start"</span> }
     <span class="muted">
       "Timed from {clock_text(standing.start)} on the race clock ({time_of_day(race, standing.start)})"
     </span>
