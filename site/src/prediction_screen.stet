@@ -68,8 +68,8 @@ view Planner(race: Overview, plan: Plan) {
           toasts.show("Your prediction is sealed.", kind: :success)
         }
       >
-        <WaveField plan={edit @draft} race={race}/>
         <SectionFields plan={edit @draft} course={race.course} times={@times}/>
+        <WaveField plan={edit @draft} race={race}/>
         <footer>
           <button class="primary">
             <Icon name={icons.lock}/>

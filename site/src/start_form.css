@@ -3,4 +3,4 @@
 .summary small { display: block }
 .summary strong { flex: none; font-size: 1.375rem; font-variant-numeric: tabular-nums }
 .start .row { align-items: start }
-.start input { width: 7rem }
+.start input { width: 5.5rem }

@@ -59,7 +59,6 @@ pub view StartForm(
         if start.is_set {
           <button
             type="button"
-            class="ghost"
             aria-label="{undo_label} for {name}"
             on.click={await send(:unset)}
           >

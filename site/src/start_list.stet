@@ -58,11 +58,11 @@ fn row_for(race: Overview, entrant: Entrant) -> Row {
 
 fn columns_for(race: Overview) -> List<data_table.Column> {
   var columns: List<data_table.Column> = [
-    data_table.column("bib", "Bib", width: 88),
+    data_table.column("bib", "Bib", width: 72),
     data_table.column("name", "Runner"),
   ]
   if race.waves.size > 1 {
-    columns.push(data_table.column("wave", "Wave", cell_class: "wrap"))
+    columns.push(data_table.column("wave", "Wave"))
   }
 
   if race.may_manage and race.phase is :entering {
