@@ -174,6 +174,25 @@ pub spec fn start_seconds(db: State, race_id: Str, runner_id: Str) -> Int? {
 
 // Returns none if the race has no such wave or entrant.
 pub fn start_of(db: State, race_id: Str, saved: Race, starter: Starter) -> Start? {
+  // The rules and the mutations both call this, so only these claims would notice a mistake in it.
+  claim if starter is :wave(id) {
+    real = db.wave_starts.row((race_id, id))
+    if saved.waves.first_where(it => it.id == id) is some(wave) {
+      result is some(start)
+        and start.seconds == (real else (wave.minutes * 60))
+        and start.is_set == (real is not none)
+    } else {
+      result is none
+    }
+  }
+
+  claim if starter is :runner(id) and db.races.row(race_id) == saved {
+    result?.seconds == start_seconds(db, race_id, id)
+      and if result is some(start) {
+        start.is_set == (db.runner_starts.row((race_id, id)) is not none)
+      }
+  }
+
   match starter {
     :wave(wave_id) => wave_start(db, race_id, saved, wave_id)
     :runner(runner_id) => runner_start(db, race_id, saved, runner_id)

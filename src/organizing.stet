@@ -69,6 +69,12 @@ export mutation set_waves(
   id: Text,
   change: Edit<List<Wave>>,
 ) -> List<Wave> {
+  claim if succeeds {
+    (old db).races.row(id) is some(was)
+      and db.races.row(id)?.waves == result
+      and is_permutation(result, change.over(was.waves))
+  }
+
   race = access.race_to_manage(db, tx.user_id, tx.role, id)
   race.check_phase(:entering, tx.now)
   waves = read_waves(change.over(race.waves))

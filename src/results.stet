@@ -198,12 +198,44 @@ spec fn is_own(db: State, race_id: Str, runner_id: Str, standing: Standing) -> B
     and passed.size == prediction.sections.size
     and standing.finish == (passed.last() else none)
     and standing.stretches == scoring.stretches(prediction.sections, passed)
+    and (if on_clock.last() is some(some(finished_at)) {
+      standing.stretches.sum(it => it.actual) == finished_at - start
+    })
     and standing.missed == standing.stretches.sum(it => it.last - it.first)
     and if standing.finish is none or entry.disqualified_for is not none {
       standing.score is none
     } else {
       standing.score == standing.stretches.sum(it => (it.actual - it.predicted).abs())
     }
+}
+
+// Two runners with the same prediction, who take the same times over the same sections, get the
+// same score, whenever each started.
+pub proof fn start_makes_no_difference(
+  db: State,
+  race_id: Text,
+  one_id: Text,
+  one: Standing,
+  other_id: Text,
+  other: Standing,
+) {
+  claim if is_own(db, race_id, one_id, one)
+      and is_own(db, race_id, other_id, other)
+      and access.sealed_by(db, race_id, one_id) == access.sealed_by(db, race_id, other_id)
+      and db.times.row((race_id, one_id)) is some(ones)
+      and db.times.row((race_id, other_id)) is some(others)
+      and is_shifted(ones.passed, others.passed, other.start - one.start)
+      and one.disqualified_for is none
+      and other.disqualified_for is none {
+    one.score == other.score and one.finish == other.finish and one.stretches == other.stretches
+  }
+}
+
+// They were timed at the same checkpoints, and `later` is `gap` seconds later at each.
+spec fn is_shifted(passed: [Seconds?], later: [Seconds?], gap: Int) -> Bool {
+  passed.size == later.size and every i in 0..passed.size {
+    if passed[i] is some(time) { later[i] == time + gap } else { later[i] is none }
+  }
 }
 
 // A place is one more than the number of smaller scores.

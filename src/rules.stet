@@ -339,3 +339,17 @@ pub fn truthful_start_log(before: State, after: State, tx: Tx) -> Bool {
       and row.made_at == tx.now
   })
 }
+
+// Each of a runner's times is after their start, and only a race that has started has any.
+pub spec fn has_no_early_times(db: State) -> Bool {
+  every race_id: Text, runner_id: Text {
+    if db.times.row((race_id, runner_id)) is some(times) {
+      db.races.row(race_id) is some(race)
+        and race.status is :started | :final
+        and access.start_seconds(db, race_id, runner_id) is some(start)
+        and times.are_after(start)
+    }
+  }
+}
+
+pub proof fn new_state_has_no_early_times() { claim has_no_early_times(State {}) }

@@ -319,5 +319,10 @@ pub State is saved_state.Stored {
       rules.fair_disqualifications(before, after, tx),
     )
     proved require fair_disqualifications
+
+    // Whichever table a change edits, it leaves nobody with a time that isn't after their start.
+    if not tx.skips_proof {
+      proved require if rules.has_no_early_times(before) { rules.has_no_early_times(after) }
+    }
   }
 }

@@ -57,11 +57,7 @@ pub view StartForm(
         </div>
         <button aria-label="Set the start of {name}">"Set"</button>
         if start.is_set {
-          <button
-            type="button"
-            aria-label="{undo_label} for {name}"
-            on.click={await send(:unset)}
-          >
+          <button type="button" aria-label="{undo_label} for {name}" on.click={await send(:unset)}>
             {undo_label}
           </button>
         }

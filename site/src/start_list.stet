@@ -61,9 +61,7 @@ fn columns_for(race: Overview) -> List<data_table.Column> {
     data_table.column("bib", "Bib", width: 72),
     data_table.column("name", "Runner"),
   ]
-  if race.waves.size > 1 {
-    columns.push(data_table.column("wave", "Wave"))
-  }
+  if race.waves.size > 1 { columns.push(data_table.column("wave", "Wave")) }
 
   if race.may_manage and race.phase is :entering {
     columns.push(data_table.actions_column("Remove", width: 112))
