@@ -1,5 +1,6 @@
 #!/usr/bin/env python3
-"""Runs a race with the longest course through the built server, and checks every score and place.
+"""Runs a race with the longest course and the most waves through the built server, and checks
+every score and place.
 
 RUNNERS sets the size of the field. Several timekeepers' connections record the times at once,
 half as typed times and half as presses.
@@ -16,6 +17,7 @@ from datetime import datetime, timedelta, timezone
 
 RUNNERS = int(os.environ.get("RUNNERS", 60))
 CHECKPOINTS = 50
+WAVES = 10
 PASSWORD = "a-long-password"
 
 
@@ -72,34 +74,63 @@ def create_race(admin):
     start = datetime.now(timezone.utc) + timedelta(days=1)
     checkpoints = [{"id": km, "name": f"{km} km", "km": km} for km in range(1, CHECKPOINTS + 1)]
     details = {"name": "Big", "place": "Here", "about": "", "checkpoints": checkpoints}
-    return admin.call("organizing/create", details={**details, "starts_at": start.isoformat()})
+    race = admin.call("organizing/create", details={**details, "starts_at": start.isoformat()})
+    first = admin.call("races/overview", id=race)["waves"]
+    waves = [{"id": wave, "name": f"Wave {wave + 1}", "minutes": 40 * wave} for wave in range(WAVES)]
+    admin.call("organizing/set_waves", id=race, change={"was": first, "now": waves})
+    return race
 
 
-def enter(runner, race, predicted):
+def enter(runner, race, predicted, wave):
     blank = runner.call("entering/my_plan", id=race)
     sections = [{**section, "time": f"0:{seconds:02}"}
                 for section, seconds in zip(blank["sections"], predicted)]
-    runner.call("entering/seal", id=race, change={"was": blank, "now": {"sections": sections}})
+    plan = {"sections": sections, "wave_id": wave}
+    runner.call("entering/seal", id=race, change={"was": blank, "now": plan})
 
 
-def random_run(rng):
+def start_of(bib):
+    """Each wave really leaves a second after the last, and every seventh runner starts separately."""
+    return (bib + 3) % WAVES if bib % 7 == 0 else bib % WAVES
+
+
+def set_waves(admin, race, seconds_of):
+    for wave in admin.call("starts/list", id=race)["waves"]:
+        admin.call("starts/set", id=race, whose={"wave": wave["id"]}, seen=wave["start"],
+                   to={"typed": seconds_of(wave["id"])})
+
+
+def correct_starts(admin, race):
+    """Gives each runner their real start, now that all of their times are saved."""
+    separate = [runner for runner in admin.call("starts/list", id=race)["runners"]
+                if runner["bib"] % 7 == 0]
+    began = time.monotonic()
+    for runner in separate:
+        admin.call("starts/set", id=race, whose={"runner": runner["bib"]},
+                   seen=runner["start"], to={"typed": start_of(runner["bib"])})
+    set_waves(admin, race, lambda wave: wave)
+    print(f"Setting a start took {(time.monotonic() - began) / (len(separate) + WAVES):.4f} s.")
+    assert len(admin.call("starts/history", id=race)) == len(separate) + 2 * WAVES - 1  # One stays at 0.
+
+
+def random_run(rng, start):
     """Returns a prediction, and the times by checkpoint. All are in the race's first minute."""
     predicted = [rng.randint(1, 3) for _ in range(CHECKPOINTS)]
-    passed = sorted(rng.sample(range(1, 61), CHECKPOINTS))
+    passed = sorted(rng.sample(range(start + 1, 61), CHECKPOINTS))
     return predicted, {at: seconds for at, seconds in enumerate(passed) if rng.random() < 0.9}
 
 
-def score(predicted, times):
+def score(start, predicted, times):
     if CHECKPOINTS - 1 not in times:
         return None
-    behind = [0] + [seconds - sum(predicted[:at + 1]) for at, seconds in sorted(times.items())]
+    behind = [start] + [seconds - sum(predicted[:at + 1]) for at, seconds in sorted(times.items())]
     return sum(abs(later - earlier) for earlier, later in zip(behind, behind[1:]))
 
 
 def enter_and_remove(admin, race):
     """Has one more runner enter, who's an organizer, and then removes them."""
     extra = invited_runner(admin, RUNNERS + 1)
-    enter(extra, race, [1] * CHECKPOINTS)
+    enter(extra, race, [1] * CHECKPOINTS, 0)
     entrant = admin.call("entering/start_list", id=race)[-1]
     admin.call("people/set_role", id=entrant["runner_id"], role="organizer")
 
@@ -115,9 +146,9 @@ def enter_and_remove(admin, race):
 def run_race():
     admin, rng = wait_for("the server", signed_in_admin), random.Random(1)
     race = create_race(admin)
-    runs = {bib: random_run(rng) for bib in range(1, RUNNERS + 1)}
+    runs = {bib: random_run(rng, start_of(bib)) for bib in range(1, RUNNERS + 1)}
     for bib, (predicted, _) in runs.items():
-        enter(invited_runner(admin, bib), race, predicted)
+        enter(invited_runner(admin, bib), race, predicted, bib % WAVES)
     enter_and_remove(admin, race)
 
     def record(checkpoint):
@@ -133,14 +164,16 @@ def run_race():
 
     admin.call("race_day/start_now", id=race)
     gun_at = datetime.fromisoformat(admin.call("races/overview", id=race)["gun_at"])
+    set_waves(admin, race, lambda wave: 0)
     with ThreadPoolExecutor(8) as timekeepers:
         list(timekeepers.map(record, range(CHECKPOINTS)))
+    correct_starts(admin, race)
 
     began = time.monotonic()
     standings = admin.call("results/standings", id=race)
     print(f"The standings of {RUNNERS} runners took {time.monotonic() - began:.3f} s.")
 
-    scores = {bib: score(*run) for bib, run in runs.items()}
+    scores = {bib: score(start_of(bib), *run) for bib, run in runs.items()}
     ranked = [total for total in scores.values() if total is not None]
     assert sorted(standing["bib"] for standing in standings) == list(runs)
     for standing in standings:
