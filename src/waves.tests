@@ -15,7 +15,7 @@ import ./races
 
 with scenarios, test_tabs
 
-const late_wave = Wave { id: 2, name: "Late", minutes: 90 }
+const late_wave = Wave { id: 1 << 49, name: "Late", minutes: 90 }
 const too_late = "It's too late for that, since the race has started."
 
 fn planned(member: TestClient, race_id: Str) -> List<Text> {
@@ -108,6 +108,7 @@ test "a runner changes their wave until the start, and keeps their bib and their
     InWaves { id, bo, cy, .. } = in_waves()
     tab = cy.open_tab("/races/{id}/prediction")
     expect banner_says(tab, "You're in Main, starting at 11:00")
+    expect tab.value("Your wave") == "{main_wave.id}"
     tab.type("Your wave", "{early_wave.id}")
     expect tab.is_visible("Your changes don't count until you seal them.")
     tab.click("Seal the changes")
