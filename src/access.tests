@@ -93,6 +93,11 @@ test "before the start, not even the organizer or an admin can tell what a runne
       expect outsiders.map(it => try_managing(it, olga, started_id, tim_id)) == [6, 6, 0, 0, 0]
       expect outsiders.map(it => try_timing(it, olga, started_id)) == [3, 3, 3, 0, 0]
 
+      expect outsiders.map(it => try_starting(it, id)) == [0, 0, 0, 0, 0]
+      expect outsiders.map(it => try_starting(it, started_id)) == [2, 2, 2, 0, 0]
+      trace = Server.desk.history(Passing { race_id: id, checkpoint: 0, bib: 2 })
+      expect outsiders.map(it => works(it, trace)) == [true, true, true, false, false]
+
       // The test can't make up an invitation to withdraw, a new name or a plan by itself.
       for outsider in outsiders {
         olga.send(Server.people.invite("Uma", "uma@example.com", :member))
@@ -176,6 +181,16 @@ fn try_timing(client: TestClient, manager: TestClient, id: Str) -> Int {
   ]
 
   _ = client.post_call(correcting(id, 1, 1, "0:20", ""))
+  worked.count(it => it)
+}
+
+// Gives bib 1 a separate start and takes it away, and returns how many of the two worked.
+fn try_starting(client: TestClient, id: Str) -> Int {
+  worked = [
+    works(client, starting(id, :runner(1), "0:00", "0:05")),
+    works(client, starting(id, :runner(1), "*0:05", "")),
+  ]
+
   worked.count(it => it)
 }
 
