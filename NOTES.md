@@ -1,7 +1,7 @@
 # Notes
 
 ## Open questions
-None.
+- Should a wave's name have a longest length, as a checkpoint's does? None was given, so it only has to not be blank.
 
 ## Rules that always hold
 ### Who may see and do what

@@ -11,6 +11,8 @@ Open http://127.0.0.1:8081, sign in as that admin, and press **New race**. Runne
 
 Someone who's entered in a race can't disable its organizer or its timekeepers, change their roles or delete their invitations, until it's final or called off. That goes by the account, so a second account or a friend isn't stopped. Nor is a runner who does it before entering, so look under **Manage**, which marks each timekeeper whose account is disabled.
 
+To start in waves, add them under **Manage** before the start, and each runner then chooses one. There's still one race clock, but everyone is timed from their own start. If a wave or a runner leaves at another time, or the gun was late and times are already saved, set the real start under **Starts**.
+
 To try a whole race in a few minutes, enter from a second account, since nobody runs in a race that they organize. Give the course a few checkpoints 0.1 km apart, predict about 0:30 for each, press **Start now**, and tap the runner under **Timing**. A time that's over a minute ahead of the race clock is refused.
 
 [NOTES.md](NOTES.md) has the rules.
@@ -19,10 +21,12 @@ To try a whole race in a few minutes, enter from a second account, since nobody 
 Timekeepers should open their checkpoint while they have a signal, and leave it open. It then starts by itself at the start time that it last heard of, and keeps taps and typed times on the device. Once the signal is back, **Send again** sends any that are still waiting, and the server decides on each. Until then, the desk can't:
 - Be opened afresh, reloaded or moved to another checkpoint. Times that it has already taken are kept.
 - Hear of an early start, or of one that was moved. It takes no times until the start that it knows, so use paper for runners who pass before that.
-- Hear of a late gun, a race that's called off or made final, a new entrant, or another timekeeper's times. Its race clock and its unsaved taps may then read wrong. A tap is still saved from the real gun, but a typed time is saved as typed, so don't copy one from that clock.
+- Hear of a late gun, a race that's called off or made final, a new entrant, a real start, or another timekeeper's times. Its race clock and its unsaved taps may then read wrong. A tap is still saved from the real gun, but a typed time is saved as typed, so don't copy one from that clock.
 - Correct or remove a saved time, or look up who changed one.
 - Take back a mistaken tap that it's still trying to send. When that runner really passes, type their bib. If the mistake is saved first, the right time is refused, and stays on the screen to correct it from.
 - Take taps, if the server never answered it within two seconds. It doesn't know the race clock then, and asks for typed times.
+
+Setting a real start needs a signal, and isn't kept on the device as a time is. The page tries for about half a minute, and then says that it wasn't saved. If that was a press of **Now**, it gives the race clock's time to type in later. Until a start is corrected, a time that isn't after the old one is refused, and stays on the desk for **Send again**.
 
 ## What's proved
 `stet prove` shows these for every input, and for calls that don't panic. It takes Stet's store and sign-in at their word. Predictions lock when the server's clock reaches the start. The server then saves that the race has started, and only from that save are they shown and times accepted. That it makes the save promptly, and after a restart, is only tested.
@@ -32,19 +36,24 @@ Timekeepers should open their checkpoint while they have a signal, and leave it 
 - A runner who is removed is left a reason, which stays until they enter again, and goes then.
 - A start is never put in the past, or put off in its last minute.
 - While anyone is entered, no checkpoint moves. Once a race has started, its start and its course don't change, and it can't be called off.
-- The gun is only set while a race is under way and has no times, and to a moment between its start and now.
+- A race's planned waves only change before its start. Every entrant is in one of them, which only they change, and only before the start.
+- The gun is only set while a race is under way and has no times or real starts, and to a moment between its start and now.
 - Only an organizer or an admin creates a race. Apart from its starting by itself, only its own organizer or an admin changes it, chooses its timekeepers or disqualifies a runner, and never while they're entered in it.
 - Every timekeeper is a member. So if any organizer deletes an invitation, that person's appointments go too, which is the one exception to the line above.
 - Only a race's organizer, its timekeepers or an admin changes its times, only while it's under way, and never while they're entered in it. Its organizer and its timekeepers can't enter it.
 - Each time that changes adds a row to the log. Each new row has the runner's bib, the checkpoint, the old time, the new time, its maker and its moment, and no row is ever altered.
+- Only those who may change a race's times change its real starts, and only while it's under way, so no start changes while the results are final. One is never set more than a minute ahead of the race clock. Each change adds a row to a log, with its maker, its moment, the old start and the new, and no row is ever altered.
+- Each of a runner's times is after their start, whichever of the two changes.
 - Only an organizer or an admin sets someone else's name.
 
 **These calls are accepted when they should be, and save what was asked:**
-- A whole prediction from someone who may enter is saved as it was sent, in that race alone, and their form then has those times. A runner can withdraw until the start.
+- A whole prediction from someone who may enter is saved as it was sent, in that race alone, and their form then has those times. It needs a wave that the race has, unless there's only one and it names none, and they're put in that wave and no other. A runner can withdraw until the start.
 - Removing an entry works just if its sender may manage the race, entries are open, and the runner who was sent is still entered with that bib and name. That runner's entry and prediction go, their overview of the race then has the reason, and no other entry or prediction changes. That the page sends the runner whom it showed is only tested.
-- A typed time, a press or a correction needs a sender who may time the race, a race that's under way, and a bib and a checkpoint that exist. A new time also has to be in order with the runner's others, and at most a minute ahead of the race clock. Unless the next line refuses it, it's then saved for that runner at that checkpoint, and no other time changes.
+- A typed time, a press or a correction needs a sender who may time the race, a race that's under way, and a bib and a checkpoint that exist. A new time also has to be after the runner's start, in order with their others, and at most a minute ahead of the race clock. Unless the next line refuses it, it's then saved for that runner at that checkpoint, and no other time changes.
 - A press is saved as the whole seconds since the gun that the server has, and is refused if that's under a second or at least 100 hours. Recording never overwrites a time, and a correction only replaces the one that its sender saw.
 - Once a desk's time has been accepted, sending it again succeeds and changes nothing, whatever has happened since. The two lines above are about its first acceptance.
+- Setting or taking back a real start works just if its sender may time the race, it's under way, the start is the one that they saw, the new one is from 0:00 to a minute ahead of the race clock, and everyone's times would be after their start. A press is the whole seconds since the gun that the server has. No other real start changes, and nor does any time or the gun. That the page sends the start that it showed, and the moment of the press, is only tested.
+- The history of a race's starts gives its timekeepers every row of that log, with its own figures, and no others. Their order, and the name of each one's wave or runner, are only tested.
 - A race can be called off until its start. Starting early sets the start to now, and setting the gun sets it to the moment that was sent, or to now if that's sooner. Disqualifying or reinstating changes just that runner's entry. Results are made final just if the organizer saw the current winners and number of unfinished runners. The winners are just those in the standings who have a score that nobody beats, and the unfinished are those with no finish time who aren't disqualified. Reopening them puts the race back under way.
 
 **A race's crew** (src/people.stet):
@@ -52,18 +61,19 @@ Timekeepers should open their checkpoint while they have a signal, and leave it 
 - That check refuses nobody else. That the calls then work, that the refusal names the race, and what People and Manage show, are only tested.
 
 **Scoring** (share/scoring.stet):
-- A run is cut at just the checkpoints where it was timed, and each piece is compared with the predictions for all of the sections in it. A finisher's pieces add up to their finish time.
+- A runner's times are counted from their start. A run is cut at just the checkpoints where it was timed, and each piece is compared with the predictions for all of the sections in it. A finisher's pieces add up to their finish time.
 - The score is all the time that they were fast plus all the time that they were slow, so neither cancels the other. Only finishers who aren't disqualified have one.
 - Spreading a finish time evenly gives sections that add up to it, each less than a second from its exact share. Putting them in the form is only tested, and one that comes to no seconds is left blank there.
 
 **The standings, as the server sends them** (src/results.stet):
-- Once the start is saved, they have each entrant once, with the score of their own prediction, times and any disqualification.
+- Once the start is saved, they have each entrant once, with the score of their own prediction, start, times and any disqualification. That start is their separate one, or else their wave's real one, or else its planned one.
+- A finisher's sections add up to the time from their start to the finish. Two runners with the same prediction, who take the same times over the same sections, get the same score, whenever each started, unless one is disqualified.
 - A place is one more than the number of smaller scores, so equal scores share one. Those with a place come first, in its order. The order of the rest is only tested.
 - A runner's page has their row of the standings, and their own prediction.
 
 **Secrecy** (src/secrecy.stet):
 - Besides the rules, only two functions can look inside a saved prediction. One gives just the prediction of the user that it's passed, and the other refuses before the start.
-- Until the start is saved, or if the race is called off, someone else's prediction makes no difference to the reply or the refusal of any query about that race, or to the list of races. Nor does a row of its log, for anyone who may not time it, or the reason that someone else was removed.
+- Until the start is saved, or if the race is called off, someone else's prediction makes no difference to the reply or the refusal of any query about that race, or to the list of races. Nor does a row of its log of times or of starts, for anyone who may not time it, or the reason that someone else was removed.
 - That covers the queries that are listed in the file, which are all of today's that read a race. For the list of people, it covers just the part that does. It leaves out writes, queries about other races, and how long a reply takes. The first two are only tested, by comparing what outsiders are sent for two different secrets, including by a removal and by the writes that only work after the start.
 - Once a prediction can be shown, it can't be changed or withdrawn, and its race can't be moved or called off, whatever the clock does and however slow the disk is.
 
@@ -73,23 +83,25 @@ Timekeepers should open their checkpoint while they have a signal, and leave it 
 - Tracing a time gives a timekeeper every row of the log for that runner and checkpoint, with its own figures, and no others. Their order, and a desk's last twelve changes, are only tested.
 
 ## What's checked at run time
-Each save checks that a runner's times are in order, and the store checks that no two runners in a race share a bib. The rules above are also checked on every change.
+Each save checks that a runner's times are in order, and that a race has 1 to 10 waves with different names and minutes, one of them at the gun. The store checks that no two runners in a race share a bib. The rules above are also checked on every change.
 
 ## What's only tested
 - That creating and editing a race, and choosing its timekeepers, are accepted and saved as they were typed.
+- That a change to the waves is accepted when it should be. That it's then saved as typed is proved.
+- The pace warning, what a runner's banner says, and who the standings say is still to start.
 - The rest of accounts, invitations and roles, and that only staff can tell a member's email address.
 - Reading a typed time, and the wording of each refusal.
 - The rest of the page: the figures, the charts, the spreadsheet, and the timekeeper's desk with a bad network or a restart. The sum that corrects a phone's wrong clock is tested, but not on such a phone. A phone whose clock is changed puts its taps out by that much until it next hears the server's time, which takes up to a minute even with a signal.
 - Crashes, disk faults, screens that are out of date, and people acting at once.
 
-`stet test --scripts` runs them all, but for one test of layout that needs `--browser`. That includes test/big_race.py, which checks every score of a race with 50 checkpoints through the built server. With `RUNNERS=1000`, its standings took a tenth of a second.
+`stet test --scripts` runs them all, but for one test of layout that needs `--browser`. That includes test/big_race.py, which checks every score of a race with 50 checkpoints and 10 waves through the built server. With `RUNNERS=1000`, its standings took under a tenth of a second, and setting a start took 4 ms.
 
 ## Finding your way
-- share/ has what both sides use: the scoring, the course and clock times.
+- share/ has what both sides use: the scoring, the course, the waves and clock times.
 - src/ is the server. state.stet has the tables, rules.stet what every change has to obey, and access.stet who may see and do what. secrecy.stet is only a proof.
 - site/src/ is the page, which starts in app.stet.
 
-The page uses Stet's look, data tables, dialogs, toasts, icons and combobox. It leaves three parts that might have fit. A race's tabs are links and not widgets/tabs, since each is a screen with its own address. Checkpoints aren't in extra/sortable, since their distances decide their order. The prediction form isn't extra/data_table's grid, since it's sealed as a whole and has to be easy on a phone.
+The page uses Stet's look, data tables, dialogs, toasts, icons and combobox. It leaves three parts that might have fit. A race's tabs are links and not widgets/tabs, since each is a screen with its own address. Checkpoints and waves aren't in extra/sortable, since their distances and minutes decide their order. The prediction form isn't extra/data_table's grid, since it's sealed as a whole and has to be easy on a phone.
 
 ## Putting it online
 Stet's pages are experimental, and `stet doc KNOWN.pages` lists their known bugs.
