@@ -50,7 +50,9 @@ pub fn new_race(organizer: TestClient) -> Text {
 }
 
 pub const early_wave = Wave { id: 0, name: "Early", minutes: 0 }
-pub const main_wave = Wave { id: (1 << 50) - 1, name: "Main", minutes: 60 }  // The page picks large ids.
+
+// The page picks large ids.
+pub const main_wave = Wave { id: (1 << 50) - 1, name: "Main", minutes: 60 }
 
 // The call that a manager would make to replace the waves that they now see.
 pub fn planning(manager: TestClient, race_id: Str, waves: List<Wave>) -> ExportCall<List<Wave>> {
