@@ -1,7 +1,8 @@
 # Notes
 
 ## Open questions
-- Should a wave's name have a longest length, as a checkpoint's does? None was given, so it only has to not be blank.
+- Do timekeepers need due times before the start? They'd give away sealed predictions, so there are none until then, and a checkpoint only says how many are to come.
+- Should a race that's final or called off still count runners as to come? It does, since every entrant who has no finish time has to be counted.
 
 ## Rules that always hold
 ### Who may see and do what
@@ -46,6 +47,12 @@
 - Every change to a time is logged with who made it, and the log can't be altered.
 - Every change to a time can be traced by those who may time the race, and by no other member.
 
+### Who's due
+- A runner is still to come at a checkpoint if they have no saved time there or at a later one, even if they're disqualified. So every entrant who has no finish time is counted as still to come at the finish.
+- They're due there at their latest saved time, or at their own start if they have none, plus their predicted times for the sections in between. So they're due at each checkpoint later than at the one before.
+- A due time is never saved as a time, and changes no score or place.
+- A due time shows a prediction, so there's none until the start is saved, or in a race that's called off.
+
 ### Scores
 - A runner's score is the sum of their errors, section by section. Running fast in one section never cancels running slow in another.
 - A missed checkpoint merges the sections on either side of it, for that runner alone, with no penalty. They're then scored as one section.
@@ -65,8 +72,9 @@
 - Each of a race's screens tells a member who was removed from it, and why, until they enter again. They can do that from a blank form, as any new entrant.
 - Checkpoints can still be renamed after someone has entered.
 - A race begins with one wave, called Wave 1. Waves are listed in the order that they leave, and are saved together, so the one at the gun can be removed or put later if another takes its place. Two names that differ only in case or in the spaces around them count as the same.
+- A wave's name has up to 30 characters. A longer one from before that limit stays as it is, and has to be shortened when the race's waves are next saved.
 - With several waves, a runner has to choose one, and none is chosen for them. If theirs is removed before they seal, they're refused and asked to choose again, even if only one is left.
-- The start list only names waves if there are several. So does a runner's banner, unless their start isn't at the gun. It gives their own start, in the time of day.
+- The start list only names waves if there are several. So does a runner's banner, unless their start isn't at the gun. It gives their own start, in the time of day, and once that has come it says that they started then.
 - A race starts by itself at its advertised time, or earlier if its organizer says so. The race clock is the server's, whatever a device's own clock says.
 - Predictions are shown, and times are accepted, once the server has saved the start, which normally takes a moment.
 - An open desk starts at the start time that it last heard of, with or without a signal, and takes no times before then. The banner above each of a race's screens does the same. Both go by the server's clock, or by the device's if the server has never told it the time.
@@ -78,6 +86,8 @@
 - A tap, or a bib without a time, is saved as the whole seconds to the press from the gun that the server has when it saves it. A press that isn't at least a second after that gun is refused. A typed time is saved as typed.
 - A time stays on the device until the server has it or the timekeeper discards it, and a refused one keeps its reason. Someone who may no longer time the race sees theirs on each of its screens. Meanwhile a press is shown by the gun that the desk last heard of, with a minus if it was before that.
 - A runner can't be tapped while a time of theirs is waiting to be saved, and can be once it's refused.
+- The tile of a runner who's still to come says when they're due, on the race clock, even once that has passed. It says **Not yet** while the desk has no due time for them.
+- Under **Which checkpoint are you at?**, each checkpoint says how many are to come, and the earliest and latest that they're due, or just one if they read the same. Those are times of day with the seconds dropped, and have the date if it isn't the start's, in the reader's time zone.
 - A desk lists its checkpoint's last twelve changes. Every change to one runner's time there is shown on opening that time, or on finding the runner under **Who changed a time?**, which also works for a removed time and once the results are final. Reading them records nothing.
 - A pace under two minutes a kilometer is flagged as a likely mistake, in a prediction or at a checkpoint, but isn't refused. At a runner's first recorded checkpoint, it counts from their own start.
 - A finisher is anyone with a time at the last checkpoint. The others are listed after them by how far they got, with their error so far in brackets. The standings and the podium show how many checkpoints each runner was missed at, on a phone too.
