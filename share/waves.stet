@@ -3,6 +3,9 @@ import ./clock { StartSeconds }
 
 pub const max_waves = 10
 
+// In characters. It isn't part of WaveName, since a race may have been saved with a longer name.
+pub const max_wave_name = 30
+
 // A form shows the message that follows each `where`.
 pub type WaveName = Text where not it.is_blank(), "Name the wave."
 

@@ -5,7 +5,7 @@ import server/backend { Now, Staff, Tx, User }
 import ../share/course {
   Checkpoint, CheckpointName, Course, Distance, max_checkpoints, same_distances,
 }
-import ../share/waves { Wave, Waves, max_waves }
+import ../share/waves { Wave, Waves, max_wave_name, max_waves }
 import ./access
 import ./race { About, Place, Race, RaceName }
 import ./state { State }
@@ -75,6 +75,8 @@ export mutation set_waves(
       and is_permutation(result, change.over(was.waves))
   }
 
+  claim if succeeds { every wave in result { wave.name.char_count() <= 30 } }
+
   race = access.race_to_manage(db, tx.user_id, tx.role, id)
   race.check_phase(:entering, tx.now)
   waves = read_waves(change.over(race.waves))
@@ -140,6 +142,10 @@ fn read_course(rows: [CheckpointRow]) -> Course {
 fn read_waves(typed: [Wave]) -> Waves {
   if typed.size > max_waves {
     fail calls.invalid("A race can have up to {max_waves} waves.")
+  }
+
+  if typed.find_where(wave => wave.name.char_count() > max_wave_name) is some(row) {
+    fail calls.invalid("Name it, in up to {max_wave_name} characters.", field: "change[{row}].name")
   }
 
   if not typed.any(wave => wave.minutes == 0) {

@@ -72,6 +72,22 @@ test "a race has 1 to 10 waves, with different names, and one leaves at the gun"
   })
 }
 
+test "a wave's name has up to 30 characters, however many bytes they take" {
+  letter = each("m", "é")
+  play(() => {
+    InWaves { id, olga, .. } = in_waves()
+    tab = olga.open_tab("/races/{id}/manage")
+    tab.type("Name of wave 2", letter.repeat(31))
+    tab.click("Save the waves")
+    expect tab.texts(css(".field-error")) == ["Name it, in up to 30 characters."]
+    expect tab.is_focused("Name of wave 2") and planned(olga, id) == ["Early 0", "Main 60"]
+
+    tab.type("Name of wave 2", letter.repeat(30))
+    tab.click("Save the waves")
+    expect planned(olga, id) == ["Early 0", "{letter.repeat(30)} 60"]
+  })
+}
+
 test "only a race's managers change its waves, as they last saw them, and only until the start" {
   play(() => {
     olga = organizer()
