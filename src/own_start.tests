@@ -3,7 +3,8 @@ import test_tabs { BrowserTab, css }
 import server/scenarios { wait }
 import ./desk { states, type_time }
 import ./helpers {
-  InWaves, at, correcting, in_waves, pressing, recording, refusal, run_in_waves, scores, wait_until,
+  InWaves, River, at, correcting, in_waves, pressing, recording, refusal, river, run_in_waves,
+  scores, starting, wait_until,
 }
 import ./main { play }
 import ./race_day
@@ -53,7 +54,7 @@ test "after a late gun, a later wave's first section counts from its moved start
     wait_until("10:05")
     olga.send(Server.race_day.set_gun(id, at("10:02")))
     wait_until("12:02")
-    expect bo.open_tab("/races/{id}").has_text(css(".own-start"), "starting at 11:02")
+    expect bo.open_tab("/races/{id}").has_text(css(".own-start"), "started at 11:02")
     tab = tim.open_tab("/races/{id}/timing/1")
     tab.click("Record bib 2, Bo")
     expect states(tab)[1] == "2:00:00"
@@ -77,6 +78,51 @@ test "a later wave's predictions are shown from the start, and the standings say
     expect column(board, 6)[1] == "Starts at 11:00 AM"
     wait(3s)
     expect column(board, 6)[1] == "Not seen yet"
+  })
+}
+
+fn banner(tab: BrowserTab) -> List<Text> { tab.texts(css(".own-start")) }
+
+test "a runner's banner says that they started once their start has come, even with no signal" {
+  play(() => {
+    InWaves { id, ann, bo, .. } = in_waves()
+    wait_until("10:30")
+    (anns, bos) = (ann.open_tab("/races/{id}"), bo.open_tab("/races/{id}"))
+    expect banner(anns) == ["You're in Early, and started at 10:00 AM"]
+    expect banner(bos) == ["You're in Main, starting at 11:00 AM"]
+    for tab in [anns, bos] { tab.close() }
+
+    wait_until("10:59")
+    tab = bo.open_tab("/races/{id}")
+    tab.set_network(each(:ok, :offline))
+    wait(58s)
+    expect banner(tab) == ["You're in Main, starting at 11:00 AM"]
+    wait(3s)
+    expect banner(tab) == ["You're in Main, and started at 11:00 AM"]
+    tab.set_network(:ok)
+    tab.close()
+
+    wait_until("11:30")
+    expect banner(bo.open_tab("/races/{id}")) == ["You're in Main, and started at 11:00 AM"]
+  })
+}
+
+test "so does the banner of a runner with a separate start, or whose only wave left late" {
+  play(() => {
+    River { id, tim, ann, bo, .. } = river()
+    wait_until("10:05")
+    (anns, bos) = (ann.open_tab("/races/{id}"), bo.open_tab("/races/{id}"))
+    expect banner(anns).is_empty()
+    tim.send(starting(id, :runner(2), "0:00", "6:00"))
+    tim.send(starting(id, :wave(0), "0:00", "5:30"))
+    wait(5s)
+    expect banner(anns) == ["Your start is at 10:05 AM"]
+    expect banner(bos) == ["You have a separate start, at 10:06 AM"]
+    wait(30s)
+    expect banner(anns) == ["You started at 10:05 AM"]
+    expect banner(bos) == ["You have a separate start, at 10:06 AM"]
+    wait(30s)
+    expect banner(bos) == ["You started at 10:06 AM, with a separate start"]
   })
 }
 

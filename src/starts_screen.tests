@@ -143,13 +143,13 @@ test "every member sees a separate start marked, and a runner's banner follows t
     wait(5s)
     expect page.texts(css(".start-facts span"))
       == ["Main", "Separate start", "Timed from 1:01:10 on the race clock (11:01 AM)"]
-    expect own.texts(css(".own-start")) == ["You have a separate start, at 11:01 AM"]
+    expect own.texts(css(".own-start")) == ["You started at 11:01 AM, with a separate start"]
 
     olga.send(starting(id, :runner(3), "*1:01:10", ""))
     wait(5s)
     expect page.texts(css(".start-facts span"))
       == ["Main", "Timed from 1:02:00 on the race clock (11:02 AM)"]
-    expect own.texts(css(".own-start")) == ["You're in Main, starting at 11:02 AM"]
+    expect own.texts(css(".own-start")) == ["You're in Main, and started at 11:02 AM"]
   })
 }
 
@@ -158,7 +158,7 @@ test "once the only wave's start is set, its runners are told, and Manage doesn'
     River { id, olga, ann, .. } = river()
     wait_until("10:05")
     olga.send(starting(id, :wave(0), "0:00", "3:00"))
-    expect ann.open_tab("/races/{id}").texts(css(".own-start")) == ["Your start is at 10:03 AM"]
+    expect ann.open_tab("/races/{id}").texts(css(".own-start")) == ["You started at 10:03 AM"]
     tab = olga.open_tab("/races/{id}/manage")
     expect not tab.is_visible("Set the race clock")
       and tab.screen().contains("The race clock can't be set while a real start is.")

@@ -64,14 +64,22 @@ view Banner(race: Overview) {
   </div>
 }
 
-// Says when this user starts, unless everyone does at the gun.
+// Says when this user starts or started, unless everyone does at the gun.
 fn own_start(race: Overview) -> Text? {
   if race.phase is :called_off { return none }
   (wave, start) = (wave_name(race, try race.my_wave_id), try race.my_start)
   time = time_of_day(race, start.seconds)
-  if start.is_set { return "You have a separate start, at {time}" }
-  if race.waves.size > 1 { return "You're in {wave}, starting at {time}" }
-  if start.seconds > 0 { "Your start is at {time}" } else { none }
+  (to_come, started) = if start.is_set {
+    ("You have a separate start, at {time}", "You started at {time}, with a separate start")
+  } else if race.waves.size > 1 {
+    ("You're in {wave}, starting at {time}", "You're in {wave}, and started at {time}")
+  } else if start.seconds > 0 {
+    ("Your start is at {time}", "You started at {time}")
+  } else {
+    return none
+  }
+
+  if server_clock.has_come(race.gun_at + 1s * start.seconds) { started } else { to_come }
 }
 
 view NavLink(to: Href, label: Str, has_screens_below: Bool = false) {

@@ -66,6 +66,9 @@ pub fn phase_of(race: Overview) -> Phase {
 
 pub fn is_still_to_come(moment: Moment) -> Bool { rough_time() is some(time) and time < moment }
 
+// Like `is_still_to_come`, this is false until the page has some idea of the time.
+pub fn has_come(moment: Moment) -> Bool { rough_time() is some(time) and time >= moment }
+
 fn rough_time() -> Moment? { (try @ticked_at) + (@offset else try @rough_offset) }
 
 // Counts down to the start, and then shows the time since the gun.
