@@ -358,11 +358,11 @@ pub fn own_prediction(db: State, user: User, race_id: Str) -> Prediction? {
 }
 
 // Gives an entrant's prediction to anyone, once the race has started.
-pub fn revealed_prediction(db: State, now: Moment, race_id: Str, runner_id: Str) -> Prediction {
+pub fn revealed_prediction(db: State, race_id: Str, runner_id: Str) -> Prediction {
   claim succeeds == (db.races.row(race_id) is some(saved) and saved.status is :started | :final)
   claim if succeeds { sealed_by(db, race_id, runner_id) == result }
 
-  if not race(db, race_id).phase(now).has_started() {
+  if not race(db, race_id).has_started() {
     fail calls.forbidden("Predictions stay sealed until the start.")
   }
 

@@ -74,6 +74,9 @@ pub fn Race.phase(self, now: Moment) -> Phase {
   }
 }
 
+// This needs no clock. A query that takes one is run every two seconds for each page that shows it.
+pub fn Race.has_started(self) -> Bool { @status is :started | :final }
+
 // A page that hears no more of a race works out the same phase as the server, until the race
 // changes.
 pub proof fn page_keeps_up(race: Race, heard_at: Moment, now: Moment) {

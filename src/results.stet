@@ -58,7 +58,7 @@ export query runner(db: State, now: Now, id: Text, bib: Int) -> RunnerResult {
   }
 
   (runner_id, _) = access.runner_with_bib(db, id, bib)
-  predicted = access.revealed_prediction(db, now, id, runner_id).sections
+  predicted = access.revealed_prediction(db, id, runner_id).sections
   all = rank(db, now, id)
   standing = all.first_where(it => it.bib == bib) else panic("every entrant is in the standings")
   RunnerResult { standing, predicted, ranked: all.count(it => it.place is not none) }
@@ -86,12 +86,12 @@ pub fn rank(db: State, now: Moment, race_id: Str) -> List<Standing> {
   race = access.race(db, race_id)
   if not race.phase(now).has_started() { return [] }
 
-  in_order(with_places(describe_all(db, now, race_id, race)))
+  in_order(with_places(describe_all(db, race_id, race)))
 }
 
 // Describes each entrant, with no place yet.
-fn describe_all(db: State, now: Moment, race_id: Str, race: Race) -> List<Standing> {
-  proved require db.races.row(race_id) == race and has_started(db, now, race_id)
+fn describe_all(db: State, race_id: Str, race: Race) -> List<Standing> {
+  proved require db.races.row(race_id) == race and race.has_started()
 
   claim succeeds and has_each_entrant_once(db, race_id, result)
 
@@ -103,7 +103,7 @@ fn describe_all(db: State, now: Moment, race_id: Str, race: Race) -> List<Standi
 
     start = access.entrant_start(db, race_id, race, runner_id)
     run = Run {
-      predicted: access.revealed_prediction(db, now, race_id, runner_id).sections,
+      predicted: access.revealed_prediction(db, race_id, runner_id).sections,
       passed: scoring.since_start(access.passed(db, race_id, race, runner_id), start.seconds),
       is_disqualified: entry.disqualified_for is not none,
     }

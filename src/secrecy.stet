@@ -58,12 +58,11 @@ pub fn prediction_is_sealed(
 }
 
 // Once anyone can be shown a prediction, the rules allow no change to it, and its race can't be
-// moved or called off. The two times are in any order, since a clock can be set back, and a change
-// can be saved long after it was decided.
+// moved or called off. The change may be made at any time, since a clock can be set back, and a
+// change can be saved long after it was decided.
 pub fn shown_is_for_good(
   edit db: State,
   tx: Tx,
-  shown_at: Moment,
   race_id: Text,
   runner_id: Text,
   new_race: Race,
@@ -72,7 +71,7 @@ pub fn shown_is_for_good(
   claim result
 
   was = db.races.get(race_id) else return proof_only(true)
-  shown = access.revealed_prediction(db, shown_at, race_id, runner_id) catch _ {
+  shown = access.revealed_prediction(db, race_id, runner_id) catch _ {
     return proof_only(true)
   }
 
