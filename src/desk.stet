@@ -5,11 +5,20 @@ import ../share/course { Checkpoint }
 import ../share/scoring { since_start }
 import ./access
 import ./account
+import ./due { Progress }
 import ./state { State, TimeChange }
 import ./timing { Passing }
 
 // `is_past` says that a later checkpoint has timed them, so there's no use waiting for them here.
-pub data Expected { key bib: Int, name: Text, time: ClockTime?, is_past: Bool, is_doubtful: Bool }
+// `due` is on the race clock. Only those who are still to come have one, and only from the start.
+pub data Expected {
+  key bib: Int,
+  name: Text,
+  time: ClockTime?,
+  due: Int?,
+  is_past: Bool,
+  is_doubtful: Bool,
+}
 
 pub data LoggedChange {
   key id: Text,
@@ -34,6 +43,7 @@ export query at(user: User, db: State, id: Text, checkpoint: Int) -> Desk {
       bib: entry.bib,
       name: account.name_of(db, runner_id),
       time: passed[checkpoint].map(seconds => ClockTime { seconds }),
+      due: Progress(db, id, race, runner_id).due_at(checkpoint),
       is_past: passed[checkpoint + 1..].any(time => time is not none),
       is_doubtful: is_doubtful(race.course, since_start(passed, start.seconds), checkpoint),
     }

@@ -42,7 +42,8 @@ test "a timekeeper records runners by tapping, by their bib alone, and from pape
     tab = crew.tim.open_tab("/races/{crew.race_id}")
     tab.click("Timing")
     tab.click("Mill")
-    expect states(tab) == ["Not yet", "Not yet", "Not yet"] and tab.is_visible("0 of 3 timed")
+    expect states(tab) == ["Due 2:00:00", "Due 2:00:00", "Due 2:00:00"]
+      and tab.is_visible("0 of 3 timed")
 
     wait(10s)
     tab.click("Record bib 2, Bo")
@@ -80,7 +81,7 @@ test "a time that looks too fast is flagged, and can be corrected or removed" {
     tab.click("Correct bib 1, Ann")
     tab.type("Time at Mill", "")
     tab.click("Save")
-    expect states(tab)[0] == "Not yet"
+    expect states(tab)[0] == "Due 2:00:00"
     expect logged(tab) == ["1:55:00 removed", "1:05:00 corrected to 1:55:00", "1:05:00"]
     expect tab.texts(css("[aria-label='Latest here'] small")).map(it => Text(it.cut(',').0))
       == ["Tim", "Tim", "Olga"]
@@ -170,17 +171,17 @@ test "times that are taken with no signal outlast a reload, and can be sent late
     tab.click("Record bib 1, Ann")
     wait(5s)
     tab.click("Record bib 3, Cy")
-    expect states(tab) == ["2:00:10 unsaved", "Not yet", "2:00:15 unsaved"]
+    expect states(tab) == ["2:00:10 unsaved", "Due 2:00:00", "2:00:15 unsaved"]
     wait(1m)
     expect tab.is_visible("2 times aren't saved")
 
     tab.set_network(:ok)
     tab.visit("/races/{crew.race_id}/timing/1")
-    expect states(tab) == ["Not yet", "Not yet", "Not yet"]
+    expect states(tab) == ["Due 1:00:00", "Due 1:00:00", "Due 1:00:00"]
     tab.visit("/races/{crew.race_id}/timing/2")
     tab.reload()
     tab.click("Send again")
-    expect becomes_true(5s, () => states(tab) == ["2:00:10", "Not yet", "2:00:15"])
+    expect becomes_true(5s, () => states(tab) == ["2:00:10", "Due 2:00:00", "2:00:15"])
   })
 }
 
@@ -191,7 +192,7 @@ test "a time that the last release left on the device can still be sent" {
     kept = `{"stamps":[{"id":7,"race_id":"RACE","checkpoint":1,"bib":2,"seconds":7100}]}`
     tab.store(:unsent, "stamps", kept.replace("RACE", crew.race_id))
     tab.reload()
-    expect states(tab) == ["Not yet", "1:58:20 unsaved", "Not yet"]
+    expect states(tab) == ["Due 2:00:00", "1:58:20 unsaved", "Due 2:00:00"]
     tab.click("Send again")
     expect becomes_true(5s, () => logged(tab) == ["1:58:20"])
   })
@@ -214,7 +215,7 @@ test "a timekeeper sees what another records, and a member sees no desk" {
     crew = under_way()
     tab = crew.open_mill()
     crew.olga.send(recording(crew.race_id, 1, 2, "1:59:00"))
-    expect becomes_true(3s, () => states(tab) == ["Not yet", "1:59:00", "Not yet"])
+    expect becomes_true(3s, () => states(tab) == ["Due 2:00:00", "1:59:00", "Due 2:00:00"])
 
     member = joined("Di")
     expect not member.open_tab("/races/{crew.race_id}").is_visible("Timing")
@@ -235,7 +236,7 @@ test "with no signal, the form is ready for each next runner at once" {
     }
 
     tab.set_network(:ok)
-    expect becomes_true(20s, () => states(tab) == ["2:00:11", "Not yet", "2:00:10"])
+    expect becomes_true(20s, () => states(tab) == ["2:00:11", "Due 2:00:00", "2:00:10"])
   })
 }
 
@@ -244,11 +245,11 @@ test "a time that was missed is filled in afterward" {
     crew = under_way()
     crew.olga.send(recording(crew.race_id, 2, 2, "1:59:00"))
     tab = crew.open_mill()
-    expect states(tab) == ["Not yet", "Missed", "Not yet"]
+    expect states(tab) == ["Due 2:00:00", "Missed", "Due 2:00:00"]
     tab.click("Correct bib 2, Bo")
     tab.type("Time at Mill", "1:20:00")
     tab.click("Save")
-    expect states(tab) == ["Not yet", "1:20:00", "Not yet"] and logged(tab) == ["1:20:00"]
+    expect states(tab) == ["Due 2:00:00", "1:20:00", "Due 2:00:00"] and logged(tab) == ["1:20:00"]
   })
 }
 

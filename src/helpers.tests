@@ -145,12 +145,12 @@ pub data InWaves {
 }
 
 // A race that's still to start. Ann has bib 1 and is in Early, and Bo and Cy are in Main.
-pub fn in_waves() -> InWaves {
+pub fn in_waves(bos: [Str] = steady, cys: [Str] = steady) -> InWaves {
   olga = organizer()
   id = new_race(olga)
   _ = olga.send(planning(olga, id, [early_wave, main_wave]))
   ann = enter("Ann", id, steady, early_wave)
-  (bo, cy) = (enter("Bo", id, steady, main_wave), enter("Cy", id, steady, main_wave))
+  (bo, cy) = (enter("Bo", id, bos, main_wave), enter("Cy", id, cys, main_wave))
   InWaves { id, tim: timekeeper("Tim", olga, id), olga, ann, bo, cy }
 }
 

@@ -222,7 +222,7 @@ test "after the start is moved, a tap from before the gun stays on the screen wi
     tab.reload()
     expect tab.texts(css(".unsaved li :is(b, small)")) == refused
     tab.click("Discard −20:00 for bib 2")
-    expect tab.count(css(".unsaved")) == 0 and states(tab) == ["1:00:00", "Not yet"]
+    expect tab.count(css(".unsaved")) == 0 and states(tab) == ["1:00:00", "Due 1:00:00"]
   })
 }
 

@@ -75,7 +75,9 @@ export mutation set_waves(
       and is_permutation(result, change.over(was.waves))
   }
 
-  claim if succeeds { every wave in result { wave.name.char_count() <= 30 } }
+  claim if succeeds {
+    every wave in result { wave.name.char_count() <= 30 }
+  }
 
   race = access.race_to_manage(db, tx.user_id, tx.role, id)
   race.check_phase(:entering, tx.now)

@@ -44,7 +44,7 @@ test "a desk keeps to the race clock, and its pace warning counts from each runn
     expect tab.has_text(css(".unsaved small"), "Bib 3 starts at 1:00:00")
     type_time(tab, "3", "1:15:00")
     type_time(tab, "1", "1:15:00")
-    expect states(tab) == ["1:15:00", "Not yet", "1:15:00, too fast?"]
+    expect states(tab) == ["1:15:00", "Due 2:00:00", "1:15:00, too fast?"]
   })
 }
 

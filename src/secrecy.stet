@@ -71,9 +71,7 @@ pub fn shown_is_for_good(
   claim result
 
   was = db.races.get(race_id) else return proof_only(true)
-  shown = access.revealed_prediction(db, race_id, runner_id) catch _ {
-    return proof_only(true)
-  }
+  shown = access.revealed_prediction(db, race_id, runner_id) catch _ { return proof_only(true) }
 
   before = copy db
   db.races.put(race_id, new_race)

@@ -27,7 +27,7 @@ test "a mistaken tap that has been removed doesn't come back when it's sent agai
     tab.click("Send again")
     wait(3s)
     expect logged(tab) == ["2:00:00 removed", "2:00:00"]
-    expect states(tab) == ["Not yet"] and tab.count(css(".unsaved")) == 0
+    expect states(tab) == ["Due 2:00:00"] and tab.count(css(".unsaved")) == 0
   })
 }
 

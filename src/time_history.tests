@@ -77,7 +77,7 @@ test "a time that was removed can be traced, even once the results are final" {
     expect look_up(tab, "Bib 2, Bo").is_empty()
     expect tab.is_visible("No time has been recorded for them here.")
     wait(5s)
-    expect states(tab) == ["Not yet", "Not yet"] and logged(tab).size == 3
+    expect states(tab) == ["Due 1:00:00", "Due 1:00:00"] and logged(tab).size == 3
   })
 }
 

@@ -14,6 +14,7 @@
 .tile b { font-size: 1.625rem; line-height: 1.1 }
 .who { overflow: hidden; font-size: 0.8125rem; text-overflow: ellipsis; white-space: nowrap }
 .state { color: var(--muted-foreground); font-size: 0.8125rem; font-variant-numeric: tabular-nums }
+.due { font-style: italic }
 .timed, .flagged { border-color: transparent }
 .timed { background: color-mix(in srgb, #16a34a 14%, var(--card)) }
 .flagged { background: color-mix(in srgb, #f59e0b 22%, var(--card)) }

@@ -1,5 +1,6 @@
 // A button for each runner at a checkpoint. They stay in order of bib, so that none moves under a
 // timekeeper's finger.
+import ../../share/clock { clock_text }
 import ../../src/desk { Expected }
 import ../../src/races { Overview }
 import ./stamps
@@ -35,7 +36,9 @@ pub view RunnerTiles(
       >
         <b>"{runner.bib}"</b>
         <span class="who">{runner.name}</span>
-        <span class="state">{state_of(runner, unsaved)}</span>
+        <span class="state" class.due={runner.due is not none and unsaved is none}>
+          {state_of(runner, unsaved)}
+        </span>
       </button>
     }
   </div>
@@ -47,6 +50,7 @@ fn state_of(runner: Expected, unsaved: Text?) -> Text {
     some(time) if runner.is_doubtful => "{time}, too fast?"
     some(time) => "{time}"
     none if runner.is_past => "Missed"
+    none if runner.due is some(due) => "Due {clock_text(due)}"
     none => "Not yet"
   }
 }
