@@ -1,4 +1,4 @@
-// What a timekeeper sees at one checkpoint.
+// What a timekeeper sees at one checkpoint, and in choosing it.
 import server/backend { User }
 import ../share/clock { ClockTime, Seconds, is_superhuman }
 import ../share/course { Checkpoint }
@@ -51,6 +51,21 @@ export query at(user: User, db: State, id: Text, checkpoint: Int) -> Desk {
 
   Desk { runners, log: with_names(db, access.latest_changes(db, user, id, checkpoint)) }
 }
+
+// `due` has the earliest and the latest that they're due, on the race clock.
+pub data ToCome { runners: Int, due: (Int, Int)? }
+
+// Says who's still to come at each checkpoint.
+export query to_come(user: User, db: State, id: Text) -> List<ToCome> {
+  race = access.race_to_time(db, user.id, user.role, id)
+  field = access.entries(db, id).map(((runner_id, _)) => Progress(db, id, race, runner_id))
+  List.filled_by(race.course.size, checkpoint => ToCome {
+    runners: field.count(it => it.is_to_come(checkpoint)),
+    due: extremes(field.filter_map(it => it.due_at(checkpoint))),
+  })
+}
+
+fn extremes(times: [Int]) -> (Int, Int)? { (try times.min(), try times.max()) }
 
 // Gives every change to one time, newest first.
 export query history(user: User, db: State, passing: Passing) -> List<LoggedChange> {

@@ -1,13 +1,17 @@
 // Telling the timekeepers when runners are due.
-import test_tabs { BrowserTab, css }
+import calls { Seen }
+import test_tabs { BrowserTab, browser_only, css, open_blank_tab }
 import server/scenarios { TestClient, becomes_true, wait }
+import ./account { sign_in_by_form }
 import ./desk { logged, states }
 import ./helpers {
-  InWaves, at, correcting, in_waves, main_wave, recording, scores, starting, wait_until,
+  InWaves, at, correcting, details, enter, in_waves, main_wave, new_race, organizer, recording,
+  refusal, scores, starting, steady, timekeeper, wait_until,
 }
 import ./main { play }
-import ./organizing
+import ./organizing { Details }
 import ./race_day
+import ./timekeepers
 
 with scenarios, test_tabs
 
@@ -35,9 +39,27 @@ fn tiles_become(tab: BrowserTab, expected: List<Text>) {
   expect states(tab) == expected
 }
 
+fn open_stops(timekeeper: TestClient, race_id: Str) -> BrowserTab {
+  timekeeper.open_tab("/races/{race_id}/timing")
+}
+
+fn stops(tab: BrowserTab) -> List<Text> { tab.texts(css(".stops small")) }
+
+fn stop_becomes(tab: BrowserTab, checkpoint: Int, expected: Str) {
+  _ = becomes_true(3s, () => stops(tab)[checkpoint] == expected)
+  expect stops(tab)[checkpoint] == expected
+}
+
 test "until they're timed, a runner is due at their own start plus their predictions" {
   play(() => {
     InWaves { id, tim, .. } = river_at("10:30")
+    expect stops(open_stops(tim, id)) == [
+      "3 to come, 11:00 AM to 11:55 AM",
+      "3 to come, 12:00 PM to 12:50 PM",
+      "3 to come, 1:00 PM to 1:45 PM",
+      "3 to come, 2:15 PM to 2:55 PM",
+    ]
+
     expect states(open_desk(tim, id, bridge)) == ["Due 1:00:00", "Due 1:45:00", "Due 1:55:30"]
     expect states(open_desk(tim, id, finish)) == ["Due 4:15:00", "Due 4:20:00", "Due 4:55:30"]
   })
@@ -46,15 +68,18 @@ test "until they're timed, a runner is due at their own start plus their predict
 test "due times follow a time that's recorded, corrected and removed" {
   play(() => {
     InWaves { id, olga, tim, .. } = river_at("11:05")
-    desk = open_desk(olga, id, mill)
+    (desk, chooser) = (open_desk(olga, id, mill), open_stops(tim, id))
     tim.send(recording(id, bridge, 1, "1:04:00"))
     tiles_become(desk, ["Due 2:04:00", "Due 2:30:00", "Due 2:50:30"])
+    stop_becomes(chooser, bridge, "2 to come, 11:45 AM to 11:55 AM")
+    stop_becomes(chooser, finish, "3 to come, 2:19 PM to 2:55 PM")
 
     _ = tim.send(correcting(id, bridge, 1, "1:04:00", "1:03:00"))
     tiles_become(desk, ["Due 2:03:00", "Due 2:30:00", "Due 2:50:30"])
 
     _ = tim.send(correcting(id, bridge, 1, "1:03:00", ""))
     tiles_become(desk, ["Due 2:00:00", "Due 2:30:00", "Due 2:50:30"])
+    stop_becomes(chooser, bridge, "3 to come, 11:00 AM to 11:55 AM")
   })
 }
 
@@ -63,6 +88,7 @@ test "a runner who was missed isn't due, and a due time that has passed stays as
     InWaves { id, tim, .. } = river_at("12:30")
     tim.send(recording(id, mill, 2, "2:28:00"))
     expect states(open_desk(tim, id, bridge)) == ["Due 1:00:00", "Missed", "Due 1:55:30"]
+    expect stops(open_stops(tim, id))[bridge] == "2 to come, 11:00 AM to 11:55 AM"
     expect states(open_desk(tim, id, park))[1] == "Due 3:18:00"
     expect states(open_desk(tim, id, finish))[1] == "Due 4:18:00"
   })
@@ -72,14 +98,15 @@ test "due times follow real and separate starts, until the runner has a time" {
   set_time_limit(2m)
   play(() => {
     InWaves { id, olga, tim, .. } = river_at("11:03")
-    desk = open_desk(tim, id, bridge)
+    (desk, chooser) = (open_desk(tim, id, bridge), open_stops(olga, id))
     tim.send(starting(id, :wave(main_wave.id), "1:00:00", "1:02:00"))
     tiles_become(desk, ["Due 1:00:00", "Due 1:47:00", "Due 1:57:30"])
 
     wait_until("11:12")
     olga.send(starting(id, :runner(3), "1:02:00", "1:10:00"))
     tiles_become(desk, ["Due 1:00:00", "Due 1:47:00", "Due 2:05:30"])
-    desk.close()
+    stop_becomes(chooser, bridge, "3 to come, 11:00 AM to 12:05 PM")
+    for tab in [desk, chooser] { tab.close() }
 
     wait_until("11:50")
     tim.send(recording(id, bridge, 2, "1:46:00"))
@@ -89,11 +116,136 @@ test "due times follow real and separate starts, until the runner has a time" {
   })
 }
 
-test "a late gun leaves due times where they are on the race clock" {
+test "a late gun moves the times of day, and leaves due times where they are on the race clock" {
   play(() => {
     InWaves { id, olga, tim, .. } = river_at("10:05")
+    chooser = open_stops(tim, id)
     olga.send(Server.race_day.set_gun(id, at("10:02")))
+    stop_becomes(chooser, bridge, "3 to come, 11:02 AM to 11:57 AM")
     expect states(open_desk(tim, id, bridge)) == ["Due 1:00:00", "Due 1:45:00", "Due 1:55:30"]
+  })
+}
+
+// A race with one wave, whose runners predict these times.
+fn night_race(olga: TestClient, start: Str, predictions: [[Str]]) -> Text {
+  id = olga.send(Server.organizing.create(Details { ..details(), starts_at: at(start) }))
+  for i, times in predictions { _ = enter("Runner{i}", id, times) }
+  id
+}
+
+test "a time of day names its day if that isn't the start's" {
+  play(() => {
+    olga = organizer()
+    id = night_race(olga, "22:00", [steady])
+    wait_until("22:30")
+    expect stops(open_stops(olga, id)) == [
+      "1 to come, 11:00 PM",
+      "1 to come, Mar 2, 12:00 AM",
+      "1 to come, Mar 2, 1:00 AM",
+      "1 to come, Mar 2, 2:15 AM",
+    ]
+  })
+}
+
+test "the days are those of the reader's time zone" {
+  play(() => {
+    olga = organizer()
+    id = night_race(olga, "22:00", [steady])
+    wait_until("22:30")
+    abroad = open_blank_tab()
+    abroad.set_time_zone("Asia/Tokyo")
+    abroad.visit("/races/{id}/timing")
+    sign_in_by_form(abroad, "Olga", "a-password")
+    expect stops(abroad)[finish] == "1 to come, 11:15 AM"
+  })
+}
+
+test "the start's day is the advertised one, even if the gun is after midnight" {
+  play(() => {
+    olga = organizer()
+    id = night_race(olga, "23:58", [steady])
+    wait_until("23:59")
+    wait(5m)
+    olga.send(Server.race_day.set_gun(id, at("23:58") + 4m))
+    expect stops(open_stops(olga, id))[bridge] == "1 to come, Mar 2, 1:02 AM"
+  })
+}
+
+test "two times are given as one just if they read the same, even past the race clock's end" {
+  play(() => {
+    olga = organizer()
+    id = night_race(olga, "10:00", [steady, ["1:00:59", "59:01", "25:00:00", "72:00:00"]])
+    wait_until("12:00")
+    expect stops(open_stops(olga, id))[..3]
+      == ["2 to come, 11:00 AM", "2 to come, 12:00 PM", "2 to come, 1:00 PM to Mar 2, 1:00 PM"]
+
+    wait(2h)
+    olga.send(recording(id, mill, 2, "3:30:00"))
+    expect stops(open_stops(olga, id))[finish] == "2 to come, 2:15 PM to Mar 5, 2:30 PM"
+    expect states(open_desk(olga, id, finish))[1] == "Due 100:30:00"
+  })
+}
+
+test "a runner who's disqualified is still to come, until they finish" {
+  play(() => {
+    InWaves { id, olga, tim, .. } = river_at("15:00")
+    tim.send(recording(id, finish, 1, "4:15:00"))
+    tim.send(recording(id, finish, 2, "4:20:00"))
+    olga.send(Server.race_day.disqualify(id, 3, "Wore a watch"))
+    chooser = open_stops(tim, id)
+    expect stops(chooser)
+      == ["1 to come, 11:55 AM", "1 to come, 12:50 PM", "1 to come, 1:45 PM", "1 to come, 2:55 PM"]
+
+    tim.send(recording(id, finish, 3, "4:56:00"))
+    for checkpoint in bridge..=finish { stop_becomes(chooser, checkpoint, "Nobody to come") }
+  })
+}
+
+test "nobody is to come in a race that nobody has entered" {
+  play(() => {
+    olga = organizer()
+    id = new_race(olga)
+    wait_until(each("09:30", "10:30"))
+    expect stops(open_stops(olga, id)) == List.filled(4, Text("Nobody to come"))
+  })
+}
+
+test "only a race's timekeepers are told who's to come, and only while they are that" {
+  play(() => {
+    InWaves { id, olga, tim, ann, .. } = river_at("10:30")
+    expect refusal(ann, Server.desk.to_come(id)) == "Only this race's timekeepers can do that."
+
+    chooser = open_stops(tim, id)
+    olga.send(Server.timekeepers.dismiss(id, olga.send(Server.timekeepers.list(id))[0].user_id))
+    wait(5s)
+    for tab in [chooser, open_stops(ann, id)] {
+      expect tab.is_visible("Only this race's timekeepers can record its times.")
+      expect stops(tab).is_empty() and not tab.screen().contains("can do that")
+    }
+  })
+}
+
+test "the checkpoints keep their due times without a signal" {
+  play(() => {
+    InWaves { id, tim, .. } = river_at("10:30")
+    chooser = open_stops(tim, id)
+    chooser.set_network(:offline)
+    wait(2m)
+    expect stops(chooser)[bridge] == "3 to come, 11:00 AM to 11:55 AM"
+  })
+}
+
+test "due times fit a phone, even with their days" {
+  browser_only()
+  play(() => {
+    olga = organizer()
+    id = night_race(olga, "22:00", [steady, ["24:00:00", "24:00:00", "24:00:00", "24:00:00"]])
+    wait_until("22:30")
+    tab = open_stops(olga, id)
+    tab.resize(each(320, 390), 800)
+    expect not tab.overflows_horizontally(css(".stops"))
+    tab.click("Finish")
+    expect not tab.overflows_horizontally(css(".tile:last-child"))
   })
 }
 
@@ -136,15 +288,17 @@ test "there are no due times before the start, and none ever in a race that's ca
   is_called_off = each(false, true)
   play(() => {
     InWaves { id, olga, .. } = river_at("09:59")
-    desk = open_desk(olga, id, bridge)
+    (desk, chooser) = (open_desk(olga, id, bridge), open_stops(olga, id))
     if is_called_off { olga.send(Server.organizing.call_off(id)) }
     wait(58s)
-    expect states(desk) == ["Not yet", "Not yet", "Not yet"]
+    expect states(desk) == ["Not yet", "Not yet", "Not yet"] and stops(chooser)[mill] == "3 to come"
 
     wait(5s)
     if is_called_off {
       expect states(desk) == ["Not yet", "Not yet", "Not yet"]
+      expect stops(chooser)[mill] == "3 to come"
     } else {
+      expect stops(chooser)[mill] == "3 to come, 12:00 PM to 12:50 PM"
       expect states(desk) == ["Due 1:00:00", "Due 1:45:00", "Due 1:55:30"]
     }
   })

@@ -26,6 +26,7 @@ pub type Query =
   | my_plan
   | timekeepers
   | desk(checkpoint: Int)
+  | to_come
   | history(checkpoint: Int, bib: Int)
   | starts
   | start_history
@@ -162,6 +163,7 @@ fn replies_agree(
     :my_plan => agree(one, other, db => entering.my_plan(user, db, id))
     :timekeepers => agree(one, other, db => timekeepers.list(user, db, id))
     :desk(checkpoint) => agree(one, other, db => desk.at(user, db, id, checkpoint))
+    :to_come => agree(one, other, db => desk.to_come(user, db, id))
     :history(checkpoint, bib) =>
       agree(one, other, db => desk.history(user, db, Passing { race_id: id, checkpoint, bib }))
     :starts => agree(one, other, db => starts.list(user, db, id))

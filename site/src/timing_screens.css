@@ -1,5 +1,18 @@
-.stops { display: grid; grid-template-columns: repeat(auto-fill, minmax(9rem, 1fr)); gap: 0.5rem }
-.stops a { min-height: 4rem; font-size: 1.125rem; white-space: normal }
+.stops { display: grid; grid-template-columns: repeat(auto-fill, minmax(min(18rem, 100%), 1fr)); gap: 0.5rem }
+
+.stops a {
+  flex-direction: column;
+  gap: 0.125rem;
+  height: auto;
+  min-height: 4rem;
+  padding-block: 0.5rem;
+  font-size: 1.125rem;
+  text-align: center;
+  white-space: normal;
+}
+
+/* This keeps its line while it's empty, so that the links stay put when the words come. */
+.stops small { min-height: 1lh; font-size: 0.875rem; font-weight: 400 }
 
 .entry { display: grid; grid-template-columns: 2fr 3fr auto; align-items: start; gap: 0.75rem }
 .entry input { width: 100%; height: 3rem; font-size: 1.375rem; font-weight: 700 }

@@ -2,7 +2,7 @@
 import calls
 import ../../share/clock { ClockTime }
 import ../../src/desk { Expected }
-import ../../src/races
+import ../../src/races { Overview }
 import ./race_layout { RaceLayout }
 import ./runner_tiles { RunnerTiles }
 import ./server_clock
@@ -10,6 +10,7 @@ import ./stamps { Reading, UnsavedStamps }
 import ./time_editor { TimeEditor }
 import ./time_history { TimeTracer }
 import ./time_log { TimeLog }
+import ./wording { to_come_text }
 
 // No checkpoint is chosen for them, since times that are taken at the wrong one are hard to undo.
 view CheckpointChooser(id: Text) at "/races/{id}/timing" in RaceLayout {
@@ -18,15 +19,32 @@ view CheckpointChooser(id: Text) at "/races/{id}/timing" in RaceLayout {
   <title>"Timing {@race.name}"</title>
   if @race.may_time {
     <h2>"Which checkpoint are you at?"</h2>
-    <nav class="stops" aria-label="Checkpoints">
-      for i, checkpoint in @race.course key i {
-        <a class="button" href="/races/{id}/timing/{i + 1}">{checkpoint.name}</a>
-      }
-    </nav>
+    <CheckpointLinks race={@race}/>
     <UnsavedStamps race={@race}/>
   } else {
     <p class="empty">"Only this race's timekeepers can record its times."</p>
   }
+}
+
+// The screen can't await this query, since it's also shown to those who would be refused.
+view CheckpointLinks(race: Overview) {
+  live to_come = Server.desk.to_come(race.id)
+
+  <nav class="stops" aria-label="Checkpoints">
+    for i, checkpoint in race.course key i {
+      <a
+        class="button"
+        href="/races/{race.id}/timing/{i + 1}"
+        aria-label={checkpoint.name}
+        aria-describedby="to-come-{i}"
+      >
+        {checkpoint.name}
+        <small id="to-come-{i}" class="muted">
+          if @to_come?.get(i) is some(here) { {to_come_text(race, here)} }
+        </small>
+      </a>
+    }
+  </nav>
 }
 
 view DeskScreen(id: Text, number: u8) at "/races/{id}/timing/{number}" in RaceLayout {

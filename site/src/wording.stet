@@ -3,6 +3,7 @@ import locale
 import ../../share/clock { clock_text }
 import ../../share/scoring
 import ../../share/waves
+import ../../src/desk { ToCome }
 import ../../src/races { Overview }
 import ../../src/results { Standing }
 import ./server_clock
@@ -30,6 +31,24 @@ pub fn wave_name(race: Overview, wave_id: Int) -> Text {
 // Writes when the race clock reads `seconds`, as a time of day.
 pub fn time_of_day(race: Overview, seconds: Int) -> Text {
   locale.moment_time(race.gun_at + 1s * seconds)
+}
+
+// The same, with the day if it isn't the start's.
+fn time_and_day(race: Overview, seconds: Int) -> Text {
+  moment = race.gun_at + 1s * seconds
+  if locale.moment_date(moment) == locale.moment_date(race.starts_at) {
+    time_of_day(race, seconds)
+  } else {
+    locale.date_time(moment, date_style: :month_and_day)
+  }
+}
+
+pub fn to_come_text(race: Overview, to_come: ToCome) -> Text {
+  if to_come.runners == 0 { return "Nobody to come" }
+  count = "{to_come.runners} to come"
+  (earliest, latest) = to_come.due else return count
+  (from, to) = (time_and_day(race, earliest), time_and_day(race, latest))
+  if from == to { "{count}, {from}" } else { "{count}, {from} to {to}" }
 }
 
 // Says what has become of a runner who has no finish time.
