@@ -5,7 +5,7 @@ import ../share/course { Checkpoint }
 import ../share/scoring { since_start }
 import ./access
 import ./account
-import ./due { Progress }
+import ./due { Progress, ToCome }
 import ./state { State, TimeChange }
 import ./timing { Passing }
 
@@ -33,17 +33,27 @@ pub data LoggedChange {
 pub data Desk { runners: List<Expected>, log: List<LoggedChange> }
 
 export query at(user: User, db: State, id: Text, checkpoint: Int) -> Desk {
+  claim if succeeds {
+    entries = access.entries(db, id)
+    result.runners.size == entries.size and every i, (runner_id, entry) in entries {
+      result.runners[i].bib == entry.bib
+        and result.runners[i].time?.seconds == due.time_at(db, id, runner_id, checkpoint)
+        and result.runners[i].due == due.due_seconds(db, id, runner_id, checkpoint)
+    }
+  }
+
   race = access.race_to_time(db, user.id, user.role, id)
   race.check_checkpoint(checkpoint)
 
   runners = access.entries(db, id).map(((runner_id, entry)) => {
     passed = access.passed(db, id, race, runner_id)
     start = access.entrant_start(db, id, race, runner_id)
+    progress = Progress(race, passed, start.seconds, due.prediction(db, id, race, runner_id))
     Expected {
       bib: entry.bib,
       name: account.name_of(db, runner_id),
       time: passed[checkpoint].map(seconds => ClockTime { seconds }),
-      due: Progress(db, id, race, runner_id).due_at(checkpoint),
+      due: progress.due_at(checkpoint),
       is_past: passed[checkpoint + 1..].any(time => time is not none),
       is_doubtful: is_doubtful(race.course, since_start(passed, start.seconds), checkpoint),
     }
@@ -52,20 +62,38 @@ export query at(user: User, db: State, id: Text, checkpoint: Int) -> Desk {
   Desk { runners, log: with_names(db, access.latest_changes(db, user, id, checkpoint)) }
 }
 
-// `due` has the earliest and the latest that they're due, on the race clock.
-pub data ToCome { runners: Int, due: (Int, Int)? }
-
 // Says who's still to come at each checkpoint.
 export query to_come(user: User, db: State, id: Text) -> List<ToCome> {
-  race = access.race_to_time(db, user.id, user.role, id)
-  field = access.entries(db, id).map(((runner_id, _)) => Progress(db, id, race, runner_id))
-  List.filled_by(race.course.size, checkpoint => ToCome {
-    runners: field.count(it => it.is_to_come(checkpoint)),
-    due: extremes(field.filter_map(it => it.due_at(checkpoint))),
-  })
-}
+  claim succeeds == (db.races.row(id) is not none and access.may_time(db, user.id, user.role, id))
+  claim if succeeds {
+    result.size == db.races.row(id)?.course.size and every checkpoint, here in result {
+      due.sums_up(db, id, access.entries(db, id), checkpoint, here)
+    }
+  }
 
-fn extremes(times: [Int]) -> (Int, Int)? { (try times.min(), try times.max()) }
+  // Every entrant who has no finish time is counted at the finish.
+  claim if succeeds {
+    finish = result.size - 1
+    result[finish].runners
+      == access.entries(db, id).count(it => due.time_at(db, id, it.0, finish) is none)
+  }
+
+  race = access.race_to_time(db, user.id, user.role, id)
+  entries = access.entries(db, id)
+  field = entries.map(((runner_id, _)) => due.progress_of(db, id, race, runner_id))
+  all = List.filled_by(race.course.size, checkpoint => ToCome(field, checkpoint))
+  prove every checkpoint, here in all { due.sums_up(db, id, entries, checkpoint, here) } by {
+    due.field_agrees(db, id, entries, field, checkpoint)
+  }
+
+  spec last = race.course.size - 1
+  proof count_same(
+    entries,
+    it => due.is_awaited(db, id, it.0, last),
+    it => due.time_at(db, id, it.0, last) is none,
+  )
+  all
+}
 
 // Gives every change to one time, newest first.
 export query history(user: User, db: State, passing: Passing) -> List<LoggedChange> {

@@ -14,6 +14,8 @@ import server/members
 import server/private_rows
 import server/saved_state
 import ./access
+import ./desk
+import ./due
 import ./people
 import ./routes
 import ./secrecy  // so that its claims are proved
@@ -25,6 +27,11 @@ claim never uses private_rows.read_as except [
   access.revealed_prediction,
   state.State.rules,
 ]
+
+// Only these two queries work out a due time, so none is saved, or gets into a score or a place.
+claim never uses due.Progress.new except [desk.at, desk.to_come]
+claim never uses desk.at except [desk.add_routes]
+claim never uses desk.to_come except [desk.add_routes]
 
 // Only these can take away someone else's access, and each claims that it spares a runner's crew.
 claim never uses members.disable except [people.set_disabled]

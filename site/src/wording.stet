@@ -3,7 +3,7 @@ import locale
 import ../../share/clock { clock_text }
 import ../../share/scoring
 import ../../share/waves
-import ../../src/desk { ToCome }
+import ../../src/due { ToCome }
 import ../../src/races { Overview }
 import ../../src/results { Standing }
 import ./server_clock
@@ -46,7 +46,7 @@ fn time_and_day(race: Overview, seconds: Int) -> Text {
 pub fn to_come_text(race: Overview, to_come: ToCome) -> Text {
   if to_come.runners == 0 { return "Nobody to come" }
   count = "{to_come.runners} to come"
-  (earliest, latest) = to_come.due else return count
+  (some(earliest), some(latest)) = (to_come.earliest, to_come.latest) else return count
   (from, to) = (time_and_day(race, earliest), time_and_day(race, latest))
   if from == to { "{count}, {from}" } else { "{count}, {from} to {to}" }
 }
