@@ -1,6 +1,6 @@
 #!/usr/bin/env python3
 """Runs a race with the longest course and the most waves through the built server, and checks
-every score and place.
+every score, place and due time.
 
 RUNNERS sets the size of the field. Several timekeepers' connections record the times at once,
 half as typed times and half as presses.
@@ -76,7 +76,8 @@ def create_race(admin):
     details = {"name": "Big", "place": "Here", "about": "", "checkpoints": checkpoints}
     race = admin.call("organizing/create", details={**details, "starts_at": start.isoformat()})
     first = admin.call("races/overview", id=race)["waves"]
-    waves = [{"id": wave, "name": f"Wave {wave + 1}", "minutes": 40 * wave} for wave in range(WAVES)]
+    waves = [{"id": wave, "name": f"Wave {wave + 1}".ljust(30, "é"), "minutes": 40 * wave}
+             for wave in range(WAVES)]
     admin.call("organizing/set_waves", id=race, change={"was": first, "now": waves})
     return race
 
@@ -127,6 +128,33 @@ def score(start, predicted, times):
     return sum(abs(later - earlier) for earlier, later in zip(behind, behind[1:]))
 
 
+def due(start, predicted, times, checkpoint):
+    if any(at >= checkpoint for at in times):
+        return None
+    latest = max(times, default=-1)
+    return times.get(latest, start) + sum(predicted[latest + 1:checkpoint + 1])
+
+
+def check_due(admin, race, runs, start_of, timed):
+    """Checks every desk, once the first `timed` checkpoints have their times."""
+    began = time.monotonic()
+    to_come = admin.call("desk/to_come", id=race)
+    counted = time.monotonic()
+    desks = [admin.call("desk/at", id=race, checkpoint=at)["runners"] for at in range(CHECKPOINTS)]
+    print(f"With {timed} checkpoints timed, saying who's to come took {counted - began:.4f} s, "
+          f"and a desk {(time.monotonic() - counted) / CHECKPOINTS:.4f} s.")
+
+    saved = {bib: {at: times[at] for at in times if at < timed} for bib, (_, times) in runs.items()}
+    for checkpoint, desk in enumerate(desks):
+        dues = {bib: due(start_of(bib), predicted, saved[bib], checkpoint)
+                for bib, (predicted, _) in runs.items()}
+        assert {runner["bib"]: runner.get("due") for runner in desk} == dues, checkpoint
+        coming = [seconds for seconds in dues.values() if seconds is not None]
+        here = to_come[checkpoint]
+        assert (here["runners"], here.get("earliest"), here.get("latest")) == (
+            len(coming), min(coming, default=None), max(coming, default=None)), checkpoint
+
+
 def enter_and_remove(admin, race):
     """Has one more runner enter, who's an organizer, and then removes them."""
     extra = invited_runner(admin, RUNNERS + 1)
@@ -164,10 +192,15 @@ def run_race():
 
     admin.call("race_day/start_now", id=race)
     gun_at = datetime.fromisoformat(admin.call("races/overview", id=race)["gun_at"])
+    check_due(admin, race, runs, lambda bib: 40 * 60 * (bib % WAVES), timed=0)
     set_waves(admin, race, lambda wave: 0)
+    half = CHECKPOINTS // 2
     with ThreadPoolExecutor(8) as timekeepers:
-        list(timekeepers.map(record, range(CHECKPOINTS)))
+        list(timekeepers.map(record, range(half)))
+        check_due(admin, race, runs, lambda bib: 0, timed=half)
+        list(timekeepers.map(record, range(half, CHECKPOINTS)))
     correct_starts(admin, race)
+    check_due(admin, race, runs, start_of, timed=CHECKPOINTS)
 
     began = time.monotonic()
     standings = admin.call("results/standings", id=race)
