@@ -13,6 +13,8 @@ Someone who's entered in a race can't disable its organizer or its timekeepers, 
 
 To start in waves, add them under **Manage** before the start, and each runner then chooses one. There's still one race clock, but everyone is timed from their own start. If a wave or a runner leaves at another time, or the gun was late and times are already saved, set the real start under **Starts**.
 
+From the start, **Timing** says how many runners are still to come at each checkpoint and between what times of day, and a desk says when each is due on the race clock. That's their latest time, or else their start, plus what they predicted from there. Before the start there's only the number, since predictions are sealed.
+
 To try a whole race in a few minutes, enter from a second account, since nobody runs in a race that they organize. Give the course a few checkpoints 0.1 km apart, predict about 0:30 for each, press **Start now**, and tap the runner under **Timing**. A time that's over a minute ahead of the race clock is refused.
 
 [NOTES.md](NOTES.md) has the rules.
@@ -22,6 +24,7 @@ Timekeepers should open their checkpoint while they have a signal, and leave it 
 - Be opened afresh, reloaded or moved to another checkpoint. Times that it has already taken are kept.
 - Hear of an early start, or of one that was moved. It takes no times until the start that it knows, so use paper for runners who pass before that.
 - Hear of a late gun, a race that's called off or made final, a new entrant, a real start, or another timekeeper's times. Its race clock and its unsaved taps may then read wrong. A tap is still saved from the real gun, but a typed time is saved as typed, so don't copy one from that clock.
+- Get new due times. It keeps those that it has, and has none if it lost its signal before the start, so its tiles then say **Not yet**.
 - Correct or remove a saved time, or look up who changed one.
 - Take back a mistaken tap that it's still trying to send. When that runner really passes, type their bib. If the mistake is saved first, the right time is refused, and stays on the screen to correct it from.
 - Take taps, if the server never answered it within two seconds. It doesn't know the race clock then, and asks for typed times.
@@ -71,6 +74,12 @@ Setting a real start needs a signal, and isn't kept on the device as a time is. 
 - A place is one more than the number of smaller scores, so equal scores share one. Those with a place come first, in its order. The order of the rest is only tested.
 - A runner's page has their row of the standings, and their own prediction.
 
+**Who's due, as the server sends it** (src/desk.stet and src/due.stet):
+- A checkpoint's count is of just the entrants who have no saved time there or at a later one. So the finish counts every entrant who has no finish time. The counts are sent to just those who may time the race.
+- Once the start is saved, a desk has a due time for just those runners. It's their latest saved time, or else their own start, plus their own predictions for the sections in between. A checkpoint's earliest and latest are those of these times.
+- A runner who is due at a checkpoint is due at the next one too, and later.
+- Only those two queries work out a due time, and no other code on the server calls them, so it neither saves one nor scores by one. The time that a desk is sent for a runner is their saved one. That the page never sends a due time back as a time is only tested.
+
 **Secrecy** (src/secrecy.stet):
 - Besides the rules, only two functions can look inside a saved prediction. One gives just the prediction of the user that it's passed, and the other refuses before the start.
 - Until the start is saved, or if the race is called off, someone else's prediction makes no difference to the reply or the refusal of any query about that race, or to the list of races. Nor does a row of its log of times or of starts, for anyone who may not time it, or the reason that someone else was removed.
@@ -87,14 +96,15 @@ Each save checks that a runner's times are in order, and that a race has 1 to 10
 
 ## What's only tested
 - That creating and editing a race, and choosing its timekeepers, are accepted and saved as they were typed.
-- That a change to the waves is accepted when it should be. That it's then saved as typed is proved.
+- That a change to the waves is accepted when it should be. That it's then saved as typed, with no name over 30 characters, is proved.
+- How the page writes due times, with their times of day and their days, and that it keeps them up to date.
 - The pace warning, what a runner's banner says, and who the standings say is still to start.
 - The rest of accounts, invitations and roles, and that only staff can tell a member's email address.
 - Reading a typed time, and the wording of each refusal.
 - The rest of the page: the figures, the charts, the spreadsheet, and the timekeeper's desk with a bad network or a restart. The sum that corrects a phone's wrong clock is tested, but not on such a phone. A phone whose clock is changed puts its taps out by that much until it next hears the server's time, which takes up to a minute even with a signal.
 - Crashes, disk faults, screens that are out of date, and people acting at once.
 
-`stet test --scripts` runs them all, but for one test of layout that needs `--browser`. That includes test/big_race.py, which checks every score of a race with 50 checkpoints and 10 waves through the built server. With `RUNNERS=1000`, its standings took under a tenth of a second, and setting a start took 4 ms.
+`stet test --scripts` runs them all, but for two tests of layout that need `--browser`. That includes test/big_race.py, which checks every score and due time of a race with 50 checkpoints and 10 waves through the built server. With `RUNNERS=1000`, its standings took under a tenth of a second, and setting a start, reading a desk or counting who's to come took 3 or 4 ms.
 
 ## Finding your way
 - share/ has what both sides use: the scoring, the course, the waves and clock times.
