@@ -32,9 +32,13 @@ Timekeepers should open their checkpoint while they have a signal, and leave it 
 Setting a real start needs a signal, and isn't kept on the device as a time is. The page tries for about half a minute, and then says that it wasn't saved. If that was a press of **Now**, it gives the race clock's time to type in later. Until a start is corrected, a time that isn't after the old one is refused, and stays on the desk for **Send again**.
 
 ## What's proved
-`stet prove` shows these for every input, and for calls that don't panic. It takes Stet's store and sign-in at their word. Predictions lock when the server's clock reaches the start. The server then saves that the race has started, and only from that save are they shown and times accepted. That it makes the save promptly, and after a restart, is only tested.
+`stet prove` shows these for every input, and for calls that don't panic. It takes Stet's store and sign-in at their word.
 
-**No mutation can break these,** including one that's added later (src/rules.stet). They're about changes, so they say nothing of rows that another release saved.
+Apart from **The desk** below, the proofs are about the server: what it does with a call, and what it sends back. That the page sends what you typed or pressed, for the section, runner or start that it showed, and that it shows what it's sent, is only tested. [REVIEWS.md](REVIEWS.md) lists the page's known bugs.
+
+Predictions lock when the server's clock reaches the start. The server then saves that the race has started, and only from that save are they shown and times accepted. That it makes the save promptly, and after a restart, is only tested.
+
+**No mutation can break these,** including one that's added later (src/rules.stet). They're about changes, so they don't vouch for data that an earlier release saved.
 - Only a runner can make, change or withdraw their prediction, except that whoever may manage the race can remove it along with their entry. None of that happens from the start, or in a race that's called off. Every entrant has a prediction, with a time for each section. A new entrant gets a bib that nobody else in the race has, and keeps it.
 - A runner who is removed is left a reason, which stays until they enter again, and goes then.
 - A start is never put in the past, or put off in its last minute.
@@ -42,7 +46,7 @@ Setting a real start needs a signal, and isn't kept on the device as a time is. 
 - A race's planned waves only change before its start. Every entrant is in one of them, which only they change, and only before the start.
 - The gun is only set while a race is under way and has no times or real starts, and to a moment between its start and now.
 - Only an organizer or an admin creates a race. Apart from its starting by itself, only its own organizer or an admin changes it, chooses its timekeepers or disqualifies a runner, and never while they're entered in it.
-- Every timekeeper is a member. So if any organizer deletes an invitation, that person's appointments go too, which is the one exception to the line above.
+- Every timekeeper is on the list of members' names. Anyone who's taken off that list stops being a timekeeper, even in another organizer's race, which is the one exception to the line above. That deleting an invitation takes them off it is only tested.
 - Only a race's organizer, its timekeepers or an admin changes its times, only while it's under way, and never while they're entered in it. Its organizer and its timekeepers can't enter it.
 - Each time that changes adds a row to the log. Each new row has the runner's bib, the checkpoint, the old time, the new time, its maker and its moment, and no row is ever altered.
 - Only those who may change a race's times change its real starts, and only while it's under way, so no start changes while the results are final. One is never set more than a minute ahead of the race clock. Each change adds a row to a log, with its maker, its moment, the old start and the new, and no row is ever altered.
@@ -50,14 +54,15 @@ Setting a real start needs a signal, and isn't kept on the device as a time is. 
 - Only an organizer or an admin sets someone else's name.
 
 **These calls are accepted when they should be, and save what was asked:**
-- A whole prediction from someone who may enter is saved as it was sent, in that race alone, and their form then has those times. It needs a wave that the race has, unless there's only one and it names none, and they're put in that wave and no other. A runner can withdraw until the start.
-- Removing an entry works just if its sender may manage the race, entries are open, and the runner who was sent is still entered with that bib and name. That runner's entry and prediction go, their overview of the race then has the reason, and no other entry or prediction changes. That the page sends the runner whom it showed is only tested.
-- A typed time, a press or a correction needs a sender who may time the race, a race that's under way, and a bib and a checkpoint that exist. A new time also has to be after the runner's start, in order with their others, and at most a minute ahead of the race clock. Unless the next line refuses it, it's then saved for that runner at that checkpoint, and no other time changes.
-- A press is saved as the whole seconds since the gun that the server has, and is refused if that's under a second or at least 100 hours. Recording never overwrites a time, and a correction only replaces the one that its sender saw.
+- A prediction with a time for each section, from someone who may enter, is saved as it was sent, in that race alone, and they get those times back. They're put in the wave that they chose, and needn't choose if there's only one. It can be refused if their entry, the waves or the course has changed since they saw it. A runner can withdraw until the start.
+- Whoever may manage a race can remove an entry while entries are open, unless that runner's bib or name has changed since they saw it. That runner's entry and prediction go, they're sent the reason, and no other entry or prediction changes.
+- A typed time, a tap or a correction needs a sender who may time the race, a race that's under way, and a bib and a checkpoint that exist. A new time also has to be after the runner's start, in order with their others, and at most a minute ahead of the race clock. Unless the next line refuses it, it's then saved for that runner at that checkpoint, and no other time changes.
+- A tap is saved as the whole seconds from the gun, as the server has it, to the tap. It's refused if that's under a second or at least 100 hours. Recording never overwrites a time, and a correction only replaces the one that its sender saw.
 - Once a desk's time has been accepted, sending it again succeeds and changes nothing, whatever has happened since. The two lines above are about its first acceptance.
-- Setting or taking back a real start works just if its sender may time the race, it's under way, the start is the one that they saw, the new one is from 0:00 to a minute ahead of the race clock, and everyone's times would be after their start. A press is the whole seconds since the gun that the server has. No other real start changes, and nor does any time or the gun. That the page sends the start that it showed, and the moment of the press, is only tested.
+- Setting or taking back a real start works just if its sender may time the race, it's under way, the start is the one that they saw, the new one is from 0:00 to a minute ahead of the race clock, and everyone's times would be after their start. A press of **Now** counts from the gun, as a tap does. No other real start changes, and nor does any time or the gun.
 - The history of a race's starts gives its timekeepers every row of that log, with its own figures, and no others. Their order, and the name of each one's wave or runner, are only tested.
-- A race can be called off until its start. Starting early sets the start to now, and setting the gun sets it to the moment that was sent, or to now if that's sooner. Disqualifying or reinstating changes just that runner's entry. Results are made final just if the organizer saw the current winners and number of unfinished runners. The winners are just those in the standings who have a score that nobody beats, and the unfinished are those with no finish time who aren't disqualified. Reopening them puts the race back under way.
+- A race can be called off until its start. Starting early sets the start to now, and setting the gun sets it to the moment that was sent, or to now if that's sooner. Disqualifying or reinstating changes just that runner's entry.
+- Results are made final just if the organizer saw the current winners and number of unfinished runners. A winner has a score that nobody beats, and an unfinished runner has no finish time and isn't disqualified. Reopening the results puts the race back under way.
 
 **A race's crew** (src/people.stet):
 - No call disables someone, sets their role or deletes their invitation if they organize or time a race that its sender is entered in, unless that race is final or called off. That includes inviting them again with another role. src/main.stet keeps any other code from doing those things, or from removing an account, ending its sessions or setting its password or address as staff.
@@ -65,8 +70,8 @@ Setting a real start needs a signal, and isn't kept on the device as a time is. 
 
 **Scoring** (share/scoring.stet):
 - A runner's times are counted from their start. A run is cut at just the checkpoints where it was timed, and each piece is compared with the predictions for all of the sections in it. A finisher's pieces add up to their finish time.
-- The score is all the time that they were fast plus all the time that they were slow, so neither cancels the other. Only finishers who aren't disqualified have one.
-- Spreading a finish time evenly gives sections that add up to it, each less than a second from its exact share. Putting them in the form is only tested, and one that comes to no seconds is left blank there.
+- The score adds up each piece's error, fast or slow, so no piece cancels another. A missed checkpoint makes two sections one piece, and within that, fast and slow do cancel. Only finishers who aren't disqualified have a score.
+- Spreading a finish time evenly gives sections that add up to it, each less than a second from its exact share.
 
 **The standings, as the server sends them** (src/results.stet):
 - Once the start is saved, they have each entrant once, with the score of their own prediction, start, times and any disqualification. That start is their separate one, or else their wave's real one, or else its planned one.
@@ -76,19 +81,20 @@ Setting a real start needs a signal, and isn't kept on the device as a time is. 
 
 **Who's due, as the server sends it** (src/desk.stet and src/due.stet):
 - A checkpoint's count is of just the entrants who have no saved time there or at a later one. So the finish counts every entrant who has no finish time. The counts are sent to just those who may time the race.
-- Once the start is saved, a desk has a due time for just those runners. It's their latest saved time, or else their own start, plus their own predictions for the sections in between. A checkpoint's earliest and latest are those of these times.
+- Once the start is saved, a desk has a due time for just those runners. It's their latest saved time, or else their own start, plus their own predictions for the sections in between. A checkpoint gives the earliest and the latest of these. That a desk opens for the race's timekeepers, and for nobody else, is only tested.
 - A runner who is due at a checkpoint is due at the next one too, and later.
-- Only those two queries work out a due time, and no other code on the server calls them, so it neither saves one nor scores by one. The time that a desk is sent for a runner is their saved one. That the page never sends a due time back as a time is only tested.
+- The server only works out due times for the desks and the checkpoints' counts, so it neither saves one nor scores by one. What a desk is sent as a runner's time is their saved one. That the page never sends a due time back as a time is only tested.
 
 **Secrecy** (src/secrecy.stet):
-- Besides the rules, only two functions can look inside a saved prediction. One gives just the prediction of the user that it's passed, and the other refuses before the start.
-- Until the start is saved, or if the race is called off, someone else's prediction makes no difference to the reply or the refusal of any query about that race, or to the list of races. Nor does a row of its log of times or of starts, for anyone who may not time it, or the reason that someone else was removed.
-- That covers the queries that are listed in the file, which are all of today's that read a race. For the list of people, it covers just the part that does. It leaves out writes, queries about other races, and how long a reply takes. The first two are only tested, by comparing what outsiders are sent for two different secrets, including by a removal and by the writes that only work after the start.
+- Besides the rules, only two functions can look inside a saved prediction. One gives a user their own, and the other refuses before the start.
+- Until the start is saved, or if the race is called off, someone else's prediction makes no difference to the reply or the refusal of any query about that race, or to the list of races.
+- At any time, those queries tell someone who may not time a race nothing of its logs of times and starts. They tell nobody why someone else was removed.
+- Both lines cover the queries that src/secrecy.stet lists, which are all of today's that read a race. For the list of people, that's just its part about races. That writes, and queries about other races, give nothing away is only tested. How long a reply takes isn't checked.
 - Once a prediction can be shown, it can't be changed or withdrawn, and its race can't be moved or called off, whatever the clock does and however slow the disk is.
 
-**The desk:**
+**The desk,** whose first two lines are about the page, where Stet's proofs are experimental:
 - Given the server's time, a page works out whether a race has started just as the server does, unless the race has changed since it last heard. That it has the right time, and that the desk opens by that answer, is only tested.
-- Apart from the list of unsaved times, which has **Discard**, the page only calls for a time to be discarded once the server has accepted it, with its own id, bib, checkpoint and reading. That a press is given the right moment, that just that time goes, and that nothing else takes one off the device, is only tested.
+- Apart from the list of unsaved times, which has **Discard**, the page only discards a time once the server has accepted that very time. That discarding takes just that one off the device, that nothing else takes one off, and that a tap is given the right moment, is only tested.
 - Tracing a time gives a timekeeper every row of the log for that runner and checkpoint, with its own figures, and no others. Their order, and a desk's last twelve changes, are only tested.
 
 ## What's checked at run time
