@@ -1,10 +1,13 @@
 // A timekeeper aims at a tile before it's tapped, so it has to stay where it is. These tests
 // measure the page, and so run in Chromium.
+import calls { Edit }
 import test_tabs { BoundingBox, BrowserTab, css }
 import server/scenarios { becomes_true, wait }
-import ./desk { states }
-import ./helpers { River, enter, recording, river, steady, wait_until }
+import ../share/clock { clock_text }
+import ./desk { states, type_time }
+import ./helpers { River, correcting, enter, recording, river, steady, wait_until }
 import ./main { play }
+import ./organizing
 
 with scenarios, test_tabs
 
@@ -50,5 +53,47 @@ test "sixty tiles stay put as their times become unsaved, saved, too fast and mi
     olga.send(recording(id, 1, 3, "1:00:00"))
     expect becomes_true(1m, () => states(tab)[2] == "Missed")
     expect places(tab, usual_widths) == first
+  })
+}
+
+// What's above the tiles only wraps at a few widths, which depend on its words.
+const many_widths = List.filled_by(65, i => if i < 32 { 320 + 5 * i } else { 480 + 25 * (i - 32) })
+
+test "at any width and any hour, nothing that becomes of a time moves a tile or is cut off" {
+  set_time_limit(4m)
+
+  // The race clock gains a digit during each of these, and so does the count of who's timed.
+  (hours, checkpoint_name) = each((1, "Bridge"), (10, "The old railway bridge"), (100, "The weir"))
+  play(() => {
+    River { id, olga, tim, .. } = river()
+    for bib in 3..=12 { _ = enter("Runner{bib}", id, steady) }
+    details = olga.send(Server.organizing.details_of(id))
+    var renamed = copy details
+    renamed.checkpoints[0].name = checkpoint_name
+    _ = olga.send(Server.organizing.update(id, Edit.of(details, renamed)))
+    wait_until("10:59")
+    wait(1h * (hours - 1))
+    tab = tim.open_tab("/races/{id}/timing/1")
+    first = places(tab, many_widths)
+
+    // Times are saved, flagged, missed, refused and removed.
+    late = clock_text(hours * 3600 - 120)
+    for bib in 2..=11 {
+      olga.send(recording(id, 0, bib, if bib == 2 { "15:00" } else { late }))
+    }
+
+    olga.send(recording(id, 1, 12, late))
+    type_time(tab, "33", late)
+    expect becomes_true(1m, () => states(tab)[11] == "Missed" and tab.is_visible("10 of 12 timed"))
+    expect places(tab, many_widths) == first
+
+    _ = olga.send(correcting(id, 0, 3, late, ""))
+    expect becomes_true(1m, () => tab.is_visible("9 of 12 timed"))
+    tab.set_network(:offline)
+    wait(1m)
+    tab.click("Record bib 1, Ann")
+    wait(1m)
+    expect states(tab)[0].starts_with("{hours}:00:") and states(tab)[0].ends_with("unsaved")
+    expect places(tab, many_widths) == first
   })
 }
