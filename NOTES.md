@@ -40,6 +40,7 @@
 - Only a race's timekeepers and those who manage it can change its times, and only between the start and the results being made final.
 - Whatever a desk believes about the start, no time is saved before it, and no prediction is shown before it or changed after it.
 - A tapped time is the time from the real gun to the tap, however long the signal was gone.
+- No change to a runner's time moves any of a desk's tiles. They keep their size and place at any width and any hour, and each shows its whole time.
 - Sending a time twice does no harm, even if it was corrected or removed in between.
 - Nobody times or manages a race that they're running in.
 - A runner passes the checkpoints in order, so each of their times is later than the one before.

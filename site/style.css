@@ -12,6 +12,9 @@ main.flow > section { border-top: 1px solid var(--border) }
 .stack.tight { gap: 0.5rem }
 .notes { white-space: pre-line; overflow-wrap: anywhere }
 
+/* A scroll bar that came as a desk's lists grew would move its tiles. */
+html:has(.desk) { scrollbar-gutter: stable }
+
 .sign-in { width: 100%; max-width: 24rem; margin-inline: auto }
 .signed-out { visibility: hidden }
 .sign-in-again { width: 26rem; border: 0; background: none; box-shadow: none }

@@ -13,7 +13,18 @@
 
 .tile b { font-size: 1.625rem; line-height: 1.1 }
 .who { overflow: hidden; font-size: 0.8125rem; text-overflow: ellipsis; white-space: nowrap }
-.state { color: var(--muted-foreground); font-size: 0.8125rem; font-variant-numeric: tabular-nums }
+
+/* This has room for a time and its words on a line each, so that no tile grows to fit them. */
+.state {
+  height: 2lh;
+  align-content: center;
+  color: var(--muted-foreground);
+  font-size: 0.8125rem;
+  font-variant-numeric: tabular-nums;
+  line-height: 1.2;
+  text-wrap: balance;
+}
+
 .due { font-style: italic }
 .timed, .flagged { border-color: transparent }
 .timed { background: color-mix(in srgb, #16a34a 14%, var(--card)) }

@@ -1,5 +1,5 @@
-// A button for each runner at a checkpoint. They stay in order of bib, so that none moves under a
-// timekeeper's finger.
+// A button for each runner at a checkpoint. They stay in order of bib, and keep their size
+// whatever they say, so that none moves under a timekeeper's finger.
 import ../../share/clock { clock_text }
 import ../../src/desk { Expected }
 import ../../src/races { Overview }

@@ -14,6 +14,9 @@
 /* This keeps its line while it's empty, so that the links stay put when the words come. */
 .stops small { min-height: 1lh; font-size: 0.875rem; font-weight: 400 }
 
+/* Whether this wraps mustn't depend on its digits, or the tiles below would move. */
+.count { flex: 1 0 9.5rem; min-width: 0; text-align: end; white-space: nowrap }
+
 .entry { display: grid; grid-template-columns: 2fr 3fr auto; align-items: start; gap: 0.75rem }
 .entry input { width: 100%; height: 3rem; font-size: 1.375rem; font-weight: 700 }
 

@@ -73,7 +73,7 @@ view DeskScreen(id: Text, number: u8) at "/races/{id}/timing/{number}" in RaceLa
         <div class="row">
           <h2>{@name}</h2>
           <a href="/races/{id}/timing" aria-label="Change checkpoint">"Change"</a>
-          <span class="muted end">"{@passed_count} of {@desk.runners.size} timed"</span>
+          <span class="muted count">"{@passed_count} of {@desk.runners.size} timed"</span>
         </div>
         match @phase {
           :starting | :running => <TimeForm on.record={record(value.bib, value.time)}/>
