@@ -1,8 +1,8 @@
 // A desk can't be opened without a signal, so it mustn't be left by accident.
-import test_tabs { BrowserTab }
+import test_tabs { BrowserTab, css }
 import server/scenarios { becomes_true, wait }
 import ./desk { logged }
-import ./helpers { River, river, wait_until }
+import ./helpers { Outage, River, river, wait_until }
 import ./main { play }
 
 with scenarios, test_tabs
@@ -36,5 +36,59 @@ test "a desk without signal asks before it's left, and works as before if he sta
     wait(1m)
     tab.click("Change checkpoint")
     expect tab.is_visible("Which checkpoint are you at?") and tab.browser_messages().size == 4
+  })
+}
+
+type Pause = Int where 0 <= it <= 70  // in seconds
+
+test "in any outage, every way out of a desk asks within 20 seconds, and none asks with a signal" (
+  lost_after: Pause,
+  noticed_for: Pause,
+) {
+  set_time_limit(4m)
+  outage = each(Outage.all)
+  play(() => {
+    race = river()
+    wait_until("11:00")
+    tab = open_bridge(race)
+    desk = tab.address()
+    wait(1s * lost_after)
+    outage.begin(tab)
+    wait(20s + 1s * noticed_for)
+
+    links = tab.texts(css("a"))
+    for link in links { tab.click(css("a", text: link)) }
+    tab.back()
+    expect tab.address() == desk and tab.is_enabled("Record bib 1, Ann")
+    expect tab.browser_messages() == List.filled(links.size + 1, Text(question))
+
+    outage.end(tab)
+    wait(30s)
+    for link in links {
+      tab.click(css("a", text: link))
+      expect tab.address() != desk
+      tab.visit(desk)
+    }
+
+    tab.reload()
+    expect tab.browser_messages().size == links.size + 1
+  })
+}
+
+test "a reload asks too, and he can leave if he means to" {
+  is_reloaded = each(false, true)
+  play(() => {
+    race = river()
+    wait_until("11:00")
+    tab = open_bridge(race)
+    tab.set_network(:offline)
+    tab.set_allowed(:dialogs, true)
+    if is_reloaded {
+      tab.reload()
+      expect tab.browser_messages() == ["Leave site?"]
+    } else {
+      tab.click("Change checkpoint")
+      expect tab.browser_messages() == [question] and tab.address() == "/races/{race.id}/timing"
+    }
   })
 }

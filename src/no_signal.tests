@@ -1,10 +1,10 @@
 // A desk that has lost its signal, and what it can't hear of meanwhile.
 import test_server
 import test_tabs { BrowserTab, css }
-import server/scenarios { TestClient, kill, wait }
+import server/scenarios { TestClient, wait }
 import ../share/clock { clock_text }
 import ./desk { logged, states, type_time }
-import ./helpers { at, enter, new_race, organizer, refusal, steady, timekeeper, wait_until }
+import ./helpers { Outage, at, enter, new_race, organizer, refusal, steady, timekeeper, wait_until }
 import ./main { play }
 import ./organizing { move_start }
 import ./race_day
@@ -102,17 +102,8 @@ test "a desk that didn't hear that the race was called off saves nothing and rev
   })
 }
 
-type Outage = offline | silent | server_down
 type Minute = Int where 0 <= it <= 2
 type Pause = Int where 1 <= it <= 150  // in seconds
-
-fn Bridge.suffer(self, outage: Outage) {
-  match outage {
-    :offline => @tab.set_network(:offline)
-    :silent => @tab.set_network(:lost_request(test_server.every_time), only: "/_calls/")
-    :server_down => kill()
-  }
-}
 
 test "in any outage, a desk is shut until the start that it last heard of, and open from then" (
   outage: Outage,
@@ -125,7 +116,7 @@ test "in any outage, a desk is shut until the start that it last heard of, and o
     bridge = Bridge("09:58")
     expect move_start(bridge.olga, bridge.race_id, "10:0{postponed_by}") is none
     bridge.wait_for(at("09:59") + 1s * lost_after)
-    bridge.suffer(outage)
+    outage.begin(bridge.tab)
 
     // These are seconds since the start.
     var elapsed = lost_after - 60 - 60 * postponed_by
