@@ -86,6 +86,7 @@
 - Recording never overwrites a time. If two timekeepers record the same runner, the first stands and the second is told.
 - A tap, or a bib without a time, is saved as the whole seconds to the press from the gun that the server has when it saves it. A press that isn't at least a second after that gun is refused. A typed time is saved as typed.
 - A time stays on the device until the server has it or the timekeeper discards it, and a refused one keeps its reason. Someone who may no longer time the race sees theirs on each of its screens. Meanwhile a press is shown by the gun that the desk last heard of, with a minus if it was before that.
+- While a desk has no signal, a link, Back, a reload or signing out asks before leaving it.
 - A runner can't be tapped while a time of theirs is waiting to be saved, and can be once it's refused.
 - The tile of a runner who's still to come says when they're due, on the race clock, even once that has passed. It says **Not yet** while the desk has no due time for them.
 - Under **Which checkpoint are you at?**, each checkpoint says how many are to come, and the earliest and latest that they're due, or just one if they read the same. Those are times of day with the seconds dropped, and have the date if it isn't the start's, in the reader's time zone.

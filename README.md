@@ -29,6 +29,8 @@ Timekeepers should open their checkpoint while they have a signal, and leave it 
 - Take back a mistaken tap that it's still trying to send. When that runner really passes, type their bib. If the mistake is saved first, the right time is refused, and stays on the screen to correct it from.
 - Take taps, if the server never answered it within two seconds. It doesn't know the race clock then, and asks for typed times.
 
+Leaving a desk that has no signal asks first. A desk notices at once if the phone knows that it's offline, and otherwise within 20 seconds, since it asks the server every ten. Until then nothing asks, and a phone's browser may never ask at a reload.
+
 Setting a real start needs a signal, and isn't kept on the device as a time is. The page tries for about half a minute, and then says that it wasn't saved. If that was a press of **Now**, it gives the race clock's time to type in later. Until a start is corrected, a time that isn't after the old one is refused, and stays on the desk for **Send again**.
 
 ## What's proved

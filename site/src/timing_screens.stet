@@ -1,11 +1,13 @@
 // Where a timekeeper chooses their checkpoint, and records the runners who pass it.
 import calls
+import router
 import ../../share/clock { ClockTime }
 import ../../src/desk { Expected }
 import ../../src/races { Overview }
 import ./race_layout { RaceLayout }
 import ./runner_tiles { RunnerTiles }
 import ./server_clock
+import ./signal
 import ./stamps { Reading, UnsavedStamps }
 import ./time_editor { TimeEditor }
 import ./time_history { TimeTracer }
@@ -55,6 +57,16 @@ view DeskScreen(id: Text, number: u8) at "/races/{id}/timing/{number}" in RaceLa
   live name = @race.course.get(@checkpoint)?.name else ""
   live passed_count = @desk.runners.count(runner => runner.time is not none)
   var correcting: Int? = none  // a bib
+
+  task watch_signal { await signal.watch() }
+
+  task guard_desk {
+    run while signal.is_lost
+
+    await router.ask_before_leaving(
+      "This desk has no signal, and can't be opened again without one. Leave it?"
+    )
+  }
 
   fn record(bib: Int, time: ClockTime?) { stamps.take_time(id, @checkpoint, bib, reading_of(time)) }
 

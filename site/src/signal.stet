@@ -1,0 +1,46 @@
+// Whether the server can be reached. A browser knows when it has no network at all, but a weak
+// signal only shows as calls that aren't answered.
+import tab
+import ../../src/races
+
+pub var is_lost = false
+
+// Notices a lost signal within 20 seconds, for as long as it's awaited.
+pub fn watch() {
+  loop {
+    await sleep(10s)
+    expect_answer()
+    is_answered = await ask_server()
+    expect_answer.stop()
+    @is_lost = not is_answered
+  }
+}
+
+// A call that meets silence takes half a minute to fail.
+action expect_answer() {
+  restart if running
+
+  await sleep(8s)
+  @is_lost = true
+}
+
+task follow_browser {
+  run while not tab.online
+
+  @is_lost = true
+}
+
+// Only an answer shows that the signal is back, since a browser can be wrong either way.
+task look_for_signal {
+  run while @is_lost
+  restart on tab.online
+
+  while not await ask_server() { await sleep(2s) }
+  @is_lost = false
+}
+
+// Returns whether it answered.
+fn ask_server() -> Bool {
+  _ = await Server.races.current_time() catch error { return error.kind is :signed_out }
+  true
+}
