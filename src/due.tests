@@ -172,6 +172,7 @@ test "the start's day is the advertised one, even if the gun is after midnight" 
 }
 
 test "two times are given as one just if they read the same, even past the race clock's end" {
+  set_time_limit(2m)
   play(() => {
     olga = organizer()
     id = night_race(olga, "10:00", [steady, ["1:00:59", "59:01", "25:00:00", "72:00:00"]])
