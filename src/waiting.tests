@@ -3,7 +3,7 @@ import test_tabs { BrowserTab, css }
 import server/scenarios { becomes_true, wait }
 import ../share/clock { clock_text }
 import ./desk { logged, states, type_time }
-import ./helpers { Outage, River, river, scores, wait_until }
+import ./helpers { Outage, River, correcting, enter, recording, river, scores, steady, wait_until }
 import ./main { play }
 
 with scenarios, test_tabs
@@ -145,5 +145,123 @@ test "a time that's discarded in either tab is sent by neither" {
     wait_until("11:10")
     expect saved(race, bridge).is_empty() and at_bridge.is_enabled("Record bib 1, Ann")
     expect listed(at_bridge).is_empty() and listed(at_mill).is_empty()
+  })
+}
+
+// ## Whatever happens at a desk
+
+type Either = Int where 0 <= it <= 1  // Tim's tab for Bridge, or for Mill
+type Pause = Int where 1 <= it <= 70  // in seconds
+
+// A time that `clashes` is refused, since Olga has given that runner another.
+type Step =
+  | time(Either, clashes: Bool)
+  | pause(Pause)
+  | lose_signal(is_silent: Bool)
+  | regain_signal
+  | discard(Either)
+  | send_again(Either)
+  | reload(Either)
+
+type Fate = waiting | refused | discarded
+
+// Each time is for a runner of its own, so the first is bib 1's.
+data Taken { checkpoint: Either, fate: Fate = :waiting }
+
+data Desks { race: River, tabs: List<BrowserTab>, taken: List<Taken> = [], has_signal: Bool = true }
+
+fn Desks.take_time(edit self, checkpoint: Either, clashes: Bool) {
+  bib = @taken.size + 1
+  if clashes {
+    @race.olga.send(recording(@race.id, checkpoint, bib, "40:00"))
+  }
+
+  type_time(@tabs[checkpoint], "{bib}", "5{bib}:00")
+  @taken.push(Taken { checkpoint })
+}
+
+fn Desks.take_step(edit self, step: Step) {
+  match step {
+    :time(checkpoint, clashes) => @take_time(checkpoint, clashes)
+    :pause(seconds) => wait(1s * seconds)
+    :lose_signal(is_silent) => {
+      (if is_silent { Outage.silent } else { :offline }).begin(@tabs[0])
+      @has_signal = false
+    }
+    :regain_signal => {
+      @tabs[0].set_network(:ok)
+      @has_signal = true
+    }
+    :discard(tab) => for i, _ in copy @taken {
+      button = css("[aria-label='Discard 5{i + 1}:00 for bib {i + 1}']:enabled")
+      if @tabs[tab].count(button) == 1 {
+        @tabs[tab].click(button)
+        @taken[i].fate = :discarded
+        return
+      }
+    }
+    :send_again(tab) => if not listed(@tabs[tab]).is_empty() {
+      @tabs[tab].click("Send again")
+      for edit taken in @taken {
+        if taken.fate is :refused { taken.fate = :waiting }
+      }
+    }
+    :reload(tab) => if @has_signal { @tabs[tab].reload() }
+  }
+}
+
+// Olga takes away the reason for each refusal, so that a try that nobody asked for would be saved.
+fn Desks.note_refusals(edit self) {
+  for i, taken in copy @taken {
+    bib = i + 1
+    is_refused = @tabs[0].count(css(".unsaved li"), showing: "Bib {bib} already has") == 1
+    if is_refused and taken.fate is :waiting {
+      _ = @race.olga.send(correcting(@race.id, taken.checkpoint, bib, "40:00", ""))
+      @taken[i].fate = :refused
+    }
+  }
+}
+
+// Returns how many times are still waiting.
+fn Desks.check(self) -> Int {
+  var waiting = 0
+  for i, taken in @taken {
+    (tab, time) = (@tabs[taken.checkpoint], "5{i + 1}:00")
+    saves = saved(@race, taken.checkpoint).count(it => it == "bib {i + 1} {time}")
+    is_shown = states(tab)[i] == "{time} unsaved" or listed(tab).any(it => it.starts_with(time))
+    match taken.fate {
+      :waiting => expect saves == if is_shown { 0 } else { 1 }
+      :refused => expect saves == 0 and is_shown
+      :discarded => expect saves == 0 and not is_shown
+    }
+
+    if taken.fate is :waiting and is_shown { waiting += 1 }
+  }
+
+  waiting
+}
+
+test "every time is saved once, or discarded, or shown as unsaved, and none waits for long" (
+  clashes: Bool,
+  is_silent: Bool,
+  steps: [Step; 7],
+) {
+  set_time_limit(4m)
+  play(() => {
+    race = river()
+    for bib in 3..=9 { _ = enter("Runner{bib}", race.id, steady) }
+    wait_until("11:00")
+    var desks = Desks { race, tabs: [open_desk(race, bridge), open_desk(race, mill)] }
+
+    // Most steps do nothing until there's a time that isn't saved.
+    opening: List<Step> = [:time(mill, clashes), :lose_signal(is_silent), :time(bridge, false)]
+    ending: List<Step> = [:pause(40), :regain_signal, :pause(60)]
+    for step in opening + steps.list() + ending {
+      desks.take_step(step)
+      desks.note_refusals()
+      _ = desks.check()
+    }
+
+    expect desks.check() == 0
   })
 }
