@@ -41,6 +41,8 @@
 - Whatever a desk believes about the start, no time is saved before it, and no prediction is shown before it or changed after it.
 - A tapped time is the time from the real gun to the tap, however long the signal was gone.
 - No change to a runner's time moves any of a desk's tiles. They keep their size and place at any width and any hour, and each shows its whole time.
+- Every time that a desk takes is saved once, or discarded, or still shown there as unsaved.
+- A waiting time is sent by itself within a minute of the signal's return, on any screen while its timekeeper is signed in. A refused one is only sent again by **Send again**, and no tab sends one that's been discarded.
 - Sending a time twice does no harm, even if it was corrected or removed in between.
 - Nobody times or manages a race that they're running in.
 - A runner passes the checkpoints in order, so each of their times is later than the one before.
@@ -86,6 +88,8 @@
 - Recording never overwrites a time. If two timekeepers record the same runner, the first stands and the second is told.
 - A tap, or a bib without a time, is saved as the whole seconds to the press from the gun that the server has when it saves it. A press that isn't at least a second after that gun is refused. A typed time is saved as typed.
 - A time stays on the device until the server has it or the timekeeper discards it, and a refused one keeps its reason. Someone who may no longer time the race sees theirs on each of its screens. Meanwhile a press is shown by the gun that the desk last heard of, with a minus if it was before that.
+- An unsaved time is listed with **Discard** at once if it's refused or the desk has no signal, and otherwise five seconds after the last time was taken. **Discard** is off, in every tab, while that time is being sent.
+- **Send again** makes every time on the list a waiting one, even without a signal. A runner's waiting times are sent oldest first. A refusal brings a notice, and a try that fails doesn't.
 - While a desk has no signal, a link, Back, a reload or signing out asks before leaving it.
 - A runner can't be tapped while a time of theirs is waiting to be saved, and can be once it's refused.
 - The tile of a runner who's still to come says when they're due, on the race clock, even once that has passed. It says **Not yet** while the desk has no due time for them.

@@ -20,14 +20,17 @@ To try a whole race in a few minutes, enter from a second account, since nobody 
 [NOTES.md](NOTES.md) has the rules.
 
 ## A desk without signal
-Timekeepers should open their checkpoint while they have a signal, and leave it open. It then starts by itself at the start time that it last heard of, and keeps taps and typed times on the device. Once the signal is back, **Send again** sends any that are still waiting, and the server decides on each. Until then, the desk can't:
+Timekeepers should open their checkpoint while they have a signal, and leave it open. It then starts by itself at the start time that it last heard of, and keeps taps and typed times on the device. They're sent by themselves once the signal is back, from any screen and after a reload, and the server decides on each. One that it refuses waits for **Send again** or **Discard**. Without a signal, the desk can't:
 - Be opened afresh, reloaded or moved to another checkpoint. Times that it has already taken are kept.
 - Hear of an early start, or of one that was moved. It takes no times until the start that it knows, so use paper for runners who pass before that.
 - Hear of a late gun, a race that's called off or made final, a new entrant, a real start, or another timekeeper's times. Its race clock and its unsaved taps may then read wrong. A tap is still saved from the real gun, but a typed time is saved as typed, so don't copy one from that clock.
 - Get new due times. It keeps those that it has, and has none if it lost its signal before the start, so its tiles then say **Not yet**.
 - Correct or remove a saved time, or look up who changed one.
-- Take back a mistaken tap that it's still trying to send. When that runner really passes, type their bib. If the mistake is saved first, the right time is refused, and stays on the screen to correct it from.
 - Take taps, if the server never answered it within two seconds. It doesn't know the race clock then, and asks for typed times.
+
+**Discard** takes back a mistaken tap, and no tab sends it after that. It's off during a try, which lasts up to 20 seconds. It can't undo a try that the server has already had, or that's still on its way there, as when just the reply was lost. That time is then saved, and shows on its tile once there's a signal, where it can be corrected or removed.
+
+Only an open page sends anything, and a phone may pause one that isn't showing. So before making the results final, check that each timekeeper has had the app open with a signal. If the server answers everything but saves, a time is tried about once a minute, and Stet's own warning that it may not have been saved comes back with each try.
 
 Leaving a desk that has no signal asks first. A desk notices at once if the phone knows that it's offline, and otherwise within 20 seconds, since it asks the server every ten. Until then nothing asks, and a phone's browser may never ask at a reload.
 
@@ -94,9 +97,10 @@ Predictions lock when the server's clock reaches the start. The server then save
 - Both lines cover the queries that src/secrecy.stet lists, which are all of today's that read a race. For the list of people, that's just its part about races. That writes, and queries about other races, give nothing away is only tested. How long a reply takes isn't checked.
 - Once a prediction can be shown, it can't be changed or withdrawn, and its race can't be moved or called off, whatever the clock does and however slow the disk is.
 
-**The desk,** whose first two lines are about the page, where Stet's proofs are experimental:
+**The desk,** whose first three lines are about the page, where Stet's proofs are experimental:
 - Given the server's time, a page works out whether a race has started just as the server does, unless the race has changed since it last heard. That it has the right time, and that the desk opens by that answer, is only tested.
 - Apart from the list of unsaved times, which has **Discard**, the page only discards a time once the server has accepted that very time. That discarding takes just that one off the device, that nothing else takes one off, and that a tap is given the right moment, is only tested.
+- Just before each try at sending a time, the page checks that it's still waiting, and marks it as being sent. That this check is right, that the mark turns off **Discard** in every tab, and that a waiting time is tried at all, is only tested.
 - Tracing a time gives a timekeeper every row of the log for that runner and checkpoint, with its own figures, and no others. Their order, and a desk's last twelve changes, are only tested.
 
 ## What's checked at run time

@@ -1,3 +1,4 @@
+import test_server
 import test_tabs { BrowserTab, browser_only, css }
 import server/scenarios { TestClient, becomes_true, kill, start, wait }
 import ./account { joined, signed_in }
@@ -162,7 +163,7 @@ test "a time is when the timekeeper tapped, and is saved once, whatever the netw
   })
 }
 
-test "times that are taken with no signal outlast a reload, and can be sent later" {
+test "times that are taken with no signal outlast a reload, and are sent later" {
   play(() => {
     crew = under_way()
     tab = crew.open_mill()
@@ -175,12 +176,12 @@ test "times that are taken with no signal outlast a reload, and can be sent late
     wait(1m)
     expect tab.is_visible("2 times aren't saved")
 
-    tab.set_network(:ok)
+    tab.set_network(:lost_request(test_server.every_time))
     tab.visit("/races/{crew.race_id}/timing/1")
     expect states(tab) == ["Due 1:00:00", "Due 1:00:00", "Due 1:00:00"]
     tab.visit("/races/{crew.race_id}/timing/2")
     tab.reload()
-    tab.click("Send again")
+    tab.set_network(:ok)
     expect becomes_true(5s, () => states(tab) == ["2:00:10", "Due 2:00:00", "2:00:15"])
   })
 }
@@ -190,10 +191,11 @@ test "a time that the last release left on the device can still be sent" {
     crew = under_way()
     tab = crew.open_mill()
     kept = `{"stamps":[{"id":7,"race_id":"RACE","checkpoint":1,"bib":2,"seconds":7100}]}`
+    tab.set_network(:lost_request(test_server.every_time))
     tab.store(:unsent, "stamps", kept.replace("RACE", crew.race_id))
     tab.reload()
     expect states(tab) == ["Due 2:00:00", "1:58:20 unsaved", "Due 2:00:00"]
-    tab.click("Send again")
+    tab.set_network(:ok)
     expect becomes_true(5s, () => logged(tab) == ["1:58:20"])
   })
 }

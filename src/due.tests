@@ -263,9 +263,7 @@ test "a desk that loses its signal keeps its due times, and a tap is saved as wh
     expect states(desk) == ["1:01:00 unsaved", "Due 1:45:00", "Due 1:55:30"]
 
     desk.set_network(:ok)
-    wait(5s)
-    desk.click("Send again")
-    wait(5s)
+    wait(10s)
     expect states(desk) == ["1:01:00", "Due 1:45:00", "Due 1:55:30"] and logged(desk) == ["1:01:00"]
   })
 }

@@ -36,11 +36,9 @@ fn Bridge.lose_signal(self, moment: Moment) {
   @tab.set_network(:offline)
 }
 
-fn Bridge.send_again(self) {
+fn Bridge.regain_signal(self) {
   @tab.set_network(:ok)
-  wait(5s)
-  @tab.click("Send again")
-  wait(5s)
+  wait(10s)
 }
 
 // What the server has for Ann and Bo, with "" for no time.
@@ -76,7 +74,7 @@ test "a desk that lost its signal before the start opens by itself" {
     type_time(tab, "2", "58:30")
     expect states(tab) == ["1:00:00 unsaved", "58:30 unsaved"]
     wait(2m)
-    bridge.send_again()
+    bridge.regain_signal()
     expect bridge.saved() == ["1:00:00", "58:30"] and tab.count(css(".unsaved")) == 0
   })
 }
@@ -92,7 +90,7 @@ test "a desk that didn't hear that the race was called off saves nothing and rev
     bridge.wait_for(at("11:00"))
     tab.click("Record bib 1, Ann")
     wait(2m)
-    bridge.send_again()
+    bridge.regain_signal()
 
     expect tab.texts(css(".unsaved small")) == ["This race has been called off."]
     expect tab.is_visible("Called off") and tab.is_disabled("Record bib 2, Bo")
@@ -165,10 +163,10 @@ test "a tap that's made without signal counts from a late gun, and a typed time 
     type_time(tab, "2", "59:10")
 
     bridge.wait_for(at("11:10"))
-    tab.set_network(:ok)
+    tab.set_network(:lost_request(test_server.every_time))
     tab.reload()
     unsaved = states(tab)
-    bridge.send_again()
+    bridge.regain_signal()
     expect bridge.saved() == ["1:00:00", "59:10"]
     expect unsaved == ["1:00:00 unsaved", "59:10 unsaved"]
   })
@@ -184,7 +182,7 @@ test "a bib that's entered without signal counts from an early start" {
     bridge.wait_for(at("11:00"))
     type_time(bridge.tab, "1", "")
     wait(1m)
-    bridge.send_again()
+    bridge.regain_signal()
     expect bridge.saved() == ["1:05:00", ""]
   })
 }
@@ -202,7 +200,7 @@ test "after the start is moved, a tap from before the gun stays on the screen wi
     bridge.wait_for(at("11:30"))
     tab.click("Record bib 1, Ann")
     bridge.wait_for(at("11:40"))
-    bridge.send_again()
+    bridge.regain_signal()
     expect bridge.saved() == ["1:00:00", ""]
 
     refused: List<Text> = [
@@ -266,9 +264,7 @@ test "whatever a desk has missed, a press counts from the real gun, and a typed 
 
     tab.set_network(if is_repeated { :repeat(1s) } else { :ok })
     if is_reloaded { tab.reload() }
-    wait(5s)
-    tab.click("Send again")
-    wait(5s)
+    wait(10s)
 
     seconds = if press is :typed(typed) { typed } else { (pressed_at - gun_at).seconds() }
     if seconds >= 1 {

@@ -24,7 +24,6 @@ test "a mistaken tap that has been removed doesn't come back when it's sent agai
 
     tab.set_network(:ok)
     tab.reload()
-    tab.click("Send again")
     wait(3s)
     expect logged(tab) == ["2:00:00 removed", "2:00:00"]
     expect states(tab) == ["Due 2:00:00"] and tab.count(css(".unsaved")) == 0
@@ -57,7 +56,6 @@ test "whatever has become of a saved time, sending it again changes nothing and 
     before = olga.send(Server.desk.at(id, 1))
     tab.set_network(:ok)
     tab.reload()
-    tab.click("Send again")
     wait(3s)
     expect olga.send(Server.desk.at(id, 1)) == before and not before.log.is_empty()
     expect tab.count(css(".unsaved")) == 0

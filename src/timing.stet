@@ -11,7 +11,8 @@ import ./times { Times }
 pub data Passing { race_id: Text, checkpoint: Int, bib: Int }
 
 // Records a time that was typed. A desk gives each time that it takes a `stamp_id`, so that one
-// that's sent again can't undo a correction. A page from an earlier release sends none.
+// that's sent again can't undo a correction. A page from an earlier release sends none. A page
+// sends times by itself, on any screen, so a try mustn't hold up its links or its other calls.
 export mutation record(
   edit db: State,
   edit tx: Tx,
@@ -19,6 +20,8 @@ export mutation record(
   seconds: Seconds,
   stamp_id: Int? = none,
 ) {
+  run in background
+
   spec is_repeat = has_stamp(old db, old tx, passing, stamp_id)
   claim if succeeds and not is_repeat {
     sets_just(old db, db, passing, seconds) and keeps_times(old db, db)
@@ -42,6 +45,8 @@ export mutation record_press(
   pressed_at: Moment,
   stamp_id: Int? = none,
 ) {
+  run in background
+
   spec seconds = seconds_since_gun(old db, passing.race_id, pressed_at)
   spec is_repeat = has_stamp(old db, old tx, passing, stamp_id)
   claim if succeeds and not is_repeat {

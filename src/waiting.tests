@@ -1,4 +1,5 @@
 // A time that's waiting on the device is sent by itself, unless it was refused or discarded.
+import test_server
 import test_tabs { BrowserTab, css }
 import server/scenarios { becomes_true, wait }
 import ../share/clock { clock_text }
@@ -62,12 +63,14 @@ test "it's sent after two hours, from a page that's opened later, and from any s
       tab.click("Account")
     }
 
-    if meanwhile is :closed { tab.visit("about:blank") }
     expect saved(race, finish).is_empty()
-    tab.set_network(:ok)
     if meanwhile is :closed {
+      later = race.olga.open_tab("/")
       tab.close()
-      _ = race.olga.open_tab("/")
+      later.set_network(:ok)
+      later.visit("/")
+    } else {
+      tab.set_network(:ok)
     }
 
     wait(1m)
@@ -145,6 +148,117 @@ test "a time that's discarded in either tab is sent by neither" {
     wait_until("11:10")
     expect saved(race, bridge).is_empty() and at_bridge.is_enabled("Record bib 1, Ann")
     expect listed(at_bridge).is_empty() and listed(at_mill).is_empty()
+  })
+}
+
+test "failed tries bring no notices, and each time stays listed, with Discard, from half a minute" {
+  set_time_limit(2m)
+  outage = each(Outage.all)
+  play(() => {
+    race = river()
+    wait_until("11:00")
+    tab = open_desk(race, bridge)
+    outage.begin(tab)
+    tab.click("Record bib 1, Ann")
+    type_time(tab, "33", "59:00")
+    wait(30s)
+    notices = tab.texts(css("#notices, .toasts"))
+    for _ in 0..60 {
+      expect tab.is_enabled("Discard 1:00:00 for bib 1")
+        and tab.is_enabled("Discard 59:00 for bib 33")
+      expect tab.texts(css("#notices, .toasts")) == notices
+      wait(3s)
+    }
+
+    tab.click("Discard 59:00 for bib 33")
+    outage.end(tab)
+    expect becomes_true(1m, () => logged(tab) == ["1:00:00"] and listed(tab).is_empty())
+    expect becomes_true(1m, () => tab.texts(css("#notices, .toasts")).all(it => it == ""))
+  })
+}
+
+test "a tap is neither listed nor shown as due while it's being saved" {
+  play(() => {
+    race = river()
+    wait_until("11:00")
+    tab = open_desk(race, bridge)
+    tab.set_network(:late_reply(1s), only: each("/record_press", "/desk/at"))
+    tab.click("Record bib 1, Ann")
+    always(() => states(tab)[0].starts_with("1:00:00") and listed(tab).is_empty(), () => wait(10s))
+    expect states(tab)[0] == "1:00:00"
+  })
+}
+
+test "a time that keeps failing holds up no other runner's" {
+  set_time_limit(2m)
+  play(() => {
+    race = river()
+    wait_until("11:00")
+    tab = open_desk(race, bridge)
+    tab.set_network(:lost_request(test_server.every_time), only: "/record_press")
+    tab.click("Record bib 1, Ann")
+    type_time(tab, "1", "59:00")
+    type_time(tab, "2", "59:30")
+    wait(2m)
+    expect saved(race, bridge) == ["bib 2 59:30"]
+
+    // Ann's first time is still the one that stands.
+    tab.set_network(:ok)
+    wait(1m)
+    expect saved(race, bridge) == ["bib 1 1:00:00", "bib 2 59:30"]
+    expect listed(tab) == ["59:00 at Bridge"]
+  })
+}
+
+test "a time is sent by another tab if the one that took it has closed or crashed" {
+  set_time_limit(2m)
+  has_crashed = each(false, true)
+  play(() => {
+    race = river()
+    wait_until("11:00")
+    (at_bridge, other) = (open_desk(race, bridge), race.tim.open_tab("/account"))
+    Outage.silent.begin(at_bridge)
+    at_bridge.click("Record bib 1, Ann")
+    left = ["stamp-sender", "stamp-being-sent"].map(key => (key, at_bridge.stored(:local, key)))
+    at_bridge.close()
+    if has_crashed {
+      for (key, value) in left { other.store(:local, key, value) }
+    }
+
+    other.set_network(:ok)
+    wait(1m)
+    expect saved(race, bridge) == ["bib 1 1:00:00"]
+  })
+}
+
+test "a tab that was frozen doesn't send a time that was discarded meanwhile" {
+  play(() => {
+    race = river()
+    wait_until("11:00")
+    tab = open_desk(race, bridge)
+    tab.set_network(:offline)
+    tab.click("Record bib 1, Ann")
+    tab.store(:unsent, "stamps", none, is_heard: false)
+    tab.set_network(:ok)
+    wait(1m)
+    expect saved(race, bridge).is_empty() and tab.is_enabled("Record bib 1, Ann")
+  })
+}
+
+test "times are sent by themselves even if the device has no room to keep them" {
+  play(() => {
+    race = river()
+    wait_until("11:00")
+    tab = open_desk(race, bridge)
+    tab.set_storage_full(true)
+    tab.click("Record bib 1, Ann")
+    tab.set_network(:offline)
+    tab.click("Record bib 2, Bo")
+    wait(1m)
+    expect states(tab) == ["1:00:00", "1:00:00 unsaved"]
+    tab.set_network(:ok)
+    wait(1m)
+    expect saved(race, bridge) == ["bib 2 1:00:00", "bib 1 1:00:00"] and listed(tab).is_empty()
   })
 }
 

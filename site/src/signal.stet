@@ -5,20 +5,22 @@ import ../../src/races
 
 pub var is_lost = false
 
+var is_asking = false
+
 // Notices a lost signal within 20 seconds, for as long as it's awaited.
 pub fn watch() {
+  on_exit(() => @is_asking = false)
   loop {
     await sleep(10s)
-    expect_answer()
-    is_answered = await ask_server()
-    expect_answer.stop()
-    @is_lost = not is_answered
+    @is_asking = true
+    @is_lost = not await ask_server()
+    @is_asking = false
   }
 }
 
 // A call that meets silence takes half a minute to fail.
-action expect_answer() {
-  restart if running
+task expect_answer {
+  run while @is_asking
 
   await sleep(8s)
   @is_lost = true
