@@ -2,6 +2,8 @@
 import calls { Edit }
 import test_tabs { BrowserTab, css }
 import server/scenarios { TestClient, wait }
+import ../share/clock { clock_text }
+import ../share/course { Km }
 import ./account { joined }
 import ./helpers { details, new_race, organizer, times_of }
 import ./main { play }
@@ -78,5 +80,57 @@ test "moving or adding a checkpoint clears the sections beside it, and renaming 
         expect planning.typed() == ["50:00", "51:00", "52:00", "1:05:00"] and not planning.is_told()
       }
     }
+  })
+}
+
+// Olga keeps the finish, and has a checkpoint at each of these distances or not. Ann then types in
+// some of the sections.
+data Round { has_checkpoint: [Bool; 4], is_typed: [Bool; 5] }
+
+const distances: [Km] = [5, 10, 20, 30]
+
+// Each section's first and last meter.
+fn Planning.sections(self) -> List<(Int, Int)> {
+  ends = @ann.send(Server.races.overview(@id)).course.map(it => it.km.units)
+  List.filled_by(ends.size, i => (if i == 0 { 0 } else { ends[i - 1] }, ends[i]))
+}
+
+test "however the course changes, a time stays with its section, and what's shown is sealed" (
+  rounds: [Round; 3],
+) {
+  set_time_limit(2m)
+  play(() => {
+    planning = Planning()
+    tab = planning.tab
+    var meant = Map<(Int, Int), Int>()
+    for i, seconds in [3000, 3060, 3120, 3900] { meant[planning.sections()[i]] = seconds }
+
+    for number, round in rounds {
+      planning.change_course((edit rows) => {
+        rows.retain(row => row.name == "Finish")
+        for i, km in distances {
+          if round.has_checkpoint[i] { rows.push(CheckpointRow { id: i, name: "Post {i}", km }) }
+        }
+      })
+
+      sections = planning.sections()
+      meant.retain((section, _) => sections.has(section))
+      expect planning.typed() == sections.map(it => meant.get(it).map(clock_text) else "")
+
+      // No two times are alike, and the last round leaves no blanks.
+      course = planning.ann.send(Server.races.overview(planning.id)).course
+      for i, section in sections {
+        if round.is_typed[i] or (number == rounds.size - 1 and not meant.has(section)) {
+          seconds = 4000 + 100 * number + i
+          meant[section] = seconds
+          tab.type("Time to {course[i].name}", clock_text(seconds))
+        }
+      }
+    }
+
+    shown = planning.typed()
+    expect tab.texts(css(".stats dd"))[0] == clock_text(meant.values().sum())
+    tab.click("Seal and enter")
+    expect times_of(planning.ann, planning.id) == shown
   })
 }
