@@ -20,6 +20,7 @@
 - It removes only the runner who was shown, even if their bib has since gone to someone else. Other runners never see the reason.
 - From the start, no entry or prediction is removed, by anyone. Nor is one in a race that's called off.
 - Every entrant has a prediction, with one time for each section.
+- What's sealed is what the form showed, section by section, and adds up to the predicted finish that it showed.
 - While anyone is entered, no checkpoint can be added, removed or moved.
 - Predictions lock at the advertised time, or at an early start, however late the gun is.
 - A start is never put in the past.
@@ -73,6 +74,7 @@
 - A new entrant's bib is one more than the highest in the race, and stays theirs unless they withdraw or are removed.
 - Removing an entry needs a confirmation, and a reason of up to 200 characters. It's refused if that runner's bib or name has changed since it was shown.
 - Each of a race's screens tells a member who was removed from it, and why, until they enter again. They can do that from a blank form, as any new entrant.
+- If the course changes while a prediction is being typed, a section that begins and ends at the same distances as before keeps its time, and any other is blank. The form says so until it's sealed, and keeps the chosen wave. Renaming a checkpoint clears nothing.
 - Checkpoints can still be renamed after someone has entered.
 - A race begins with one wave, called Wave 1. Waves are listed in the order that they leave, and are saved together, so the one at the gun can be removed or put later if another takes its place. Two names that differ only in case or in the spaces around them count as the same.
 - A wave's name has up to 30 characters. A longer one from before that limit stays as it is, and has to be shortened when the race's waves are next saved.

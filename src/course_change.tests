@@ -5,7 +5,7 @@ import server/scenarios { TestClient, wait }
 import ../share/clock { clock_text }
 import ../share/course { Km }
 import ./account { joined }
-import ./helpers { details, new_race, organizer, times_of }
+import ./helpers { details, early_wave, main_wave, new_race, organizer, sealing, steady, times_of }
 import ./main { play }
 import ./organizing { CheckpointRow }
 import ./races
@@ -83,6 +83,65 @@ test "moving or adding a checkpoint clears the sections beside it, and renaming 
   })
 }
 
+test "times stay with their sections if the course changes while she's away, or as she seals" {
+  play(() => {
+    planning = Planning()
+    (tab, way) = (planning.tab, each("back", "link", "reload", "seal"))
+    match way {
+      "back" | "link" => tab.click("Race")
+      "reload" => tab.hide()
+      else => tab.set_network(:offline)
+    }
+
+    planning.change_course((edit rows) => _ = rows.remove(1))
+    match way {
+      "back" => tab.back()
+      "link" => tab.click("My prediction")
+      "reload" => tab.reload()
+      else => tab.click("Seal and enter")
+    }
+
+    tab.show()
+    tab.set_network(:ok)
+    wait(10s)
+    expect planning.typed() == ["50:00", "", "1:05:00"]
+    expect times_of(planning.ann, planning.id).is_empty()
+    tab.type("Time to Park", "1:43:00")
+    tab.click("Seal and enter")
+    expect times_of(planning.ann, planning.id) == ["50:00", "1:43:00", "1:05:00"]
+  })
+}
+
+test "a change of course keeps her wave, her cursor and a time that's half typed" {
+  play(() => {
+    planning = Planning()
+    Planning { id, olga, ann, tab } = planning
+    _ = olga.send(helpers.planning(olga, id, [early_wave, main_wave]))
+    wait(3s)
+    tab.type("Your wave", "{main_wave.id}")
+    tab.type("Time to Finish", "1:0")
+    planning.change_course((edit rows) => _ = rows.remove(1))
+    expect planning.typed() == ["50:00", "", "1:0"] and tab.is_focused("Time to Finish")
+
+    tab.type("Time to Park", "1:43:00")
+    tab.type("Time to Finish", "1:06:00")
+    tab.click("Seal and enter")
+    expect ann.send(Server.races.overview(id)).my_wave_id == main_wave.id
+  })
+}
+
+test "a prediction that's sealed in another tab still isn't replaced without asking" {
+  play(() => {
+    planning = Planning()
+    Planning { id, ann, tab, .. } = planning
+    _ = ann.send(sealing(ann, id, steady))
+    wait(3s)
+    tab.click("Seal the changes")
+    expect times_of(ann, id)[0] == "1:00:00" and tab.count("Keep mine") > 0
+    expect not planning.is_told()
+  })
+}
+
 // Olga keeps the finish, and has a checkpoint at each of these distances or not. Ann then types in
 // some of the sections.
 data Round { has_checkpoint: [Bool; 4], is_typed: [Bool; 5] }
@@ -123,6 +182,9 @@ test "however the course changes, a time stays with its section, and what's show
         if round.is_typed[i] or (number == rounds.size - 1 and not meant.has(section)) {
           seconds = 4000 + 100 * number + i
           meant[section] = seconds
+
+          // If her cursor's field has gone, a page drops her keys until she picks another.
+          tab.click("Time to {course[i].name}")
           tab.type("Time to {course[i].name}", clock_text(seconds))
         }
       }

@@ -12,8 +12,7 @@ import ./account
 import ./race { Race }
 import ./state { Entry, InRace, Prediction, Reason, Removal, State }
 
-// A section goes by the distance at which it ends. So if the course changes while someone is
-// filling in their plan, their times can't be taken for those of other sections.
+// Each section says where it ends, so a plan for another course can't be sealed for this one.
 pub data PlannedSection { key ends_at: Distance, time: ClockTime? }
 
 // A prediction as the form has it. It's blank until the runner has entered, and has no wave if

@@ -1,4 +1,5 @@
 // Where a runner enters the race, and changes their prediction until it starts.
+import browser
 import editing { Draft }
 import icons { Icon }
 import locale
@@ -6,7 +7,9 @@ import router
 import widgets/dialog
 import widgets/toasts
 import ../../share/clock { ClockTime, Seconds, clock_text, is_superhuman, pace_text }
-import ../../share/course { Checkpoint, km_text, section_meters, stretch_name, total_meters }
+import ../../share/course {
+  Checkpoint, Km, km_text, meters_before, section_meters, stretch_name, total_meters,
+}
 import ../../share/waves
 import ../../src/entering { Plan }
 import ../../src/races { Overview }
@@ -32,11 +35,42 @@ view PredictionScreen(id: Text) at "/races/{id}/prediction" in RaceLayout {
 }
 
 view Planner(race: Overview, plan: Plan) {
-  var draft = Draft.of(plan)
+  // The form keeps to one course and its plan, until `follow_server` moves it to the next.
+  var checkpoints = race.course
+  var saved = plan
+  var draft = Draft.of(@saved)
+  var has_course_changed = false
   live times = @draft.sections.map(section => section.time.value()?.seconds)
 
+  task follow_server {
+    restart on race.course, plan
+
+    // These come from two queries, so one can be ahead of the other.
+    if plan.sections.map(it => it.ends_at) != race.course.map(it => it.km) { return }
+    @checkpoints = race.course
+    if spans(plan) == spans(@saved) { @saved = plan } else { await move_to(plan) }
+  }
+
+  // Left to itself, the form would keep sections that have gone, and stop the next press to ask
+  // about them. So it's reset once it has heard of the new ones, and then gets its entries back.
+  fn move_to(new: Plan) {
+    (typed, old_spans) = (copy @draft, spans(@saved))
+    @saved = new
+    await next_draw()
+    await document.get_element_by_id("plan")?.as<HTMLFormElement>()?.reset()
+    await next_draw()
+
+    @has_course_changed = true
+    @draft.wave_id.set(typed.wave_id.value())
+    for i, span in spans(new) {
+      if old_spans.find(span) is some(was) {
+        editing.enter(edit @draft.sections[i].time, typed.sections[was].time.text())
+      }
+    }
+  }
+
   fn spread_evenly(finish: ClockTime) {
-    for i, seconds in course.split_evenly(race.course, finish.seconds) {
+    for i, seconds in course.split_evenly(@checkpoints, finish.seconds) {
       if i >= @draft.sections.size { return }
       @draft.sections[i].time.set(Seconds.of(seconds).map(it => ClockTime { seconds: it }))
     }
@@ -63,12 +97,19 @@ view Planner(race: Overview, plan: Plan) {
         class="full"
         edits={edit @draft}
         key={race.id}
+        id="plan"
         on.submit={
           await Server.entering.seal(race.id, form)
+          @has_course_changed = false
           toasts.show("Your prediction is sealed.", kind: :success)
         }
       >
-        <SectionFields plan={edit @draft} course={race.course} times={@times}/>
+        if @has_course_changed {
+          <p class="alert warning" role="status">
+            "The course has changed. Sections that are the same have kept their times, so fill in the blank ones."
+          </p>
+        }
+        <SectionFields plan={edit @draft} course={@checkpoints} times={@times}/>
         <WaveField plan={edit @draft} race={race}/>
         <footer>
           <button class="primary">
@@ -79,15 +120,21 @@ view Planner(race: Overview, plan: Plan) {
       </form>
     </div>
     <div class="stack">
-      <Totals course={race.course} times={@times}/>
+      <Totals course={@checkpoints} times={@times}/>
       if @times.any(time => time is not none) {
         <div class="card preview">
-          <PaceChart course={race.course} predicted={@times} run={[]}/>
+          <PaceChart course={@checkpoints} predicted={@times} run={[]}/>
         </div>
       }
       <SealNote race={race} is_changed={@draft.value() != plan}/>
     </div>
   </div>
+}
+
+// Where each section begins and ends. A time is only right for the span that it was typed for.
+fn spans(plan: Plan) -> List<(Km, Km)> {
+  ends = plan.sections.map(section => section.ends_at)
+  List.filled_by(ends.size, i => (if i == 0 { 0 } else { ends[i - 1] }, ends[i]))
 }
 
 // If the chosen wave is removed, this stays until they choose again, even if only one is left.
@@ -123,8 +170,11 @@ view SectionFields(edit plan: Draft<Plan>, course: [Checkpoint], times: [Seconds
       <span>"Pace"</span>
       <span class="elapsed">"Elapsed"</span>
     </div>
-    // The form takes in a change to the course just after it's drawn, so the two can differ.
-    for i, _section in @plan.sections if i < course.size and i < times.size {
+    // The form takes in a change to the course just after it's drawn, so the two can differ. After
+    // Back or a reload, typing is put back by the row's key.
+    for i, checkpoint in course
+        if i < @plan.sections.size and i < times.size
+        key (meters_before(course, i), checkpoint.km.units) {
       meters = section_meters(course, i)
       <div class="section">
         <div>{stretch_name(course, i, i)}<small class="muted">{km_text(meters)}</small></div>
