@@ -10,6 +10,13 @@ test "a time that could be misread is refused" {
   expect read_seconds(typed) is none
 }
 
+test "a time with hundredths is refused, and the same figures with one kind of mark are read" {
+  expect read_seconds(each("57:30.25", "57:30,25", "57.30,25", "1:05.30")) is none
+  expect read_seconds(each("57:30", "57.30", "57,30", "5730")) == 3450
+  expect read_seconds(each("1:05:30", "1.05.30", "10530")) == 3930
+  expect read_seconds("57.30.25") == 57 * 3600 + 30 * 60 + 25
+}
+
 expect ClockTime.read("0:00") is none
 expect ClockTime.read("100:00:00") is none
 
