@@ -33,4 +33,22 @@ test "every time reads back as it's written" (seconds: Seconds) {
   expect ClockTime.read("{time}") == time
 }
 
+type Mark = Int where 0 <= it <= 2
+type Hours = Int where 0 <= it <= 99
+type Sixtieths = Int where 0 <= it <= 59
+
+test "three figures are hours, minutes and seconds just if the marks between them are alike" (
+  hours: Hours,
+  minutes: Sixtieths,
+  seconds: Sixtieths,
+  first: Mark,
+  second: Mark,
+) {
+  marks = [":", ".", ","]
+  rest = "{minutes.zero_pad(2)}{marks[second]}{seconds.zero_pad(2)}"
+  expect read_seconds(rest) == minutes * 60 + seconds
+  expect read_seconds("{hours}{marks[first]}{rest}")
+    == if first == second { some(hours * 3600 + minutes * 60 + seconds) } else { none }
+}
+
 test "no text makes reading panic" (text: Text) { _ = ClockTime.read(text) }
