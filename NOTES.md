@@ -86,6 +86,7 @@
 - After a late gun, the organizer can set the race clock back, but not to before the start, and only while no time has been recorded and no real start is set. After that, they set when each wave really left.
 - Real starts are set under **Starts**. **Now** is the whole seconds from the gun to the press, however long it takes to arrive.
 - A real start that equals the planned one still counts as set, until it's put back. A separate start stays where it is when its wave's moves.
+- A time can be typed with colons, dots or commas, or as digits alone. One that mixes those marks is refused in every field, which says that times are in whole seconds.
 - Times are whole seconds since the gun, whatever a runner's wave. One that's more than a minute ahead of the race clock is refused. So is one that isn't after the runner's start, and the refusal gives that start on the race clock.
 - Recording never overwrites a time. If two timekeepers record the same runner, the first stands and the second is told.
 - A tap, or a bib without a time, is saved as the whole seconds to the press from the gun that the server has when it saves it. A press that isn't at least a second after that gun is refused. A typed time is saved as typed.

@@ -15,6 +15,8 @@ To start in waves, add them under **Manage** before the start, and each runner t
 
 From the start, **Timing** says how many runners are still to come at each checkpoint and between what times of day, and a desk says when each is due on the race clock. That's their latest time, or else their start, plus what they predicted from there. Before the start there's only the number, since predictions are sealed.
 
+Times are in whole seconds. A phone's number pad has no colon, so 57.30, 57,30 and 5730 are all 57:30. A stopwatch's 57:30.25 is refused, since it mixes its marks, but 57.30.25 doesn't, and still means over 57 hours.
+
 To try a whole race in a few minutes, enter from a second account, since nobody runs in a race that they organize. Give the course a few checkpoints 0.1 km apart, predict about 0:30 for each, press **Start now**, and tap the runner under **Timing**. A time that's over a minute ahead of the race clock is refused.
 
 [NOTES.md](NOTES.md) has the rules.

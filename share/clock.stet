@@ -16,7 +16,7 @@ pub ClockTime is Shown {
 }
 
 pub ClockTime is FromText {
-  misfit = "must be a time such as 27:30 or 1:05:00"
+  misfit = "must be a time in whole seconds, such as 27:30 or 1:05:00"
 
   fn read(text: Str) -> ClockTime? {
     ClockTime { seconds: try Seconds.of(try read_seconds(text)) }
@@ -31,7 +31,7 @@ pub StartTime is Shown {
 }
 
 pub StartTime is FromText {
-  misfit = "must be a time such as 0:00, 27:30 or 1:05:00"
+  misfit = "must be a time in whole seconds, such as 0:00, 27:30 or 1:05:00"
 
   fn read(text: Str) -> StartTime? {
     StartTime { seconds: try StartSeconds.of(try read_seconds(text)) }
@@ -40,9 +40,14 @@ pub StartTime is FromText {
 
 // Reads 27:30 or 1:05:00. A phone's number pad has no colon, so a dot or a comma will do, and so
 // will the digits alone, as in 10500. A bare 27 could be minutes or seconds, so it isn't read.
+// Nor is 57:30.25, since a second kind of mark begins a fraction of a second.
 pub fn read_seconds(text: Str) -> Int? {
-  typed = text.trim().replace(".", ":").replace(",", ":")
-  parts = if typed.has(':') { typed.split(':').list() } else { try split_digits(typed) }
+  typed = text.trim()
+  parts = match [":", ".", ","].first_where(mark => typed.contains(mark)) {
+    some(mark) => typed.split_text(mark).list()
+    none => try split_digits(typed)
+  }
+
   if parts.size > 3 or parts[0].size > 3 { return none }
 
   var seconds = Int(try parts[0].parse_digits(10))
