@@ -1,8 +1,7 @@
 # Notes
 
 ## Open questions
-- Do timekeepers need due times before the start? They'd give away sealed predictions, so there are none until then, and a checkpoint only says how many are to come.
-- Should a race that's final or called off still count runners as to come? It does, since every entrant who has no finish time has to be counted.
+None.
 
 ## Rules that always hold
 ### Who may see and do what
@@ -52,7 +51,7 @@
 - Every change to a time can be traced by those who may time the race, and by no other member.
 
 ### Who's due
-- A runner is still to come at a checkpoint if they have no saved time there or at a later one, even if they're disqualified. So every entrant who has no finish time is counted as still to come at the finish.
+- A runner is still to come at a checkpoint if they have no saved time there or at a later one, even if they're disqualified. So every entrant who has no finish time is counted as still to come at the finish, even in a race that's final or called off.
 - They're due there at their latest saved time, or at their own start if they have none, plus their predicted times for the sections in between. So they're due at each checkpoint later than at the one before.
 - A due time is never saved as a time, and changes no score or place.
 - A due time shows a prediction, so there's none until the start is saved, or in a race that's called off.
@@ -74,7 +73,7 @@
 - A new entrant's bib is one more than the highest in the race, and stays theirs unless they withdraw or are removed.
 - Removing an entry needs a confirmation, and a reason of up to 200 characters. It's refused if that runner's bib or name has changed since it was shown.
 - Each of a race's screens tells a member who was removed from it, and why, until they enter again. They can do that from a blank form, as any new entrant.
-- If the course changes while a prediction is being typed, a section that begins and ends at the same distances as before keeps its time, and any other is blank. The form says so until it's sealed, and keeps the chosen wave. Renaming a checkpoint clears nothing.
+- If the course changes while a prediction is being typed, a section that begins and ends at the same distances as before keeps its time, and any other is blank. The form says so until it's sealed, and keeps the chosen wave. Renaming a checkpoint clears nothing. Until they're sealed, times that were carried over don't outlast a reload, and nor do those that were spread evenly.
 - Checkpoints can still be renamed after someone has entered.
 - A race begins with one wave, called Wave 1. Waves are listed in the order that they leave, and are saved together, so the one at the gun can be removed or put later if another takes its place. Two names that differ only in case or in the spaces around them count as the same.
 - A wave's name has up to 30 characters. A longer one from before that limit stays as it is, and has to be shortened when the race's waves are next saved.

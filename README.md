@@ -3,7 +3,7 @@
 A race that its slowest runner could win. Each entrant seals a predicted time for every section of the course, and runs without a watch. Timekeepers record who passes each checkpoint, and the finisher with the smallest total error wins. The app ranks the field as the times come in, and charts each runner's prediction against their real pace.
 
 ## Starting it
-It's written in Stet, and needs Node 22.15 or later to test or develop.
+It's written in Stet, and needs Node 22.15 or later to test or develop, and Chromium to test.
 
     ADMIN_EMAIL=you@example.com ADMIN_PASSWORD=a-long-password stet run --watch
 
@@ -32,6 +32,8 @@ Timekeepers should open their checkpoint while they have a signal, and leave it 
 
 **Discard** takes back a mistaken tap, and no tab sends it after that. It's off during a try, which lasts up to 20 seconds. It can't undo a try that the server has already had, or that's still on its way there, as when just the reply was lost. That time is then saved, and shows on its tile once there's a signal, where it can be corrected or removed.
 
+A browser's storage has no lock, so if two of its tabs change the unsaved times within a few milliseconds, one change can be lost. To make that rare, one tab does all the sending, which is the last to have been opened or to have taken a time.
+
 Only an open page sends anything, and a phone may pause one that isn't showing. So before making the results final, check that each timekeeper has had the app open with a signal. If the server answers everything but saves, a time is tried about once a minute, and Stet's own warning that it may not have been saved comes back with each try.
 
 Leaving a desk that has no signal asks first. A desk notices at once if the phone knows that it's offline, and otherwise within 20 seconds, since it asks the server every ten. Until then nothing asks, and a phone's browser may never ask at a reload.
@@ -41,7 +43,7 @@ Setting a real start needs a signal, and isn't kept on the device as a time is. 
 ## What's proved
 `stet prove` shows these for every input, and for calls that don't panic. It takes Stet's store and sign-in at their word.
 
-Apart from **The desk** below, the proofs are about the server: what it does with a call, and what it sends back. That the page sends what you typed or pressed, for the section, runner or start that it showed, and that it shows what it's sent, is only tested. [REVIEWS.md](REVIEWS.md) lists the page's known bugs.
+Apart from **The desk** below, the proofs are about the server: what it does with a call, and what it sends back. That the page sends what you typed or pressed, for the section, runner or start that it showed, and that it shows what it's sent, is only tested. [REVIEWS.md](REVIEWS.md) has the one known bug, in the form that edits a course.
 
 Predictions lock when the server's clock reaches the start. The server then saves that the race has started, and only from that save are they shown and times accepted. That it makes the save promptly, and after a restart, is only tested.
 
@@ -115,10 +117,12 @@ Each save checks that a runner's times are in order, and that a race has 1 to 10
 - The pace warning, what a runner's banner says, and who the standings say is still to start.
 - The rest of accounts, invitations and roles, and that only staff can tell a member's email address.
 - Reading a typed time, and the wording of each refusal.
+- That a desk's tiles stay put, that it asks before it's left without a signal, and that every time it takes is saved once, discarded or still shown.
+- That a prediction's times stay with their sections when the course changes, and that what's sealed is what the form showed.
 - The rest of the page: the figures, the charts, the spreadsheet, and the timekeeper's desk with a bad network or a restart. The sum that corrects a phone's wrong clock is tested, but not on such a phone. A phone whose clock is changed puts its taps out by that much until it next hears the server's time, which takes up to a minute even with a signal.
 - Crashes, disk faults, screens that are out of date, and people acting at once.
 
-`stet test --scripts` runs them all, but for two tests of layout that need `--browser`. That includes test/big_race.py, which checks every score and due time of a race with 50 checkpoints and 10 waves through the built server. With `RUNNERS=1000`, its standings took under a tenth of a second, and setting a start, reading a desk or counting who's to come took 3 or 4 ms.
+`stet test --scripts` runs them all, but for two tests of layout that need `--browser`. It also runs test/big_race.py, which checks every score and due time of a race with 50 checkpoints and 10 waves through the built server. With `RUNNERS=1000`, its standings took under a tenth of a second, and setting a start, reading a desk or counting who's to come took 3 or 4 ms.
 
 ## Finding your way
 - share/ has what both sides use: the scoring, the course, the waves and clock times.

@@ -1,5 +1,7 @@
 # Reviews
 
+Bugs 1 to 4 have since been fixed, and bug 5 stands. Of the points for the owner, a tap that was never sent by itself and a desk that one press ended have been changed. The rest stay as they are.
+
 ## 2027-01-09, at a16d73c
 No wrong score, place or due time was found, and no way to read a sealed prediction. The three bugs are all on the page.
 

@@ -3,9 +3,12 @@ import test_server
 import test_tabs { BrowserTab, css }
 import server/scenarios { becomes_true, wait }
 import ../share/clock { clock_text }
+import ./account { sign_in_by_form }
 import ./desk { logged, states, type_time }
 import ./helpers { Outage, River, correcting, enter, recording, river, scores, steady, wait_until }
 import ./main { play }
+import ./people
+import ./timekeepers
 
 with scenarios, test_tabs
 
@@ -259,6 +262,43 @@ test "times are sent by themselves even if the device has no room to keep them" 
     tab.set_network(:ok)
     wait(1m)
     expect saved(race, bridge) == ["bib 2 1:00:00", "bib 1 1:00:00"] and listed(tab).is_empty()
+  })
+}
+
+test "a time waits while its timekeeper is signed out, and is sent when they sign in" {
+  set_time_limit(2m)
+  play(() => {
+    race = river()
+    wait_until("11:00")
+    tab = open_desk(race, bridge)
+    tab.set_network(:offline)
+    tab.click("Record bib 1, Ann")
+    tim_id = race.olga.send(Server.timekeepers.list(race.id))[0].user_id
+    race.olga.send(Server.people.set_disabled(tim_id, true))
+    tab.set_network(:ok)
+    wait(1m)
+    race.olga.send(Server.people.set_disabled(tim_id, false))
+    expect saved(race, bridge).is_empty()
+
+    sign_in_by_form(tab, "Tim", "a-password")
+    wait(1m)
+    expect saved(race, bridge) == ["bib 1 1:00:00"]
+  })
+}
+
+test "discarding a time that the server already has leaves it saved, and on its tile" {
+  set_time_limit(2m)
+  play(() => {
+    race = river()
+    wait_until("11:00")
+    tab = open_desk(race, bridge)
+    tab.set_network(:lost_reply(test_server.every_time), only: "/_calls/")
+    tab.click("Record bib 1, Ann")
+    wait(30s)
+    tab.click("Discard 1:00:00 for bib 1")
+    tab.set_network(:ok)
+    wait(1m)
+    expect saved(race, bridge) == ["bib 1 1:00:00"] and states(tab)[0] == "1:00:00"
   })
 }
 
