@@ -97,3 +97,17 @@ test "at any width and any hour, nothing that becomes of a time moves a tile or 
     expect places(tab, many_widths) == first
   })
 }
+
+test "nor does the form's message about a mistyped time" {
+  set_time_limit(2m)
+  play(() => {
+    River { id, tim, .. } = river()
+    wait_until("11:01")
+    tab = tim.open_tab("/races/{id}/timing/1")
+    first = places(tab, usual_widths)
+    for (bib, time) in [("1", "57:30.25"), ("", "57:30"), ("x", "57")] {
+      type_time(tab, bib, time)
+      expect tab.is_visible(css(".field-error")) and places(tab, usual_widths) == first
+    }
+  })
+}
