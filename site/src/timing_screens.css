@@ -22,3 +22,10 @@
 
 /* This lines the button up with the fields, below their labels. */
 .entry button { height: 3rem; margin-top: 1.65rem }
+
+/* The first message takes the hint's place, since a line of its own would move the tiles. */
+form, .entry { position: relative }
+.entry :global(.field-error) { position: absolute; top: 100%; inset-inline: 0; margin-top: 0.5rem }
+.entry > :has(:global(.field-error)) ~ * :global(.field-error) { display: none }
+form > :global(.form-error) { position: absolute; inset: auto 0 0 }
+form:has(:global(.field-error), :global(.form-error)) > small { visibility: hidden }
