@@ -155,7 +155,7 @@ fn note_failure(stamp: Stamp, error: calls.CallError) {
     set_refusal([stamp.id], error.message)
     toasts.show("The time for bib {stamp.bib} wasn't saved. {error.message}", kind: :error)
   } else {
-    @problems[stamp.id] = error.message
+    if error.kind is not :uncertain { @problems[stamp.id] = error.message }
     @resting.add(stamp.bib)
   }
 }
