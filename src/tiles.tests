@@ -41,8 +41,6 @@ test "sixty tiles stay put as their times become unsaved, saved, too fast and mi
     expect places(tab, usual_widths) == first
 
     tab.set_network(:ok)
-    wait(5s)
-    tab.click("Send again")
     expect becomes_true(1m, () => states(tab).count(it => it == time) == 3)
     expect places(tab, usual_widths) == first
 
