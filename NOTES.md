@@ -90,7 +90,7 @@ None.
 - Recording never overwrites a time. If two timekeepers record the same runner, the first stands and the second is told.
 - A tap, or a bib without a time, is saved as the whole seconds to the press from the gun that the server has when it saves it. A press that isn't at least a second after that gun is refused. A typed time is saved as typed.
 - A time stays on the device until the server has it or the timekeeper discards it, and a refused one keeps its reason. Someone who may no longer time the race sees theirs on each of its screens. Meanwhile a press is shown by the gun that the desk last heard of, with a minus if it was before that.
-- An unsaved time is listed with **Discard** at once if it's refused or the desk has no signal, and otherwise five seconds after the last time was taken. **Discard** is off, in every tab, while that time is being sent.
+- An unsaved time is listed with **Discard** at once if it's refused, if no tile shows it or if the desk has no signal, and otherwise five seconds after the last time was taken. **Discard** is off, in every tab, while that time is being sent.
 - **Send again** makes every time on the list a waiting one, even without a signal. A runner's waiting times are sent oldest first. A refusal brings a notice, and a try that fails doesn't.
 - While a desk has no signal, a link, Back, a reload or signing out asks before leaving it.
 - A runner can't be tapped while a time of theirs is waiting to be saved, and can be once it's refused.

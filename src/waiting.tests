@@ -192,6 +192,23 @@ test "a tap is neither listed nor shown as due while it's being saved" {
   })
 }
 
+test "a time that no tile shows is listed at once, even before the desk knows it has no signal" {
+  play(() => {
+    race = river()
+    wait_until("11:00")
+    race.olga.send(recording(race.id, bridge, 2, "58:00"))
+    tab = open_desk(race, bridge)
+    Outage.silent.begin(tab)
+    tab.click("Record bib 1, Ann")
+    for (bib, time) in [("1", "59:01"), ("2", "59:02"), ("33", "59:33")] {
+      type_time(tab, bib, time)
+    }
+
+    expect states(tab) == ["1:00:00 unsaved", "58:00"]
+    expect listed(tab) == ["59:01 at Bridge", "59:02 at Bridge", "59:33 at Bridge"]
+  })
+}
+
 test "a time that keeps failing holds up no other runner's" {
   set_time_limit(2m)
   play(() => {

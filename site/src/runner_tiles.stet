@@ -13,9 +13,7 @@ pub view RunnerTiles(
   on.pick: Expected,
 ) {
   // A time that was refused mustn't stop its runner from being tapped when they really come by.
-  live here = stamps.unsaved.filter(
-    it => it.race_id == race.id and it.checkpoint == checkpoint and it.refusal is none
-  )
+  live here = stamps.waiting_at(race.id, checkpoint)
 
   if runners.is_empty() { <p class="empty">"Nobody has entered."</p> }
   <div class="tiles" role="group" aria-label="Runners">

@@ -5,6 +5,7 @@ import json { Json }
 import storage
 import widgets/toasts
 import ../../share/clock { Seconds, clock_text }
+import ../../src/desk { Expected }
 import ../../src/races { Overview }
 import ../../src/timing { Passing }
 import ./bib { Bib }
@@ -62,12 +63,18 @@ var resting = Set<Int>()
 // The ids of the stamps that this tab has only just taken, which will usually be saved in a moment.
 var fresh = Set<Int>()
 
-pub live unsaved = @kept.value.stamps
+live unsaved = @kept.value.stamps
 
 live next = @unsaved.first_where(it => it.refusal is none and not @resting.has(it.bib))
 
 live may_send =
   @next is not none and turn.being_sent is none and not signal.is_lost and not Server.session_ended
+
+pub fn waiting_at(race_id: Str, checkpoint: Int) -> List<Stamp> {
+  @unsaved.filter(
+    it => it.race_id == race_id and it.checkpoint == checkpoint and it.refusal is none
+  )
+}
 
 // Writes the stamp's time by the gun that was last heard of, with a minus if it's before that.
 pub fn Stamp.time_text(self, race: Overview) -> Text {
@@ -199,10 +206,21 @@ fn discard(id: Int) {
   _ = @problems.swap_remove(id)
 }
 
-pub view UnsavedStamps(race: Overview) {
+// Whether a desk's tile has this time, as unsaved or because the server has just saved it.
+fn is_on_tile(stamp: Stamp, race: Overview, runners: [Expected]) -> Bool {
+  runner = runners.first_where(it => it.bib == stamp.bib) else return false
+  if runner.time is some(time) { return "{time}" == stamp.time_text(race) }
+  waiting_at(race.id, stamp.checkpoint).first_where(it => it.bib == stamp.bib)?.id == stamp.id
+}
+
+// A desk gives its checkpoint and its runners, so that a tap isn't listed while it's on its way.
+pub view UnsavedStamps(race: Overview, checkpoint: Int? = none, runners: [Expected] = []) {
   live stuck = @unsaved.filter(stamp => {
     is_on_its_way = @fresh.has(stamp.id) and stamp.refusal is none and not signal.is_lost
-    stamp.race_id == race.id and not is_on_its_way
+    stamp.race_id == race.id
+      and not (is_on_its_way
+        and stamp.checkpoint == checkpoint
+        and is_on_tile(stamp, race, runners))
   })
 
   if not @stuck.is_empty() {

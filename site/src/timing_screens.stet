@@ -103,7 +103,7 @@ view DeskScreen(id: Text, number: u8) at "/races/{id}/timing/{number}" in RaceLa
       />
     </div>
     <div class="stack">
-      <UnsavedStamps race={@race}/>
+      <UnsavedStamps race={@race} checkpoint={@checkpoint} runners={@desk.runners}/>
       <TimeTracer race_id={id} checkpoint={@checkpoint} runners={@desk.runners}/>
       <TimeLog changes={@desk.log}/>
     </div>
