@@ -42,11 +42,11 @@ test "a desk without signal asks before it's left, and works as before if he sta
 type Pause = Int where 0 <= it <= 70  // in seconds
 
 test "in any outage, every way out of a desk asks within 20 seconds, and none asks with a signal" (
+  outage: Outage,
   lost_after: Pause,
   noticed_for: Pause,
 ) {
   set_time_limit(4m)
-  outage = each(Outage.all)
   play(() => {
     race = river()
     wait_until("11:00")
