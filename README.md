@@ -104,7 +104,7 @@ Predictions lock when the server's clock reaches the start. The server then save
 **The desk,** whose first three lines are about the page, where Stet's proofs are experimental:
 - Given the server's time, a page works out whether a race has started just as the server does, unless the race has changed since it last heard. That it has the right time, and that the desk opens by that answer, is only tested.
 - Apart from the list of unsaved times, which has **Discard**, the page only discards a time once the server has accepted that very time. That discarding takes just that one off the device, that nothing else takes one off, and that a tap is given the right moment, is only tested.
-- Just before each try at sending a time, the page checks that it's still waiting, and marks it as being sent. That this check is right, that the mark turns off **Discard** in every tab, and that a waiting time is tried at all, is only tested.
+- The function that sends a desk's time is only called once the page has checked that it's still waiting, and has marked it as being sent. That this check is right and up to date, that the mark turns off **Discard** in every tab, that no other code sends a time, and that a waiting one is tried at all, is only tested.
 - Tracing a time gives a timekeeper every row of the log for that runner and checkpoint, with its own figures, and no others. Their order, and a desk's last twelve changes, are only tested.
 
 ## What's checked at run time
