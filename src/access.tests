@@ -5,8 +5,8 @@ import server/two_worlds
 import ./account { joined, signed_in }
 import ./desk
 import ./helpers {
-  at, correcting, details, enter, new_race, organizer, pressing, recording, removing, sealing,
-  starting, steady, timekeeper,
+  at, bridge, correcting, details, enter, making_final, mill, new_race, organizer, pressing,
+  recording, removing, sealing, starting, steady, timekeeper,
 }
 import ./main { play }
 import ./people { invited }
@@ -53,7 +53,7 @@ test "only staff can tell what a member's email address is" with scenarios {
     entry = sealing(bo, open_id, steady)
     expect outsiders.map(it => works(it, entry)) == [true, false]
     expect outsiders.map(it => try_timing(it, admin, started_id)) == [3, 0]
-    passing = Passing { race_id: started_id, checkpoint: 0, bib: 1 }
+    passing = Passing { race_id: started_id, checkpoint: bridge, bib: 1 }
     expect outsiders.map(it => works(it, Server.desk.history(passing))) == [true, false]
   })
 }
@@ -95,7 +95,7 @@ test "before the start, not even the organizer or an admin can tell what a runne
 
       expect outsiders.map(it => try_starting(it, id)) == [0, 0, 0, 0, 0]
       expect outsiders.map(it => try_starting(it, started_id)) == [2, 2, 2, 0, 0]
-      trace = Server.desk.history(Passing { race_id: id, checkpoint: 0, bib: 2 })
+      trace = Server.desk.history(Passing { race_id: id, checkpoint: bridge, bib: 2 })
       expect outsiders.map(it => works(it, trace)) == [true, true, true, false, false]
 
       // The test can't make up an invitation to withdraw, a new name or a plan by itself.
@@ -124,14 +124,19 @@ test "only a race's own timekeepers can tell who recorded a time" with scenarios
     _ = worlds.secretly_either(
       owner: olga,
       outsiders: outsiders,
-      () => tim.post_call(recording(id, 0, 1, "0:10")),
-      () => olga.post_call(recording(id, 0, 1, "0:10")),
+      () => tim.post_call(recording(id, bridge, 1, "0:10")),
+      () => olga.post_call(recording(id, bridge, 1, "0:10")),
     )
 
     // The test can't work out by itself which time to ask about.
     for outsider in outsiders {
-      _ = outsider.post_call(Server.desk.history(Passing { race_id: id, checkpoint: 0, bib: 1 }))
-      _ = outsider.post_call(pressing(id, 0, 1, at("09:01")))
+      _ = outsider.post_call(Server.desk.history(Passing {
+        race_id: id,
+        checkpoint: bridge,
+        bib: 1,
+      }))
+
+      _ = outsider.post_call(pressing(id, bridge, 1, at("09:01")))
     }
 
     expect outsiders.all(it => try_timing(it, olga, id) == 0)
@@ -155,7 +160,7 @@ test "only a race's own timekeepers can tell who set a start" with scenarios {
 
     expect outsiders.all(it => not works(it, starting(id, :runner(1), "*0:05", "")))
     expect outsiders.all(it => not works(it, Server.starts.history(id)))
-    passing = Passing { race_id: id, checkpoint: 0, bib: 1 }
+    passing = Passing { race_id: id, checkpoint: bridge, bib: 1 }
     expect outsiders.all(it => not works(it, Server.desk.history(passing)))
     expect outsiders.all(it => try_timing(it, olga, id) == 0)
   })
@@ -175,12 +180,12 @@ fn works<T: Owned>(client: TestClient, call: ExportCall<T>) -> Bool {
 fn try_timing(client: TestClient, manager: TestClient, id: Str) -> Int {
   gun_at = manager.send(Server.races.overview(id)).gun_at
   worked = [
-    works(client, recording(id, 0, 1, "0:10")),
-    works(client, pressing(id, 1, 1, gun_at + 20s)),
-    works(client, correcting(id, 0, 1, "0:10", "")),
+    works(client, recording(id, bridge, 1, "0:10")),
+    works(client, pressing(id, mill, 1, gun_at + 20s)),
+    works(client, correcting(id, bridge, 1, "0:10", "")),
   ]
 
-  _ = client.post_call(correcting(id, 1, 1, "0:20", ""))
+  _ = client.post_call(correcting(id, mill, 1, "0:20", ""))
   worked.count(it => it)
 }
 
@@ -196,13 +201,13 @@ fn try_starting(client: TestClient, id: Str) -> Int {
 
 // Sends each write that an organizer makes on the day, and returns how many of the six worked.
 fn try_managing(client: TestClient, manager: TestClient, id: Str, timekeeper_id: Str) -> Int {
-  seen = Seen.of(manager.send(Server.race_day.outcome(id)))
+  as_seen = making_final(manager, id)
   worked = [
     works(client, Server.timekeepers.appoint(id, timekeeper_id)),
     works(client, Server.race_day.set_gun(id, manager.send(Server.races.current_time()))),
     works(client, Server.race_day.disqualify(id, 1, "Wore a watch")),
     works(client, Server.race_day.reinstate(id, 1)),
-    works(client, Server.race_day.make_final(id, seen)),
+    works(client, as_seen),
     works(client, Server.race_day.reopen(id)),
   ]
 
@@ -245,7 +250,7 @@ fn time_a_race(clerk: TestClient, runner: TestClient, name: Str) {
   _ = runner.send(sealing(runner, id, steady))
   clerk.send(Server.race_day.start_now(id))
   clerk.send(starting(id, :wave(0), "0:00", "0:05"))
-  clerk.send(recording(id, 0, 1, "0:10"))
-  _ = clerk.send(correcting(id, 0, 1, "0:10", "0:20"))
-  clerk.send(pressing(id, 1, 1, clerk.send(Server.races.current_time()) + 30s))
+  clerk.send(recording(id, bridge, 1, "0:10"))
+  _ = clerk.send(correcting(id, bridge, 1, "0:10", "0:20"))
+  clerk.send(pressing(id, mill, 1, clerk.send(Server.races.current_time()) + 30s))
 }

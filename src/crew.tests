@@ -4,8 +4,8 @@ import test_tabs { BrowserTab, css }
 import server/scenarios { TestClient, becomes_true }
 import ./account { address_of, signed_in }
 import ./helpers {
-  River, at_once, entered, new_race, recording, refusal, river, sealing, steady, timekeeper,
-  wait_until,
+  River, at_once, bridge, enter, making_final, new_race, recording, refusal, river, sealing, steady,
+  timekeeper, wait_until,
 }
 import ./main { play }
 import ./people { Person, invited }
@@ -32,22 +32,17 @@ fn appoint_ivy(race: River, role: Role) -> Text {
   ivy_id
 }
 
-fn make_final(race: River) {
-  seen = Seen.of(race.olga.send(Server.race_day.outcome(race.id)))
-  race.olga.send(Server.race_day.make_final(race.id, seen))
-}
-
 test "a runner can't disable their race's timekeeper, but can disable another race's" {
   play(() => {
     race = river()
-    rex = entered("Rex", :organizer, race.id)
+    rex = enter("Rex", race.id, steady, role: :organizer)
     _ = timekeeper("Max", race.olga, new_race(race.olga))
     for time in ["09:30", "11:00"] {
       wait_until(time)
       expect refusal(rex, Server.people.set_disabled(account_of("Tim").id, true)) == protected
     }
 
-    expect refusal(race.tim, recording(race.id, 0, 1, "59:00")) is none
+    expect refusal(race.tim, recording(race.id, bridge, 1, "59:00")) is none
     rex.send(Server.people.set_disabled(account_of("Max").id, true))
     expect account_of("Max").is_disabled
   })
@@ -56,7 +51,7 @@ test "a runner can't disable their race's timekeeper, but can disable another ra
 test "a runner can't delete the invitation of their race's timekeeper" {
   play(() => {
     race = river()
-    (rex, ivy_id) = (entered("Rex", :organizer, race.id), appoint_ivy(race, :member))
+    (rex, ivy_id) = (enter("Rex", race.id, steady, role: :organizer), appoint_ivy(race, :member))
     expect refusal(rex, Server.people.withdraw(ivy_id)) == protected
     expect race.olga.send(Server.timekeepers.list(race.id)).any(it => it.user_id == ivy_id)
   })
@@ -65,7 +60,7 @@ test "a runner can't delete the invitation of their race's timekeeper" {
 test "a runner can invite their race's timekeeper again, but not in another role" {
   play(() => {
     race = river()
-    (ada, _) = (entered("Ada", :admin, race.id), appoint_ivy(race, :organizer))
+    (ada, _) = (enter("Ada", race.id, steady, role: :admin), appoint_ivy(race, :organizer))
     expect refusal(ada, Server.people.invite("Ivy", address_of("Ivy"), :member)) == protected
     expect refusal(ada, Server.people.invite("Ivy", address_of("Ivy"), :organizer)) is none
     expect account_of("Ivy").role is :organizer
@@ -75,7 +70,7 @@ test "a runner can invite their race's timekeeper again, but not in another role
 test "an admin who's running can't disable or demote the crew, unless the results are final" {
   play(() => {
     race = river()
-    ada = entered("Ada", :admin, race.id)
+    ada = enter("Ada", race.id, steady, role: :admin)
     (olga_id, tim_id) = (account_of("Olga").id, account_of("Tim").id)
     wait_until("11:00")
     expect refusal(ada, Server.people.set_disabled(olga_id, true)) == protected
@@ -83,7 +78,7 @@ test "an admin who's running can't disable or demote the crew, unless the result
     race.olga.send(Server.race_day.disqualify(race.id, 3, "Wore a watch"))
     expect refusal(ada, Server.people.set_disabled(tim_id, true)) == protected
 
-    make_final(race)
+    race.olga.send(making_final(race.olga, race.id))
     ada.send(Server.people.set_disabled(tim_id, true))
     expect account_of("Tim").is_disabled
 
@@ -123,7 +118,7 @@ test "of appointing someone and a runner's deleting their invitation at once, ju
   set_time_limit(2m)
   play(() => {
     race = river()
-    rex = entered("Rex", :organizer, race.id)
+    rex = enter("Rex", race.id, steady, role: :organizer)
     rex.send(Server.people.invite("Ivy", address_of("Ivy"), :member))
     ivy_id = account_of("Ivy").id
     calls = [
@@ -152,7 +147,7 @@ const why_no_buttons = "They're on the crew of River Marathon, which you're runn
 test "People has no Disable or Delete for a runner's own crew, and says why" with test_tabs {
   play(() => {
     race = river()
-    (rex, _) = (entered("Rex", :organizer, race.id), appoint_ivy(race, :member))
+    (rex, _) = (enter("Rex", race.id, steady, role: :organizer), appoint_ivy(race, :member))
     _ = timekeeper("Max", race.olga, new_race(race.olga))
     tab = rex.open_tab("/people")
     expect buttons_for(tab, "Tim").is_empty() and buttons_for(tab, "Ivy").is_empty()
@@ -168,12 +163,12 @@ test "People gives an admin who's running just Enable for the crew, until the re
     with test_tabs {
   play(() => {
     race = river()
-    tab = entered("Ada", :admin, race.id).open_tab("/people")
+    tab = enter("Ada", race.id, steady, role: :admin).open_tab("/people")
     expect buttons_for(tab, "Olga").is_empty() and buttons_for(tab, "Tim").is_empty()
     expect buttons_for(tab, "Ann") == ["Make organizer", "Make admin", "Disable"]
 
     race.olga.send(Server.race_day.start_now(race.id))
-    make_final(race)
+    race.olga.send(making_final(race.olga, race.id))
     expect becomes_true(5s, () => tab.count(css(".crew")) == 0)
     tab.click("Disable tim@example.com")
 

@@ -3,7 +3,8 @@ import test_tabs { BrowserTab, browser_only, css }
 import server/scenarios { TestClient, becomes_true, kill, start, wait }
 import ./account { joined, signed_in }
 import ./helpers {
-  at, correcting, enter, new_race, organizer, recording, refusal, steady, timekeeper, wait_until,
+  at, bridge, correcting, enter, finish, mill, new_race, organizer, park, recording, refusal,
+  steady, timekeeper, wait_until,
 }
 import ./main { play }
 import ./people { invited }
@@ -65,8 +66,8 @@ test "a timekeeper records runners by tapping, by their bib alone, and from pape
 test "a time that looks too fast is flagged, and can be corrected or removed" {
   play(() => {
     crew = under_way()
-    crew.olga.send(recording(crew.race_id, 0, 1, "1:00:00"))
-    crew.olga.send(recording(crew.race_id, 1, 1, "1:05:00"))
+    crew.olga.send(recording(crew.race_id, bridge, 1, "1:00:00"))
+    crew.olga.send(recording(crew.race_id, mill, 1, "1:05:00"))
     tab = crew.open_mill()
     expect states(tab)[0] == "1:05:00, too fast?"
 
@@ -114,7 +115,7 @@ test "a tile is off just while its time is waiting for an answer, whatever that 
   (typed, is_reloaded) = (each("3:00:00", "59:00", "1:58:00", ""), each(false, true))
   play(() => {
     crew = under_way()
-    crew.olga.send(recording(crew.race_id, 0, 1, "1:00:00"))
+    crew.olga.send(recording(crew.race_id, bridge, 1, "1:00:00"))
     tab = crew.open_mill()
     tab.set_network(:offline)
     type_time(tab, "1", typed)
@@ -122,11 +123,11 @@ test "a tile is off just while its time is waiting for an answer, whatever that 
 
     // The first two are ahead of the clock and out of order. Olga's time keeps out the others.
     is_taken = typed is "1:58:00" | ""
-    if is_taken { crew.olga.send(recording(crew.race_id, 1, 1, "1:50:00")) }
+    if is_taken { crew.olga.send(recording(crew.race_id, mill, 1, "1:50:00")) }
     tab.set_network(:ok)
     expect becomes_true(10s, () => tab.is_visible("1 time isn't saved"))
     if is_taken {
-      _ = crew.olga.send(correcting(crew.race_id, 1, 1, "1:50:00", ""))
+      _ = crew.olga.send(correcting(crew.race_id, mill, 1, "1:50:00", ""))
     }
 
     if is_reloaded { tab.reload() }
@@ -143,7 +144,7 @@ test "a long reason for a refusal isn't cut short, on a desktop or on a phone" {
   browser_only()
   play(() => {
     crew = under_way()
-    crew.olga.send(recording(crew.race_id, 0, 1, "1:00:00"))
+    crew.olga.send(recording(crew.race_id, bridge, 1, "1:00:00"))
     tab = crew.open_mill()
     tab.resize(each(1280, 390), 800)
     type_time(tab, "1", "59:00")
@@ -216,12 +217,12 @@ test "a timekeeper sees what another records, and a member sees no desk" {
   play(() => {
     crew = under_way()
     tab = crew.open_mill()
-    crew.olga.send(recording(crew.race_id, 1, 2, "1:59:00"))
+    crew.olga.send(recording(crew.race_id, mill, 2, "1:59:00"))
     expect becomes_true(3s, () => states(tab) == ["Due 2:00:00", "1:59:00", "Due 2:00:00"])
 
     member = joined("Di")
     expect not member.open_tab("/races/{crew.race_id}").is_visible("Timing")
-    expect refusal(member, Server.desk.at(crew.race_id, 1))
+    expect refusal(member, Server.desk.at(crew.race_id, mill))
       == "Only this race's timekeepers can do that."
   })
 }
@@ -245,7 +246,7 @@ test "with no signal, the form is ready for each next runner at once" {
 test "a time that was missed is filled in afterward" {
   play(() => {
     crew = under_way()
-    crew.olga.send(recording(crew.race_id, 2, 2, "1:59:00"))
+    crew.olga.send(recording(crew.race_id, park, 2, "1:59:00"))
     tab = crew.open_mill()
     expect states(tab) == ["Due 2:00:00", "Missed", "Due 2:00:00"]
     tab.click("Correct bib 2, Bo")
@@ -306,7 +307,7 @@ test "whoever has lost the right to time a race sees their unsaved times on any 
 }
 
 test "the editor says what removing a time does, which is more at the finish" {
-  (checkpoint, warning) = each((2, "two sections then count as one"), (3, "get no place"))
+  (checkpoint, warning) = each((park, "two sections then count as one"), (finish, "get no place"))
   play(() => {
     crew = under_way()
     crew.olga.send(recording(crew.race_id, checkpoint, 1, "1:59:00"))

@@ -5,8 +5,8 @@ import server/scenarios { TestClient, becomes_true, wait }
 import ./account { sign_in_by_form }
 import ./desk { logged, states }
 import ./helpers {
-  InWaves, at, correcting, details, enter, in_waves, main_wave, new_race, organizer, recording,
-  refusal, scores, starting, steady, timekeeper, wait_until,
+  InWaves, at, bridge, correcting, details, enter, finish, in_waves, main_wave, mill, new_race,
+  organizer, park, recording, refusal, scores, starting, steady, wait_until,
 }
 import ./main { play }
 import ./organizing { Details }
@@ -14,11 +14,6 @@ import ./race_day
 import ./timekeepers
 
 with scenarios, test_tabs
-
-const bridge = 0
-const mill = 1
-const park = 2
-const finish = 3
 
 // Ann is in Early, and predicts 1:00:00, 1:00:00, 1:00:00 and 1:15:00. Bo and Cy are in Main.
 fn river_at(time_of_day: Str) -> InWaves {

@@ -13,6 +13,7 @@ import ./people { invited }
 import ./timekeepers
 import ./timing { Passing }
 import ./organizing { CheckpointRow, Details }
+import ./race_day
 import ./races
 import ./results
 import ./roles { Role }
@@ -44,6 +45,12 @@ pub fn details(name: Str = "River Marathon") -> Details {
     ],
   }
 }
+
+// That race's checkpoints, as the server numbers them.
+pub const bridge = 0
+pub const mill = 1
+pub const park = 2
+pub const finish = 3
 
 pub fn organizer(name: Str = "Olga") -> TestClient { invited(name, :organizer).0 }
 
@@ -78,9 +85,15 @@ pub fn sealing(
   Server.entering.seal(race_id, Edit.of(saved, plan))
 }
 
-// Has someone join, and enter with this prediction.
-pub fn enter(name: Str, race_id: Str, times: [Str], wave: Wave? = none) -> TestClient {
-  runner = joined(name)
+// Has someone new enter with this prediction. A member joins, and anyone else is invited.
+pub fn enter(
+  name: Str,
+  race_id: Str,
+  times: [Str],
+  wave: Wave? = none,
+  role: Role = :member,
+) -> TestClient {
+  runner = if role is :member { joined(name) } else { invited(name, role).0 }
   _ = runner.send(sealing(runner, race_id, times, wave))
   runner
 }
@@ -125,6 +138,11 @@ pub fn starting(race_id: Str, whose: Whose, was: Str, start: Str) -> ExportCall<
 
 fn start_at(time: Str) -> StartSeconds {
   StartSeconds.of(read_seconds(time) else -1) else panic("that isn't a start")
+}
+
+// The call that a manager would make to make final the results that they now see.
+pub fn making_final(manager: TestClient, race_id: Str) -> ExportCall<()> {
+  Server.race_day.make_final(race_id, Seen.of(manager.send(Server.race_day.outcome(race_id))))
 }
 
 pub data River { id: Text, olga: TestClient, tim: TestClient, ann: TestClient, bo: TestClient }
@@ -173,13 +191,6 @@ pub fn run_in_waves() -> InWaves {
 pub fn scores(member: TestClient, race_id: Str) -> List<Text> {
   member.send(Server.results.standings(race_id))
     .filter_map(it => { "{try it.place} {it.name} {clock_text(try it.score)}" })
-}
-
-// Has someone with this role enter.
-pub fn entered(name: Str, role: Role, race_id: Str) -> TestClient {
-  (runner, _) = invited(name, role)
-  _ = runner.send(sealing(runner, race_id, steady))
-  runner
 }
 
 // The call that a manager would make to remove the runner whom they now see with this bib.

@@ -3,8 +3,8 @@ import calls { ExportCall, Seen }
 import tasks
 import server/scenarios { TestClient, kill, move_clock, set_disk_fault, start, wait }
 import ./helpers {
-  at, at_once, enter, new_race, organizer, pressing, recording, refusal, removing, sealing, steady,
-  timekeeper, wait_until,
+  at, at_once, enter, finish, making_final, new_race, organizer, pressing, recording, refusal,
+  removing, sealing, steady, timekeeper, wait_until,
 }
 import ./main { play }
 import ./organizing
@@ -109,7 +109,7 @@ test "a race whose start comes while the server is down starts from its own time
     start([])
     expect refusal(ann, sealing(ann, id, ["55:00"]))
       == "It's too late for that, since the race has started."
-    olga.send(pressing(id, 3, 1, at("10:50")))
+    olga.send(pressing(id, finish, 1, at("10:50")))
     expect ann.send(Server.results.standings(id))[0].finish == 3000
   })
 }
@@ -140,7 +140,7 @@ test "a press that crosses the setting of the gun counts from whichever gun stan
     wait_until("14:30")
     calls = [
       olga.new_call(Server.race_day.set_gun(id, at("10:05"))),
-      tim.new_call(pressing(id, 3, 1, at("14:00"))),
+      tim.new_call(pressing(id, finish, 1, at("14:00"))),
     ]
 
     simulate(only: [], () => {
@@ -159,10 +159,9 @@ test "of a winning time and final results that cross, just one is saved" {
     id = new_race(olga)
     (_, tim) = (enter("Ann", id, steady), timekeeper("Tim", olga, id))
     wait_until("14:30")
-    seen = Seen.of(olga.send(Server.race_day.outcome(id)))
     calls = [
-      olga.new_call(Server.race_day.make_final(id, seen)),
-      tim.new_call(recording(id, 3, 1, "4:15:00")),
+      olga.new_call(making_final(olga, id)),
+      tim.new_call(recording(id, finish, 1, "4:15:00")),
     ]
     simulate(only: [], () => {
       (is_final, is_timed) = at_once(calls)

@@ -3,8 +3,8 @@ import test_tabs { BrowserTab, css }
 import server/scenarios { wait }
 import ./desk { states, type_time }
 import ./helpers {
-  InWaves, River, at, correcting, in_waves, pressing, recording, refusal, river, run_in_waves,
-  scores, starting, wait_until,
+  InWaves, River, at, bridge, correcting, in_waves, pressing, recording, refusal, river,
+  run_in_waves, scores, starting, wait_until,
 }
 import ./main { play }
 import ./race_day
@@ -27,11 +27,11 @@ test "a time that isn't after the runner's start is refused, saying when that is
     InWaves { id, tim, .. } = in_waves()
     wait_until("11:20")
     too_early = "Bib 3 starts at 1:00:00 on the race clock, so their time at Bridge has to be later than that."
-    expect refusal(tim, recording(id, 0, 3, "1:00:00")) == too_early
-    expect refusal(tim, pressing(id, 0, 3, at("11:00") + 999ms)) == too_early
-    expect refusal(tim, pressing(id, 0, 3, at("09:59"))) == too_early
-    expect refusal(tim, recording(id, 0, 3, "1:00:01")) is none
-    expect refusal(tim, correcting(id, 0, 3, "1:00:01", "1:00:00")) == too_early
+    expect refusal(tim, recording(id, bridge, 3, "1:00:00")) == too_early
+    expect refusal(tim, pressing(id, bridge, 3, at("11:00") + 999ms)) == too_early
+    expect refusal(tim, pressing(id, bridge, 3, at("09:59"))) == too_early
+    expect refusal(tim, recording(id, bridge, 3, "1:00:01")) is none
+    expect refusal(tim, correcting(id, bridge, 3, "1:00:01", "1:00:00")) == too_early
   })
 }
 

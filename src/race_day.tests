@@ -1,8 +1,8 @@
 import test_tabs { css }
 import server/scenarios { wait }
 import ./helpers {
-  RunRace, at, correcting, details, enter, new_race, organizer, recording, refusal, run_race,
-  sealing, steady, wait_until,
+  RunRace, at, correcting, details, enter, finish, making_final, new_race, organizer, recording,
+  refusal, run_race, sealing, steady, wait_until,
 }
 import ./main { play }
 import ./organizing { Details }
@@ -72,8 +72,8 @@ test "final results can't be changed until they're reopened" with test_tabs {
     tab.click("Make them final")
 
     frozen = "The results are final. The organizer would have to reopen them."
-    expect refusal(olga, recording(id, 3, 6, "4:15:05")) == frozen
-    expect refusal(olga, correcting(id, 3, 4, "6:20:15", "")) == frozen
+    expect refusal(olga, recording(id, finish, 6, "4:15:05")) == frozen
+    expect refusal(olga, correcting(id, finish, 4, "6:20:15", "")) == frozen
     expect refusal(olga, Server.race_day.disqualify(id, 4, "Wore a watch")) == frozen
     expect ann.send(Server.race_day.reopen(id)) fails e and e.kind is :forbidden
     runner = ann.open_tab("/races/{id}")
@@ -82,7 +82,7 @@ test "final results can't be changed until they're reopened" with test_tabs {
     expect runner.texts(css("[aria-label=Results] h3")) == ["River Marathon"]
 
     tab.click("Reopen the results")
-    expect refusal(olga, recording(id, 3, 6, "4:15:45")) is none
+    expect refusal(olga, recording(id, finish, 6, "4:15:45")) is none
     expect olga.send(Server.race_day.outcome(id)).winners == ["Di (bib 4)", "Flo (bib 6)"]
     expect refusal(ann, sealing(ann, id, steady)) is not none
   })
@@ -104,10 +104,10 @@ test "nobody is named first without a place, and the disqualified aren't waited 
 test "results aren't made final if a late time has changed the winner" {
   play(() => {
     RunRace { id, olga, ann } = run_race()
-    seen = Seen.of(olga.send(Server.race_day.outcome(id)))
-    expect ann.send(Server.race_day.make_final(id, seen)) fails e and e.kind is :forbidden
-    _ = olga.send(correcting(id, 3, 4, "6:20:15", "6:30:15"))
-    expect olga.send(Server.race_day.make_final(id, seen)) fails e and e.code == "changed_elsewhere"
+    as_she_saw = making_final(olga, id)
+    expect ann.send(as_she_saw) fails e and e.kind is :forbidden
+    _ = olga.send(correcting(id, finish, 4, "6:20:15", "6:30:15"))
+    expect olga.send(as_she_saw) fails e and e.code == "changed_elsewhere"
   })
 }
 

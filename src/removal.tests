@@ -5,7 +5,7 @@ import server/scenarios { TestClient, becomes_true, kill, start }
 import ./account { signed_in }
 import ./entering
 import ./helpers {
-  River, at, at_once, details, enter, entered, organizer, refusal, removing, river, sealing, steady,
+  River, at, at_once, details, enter, organizer, refusal, removing, river, sealing, steady,
   times_of, wait_until,
 }
 import ./main { play }
@@ -77,7 +77,8 @@ test "a removal spares whoever has since been given the bib, even if they have t
 test "only someone who may manage the race removes an entry, and not from its start" {
   play(() => {
     River { id, olga, tim, bo, .. } = river()
-    (rex, ada, admin) = (organizer("Rex"), entered("Ada", :admin, id), signed_in("admin"))
+    (rex, ada, admin) =
+      (organizer("Rex"), enter("Ada", id, steady, role: :admin), signed_in("admin"))
     call = removing(olga, id, 1, "Entered twice")
     for other in [tim, bo, rex, ada] {
       expect other.send(call) fails e and e.kind is :forbidden
@@ -212,7 +213,7 @@ test "the start list only offers Remove to a manager, while entries are open" wi
   play(() => {
     River { id, olga, tim, bo, .. } = river()
     buttons = css("tbody button")
-    for other in [tim, bo, organizer("Rex"), entered("Ada", :admin, id)] {
+    for other in [tim, bo, organizer("Rex"), enter("Ada", id, steady, role: :admin)] {
       expect other.open_tab("/races/{id}").count(buttons) == 0
     }
 

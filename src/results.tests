@@ -2,7 +2,8 @@ import test_tabs { BrowserTab, css, open_tab }
 import server/scenarios { anonymous, becomes_true }
 import ./account { joined, signed_in }
 import ./helpers {
-  correcting, enter, new_race, organizer, recording, refusal, run_race, steady, wait_until,
+  bridge, correcting, enter, finish, new_race, organizer, park, recording, refusal, run_race,
+  steady, wait_until,
 }
 import ./main { play }
 import ./organizing
@@ -67,8 +68,8 @@ test "the slowest finisher wins, a tie shares its place, and only finishers are 
 test "the podium and a phone's standings say who was missed at a checkpoint" with test_tabs {
   play(() => {
     race = run_race()
-    _ = race.olga.send(correcting(race.id, 0, 1, "40:00", ""))
-    _ = race.olga.send(correcting(race.id, 2, 1, "2:03:00", ""))
+    _ = race.olga.send(correcting(race.id, bridge, 1, "40:00", ""))
+    _ = race.olga.send(correcting(race.id, park, 1, "2:03:00", ""))
     tab = race.ann.open_tab("/races/{race.id}")
     expect tab.texts(css(".podium .missed")) == ["Missed at 1 checkpoint"]
       and tab.has_text(css(".podium li:has(.missed)"), "Cy")
@@ -97,10 +98,10 @@ test "the standings follow a late finisher and a corrected time" with test_tabs 
   play(() => {
     race = run_race()
     tab = race.ann.open_tab("/races/{race.id}")
-    race.olga.send(recording(race.id, 3, 6, "4:15:05"))
+    race.olga.send(recording(race.id, finish, 6, "4:15:05"))
     expect becomes_true(5s, () => tab.texts(css(".podium a")) == ["Flo", "Di", "Bo", "Cy"])
 
-    _ = race.olga.send(correcting(race.id, 3, 6, "4:15:05", "4:25:05"))
+    _ = race.olga.send(correcting(race.id, finish, 6, "4:15:05", "4:25:05"))
     expect becomes_true(5s, () => column(tab, 3) == ["0:45", "1:30", "1:30", "8:00", "10:05", "–"])
   })
 }
@@ -183,7 +184,7 @@ test "a missed checkpoint merges two sections, in the table and on the chart" wi
     expect attributes(tab, ".grid.missed", ["x1"]) == ["23.7%"]
 
     // Without his time at Park, Bo's last stretch begins at Mill.
-    _ = race.olga.send(correcting(race.id, 2, 2, "3:01:30", ""))
+    _ = race.olga.send(correcting(race.id, park, 2, "3:01:30", ""))
     tab.visit("/races/{race.id}/runners/2")
     expect attributes(tab, ".actual.level[x2='100.0%']", ["x1"]) == ["47.4%"]
   })

@@ -4,9 +4,10 @@ import test_server
 import test_tabs { css }
 import server/scenarios { wait }
 import ./desk { logged, states, type_time }
-import ./helpers { correcting, enter, new_race, organizer, steady, timekeeper, wait_until }
+import ./helpers {
+  correcting, enter, making_final, mill, new_race, organizer, steady, timekeeper, wait_until,
+}
 import ./main { play }
-import ./race_day
 
 with scenarios, test_tabs
 
@@ -20,7 +21,7 @@ test "a mistaken tap that has been removed doesn't come back when it's sent agai
     tab.set_network(:lost_reply(test_server.every_time), only: "/_calls/")
     tab.click("Record bib 1, Ann")
     wait(5s)
-    _ = olga.send(correcting(id, 1, 1, "2:00:00", ""))
+    _ = olga.send(correcting(id, mill, 1, "2:00:00", ""))
 
     tab.set_network(:ok)
     tab.reload()
@@ -47,17 +48,16 @@ test "whatever has become of a saved time, sending it again changes nothing and 
     wait(5s)
     match meanwhile {
       :nothing => {}
-      :corrected => _ = olga.send(correcting(id, 1, 1, "2:00:00", "1:59:00"))
-      :removed => _ = olga.send(correcting(id, 1, 1, "2:00:00", ""))
-      :made_final =>
-        olga.send(Server.race_day.make_final(id, Seen.of(olga.send(Server.race_day.outcome(id)))))
+      :corrected => _ = olga.send(correcting(id, mill, 1, "2:00:00", "1:59:00"))
+      :removed => _ = olga.send(correcting(id, mill, 1, "2:00:00", ""))
+      :made_final => olga.send(making_final(olga, id))
     }
 
-    before = olga.send(Server.desk.at(id, 1))
+    before = olga.send(Server.desk.at(id, mill))
     tab.set_network(:ok)
     tab.reload()
     wait(3s)
-    expect olga.send(Server.desk.at(id, 1)) == before and not before.log.is_empty()
+    expect olga.send(Server.desk.at(id, mill)) == before and not before.log.is_empty()
     expect tab.count(css(".unsaved")) == 0
 
     // Taking the same time afresh isn't a repeat.

@@ -2,8 +2,9 @@ import server/scenarios { TestClient }
 import ./account { signed_in }
 import ./desk
 import ./helpers {
-  InWaves, at, at_once, enter, in_waves, main_wave, new_race, organizer, pressing, recording,
-  refusal, run_in_waves, scores, sealing, starting, steady, timekeeper, wait_until,
+  InWaves, at, at_once, bridge, enter, in_waves, main_wave, making_final, new_race, organizer,
+  pressing, recording, refusal, run_in_waves, scores, sealing, starting, steady, timekeeper,
+  wait_until,
 }
 import ./main { play }
 import ./race_day
@@ -27,9 +28,9 @@ test "scores follow a wave's real start, which can't change while the results ar
     tim.send(starting(id, main_start, "1:00:00", "1:00:20"))
     expect scores(ann, id) == ["1 Bo 0:40", "2 Cy 0:50", "3 Ann 1:00"]
     expect ann.send(Server.results.standings(id))[0].finish == 15_280
-    expect tim.send(Server.desk.at(id, 0)).runners[1].time?.seconds == 7230
+    expect tim.send(Server.desk.at(id, bridge)).runners[1].time?.seconds == 7230
 
-    olga.send(Server.race_day.make_final(id, Seen.of(olga.send(Server.race_day.outcome(id)))))
+    olga.send(making_final(olga, id))
     frozen = "The results are final. The organizer would have to reopen them."
     expect refusal(tim, starting(id, main_start, "*1:00:20", "")) == frozen
     expect refusal(olga, starting(id, :runner(1), "0:00", "0:30")) == frozen
@@ -88,7 +89,7 @@ test "a wave that left early can't be put back to a plan that's after one of its
     InWaves { id, tim, .. } = in_waves()
     wait_until("10:58")
     tim.send(starting(id, main_start, "1:00:00", "0:00"))
-    tim.send(recording(id, 0, 3, "58:00"))
+    tim.send(recording(id, bridge, 3, "58:00"))
     expect refusal(tim, starting(id, main_start, "*0:00", ""))
       == "Cy (bib 3) passed Bridge at 58:00, so they can't have started at 1:00:00."
   })
@@ -100,9 +101,9 @@ test "a late gun that nobody set is put right by the real start of the only wave
     id = new_race(olga)
     ed = enter("Ed", id, steady)
     wait_until("11:03")
-    olga.send(pressing(id, 0, 1, at("11:03")))
+    olga.send(pressing(id, bridge, 1, at("11:03")))
     olga.send(starting(id, :wave(0), "0:00", "3:00"))
-    expect olga.send(Server.desk.at(id, 0)).runners[0].time?.seconds == 3780
+    expect olga.send(Server.desk.at(id, bridge)).runners[0].time?.seconds == 3780
     expect ed.send(Server.results.standings(id))[0].stretches[0].actual == 3600
   })
 }
@@ -173,7 +174,7 @@ test "of a start and a time before it, or two starts, that are sent at once, jus
     InWaves { id, olga, tim, .. } = in_waves()
     wait_until("11:30")
     other = if is_time {
-      recording(id, 0, 2, "1:10:00")
+      recording(id, bridge, 2, "1:10:00")
     } else {
       starting(id, main_start, "1:00:00", "1:05:00")
     }

@@ -4,7 +4,8 @@ import test_tabs { BrowserTab, css }
 import server/scenarios { becomes_true, wait }
 import ./desk { states }
 import ./helpers {
-  InWaves, River, in_waves, main_wave, river, run_in_waves, scores, starting, wait_until,
+  InWaves, River, in_waves, main_wave, making_final, river, run_in_waves, scores, starting,
+  wait_until,
 }
 import ./main { play }
 import ./race_day
@@ -38,7 +39,7 @@ test "a timekeeper types a wave's real start, puts it back, and can read both ch
     expect shown(tab, "Waves")[3..] == ["Main", "Real start, planned for 1:00:00", "1:00:20"]
     expect scores(ann, id)[0] == "1 Bo 0:40"
 
-    olga.send(Server.race_day.make_final(id, Seen.of(olga.send(Server.race_day.outcome(id)))))
+    olga.send(making_final(olga, id))
     expect becomes_true(5s, () => tab.count(css(".start button")) == 0)
     olga.send(Server.race_day.reopen(id))
     wait(5s)
@@ -61,17 +62,17 @@ test "a runner who left with the wrong wave gets a separate start, and their ref
   play(() => {
     InWaves { id, olga, tim, bo, .. } = in_waves()
     wait_until("10:58")
-    bridge = tim.open_tab("/races/{id}/timing/1")
-    bridge.click("Record bib 2, Bo")
-    expect bridge.has_text(css(".unsaved small"), "Bib 2 starts at 1:00:00 on the race clock")
+    at_bridge = tim.open_tab("/races/{id}/timing/1")
+    at_bridge.click("Record bib 2, Bo")
+    expect at_bridge.has_text(css(".unsaved small"), "Bib 2 starts at 1:00:00 on the race clock")
 
     tab = olga.open_tab("/races/{id}/starts")
     find_runner(tab, "Bo")
     expect shown(tab, "Separate starts") == ["Bo (bib 2)", "With Main", "1:00:00"]
     set_start(tab, "Bo (bib 2)", "0:00")
     expect shown(tab, "Separate starts") == ["Bo (bib 2)", "Separate from Main", "0:00"]
-    bridge.click("Send again")
-    expect states(bridge)[1] == "58:00" and bridge.count(css(".unsaved")) == 0
+    at_bridge.click("Send again")
+    expect states(at_bridge)[1] == "58:00" and at_bridge.count(css(".unsaved")) == 0
     expect bo.send(Server.results.runner(id, 2)).standing.stretches[0].actual == 3480
 
     tab.click("Take it away for Bo (bib 2)")

@@ -5,7 +5,7 @@ import test_tabs { BoundingBox, BrowserTab, css }
 import server/scenarios { becomes_true, wait }
 import ../share/clock { clock_text }
 import ./desk { states, type_time }
-import ./helpers { River, correcting, enter, recording, river, steady, wait_until }
+import ./helpers { River, bridge, correcting, enter, mill, recording, river, steady, wait_until }
 import ./main { play }
 import ./organizing
 
@@ -44,11 +44,11 @@ test "sixty tiles stay put as their times become unsaved, saved, too fast and mi
     expect becomes_true(1m, () => states(tab).count(it => it == time) == 3)
     expect places(tab, usual_widths) == first
 
-    olga.send(recording(id, 0, 2, "15:00"))
+    olga.send(recording(id, bridge, 2, "15:00"))
     expect becomes_true(1m, () => states(tab)[1] == "15:00, too fast?")
     expect places(tab, usual_widths) == first
 
-    olga.send(recording(id, 1, 3, "1:00:00"))
+    olga.send(recording(id, mill, 3, "1:00:00"))
     expect becomes_true(1m, () => states(tab)[2] == "Missed")
     expect places(tab, usual_widths) == first
   })
@@ -77,15 +77,15 @@ test "at any width and any hour, nothing that becomes of a time moves a tile or 
     // Times are saved, flagged, missed, refused and removed.
     late = clock_text(hours * 3600 - 120)
     for bib in 2..=11 {
-      olga.send(recording(id, 0, bib, if bib == 2 { "15:00" } else { late }))
+      olga.send(recording(id, bridge, bib, if bib == 2 { "15:00" } else { late }))
     }
 
-    olga.send(recording(id, 1, 12, late))
+    olga.send(recording(id, mill, 12, late))
     type_time(tab, "33", late)
     expect becomes_true(1m, () => states(tab)[11] == "Missed" and tab.is_visible("10 of 12 timed"))
     expect places(tab, many_widths) == first
 
-    _ = olga.send(correcting(id, 0, 3, late, ""))
+    _ = olga.send(correcting(id, bridge, 3, late, ""))
     expect becomes_true(1m, () => tab.is_visible("9 of 12 timed"))
     tab.set_network(:offline)
     wait(1m)

@@ -6,10 +6,10 @@ import ../share/clock { clock_text }
 import ./account { signed_in }
 import ./desk { logged, states }
 import ./helpers {
-  correcting, enter, new_race, organizer, recording, refusal, steady, timekeeper, wait_until,
+  bridge, correcting, enter, making_final, new_race, organizer, recording, refusal, steady,
+  timekeeper, wait_until,
 }
 import ./main { play }
-import ./race_day
 import ./timing { Passing }
 
 with scenarios, test_tabs
@@ -27,11 +27,6 @@ fn Field.new(others: Int) -> Field {
   Field { race_id, olga, tim, runners }
 }
 
-fn Field.make_final(self) {
-  outcome = @olga.send(Server.race_day.outcome(@race_id))
-  @olga.send(Server.race_day.make_final(@race_id, Seen.of(outcome)))
-}
-
 // Each change that's shown, followed by who made it and when.
 fn history(tab: BrowserTab) -> List<Text> {
   tab.texts(css("[aria-label='Changes to this time'] li")).map(it => it.replace("\u{202f}", " "))
@@ -46,9 +41,9 @@ fn look_up(tab: BrowserTab, runner: Str) -> List<Text> {
 test "opening a runner's time says who recorded it, however many have been timed since" {
   play(() => {
     Field { race_id, olga, tim, .. } = Field(11)
-    tim.send(recording(race_id, 0, 1, "59:00"))
+    tim.send(recording(race_id, bridge, 1, "59:00"))
     wait(1m)
-    for bib in 2..=13 { olga.send(recording(race_id, 0, bib, "1:00:00")) }
+    for bib in 2..=13 { olga.send(recording(race_id, bridge, bib, "1:00:00")) }
 
     tab = olga.open_tab("/races/{race_id}/timing/1")
     expect logged(tab) == List.filled(12, Text("1:00:00"))
@@ -61,12 +56,12 @@ test "a time that was removed can be traced, even once the results are final" {
   play(() => {
     field = Field(0)
     Field { race_id, olga, tim, .. } = field
-    tim.send(recording(race_id, 0, 1, "59:00"))
+    tim.send(recording(race_id, bridge, 1, "59:00"))
     wait_until("11:35")
-    _ = olga.send(correcting(race_id, 0, 1, "59:00", "59:30"))
+    _ = olga.send(correcting(race_id, bridge, 1, "59:00", "59:30"))
     wait_until("11:40")
-    _ = tim.send(correcting(race_id, 0, 1, "59:30", ""))
-    if each(false, true) { field.make_final() }
+    _ = tim.send(correcting(race_id, bridge, 1, "59:30", ""))
+    if each(false, true) { olga.send(making_final(olga, race_id)) }
 
     tab = tim.open_tab("/races/{race_id}/timing/1")
     expect look_up(tab, "Bib 1, Ann") == [
@@ -87,10 +82,10 @@ test "only those who may time a race can trace its times" {
     tess = timekeeper("Tess", omar, new_race(omar))
     field = Field(0)
     Field { race_id, olga, tim, runners } = field
-    tim.send(recording(race_id, 0, 1, "59:00"))
-    if each(false, true) { field.make_final() }
+    tim.send(recording(race_id, bridge, 1, "59:00"))
+    if each(false, true) { olga.send(making_final(olga, race_id)) }
 
-    passing = Passing { race_id, checkpoint: 0, bib: 1 }
+    passing = Passing { race_id, checkpoint: bridge, bib: 1 }
     for outsider in runners + [tess, omar] {
       expect refusal(outsider, Server.desk.history(passing))
         == "Only this race's timekeepers can do that."
@@ -110,7 +105,7 @@ test "only those who may time a race can trace its times" {
 test "tracing a time without signal says that it failed, and leaves the desk working" {
   play(() => {
     Field { race_id, tim, .. } = Field(0)
-    tim.send(recording(race_id, 0, 1, "59:00"))
+    tim.send(recording(race_id, bridge, 1, "59:00"))
     tab = tim.open_tab("/races/{race_id}/timing/1")
     tab.set_network(:offline)
     expect look_up(tab, "Bib 1, Ann").is_empty()
@@ -163,7 +158,7 @@ test "every change to any time can be read, newest first, with its maker and its
       wait(1m)
     }
 
-    if is_final { field.make_final() }
+    if is_final { olga.send(making_final(olga, race_id)) }
     for checkpoint, reader in [tim, olga] {
       tab = reader.open_tab("/races/{race_id}/timing/{checkpoint + 1}")
       before = (states(tab), logged(tab))

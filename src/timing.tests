@@ -3,17 +3,14 @@ import server/scenarios { kill, start, wait }
 import ./account { joined }
 import ./desk
 import ./helpers {
-  at, correcting, enter, new_race, organizer, pressing, recording, refusal, steady, timekeeper,
+  at, bridge, correcting, enter, mill, new_race, organizer, park, pressing, recording, refusal,
+  steady, timekeeper,
 }
 import ./main { play }
 import ./race_day
 import ./timekeepers
 
 with scenarios
-
-const bridge = 0
-const mill = 1
-const park = 2
 
 test "only a race's own timekeepers record its times, and not before the start" {
   play(() => {

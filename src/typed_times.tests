@@ -2,7 +2,7 @@
 import test_tabs { BrowserTab, css }
 import server/scenarios
 import ./desk { type_time }
-import ./helpers { River, recording, river, times_of, wait_until }
+import ./helpers { River, bridge, recording, river, times_of, wait_until }
 import ./main { play }
 import ./races
 
@@ -43,13 +43,13 @@ test "nor can a time at a desk, a correction, a real start or the starter's watc
     refuses_hundredths(starts, time => enter_in(starts, "Start of Wave 1", time))
     expect olga.send(Server.races.overview(id)) == race
 
-    olga.send(recording(id, 0, 2, "58:00"))
-    times = olga.send(Server.desk.at(id, 0))
+    olga.send(recording(id, bridge, 2, "58:00"))
+    times = olga.send(Server.desk.at(id, bridge))
     desk = olga.open_tab("/races/{id}/timing/1")
     refuses_hundredths(desk, time => type_time(desk, "1", time))
     desk.reload()
     desk.click("Correct bib 2, Bo")
     refuses_hundredths(desk, time => enter_in(desk, "Time at Bridge", time))
-    expect olga.send(Server.desk.at(id, 0)) == times and desk.count(css(".unsaved")) == 0
+    expect olga.send(Server.desk.at(id, bridge)) == times and desk.count(css(".unsaved")) == 0
   })
 }

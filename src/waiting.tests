@@ -5,16 +5,15 @@ import server/scenarios { becomes_true, wait }
 import ../share/clock { clock_text }
 import ./account { sign_in_by_form }
 import ./desk { logged, states, type_time }
-import ./helpers { Outage, River, correcting, enter, recording, river, scores, steady, wait_until }
+import ./helpers {
+  Outage, River, bridge, correcting, enter, finish, mill, recording, river, scores, steady,
+  wait_until,
+}
 import ./main { play }
 import ./people
 import ./timekeepers
 
 with scenarios, test_tabs
-
-const bridge = 0
-const mill = 1
-const finish = 3
 
 fn open_desk(race: River, checkpoint: Int) -> BrowserTab {
   race.tim.open_tab("/races/{race.id}/timing/{checkpoint + 1}")
