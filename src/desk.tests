@@ -2,6 +2,7 @@ import test_server
 import test_tabs { BrowserTab, browser_only, css }
 import server/scenarios { TestClient, becomes_true, kill, start, wait }
 import ./account { joined, signed_in }
+import ./desk_helpers { listed, logged, open_desk, states, type_time }
 import ./helpers {
   at, bridge, correcting, enter, finish, mill, new_race, organizer, park, recording, refusal,
   steady, timekeeper, wait_until,
@@ -27,16 +28,6 @@ fn under_way() -> Crew {
 }
 
 fn Crew.open_mill(self) -> BrowserTab { @tim.open_tab("/races/{@race_id}/timing/2") }
-
-pub fn states(tab: BrowserTab) -> List<Text> { tab.texts(css(".tile .state")) }
-
-pub fn logged(tab: BrowserTab) -> List<Text> { tab.texts(css("[aria-label='Latest here'] b")) }
-
-pub fn type_time(tab: BrowserTab, bib: Str, time: Str) {
-  tab.type("Bib", bib)
-  tab.type("Time", time)
-  tab.press("enter")
-}
 
 test "a timekeeper records runners by tapping, by their bib alone, and from paper" {
   play(() => {
@@ -95,7 +86,7 @@ test "a refused time stays on the screen with its reason, until it's discarded" 
     tab = under_way().open_mill()
     type_time(tab, "33", "1:59:00")
     expect tab.value("Bib") == "" and tab.value("Time") == ""
-    expect tab.texts(css(".unsaved b")) == ["1:59:00 at Mill"]
+    expect listed(tab) == ["1:59:00 at Mill"]
     expect tab.texts(css(".unsaved small")) == ["Nobody in this race has bib 33."]
     tab.click("Discard 1:59:00 for bib 33")
     expect tab.count(css(".unsaved")) == 0
@@ -107,7 +98,7 @@ test "a runner can be tapped while a refused time of theirs is still listed" {
     tab = under_way().open_mill()
     type_time(tab, "1", "3:00:00")
     tab.click("Record bib 1, Ann")
-    expect states(tab)[0] == "2:00:00" and tab.texts(css(".unsaved b")) == ["3:00:00 at Mill"]
+    expect states(tab)[0] == "2:00:00" and listed(tab) == ["3:00:00 at Mill"]
   })
 }
 
@@ -294,14 +285,14 @@ test "whoever has lost the right to time a race sees their unsaved times on any 
     id = if role is :organizer { new_race(tim) } else { new_race(admin) }
     if role is :member { admin.send(Server.timekeepers.appoint(id, tim_id)) }
     wait_until("12:00")
-    tab = tim.open_tab("/races/{id}/timing/2")
+    tab = open_desk(tim, id, mill)
     type_time(tab, "9", "1:59:00")
 
     admin.send(Server.timekeepers.dismiss(id, tim_id))
     admin.send(Server.people.set_role(tim_id, :member))
     for screen in ["", "/timing", "/timing/2", "/manage"] {
       tab.visit("/races/{id}{screen}")
-      expect tab.texts(css(".unsaved b")) == ["1:59:00 at Mill"]
+      expect listed(tab) == ["1:59:00 at Mill"]
     }
   })
 }
@@ -311,7 +302,7 @@ test "the editor says what removing a time does, which is more at the finish" {
   play(() => {
     crew = under_way()
     crew.olga.send(recording(crew.race_id, checkpoint, 1, "1:59:00"))
-    tab = crew.tim.open_tab("/races/{crew.race_id}/timing/{checkpoint + 1}")
+    tab = open_desk(crew.tim, crew.race_id, checkpoint)
     tab.click("Correct bib 1, Ann")
     expect tab.has_text(css("dialog"), warning)
   })

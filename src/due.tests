@@ -3,7 +3,8 @@ import calls { Seen }
 import test_tabs { BrowserTab, browser_only, css, open_blank_tab }
 import server/scenarios { TestClient, becomes_true, wait }
 import ./account { sign_in_by_form }
-import ./desk { logged, states }
+import ./desk
+import ./desk_helpers { logged, open_checkpoints, open_desk, states }
 import ./helpers {
   InWaves, at, bridge, correcting, details, enter, finish, in_waves, main_wave, mill, new_race,
   organizer, park, recording, refusal, scores, starting, steady, wait_until,
@@ -25,17 +26,9 @@ fn river_at(time_of_day: Str) -> InWaves {
   race
 }
 
-fn open_desk(timekeeper: TestClient, race_id: Str, checkpoint: Int) -> BrowserTab {
-  timekeeper.open_tab("/races/{race_id}/timing/{checkpoint + 1}")
-}
-
 fn tiles_become(tab: BrowserTab, expected: List<Text>) {
   _ = becomes_true(3s, () => states(tab) == expected)
   expect states(tab) == expected
-}
-
-fn open_stops(timekeeper: TestClient, race_id: Str) -> BrowserTab {
-  timekeeper.open_tab("/races/{race_id}/timing")
 }
 
 fn stops(tab: BrowserTab) -> List<Text> { tab.texts(css(".stops small")) }
@@ -48,7 +41,7 @@ fn stop_becomes(tab: BrowserTab, checkpoint: Int, expected: Str) {
 test "until they're timed, a runner is due at their own start plus their predictions" {
   play(() => {
     InWaves { id, tim, .. } = river_at("10:30")
-    expect stops(open_stops(tim, id)) == [
+    expect stops(open_checkpoints(tim, id)) == [
       "3 to come, 11:00 AM to 11:55 AM",
       "3 to come, 12:00 PM to 12:50 PM",
       "3 to come, 1:00 PM to 1:45 PM",
@@ -63,7 +56,7 @@ test "until they're timed, a runner is due at their own start plus their predict
 test "due times follow a time that's recorded, corrected and removed" {
   play(() => {
     InWaves { id, olga, tim, .. } = river_at("11:05")
-    (desk, chooser) = (open_desk(olga, id, mill), open_stops(tim, id))
+    (desk, chooser) = (open_desk(olga, id, mill), open_checkpoints(tim, id))
     tim.send(recording(id, bridge, 1, "1:04:00"))
     tiles_become(desk, ["Due 2:04:00", "Due 2:30:00", "Due 2:50:30"])
     stop_becomes(chooser, bridge, "2 to come, 11:45 AM to 11:55 AM")
@@ -83,7 +76,7 @@ test "a runner who was missed isn't due, and a due time that has passed stays as
     InWaves { id, tim, .. } = river_at("12:30")
     tim.send(recording(id, mill, 2, "2:28:00"))
     expect states(open_desk(tim, id, bridge)) == ["Due 1:00:00", "Missed", "Due 1:55:30"]
-    expect stops(open_stops(tim, id))[bridge] == "2 to come, 11:00 AM to 11:55 AM"
+    expect stops(open_checkpoints(tim, id))[bridge] == "2 to come, 11:00 AM to 11:55 AM"
     expect states(open_desk(tim, id, park))[1] == "Due 3:18:00"
     expect states(open_desk(tim, id, finish))[1] == "Due 4:18:00"
   })
@@ -93,7 +86,7 @@ test "due times follow real and separate starts, until the runner has a time" {
   set_time_limit(2m)
   play(() => {
     InWaves { id, olga, tim, .. } = river_at("11:03")
-    (desk, chooser) = (open_desk(tim, id, bridge), open_stops(olga, id))
+    (desk, chooser) = (open_desk(tim, id, bridge), open_checkpoints(olga, id))
     tim.send(starting(id, :wave(main_wave.id), "1:00:00", "1:02:00"))
     tiles_become(desk, ["Due 1:00:00", "Due 1:47:00", "Due 1:57:30"])
 
@@ -114,7 +107,7 @@ test "due times follow real and separate starts, until the runner has a time" {
 test "a late gun moves the times of day, and leaves due times where they are on the race clock" {
   play(() => {
     InWaves { id, olga, tim, .. } = river_at("10:05")
-    chooser = open_stops(tim, id)
+    chooser = open_checkpoints(tim, id)
     olga.send(Server.race_day.set_gun(id, at("10:02")))
     stop_becomes(chooser, bridge, "3 to come, 11:02 AM to 11:57 AM")
     expect states(open_desk(tim, id, bridge)) == ["Due 1:00:00", "Due 1:45:00", "Due 1:55:30"]
@@ -133,7 +126,7 @@ test "a time of day names its day if that isn't the start's" {
     olga = organizer()
     id = night_race(olga, "22:00", [steady])
     wait_until("22:30")
-    expect stops(open_stops(olga, id)) == [
+    expect stops(open_checkpoints(olga, id)) == [
       "1 to come, 11:00 PM",
       "1 to come, Mar 2, 12:00 AM",
       "1 to come, Mar 2, 1:00 AM",
@@ -162,7 +155,7 @@ test "the start's day is the advertised one, even if the gun is after midnight" 
     wait_until("23:59")
     wait(5m)
     olga.send(Server.race_day.set_gun(id, at("23:58") + 4m))
-    expect stops(open_stops(olga, id))[bridge] == "1 to come, Mar 2, 1:02 AM"
+    expect stops(open_checkpoints(olga, id))[bridge] == "1 to come, Mar 2, 1:02 AM"
   })
 }
 
@@ -172,12 +165,12 @@ test "two times are given as one just if they read the same, even past the race 
     olga = organizer()
     id = night_race(olga, "10:00", [steady, ["1:00:59", "59:01", "25:00:00", "72:00:00"]])
     wait_until("12:00")
-    expect stops(open_stops(olga, id))[..3]
+    expect stops(open_checkpoints(olga, id))[..3]
       == ["2 to come, 11:00 AM", "2 to come, 12:00 PM", "2 to come, 1:00 PM to Mar 2, 1:00 PM"]
 
     wait(2h)
     olga.send(recording(id, mill, 2, "3:30:00"))
-    expect stops(open_stops(olga, id))[finish] == "2 to come, 2:15 PM to Mar 5, 2:30 PM"
+    expect stops(open_checkpoints(olga, id))[finish] == "2 to come, 2:15 PM to Mar 5, 2:30 PM"
     expect states(open_desk(olga, id, finish))[1] == "Due 100:30:00"
   })
 }
@@ -188,7 +181,7 @@ test "a runner who's disqualified is still to come, until they finish" {
     tim.send(recording(id, finish, 1, "4:15:00"))
     tim.send(recording(id, finish, 2, "4:20:00"))
     olga.send(Server.race_day.disqualify(id, 3, "Wore a watch"))
-    chooser = open_stops(tim, id)
+    chooser = open_checkpoints(tim, id)
     expect stops(chooser)
       == ["1 to come, 11:55 AM", "1 to come, 12:50 PM", "1 to come, 1:45 PM", "1 to come, 2:55 PM"]
 
@@ -202,7 +195,7 @@ test "nobody is to come in a race that nobody has entered" {
     olga = organizer()
     id = new_race(olga)
     wait_until(each("09:30", "10:30"))
-    expect stops(open_stops(olga, id)) == List.filled(4, Text("Nobody to come"))
+    expect stops(open_checkpoints(olga, id)) == List.filled(4, Text("Nobody to come"))
   })
 }
 
@@ -211,10 +204,10 @@ test "only a race's timekeepers are told who's to come, and only while they are 
     InWaves { id, olga, tim, ann, .. } = river_at("10:30")
     expect refusal(ann, Server.desk.to_come(id)) == "Only this race's timekeepers can do that."
 
-    chooser = open_stops(tim, id)
+    chooser = open_checkpoints(tim, id)
     olga.send(Server.timekeepers.dismiss(id, olga.send(Server.timekeepers.list(id))[0].user_id))
     wait(5s)
-    for tab in [chooser, open_stops(ann, id)] {
+    for tab in [chooser, open_checkpoints(ann, id)] {
       expect tab.is_visible("Only this race's timekeepers can record its times.")
       expect stops(tab).is_empty() and not tab.screen().contains("can do that")
     }
@@ -224,7 +217,7 @@ test "only a race's timekeepers are told who's to come, and only while they are 
 test "the checkpoints keep their due times without a signal" {
   play(() => {
     InWaves { id, tim, .. } = river_at("10:30")
-    chooser = open_stops(tim, id)
+    chooser = open_checkpoints(tim, id)
     chooser.set_network(:offline)
     wait(2m)
     expect stops(chooser)[bridge] == "3 to come, 11:00 AM to 11:55 AM"
@@ -237,7 +230,7 @@ test "due times fit a phone, even with their days" {
     olga = organizer()
     id = night_race(olga, "22:00", [steady, ["24:00:00", "24:00:00", "24:00:00", "24:00:00"]])
     wait_until("22:30")
-    tab = open_stops(olga, id)
+    tab = open_checkpoints(olga, id)
     tab.resize(each(320, 390), 800)
     expect not tab.overflows_horizontally(css(".stops"))
     tab.click("Finish")
@@ -282,7 +275,7 @@ test "there are no due times before the start, and none ever in a race that's ca
   is_called_off = each(false, true)
   play(() => {
     InWaves { id, olga, .. } = river_at("09:59")
-    (desk, chooser) = (open_desk(olga, id, bridge), open_stops(olga, id))
+    (desk, chooser) = (open_desk(olga, id, bridge), open_checkpoints(olga, id))
     if is_called_off { olga.send(Server.organizing.call_off(id)) }
     wait(58s)
     expect states(desk) == ["Not yet", "Not yet", "Not yet"] and stops(chooser)[mill] == "3 to come"

@@ -1,10 +1,9 @@
-// What the scenes share.
+// What the scenes share: people, races and the calls that a page would make. Most scenes begin with
+// `river`, `in_waves` or `run_race`. For working a desk, see desk_helpers.tests.
 import calls { Edit, ExportCall, Seen }
 import tasks
-import test_server
-import test_tabs { BrowserTab }
 import time
-import server/scenarios { Call, TestClient, kill, wait }
+import server/scenarios { Call, TestClient, wait }
 import ../share/clock { ClockTime, StartSeconds, clock_text, read_seconds }
 import ../share/waves { Start, Wave }
 import ./account { joined, signed_in }
@@ -244,20 +243,4 @@ pub fn at_once(calls: [Call]) -> (Bool, Bool) {
   replies = tasks.map_index(2, i => calls[i].send())
   expect replies.all(reply => reply.status() < 500)
   (replies[0].status() == 200, replies[1].status() == 200)
-}
-
-// The ways to have no signal. The browser only knows of the first.
-pub type Outage = offline | silent | server_down
-
-pub fn Outage.begin(self, tab: BrowserTab) {
-  match self {
-    :offline => tab.set_network(:offline)
-    :silent =>
-      tab.set_network(:lost_request(test_server.every_time), only: "/_calls/", optional: true)
-    :server_down => kill()
-  }
-}
-
-pub fn Outage.end(self, tab: BrowserTab) {
-  if self is :server_down { scenarios.start([]) } else { tab.set_network(:ok) }
 }

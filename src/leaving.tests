@@ -1,27 +1,22 @@
-// A desk can't be opened without a signal, so it mustn't be left by accident.
+// A desk can't be opened without a signal, so it mustn't be left by accident. Tim comes to
+// his from the list of checkpoints, so that Back has somewhere to go.
 import test_tabs { BrowserTab, css }
 import server/scenarios { becomes_true, wait }
-import ./desk { logged }
-import ./helpers { Outage, River, river, wait_until }
+import ./desk_helpers { Outage, logged, open_checkpoints }
+import ./helpers { river, wait_until }
 import ./main { play }
 
 with scenarios, test_tabs
 
 const question = "This desk has no signal, and can't be opened again without one. Leave it?"
 
-// Tim comes to Bridge from the list of checkpoints, so that Back has somewhere to go.
-fn open_bridge(race: River) -> BrowserTab {
-  tab = race.tim.open_tab("/races/{race.id}/timing")
-  tab.click("Bridge")
-  tab
-}
-
 test "a desk without signal asks before it's left, and works as before if he stays" {
   set_time_limit(4m)
   play(() => {
     race = river()
     wait_until("10:49")
-    tab = open_bridge(race)
+    tab = open_checkpoints(race.tim, race.id)
+    tab.click("Bridge")
     wait_until("10:50")
     tab.set_network(:offline)
     wait_until("10:55")
@@ -50,7 +45,8 @@ test "in any outage, every way out of a desk asks within 20 seconds, and none as
   play(() => {
     race = river()
     wait_until("11:00")
-    tab = open_bridge(race)
+    tab = open_checkpoints(race.tim, race.id)
+    tab.click("Bridge")
     desk = tab.address()
     wait(1s * lost_after)
     outage.begin(tab)
@@ -80,7 +76,8 @@ test "a reload asks too, and he can leave if he means to" {
   play(() => {
     race = river()
     wait_until("11:00")
-    tab = open_bridge(race)
+    tab = open_checkpoints(race.tim, race.id)
+    tab.click("Bridge")
     tab.set_network(:offline)
     tab.set_allowed(:dialogs, true)
     if is_reloaded {

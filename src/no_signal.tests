@@ -3,8 +3,9 @@ import test_server
 import test_tabs { BrowserTab, css }
 import server/scenarios { TestClient, wait }
 import ../share/clock { clock_text }
-import ./desk { logged, states, type_time }
-import ./helpers { Outage, at, enter, new_race, organizer, refusal, steady, timekeeper, wait_until }
+import ./desk
+import ./desk_helpers { Outage, logged, states, type_time }
+import ./helpers { at, enter, new_race, organizer, refusal, steady, timekeeper, wait_until }
 import ./main { play }
 import ./organizing { move_start }
 import ./race_day

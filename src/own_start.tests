@@ -1,7 +1,7 @@
 // Timing each runner from their own start.
 import test_tabs { BrowserTab, css }
 import server/scenarios { wait }
-import ./desk { states, type_time }
+import ./desk_helpers { open_desk, states, type_time }
 import ./helpers {
   InWaves, River, at, bridge, correcting, in_waves, pressing, recording, refusal, river,
   run_in_waves, scores, starting, wait_until,
@@ -39,7 +39,7 @@ test "a desk keeps to the race clock, and its pace warning counts from each runn
   play(() => {
     InWaves { id, tim, .. } = in_waves()
     wait_until("11:20")
-    tab = tim.open_tab("/races/{id}/timing/1")
+    tab = open_desk(tim, id, bridge)
     type_time(tab, "3", "1:00:00")
     expect tab.has_text(css(".unsaved small"), "Bib 3 starts at 1:00:00")
     type_time(tab, "3", "1:15:00")
@@ -55,7 +55,7 @@ test "after a late gun, a later wave's first section counts from its moved start
     olga.send(Server.race_day.set_gun(id, at("10:02")))
     wait_until("12:02")
     expect bo.open_tab("/races/{id}").has_text(css(".own-start"), "started at 11:02")
-    tab = tim.open_tab("/races/{id}/timing/1")
+    tab = open_desk(tim, id, bridge)
     tab.click("Record bib 2, Bo")
     expect states(tab)[1] == "2:00:00"
     expect bo.send(Server.results.runner(id, 2)).standing.stretches[0].actual == 3600

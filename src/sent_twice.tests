@@ -3,7 +3,8 @@ import calls { Seen }
 import test_server
 import test_tabs { css }
 import server/scenarios { wait }
-import ./desk { logged, states, type_time }
+import ./desk
+import ./desk_helpers { logged, open_desk, states, type_time }
 import ./helpers {
   correcting, enter, making_final, mill, new_race, organizer, steady, timekeeper, wait_until,
 }
@@ -17,7 +18,7 @@ test "a mistaken tap that has been removed doesn't come back when it's sent agai
     id = new_race(olga)
     (_, tim) = (enter("Ann", id, steady), timekeeper("Tim", olga, id))
     wait_until("12:00")
-    tab = tim.open_tab("/races/{id}/timing/2")
+    tab = open_desk(tim, id, mill)
     tab.set_network(:lost_reply(test_server.every_time), only: "/_calls/")
     tab.click("Record bib 1, Ann")
     wait(5s)
@@ -42,7 +43,7 @@ test "whatever has become of a saved time, sending it again changes nothing and 
     id = new_race(olga)
     (_, tim) = (enter("Ann", id, steady), timekeeper("Tim", olga, id))
     wait_until("12:00")
-    tab = tim.open_tab("/races/{id}/timing/2")
+    tab = open_desk(tim, id, mill)
     tab.set_network(:lost_reply(test_server.every_time), only: "/_calls/")
     type_time(tab, "1", typed)
     wait(5s)

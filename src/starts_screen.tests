@@ -2,9 +2,9 @@
 import calls { Seen }
 import test_tabs { BrowserTab, css }
 import server/scenarios { becomes_true, wait }
-import ./desk { states }
+import ./desk_helpers { open_desk, states }
 import ./helpers {
-  InWaves, River, in_waves, main_wave, making_final, river, run_in_waves, scores, starting,
+  InWaves, River, bridge, in_waves, main_wave, making_final, river, run_in_waves, scores, starting,
   wait_until,
 }
 import ./main { play }
@@ -62,7 +62,7 @@ test "a runner who left with the wrong wave gets a separate start, and their ref
   play(() => {
     InWaves { id, olga, tim, bo, .. } = in_waves()
     wait_until("10:58")
-    at_bridge = tim.open_tab("/races/{id}/timing/1")
+    at_bridge = open_desk(tim, id, bridge)
     at_bridge.click("Record bib 2, Bo")
     expect at_bridge.has_text(css(".unsaved small"), "Bib 2 starts at 1:00:00 on the race clock")
 

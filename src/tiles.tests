@@ -4,7 +4,7 @@ import calls { Edit }
 import test_tabs { BoundingBox, BrowserTab, css }
 import server/scenarios { becomes_true, wait }
 import ../share/clock { clock_text }
-import ./desk { states, type_time }
+import ./desk_helpers { open_desk, states, type_time }
 import ./helpers { River, bridge, correcting, enter, mill, recording, river, steady, wait_until }
 import ./main { play }
 import ./organizing
@@ -30,7 +30,7 @@ test "sixty tiles stay put as their times become unsaved, saved, too fast and mi
     River { id, olga, tim, .. } = river()
     for bib in 3..=60 { _ = enter("Runner{bib}", id, steady) }
     wait_until(time_of_day)
-    tab = tim.open_tab("/races/{id}/timing/1")
+    tab = open_desk(tim, id, bridge)
     first = places(tab, usual_widths)
 
     tab.set_network(:offline)
@@ -71,7 +71,7 @@ test "at any width and any hour, nothing that becomes of a time moves a tile or 
     _ = olga.send(Server.organizing.update(id, Edit.of(details, renamed)))
     wait_until("10:59")
     wait(1h * (hours - 1))
-    tab = tim.open_tab("/races/{id}/timing/1")
+    tab = open_desk(tim, id, bridge)
     first = places(tab, many_widths)
 
     // Times are saved, flagged, missed, refused and removed.
@@ -101,7 +101,7 @@ test "nor does the form's message about a mistyped time" {
   play(() => {
     River { id, tim, .. } = river()
     wait_until("11:01")
-    tab = tim.open_tab("/races/{id}/timing/1")
+    tab = open_desk(tim, id, bridge)
     first = places(tab, usual_widths)
     for (bib, time) in [("1", "57:30.25"), ("", "57:30"), ("x", "57")] {
       type_time(tab, bib, time)

@@ -4,7 +4,8 @@ import test_tabs { BrowserTab, css }
 import server/scenarios { TestClient, becomes_true, wait }
 import ../share/clock { clock_text }
 import ./account { signed_in }
-import ./desk { logged, states }
+import ./desk
+import ./desk_helpers { logged, open_desk, states }
 import ./helpers {
   bridge, correcting, enter, making_final, new_race, organizer, recording, refusal, steady,
   timekeeper, wait_until,
@@ -45,7 +46,7 @@ test "opening a runner's time says who recorded it, however many have been timed
     wait(1m)
     for bib in 2..=13 { olga.send(recording(race_id, bridge, bib, "1:00:00")) }
 
-    tab = olga.open_tab("/races/{race_id}/timing/1")
+    tab = open_desk(olga, race_id, bridge)
     expect logged(tab) == List.filled(12, Text("1:00:00"))
     tab.click("Correct bib 1, Ann")
     expect history(tab) == ["59:00 recorded Tim, Mar 1, 2027, 11:30 AM"]
@@ -63,7 +64,7 @@ test "a time that was removed can be traced, even once the results are final" {
     _ = tim.send(correcting(race_id, bridge, 1, "59:30", ""))
     if each(false, true) { olga.send(making_final(olga, race_id)) }
 
-    tab = tim.open_tab("/races/{race_id}/timing/1")
+    tab = open_desk(tim, race_id, bridge)
     expect look_up(tab, "Bib 1, Ann") == [
       "59:30 removed Tim, Mar 1, 2027, 11:40 AM",
       "59:00 corrected to 59:30 Olga, Mar 1, 2027, 11:35 AM",
@@ -106,7 +107,7 @@ test "tracing a time without signal says that it failed, and leaves the desk wor
   play(() => {
     Field { race_id, tim, .. } = Field(0)
     tim.send(recording(race_id, bridge, 1, "59:00"))
-    tab = tim.open_tab("/races/{race_id}/timing/1")
+    tab = open_desk(tim, race_id, bridge)
     tab.set_network(:offline)
     expect look_up(tab, "Bib 1, Ann").is_empty()
     wait(10s)
@@ -160,7 +161,7 @@ test "every change to any time can be read, newest first, with its maker and its
 
     if is_final { olga.send(making_final(olga, race_id)) }
     for checkpoint, reader in [tim, olga] {
-      tab = reader.open_tab("/races/{race_id}/timing/{checkpoint + 1}")
+      tab = open_desk(reader, race_id, checkpoint)
       before = (states(tab), logged(tab))
       for runner, label in ["Bib 1, Ann", "Bib 2, Bo"] {
         expect look_up(tab, label) == (expected.get((runner, checkpoint)) else [])

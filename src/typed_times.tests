@@ -1,7 +1,8 @@
 // A stopwatch's hundredths mustn't be read as seconds, in any field that takes a time.
 import test_tabs { BrowserTab, css }
 import server/scenarios
-import ./desk { type_time }
+import ./desk
+import ./desk_helpers { open_desk, type_time }
 import ./helpers { River, bridge, recording, river, times_of, wait_until }
 import ./main { play }
 import ./races
@@ -45,7 +46,7 @@ test "nor can a time at a desk, a correction, a real start or the starter's watc
 
     olga.send(recording(id, bridge, 2, "58:00"))
     times = olga.send(Server.desk.at(id, bridge))
-    desk = olga.open_tab("/races/{id}/timing/1")
+    desk = open_desk(olga, id, bridge)
     refuses_hundredths(desk, time => type_time(desk, "1", time))
     desk.reload()
     desk.click("Correct bib 2, Bo")

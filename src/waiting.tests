@@ -2,12 +2,10 @@
 import test_server
 import test_tabs { BrowserTab, css }
 import server/scenarios { becomes_true, wait }
-import ../share/clock { clock_text }
 import ./account { sign_in_by_form }
-import ./desk { logged, states, type_time }
+import ./desk_helpers { Outage, listed, logged, open_desk, saved_log, states, type_time }
 import ./helpers {
-  Outage, River, bridge, correcting, enter, finish, mill, recording, river, scores, steady,
-  wait_until,
+  River, bridge, correcting, enter, finish, mill, recording, river, scores, steady, wait_until,
 }
 import ./main { play }
 import ./people
@@ -15,24 +13,12 @@ import ./timekeepers
 
 with scenarios, test_tabs
 
-fn open_desk(race: River, checkpoint: Int) -> BrowserTab {
-  race.tim.open_tab("/races/{race.id}/timing/{checkpoint + 1}")
-}
-
-// Every time that the server has logged at a checkpoint, newest first.
-fn saved(race: River, checkpoint: Int) -> List<Text> {
-  race.olga.send(Server.desk.at(race.id, checkpoint)).log
-    .map(it => "bib {it.bib} {clock_text(it.time else 0)}")
-}
-
-fn listed(tab: BrowserTab) -> List<Text> { tab.texts(css(".unsaved b")) }
-
 test "the winner's tap is sent by itself when the signal comes back, and she wins" {
   set_time_limit(2m)
   play(() => {
     race = river()
     wait_until("14:13")
-    tab = race.olga.open_tab("/races/{race.id}/timing/4")
+    tab = open_desk(race.olga, race.id, finish)
     wait_until("14:14")
     tab.set_network(:offline)
     wait_until("14:15")
@@ -40,7 +26,7 @@ test "the winner's tap is sent by itself when the signal comes back, and she win
     wait_until("14:17")
     tab.set_network(:ok)
     wait_until("14:18")
-    expect saved(race, finish) == ["bib 1 4:15:00"] and logged(tab) == ["4:15:00"]
+    expect saved_log(race, finish) == ["bib 1 4:15:00"] and logged(tab) == ["4:15:00"]
 
     wait_until("14:20")
     tab.click("Record bib 2, Bo")
@@ -56,7 +42,7 @@ test "it's sent after two hours, from a page that's opened later, and from any s
   play(() => {
     race = river()
     wait_until("14:15")
-    tab = race.olga.open_tab("/races/{race.id}/timing/4")
+    tab = open_desk(race.olga, race.id, finish)
     tab.set_network(:offline)
     tab.click("Record bib 1, Ann")
     wait(if meanwhile is :two_hours { 2h } else { 2m })
@@ -65,7 +51,7 @@ test "it's sent after two hours, from a page that's opened later, and from any s
       tab.click("Account")
     }
 
-    expect saved(race, finish).is_empty()
+    expect saved_log(race, finish).is_empty()
     if meanwhile is :closed {
       later = race.olga.open_tab("/")
       tab.close()
@@ -76,14 +62,14 @@ test "it's sent after two hours, from a page that's opened later, and from any s
     }
 
     wait(1m)
-    expect saved(race, finish) == ["bib 1 4:15:00"]
+    expect saved_log(race, finish) == ["bib 1 4:15:00"]
   })
 }
 
 // It's 10:55, and Tim's 59:00 for Ann has been refused as not having come yet.
 fn with_refusal(race: River) -> BrowserTab {
   wait_until("10:55")
-  tab = open_desk(race, bridge)
+  tab = open_desk(race.tim, race.id, bridge)
   type_time(tab, "1", "59:00")
   expect listed(tab) == ["59:00 at Bridge"]
   tab
@@ -103,7 +89,7 @@ test "a refused time isn't sent along with one that's waiting" {
     wait_until("11:05")
     tab.set_network(:ok)
     wait_until("11:06")
-    expect saved(race, bridge) == ["bib 1 1:01:02"]
+    expect saved_log(race, bridge) == ["bib 1 1:01:02"]
 
     // Another try would have been given another reason.
     expect listed(tab) == ["59:00 at Bridge"] and tab.texts(css(".unsaved small")) == reason
@@ -123,7 +109,7 @@ test "a refused time that's sent again is waiting, like any other" {
     wait_until("10:59")
     tab.set_network(:ok)
     wait(1m)
-    expect saved(race, bridge) == ["bib 1 59:00"]
+    expect saved_log(race, bridge) == ["bib 1 59:00"]
   })
 }
 
@@ -133,7 +119,8 @@ test "a time that's discarded in either tab is sent by neither" {
   play(() => {
     race = river()
     wait_until("11:00")
-    (at_bridge, at_mill) = (open_desk(race, bridge), open_desk(race, mill))
+    (at_bridge, at_mill) =
+      (open_desk(race.tim, race.id, bridge), open_desk(race.tim, race.id, mill))
     outage.begin(at_bridge)
     at_bridge.click("Record bib 1, Ann")
     discard = "Discard 1:00:00 for bib 1"
@@ -148,7 +135,7 @@ test "a time that's discarded in either tab is sent by neither" {
 
     outage.end(at_bridge)
     wait_until("11:10")
-    expect saved(race, bridge).is_empty() and at_bridge.is_enabled("Record bib 1, Ann")
+    expect saved_log(race, bridge).is_empty() and at_bridge.is_enabled("Record bib 1, Ann")
     expect listed(at_bridge).is_empty() and listed(at_mill).is_empty()
   })
 }
@@ -159,7 +146,7 @@ test "failed tries bring no notices, and each time stays listed, with Discard, f
   play(() => {
     race = river()
     wait_until("11:00")
-    tab = open_desk(race, bridge)
+    tab = open_desk(race.tim, race.id, bridge)
     outage.begin(tab)
     tab.click("Record bib 1, Ann")
     type_time(tab, "33", "59:00")
@@ -183,7 +170,7 @@ test "a tap is neither listed nor shown as due while it's being saved" {
   play(() => {
     race = river()
     wait_until("11:00")
-    tab = open_desk(race, bridge)
+    tab = open_desk(race.tim, race.id, bridge)
     tab.set_network(:late_reply(1s), only: each("/record_press", "/desk/at"))
     tab.click("Record bib 1, Ann")
     always(() => states(tab)[0].starts_with("1:00:00") and listed(tab).is_empty(), () => wait(10s))
@@ -196,7 +183,7 @@ test "a time that no tile shows is listed at once, even before the desk knows it
     race = river()
     wait_until("11:00")
     race.olga.send(recording(race.id, bridge, 2, "58:00"))
-    tab = open_desk(race, bridge)
+    tab = open_desk(race.tim, race.id, bridge)
     Outage.silent.begin(tab)
     tab.click("Record bib 1, Ann")
     for (bib, time) in [("1", "59:01"), ("2", "59:02"), ("33", "59:33")] {
@@ -213,18 +200,18 @@ test "a time that keeps failing holds up no other runner's" {
   play(() => {
     race = river()
     wait_until("11:00")
-    tab = open_desk(race, bridge)
+    tab = open_desk(race.tim, race.id, bridge)
     tab.set_network(:lost_request(test_server.every_time), only: "/record_press")
     tab.click("Record bib 1, Ann")
     type_time(tab, "1", "59:00")
     type_time(tab, "2", "59:30")
     wait(2m)
-    expect saved(race, bridge) == ["bib 2 59:30"]
+    expect saved_log(race, bridge) == ["bib 2 59:30"]
 
     // Ann's first time is still the one that stands.
     tab.set_network(:ok)
     wait(1m)
-    expect saved(race, bridge) == ["bib 1 1:00:00", "bib 2 59:30"]
+    expect saved_log(race, bridge) == ["bib 1 1:00:00", "bib 2 59:30"]
     expect listed(tab) == ["59:00 at Bridge"]
   })
 }
@@ -235,7 +222,7 @@ test "a time is sent by another tab if the one that took it has closed or crashe
   play(() => {
     race = river()
     wait_until("11:00")
-    (at_bridge, other) = (open_desk(race, bridge), race.tim.open_tab("/account"))
+    (at_bridge, other) = (open_desk(race.tim, race.id, bridge), race.tim.open_tab("/account"))
     Outage.silent.begin(at_bridge)
     at_bridge.click("Record bib 1, Ann")
     left = ["stamp-sender", "stamp-being-sent"].map(key => (key, at_bridge.stored(:local, key)))
@@ -246,7 +233,7 @@ test "a time is sent by another tab if the one that took it has closed or crashe
 
     other.set_network(:ok)
     wait(1m)
-    expect saved(race, bridge) == ["bib 1 1:00:00"]
+    expect saved_log(race, bridge) == ["bib 1 1:00:00"]
   })
 }
 
@@ -254,13 +241,13 @@ test "a tab that was frozen doesn't send a time that was discarded meanwhile" {
   play(() => {
     race = river()
     wait_until("11:00")
-    tab = open_desk(race, bridge)
+    tab = open_desk(race.tim, race.id, bridge)
     tab.set_network(:offline)
     tab.click("Record bib 1, Ann")
     tab.store(:unsent, "stamps", none, is_heard: false)
     tab.set_network(:ok)
     wait(1m)
-    expect saved(race, bridge).is_empty() and tab.is_enabled("Record bib 1, Ann")
+    expect saved_log(race, bridge).is_empty() and tab.is_enabled("Record bib 1, Ann")
   })
 }
 
@@ -268,7 +255,7 @@ test "times are sent by themselves even if the device has no room to keep them" 
   play(() => {
     race = river()
     wait_until("11:00")
-    tab = open_desk(race, bridge)
+    tab = open_desk(race.tim, race.id, bridge)
     tab.set_storage_full(true)
     tab.click("Record bib 1, Ann")
     tab.set_network(:offline)
@@ -277,7 +264,7 @@ test "times are sent by themselves even if the device has no room to keep them" 
     expect states(tab) == ["1:00:00", "1:00:00 unsaved"]
     tab.set_network(:ok)
     wait(1m)
-    expect saved(race, bridge) == ["bib 2 1:00:00", "bib 1 1:00:00"] and listed(tab).is_empty()
+    expect saved_log(race, bridge) == ["bib 2 1:00:00", "bib 1 1:00:00"] and listed(tab).is_empty()
   })
 }
 
@@ -286,7 +273,7 @@ test "a time waits while its timekeeper is signed out, and is sent when they sig
   play(() => {
     race = river()
     wait_until("11:00")
-    tab = open_desk(race, bridge)
+    tab = open_desk(race.tim, race.id, bridge)
     tab.set_network(:offline)
     tab.click("Record bib 1, Ann")
     tim_id = race.olga.send(Server.timekeepers.list(race.id))[0].user_id
@@ -294,11 +281,11 @@ test "a time waits while its timekeeper is signed out, and is sent when they sig
     tab.set_network(:ok)
     wait(1m)
     race.olga.send(Server.people.set_disabled(tim_id, false))
-    expect saved(race, bridge).is_empty()
+    expect saved_log(race, bridge).is_empty()
 
     sign_in_by_form(tab, "Tim", "a-password")
     wait(1m)
-    expect saved(race, bridge) == ["bib 1 1:00:00"]
+    expect saved_log(race, bridge) == ["bib 1 1:00:00"]
   })
 }
 
@@ -307,14 +294,14 @@ test "discarding a time that the server already has leaves it saved, and on its 
   play(() => {
     race = river()
     wait_until("11:00")
-    tab = open_desk(race, bridge)
+    tab = open_desk(race.tim, race.id, bridge)
     tab.set_network(:lost_reply(test_server.every_time), only: "/_calls/")
     tab.click("Record bib 1, Ann")
     wait(30s)
     tab.click("Discard 1:00:00 for bib 1")
     tab.set_network(:ok)
     wait(1m)
-    expect saved(race, bridge) == ["bib 1 1:00:00"] and states(tab)[0] == "1:00:00"
+    expect saved_log(race, bridge) == ["bib 1 1:00:00"] and states(tab)[0] == "1:00:00"
   })
 }
 
@@ -397,7 +384,7 @@ fn Desks.check(self) -> Int {
   var waiting = 0
   for i, taken in @taken {
     (tab, time) = (@tabs[taken.checkpoint], "5{i + 1}:00")
-    saves = saved(@race, taken.checkpoint).count(it => it == "bib {i + 1} {time}")
+    saves = saved_log(@race, taken.checkpoint).count(it => it == "bib {i + 1} {time}")
     is_shown = states(tab)[i] == "{time} unsaved" or listed(tab).any(it => it.starts_with(time))
     match taken.fate {
       :waiting => expect saves == if is_shown { 0 } else { 1 }
@@ -421,7 +408,10 @@ test "every time is saved once, or discarded, or shown as unsaved, and none wait
     race = river()
     for bib in 3..=9 { _ = enter("Runner{bib}", race.id, steady) }
     wait_until("11:00")
-    var desks = Desks { race, tabs: [open_desk(race, bridge), open_desk(race, mill)] }
+    var desks = Desks {
+      race,
+      tabs: [open_desk(race.tim, race.id, bridge), open_desk(race.tim, race.id, mill)],
+    }
 
     // Most steps do nothing until there's a time that isn't saved.
     opening: List<Step> = [:time(mill, clashes), :lose_signal(is_silent), :time(bridge, false)]
