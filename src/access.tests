@@ -1,4 +1,4 @@
-import calls { Edit, ExportCall, Seen }
+import calls { Edit, ExportCall }
 import server/access_test { Customer }
 import server/scenarios { Reply, TestClient, anonymous }
 import server/two_worlds

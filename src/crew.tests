@@ -1,7 +1,7 @@
 // What a runner who is staff may do to the accounts of their own race's organizer and timekeepers.
-import calls { Seen }
+import calls
 import test_tabs { BrowserTab, css }
-import server/scenarios { TestClient, becomes_true }
+import server/scenarios { becomes_true }
 import ./account { address_of, signed_in }
 import ./helpers {
   River, at_once, bridge, enter, making_final, new_race, recording, refusal, river, sealing, steady,

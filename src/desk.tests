@@ -1,11 +1,11 @@
 import test_server
-import test_tabs { BrowserTab, browser_only, css }
-import server/scenarios { TestClient, becomes_true, kill, start, wait }
+import test_tabs { browser_only, css }
+import server/scenarios { becomes_true, kill, start, wait }
 import ./account { joined, signed_in }
 import ./desk_helpers { listed, logged, open_desk, states, type_time }
 import ./helpers {
-  at, bridge, correcting, enter, finish, mill, new_race, organizer, park, recording, refusal,
-  steady, timekeeper, wait_until,
+  River, at, bridge, correcting, finish, mill, new_race, park, recording, refusal, river_at,
+  wait_until,
 }
 import ./main { play }
 import ./people { invited }
@@ -15,24 +15,10 @@ import ./timekeepers
 
 with scenarios, test_tabs
 
-data Crew { race_id: Text, olga: TestClient, tim: TestClient }
-
-// Ann, Bo and Cy have been running for two hours.
-fn under_way() -> Crew {
-  olga = organizer()
-  race_id = new_race(olga)
-  for name in ["Ann", "Bo", "Cy"] { _ = enter(name, race_id, steady) }
-  tim = timekeeper("Tim", olga, race_id)
-  wait_until("12:00")
-  Crew { race_id, olga, tim }
-}
-
-fn Crew.open_mill(self) -> BrowserTab { @tim.open_tab("/races/{@race_id}/timing/2") }
-
 test "a timekeeper records runners by tapping, by their bib alone, and from paper" {
   play(() => {
-    crew = under_way()
-    tab = crew.tim.open_tab("/races/{crew.race_id}")
+    River { id, tim, .. } = river_at("12:00", runners: 3)
+    tab = tim.open_tab("/races/{id}")
     tab.click("Timing")
     tab.click("Mill")
     expect states(tab) == ["Due 2:00:00", "Due 2:00:00", "Due 2:00:00"]
@@ -56,10 +42,10 @@ test "a timekeeper records runners by tapping, by their bib alone, and from pape
 
 test "a time that looks too fast is flagged, and can be corrected or removed" {
   play(() => {
-    crew = under_way()
-    crew.olga.send(recording(crew.race_id, bridge, 1, "1:00:00"))
-    crew.olga.send(recording(crew.race_id, mill, 1, "1:05:00"))
-    tab = crew.open_mill()
+    River { id, olga, tim, .. } = river_at("12:00", runners: 3)
+    olga.send(recording(id, bridge, 1, "1:00:00"))
+    olga.send(recording(id, mill, 1, "1:05:00"))
+    tab = open_desk(tim, id, mill)
     expect states(tab)[0] == "1:05:00, too fast?"
 
     tab.click("Correct bib 1, Ann")
@@ -83,7 +69,8 @@ test "a time that looks too fast is flagged, and can be corrected or removed" {
 
 test "a refused time stays on the screen with its reason, until it's discarded" {
   play(() => {
-    tab = under_way().open_mill()
+    River { id, tim, .. } = river_at("12:00", runners: 3)
+    tab = open_desk(tim, id, mill)
     type_time(tab, "33", "1:59:00")
     expect tab.value("Bib") == "" and tab.value("Time") == ""
     expect listed(tab) == ["1:59:00 at Mill"]
@@ -95,7 +82,8 @@ test "a refused time stays on the screen with its reason, until it's discarded" 
 
 test "a runner can be tapped while a refused time of theirs is still listed" {
   play(() => {
-    tab = under_way().open_mill()
+    River { id, tim, .. } = river_at("12:00", runners: 3)
+    tab = open_desk(tim, id, mill)
     type_time(tab, "1", "3:00:00")
     tab.click("Record bib 1, Ann")
     expect states(tab)[0] == "2:00:00" and listed(tab) == ["3:00:00 at Mill"]
@@ -105,21 +93,19 @@ test "a runner can be tapped while a refused time of theirs is still listed" {
 test "a tile is off just while its time is waiting for an answer, whatever that turns out to be" {
   (typed, is_reloaded) = (each("3:00:00", "59:00", "1:58:00", ""), each(false, true))
   play(() => {
-    crew = under_way()
-    crew.olga.send(recording(crew.race_id, bridge, 1, "1:00:00"))
-    tab = crew.open_mill()
+    River { id, olga, tim, .. } = river_at("12:00", runners: 3)
+    olga.send(recording(id, bridge, 1, "1:00:00"))
+    tab = open_desk(tim, id, mill)
     tab.set_network(:offline)
     type_time(tab, "1", typed)
     expect tab.is_disabled("Record bib 1, Ann")
 
     // The first two are ahead of the clock and out of order. Olga's time keeps out the others.
     is_taken = typed is "1:58:00" | ""
-    if is_taken { crew.olga.send(recording(crew.race_id, mill, 1, "1:50:00")) }
+    if is_taken { olga.send(recording(id, mill, 1, "1:50:00")) }
     tab.set_network(:ok)
     expect becomes_true(10s, () => tab.is_visible("1 time isn't saved"))
-    if is_taken {
-      _ = crew.olga.send(correcting(crew.race_id, mill, 1, "1:50:00", ""))
-    }
+    if is_taken { _ = olga.send(correcting(id, mill, 1, "1:50:00", "")) }
 
     if is_reloaded { tab.reload() }
     wait(2s)
@@ -134,9 +120,9 @@ test "a tile is off just while its time is waiting for an answer, whatever that 
 test "a long reason for a refusal isn't cut short, on a desktop or on a phone" {
   browser_only()
   play(() => {
-    crew = under_way()
-    crew.olga.send(recording(crew.race_id, bridge, 1, "1:00:00"))
-    tab = crew.open_mill()
+    River { id, olga, tim, .. } = river_at("12:00", runners: 3)
+    olga.send(recording(id, bridge, 1, "1:00:00"))
+    tab = open_desk(tim, id, mill)
     tab.resize(each(1280, 390), 800)
     type_time(tab, "1", "59:00")
     expect tab.has_text(css(".unsaved small"), "has to be later than that.")
@@ -146,7 +132,8 @@ test "a long reason for a refusal isn't cut short, on a desktop or on a phone" {
 
 test "a time is when the timekeeper tapped, and is saved once, whatever the network does" {
   play(() => {
-    tab = under_way().open_mill()
+    River { id, tim, .. } = river_at("12:00", runners: 3)
+    tab = open_desk(tim, id, mill)
     wait(10s)
     tab.set_network(each(:lost_request(3), :lost_reply(1), :late_request(9s), :repeat(5s)))
     tab.click("Record bib 1, Ann")
@@ -157,21 +144,21 @@ test "a time is when the timekeeper tapped, and is saved once, whatever the netw
 
 test "times that are taken with no signal outlast a reload, and are sent later" {
   play(() => {
-    crew = under_way()
-    tab = crew.open_mill()
+    River { id, tim, .. } = river_at("12:00", runners: 3)
+    tab = open_desk(tim, id, mill)
     wait(10s)
     tab.set_network(:offline)
     tab.click("Record bib 1, Ann")
     wait(5s)
-    tab.click("Record bib 3, Cy")
+    tab.click("Record bib 3, Runner3")
     expect states(tab) == ["2:00:10 unsaved", "Due 2:00:00", "2:00:15 unsaved"]
     wait(1m)
     expect tab.is_visible("2 times aren't saved")
 
     tab.set_network(:lost_request(test_server.every_time))
-    tab.visit("/races/{crew.race_id}/timing/1")
+    tab.visit("/races/{id}/timing/1")
     expect states(tab) == ["Due 1:00:00", "Due 1:00:00", "Due 1:00:00"]
-    tab.visit("/races/{crew.race_id}/timing/2")
+    tab.visit("/races/{id}/timing/2")
     tab.reload()
     tab.set_network(:ok)
     expect becomes_true(5s, () => states(tab) == ["2:00:10", "Due 2:00:00", "2:00:15"])
@@ -180,11 +167,11 @@ test "times that are taken with no signal outlast a reload, and are sent later" 
 
 test "a time that the last release left on the device can still be sent" {
   play(() => {
-    crew = under_way()
-    tab = crew.open_mill()
+    River { id, tim, .. } = river_at("12:00", runners: 3)
+    tab = open_desk(tim, id, mill)
     kept = `{"stamps":[{"id":7,"race_id":"RACE","checkpoint":1,"bib":2,"seconds":7100}]}`
     tab.set_network(:lost_request(test_server.every_time))
-    tab.store(:unsent, "stamps", kept.replace("RACE", crew.race_id))
+    tab.store(:unsent, "stamps", kept.replace("RACE", id))
     tab.reload()
     expect states(tab) == ["Due 2:00:00", "1:58:20 unsaved", "Due 2:00:00"]
     tab.set_network(:ok)
@@ -194,7 +181,8 @@ test "a time that the last release left on the device can still be sent" {
 
 test "a time that's taken while the server restarts is saved" {
   play(() => {
-    tab = under_way().open_mill()
+    River { id, tim, .. } = river_at("12:00", runners: 3)
+    tab = open_desk(tim, id, mill)
     wait(10s)
     kill()
     tab.click("Record bib 1, Ann")
@@ -206,21 +194,21 @@ test "a time that's taken while the server restarts is saved" {
 
 test "a timekeeper sees what another records, and a member sees no desk" {
   play(() => {
-    crew = under_way()
-    tab = crew.open_mill()
-    crew.olga.send(recording(crew.race_id, mill, 2, "1:59:00"))
+    River { id, olga, tim, .. } = river_at("12:00", runners: 3)
+    tab = open_desk(tim, id, mill)
+    olga.send(recording(id, mill, 2, "1:59:00"))
     expect becomes_true(3s, () => states(tab) == ["Due 2:00:00", "1:59:00", "Due 2:00:00"])
 
     member = joined("Di")
-    expect not member.open_tab("/races/{crew.race_id}").is_visible("Timing")
-    expect refusal(member, Server.desk.at(crew.race_id, mill))
-      == "Only this race's timekeepers can do that."
+    expect not member.open_tab("/races/{id}").is_visible("Timing")
+    expect refusal(member, Server.desk.at(id, mill)) == "Only this race's timekeepers can do that."
   })
 }
 
 test "with no signal, the form is ready for each next runner at once" {
   play(() => {
-    tab = under_way().open_mill()
+    River { id, tim, .. } = river_at("12:00", runners: 3)
+    tab = open_desk(tim, id, mill)
     wait(10s)
     tab.set_network(:offline)
     for bib in ["3", "1"] {
@@ -236,9 +224,9 @@ test "with no signal, the form is ready for each next runner at once" {
 
 test "a time that was missed is filled in afterward" {
   play(() => {
-    crew = under_way()
-    crew.olga.send(recording(crew.race_id, park, 2, "1:59:00"))
-    tab = crew.open_mill()
+    River { id, olga, tim, .. } = river_at("12:00", runners: 3)
+    olga.send(recording(id, park, 2, "1:59:00"))
+    tab = open_desk(tim, id, mill)
     expect states(tab) == ["Due 2:00:00", "Missed", "Due 2:00:00"]
     tab.click("Correct bib 2, Bo")
     tab.type("Time at Mill", "1:20:00")
@@ -249,9 +237,9 @@ test "a time that was missed is filled in afterward" {
 
 test "after a late gun, times count from the gun" {
   play(() => {
-    crew = under_way()
-    crew.olga.send(Server.race_day.set_gun(crew.race_id, at("10:04")))
-    tab = crew.open_mill()
+    River { id, olga, tim, .. } = river_at("12:00", runners: 3)
+    olga.send(Server.race_day.set_gun(id, at("10:04")))
+    tab = open_desk(tim, id, mill)
     wait(10s)
     tab.click("Record bib 1, Ann")
     expect logged(tab) == ["1:56:10"]
@@ -260,18 +248,18 @@ test "after a late gun, times count from the gun" {
 
 test "a timekeeper who was replaced while they had no signal can still read the times they took" {
   play(() => {
-    crew = under_way()
-    tab = crew.open_mill()
+    River { id, olga, tim, .. } = river_at("12:00", runners: 3)
+    tab = open_desk(tim, id, mill)
     tab.set_network(:offline)
     tab.click("Record bib 1, Ann")
-    tim_id = crew.olga.send(Server.timekeepers.list(crew.race_id))[0].user_id
-    crew.olga.send(Server.timekeepers.dismiss(crew.race_id, tim_id))
+    tim_id = olga.send(Server.timekeepers.list(id))[0].user_id
+    olga.send(Server.timekeepers.dismiss(id, tim_id))
     tab.set_network(:ok)
     wait(10s)
     expect tab.texts(css(".unsaved li :is(b, small)"))
       == ["2:00:00 at Mill", "Only this race's timekeepers can do that."]
 
-    crew.olga.send(Server.timekeepers.appoint(crew.race_id, tim_id))
+    olga.send(Server.timekeepers.appoint(id, tim_id))
     tab.reload()
     tab.click("Send again")
     expect becomes_true(5s, () => logged(tab) == ["2:00:00"])
@@ -300,9 +288,9 @@ test "whoever has lost the right to time a race sees their unsaved times on any 
 test "the editor says what removing a time does, which is more at the finish" {
   (checkpoint, warning) = each((park, "two sections then count as one"), (finish, "get no place"))
   play(() => {
-    crew = under_way()
-    crew.olga.send(recording(crew.race_id, checkpoint, 1, "1:59:00"))
-    tab = open_desk(crew.tim, crew.race_id, checkpoint)
+    River { id, olga, tim, .. } = river_at("12:00", runners: 3)
+    olga.send(recording(id, checkpoint, 1, "1:59:00"))
+    tab = open_desk(tim, id, checkpoint)
     tab.click("Correct bib 1, Ann")
     expect tab.has_text(css("dialog"), warning)
   })

@@ -1,5 +1,4 @@
 // Telling the timekeepers when runners are due.
-import calls { Seen }
 import test_tabs { BrowserTab, browser_only, css, open_blank_tab }
 import server/scenarios { TestClient, becomes_true, wait }
 import ./account { sign_in_by_form }
@@ -17,7 +16,7 @@ import ./timekeepers
 with scenarios, test_tabs
 
 // Ann is in Early, and predicts 1:00:00, 1:00:00, 1:00:00 and 1:15:00. Bo and Cy are in Main.
-fn river_at(time_of_day: Str) -> InWaves {
+fn in_waves_at(time_of_day: Str) -> InWaves {
   race = in_waves(bos: ["45:00", "45:00", "50:00", "1:00:00"], cys: [
     "55:30", "55:00", "55:00", "1:10:00",
   ])
@@ -40,7 +39,7 @@ fn stop_becomes(tab: BrowserTab, checkpoint: Int, expected: Str) {
 
 test "until they're timed, a runner is due at their own start plus their predictions" {
   play(() => {
-    InWaves { id, tim, .. } = river_at("10:30")
+    InWaves { id, tim, .. } = in_waves_at("10:30")
     expect stops(open_checkpoints(tim, id)) == [
       "3 to come, 11:00 AM to 11:55 AM",
       "3 to come, 12:00 PM to 12:50 PM",
@@ -55,7 +54,7 @@ test "until they're timed, a runner is due at their own start plus their predict
 
 test "due times follow a time that's recorded, corrected and removed" {
   play(() => {
-    InWaves { id, olga, tim, .. } = river_at("11:05")
+    InWaves { id, olga, tim, .. } = in_waves_at("11:05")
     (desk, chooser) = (open_desk(olga, id, mill), open_checkpoints(tim, id))
     tim.send(recording(id, bridge, 1, "1:04:00"))
     tiles_become(desk, ["Due 2:04:00", "Due 2:30:00", "Due 2:50:30"])
@@ -73,7 +72,7 @@ test "due times follow a time that's recorded, corrected and removed" {
 
 test "a runner who was missed isn't due, and a due time that has passed stays as it is" {
   play(() => {
-    InWaves { id, tim, .. } = river_at("12:30")
+    InWaves { id, tim, .. } = in_waves_at("12:30")
     tim.send(recording(id, mill, 2, "2:28:00"))
     expect states(open_desk(tim, id, bridge)) == ["Due 1:00:00", "Missed", "Due 1:55:30"]
     expect stops(open_checkpoints(tim, id))[bridge] == "2 to come, 11:00 AM to 11:55 AM"
@@ -85,7 +84,7 @@ test "a runner who was missed isn't due, and a due time that has passed stays as
 test "due times follow real and separate starts, until the runner has a time" {
   set_time_limit(2m)
   play(() => {
-    InWaves { id, olga, tim, .. } = river_at("11:03")
+    InWaves { id, olga, tim, .. } = in_waves_at("11:03")
     (desk, chooser) = (open_desk(tim, id, bridge), open_checkpoints(olga, id))
     tim.send(starting(id, :wave(main_wave.id), "1:00:00", "1:02:00"))
     tiles_become(desk, ["Due 1:00:00", "Due 1:47:00", "Due 1:57:30"])
@@ -106,7 +105,7 @@ test "due times follow real and separate starts, until the runner has a time" {
 
 test "a late gun moves the times of day, and leaves due times where they are on the race clock" {
   play(() => {
-    InWaves { id, olga, tim, .. } = river_at("10:05")
+    InWaves { id, olga, tim, .. } = in_waves_at("10:05")
     chooser = open_checkpoints(tim, id)
     olga.send(Server.race_day.set_gun(id, at("10:02")))
     stop_becomes(chooser, bridge, "3 to come, 11:02 AM to 11:57 AM")
@@ -177,7 +176,7 @@ test "two times are given as one just if they read the same, even past the race 
 
 test "a runner who's disqualified is still to come, until they finish" {
   play(() => {
-    InWaves { id, olga, tim, .. } = river_at("15:00")
+    InWaves { id, olga, tim, .. } = in_waves_at("15:00")
     tim.send(recording(id, finish, 1, "4:15:00"))
     tim.send(recording(id, finish, 2, "4:20:00"))
     olga.send(Server.race_day.disqualify(id, 3, "Wore a watch"))
@@ -201,7 +200,7 @@ test "nobody is to come in a race that nobody has entered" {
 
 test "only a race's timekeepers are told who's to come, and only while they are that" {
   play(() => {
-    InWaves { id, olga, tim, ann, .. } = river_at("10:30")
+    InWaves { id, olga, tim, ann, .. } = in_waves_at("10:30")
     expect refusal(ann, Server.desk.to_come(id)) == "Only this race's timekeepers can do that."
 
     chooser = open_checkpoints(tim, id)
@@ -216,7 +215,7 @@ test "only a race's timekeepers are told who's to come, and only while they are 
 
 test "the checkpoints keep their due times without a signal" {
   play(() => {
-    InWaves { id, tim, .. } = river_at("10:30")
+    InWaves { id, tim, .. } = in_waves_at("10:30")
     chooser = open_checkpoints(tim, id)
     chooser.set_network(:offline)
     wait(2m)
@@ -241,7 +240,7 @@ test "due times fit a phone, even with their days" {
 test "a desk that loses its signal keeps its due times, and a tap is saved as when it was made" {
   set_time_limit(4m)
   play(() => {
-    InWaves { id, tim, .. } = river_at("10:30")
+    InWaves { id, tim, .. } = in_waves_at("10:30")
     desk = open_desk(tim, id, bridge)
     wait_until("10:45")
     desk.set_network(:offline)
@@ -258,7 +257,7 @@ test "a desk that loses its signal keeps its due times, and a tap is saved as wh
 
 test "a due time doesn't look like a saved one, and isn't counted, scored or offered as one" {
   play(() => {
-    InWaves { id, tim, .. } = river_at("15:00")
+    InWaves { id, tim, .. } = in_waves_at("15:00")
     tim.send(recording(id, finish, 1, "4:16:00"))
     desk = open_desk(tim, id, finish)
     expect desk.texts(css(".timed .state")) == ["4:16:00"] and desk.is_visible("1 of 3 timed")
@@ -274,7 +273,7 @@ test "a due time doesn't look like a saved one, and isn't counted, scored or off
 test "there are no due times before the start, and none ever in a race that's called off" {
   is_called_off = each(false, true)
   play(() => {
-    InWaves { id, olga, .. } = river_at("09:59")
+    InWaves { id, olga, .. } = in_waves_at("09:59")
     (desk, chooser) = (open_desk(olga, id, bridge), open_checkpoints(olga, id))
     if is_called_off { olga.send(Server.organizing.call_off(id)) }
     wait(58s)

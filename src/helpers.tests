@@ -1,5 +1,5 @@
 // What the scenes share: people, races and the calls that a page would make. Most scenes begin with
-// `river`, `in_waves` or `run_race`. For working a desk, see desk_helpers.tests.
+// `river_at`, `in_waves` or `run_race`. For working a desk, see desk_helpers.tests.
 import calls { Edit, ExportCall, Seen }
 import tasks
 import time
@@ -146,12 +146,21 @@ pub fn making_final(manager: TestClient, race_id: Str) -> ExportCall<()> {
 
 pub data River { id: Text, olga: TestClient, tim: TestClient, ann: TestClient, bo: TestClient }
 
-// A race that's still to start. Olga organizes it and Tim times it. Ann and Bo have bibs 1 and 2.
-pub fn river() -> River {
+// A race that's still to start. Olga organizes it and Tim times it. Ann and Bo have bibs 1 and 2,
+// and any others are Runner3 and so on. They all predict `steady`.
+pub fn river(runners: Int = 2) -> River {
   olga = organizer()
   id = new_race(olga)
   (ann, bo) = (enter("Ann", id, steady), enter("Bo", id, steady))
+  for bib in 3..=runners { _ = enter("Runner{bib}", id, steady) }
   River { id, tim: timekeeper("Tim", olga, id), olga, ann, bo }
+}
+
+// The same race, at this time of day.
+pub fn river_at(time_of_day: Str, runners: Int = 2) -> River {
+  race = river(runners)
+  wait_until(time_of_day)
+  race
 }
 
 pub data InWaves {

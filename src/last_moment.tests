@@ -1,10 +1,10 @@
 // Calls that are still being saved as the race starts, or that cross an organizer's decision.
-import calls { ExportCall, Seen }
+import calls { ExportCall }
 import tasks
 import server/scenarios { TestClient, kill, move_clock, set_disk_fault, start, wait }
 import ./helpers {
-  at, at_once, enter, finish, making_final, new_race, organizer, pressing, recording, refusal,
-  removing, sealing, steady, timekeeper, wait_until,
+  River, at, at_once, enter, finish, making_final, new_race, organizer, pressing, recording,
+  refusal, removing, river_at, sealing, steady, wait_until,
 }
 import ./main { play }
 import ./organizing
@@ -134,10 +134,7 @@ test "a prediction that crosses an early start is in the standings just if it wa
 test "a press that crosses the setting of the gun counts from whichever gun stands" {
   set_time_limit(2m)
   play(() => {
-    olga = organizer()
-    id = new_race(olga)
-    (_, tim) = (enter("Ann", id, steady), timekeeper("Tim", olga, id))
-    wait_until("14:30")
+    River { id, olga, tim, .. } = river_at("14:30")
     calls = [
       olga.new_call(Server.race_day.set_gun(id, at("10:05"))),
       tim.new_call(pressing(id, finish, 1, at("14:00"))),
@@ -155,10 +152,7 @@ test "a press that crosses the setting of the gun counts from whichever gun stan
 test "of a winning time and final results that cross, just one is saved" {
   set_time_limit(2m)
   play(() => {
-    olga = organizer()
-    id = new_race(olga)
-    (_, tim) = (enter("Ann", id, steady), timekeeper("Tim", olga, id))
-    wait_until("14:30")
+    River { id, olga, tim, .. } = river_at("14:30")
     calls = [
       olga.new_call(making_final(olga, id)),
       tim.new_call(recording(id, finish, 1, "4:15:00")),

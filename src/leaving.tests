@@ -1,9 +1,9 @@
 // A desk can't be opened without a signal, so it mustn't be left by accident. Tim comes to
 // his from the list of checkpoints, so that Back has somewhere to go.
-import test_tabs { BrowserTab, css }
+import test_tabs { css }
 import server/scenarios { becomes_true, wait }
 import ./desk_helpers { Outage, logged, open_checkpoints }
-import ./helpers { river, wait_until }
+import ./helpers { river_at, wait_until }
 import ./main { play }
 
 with scenarios, test_tabs
@@ -13,8 +13,7 @@ const question = "This desk has no signal, and can't be opened again without one
 test "a desk without signal asks before it's left, and works as before if he stays" {
   set_time_limit(4m)
   play(() => {
-    race = river()
-    wait_until("10:49")
+    race = river_at("10:49")
     tab = open_checkpoints(race.tim, race.id)
     tab.click("Bridge")
     wait_until("10:50")
@@ -43,8 +42,7 @@ test "in any outage, every way out of a desk asks within 20 seconds, and none as
 ) {
   set_time_limit(4m)
   play(() => {
-    race = river()
-    wait_until("11:00")
+    race = river_at("11:00")
     tab = open_checkpoints(race.tim, race.id)
     tab.click("Bridge")
     desk = tab.address()
@@ -74,8 +72,7 @@ test "in any outage, every way out of a desk asks within 20 seconds, and none as
 test "a reload asks too, and he can leave if he means to" {
   is_reloaded = each(false, true)
   play(() => {
-    race = river()
-    wait_until("11:00")
+    race = river_at("11:00")
     tab = open_checkpoints(race.tim, race.id)
     tab.click("Bridge")
     tab.set_network(:offline)

@@ -3,7 +3,7 @@ import test_tabs { BrowserTab, css }
 import server/scenarios { wait }
 import ./desk_helpers { open_desk, states, type_time }
 import ./helpers {
-  InWaves, River, at, bridge, correcting, in_waves, pressing, recording, refusal, river,
+  InWaves, River, at, bridge, correcting, in_waves, pressing, recording, refusal, river_at,
   run_in_waves, scores, starting, wait_until,
 }
 import ./main { play }
@@ -109,8 +109,7 @@ test "a runner's banner says that they started once their start has come, even w
 
 test "so does the banner of a runner with a separate start, or whose only wave left late" {
   play(() => {
-    River { id, tim, ann, bo, .. } = river()
-    wait_until("10:05")
+    River { id, tim, ann, bo, .. } = river_at("10:05")
     (anns, bos) = (ann.open_tab("/races/{id}"), bo.open_tab("/races/{id}"))
     expect banner(anns).is_empty()
     tim.send(starting(id, :runner(2), "0:00", "6:00"))

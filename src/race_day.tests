@@ -1,8 +1,8 @@
 import test_tabs { css }
 import server/scenarios { wait }
 import ./helpers {
-  RunRace, at, correcting, details, enter, finish, making_final, new_race, organizer, recording,
-  refusal, run_race, sealing, steady, wait_until,
+  River, RunRace, at, correcting, details, enter, finish, making_final, new_race, organizer,
+  recording, refusal, river_at, run_race, sealing, steady,
 }
 import ./main { play }
 import ./organizing { Details }
@@ -91,10 +91,7 @@ test "final results can't be changed until they're reopened" with test_tabs {
 test "nobody is named first without a place, and the disqualified aren't waited for"
     with test_tabs {
   play(() => {
-    olga = organizer()
-    id = new_race(olga)
-    for name in ["Ann", "Bo"] { _ = enter(name, id, steady) }
-    wait_until("11:30")
+    River { id, olga, .. } = river_at("11:30")
     olga.send(Server.race_day.disqualify(id, 2, "Wore a watch"))
     expect olga.open_tab("/races/{id}/manage").texts(css(".outcome"))
       == ["Nobody has a place. 1 runner has no finish time."]

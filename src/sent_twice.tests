@@ -1,23 +1,17 @@
 // A time that the server has saved, though the desk never heard so, and sends it again.
-import calls { Seen }
 import test_server
 import test_tabs { css }
 import server/scenarios { wait }
 import ./desk
 import ./desk_helpers { logged, open_desk, states, type_time }
-import ./helpers {
-  correcting, enter, making_final, mill, new_race, organizer, steady, timekeeper, wait_until,
-}
+import ./helpers { River, correcting, making_final, mill, river_at }
 import ./main { play }
 
 with scenarios, test_tabs
 
 test "a mistaken tap that has been removed doesn't come back when it's sent again" {
   play(() => {
-    olga = organizer()
-    id = new_race(olga)
-    (_, tim) = (enter("Ann", id, steady), timekeeper("Tim", olga, id))
-    wait_until("12:00")
+    River { id, olga, tim, .. } = river_at("12:00")
     tab = open_desk(tim, id, mill)
     tab.set_network(:lost_reply(test_server.every_time), only: "/_calls/")
     tab.click("Record bib 1, Ann")
@@ -28,7 +22,7 @@ test "a mistaken tap that has been removed doesn't come back when it's sent agai
     tab.reload()
     wait(3s)
     expect logged(tab) == ["2:00:00 removed", "2:00:00"]
-    expect states(tab) == ["Due 2:00:00"] and tab.count(css(".unsaved")) == 0
+    expect states(tab) == ["Due 2:00:00", "Due 2:00:00"] and tab.count(css(".unsaved")) == 0
   })
 }
 
@@ -39,10 +33,7 @@ test "whatever has become of a saved time, sending it again changes nothing and 
   (typed, meanwhile) =
     (each("", "2:00:00"), each(Meanwhile.nothing, :corrected, :removed, :made_final))
   play(() => {
-    olga = organizer()
-    id = new_race(olga)
-    (_, tim) = (enter("Ann", id, steady), timekeeper("Tim", olga, id))
-    wait_until("12:00")
+    River { id, olga, tim, .. } = river_at("12:00")
     tab = open_desk(tim, id, mill)
     tab.set_network(:lost_reply(test_server.every_time), only: "/_calls/")
     type_time(tab, "1", typed)
@@ -64,7 +55,7 @@ test "whatever has become of a saved time, sending it again changes nothing and 
     // Taking the same time afresh isn't a repeat.
     if meanwhile is :removed {
       type_time(tab, "1", "2:00:00")
-      expect states(tab) == ["2:00:00"]
+      expect states(tab) == ["2:00:00", "Due 2:00:00"]
     }
   })
 }

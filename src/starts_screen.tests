@@ -1,11 +1,10 @@
 // Setting real starts through the page.
-import calls { Seen }
 import test_tabs { BrowserTab, css }
 import server/scenarios { becomes_true, wait }
 import ./desk_helpers { open_desk, states }
 import ./helpers {
-  InWaves, River, bridge, in_waves, main_wave, making_final, river, run_in_waves, scores, starting,
-  wait_until,
+  InWaves, River, bridge, in_waves, main_wave, making_final, river_at, run_in_waves, scores,
+  starting, wait_until,
 }
 import ./main { play }
 import ./race_day
@@ -156,8 +155,7 @@ test "every member sees a separate start marked, and a runner's banner follows t
 
 test "once the only wave's start is set, its runners are told, and Manage doesn't offer the gun" {
   play(() => {
-    River { id, olga, ann, .. } = river()
-    wait_until("10:05")
+    River { id, olga, ann, .. } = river_at("10:05")
     olga.send(starting(id, :wave(0), "0:00", "3:00"))
     expect ann.open_tab("/races/{id}").texts(css(".own-start")) == ["You started at 10:03 AM"]
     tab = olga.open_tab("/races/{id}/manage")

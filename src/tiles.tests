@@ -5,7 +5,7 @@ import test_tabs { BoundingBox, BrowserTab, css }
 import server/scenarios { becomes_true, wait }
 import ../share/clock { clock_text }
 import ./desk_helpers { open_desk, states, type_time }
-import ./helpers { River, bridge, correcting, enter, mill, recording, river, steady, wait_until }
+import ./helpers { River, bridge, correcting, mill, recording, river, river_at, wait_until }
 import ./main { play }
 import ./organizing
 
@@ -27,9 +27,7 @@ test "sixty tiles stay put as their times become unsaved, saved, too fast and mi
   set_time_limit(4m)
   (time_of_day, time) = each(("11:01", "1:01:00"), ("22:01", "12:01:00"))
   play(() => {
-    River { id, olga, tim, .. } = river()
-    for bib in 3..=60 { _ = enter("Runner{bib}", id, steady) }
-    wait_until(time_of_day)
+    River { id, olga, tim, .. } = river_at(time_of_day, runners: 60)
     tab = open_desk(tim, id, bridge)
     first = places(tab, usual_widths)
 
@@ -63,8 +61,7 @@ test "at any width and any hour, nothing that becomes of a time moves a tile or 
   // The race clock gains a digit during each of these, and so does the count of who's timed.
   (hours, checkpoint_name) = each((1, "Bridge"), (10, "The old railway bridge"), (100, "The weir"))
   play(() => {
-    River { id, olga, tim, .. } = river()
-    for bib in 3..=12 { _ = enter("Runner{bib}", id, steady) }
+    River { id, olga, tim, .. } = river(runners: 12)
     details = olga.send(Server.organizing.details_of(id))
     var renamed = copy details
     renamed.checkpoints[0].name = checkpoint_name
@@ -99,8 +96,7 @@ test "at any width and any hour, nothing that becomes of a time moves a tile or 
 test "nor does the form's message about a mistyped time" {
   set_time_limit(2m)
   play(() => {
-    River { id, tim, .. } = river()
-    wait_until("11:01")
+    River { id, tim, .. } = river_at("11:01")
     tab = open_desk(tim, id, bridge)
     first = places(tab, usual_widths)
     for (bib, time) in [("1", "57:30.25"), ("", "57:30"), ("x", "57")] {

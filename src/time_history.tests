@@ -1,32 +1,18 @@
 // Tracing who changed a runner's time at a checkpoint.
-import calls { Seen }
 import test_tabs { BrowserTab, css }
-import server/scenarios { TestClient, becomes_true, wait }
+import server/scenarios { becomes_true, wait }
 import ../share/clock { clock_text }
 import ./account { signed_in }
 import ./desk
 import ./desk_helpers { logged, open_desk, states }
 import ./helpers {
-  bridge, correcting, enter, making_final, new_race, organizer, recording, refusal, steady,
+  River, bridge, correcting, making_final, new_race, organizer, recording, refusal, river_at,
   timekeeper, wait_until,
 }
 import ./main { play }
 import ./timing { Passing }
 
 with scenarios, test_tabs
-
-data Field { race_id: Text, olga: TestClient, tim: TestClient, runners: List<TestClient> }
-
-// It's 11:30, and Ann, Bo and this many others are running.
-fn Field.new(others: Int) -> Field {
-  olga = organizer()
-  race_id = new_race(olga)
-  names: List<Text> = ["Ann", "Bo"]
-  runners = (names + List.filled_by(others, i => "Runner{i}")).map(it => enter(it, race_id, steady))
-  tim = timekeeper("Tim", olga, race_id)
-  wait_until("11:30")
-  Field { race_id, olga, tim, runners }
-}
 
 // Each change that's shown, followed by who made it and when.
 fn history(tab: BrowserTab) -> List<Text> {
@@ -41,12 +27,12 @@ fn look_up(tab: BrowserTab, runner: Str) -> List<Text> {
 
 test "opening a runner's time says who recorded it, however many have been timed since" {
   play(() => {
-    Field { race_id, olga, tim, .. } = Field(11)
-    tim.send(recording(race_id, bridge, 1, "59:00"))
+    River { id, olga, tim, .. } = river_at("11:30", runners: 13)
+    tim.send(recording(id, bridge, 1, "59:00"))
     wait(1m)
-    for bib in 2..=13 { olga.send(recording(race_id, bridge, bib, "1:00:00")) }
+    for bib in 2..=13 { olga.send(recording(id, bridge, bib, "1:00:00")) }
 
-    tab = open_desk(olga, race_id, bridge)
+    tab = open_desk(olga, id, bridge)
     expect logged(tab) == List.filled(12, Text("1:00:00"))
     tab.click("Correct bib 1, Ann")
     expect history(tab) == ["59:00 recorded Tim, Mar 1, 2027, 11:30 AM"]
@@ -55,16 +41,15 @@ test "opening a runner's time says who recorded it, however many have been timed
 
 test "a time that was removed can be traced, even once the results are final" {
   play(() => {
-    field = Field(0)
-    Field { race_id, olga, tim, .. } = field
-    tim.send(recording(race_id, bridge, 1, "59:00"))
+    River { id, olga, tim, .. } = river_at("11:30")
+    tim.send(recording(id, bridge, 1, "59:00"))
     wait_until("11:35")
-    _ = olga.send(correcting(race_id, bridge, 1, "59:00", "59:30"))
+    _ = olga.send(correcting(id, bridge, 1, "59:00", "59:30"))
     wait_until("11:40")
-    _ = tim.send(correcting(race_id, bridge, 1, "59:30", ""))
-    if each(false, true) { olga.send(making_final(olga, race_id)) }
+    _ = tim.send(correcting(id, bridge, 1, "59:30", ""))
+    if each(false, true) { olga.send(making_final(olga, id)) }
 
-    tab = open_desk(tim, race_id, bridge)
+    tab = open_desk(tim, id, bridge)
     expect look_up(tab, "Bib 1, Ann") == [
       "59:30 removed Tim, Mar 1, 2027, 11:40 AM",
       "59:00 corrected to 59:30 Olga, Mar 1, 2027, 11:35 AM",
@@ -81,13 +66,12 @@ test "only those who may time a race can trace its times" {
   play(() => {
     omar = organizer("Omar")
     tess = timekeeper("Tess", omar, new_race(omar))
-    field = Field(0)
-    Field { race_id, olga, tim, runners } = field
-    tim.send(recording(race_id, bridge, 1, "59:00"))
-    if each(false, true) { olga.send(making_final(olga, race_id)) }
+    River { id, olga, tim, ann, bo } = river_at("11:30")
+    tim.send(recording(id, bridge, 1, "59:00"))
+    if each(false, true) { olga.send(making_final(olga, id)) }
 
-    passing = Passing { race_id, checkpoint: bridge, bib: 1 }
-    for outsider in runners + [tess, omar] {
+    passing = Passing { race_id: id, checkpoint: bridge, bib: 1 }
+    for outsider in [ann, bo, tess, omar] {
       expect refusal(outsider, Server.desk.history(passing))
         == "Only this race's timekeepers can do that."
     }
@@ -105,9 +89,9 @@ test "only those who may time a race can trace its times" {
 
 test "tracing a time without signal says that it failed, and leaves the desk working" {
   play(() => {
-    Field { race_id, tim, .. } = Field(0)
-    tim.send(recording(race_id, bridge, 1, "59:00"))
-    tab = open_desk(tim, race_id, bridge)
+    River { id, tim, .. } = river_at("11:30")
+    tim.send(recording(id, bridge, 1, "59:00"))
+    tab = open_desk(tim, id, bridge)
     tab.set_network(:offline)
     expect look_up(tab, "Bib 1, Ann").is_empty()
     wait(10s)
@@ -133,8 +117,7 @@ test "every change to any time can be read, newest first, with its maker and its
 ) {
   set_time_limit(2m)
   play(() => {
-    field = Field(0)
-    Field { race_id, olga, tim, .. } = field
+    River { id, olga, tim, .. } = river_at("11:30")
     var saved = Map<(Int, Int), Text>(), expected = Map<(Int, Int), List<Text>>(), count = 0
     for step, burst in bursts {
       Burst { is_by_tim, runner, checkpoint, times, removes } = burst
@@ -144,10 +127,10 @@ test "every change to any time can be read, newest first, with its maker and its
         was = copy (saved.get((runner, checkpoint)) else "")
         time = if i < times { clock_text(1800 * (checkpoint + 1) + count) } else { "" }
         what = if was == "" {
-          maker.send(recording(race_id, checkpoint, runner + 1, time))
+          maker.send(recording(id, checkpoint, runner + 1, time))
           "{time} recorded"
         } else {
-          _ = maker.send(correcting(race_id, checkpoint, runner + 1, was, time))
+          _ = maker.send(correcting(id, checkpoint, runner + 1, was, time))
           if time == "" { "{was} removed" } else { "{was} corrected to {time}" }
         }
 
@@ -159,9 +142,9 @@ test "every change to any time can be read, newest first, with its maker and its
       wait(1m)
     }
 
-    if is_final { olga.send(making_final(olga, race_id)) }
+    if is_final { olga.send(making_final(olga, id)) }
     for checkpoint, reader in [tim, olga] {
-      tab = open_desk(reader, race_id, checkpoint)
+      tab = open_desk(reader, id, checkpoint)
       before = (states(tab), logged(tab))
       for runner, label in ["Bib 1, Ann", "Bib 2, Bo"] {
         expect look_up(tab, label) == (expected.get((runner, checkpoint)) else [])

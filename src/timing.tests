@@ -3,8 +3,8 @@ import server/scenarios { kill, start, wait }
 import ./account { joined }
 import ./desk
 import ./helpers {
-  at, bridge, correcting, enter, mill, new_race, organizer, park, pressing, recording, refusal,
-  steady, timekeeper,
+  River, at, bridge, correcting, enter, mill, new_race, organizer, park, pressing, recording,
+  refusal, river, steady, timekeeper,
 }
 import ./main { play }
 import ./race_day
@@ -89,9 +89,7 @@ test "a press is held to the same checks as a typed time, and can be sent twice"
 
 test "a correction doesn't overwrite one that the timekeeper hasn't seen" {
   play(() => {
-    olga = organizer()
-    id = new_race(olga)
-    (_, tim) = (enter("Ann", id, steady), timekeeper("Tim", olga, id))
+    River { id, olga, tim, .. } = river()
     wait(3h)
     tim.send(recording(id, bridge, 1, "1:00:00"))
     _ = olga.send(correcting(id, bridge, 1, "1:00:00", "1:01:00"))

@@ -3,7 +3,7 @@ import test_tabs { BrowserTab, css }
 import server/scenarios
 import ./desk
 import ./desk_helpers { open_desk, type_time }
-import ./helpers { River, bridge, recording, river, times_of, wait_until }
+import ./helpers { River, bridge, recording, river, river_at, times_of }
 import ./main { play }
 import ./races
 
@@ -35,8 +35,7 @@ test "a prediction can't have hundredths, in a section or in its finish time" {
 
 test "nor can a time at a desk, a correction, a real start or the starter's watch" {
   play(() => {
-    River { id, olga, .. } = river()
-    wait_until("12:00")
+    River { id, olga, .. } = river_at("12:00")
     race = olga.send(Server.races.overview(id))
     manage = olga.open_tab("/races/{id}/manage")
     refuses_hundredths(manage, time => enter_in(manage, "The starter's watch now reads", time))

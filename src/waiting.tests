@@ -5,7 +5,7 @@ import server/scenarios { becomes_true, wait }
 import ./account { sign_in_by_form }
 import ./desk_helpers { Outage, listed, logged, open_desk, saved_log, states, type_time }
 import ./helpers {
-  River, bridge, correcting, enter, finish, mill, recording, river, scores, steady, wait_until,
+  River, bridge, correcting, finish, mill, recording, river, river_at, scores, wait_until,
 }
 import ./main { play }
 import ./people
@@ -16,8 +16,7 @@ with scenarios, test_tabs
 test "the winner's tap is sent by itself when the signal comes back, and she wins" {
   set_time_limit(2m)
   play(() => {
-    race = river()
-    wait_until("14:13")
+    race = river_at("14:13")
     tab = open_desk(race.olga, race.id, finish)
     wait_until("14:14")
     tab.set_network(:offline)
@@ -40,8 +39,7 @@ test "it's sent after two hours, from a page that's opened later, and from any s
   set_time_limit(4m)
   meanwhile = each(Meanwhile.all)
   play(() => {
-    race = river()
-    wait_until("14:15")
+    race = river_at("14:15")
     tab = open_desk(race.olga, race.id, finish)
     tab.set_network(:offline)
     tab.click("Record bib 1, Ann")
@@ -117,8 +115,7 @@ test "a time that's discarded in either tab is sent by neither" {
   set_time_limit(4m)
   (outage, is_at_once) = (each(Outage.offline, :silent), each(true, false))
   play(() => {
-    race = river()
-    wait_until("11:00")
+    race = river_at("11:00")
     (at_bridge, at_mill) =
       (open_desk(race.tim, race.id, bridge), open_desk(race.tim, race.id, mill))
     outage.begin(at_bridge)
@@ -144,8 +141,7 @@ test "failed tries bring no notices, and each time stays listed, with Discard, f
   set_time_limit(2m)
   outage = each(Outage.all)
   play(() => {
-    race = river()
-    wait_until("11:00")
+    race = river_at("11:00")
     tab = open_desk(race.tim, race.id, bridge)
     outage.begin(tab)
     tab.click("Record bib 1, Ann")
@@ -168,8 +164,7 @@ test "failed tries bring no notices, and each time stays listed, with Discard, f
 
 test "a tap is neither listed nor shown as due while it's being saved" {
   play(() => {
-    race = river()
-    wait_until("11:00")
+    race = river_at("11:00")
     tab = open_desk(race.tim, race.id, bridge)
     tab.set_network(:late_reply(1s), only: each("/record_press", "/desk/at"))
     tab.click("Record bib 1, Ann")
@@ -180,8 +175,7 @@ test "a tap is neither listed nor shown as due while it's being saved" {
 
 test "a time that no tile shows is listed at once, even before the desk knows it has no signal" {
   play(() => {
-    race = river()
-    wait_until("11:00")
+    race = river_at("11:00")
     race.olga.send(recording(race.id, bridge, 2, "58:00"))
     tab = open_desk(race.tim, race.id, bridge)
     Outage.silent.begin(tab)
@@ -198,8 +192,7 @@ test "a time that no tile shows is listed at once, even before the desk knows it
 test "a time that keeps failing holds up no other runner's" {
   set_time_limit(2m)
   play(() => {
-    race = river()
-    wait_until("11:00")
+    race = river_at("11:00")
     tab = open_desk(race.tim, race.id, bridge)
     tab.set_network(:lost_request(test_server.every_time), only: "/record_press")
     tab.click("Record bib 1, Ann")
@@ -220,8 +213,7 @@ test "a time is sent by another tab if the one that took it has closed or crashe
   set_time_limit(2m)
   has_crashed = each(false, true)
   play(() => {
-    race = river()
-    wait_until("11:00")
+    race = river_at("11:00")
     (at_bridge, other) = (open_desk(race.tim, race.id, bridge), race.tim.open_tab("/account"))
     Outage.silent.begin(at_bridge)
     at_bridge.click("Record bib 1, Ann")
@@ -239,8 +231,7 @@ test "a time is sent by another tab if the one that took it has closed or crashe
 
 test "a tab that was frozen doesn't send a time that was discarded meanwhile" {
   play(() => {
-    race = river()
-    wait_until("11:00")
+    race = river_at("11:00")
     tab = open_desk(race.tim, race.id, bridge)
     tab.set_network(:offline)
     tab.click("Record bib 1, Ann")
@@ -253,8 +244,7 @@ test "a tab that was frozen doesn't send a time that was discarded meanwhile" {
 
 test "times are sent by themselves even if the device has no room to keep them" {
   play(() => {
-    race = river()
-    wait_until("11:00")
+    race = river_at("11:00")
     tab = open_desk(race.tim, race.id, bridge)
     tab.set_storage_full(true)
     tab.click("Record bib 1, Ann")
@@ -271,8 +261,7 @@ test "times are sent by themselves even if the device has no room to keep them" 
 test "a time waits while its timekeeper is signed out, and is sent when they sign in" {
   set_time_limit(2m)
   play(() => {
-    race = river()
-    wait_until("11:00")
+    race = river_at("11:00")
     tab = open_desk(race.tim, race.id, bridge)
     tab.set_network(:offline)
     tab.click("Record bib 1, Ann")
@@ -292,8 +281,7 @@ test "a time waits while its timekeeper is signed out, and is sent when they sig
 test "discarding a time that the server already has leaves it saved, and on its tile" {
   set_time_limit(2m)
   play(() => {
-    race = river()
-    wait_until("11:00")
+    race = river_at("11:00")
     tab = open_desk(race.tim, race.id, bridge)
     tab.set_network(:lost_reply(test_server.every_time), only: "/_calls/")
     tab.click("Record bib 1, Ann")
@@ -405,9 +393,7 @@ test "every time is saved once, or discarded, or shown as unsaved, and none wait
 ) {
   set_time_limit(4m)
   play(() => {
-    race = river()
-    for bib in 3..=9 { _ = enter("Runner{bib}", race.id, steady) }
-    wait_until("11:00")
+    race = river_at("11:00", runners: 9)
     var desks = Desks {
       race,
       tabs: [open_desk(race.tim, race.id, bridge), open_desk(race.tim, race.id, mill)],
