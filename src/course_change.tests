@@ -5,7 +5,9 @@ import server/scenarios { TestClient, wait }
 import ../share/clock { clock_text }
 import ../share/course { Km }
 import ./account { joined }
-import ./helpers { details, early_wave, main_wave, new_race, organizer, sealing, steady, times_of }
+import ./helpers {
+  details, early_wave, finish, main_wave, new_race, organizer, sealing, steady, times_of,
+}
 import ./main { play }
 import ./organizing { CheckpointRow }
 import ./races
@@ -80,6 +82,23 @@ test "moving or adding a checkpoint clears the sections beside it, and renaming 
         expect planning.typed() == ["50:00", "51:00", "52:00", "1:05:00"] and not planning.is_told()
       }
     }
+  })
+}
+
+test "a finish time is spread over the course that the form shows, before and after it changes" {
+  play(() => {
+    planning = Planning()
+    tab = planning.tab
+    tab.type("Start from a finish time", "4:13:10")
+    tab.click("Spread it evenly")
+    expect planning.typed() == ["1:00:00", "1:00:00", "1:00:00", "1:13:10"]
+
+    planning.change_course((edit rows) => rows[finish].km = 42)
+    expect planning.typed() == ["1:00:00", "1:00:00", "1:00:00", ""]
+    tab.type("Start from a finish time", "3:30:00")
+    tab.click("Spread it evenly")
+    tab.click("Seal and enter")
+    expect times_of(planning.ann, planning.id) == ["50:00", "50:00", "50:00", "1:00:00"]
   })
 }
 

@@ -129,6 +129,25 @@ test "a runner who wore a watch loses their place, until they're reinstated" wit
   })
 }
 
+test "a reason for disqualifying has up to 200 characters, and Cancel forgets it" with test_tabs {
+  play(() => {
+    River { id, olga, .. } = river_at("11:00")
+    tab = olga.open_tab("/races/{id}/runners/1")
+    tab.click("Disqualify…")
+    tab.type("Reason", "x".repeat(201))
+    tab.click("Disqualify")
+    expect tab.texts(css(".field-error")) == ["Give a reason of up to 200 characters."]
+    tab.click("Cancel")
+    expect olga.send(Server.results.runner(id, 1)).standing.disqualified_for is none
+
+    tab.click("Disqualify…")
+    expect tab.value("Reason") == ""
+    tab.type("Reason", "x".repeat(200))
+    tab.click("Disqualify")
+    expect tab.is_visible("Disqualified: {"x".repeat(200)}") and not tab.is_visible("Reason")
+  })
+}
+
 test "a start that's far off is counted down in days" with test_tabs {
   play(() => {
     olga = organizer()

@@ -189,6 +189,18 @@ test "an organizer removes an entry from the start list, once they give a reason
   })
 }
 
+test "a reason that's typed for one runner and canceled isn't offered for the next" with test_tabs {
+  play(() => {
+    River { id, olga, .. } = river()
+    tab = olga.open_tab("/races/{id}")
+    tab.click("Remove Ann (bib 1)")
+    tab.type("Reason", "Entered twice")
+    tab.click("Cancel")
+    tab.click("Remove Bo (bib 2)")
+    expect tab.value("Reason") == "" and start_list(olga, id) == ["1 Ann", "2 Bo"]
+  })
+}
+
 test "an organizer is told if the entry changes while they're giving their reason" with test_tabs {
   play(() => {
     River { id, olga, bo, .. } = river()

@@ -1,9 +1,9 @@
 import test_tabs { BrowserTab, css, open_tab }
-import server/scenarios { anonymous, becomes_true }
+import server/scenarios { anonymous, becomes_true, wait }
 import ./account { joined, signed_in }
 import ./helpers {
-  bridge, correcting, enter, finish, new_race, organizer, park, recording, refusal, run_race,
-  steady, wait_until,
+  River, bridge, correcting, enter, finish, new_race, organizer, park, recording, refusal, river_at,
+  run_race, steady, wait_until,
 }
 import ./main { play }
 import ./organizing
@@ -29,6 +29,19 @@ test "predictions are hidden until the very start, and then shown to every membe
     wait_until("10:00")
     expect bo.send(Server.results.standings(id)).map(it => it.predicted_finish) == [15_300]
     expect anonymous().send(Server.results.standings(id)) fails e and e.kind is :signed_out
+  })
+}
+
+test "screens that are open at the start move on by themselves" with test_tabs {
+  play(() => {
+    River { id, olga, bo, .. } = river_at("09:59")
+    (first, manage) = (bo.open_tab("/races/{id}"), olga.open_tab("/races/{id}/manage"))
+    wait(55s)
+    expect first.is_visible("Start list") and manage.count(css(".outcome")) == 0
+
+    wait(10s)
+    expect column(first, 5) == ["4:15:00", "4:15:00"] and not first.is_visible("Start list")
+    expect manage.texts(css(".outcome")) == ["Nobody has a place. 2 runners have no finish time."]
   })
 }
 

@@ -5,10 +5,13 @@ import server/scenarios { becomes_true, wait }
 import ./account { sign_in_by_form }
 import ./desk_helpers { Outage, listed, logged, open_desk, saved_log, states, type_time }
 import ./helpers {
-  River, bridge, correcting, finish, mill, recording, river, river_at, scores, wait_until,
+  River, at, bridge, correcting, enter, finish, making_final, mill, new_race, recording, river,
+  river_at, scores, steady, wait_until,
 }
 import ./main { play }
 import ./people
+import ./race_day
+import ./races
 import ./timekeepers
 
 with scenarios, test_tabs
@@ -290,6 +293,77 @@ test "discarding a time that the server already has leaves it saved, and on its 
     tab.set_network(:ok)
     wait(1m)
     expect saved_log(race, bridge) == ["bib 1 1:00:00"] and states(tab)[0] == "1:00:00"
+  })
+}
+
+test "a tap that arrives after the results are final waits for Send again, even once they reopen" {
+  set_time_limit(4m)
+  play(() => {
+    River { id, olga, tim, .. } = river_at("14:14")
+    tab = open_desk(tim, id, finish)
+    tab.set_network(:offline)
+    wait_until("14:15")
+    tab.click("Record bib 1, Ann")
+    wait_until("14:20")
+    olga.send(recording(id, finish, 2, "4:20:00"))
+    olga.send(making_final(olga, id))
+
+    tab.set_network(:ok)
+    wait(1m)
+    expect tab.texts(css(".unsaved li :is(b, small)"))
+      == ["4:15:00 at Finish", "The results are final. The organizer would have to reopen them."]
+
+    olga.send(Server.race_day.reopen(id))
+    wait(5m)
+    expect scores(olga, id) == ["1 Bo 5:00"]
+    tab.click("Send again")
+    expect scores(olga, id) == ["1 Ann 0:00", "2 Bo 5:00"]
+  })
+}
+
+// A tab only delays the next reply, so this keeps telling it to.
+fn delay_replies_until(race: River, tab: BrowserTab, moment: Moment) {
+  while race.olga.send(Server.races.current_time()) < moment + 200ms {
+    tab.set_network(:late_reply(10s), only: "/_calls/", optional: true)
+    wait(100ms)
+  }
+}
+
+test "taps are each saved once, as they were made, while replies take ten seconds" {
+  set_time_limit(2m)
+  play(() => {
+    race = river_at("10:59")
+    tab = open_desk(race.tim, race.id, bridge)
+    delay_replies_until(race, tab, at("11:00"))
+    tab.click("Record bib 1, Ann")
+    delay_replies_until(race, tab, at("11:00") + 3s)
+    tab.click("Record bib 2, Bo")
+    expect states(tab)[1] == "1:00:03 unsaved"
+
+    delay_replies_until(race, tab, at("11:01") + 3s)
+    expect states(tab) == ["1:00:00", "1:00:03"] and listed(tab).is_empty()
+    expect saved_log(race, bridge) == ["bib 2 1:00:03", "bib 1 1:00:00"]
+  })
+}
+
+test "two races' desks in one browser each show just their own times, and both are sent" {
+  set_time_limit(2m)
+  play(() => {
+    race = river()
+    other_id = new_race(race.olga)
+    _ = enter("Cy", other_id, steady)
+    wait_until("11:00")
+    (anns, cys) = (open_desk(race.olga, race.id, bridge), open_desk(race.olga, other_id, bridge))
+    anns.set_network(:offline)
+    anns.click("Record bib 1, Ann")
+    expect states(cys) == ["Due 1:00:00"]
+    wait_until("11:01")
+    cys.click("Record bib 1, Cy")
+    expect listed(anns) == ["1:00:00 at Bridge"] and listed(cys) == ["1:01:00 at Bridge"]
+
+    anns.set_network(:ok)
+    wait(1m)
+    expect states(anns) == ["1:00:00", "Due 1:00:00"] and states(cys) == ["1:01:00"]
   })
 }
 
