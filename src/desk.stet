@@ -6,6 +6,7 @@ import ../share/scoring { since_start }
 import ./access
 import ./account
 import ./due { Progress, ToCome }
+import ./start_times
 import ./state { State, TimeChange }
 import ./timing { Passing }
 
@@ -47,7 +48,7 @@ export query at(user: User, db: State, id: Text, checkpoint: Int) -> Desk {
 
   runners = access.entries(db, id).map(((runner_id, entry)) => {
     passed = access.passed(db, id, race, runner_id)
-    start = access.entrant_start(db, id, race, runner_id)
+    start = start_times.entrant_start(db, id, race, runner_id)
     progress = Progress(race, passed, start.seconds, due.prediction(db, id, race, runner_id))
     Expected {
       bib: entry.bib,

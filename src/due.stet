@@ -2,6 +2,7 @@
 import ../share/clock { Seconds }
 import ./access
 import ./race { Race }
+import ./start_times
 import ./state { Entry, State }
 
 // How far a runner has got. They're still to come at checkpoint `next` and those after it. `since`
@@ -36,7 +37,7 @@ pub fn progress_of(db: State, race_id: Str, race: Race, runner_id: Str) -> Progr
     == (time_at(db, race_id, runner_id, race.course.size - 1) is none)
 
   passed = access.passed(db, race_id, race, runner_id)
-  start = access.entrant_start(db, race_id, race, runner_id)
+  start = start_times.entrant_start(db, race_id, race, runner_id)
   Progress(race, passed, start.seconds, prediction(db, race_id, race, runner_id))
 }
 
@@ -115,7 +116,7 @@ pub spec fn due_seconds(db: State, race_id: Str, runner_id: Str, checkpoint: Int
     return (try times.passed[latest]) + sections[latest + 1..checkpoint + 1].sum()
   }
 
-  (try access.start_seconds(db, race_id, runner_id)) + sections[..checkpoint + 1].sum()
+  (try start_times.start_seconds(db, race_id, runner_id)) + sections[..checkpoint + 1].sum()
 }
 
 // A runner is due at each checkpoint later than at the one before.

@@ -6,6 +6,7 @@ import ../share/waves { Start, Wave }
 import ./access
 import ./account
 import ./race { Race }
+import ./start_times
 import ./state { State }
 
 // A race, and this user's part in it.
@@ -50,7 +51,7 @@ fn describe(db: State, user: User, now: Moment, id: Str, race: Race) -> Overview
     has_real_starts: access.has_real_starts(db, id),
     my_bib: entry?.bib,
     my_wave_id: entry?.wave_id,
-    my_start: access.runner_start(db, id, race, user.id),
+    my_start: start_times.start_of(db, id, race, :runner(user.id)),
     removed_for: access.own_removal(db, user, id)?.reason,
     is_official: access.is_official(db, user.id, id),
     may_time: access.may_time(db, user.id, user.role, id),

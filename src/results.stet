@@ -7,6 +7,7 @@ import ../share/waves { Start }
 import ./access
 import ./account
 import ./race { Race }
+import ./start_times
 import ./state { Entry, State }
 
 // `start` is on the race clock, and `finish` and the stretches count from it.
@@ -101,7 +102,7 @@ fn describe_all(db: State, race_id: Str, race: Race) -> List<Standing> {
     invariant all.size == i
     invariant every j in 0..i { is_own(db, race_id, entries[j].0, all[j]) }
 
-    start = access.entrant_start(db, race_id, race, runner_id)
+    start = start_times.entrant_start(db, race_id, race, runner_id)
     run = Run {
       predicted: access.revealed_prediction(db, race_id, runner_id).sections,
       passed: scoring.since_start(access.passed(db, race_id, race, runner_id), start.seconds),
@@ -190,7 +191,7 @@ spec fn is_own(db: State, race_id: Str, runner_id: Str, standing: Standing) -> B
   passed = scoring.since_start(on_clock, start)
   standing.bib == entry.bib
     and standing.wave_id == entry.wave_id
-    and access.start_seconds(db, race_id, runner_id) == standing.start
+    and start_times.start_seconds(db, race_id, runner_id) == standing.start
     and standing.has_separate_start == (db.runner_starts.row((race_id, runner_id)) is not none)
     and standing.name == (db.names.row(runner_id) else "")
     and standing.disqualified_for == entry.disqualified_for

@@ -8,6 +8,7 @@ import ../share/phase { Phase }
 import ./access
 import ./race { Race }
 import ./roles { Role }
+import ./start_times
 import ./state { InRace, Starter, State }
 import ./times { Times }
 
@@ -303,7 +304,7 @@ pub fn possible_starts(before: State, after: State, tx: Tx) -> Bool {
   all_start_changes(before, after, (race_id, starter, new_seconds) => {
     seconds = new_seconds else return true
     race = after.races.get(race_id) else return false
-    access.start_of(after, race_id, race, starter) is not none
+    start_times.start_of(after, race_id, race, starter) is not none
       and seconds <= (tx.now - (race.starts_at + race.gun_delay)).seconds() + 60
   })
 }
@@ -311,11 +312,11 @@ pub fn possible_starts(before: State, after: State, tx: Tx) -> Bool {
 // A planned start can't move under a time, since it only changes before there can be any.
 pub fn times_after_start(before: State, after: State, _tx: Tx) -> Bool {
   after.times.all_changes(before.times, ((race_id, runner_id), _, _) => {
-    access.is_timed_after_start(after, race_id, runner_id)
-      or not access.is_timed_after_start(before, race_id, runner_id)
+    start_times.is_timed_after_start(after, race_id, runner_id)
+      or not start_times.is_timed_after_start(before, race_id, runner_id)
   })
     and all_start_changes(before, after, (race_id, _, _) => {
-      access.timed_too_early(after, race_id) is none
+      start_times.timed_too_early(after, race_id) is none
     })
 }
 
@@ -332,8 +333,8 @@ pub fn truthful_start_log(before: State, after: State, tx: Tx) -> Bool {
     row = new_row else return false
     race = after.races.get(race_id) else return false
     old_row is none
-      and access.start_of(before, race_id, race, row.starter) == row.was
-      and access.start_of(after, race_id, race, row.starter) == row.start
+      and start_times.start_of(before, race_id, race, row.starter) == row.was
+      and start_times.start_of(after, race_id, race, row.starter) == row.start
       and row.was != row.start
       and row.made_by == tx.user_id
       and row.made_at == tx.now
@@ -346,7 +347,7 @@ pub spec fn has_no_early_times(db: State) -> Bool {
     if db.times.row((race_id, runner_id)) is some(times) {
       db.races.row(race_id) is some(race)
         and race.status is :started | :final
-        and access.start_seconds(db, race_id, runner_id) is some(start)
+        and start_times.start_seconds(db, race_id, runner_id) is some(start)
         and times.are_after(start)
     }
   }

@@ -6,6 +6,7 @@ import ../share/waves { Start }
 import ./access
 import ./account
 import ./race { Race }
+import ./start_times
 import ./state { StartChange, Starter, State }
 
 // Whose start it is, as a page knows them.
@@ -28,13 +29,14 @@ export query list(user: User, db: State, id: Text) -> Starts {
       id: wave.id,
       name: wave.name,
       planned: wave.minutes * 60,
-      start: access.start_of(db, id, race, :wave(wave.id)) else panic("the race has this wave"),
+      start: start_times.start_of(db, id, race, :wave(wave.id))
+        else panic("the race has this wave"),
     }),
     runners: access.entries(db, id).map(((runner_id, entry)) => RunnerStart {
       bib: entry.bib,
       name: account.name_of(db, runner_id),
       wave_id: entry.wave_id,
-      start: access.entrant_start(db, id, race, runner_id),
+      start: start_times.entrant_start(db, id, race, runner_id),
     }),
   }
 }
@@ -66,7 +68,8 @@ export mutation set(
   race = access.race_to_time(db, tx.user_id, tx.role, id)
   race.check_phase(:running, tx.now)
   starter = find_starter(db, id, whose)
-  was = access.start_of(db, id, race, starter) else fail calls.not_found("There's no such wave.")
+  was = start_times.start_of(db, id, race, starter)
+    else fail calls.not_found("There's no such wave.")
   changed = "That start has changed since you saw it, and is now {clock_text(was.seconds)}."
   seen.check_unchanged(was, message: changed)
 
@@ -78,11 +81,11 @@ export mutation set(
   }
 
   // Failing undoes the change.
-  if access.timed_too_early(db, id) is some(runner_id) {
+  if start_times.timed_too_early(db, id) is some(runner_id) {
     fail calls.invalid(why_too_late(db, id, race, runner_id))
   }
 
-  start = access.start_of(db, id, race, starter) else panic("they had a start a moment ago")
+  start = start_times.start_of(db, id, race, starter) else panic("they had a start a moment ago")
   if start == was { return }
   change = StartChange { starter, was, start, made_by: tx.user_id, made_at: tx.now }
   db.start_log.insert((id, tx.new_id()), change)
@@ -111,7 +114,7 @@ fn read_start(race: Race, now: Moment, to: NewStart) -> StartSeconds? {
 
 fn why_too_late(db: State, race_id: Str, race: Race, runner_id: Str) -> Text {
   runner = name_of(db, race_id, race, :runner(runner_id))
-  start = access.entrant_start(db, race_id, race, runner_id).seconds
+  start = start_times.entrant_start(db, race_id, race, runner_id).seconds
   for checkpoint, passed in access.passed(db, race_id, race, runner_id) {
     time = passed else continue
     return "{runner} passed {race.course[checkpoint].name} at {clock_text(time)}, so they can't have started at {clock_text(start)}."
@@ -199,7 +202,7 @@ spec fn may_set(
   access.may_time(db, tx.user_id, tx.role, race_id)
     and race.status is :started
     and names(db, race_id, whose, starter)
-    and access.start_of(db, race_id, race, starter) == seen
+    and start_times.start_of(db, race_id, race, starter) == seen
     and (if to is :pressed(moment) { moment >= gun_at })
     and if asked_for(db, race_id, to) is some(seconds) {
       seconds <= (tx.now - gun_at).seconds() + 60 and seconds < 100 * 3600

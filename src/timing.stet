@@ -4,6 +4,7 @@ import server/backend { Tx }
 import ../share/clock { ClockTime, Seconds, clock_text }
 import ./access
 import ./race { Race }
+import ./start_times
 import ./state { State, TimeChange }
 import ./times { Times }
 
@@ -63,7 +64,7 @@ export mutation record_press(
 
   // A runner who leaves after the gun is told of their own start, even for a press before the gun.
   if pressed_at - race.gun_at() < 1s
-      and access.entrant_start(db, passing.race_id, race, runner_id).seconds > 0 {
+      and start_times.entrant_start(db, passing.race_id, race, runner_id).seconds > 0 {
     check_after_start(db, race, runner_id, passing, 0)
   }
 
@@ -152,7 +153,7 @@ fn save(edit db: State, edit tx: Tx, race: Race, runner_id: Str, passing: Passin
 }
 
 fn check_after_start(db: State, race: Race, runner_id: Str, passing: Passing, seconds: Int) {
-  start = access.entrant_start(db, passing.race_id, race, runner_id).seconds
+  start = start_times.entrant_start(db, passing.race_id, race, runner_id).seconds
   if seconds > start { return }
   here = race.course[passing.checkpoint].name
   fail calls.invalid(
@@ -255,7 +256,7 @@ spec fn could_be_right(
   runner_id: Str,
   seconds: Int,
 ) -> Bool {
-  access.start_seconds(db, passing.race_id, runner_id) is some(start)
+  start_times.start_seconds(db, passing.race_id, runner_id) is some(start)
     and start < seconds
     and seconds <= seconds_since_gun(db, passing.race_id, now) + 60
     and every other: Int {
