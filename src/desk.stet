@@ -5,8 +5,7 @@ import ../share/course { Checkpoint }
 import ../share/scoring { since_start }
 import ./access
 import ./account
-import ./due { Progress, ToCome }
-import ./start_times
+import ./due { ToCome }
 import ./state { State, TimeChange }
 import ./timing { Passing }
 
@@ -47,16 +46,15 @@ export query at(user: User, db: State, id: Text, checkpoint: Int) -> Desk {
   race.check_checkpoint(checkpoint)
 
   runners = access.entries(db, id).map(((runner_id, entry)) => {
-    passed = access.passed(db, id, race, runner_id)
-    start = start_times.entrant_start(db, id, race, runner_id)
-    progress = Progress(race, passed, start.seconds, due.prediction(db, id, race, runner_id))
+    progress = due.progress_of(db, id, race, runner_id)
+    passed = progress.passed
     Expected {
       bib: entry.bib,
       name: account.name_of(db, runner_id),
       time: passed[checkpoint].map(seconds => ClockTime { seconds }),
       due: progress.due_at(checkpoint),
       is_past: passed[checkpoint + 1..].any(time => time is not none),
-      is_doubtful: is_doubtful(race.course, since_start(passed, start.seconds), checkpoint),
+      is_doubtful: is_doubtful(race.course, since_start(passed, progress.start), checkpoint),
     }
   })
 

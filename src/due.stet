@@ -1,26 +1,31 @@
 // When runners are due at the checkpoints. This is worked out for each query, and is never saved.
-import ../share/clock { Seconds }
+import ../share/clock { Seconds, StartSeconds }
 import ./access
 import ./race { Race }
 import ./start_times
 import ./state { Entry, State }
 
-// How far a runner has got. They're still to come at checkpoint `next` and those after it. `since`
-// is their latest time or else their start, and `predicted` is none while it's sealed.
-pub type Progress { next: Size, since: Int, predicted: List<Seconds>? }
+// How far a runner has got. They're still to come at checkpoint `next` and those after it.
+pub type Progress {
+  pub readonly start: StartSeconds,
+  pub readonly passed: List<Seconds?>,
+  next: Size,
+  since: Int,                 // their latest time, or else their start
+  predicted: List<Seconds>?,  // It's none while it's sealed.
+}
 
-pub fn Progress.new(
+fn Progress.new(
   race: Race,
-  passed: [Seconds?],
-  start: Int,
+  start: StartSeconds,
+  take passed: List<Seconds?>,
   take predicted: List<Seconds>?,
 ) -> Progress {
   if passed.size != race.course.size { panic("a runner's times have a place for each checkpoint") }
   (next, since) = last_seen(passed) else (0, start)
-  Progress { next, since, predicted }
+  Progress { start, passed, next, since, predicted }
 }
 
-pub fn prediction(db: State, race_id: Str, race: Race, runner_id: Str) -> List<Seconds>? {
+fn prediction(db: State, race_id: Str, race: Race, runner_id: Str) -> List<Seconds>? {
   if not race.has_started() { return none }
   access.revealed_prediction(db, race_id, runner_id).sections
 }
@@ -30,7 +35,9 @@ pub fn progress_of(db: State, race_id: Str, race: Race, runner_id: Str) -> Progr
 
   claim succeeds
   claim if succeeds {
-    every checkpoint in 0..race.course.size { is_own(db, race_id, runner_id, result, checkpoint) }
+    every checkpoint in 0..race.course.size {
+      is_progress_of(db, race_id, runner_id, result, checkpoint)
+    }
   }
 
   claim is_awaited(db, race_id, runner_id, race.course.size - 1)
@@ -38,7 +45,7 @@ pub fn progress_of(db: State, race_id: Str, race: Race, runner_id: Str) -> Progr
 
   passed = access.passed(db, race_id, race, runner_id)
   start = start_times.entrant_start(db, race_id, race, runner_id)
-  Progress(race, passed, start.seconds, prediction(db, race_id, race, runner_id))
+  Progress(race, start.seconds, passed, prediction(db, race_id, race, runner_id))
 }
 
 // Returns the checkpoint after a runner's latest time, and that time.
@@ -149,7 +156,8 @@ spec fn spans(here: ToCome, times: [Int]) -> Bool {
     and every time in times { earliest <= time <= latest }
 }
 
-pub spec fn is_own(
+// At this checkpoint, it gives the same answers as this runner's saved rows do.
+pub spec fn is_progress_of(
   db: State,
   race_id: Str,
   runner_id: Str,
@@ -168,7 +176,7 @@ pub proof fn field_agrees(
   checkpoint: Int,
 ) {
   require entries.size == field.size
-  require every i, it in entries { is_own(db, race_id, it.0, field[i], checkpoint) }
+  require every i, it in entries { is_progress_of(db, race_id, it.0, field[i], checkpoint) }
 
   claim field.count(it => it.is_to_come(checkpoint))
     == entries.count(it => is_awaited(db, race_id, it.0, checkpoint))

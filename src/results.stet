@@ -100,7 +100,7 @@ fn describe_all(db: State, race_id: Str, race: Race) -> List<Standing> {
   var all = List<Standing>()
   for i, (runner_id, entry) in entries {
     invariant all.size == i
-    invariant every j in 0..i { is_own(db, race_id, entries[j].0, all[j]) }
+    invariant every j in 0..i { is_standing_of(db, race_id, entries[j].0, all[j]) }
 
     start = start_times.entrant_start(db, race_id, race, runner_id)
     run = Run {
@@ -170,18 +170,18 @@ fn checkpoints_reached(standing: Standing) -> Int { standing.stretches.size + st
 
 spec fn has_each_entrant_once(db: State, race_id: Str, all: [Standing]) -> Bool {
   (every standing in all {
-    any runner_id: Text { is_own(db, race_id, runner_id, standing) }
+    any runner_id: Text { is_standing_of(db, race_id, runner_id, standing) }
   })
     and (every runner_id: Text {
       if db.entries.row((race_id, runner_id)) is not none {
-        any standing in all { is_own(db, race_id, runner_id, standing) }
+        any standing in all { is_standing_of(db, race_id, runner_id, standing) }
       }
     })
     and all.size == db.entries.count_in(:under(race_id))
 }
 
 // The standing is worked out from this runner's own entry, prediction, start and times.
-spec fn is_own(db: State, race_id: Str, runner_id: Str, standing: Standing) -> Bool {
+spec fn is_standing_of(db: State, race_id: Str, runner_id: Str, standing: Standing) -> Bool {
   entry = db.entries.row((race_id, runner_id)) else return false
   race = db.races.row(race_id) else return false
   prediction = access.sealed_by(db, race_id, runner_id) else return false
@@ -220,8 +220,8 @@ pub proof fn start_makes_no_difference(
   other_id: Text,
   other: Standing,
 ) {
-  claim if is_own(db, race_id, one_id, one)
-      and is_own(db, race_id, other_id, other)
+  claim if is_standing_of(db, race_id, one_id, one)
+      and is_standing_of(db, race_id, other_id, other)
       and access.sealed_by(db, race_id, one_id) == access.sealed_by(db, race_id, other_id)
       and db.times.row((race_id, one_id)) is some(ones)
       and db.times.row((race_id, other_id)) is some(others)
