@@ -1,6 +1,6 @@
 // The start of a race, and what its organizer decides on the day.
 import calls { Seen }
-import server/backend { Now, Tx, User }
+import server/backend { Tx, User }
 import server/jobs
 import ../share/phase { Phase }
 import ./access
@@ -92,39 +92,38 @@ fn set_disqualification(edit db: State, tx: Tx, id: Str, bib: Int, reason: Reaso
 // What an organizer goes by in making the results final.
 pub data Outcome { winners: List<Text>, unfinished: Int }
 
-fn Outcome.new(db: State, now: Moment, race_id: Str) -> Outcome {
+fn Outcome.new(db: State, race_id: Str) -> Outcome {
   claim succeeds == (db.races.row(race_id) is not none)
-  claim if succeeds and results.rank(db, now, race_id) returns all {
+  claim if succeeds and results.rank(db, race_id) returns all {
     result.winners == all.filter(it => is_unbeaten(it, all)).map(it => "{it.name} (bib {it.bib})")
   }
 
   // Everyone has finished, been disqualified or is counted.
-  claim if succeeds and results.rank(db, now, race_id) returns all {
+  claim if succeeds and results.rank(db, race_id) returns all {
     result.unfinished
       == all.size - all.count(it => it.finish is not none or it.disqualified_for is not none)
   }
 
-  standings = results.rank(db, now, race_id)
+  standings = results.rank(db, race_id)
   Outcome {
     winners: standings.filter(it => it.place == 1).map(it => "{it.name} (bib {it.bib})"),
     unfinished: standings.count(it => it.finish is none and it.disqualified_for is none),
   }
 }
 
-export query outcome(user: User, db: State, now: Now, id: Text) -> Outcome {
+export query outcome(user: User, db: State, id: Text) -> Outcome {
   _ = access.race_to_manage(db, user.id, user.role, id)
-  Outcome(db, now, id)
+  Outcome(db, id)
 }
 
 // If a late time has changed the winner since the organizer looked, they're asked to look again.
 export mutation make_final(edit db: State, edit tx: Tx, id: Text, seen: Seen<Outcome>) {
   claim if succeeds { db.races.row(id)?.status == Status.final }
-  claim succeeds
-    == (may_decide(old db, old tx, id, :running) and seen.value == Outcome(old db, tx.now, id))
+  claim succeeds == (may_decide(old db, old tx, id, :running) and seen.value == Outcome(old db, id))
 
   race = access.race_to_manage(db, tx.user_id, tx.role, id)
   race.check_phase(:running, tx.now)
-  seen.check_unchanged(Outcome(db, tx.now, id))
+  seen.check_unchanged(Outcome(db, id))
   db.races.put(id, Race { ..race, status: :final })
 }
 

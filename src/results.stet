@@ -1,6 +1,5 @@
 // The standings, which every member may see from the start.
 import fields
-import server/backend { Now }
 import ../share/clock { Seconds, StartSeconds }
 import ../share/scoring { Run, Stretch }
 import ../share/waves { Start }
@@ -29,45 +28,45 @@ pub data Standing {
 pub Standing is fields.Fields { writes_null = true }
 
 // Gives the finishers by place, then the others by how far they've got, and last the disqualified.
-// Before the start there are none.
-export query standings(db: State, now: Now, id: Text) -> List<Standing> {
-  claim if succeeds and not has_started(db, now, id) { result.is_empty() }
+// Until the start is saved there are none.
+export query standings(db: State, id: Text) -> List<Standing> {
+  claim if succeeds and not has_started(db, id) { result.is_empty() }
   claim succeeds == (db.races.row(id) is not none)
-  claim if succeeds and has_started(db, now, id) { has_each_entrant_once(db, id, result) }
+  claim if succeeds and has_started(db, id) { has_each_entrant_once(db, id, result) }
   claim if succeeds { has_right_places(result) and goes_by_place(result) }
 
-  rank(db, now, id)
+  rank(db, id)
 }
 
-spec fn has_started(db: State, now: Moment, race_id: Str) -> Bool {
-  db.races.row(race_id) is some(race) and race.phase(now).has_started()
+spec fn has_started(db: State, race_id: Str) -> Bool {
+  db.races.row(race_id) is some(race) and race.status is :started | :final
 }
 
 // `ranked` is how many runners have a place.
 pub data RunnerResult { standing: Standing, predicted: List<Seconds>, ranked: Int }
 
-export query runner(db: State, now: Now, id: Text, bib: Int) -> RunnerResult {
-  claim if succeeds { has_started(db, now, id) }
+export query runner(db: State, id: Text, bib: Int) -> RunnerResult {
+  claim if succeeds { has_started(db, id) }
   claim if succeeds {
-    result.standing.bib == bib and rank(db, now, id).has(result.standing)
+    result.standing.bib == bib and rank(db, id).has(result.standing)
   }
 
   claim every runner_id: Text {
-    if has_started(db, now, id) and db.entries.row((id, runner_id))?.bib == bib {
+    if has_started(db, id) and db.entries.row((id, runner_id))?.bib == bib {
       succeeds and access.sealed_by(db, id, runner_id)?.sections == result.predicted
     }
   }
 
   (runner_id, _) = access.runner_with_bib(db, id, bib)
   predicted = access.revealed_prediction(db, id, runner_id).sections
-  all = rank(db, now, id)
+  all = rank(db, id)
   standing = all.first_where(it => it.bib == bib) else panic("every entrant is in the standings")
   RunnerResult { standing, predicted, ranked: all.count(it => it.place is not none) }
 }
 
-pub fn rank(db: State, now: Moment, race_id: Str) -> List<Standing> {
-  claim if succeeds and has_started(db, now, race_id) { has_each_entrant_once(db, race_id, result) }
-  claim if succeeds and not has_started(db, now, race_id) { result.is_empty() }
+pub fn rank(db: State, race_id: Str) -> List<Standing> {
+  claim if succeeds and has_started(db, race_id) { has_each_entrant_once(db, race_id, result) }
+  claim if succeeds and not has_started(db, race_id) { result.is_empty() }
   claim succeeds == (db.races.row(race_id) is not none)
   claim if succeeds { has_right_places(result) and goes_by_place(result) }
   claim if succeeds {
@@ -85,7 +84,7 @@ pub fn rank(db: State, now: Moment, race_id: Str) -> List<Standing> {
   }
 
   race = access.race(db, race_id)
-  if not race.phase(now).has_started() { return [] }
+  if not race.has_started() { return [] }
 
   in_order(with_places(describe_all(db, race_id, race)))
 }

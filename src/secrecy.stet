@@ -168,9 +168,9 @@ fn replies_agree(
       agree(one, other, db => desk.history(user, db, Passing { race_id: id, checkpoint, bib }))
     :starts => agree(one, other, db => starts.list(user, db, id))
     :start_history => agree(one, other, db => starts.history(user, db, id))
-    :standings => agree(one, other, db => results.standings(db, now, id))
-    :runner(bib) => agree(one, other, db => results.runner(db, now, id, bib))
-    :outcome => agree(one, other, db => race_day.outcome(user, db, now, id))
+    :standings => agree(one, other, db => results.standings(db, id))
+    :runner(bib) => agree(one, other, db => results.runner(db, id, bib))
+    :outcome => agree(one, other, db => race_day.outcome(user, db, id))
 
     // The list of people reads the accounts through a port, so this is just its part about races.
     :people(member_id) => agree(
