@@ -1,8 +1,9 @@
 // A race as it's saved.
 import calls
-import ../share/clock { Seconds, clock_text }
+import ../share/clock { clock_text }
 import ../share/course { Course }
 import ../share/phase { Phase }
+import ../share/race_clock
 import ../share/waves { Wave, Waves }
 
 // A timekeeper's own stopwatch may be a little ahead of the race clock.
@@ -35,26 +36,10 @@ pub data Race {
 // The race clock counts from this.
 pub fn Race.gun_at(self) -> Moment { @starts_at + @gun_delay }
 
-// What the race clock read when a runner passed, in whole seconds.
-pub fn Race.clock_at(self, passed_at: Moment) -> Seconds {
-  spec elapsed = passed_at - (@starts_at + @gun_delay)
-  claim succeeds == (1s <= elapsed < 100h)
-  claim if succeeds { 1s * result <= elapsed < 1s * (result + 1) }
-
-  since_gun = passed_at - @gun_at()
-  if since_gun < 1s {
-    fail calls.invalid("A runner can't pass until at least a second after the gun.")
-  }
-
-  Seconds.of(since_gun.seconds()) else fail calls.invalid("The race clock stops at 99:59:59.")
-}
-
 pub fn Race.check_not_ahead(self, seconds: Int, now: Moment) {
-  elapsed = (now - @gun_at()).seconds()
-  if seconds > elapsed + max_seconds_ahead {
-    fail calls.invalid(
-      "{clock_text(seconds)} hasn't come yet. The race clock reads {clock_text(max(0, elapsed))}."
-    )
+  if seconds > race_clock.seconds_at(@gun_at(), now) + max_seconds_ahead {
+    reading = race_clock.text_at(@gun_at(), now)
+    fail calls.invalid("{clock_text(seconds)} hasn't come yet. The race clock reads {reading}.")
   }
 }
 

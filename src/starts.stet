@@ -2,6 +2,7 @@
 import calls { Seen }
 import server/backend { Tx, User }
 import ../share/clock { StartSeconds, clock_text }
+import ../share/race_clock
 import ../share/waves { Start }
 import ./access
 import ./account
@@ -102,12 +103,10 @@ fn read_start(race: Race, now: Moment, to: NewStart) -> StartSeconds? {
   seconds: Int = match to {
     :unset => return none
     :typed(typed) => typed
-    :pressed(moment) => {
-      if moment < race.gun_at() { fail calls.invalid("Nobody can start before the gun.") }
-      (moment - race.gun_at()).seconds()
-    }
+    :pressed(moment) => race_clock.seconds_at(race.gun_at(), moment)
   }
 
+  if seconds < 0 { fail calls.invalid("Nobody can start before the gun.") }
   race.check_not_ahead(seconds, now)
   StartSeconds.of(seconds) else fail calls.invalid("The race clock stops at 99:59:59.")
 }

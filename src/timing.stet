@@ -2,6 +2,7 @@
 import calls { Edit }
 import server/backend { Tx }
 import ../share/clock { ClockTime, Seconds, clock_text }
+import ../share/race_clock
 import ./access
 import ./race { Race }
 import ./start_times
@@ -12,8 +13,7 @@ import ./times { Times }
 pub data Passing { race_id: Text, checkpoint: Int, bib: Int }
 
 // Records a time that was typed. A desk gives each time that it takes a `stamp_id`, so that one
-// that's sent again can't undo a correction. A page from an earlier release sends none. A page
-// sends times by itself, on any screen, so a try mustn't hold up its links or its other calls.
+// that's sent again can't undo a correction. A page from an earlier release sends none.
 export mutation record(
   edit db: State,
   edit tx: Tx,
@@ -21,6 +21,7 @@ export mutation record(
   seconds: Seconds,
   stamp_id: Int? = none,
 ) {
+  // A page sends times by itself, on any screen, so a try mustn't hold up its links or other calls.
   run in background
 
   spec is_repeat = has_stamp(old db, old tx, passing, stamp_id)
@@ -46,6 +47,7 @@ export mutation record_press(
   pressed_at: Moment,
   stamp_id: Int? = none,
 ) {
+  // A page sends presses by itself too, so a try mustn't hold up its links or other calls.
   run in background
 
   spec seconds = seconds_since_gun(old db, passing.race_id, pressed_at)
@@ -61,14 +63,21 @@ export mutation record_press(
 
   if has_stamp(db, tx, passing, stamp_id) { return }
   (race, runner_id) = find_runner(db, tx, passing)
+  time = time_of_press(race, pressed_at) else fail too_early(db, race, runner_id, passing)
+  save_first(edit db, edit tx, race, runner_id, passing, time, stamp_id)
+}
 
-  // A runner who leaves after the gun is told of their own start, even for a press before the gun.
-  if pressed_at - race.gun_at() < 1s
-      and start_times.entrant_start(db, passing.race_id, race, runner_id).seconds > 0 {
-    check_after_start(db, race, runner_id, passing, 0)
+// Returns none for a press that's too early to be anyone's time.
+fn time_of_press(race: Race, pressed_at: Moment) -> Seconds? {
+  spec elapsed = pressed_at - (race.starts_at + race.gun_delay)
+  claim succeeds == (elapsed < 100h)
+  claim if succeeds {
+    if result is some(time) { 1s * time <= elapsed < 1s * (time + 1) } else { elapsed < 1s }
   }
 
-  save_first(edit db, edit tx, race, runner_id, passing, race.clock_at(pressed_at), stamp_id)
+  seconds = race_clock.seconds_at(race.gun_at(), pressed_at)
+  if seconds < 1 { return none }
+  Seconds.of(seconds) else fail calls.invalid("The race clock stops at 99:59:59.")
 }
 
 fn has_stamp(db: State, tx: Tx, passing: Passing, stamp_id: Int?) -> Bool {
@@ -152,11 +161,20 @@ fn save(edit db: State, edit tx: Tx, race: Race, runner_id: Str, passing: Passin
   db.time_log.insert((race_id, runner_id, tx.new_id()), change)
 }
 
-fn check_after_start(db: State, race: Race, runner_id: Str, passing: Passing, seconds: Int) {
+fn check_after_start(db: State, race: Race, runner_id: Str, passing: Passing, seconds: Seconds) {
   start = start_times.entrant_start(db, passing.race_id, race, runner_id).seconds
-  if seconds > start { return }
+  if seconds <= start { fail too_early(db, race, runner_id, passing) }
+}
+
+// The refusal of a time that isn't after the runner's start, which may be the gun itself.
+fn too_early(db: State, race: Race, runner_id: Str, passing: Passing) -> calls.CallError {
+  start = start_times.entrant_start(db, passing.race_id, race, runner_id).seconds
+  if start == 0 {
+    return calls.invalid("A runner can't pass until at least a second after the gun.")
+  }
+
   here = race.course[passing.checkpoint].name
-  fail calls.invalid(
+  calls.invalid(
     "Bib {passing.bib} starts at {clock_text(start)} on the race clock, so their time at {here} has to be later than that."
   )
 }

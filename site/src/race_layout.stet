@@ -3,6 +3,7 @@ import icons { Icon }
 import locale
 import router
 import ../../share/course { km_text, total_meters }
+import ../../share/race_clock
 import ../../src/races { Overview }
 import ./layout { Shell }
 import ./phase_badge { PhaseBadge }
@@ -79,7 +80,11 @@ fn own_start(race: Overview) -> Text? {
     return none
   }
 
-  if server_clock.has_come(race.gun_at + 1s * start.seconds) { started } else { to_come }
+  if server_clock.has_come(race_clock.moment_at(race.gun_at, start.seconds)) {
+    started
+  } else {
+    to_come
+  }
 }
 
 view NavLink(to: Href, label: Str, has_screens_below: Bool = false) {

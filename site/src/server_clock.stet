@@ -2,6 +2,7 @@
 // matter.
 import ../../share/clock { clock_text }
 import ../../share/phase { Phase }
+import ../../share/race_clock
 import ../../src/races { Overview }
 
 // How far the server's clock is ahead of this device's. It's none until the server has answered.
@@ -83,7 +84,7 @@ pub view RaceClock(race: Overview) {
       match shown_time() {
         none => "–"
         some(time) if @is_counting_down => "{countdown(race.starts_at - time)}"
-        some(time) => "{clock_text(max(0, (time - race.gun_at).seconds()))}"
+        some(time) => "{race_clock.text_at(race.gun_at, time)}"
       }
     </b>
   </div>

@@ -5,6 +5,7 @@ import json { Json }
 import storage
 import widgets/toasts
 import ../../share/clock { Seconds, clock_text }
+import ../../share/race_clock
 import ../../src/desk { Expected }
 import ../../src/races { Overview }
 import ../../src/timing { Passing }
@@ -80,7 +81,7 @@ pub fn waiting_at(race_id: Str, checkpoint: Int) -> List<Stamp> {
 pub fn Stamp.time_text(self, race: Overview) -> Text {
   seconds = match @reading {
     :typed(typed) => typed
-    :pressed(moment) => (moment - race.gun_at).round_down(1s).seconds()
+    :pressed(moment) => race_clock.seconds_at(race.gun_at, moment)
   }
 
   if seconds < 0 { signed_text(seconds) } else { clock_text(seconds) }

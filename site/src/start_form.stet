@@ -1,6 +1,7 @@
 // One wave's or runner's start, with the controls that change it.
 import calls
 import ../../share/clock { StartTime, clock_text }
+import ../../share/race_clock
 import ../../share/waves { Start }
 import ../../src/races { Overview }
 import ../../src/starts { NewStart, Whose }
@@ -70,5 +71,5 @@ pub view StartForm(
 fn not_saved(race: Overview, name: Str, to: NewStart) -> Text {
   problem = "The start of {name} wasn't saved, since that needs a signal."
   :pressed(moment) = to else return "{problem} Try again when you have one."
-  "{problem} You pressed Now at {clock_text(max(0, (moment - race.gun_at).seconds()))}, so type that when you have one."
+  "{problem} You pressed Now at {race_clock.text_at(race.gun_at, moment)}, so type that when you have one."
 }

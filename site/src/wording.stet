@@ -1,6 +1,7 @@
 // How results are put into words.
 import locale
 import ../../share/clock { clock_text }
+import ../../share/race_clock
 import ../../share/scoring
 import ../../share/waves
 import ../../src/due { ToCome }
@@ -30,12 +31,12 @@ pub fn wave_name(race: Overview, wave_id: Int) -> Text {
 
 // Writes when the race clock reads `seconds`, as a time of day.
 pub fn time_of_day(race: Overview, seconds: Int) -> Text {
-  locale.moment_time(race.gun_at + 1s * seconds)
+  locale.moment_time(race_clock.moment_at(race.gun_at, seconds))
 }
 
 // The same, with the day if it isn't the start's.
 fn time_and_day(race: Overview, seconds: Int) -> Text {
-  moment = race.gun_at + 1s * seconds
+  moment = race_clock.moment_at(race.gun_at, seconds)
   if locale.moment_date(moment) == locale.moment_date(race.starts_at) {
     time_of_day(race, seconds)
   } else {
@@ -55,7 +56,8 @@ pub fn to_come_text(race: Overview, to_come: ToCome) -> Text {
 pub fn whereabouts(race: Overview, standing: Standing) -> Text {
   if race.phase is :final { return "Did not finish" }
   if standing.stretches.last() is some(latest) { return "Passed {race.course[latest.last].name}" }
-  if standing.start > 0 and server_clock.is_still_to_come(race.gun_at + 1s * standing.start) {
+  if standing.start > 0
+      and server_clock.is_still_to_come(race_clock.moment_at(race.gun_at, standing.start)) {
     return "Starts at {time_of_day(race, standing.start)}"
   }
 
