@@ -1,9 +1,10 @@
 // A desk can't be opened without a signal, so it mustn't be left by accident. Tim comes to
 // his from the list of checkpoints, so that Back has somewhere to go.
+import test_server
 import test_tabs { css }
 import server/scenarios { becomes_true, wait }
-import ./desk_helpers { Outage, logged, open_checkpoints }
-import ./helpers { river_at, wait_until }
+import ./desk_helpers { Outage, logged, open_checkpoints, open_desk }
+import ./helpers { bridge, river_at, wait_until }
 import ./main { play }
 
 with scenarios, test_tabs
@@ -66,6 +67,25 @@ test "in any outage, every way out of a desk asks within 20 seconds, and none as
 
     tab.reload()
     expect tab.browser_messages().size == links.size + 1
+  })
+}
+
+test "it asks within 20 seconds even if its last waiting time is discarded meanwhile" {
+  play(() => {
+    race = river_at("11:00")
+    tab = open_desk(race.tim, race.id, bridge)
+    tab.set_network(:lost_request(test_server.every_time), only: "/record_press")
+    wait(7s)
+    tab.click("Record bib 1, Ann")
+    wait(21s)
+
+    // He discards it while the desk's check at 11:00:30 is going unanswered.
+    Outage.silent.begin(tab)
+    wait(5s)
+    tab.click("Discard 1:00:07 for bib 1")
+    wait(15s)
+    tab.click("Change checkpoint")
+    expect tab.browser_messages() == [question]
   })
 }
 

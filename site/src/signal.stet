@@ -2,27 +2,39 @@
 // signal only shows as calls that aren't answered.
 import tab
 import ../../src/races
+import ./waits
 
 pub var is_lost = false
+
+// How many tasks are awaiting `watch`. However many there are, only `check_signal` asks for them.
+var watchers = 0
 
 var is_asking = false
 
 // Notices a lost signal within 20 seconds, for as long as it's awaited.
 pub fn watch() {
+  @watchers += 1
+  on_exit(() => @watchers -= 1)
+  await until false
+}
+
+task check_signal {
+  run while @watchers > 0
+
   on_exit(() => @is_asking = false)
   loop {
-    await sleep(10s)
+    await sleep(waits.between_checks)
     @is_asking = true
     @is_lost = not await ask_server()
     @is_asking = false
   }
 }
 
-// A call that meets silence takes half a minute to fail.
+// A call that meets silence would take too long to fail.
 task expect_answer {
   run while @is_asking
 
-  await sleep(8s)
+  await sleep(waits.for_answer)
   @is_lost = true
 }
 
@@ -37,7 +49,7 @@ task look_for_signal {
   run while @is_lost
   restart on tab.online
 
-  while not await ask_server() { await sleep(2s) }
+  while not await ask_server() { await sleep(waits.between_looks_for_signal) }
   @is_lost = false
 }
 

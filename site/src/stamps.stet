@@ -12,6 +12,7 @@ import ../../src/timing { Passing }
 import ./bib { Bib }
 import ./signal
 import ./turn
+import ./waits
 import ./wording { signed_text }
 
 // A press is kept as its moment by the server's clock, since the gun that the desk knows may not be
@@ -97,7 +98,7 @@ pub fn take_time(race_id: Text, checkpoint: Int, bib: Int, reading: Reading) {
 task forget_fresh {
   restart on @fresh
 
-  await sleep(5s)
+  await sleep(waits.before_listing)
   @fresh.clear()
 }
 
@@ -106,11 +107,11 @@ task rest {
   run while not @resting.is_empty()
   restart on signal.is_lost
 
-  if not signal.is_lost { await sleep(30s) }
+  if not signal.is_lost { await sleep(waits.after_failed_try) }
   @resting.clear()
 }
 
-task watch_signal {
+task watch_signal_while_waiting {
   run while @unsaved.any(stamp => stamp.refusal is none)
 
   await signal.watch()
@@ -125,7 +126,7 @@ task take_first_turn {
 task take_unused_turn {
   run while @may_send and not turn.is_mine
 
-  await sleep(10s)
+  await sleep(waits.for_unused_turn)
   turn.take_now()
 }
 
@@ -144,7 +145,7 @@ action send(stamp: Stamp) {
   turn.begin_try(stamp.id)
   on_exit(() => turn.end_try(stamp.id))
   if not is_waiting(stamp.id) { return }
-  await calls.with_timeout(turn.max_try, () => await record(stamp)) catch error {
+  await calls.with_timeout(waits.for_try, () => await record(stamp)) catch error {
     note_failure(stamp, error)
     return
   }

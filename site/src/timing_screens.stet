@@ -58,7 +58,7 @@ view DeskScreen(id: Text, number: u8) at "/races/{id}/timing/{number}" in RaceLa
   live passed_count = @desk.runners.count(runner => runner.time is not none)
   var correcting: Int? = none  // a bib
 
-  task watch_signal { await signal.watch() }
+  task watch_signal_while_open { await signal.watch() }
 
   task guard_desk {
     run while signal.is_lost

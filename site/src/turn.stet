@@ -2,9 +2,7 @@
 // tab that crossed times off while another was taking them could lose one.
 import browser
 import storage
-
-// A call can't be stopped before its time is up, so its stamp can't be discarded for this long.
-pub const max_try = 20s
+import ./waits
 
 var this_tab = Random.below(1 << 50)
 var own_try: Int? = none
@@ -36,7 +34,7 @@ task end_abandoned_try {
   restart on @being_sent
 
   stamp_id = @being_sent else return
-  await sleep(max_try + 2s)
+  await sleep(waits.for_abandoned_try)
   end_try(stamp_id)
 }
 
