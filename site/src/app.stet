@@ -14,17 +14,19 @@ import ./runner_screen
 import ./starts_screen
 import ./timing_screens
 import ./welcome { Welcome }
+import ./sending
 import ./stamps
 import ./turn
+import ./unsaved_list
 
 // A time is only discarded once the server has accepted it, or from the list of unsaved times.
-claim before stamps.discard_saved(stamp) { stamps.record(stamp) returned _ }
-claim never uses stamps.discard except [stamps.discard_saved, stamps.UnsavedStamps]
+claim before sending.discard_saved(stamp) { sending.record(stamp) returned _ }
+claim never uses stamps.discard except [sending.discard_saved, unsaved_list.UnsavedStamps]
 
 // No try begins for a time that has been refused or discarded, or without the other tabs being
 // told.
-claim before stamps.record(stamp) { stamps.is_waiting(stamp.id) returned true }
-claim before stamps.record(stamp) { turn.begin_try(stamp.id) returned _ }
+claim before sending.record(stamp) { stamps.is_still_waiting(stamp.id) returned true }
+claim before sending.record(stamp) { turn.begin_try(stamp.id) returned _ }
 
 // The page's settings, which an ordinary app leaves as they are.
 const config = site.Config {}

@@ -8,7 +8,7 @@ import ../../src/races { Overview }
 import ./layout { Shell }
 import ./phase_badge { PhaseBadge }
 import ./server_clock { RaceClock }
-import ./stamps { UnsavedStamps }
+import ./unsaved_list { UnsavedStamps }
 import ./wording { time_of_day, wave_name }
 
 pub view RaceLayout(id: Text, children: view()) at "/races/{id}" in Shell {

@@ -4,14 +4,17 @@ import router
 import ../../share/clock { ClockTime }
 import ../../src/desk { Expected }
 import ../../src/races { Overview }
+import ./listing
 import ./race_layout { RaceLayout }
 import ./runner_tiles { RunnerTiles }
+import ./sending
 import ./server_clock
 import ./signal
-import ./stamps { Reading, UnsavedStamps }
+import ./stamps { Reading, Stamp }
 import ./time_editor { TimeEditor }
 import ./time_history { TimeTracer }
 import ./time_log { TimeLog }
+import ./unsaved_list { UnsavedStamps }
 import ./wording { to_come_text }
 
 // No checkpoint is chosen for them, since times that are taken at the wrong one are hard to undo.
@@ -68,7 +71,11 @@ view DeskScreen(id: Text, number: u8) at "/races/{id}/timing/{number}" in RaceLa
     )
   }
 
-  fn record(bib: Int, time: ClockTime?) { stamps.take_time(id, @checkpoint, bib, reading_of(time)) }
+  fn record(bib: Int, time: ClockTime?) {
+    stamp = Stamp(id, @checkpoint, bib, reading_of(time))
+    listing.mark_fresh(stamp)
+    sending.send_new(stamp)
+  }
 
   fn pick(runner: Expected) {
     if runner.time is none and not runner.is_past {
