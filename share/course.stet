@@ -38,6 +38,12 @@ pub fn meters_before(checkpoints: [Checkpoint], section: Int) -> Int {
   if section == 0 { 0 } else { checkpoints[section - 1].km.units }
 }
 
+// The meters at which a section begins and ends. It's the same section in any course that has
+// these.
+pub fn section_span(checkpoints: [Checkpoint], section: Int) -> (Int, Int) {
+  (meters_before(checkpoints, section), checkpoints[section].km.units)
+}
+
 pub fn section_meters(checkpoints: [Checkpoint], section: Int) -> Int {
   stretch_meters(checkpoints, section, section)
 }

@@ -5,6 +5,7 @@ import server/scenarios { TestClient, wait }
 import ../share/clock { clock_text }
 import ../share/course { Km }
 import ./account { joined }
+import ./entering
 import ./helpers {
   details, early_wave, finish, main_wave, new_race, organizer, sealing, steady, times_of,
 }
@@ -128,6 +129,20 @@ test "times stay with their sections if the course changes while she's away, or 
     tab.type("Time to Park", "1:43:00")
     tab.click("Seal and enter")
     expect times_of(planning.ann, planning.id) == ["50:00", "1:43:00", "1:05:00"]
+  })
+}
+
+test "the form has a row for each of the new sections, even if the course changes during a seal" {
+  is_reply_late = each(false, true)
+  play(() => {
+    planning = Planning()
+    Planning { id, ann, tab, .. } = planning
+    tab.set_network(if is_reply_late { :late_reply(8s) } else { :late_request(8s) })
+    tab.click("Seal and enter")
+    ann.send(Server.entering.withdraw(id))
+    planning.change_course((edit rows) => rows.push(CheckpointRow { id: 9, name: "Lock", km: 5 }))
+    wait(10s)
+    expect planning.typed() == ["", "", "51:00", "52:00", "1:05:00"] and planning.is_told()
   })
 }
 

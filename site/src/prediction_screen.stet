@@ -1,5 +1,4 @@
 // Where a runner enters the race, and changes their prediction until it starts.
-import browser
 import editing { Draft }
 import icons { Icon }
 import locale
@@ -8,11 +7,12 @@ import widgets/dialog
 import widgets/toasts
 import ../../share/clock { ClockTime, Seconds, clock_text, is_superhuman, pace_text }
 import ../../share/course {
-  Checkpoint, Km, km_text, meters_before, section_meters, stretch_name, total_meters,
+  Checkpoint, km_text, section_meters, section_span, split_evenly, stretch_name, total_meters,
 }
 import ../../share/waves
 import ../../src/entering { Plan }
 import ../../src/races { Overview }
+import ./course_follower { CourseFollower, CoursePlan }
 import ./pace_chart { PaceChart }
 import ./race_layout { RaceLayout }
 import ./wording { time_of_day }
@@ -34,48 +34,29 @@ view PredictionScreen(id: Text) at "/races/{id}/prediction" in RaceLayout {
   }
 }
 
+const form_id = "plan"
+
 view Planner(race: Overview, plan: Plan) {
-  // The form keeps to one course and its plan, until `follow_server` moves it to the next.
-  var checkpoints = race.course
-  var saved = plan
-  var draft = Draft.of(@saved)
+  // The form goes by this alone, and not by `race.course`, which may be ahead of it or behind.
+  var in_force = CoursePlan(plan, race.course)
+  var draft = Draft.of(@in_force.plan)
   var has_course_changed = false
   live times = @draft.sections.map(section => section.time.value()?.seconds)
 
-  task follow_server {
-    restart on race.course, plan
-
-    // These come from two queries, so one can be ahead of the other.
-    if plan.sections.map(it => it.ends_at) != race.course.map(it => it.km) { return }
-    @checkpoints = race.course
-    if spans(plan) == spans(@saved) { @saved = plan } else { await move_to(plan) }
-  }
-
-  // Left to itself, the form would keep sections that have gone, and stop the next press to ask
-  // about them. So it's reset once it has heard of the new ones, and then gets its entries back.
-  fn move_to(new: Plan) {
-    (typed, old_spans) = (copy @draft, spans(@saved))
-    @saved = new
-    await next_draw()
-    await document.get_element_by_id("plan")?.as<HTMLFormElement>()?.reset()
-    await next_draw()
-
-    @has_course_changed = true
-    @draft.wave_id.set(typed.wave_id.value())
-    for i, span in spans(new) {
-      if old_spans.find(span) is some(was) {
-        editing.enter(edit @draft.sections[i].time, typed.sections[was].time.text())
-      }
-    }
-  }
-
   fn spread_evenly(finish: ClockTime) {
-    for i, seconds in course.split_evenly(@checkpoints, finish.seconds) {
-      if i >= @draft.sections.size { return }
+    for i, seconds in split_evenly(@in_force.course, finish.seconds) {
       @draft.sections[i].time.set(Seconds.of(seconds).map(it => ClockTime { seconds: it }))
     }
   }
 
+  <CourseFollower
+    course={race.course}
+    plan={plan}
+    form_id={form_id}
+    in_force={edit @in_force}
+    draft={edit @draft}
+    on.move={@has_course_changed = true}
+  />
   <div class="columns">
     <div class="card stack wide">
       <h2>"How long will each section take you?"</h2>
@@ -97,7 +78,7 @@ view Planner(race: Overview, plan: Plan) {
         class="full"
         edits={edit @draft}
         key={race.id}
-        id="plan"
+        id={form_id}
         on.submit={
           await Server.entering.seal(race.id, form)
           @has_course_changed = false
@@ -109,7 +90,7 @@ view Planner(race: Overview, plan: Plan) {
             "The course has changed. Sections that are the same have kept their times, so fill in the blank ones."
           </p>
         }
-        <SectionFields plan={edit @draft} course={@checkpoints} times={@times}/>
+        <SectionFields plan={edit @draft} course={@in_force.course} times={@times}/>
         <WaveField plan={edit @draft} race={race}/>
         <footer>
           <button class="primary">
@@ -120,21 +101,15 @@ view Planner(race: Overview, plan: Plan) {
       </form>
     </div>
     <div class="stack">
-      <Totals course={@checkpoints} times={@times}/>
+      <Totals course={@in_force.course} times={@times}/>
       if @times.any(time => time is not none) {
         <div class="card preview">
-          <PaceChart course={@checkpoints} predicted={@times} run={[]}/>
+          <PaceChart course={@in_force.course} predicted={@times} run={[]}/>
         </div>
       }
       <SealNote race={race} is_changed={@draft.value() != plan}/>
     </div>
   </div>
-}
-
-// Where each section begins and ends. A time is only right for the span that it was typed for.
-fn spans(plan: Plan) -> List<(Km, Km)> {
-  ends = plan.sections.map(section => section.ends_at)
-  List.filled_by(ends.size, i => (if i == 0 { 0 } else { ends[i - 1] }, ends[i]))
 }
 
 // If the chosen wave is removed, this stays until they choose again, even if only one is left.
@@ -170,11 +145,8 @@ view SectionFields(edit plan: Draft<Plan>, course: [Checkpoint], times: [Seconds
       <span>"Pace"</span>
       <span class="elapsed">"Elapsed"</span>
     </div>
-    // The form takes in a change to the course just after it's drawn, so the two can differ. After
-    // Back or a reload, typing is put back by the row's key.
-    for i, checkpoint in course
-        if i < @plan.sections.size and i < times.size
-        key (meters_before(course, i), checkpoint.km.units) {
+    // After Back or a reload, typing is put back by the row's key.
+    for i, _ in course key section_span(course, i) {
       meters = section_meters(course, i)
       <div class="section">
         <div>{stretch_name(course, i, i)}<small class="muted">{km_text(meters)}</small></div>
