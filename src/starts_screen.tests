@@ -38,10 +38,13 @@ test "a timekeeper types a wave's real start, puts it back, and can read both ch
     expect shown(tab, "Waves")[3..] == ["Main", "Real start, planned for 1:00:00", "1:00:20"]
     expect scores(ann, id)[0] == "1 Bo 0:40"
 
+    tab.type("Runner to start separately", "Cy")
     olga.send(making_final(olga, id))
     expect becomes_true(5s, () => tab.count(css(".start button")) == 0)
+    expect not tab.is_visible("Runner to start separately")
     olga.send(Server.race_day.reopen(id))
     wait(5s)
+    expect tab.value("Runner to start separately") == "Cy"
     tab.click("Back to the plan for Main")
     expect tab.texts(css("[aria-label='Changes to starts'] b"))
       == ["Main: 1:00:20 to 1:00:00 (planned)", "Main: 1:00:00 (planned) to 1:00:20"]

@@ -1,12 +1,11 @@
 // Where a timekeeper sets when each wave really left, and gives a runner a separate start.
 import locale
-import text_search
-import widgets/combobox
 import ../../share/clock { clock_text }
 import ../../share/waves { Start }
 import ../../src/races { Overview }
 import ../../src/starts { LoggedStart, RunnerStart }
 import ./race_layout { RaceLayout }
+import ./runner_search { Findable, RunnerSearch }
 import ./start_form { StartForm }
 import ./wording { wave_name }
 
@@ -53,14 +52,8 @@ view StartsScreen(id: Text) at "/races/{id}/starts" in RaceLayout {
   </div>
 }
 
-data Found { bib: Int, label: Text }
-
 view SeparateStarts(race: Overview, runners: [RunnerStart]) {
-  var search = ""
   var chosen: Int? = none  // a bib
-  live matches = runners
-    .map(runner => Found { bib: runner.bib, label: "Bib {runner.bib}, {runner.name}" })
-    .filter(runner => text_search.contains(runner.label, @search))
 
   // The runner who was just found comes first, so that they're in view.
   live shown = runners
@@ -70,22 +63,12 @@ view SeparateStarts(race: Overview, runners: [RunnerStart]) {
   <div class="card stack tight" role="group" aria-label="Separate starts">
     <h2>"Separate starts"</h2>
     <p class="muted">"For a latecomer, or someone who left with the wrong wave."</p>
-    if race.phase is :running {
-      <combobox.Combobox
-        aria-label="Runner to start separately"
-        placeholder="Find a runner by bib or name"
-        text={@search}
-        options={@matches[..min(@matches.size, 50)]}
-        mode={:auto_highlight}
-        on.input={@search = value}
-        on.pick={
-          @chosen = value.bib
-          @search = ""
-        }
-      >
-        view row(runner) { {runner.label} }
-      </combobox.Combobox>
-    }
+    <RunnerSearch
+      label="Runner to start separately"
+      runners={runners.map(it => Findable(it.bib, it.name))}
+      is_shown={race.phase is :running}
+      on.pick={@chosen = value.bib}
+    />
     for runner in @shown {
       wave = wave_name(race, runner.wave_id)
       <StartForm

@@ -1,9 +1,8 @@
 // Every change to one runner's time at a checkpoint, for tracing a protest.
 import locale
-import text_search
-import widgets/combobox
 import ../../src/desk { Expected }
 import ../../src/timing { Passing }
+import ./runner_search { Findable, RunnerSearch }
 import ./time_log { describe }
 
 pub view TimeHistory(passing: Passing) {
@@ -30,33 +29,18 @@ pub view TimeHistory(passing: Passing) {
   }
 }
 
-data Traced { bib: Int, label: Text }
-
 // This reaches any runner, where their tile would record them, or is off once the results are
 // final.
 pub view TimeTracer(race_id: Str, checkpoint: Int, runners: [Expected]) {
-  var search = ""
-  var chosen: Traced? = none
-  live matches = runners
-    .map(runner => Traced { bib: runner.bib, label: "Bib {runner.bib}, {runner.name}" })
-    .filter(runner => text_search.contains(runner.label, @search))
+  var chosen: Findable? = none
 
   <div class="card stack tight tracer">
     <h2>"Who changed a time?"</h2>
-    <combobox.Combobox
-      aria-label="Runner to trace"
-      placeholder="Find a runner by bib or name"
-      text={@search}
-      options={@matches[..min(@matches.size, 50)]}
-      mode={:auto_highlight}
-      on.input={@search = value}
-      on.pick={
-        @chosen = value
-        @search = ""
-      }
-    >
-      view row(runner) { {runner.label} }
-    </combobox.Combobox>
+    <RunnerSearch
+      label="Runner to trace"
+      runners={runners.map(it => Findable(it.bib, it.name))}
+      on.pick={@chosen = value}
+    />
     if @chosen is some(runner) {
       <h3>{runner.label}</h3>
       <TimeHistory passing={Passing { race_id, checkpoint, bib: runner.bib }}/>
