@@ -6,6 +6,7 @@ import widgets/dialog
 import ../../src/race_day { Outcome }
 import ../../src/races { Overview }
 import ../../src/results { Standing }
+import ./reason_dialog { ReasonDialog }
 
 pub view ResultControls(race: Overview, outcome: Outcome) {
   live decision = calls.deciding_on(outcome)
@@ -58,24 +59,15 @@ pub view Disqualification(race: Overview, standing: Standing) {
     </button>
   }
   if @is_asking {
-    <dialog.Dialog aria-label="Disqualify {standing.name}" on.close={@is_asking = false}>
-      <form
-        on.submit={
-          await Server.race_day.disqualify(race.id, standing.bib, form)
-          @is_asking = false
-        }
-      >
-        <h2>"Disqualify {standing.name}?"</h2>
-        <label>
-          "Reason"
-          <input name="reason" aria-label="Reason" placeholder="Wore a watch" required autofocus/>
-          <small>"Every member will see this. Their times are kept, but they get no place."</small>
-        </label>
-        <footer>
-          <button type="button" on.click={@is_asking = false}>"Cancel"</button>
-          <button class="danger">"Disqualify"</button>
-        </footer>
-      </form>
-    </dialog.Dialog>
+    <ReasonDialog
+      label="Disqualify {standing.name}"
+      question="Disqualify {standing.name}?"
+      example="Wore a watch"
+      verb="Disqualify"
+      on.confirm={await Server.race_day.disqualify(race.id, standing.bib, value)}
+      on.close={@is_asking = false}
+    >
+      "Every member will see this. Their times are kept, but they get no place."
+    </ReasonDialog>
   }
 }

@@ -2,10 +2,10 @@
 import calls { Seen }
 import fields
 import extra/data_table
-import widgets/dialog
 import ../../src/entering { Entrant }
 import ../../src/races { Overview }
 import ./bib { Bib }
+import ./reason_dialog { ReasonDialog }
 import ./wording { wave_name }
 
 // An entrant with their wave's name, so that the table can search and sort by it.
@@ -47,7 +47,19 @@ pub view StartList(race: Overview) {
   </data_table.Table>
   <data_table.Footer table={@table}/>
   if @removing is some(entrant) {
-    <RemovalDialog race_id={race.id} entrant={entrant} on.close={@removing = none}/>
+    <ReasonDialog
+      label="Remove an entry"
+      question="Remove {entrant.name} (bib {entrant.bib})?"
+      example="Entered twice"
+      verb="Remove"
+      on.confirm={
+        // allow(unchecked-edit): The dialog names a copy, which no refresh changes.
+        await Server.entering.remove(race.id, Seen.of(entrant), value)
+      }
+      on.close={@removing = none}
+    >
+      "Only they will see this. Their prediction is deleted unseen, and they can enter again."
+    </ReasonDialog>
   }
 }
 
@@ -68,29 +80,4 @@ fn columns_for(race: Overview) -> List<data_table.Column> {
   }
 
   columns
-}
-
-view RemovalDialog(race_id: Str, entrant: Entrant, on.close) {
-  <dialog.Dialog aria-label="Remove an entry" on.close={on.close()}>
-    <form
-      on.submit={
-        // allow(unchecked-edit): The dialog names a copy, which no refresh changes.
-        await Server.entering.remove(race_id, Seen.of(entrant), form)
-        await on.close()
-      }
-    >
-      <h2>"Remove {entrant.name} (bib {entrant.bib})?"</h2>
-      <label>
-        "Reason"
-        <input name="reason" aria-label="Reason" placeholder="Entered twice" required autofocus/>
-        <small>
-          "Only they will see this. Their prediction is deleted unseen, and they can enter again."
-        </small>
-      </label>
-      <footer>
-        <button type="button" on.click={on.close()}>"Cancel"</button>
-        <button class="danger">"Remove"</button>
-      </footer>
-    </form>
-  </dialog.Dialog>
 }
