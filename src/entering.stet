@@ -201,14 +201,13 @@ export mutation remove(edit db: State, edit tx: Tx, id: Text, seen: Seen<Entrant
 
   access.race_to_manage(db, tx.user_id, tx.role, id).check_phase(:entering, tx.now)
   changed = "That entry has changed or gone, so nobody was removed. Check the start list."
-  (runner_id, entry) = access.runner_with_bib(db, id, seen.value.bib) catch _ {
+  (runner_id, _) = access.runner_with_bib(db, id, seen.value.bib) catch _ {
     fail calls.not_found(changed)
   }
 
-  // It's the same entry, whichever wave it has moved to.
-  name = account.name_of(db, runner_id)
-  current = Entrant { bib: entry.bib, name, wave_id: seen.value.wave_id, runner_id }
-  seen.check_unchanged(current, message: changed)
+  // Only who wears the bib has to be as it was shown, since it's the same entry in any wave.
+  wearer = Seen.of((seen.value.runner_id, seen.value.name))
+  wearer.check_unchanged((some(runner_id), account.name_of(db, runner_id)), message: changed)
 
   key = (id, runner_id)
   db.entries.remove(key)

@@ -9,7 +9,7 @@ import ./reason_dialog { ReasonDialog }
 import ./wording { wave_name }
 
 // An entrant with their wave's name, so that the table can search and sort by it.
-data Row { bib: Int, name: Text, wave: Text, runner_id: Text? }
+data Row { bib: Int, name: Text, wave: Text, entrant: Entrant }
 
 Row is fields.Fields
 
@@ -26,19 +26,15 @@ pub view StartList(race: Overview) {
     <div class="end"><data_table.Search table={@table}/></div>
   </div>
   <data_table.Table table={@table} label="Start list" cards={false} empty="Nobody has entered yet.">
-    view cell(entrant, field) {
+    view cell(row, field) {
       match field {
-        "bib" => <Bib number={entrant.bib}/>
-        "name" => "{entrant.name}"
-        "wave" => "{entrant.wave}"
+        "bib" => <Bib number={row.bib}/>
+        "name" => "{row.name}"
+        "wave" => "{row.wave}"
         else => <button
           class="ghost small"
-          aria-label="Remove {entrant.name} (bib {entrant.bib})"
-          on.click={@removing = Entrant {
-            bib: entrant.bib,
-            name: entrant.name,
-            runner_id: entrant.runner_id,
-          }}
+          aria-label="Remove {row.name} (bib {row.bib})"
+          on.click={@removing = row.entrant}
         >
           "Remove…"
         </button>
@@ -64,8 +60,7 @@ pub view StartList(race: Overview) {
 }
 
 fn row_for(race: Overview, entrant: Entrant) -> Row {
-  Entrant { bib, name, wave_id, runner_id } = entrant
-  Row { bib, name, wave: wave_name(race, wave_id), runner_id }
+  Row { bib: entrant.bib, name: entrant.name, wave: wave_name(race, entrant.wave_id), entrant }
 }
 
 fn columns_for(race: Overview) -> List<data_table.Column> {
