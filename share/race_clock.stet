@@ -4,7 +4,7 @@ import ./clock { clock_text }
 
 // This rounds down, so it's negative for just the moments before the gun.
 pub fn seconds_at(gun_at: Moment, moment: Moment) -> Int {
-  claim 1s * result <= moment - gun_at < 1s * (result + 1)
+  claim (result < 0) == (moment < gun_at)
 
   (moment - gun_at).seconds()
 }

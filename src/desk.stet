@@ -45,8 +45,11 @@ export query at(user: User, db: State, id: Text, checkpoint: Int) -> Desk {
   race = access.race_to_time(db, user.id, user.role, id)
   race.check_checkpoint(checkpoint)
 
-  runners = access.entries(db, id).map(((runner_id, entry)) => {
-    progress = due.progress_of(db, id, race, runner_id)
+  entries = access.entries(db, id)
+  field = due.progress_of(db, id, race, entries)
+  runners = List.filled_by(entries.size, i => {
+    (runner_id, entry) = entries[i]
+    progress = field[i]
     passed = progress.passed
     Expected {
       bib: entry.bib,
@@ -79,7 +82,7 @@ export query to_come(user: User, db: State, id: Text) -> List<ToCome> {
 
   race = access.race_to_time(db, user.id, user.role, id)
   entries = access.entries(db, id)
-  field = entries.map(((runner_id, _)) => due.progress_of(db, id, race, runner_id))
+  field = due.progress_of(db, id, race, entries)
   all = List.filled_by(race.course.size, checkpoint => ToCome(field, checkpoint))
   prove every checkpoint, here in all { due.sums_up(db, id, entries, checkpoint, here) } by {
     due.field_agrees(db, id, entries, field, checkpoint)

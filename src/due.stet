@@ -30,22 +30,35 @@ fn prediction(db: State, race_id: Str, race: Race, runner_id: Str) -> List<Secon
   access.revealed_prediction(db, race_id, runner_id).sections
 }
 
-pub fn progress_of(db: State, race_id: Str, race: Race, runner_id: Str) -> Progress {
+// Returns the progress of each of these entrants, in the same order. The steps are in the closure,
+// since secrecy.stet's proof doesn't follow them into a function of their own.
+pub fn progress_of(
+  db: State,
+  race_id: Str,
+  race: Race,
+  entries: [(Text, Entry)],
+) -> List<Progress> {
   proved require db.races.row(race_id) == race
 
-  claim succeeds
+  claim succeeds and result.size == entries.size
   claim if succeeds {
-    every checkpoint in 0..race.course.size {
-      is_progress_of(db, race_id, runner_id, result, checkpoint)
+    every i, (runner_id, _) in entries {
+      every checkpoint in 0..race.course.size {
+        is_progress_of(db, race_id, runner_id, result[i], checkpoint)
+      }
     }
   }
 
-  claim is_awaited(db, race_id, runner_id, race.course.size - 1)
-    == (time_at(db, race_id, runner_id, race.course.size - 1) is none)
+  claim every (runner_id, _) in entries {
+    is_awaited(db, race_id, runner_id, race.course.size - 1)
+      == (time_at(db, race_id, runner_id, race.course.size - 1) is none)
+  }
 
-  passed = access.passed(db, race_id, race, runner_id)
-  start = start_times.entrant_start(db, race_id, race, runner_id)
-  Progress(race, start.seconds, passed, prediction(db, race_id, race, runner_id))
+  entries.map(((runner_id, _)) => {
+    passed = access.passed(db, race_id, race, runner_id)
+    start = start_times.entrant_start(db, race_id, race, runner_id)
+    Progress(race, start.seconds, passed, prediction(db, race_id, race, runner_id))
+  })
 }
 
 // Returns the checkpoint after a runner's latest time, and that time.
@@ -164,7 +177,8 @@ pub spec fn is_progress_of(
   progress: Progress,
   checkpoint: Int,
 ) -> Bool {
-  progress.is_to_come(checkpoint) == is_awaited(db, race_id, runner_id, checkpoint)
+  (progress.passed.get(checkpoint) else none) == time_at(db, race_id, runner_id, checkpoint)
+    and progress.is_to_come(checkpoint) == is_awaited(db, race_id, runner_id, checkpoint)
     and progress.spec_due_at(checkpoint) == due_seconds(db, race_id, runner_id, checkpoint)
 }
 
