@@ -1,11 +1,10 @@
 // What a timekeeper sees at one checkpoint, and in choosing it.
 import server/backend { User }
-import ../share/clock { ClockTime, Seconds, is_superhuman }
+import ../share/clock { ClockTime, is_superhuman }
 import ../share/course { Checkpoint }
-import ../share/scoring { since_start }
 import ./access
 import ./account
-import ./due { ToCome }
+import ./due { Progress, ToCome }
 import ./state { State, TimeChange }
 import ./timing { Passing }
 
@@ -50,14 +49,13 @@ export query at(user: User, db: State, id: Text, checkpoint: Int) -> Desk {
   runners = List.filled_by(entries.size, i => {
     (runner_id, entry) = entries[i]
     progress = field[i]
-    passed = progress.passed
     Expected {
       bib: entry.bib,
       name: account.name_of(db, runner_id),
-      time: passed[checkpoint].map(seconds => ClockTime { seconds }),
+      time: progress.passed[checkpoint].map(seconds => ClockTime { seconds }),
       due: progress.due_at(checkpoint),
-      is_past: passed[checkpoint + 1..].any(time => time is not none),
-      is_doubtful: is_doubtful(race.course, since_start(passed, progress.start), checkpoint),
+      is_past: not progress.is_to_come(checkpoint + 1),
+      is_doubtful: is_doubtful(race.course, progress, checkpoint),
     }
   })
 
@@ -146,15 +144,15 @@ fn with_names(db: State, changes: [(Text, TimeChange)]) -> List<LoggedChange> {
 }
 
 // Whether the runner would have had to come impossibly fast from where they were last timed, or
-// from the start. `passed` counts from their own start.
-fn is_doubtful(course: [Checkpoint], passed: [Seconds?], checkpoint: Int) -> Bool {
-  seconds = passed[checkpoint] else return false
+// from their own start.
+fn is_doubtful(course: [Checkpoint], progress: Progress, checkpoint: Int) -> Bool {
+  seconds = progress.passed[checkpoint] else return false
   meters = course[checkpoint].km.units
   for earlier in reverse 0..checkpoint {
-    if passed[earlier] is some(time) {
+    if progress.passed[earlier] is some(time) {
       return is_superhuman(seconds - time, meters - course[earlier].km.units)
     }
   }
 
-  is_superhuman(seconds, meters)
+  is_superhuman(seconds - progress.start, meters)
 }
