@@ -50,45 +50,45 @@ None.
 
 ## Other rules that a user would notice
 ### Planning a race
-- A course has 1 to 50 checkpoints at different distances, up to 250 km. The farthest is the finish. They can be renamed even after someone has entered.
+- A course has 1 to 50 checkpoints at different distances, up to 250 km. The farthest is the finish.
 - A start is within five years. It can't be moved in its last minute, so that the desks have time to hear of a change.
-- A race can be called off until it starts, for good. It leaves the list a day after it would have started.
+- Calling a race off is for good. It leaves the list a day after it would have started.
 - A race begins with one wave, called Wave 1. Waves are listed in the order that they leave, and are saved together, so the one at the gun can be removed or put later if another takes its place.
 - A wave's name has up to 30 characters, and two that differ only in case or in the spaces around them count as the same. A longer one from before that limit has to be shortened when the race's waves are next saved.
 
 ### Entering
-- Sealing a prediction is how you enter. Its sections add up to less than 100 hours, and no pace is too slow or too fast.
+- A prediction's sections add up to less than 100 hours, and no pace is too slow or too fast.
 - Spreading a finish time evenly leaves a section blank if its share rounds to no seconds.
 - A new entrant's bib is one more than the highest in the race, and stays theirs unless they withdraw or are removed.
 - With several waves, a runner has to choose one, and none is chosen for them. If theirs is removed before they seal, they're refused and asked to choose again, even if only one is left.
-- If the course changes while a prediction is being typed, a section that begins and ends at the same distances as before keeps its time, and any other is blank. The form says so until it's sealed, and keeps the chosen wave. Until they're sealed, times that were carried over don't outlast a reload, and nor do those that were spread evenly.
+- If the course changes while a prediction is being typed, a section that begins and ends at the same distances as before keeps its time, and any other is blank. The form says so until it's sealed, and keeps the chosen wave.
 - Removing an entry needs a confirmation, and a reason of up to 200 characters. It's refused if that runner's bib or name has changed since it was shown, but not if their wave has. Each of the race's screens then tells them why, until they enter again from a blank form.
 - The start list only names waves if there are several. So does a runner's banner, unless their start isn't at the gun. It gives their own start, in the time of day, and once that has come it says that they started then.
 
 ### Timing
-- The race clock is the server's, whatever a device's own clock says. An open desk, and the banner above each of a race's screens, start at the start time that they last heard of, with or without a signal. They only go by the device's clock for that if the server has never told them the time.
-- Times are whole seconds since the gun, whatever a runner's wave. One that's more than a minute ahead of the race clock is refused. So is a press that isn't at least a second after the gun. If a time is refused for not being after a later start, the refusal gives that start on the race clock.
-- A time can be typed with colons, dots or commas, or as digits alone. One that mixes those marks is refused in every field, which says that times are in whole seconds.
-- Recording never overwrites a time. If two timekeepers record the same runner, the first stands and the second is told.
+- The race clock is the server's, whatever a device's own clock says. The banner above each of a race's screens starts by itself as a desk does, with or without a signal. Both only go by the device's clock for that if the server has never told them the time.
+- A time that isn't after its runner's start is refused with that start on the race clock. If they start at the gun, the refusal says that a press has to be at least a second after it.
+- A typed time that mixes colons, dots or commas is refused in every field, which says that times are in whole seconds.
+- If two timekeepers record the same runner, the first time stands and the second timekeeper is told. A correction only replaces the time that its sender saw.
 - **Now**, under **Starts**, is the whole seconds from the gun to the press, however long it takes to arrive. A real start that equals the planned one still counts as set, until it's put back. A separate start stays where it is when its wave's moves.
 - A pace under two minutes a kilometer is flagged as a likely mistake, in a prediction or at a checkpoint, but isn't refused. At a runner's first recorded checkpoint, it counts from their own start.
-- The tile of a runner who's still to come says when they're due, on the race clock, even once that has passed. It says **Not yet** while the desk has no due time for them.
+- A tile gives its due time on the race clock, even once that has passed. It says **Not yet** while the desk has none for that runner.
 - Under **Which checkpoint are you at?**, each checkpoint says how many are to come, and the earliest and latest that they're due, or just one if they read the same. Those are times of day with the seconds dropped, and have the date if it isn't the start's, in the reader's time zone.
 - A desk lists its checkpoint's last twelve changes. Every change to one runner's time there is shown on opening that time, or on finding the runner under **Who changed a time?**, which also works for a removed time and once the results are final. Reading them records nothing.
 
 ### Unsaved times
 - An unsaved time is listed with **Discard** at once if it's refused, if no tile shows it or if the desk has no signal, and otherwise five seconds after the last time was taken. Someone who may no longer time the race sees theirs on each of its screens. A press is shown by the gun that the desk last heard of, with a minus if it was before that.
 - A runner's waiting times are sent oldest first, and their tile can't be tapped meanwhile. **Discard** is off, in every tab, while that time is being sent. A try that fails brings no notice.
-- A refusal brings a notice, stays with its time, and frees the tile. **Send again** makes every time on the list a waiting one, even without a signal.
-- While a desk has no signal, a link, Back, a reload or signing out asks before leaving it.
+- A refusal brings a notice, and frees the tile. **Send again** makes every time on the list a waiting one, even without a signal.
+- One of a browser's tabs does all the sending, which is the last to have been opened or to have taken a time.
 
 ### Results
 - A finisher is anyone with a time at the last checkpoint. The others are listed after them by how far they got, with their error so far in brackets. The standings and the podium show how many checkpoints each runner was missed at, on a phone too.
 - Until a runner's start comes, the standings give its time of day. A runner's page and the spreadsheet give their wave, and their start on the race clock, even in a race with one wave. The spreadsheet's times count from that start, and the page's **Race clock** column from the gun.
-- An organizer can disqualify a runner, with a reason of up to 200 characters that every member sees. The runner keeps their times and gets no place. That can be undone.
-- Results are provisional until the organizer makes them final. Reopening them unlocks the times, and never the predictions.
+- Disqualifying a runner needs a reason of up to 200 characters, which every member sees. The runner keeps their times and gets no place. That can be undone.
+- Making the results final is refused if the winners, or the number of runners with no finish time, have changed since the organizer saw them.
 
 ### Accounts
-- Manage marks each timekeeper whose account is disabled.
+- Deleting someone's invitation ends their appointments as a timekeeper, in anyone's race.
 - A runner who's staff can send their race's timekeeper a new invitation, which replaces the old link, but not with another role.
-- A member can change their name at any time, and past results and changes to times then show the new one.
+- Only an organizer or an admin sets someone else's name.
